@@ -1,0 +1,49 @@
+// The stations and their monthly temperatures.
+import time
+
+// A count of months since January of the year 0.
+pub type Month = Int where 0 <= it < 10_000 * 12
+
+pub type Degrees = Decimal(2)
+
+// This covers every air temperature that has been measured, in Celsius, and leaves out the codes
+// that archives use for a missing month, such as -99.9 and 9999.
+pub type Temperature = Degrees where -90 <= it <= 60
+
+pub type Latitude = F64 where -90.0 <= it <= 90.0
+pub type Longitude = F64 where -180.0 <= it <= 180.0
+
+pub data Place { latitude: Latitude, longitude: Longitude }
+pub data Reading { month: Month, temperature: Temperature }
+
+// A station's readings in order of time. A missing month has no reading.
+pub data Record { readings: List<Reading> }
+  where every i in 1..readings.size { readings[i - 1].month < readings[i].month }
+
+pub data Station { id: Text, place: Place, record: Record }
+
+pub fn parse_month(text: Str) -> Month? {
+  date = try time.YearMonth.parse(text)
+  date.year * 12 + date.month - 1
+}
+
+pub fn month_text(month: Month) -> Text {
+  "{time.YearMonth { year: month / 12, month: month % 12 + 1 }}"
+}
+
+// Rounds to a hundredth of a degree.
+pub fn parse_temperature(text: Str) -> Temperature? {
+  degrees = try (Degrees.read(text) else Degrees.from_float(try text.to_float(), :half_even))
+  Temperature.of(degrees)
+}
+
+test "a month reads back from its text" (month: Month) {
+  expect parse_month(month_text(month)) == month
+}
+
+expect parse_month("1950-01") == 1950 * 12
+expect ["1950-13", "1950-00", "1950", "1950-01-01", ""].all(text => parse_month(text) is none)
+
+expect parse_temperature("-3.5") == -3.5
+expect parse_temperature("12.333333333333334") == 12.33
+expect ["-99.9", "9999", "NaN", "inf", "1e300", "warm"].all(text => parse_temperature(text) is none)
