@@ -21,10 +21,23 @@ fn csv_mistake(e: csv.ParseError) -> Mistake {
   Mistake { line: e.line, message: "{e.kind.message()}" }
 }
 
-pub fn Table.column(self, name: Str) -> Int {
+fn Table.column(self, name: Str) -> Int {
   @reader.names.find_where(heading => heading.trim().equals_no_case_ascii(name))
     else fail Mistake { line: 1, message: "there's no column named {name}" }
 }
+
+pub data TemperatureColumns { station: Int, month: Int, temperature: Int }
+
+pub fn Table.temperature_columns(self) -> TemperatureColumns {
+  TemperatureColumns {
+    station: @column("station"),
+    month: @column("month"),
+    temperature: @column("temperature"),
+  }
+}
+
+pub fn Table.headings(self) -> [Text] { @reader.names }
+pub fn Table.cells(self) -> [Text] { @reader.row }
 
 pub fn Table.next(edit self) -> Bool {
   @reader.next() catch e { fail csv_mistake(e) }
@@ -94,14 +107,12 @@ type Entry { line: Int, month: Month, temperature: Temperature? }
 // Gives each station its record, from rows that may come in any order.
 pub fn Network.read_temperatures(edit self, text: Str) {
   var rows = Table(text), entries = List.filled(@stations.size, List<Entry>())
-  station_column = rows.column("station")
-  month_column = rows.column("month")
-  temperature_column = rows.column("temperature")
+  columns = rows.temperature_columns()
   while rows.next() {
-    entries[rows.station(station_column, self)].push(Entry {
+    entries[rows.station(columns.station, self)].push(Entry {
       line: rows.reader.line,
-      month: rows.month(month_column),
-      temperature: rows.temperature(temperature_column),
+      month: rows.month(columns.month),
+      temperature: rows.temperature(columns.temperature),
     })
   }
 
