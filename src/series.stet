@@ -1,0 +1,116 @@
+// A pair's difference, made ready for testing: without its seasonal cycle or its stray readings,
+// and with an estimate of its noise.
+import math { pi }
+import ./differences { Point }
+import ./records { Month }
+
+// A reading this many standard deviations from those around it is a slip, and not a step.
+const stray_deviations = 5.0
+
+// Two thermometers are never taken to agree more closely than this, in degrees.
+const min_deviation = 0.05
+
+// Any more persistence than this is likelier to come from steps than from noise.
+const max_autocorrelation = 0.7
+
+pub type Series {
+  pub readonly points: List<Point>,
+  // Each point's value, less the mean of its calendar month.
+  pub readonly anomalies: List<F64>,
+  // The mean of n points has this variance over n, allowing for autocorrelation.
+  pub readonly variance: F64,
+}
+
+// A change of level in degrees, and the square of that size in standard errors.
+pub data Shift { size: F64, score: F64 }
+
+pub fn Series.new(take points: List<Point>) -> Series {
+  var anomalies = anomalies_of(points)
+  strays = find_strays(anomalies)
+  if not strays.is_empty() {
+    for at in reverse strays { _ = points.remove(at) }
+    anomalies = anomalies_of(points)
+  }
+
+  Series { variance: long_run_variance(anomalies), anomalies, points }
+}
+
+// The number of points before `month`.
+pub fn Series.position(self, month: Int) -> Int {
+  @points.partition_point(point => point.month < month)
+}
+
+// Totals for each calendar month.
+type Seasons { sums: [F64; 12] = [0.0; 12], counts: [F64; 12] = [0.0; 12] }
+
+fn Seasons.new(points: [Point]) -> Seasons {
+  var seasons = Seasons {}
+  for point in points {
+    seasons.sums[point.month % 12] += F64(point.value)
+    seasons.counts[point.month % 12] += 1.0
+  }
+
+  seasons
+}
+
+fn Seasons.mean(self, month: Month) -> F64 { @sums[month % 12] / @counts[month % 12] }
+
+pub fn anomalies_of(points: [Point]) -> List<F64> {
+  seasons = Seasons(points)
+  points.map(point => F64(point.value) - seasons.mean(point.month))
+}
+
+// Finds the points that are far from the median of the five around them, which a step's aren't.
+fn find_strays(values: [F64]) -> List<Int> {
+  var strays = List<Int>(), total_change = 0.0
+  if values.size < 5 { return strays }
+  for i in 1..values.size { total_change += (values[i] - values[i - 1]).abs() }
+  deviation = total_change / F64(values.size - 1) * pi.sqrt() / 2.0
+  limit = stray_deviations * max(deviation, min_deviation)
+  for i, value in values {
+    first = (i - 2).clamp(0, values.size - 5)
+    around = values[first..first + 5]
+    is_low = around.count(other => other > value + limit) >= 3
+    is_high = around.count(other => other < value - limit) >= 3
+    if is_low or is_high { strays.push(i) }
+  }
+
+  strays
+}
+
+fn mean_square_change(values: [F64], lag: Int) -> F64 {
+  var total = 0.0
+  for i in lag..values.size { total += (values[i] - values[i - lag]).powi(2) }
+  total / F64(values.size - lag)
+}
+
+// Fits first-order autoregressive noise to the changes over one month and over two. A step spoils
+// only a few of those, while it would inflate a plain variance and so hide itself.
+fn long_run_variance(anomalies: [F64]) -> F64 {
+  // The twelve seasonal means absorb twelve points' worth of the noise.
+  if anomalies.size <= 12 { return F64.infinity() }
+  correction = F64(anomalies.size) / F64(anomalies.size - 12)
+  one_month = max(mean_square_change(anomalies, 1), 2.0 * min_deviation * min_deviation)
+  two_months = mean_square_change(anomalies, 2)
+  autocorrelation = (two_months / one_month - 1.0).clamp(0.0, max_autocorrelation)
+  variance = correction * one_month / (2.0 * (1.0 - autocorrelation))
+  variance * (1.0 + autocorrelation) / (1.0 - autocorrelation)
+}
+
+// Measures the change between two runs of points. It compares each calendar month only with itself,
+// so that a gap can't make the seasons look like a step, and returns none if they share none.
+pub fn Series.shift(self, before: [Point], after: [Point]) -> Shift? {
+  earlier = Seasons(before)
+  later = Seasons(after)
+  var total = 0.0, total_weight = 0.0
+  for month in 0..12 {
+    if earlier.counts[month] == 0.0 or later.counts[month] == 0.0 { continue }
+    weight = 1.0 / (1.0 / earlier.counts[month] + 1.0 / later.counts[month])
+    total += weight * (later.mean(month) - earlier.mean(month))
+    total_weight += weight
+  }
+
+  if total_weight == 0.0 { return none }
+  size = total / total_weight
+  Shift { size, score: size * size * total_weight / @variance }
+}

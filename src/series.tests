@@ -1,0 +1,47 @@
+import random
+import ./synthetic { degrees, difference, step_at }
+
+test "the seasonal cycle is removed" {
+  series = Series(difference(1, 100, 0.0, _ => 3.0))
+  expect series.anomalies.all(value => value.abs() < 1e-9)
+}
+
+test "stray readings are left out, and the edges of a step are kept" {
+  slips = [0, 50, 51, 599]
+  series = Series(difference(each(0..10), 600, 0.3, month => {
+    step_at(300, 4.0, month) + if slips.has(month) { -20.0 } else { 0.0 }
+  }))
+
+  expect series.points.size == 596
+  expect not series.points.any(point => slips.has(point.month))
+}
+
+test "a step hardly changes the estimate of the noise" {
+  series = Series(difference(each(0..10), 2400, 0.5, month => step_at(900, 2.0, month)))
+  expect 0.22 < series.variance < 0.33
+}
+
+test "persistent noise counts for more" {
+  var rng = random.new(1), level = 0.0, points = List<Point>()
+  for month in 0..12_000 {
+    level = 0.5 * level + rng.normal()
+    points.push(Point { month, value: degrees(level) })
+  }
+
+  // In theory it's 1 / (1 - 0.5)².
+  expect 3.5 < Series(points).variance < 4.5
+}
+
+test "a shift is measured exactly, even if its winters are missing" {
+  points = difference(1, 240, 0.0, month => step_at(125, -0.7, month))
+  series = Series(points.filter(point => point.month < 125 or 3 <= point.month % 12 <= 8))
+  at = series.position(125)
+  shift = series.shift(series.points[..at], series.points[at..]) else panic("both have summers")
+  expect degrees(shift.size) == -0.7
+  expect series.shift(series.points[..3], series.points[3..6]) is none
+}
+
+test "a series too short to show its noise has no significant shift" {
+  series = Series(difference(1, each(0..=12), 0.3, _ => 0.0))
+  expect series.variance == F64.infinity()
+}
