@@ -1,0 +1,160 @@
+// Finds the sudden steps in one pair's difference, by splitting it again and again where the means
+// on the two sides differ most, as the standard normal homogeneity test does.
+import ./records { Month }
+import ./series { Series }
+
+// Noise alone reaches this score somewhere in about one century-long series in twenty.
+const min_score = 12.0
+
+// A split whose score is within this of the best can't be ruled out, at about 95% confidence.
+const date_margin = 7.5
+
+// One step, and two in a row, have to fit this much better than a straight line, or they're taken
+// for a gradual drift. Splitting turns any drift into a staircase that fits a little better.
+const drift_margins = [1.0, 14.0]
+
+const min_run = 3
+
+// A step that's soon undone hardly shows in a long run, so windows of this size are searched too.
+// There are many windows for noise to get lucky in, so they need a higher score.
+const window = 96
+const min_window_score = 18.0
+
+// `month` is the likeliest first month at the new level, and any from `earliest` to `latest` fits.
+pub data Step { month: Month, earliest: Month, latest: Month, is_rise: Bool, score: F64 }
+
+// The positions from `start` up to `end`.
+type Run { start: Int, end: Int }
+type Split { at: Int, score: F64 }
+
+// `sums[i]` is the total of the first i anomalies.
+type Search { series: read Series, sums: List<F64> }
+
+pub fn find(series: Series) -> List<Step> {
+  var sums: List<F64> = [0.0]
+  for i, value in series.anomalies { sums.push(sums[i] + value) }
+  search = Search { series, sums }
+  var bounds = search.divide()
+  search.prune(edit bounds)
+
+  var steps = List<Step>()
+  for i in 1..bounds.size - 1 {
+    is_drift = search.is_drift(bounds[i - 1..i + 2])
+      or (i >= 2 and search.is_drift(bounds[i - 2..i + 2]))
+      or (i + 3 <= bounds.size and search.is_drift(bounds[i - 1..i + 3]))
+    if not is_drift {
+      steps.push(search.step(Run { start: bounds[i - 1], end: bounds[i + 1] }, bounds[i]))
+    }
+  }
+
+  steps
+}
+
+fn Search.rise(self, run: Run, at: Int) -> F64 {
+  after = (@sums[run.end] - @sums[at]) / F64(run.end - at)
+  before = (@sums[at] - @sums[run.start]) / F64(at - run.start)
+  after - before
+}
+
+// How much of the run's variation a step at `at` explains, in units of the noise.
+fn Search.score(self, run: Run, at: Int) -> F64 {
+  size = F64(run.end - run.start)
+  before = F64(at - run.start)
+  gap = before * (@sums[run.end] - @sums[run.start]) - size * (@sums[at] - @sums[run.start])
+  gap * gap / (size * before * (size - before) * @series.variance)
+}
+
+// The same for a straight line.
+fn Search.drift_score(self, run: Run) -> F64 {
+  points = @series.points[run.start..run.end]
+  middle = F64(points.sum(point => point.month)) / F64(points.size)
+  var covariance = 0.0, spread = 0.0
+  for i, point in points {
+    time = F64(point.month) - middle
+    covariance += time * @series.anomalies[run.start + i]
+    spread += time * time
+  }
+
+  covariance * covariance / (spread * @series.variance)
+}
+
+// Whether a straight line does about as well as the one or two steps inside these bounds.
+fn Search.is_drift(self, bounds: [Int]) -> Bool {
+  end = bounds[bounds.size - 1]
+  var steps_score = 0.0
+  for i in 1..bounds.size - 1 {
+    steps_score += @score(Run { start: bounds[i - 1], end }, bounds[i])
+  }
+
+  steps_score < @drift_score(Run { start: bounds[0], end }) + drift_margins[bounds.size - 3]
+}
+
+// A run that's too short to split has a score of zero.
+fn Search.best_split(self, run: Run) -> Split {
+  var best = Split { at: run.start + min_run, score: 0.0 }
+  for at in run.start + min_run..=run.end - min_run {
+    score = @score(run, at)
+    if score > best.score { best = Split { at, score } }
+  }
+
+  best
+}
+
+fn Search.significant_split(self, run: Run) -> Int? {
+  var best = @best_split(run)
+  if best.score >= min_score { return best.at }
+  for start in run.start..run.end - window / 2 by window / 2 {
+    split = @best_split(Run { start, end: min(start + window, run.end) })
+    if split.score > best.score { best = split }
+  }
+
+  if best.score >= min_window_score { best.at } else { none }
+}
+
+// Returns the bounds of the level runs, in order, including the two ends of the series.
+fn Search.divide(self) -> List<Int> {
+  size = @series.points.size
+  var bounds: List<Int> = [0, size], pending: List<Run> = [Run { start: 0, end: size }]
+  while pending.pop() is some(run) {
+    at = @significant_split(run) else continue
+    bounds.push(at)
+    pending.push(Run { start: run.start, end: at })
+    pending.push(Run { start: at, end: run.end })
+  }
+
+  bounds.sort()
+  bounds
+}
+
+// An early split was made without knowing of the later ones. So this moves each to its best place
+// between those beside it, and drops the weakest until all are significant.
+fn Search.prune(self, edit bounds: List<Int>) {
+  loop {
+    var weakest: Int? = none, lowest_score = min_score
+    for i in 1..bounds.size - 1 {
+      split = @best_split(Run { start: bounds[i - 1], end: bounds[i + 1] })
+      bounds[i] = split.at
+      if split.score < lowest_score { (weakest, lowest_score) = (i, split.score) }
+    }
+
+    _ = bounds.remove(weakest else return)
+  }
+}
+
+fn Search.step(self, run: Run, at: Int) -> Step {
+  score = @score(run, at)
+  var first = at, last = at
+  for other in run.start + 1..run.end {
+    if @score(run, other) >= score - date_margin {
+      (first, last) = (min(first, other), max(last, other))
+    }
+  }
+
+  Step {
+    month: @series.points[at].month,
+    earliest: @series.points[first - 1].month + 1,
+    latest: @series.points[last].month,
+    is_rise: @rise(run, at) > 0.0,
+    score,
+  }
+}

@@ -1,0 +1,70 @@
+import ./differences { Point }
+import ./records { Temperature }
+import ./synthetic { difference, step_at }
+
+fn dates(points: List<Point>) -> List<(Int, Bool)> {
+  find(Series(points)).map(step => (Int(step.month), step.is_rise))
+}
+
+test "without noise, each step is found in its month" {
+  expect dates(difference(0, 600, 0.0, _ => 1.0)) == []
+  first = each(3, 100, 299)
+  expect dates(difference(0, 600, 0.0, m => step_at(first, 0.5, m) + step_at(400, -1.0, m)))
+    == [(first, true), (400, false)]
+}
+
+test "a staircase isn't taken for a drift" {
+  points = difference(1, 800, 0.2, m => F64(m / 200) * 1.5)
+  expect dates(points) == [(200, true), (400, true), (600, true)]
+}
+
+test "a step that's undone two years later is found in a long series" {
+  points = difference(2, 1800, 0.3, m => step_at(900, 1.0, m) - step_at(924, 1.0, m))
+  steps = find(Series(points))
+  expect steps.size == 2
+  expect steps[0].is_rise and steps[0].earliest <= 900 <= steps[0].latest
+  expect not steps[1].is_rise and steps[1].earliest <= 924 <= steps[1].latest
+}
+
+test "a step in a gap may be anywhere in the gap" {
+  points = difference(3, 600, 0.1, m => step_at(310, 2.0, m))
+  steps = find(Series(points.filter(point => not (300 <= point.month < 340))))
+  expect steps.map(step => [step.earliest, step.month, step.latest]) == [[300, 340, 340]]
+}
+
+// How many of 200 noisy centuries with this signal have steps that `accepts` accepts.
+fn count_series(signal: fn(Month) -> F64, accepts: fn([Step]) -> Bool) -> Int {
+  var count = 0
+  for seed in 0..200 {
+    count += Int(accepts(find(Series(difference(seed, 1200, 0.4, signal)))))
+  }
+
+  count
+}
+
+test "noise seldom makes a step" {
+  expect count_series(_ => 0.0, steps => not steps.is_empty()) <= 16
+}
+
+test "a gradual drift seldom makes a step" {
+  expect count_series(m => F64(m) / 1200.0, steps => not steps.is_empty()) <= 40
+}
+
+test "a step as small as the noise is nearly always found, and its dates hold the true one" {
+  found = count_series(
+    m => step_at(500, 0.4, m),
+    steps => steps.any(step => step.is_rise and step.earliest <= 500 <= step.latest),
+  )
+  expect found >= 185
+}
+
+test "any series gives steps in order, inside their own dates" (runs: List<(u8, Temperature)>) {
+  var points = List<Point>()
+  for (length, value) in runs {
+    for _ in 0..length % 32 { points.push(Point { month: points.size, value }) }
+  }
+
+  steps = find(Series(points))
+  expect steps.map(step => step.month).is_sorted()
+  expect steps.all(step => step.earliest <= step.month <= step.latest)
+}
