@@ -20,6 +20,10 @@ pub data Reading { month: Month, temperature: Temperature }
 pub data Record { readings: List<Reading> }
   where every i in 1..readings.size { readings[i - 1].month < readings[i].month }
 
+pub fn Record.has(self, month: Month) -> Bool {
+  @readings.get(@readings.partition_point(reading => reading.month < month))?.month == month
+}
+
 pub data Station { id: Text, place: Place, record: Record }
 
 pub fn parse_month(text: Str) -> Month? {

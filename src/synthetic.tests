@@ -2,7 +2,7 @@
 import math { tau }
 import random
 import ./differences { Point }
-import ./records { Degrees, Month }
+import ./records { Degrees, Month, Place, Reading, Record, Station }
 
 pub fn degrees(value: F64) -> Degrees {
   Degrees.from_float(value, :half_even) else panic("a test's temperatures are small")
@@ -23,4 +23,37 @@ pub fn difference(seed: Int, months: Size, noise: F64, signal: fn(Month) -> F64)
   }
 
   points
+}
+
+// Stations that share their weather from month 0 on. Each has its own mean, seasons and noise, and
+// `signal(station, month)` is added to that.
+pub fn network(
+  seed: Int,
+  count: Size,
+  months: Size,
+  signal: fn(Size, Month) -> F64,
+) -> List<Station> {
+  var rng = random.new(seed), weather = List<F64>(), stations = List<Station>()
+  for _ in 0..months { weather.push(1.5 * rng.normal()) }
+  for station in 0..count {
+    mean = 5.0 + 10.0 * rng.float()
+    swing = 7.0 + 3.0 * rng.float()
+    var readings = List<Reading>()
+    for month in 0..months {
+      value = mean - swing * season(month) + weather[month] + 0.2 * rng.normal()
+      readings.push(Reading {
+        month,
+        temperature: degrees(value) + degrees(signal(station, month)),
+      })
+    }
+
+    place = Place { latitude: 50.0 + rng.float(), longitude: rng.float() }
+    stations.push(Station { id: "S{station.zero_pad(2)}", place, record: Record { readings } })
+  }
+
+  stations
+}
+
+pub fn keep_months(edit station: Station, keep: fn(Month) -> Bool) {
+  station.record = Record { readings: station.record.readings.filter(each => keep(each.month)) }
 }

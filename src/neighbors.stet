@@ -1,0 +1,125 @@
+// Chooses the stations that each station is compared with.
+import parallel
+import ./differences { Point }
+import ./records { Month, Place, Record, Station }
+import ./series
+
+const earth_radius_km = 6371.0
+
+// A correlation from fewer shared month-to-month changes than this isn't trusted.
+const min_overlap = 36
+
+pub type Kilometers = F64 where it >= 0.0
+pub type Correlation = F64 where 0.0 <= it <= 1.0
+
+// `wanted` is the number of neighbors to seek for each month of a record.
+pub data Criteria { radius: Kilometers, min_correlation: Correlation, wanted: Int }
+
+// Returns each station's neighbors, in order. Two stations are neighbors if either chose the other.
+pub fn choose(stations: [Station], criteria: Criteria) -> List<List<Size>> {
+  changes = parallel.map(stations, station => monthly_changes(station.record))
+  chosen = parallel.filled_by(stations.size, own => {
+    cover(stations[own].record, ranked(own, stations, changes, criteria), stations, criteria.wanted)
+  })
+
+  var neighbors = List.filled(stations.size, List<Size>())
+  for own, others in chosen {
+    for other in others {
+      neighbors[own].push_unique(other)
+      neighbors[other].push_unique(own)
+    }
+  }
+
+  for edit others in neighbors { others.sort() }
+  neighbors
+}
+
+// The haversine formula.
+fn distance_km(a: Place, b: Place) -> F64 {
+  north = ((b.latitude - a.latitude).to_radians() / 2.0).sin()
+  east = ((b.longitude - a.longitude).to_radians() / 2.0).sin()
+  widths = a.latitude.to_radians().cos() * b.latitude.to_radians().cos()
+
+  // Rounding can take this just past 1 for opposite ends of the earth.
+  2.0 * earth_radius_km * min(north * north + widths * east * east, 1.0).sqrt().asin()
+}
+
+// How much the anomaly rose from the month before. Stations are correlated by these because the
+// seasons would make any two look alike, and because a break spoils only one change.
+type Change { month: Month, value: F64 }
+
+fn monthly_changes(record: Record) -> List<Change> {
+  points =
+    record.readings.map(reading => Point { month: reading.month, value: reading.temperature })
+  anomalies = series.anomalies_of(points)
+  var changes = List<Change>()
+  for i in 1..points.size {
+    if points[i].month == points[i - 1].month + 1 {
+      changes.push(Change { month: points[i].month, value: anomalies[i] - anomalies[i - 1] })
+    }
+  }
+
+  changes
+}
+
+// Changes average about zero, so they aren't centered.
+fn correlation(own: [Change], other: [Change]) -> F64? {
+  var at = 0, overlap = 0, products = 0.0, own_squares = 0.0, other_squares = 0.0
+  for change in own {
+    while at < other.size and other[at].month < change.month { at += 1 }
+    if at == other.size { break }
+    if other[at].month != change.month { continue }
+    overlap += 1
+    products += change.value * other[at].value
+    own_squares += change.value * change.value
+    other_squares += other[at].value * other[at].value
+    at += 1
+  }
+
+  if overlap < min_overlap or own_squares == 0.0 or other_squares == 0.0 { return none }
+  products / (own_squares * other_squares).sqrt()
+}
+
+// The stations that meet the criteria, best correlated first.
+fn ranked(
+  own: Size,
+  stations: [Station],
+  changes: [List<Change>],
+  criteria: Criteria,
+) -> List<Size> {
+  var candidates = List<(Size, F64)>()
+  for other, station in stations {
+    if other == own or distance_km(stations[own].place, station.place) > criteria.radius {
+      continue
+    }
+
+    likeness = correlation(changes[own], changes[other]) else continue
+    if likeness >= criteria.min_correlation { candidates.push((other, likeness)) }
+  }
+
+  candidates.sort_by(((_, likeness)) => -likeness)
+  candidates.map(((other, _)) => other)
+}
+
+type Need { month: Month, neighbors: Int }
+
+// Takes the first `wanted` candidates for each month of the record. Simply taking the best would
+// leave an old record's early years unchecked wherever there are many newer stations.
+fn cover(record: Record, candidates: [Size], stations: [Station], wanted: Int) -> List<Size> {
+  var needs = record.readings.map(reading => Need { month: reading.month, neighbors: wanted })
+  var chosen = List<Size>()
+  for candidate in candidates {
+    var is_useful = false
+    for edit need in needs {
+      if stations[candidate].record.has(need.month) {
+        need.neighbors -= 1
+        is_useful = true
+      }
+    }
+
+    if is_useful { chosen.push(candidate) }
+    needs.retain(need => need.neighbors > 0)
+  }
+
+  chosen
+}
