@@ -1,0 +1,95 @@
+// Decides which station of a pair caused a step. A station that moves leaves a step in all of its
+// pairs, and each of its neighbors has a step in just one. So the station that's common to the most
+// steps is blamed for them, and those can't then count against anyone else.
+import parallel
+import ./breaks { MinSupport }
+import ./records { Month }
+import ./steps { Step }
+
+// Two pairs that date a step this many months apart may still have seen the same one.
+const slack = 2
+
+// The steps in `first` minus `second`.
+pub data Pair { first: Size, second: Size, steps: List<Step> }
+
+// A date at which a station seems to have moved, and the total score of the steps that say so.
+pub data Charge { month: Month, score: F64 }
+
+// A step as one station of its pair sees it. The other station's sighting has the same id.
+type Sighting { id: Size, neighbor: Size, step: Step }
+
+// The evidence that a station moved at the time of its sighting number `anchor`.
+type Case { station: Size, anchor: Size, votes: Size, score: F64 }
+
+// Each station's sightings, with one neighbor's next to each other.
+type Evidence { sightings: List<List<Sighting>>, is_explained: List<Bool> }
+
+fn Evidence.new(station_count: Size, pairs: [Pair]) -> Evidence {
+  var sightings = List.filled(station_count, List<Sighting>()), id = 0
+  for pair in pairs {
+    for step in pair.steps {
+      sightings[pair.first].push(Sighting { id, neighbor: pair.second, step })
+      mirrored = Step { ..step, is_rise: not step.is_rise }
+      sightings[pair.second].push(Sighting { id, neighbor: pair.first, step: mirrored })
+      id += 1
+    }
+  }
+
+  Evidence { sightings, is_explained: List.filled(id, false) }
+}
+
+// The unexplained sightings that fit the anchor's date and direction, one for each neighbor.
+fn Evidence.voters(self, station: Size, anchor: Size) -> List<Sighting> {
+  Sighting { id, step, .. } = @sightings[station][anchor]
+  if @is_explained[id] { return [] }
+  var voters = @sightings[station].filter(other => {
+    other.step.earliest - slack <= step.month <= other.step.latest + slack
+      and other.step.is_rise == step.is_rise
+      and not @is_explained[other.id]
+  })
+
+  voters.dedup_by(voter => voter.neighbor)
+  voters
+}
+
+fn case_of(station: Size, anchor: Size, voters: [Sighting]) -> Case {
+  Case { station, anchor, votes: voters.size, score: voters.sum(voter => voter.step.score) }
+}
+
+fn is_stronger(a: Case, b: Case) -> Bool {
+  (a.votes, a.score, a.station, a.anchor) > (b.votes, b.score, b.station, b.anchor)
+}
+
+fn median_month(voters: [Sighting]) -> Month {
+  voters.map(voter => voter.step.month).sorted()[(voters.size - 1) / 2]
+}
+
+// Returns each station's charges, the best supported first.
+pub fn assign(station_count: Size, pairs: [Pair], min_support: MinSupport) -> List<List<Charge>> {
+  var evidence = Evidence(station_count, pairs)
+  cases = parallel.filled_by(station_count, station => {
+    List
+      .filled_by(evidence.sightings[station].size, anchor => {
+        case_of(station, anchor, evidence.voters(station, anchor))
+      })
+      .filter(case => case.votes >= min_support)
+  })
+
+  var queue = Heap.of(cases.flat_map(own => own), is_stronger)
+  var charges = List.filled(station_count, List<Charge>())
+  while queue.pop(is_stronger) is some(queued) {
+    // A case only ever loses votes, so one that still has all of its own is the strongest.
+    voters = evidence.voters(queued.station, queued.anchor)
+    if voters.size < min_support { continue }
+    current = case_of(queued.station, queued.anchor, voters)
+    if current.votes < queued.votes {
+      queue.push(current, is_stronger)
+      continue
+    }
+
+    for voter in voters { evidence.is_explained[voter.id] = true }
+    charges[current.station].push(Charge { month: median_month(voters), score: current.score })
+  }
+
+  charges
+}

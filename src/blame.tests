@@ -1,0 +1,45 @@
+fn rise(month: Month) -> Step {
+  Step { month, earliest: month, latest: month, is_rise: true, score: 20.0 }
+}
+
+fn fall(month: Month) -> Step { Step { ..rise(month), is_rise: false } }
+
+// The months that each of six stations is blamed for.
+fn blamed(pairs: [(Size, Size, List<Step>)]) -> List<List<Int>> {
+  charges = assign(6, pairs.map(((first, second, steps)) => Pair { first, second, steps }), 3)
+  charges.map(own => own.map(charge => Int(charge.month)))
+}
+
+const nobody: List<List<Int>> = [[], [], [], [], [], []]
+
+test "the station common to the pairs is blamed, whichever side it's on" {
+  expect blamed([(0, 2, [fall(99)]), (1, 2, [fall(100)]), (2, 3, [rise(101)])])
+    == [[], [], [100], [], [], []]
+}
+
+test "steps that differ in direction or in date blame nobody" {
+  expect blamed([(0, 1, [rise(100)]), (0, 2, [rise(100)]), (0, 3, [each(fall(100), rise(110))])])
+    == nobody
+}
+
+test "a step with an uncertain date joins those that are sure of theirs" {
+  vague = Step { ..rise(130), earliest: 90 }
+  expect blamed([(0, 1, [rise(100)]), (0, 2, [rise(100)]), (0, 3, [vague])])[0] == [100]
+}
+
+test "one neighbor can't vote twice" {
+  expect blamed([(0, 1, [rise(100), rise(101), rise(102)]), (0, 2, [rise(101)])]) == nobody
+}
+
+test "a step that's been explained doesn't count against the other station" {
+  // Station 0 is in three affected pairs, but one of them is station 1's doing.
+  pairs: List<(Size, Size, List<Step>)> = [
+    (0, 1, [fall(100)]),
+    (0, 2, [fall(100)]),
+    (0, 3, [fall(100)]),
+    (1, 3, [rise(100)]),
+    (1, 4, [rise(100)]),
+    (1, 5, [rise(100)]),
+  ]
+  expect blamed(pairs) == [[], [100], [], [], [], []]
+}
