@@ -20,9 +20,12 @@ pub data Reading { month: Month, temperature: Temperature }
 pub data Record { readings: List<Reading> }
   where every i in 1..readings.size { readings[i - 1].month < readings[i].month }
 
-pub fn Record.has(self, month: Month) -> Bool {
-  @readings.get(@readings.partition_point(reading => reading.month < month))?.month == month
+// The number of readings before `month`.
+pub fn Record.position(self, month: Month) -> Int {
+  @readings.partition_point(reading => reading.month < month)
 }
+
+pub fn Record.has(self, month: Month) -> Bool { @readings.get(@position(month))?.month == month }
 
 pub data Station { id: Text, place: Place, record: Record }
 

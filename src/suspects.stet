@@ -1,0 +1,86 @@
+// A suspect is a break that hasn't been confirmed yet. This measures one against a neighbor.
+import ./blame { Charge }
+import ./records { Degrees, Month, Record }
+import ./series { Series }
+
+// A station has to keep a level for this many readings before that level can be measured.
+const min_level_readings = 12
+
+// A pair has to share this many of them on each side.
+const min_shared_readings = 6
+
+// Readings further from the break than this add more risk of drift than they take away noise.
+const max_shared_readings = 120
+
+// A neighbor vouches for a step of two standard errors.
+const min_score = 4.0
+
+// The station is at its old level before `first`, and at its new one from `last` on.
+pub data Suspect { month: Month, first: Month, last: Month, score: F64 }
+
+// Returns the suspects in order of time. Charges that are too close to measure apart become one, at
+// the date of the one that's listed first.
+pub fn from_charges(record: Record, charges: [Charge]) -> List<Suspect> {
+  var suspects = List<Suspect>()
+  for charge in charges {
+    at = record.position(charge.month)
+    if edit suspects.first_where(other => {
+      record.position(other.first) - min_level_readings < at
+        and at < record.position(other.last) + min_level_readings
+    }) is some(near) {
+      near.first = min(near.first, charge.month)
+      near.last = max(near.last, charge.month)
+    } else {
+      month = charge.month
+      suspects.push(Suspect { month, first: month, last: month, score: charge.score })
+    }
+  }
+
+  suspects.sort_by(suspect => suspect.month)
+  suspects
+}
+
+pub fn Suspect.is_at_edge(self, record: Record) -> Bool {
+  record.position(@first) < min_level_readings
+    or record.readings.size - record.position(@last) < min_level_readings
+}
+
+// The positions in a series of the level before a suspect, and of the level after it.
+type Sides { start: Int, before_end: Int, after_start: Int, end: Int }
+
+// Shortens the sides so that they hold none of these suspects. Returns false if too little is left.
+fn Sides.avoid(edit self, series: Series, month: Month, others: [Suspect]) -> Bool {
+  for other in others {
+    if other.month <= month {
+      @start = max(@start, series.position(other.last))
+    } else {
+      @end = min(@end, series.position(other.first))
+    }
+  }
+
+  min(@before_end - @start, @end - @after_start) >= min_shared_readings
+}
+
+// Returns the step that the station takes against one neighbor, or none if the two share too few
+// readings to ask. It's zero if the neighbor sees no clear step, or is itself a suspect at the
+// time. `series` is the station minus the neighbor, and `own` has all of the station's suspects.
+pub fn Suspect.measure(self, series: Series, own: [Suspect], neighbors_own: [Suspect]) -> Degrees? {
+  before_end = series.position(@first)
+  after_start = series.position(@last)
+  var sides = Sides {
+    start: max(before_end - max_shared_readings, 0),
+    before_end,
+    after_start,
+    end: min(after_start + max_shared_readings, series.points.size),
+  }
+
+  if not sides.avoid(series, @month, own.filter(other => other.month != @month)) { return none }
+  if not sides.avoid(series, @month, neighbors_own) { return 0 }
+
+  before = series.points[sides.start..before_end]
+  after = series.points[after_start..sides.end]
+  shift = series.shift(before, after) else return 0
+  if shift.score < min_score { return 0 }
+  size = Degrees.from_float(shift.size, :half_even) else panic("temperatures have a small range")
+  size
+}

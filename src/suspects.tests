@@ -1,0 +1,42 @@
+import ./synthetic { difference, network, step_at }
+
+fn at(month: Month) -> Suspect { Suspect { month, first: month, last: month, score: 50.0 } }
+
+fn record() -> Record { network(1, 1, 240, (_, _) => 0.0)[0].record }
+
+test "charges less than a year apart become one suspect" {
+  charges = [100, 95, 111, 123, 30].map(month => Charge { month, score: 50.0 })
+  expect from_charges(record(), charges)
+    == [at(30), Suspect { ..at(100), first: 95, last: 111 }, at(123)]
+}
+
+test "a suspect needs a year of readings on each side" {
+  expect [11, 12, 228, 229].map(month => at(month).is_at_edge(record()))
+    == [true, false, false, true]
+}
+
+test "a step is measured only as far as either station's other suspects" {
+  series = Series(difference(1, 240, 0.0, m => {
+    step_at(50, 3.0, m) + step_at(100, -0.8, m) + step_at(130, 2.0, m)
+  }))
+
+  expect at(100).measure(series, [at(50), at(100)], [at(130)]) == -0.8
+  expect at(100).measure(series, [at(100), at(130)], [at(50)]) == -0.8
+}
+
+test "the unsettled months of a suspect aren't measured" {
+  series = Series(difference(1, 240, 0.0, m => step_at(100, 3.0, m) + step_at(106, -2.0, m)))
+  suspect = Suspect { ..at(100), last: 106 }
+  expect suspect.measure(series, [suspect], []) == 1
+}
+
+test "a neighbor doesn't vouch for noise, or while it's a suspect itself" {
+  series = Series(difference(1, 240, 0.3, m => step_at(200, 1.0, m)))
+  expect at(80).measure(series, [at(80), at(200)], []) == 0
+  expect at(200).measure(series, [at(200)], [at(each(195..=205))]) == 0
+}
+
+test "a neighbor that lacks one side isn't asked" {
+  series = Series(difference(1, 105, 0.3, m => step_at(100, 1.0, m)))
+  expect at(100).measure(series, [at(100)], []) is none
+}
