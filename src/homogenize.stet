@@ -1,0 +1,106 @@
+// The whole search: test every pair, blame stations, and confirm their breaks.
+import parallel
+import ./blame { Pair }
+import ./breaks { Break, MinSupport, Testimony }
+import ./differences
+import ./records { Station }
+import ./series { Series }
+import ./steps
+import ./suspects { Suspect }
+
+// Returns each station's breaks in order of time. `neighbors` lists each station's neighbors.
+pub fn find_breaks(
+  stations: [Station],
+  neighbors: [List<Size>],
+  min_support: MinSupport,
+) -> List<List<Break>> {
+  claim result.size == stations.size
+  claim every station, history in result {
+    every found in history {
+      found.station == station and found.supporters.size >= min_support
+    }
+  }
+
+  charges = blame.assign(stations.size, test_pairs(stations, neighbors), min_support)
+  var suspected = List.filled_by(stations.size, station => {
+    suspects.from_charges(stations[station].record, charges[station])
+  })
+
+  // Dismissing a suspect changes the measurements around it, so this repeats until none is
+  // dismissed. Every break is then measured between breaks that are confirmed too.
+  loop {
+    hearings = parallel.filled_by(stations.size, station => {
+      hear(station, gather_testimony(station, stations, neighbors[station], suspected), min_support)
+    })
+
+    if hearings.all(hearing => hearing.weakest_failure is none) {
+      return hearings.map(hearing => hearing.confirmed)
+    }
+
+    for station, hearing in hearings {
+      if hearing.weakest_failure is some(failed) { suspected[station].retain(s => s != failed) }
+    }
+  }
+}
+
+fn series_of(own: Station, other: Station) -> Series {
+  Series(differences.subtract(own.record, other.record))
+}
+
+fn test_pairs(stations: [Station], neighbors: [List<Size>]) -> List<Pair> {
+  var pairs = List<(Size, Size)>()
+  for first, others in neighbors {
+    for second in others {
+      if first < second { pairs.push((first, second)) }
+    }
+  }
+
+  parallel.map(pairs, ((first, second)) => {
+    Pair { first, second, steps: steps.find(series_of(stations[first], stations[second])) }
+  })
+}
+
+type Inquiry { suspect: Suspect, testimony: Testimony }
+
+// A suspect at either end of the record can't be measured, so it's neither confirmed nor dismissed.
+// It stays to keep its readings out of the other measurements.
+fn gather_testimony(
+  station: Size,
+  stations: [Station],
+  neighbors: [Size],
+  suspected: [List<Suspect>],
+) -> List<Inquiry> {
+  own = suspected[station]
+  var inquiries = own
+    .filter(suspect => not suspect.is_at_edge(stations[station].record))
+    .map(suspect => Inquiry { suspect, testimony: Map() })
+  if inquiries.is_empty() { return inquiries }
+  for neighbor in neighbors {
+    difference = series_of(stations[station], stations[neighbor])
+    for edit inquiry in inquiries {
+      step = inquiry.suspect.measure(difference, own, suspected[neighbor]) else continue
+      inquiry.testimony[neighbor] = step
+    }
+  }
+
+  inquiries
+}
+
+// Only the weakest failure is dismissed in a round, since it may be why the others failed.
+type Hearing { confirmed: List<Break>, weakest_failure: Suspect? }
+
+fn hear(station: Size, inquiries: [Inquiry], min_support: MinSupport) -> Hearing {
+  claim every found in result.confirmed {
+    found.station == station and found.supporters.size >= min_support
+  }
+
+  var confirmed = List<Break>(), failures = List<Suspect>()
+  for inquiry in inquiries {
+    match breaks.confirm(station, inquiry.suspect.month, inquiry.testimony, min_support) {
+      some(found) => confirmed.push(found)
+      none => failures.push(inquiry.suspect)
+    }
+  }
+
+  Hearing { confirmed, weakest_failure: failures.min_by(suspect => suspect.score) }
+}

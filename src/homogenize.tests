@@ -1,0 +1,103 @@
+import ./synthetic { keep_months, network, step_at }
+
+// A true break: a station, a month and a size.
+type Move = (Int, Int, F64)
+
+fn moved(seed: Int, count: Size, moves: [Move]) -> List<Station> {
+  network(seed, count, 360, (station, month) => {
+    moves.sum(((at, start, size)) => if at == station { step_at(start, size, month) } else { 0.0 })
+  })
+}
+
+// Compares every station with every other.
+fn search(stations: [Station], min_support: MinSupport = 3) -> List<Break> {
+  everyone: List<Size> = List.filled_by(stations.size, station => station)
+  neighbors = everyone.map(own => everyone.filter(other => other != own))
+  find_breaks(stations, neighbors, min_support).flat_map(history => history)
+}
+
+// The breaks are these and no others, to within a month and 0.15 degrees.
+fn expect_breaks(found: [Break], moves: [Move]) {
+  expect found.map(each => Int(each.station)) == moves.map(move => move.0)
+  for i, (_, month, size) in moves {
+    expect (found[i].month - month).abs() <= 1
+    expect (F64(found[i].size) - size).abs() <= 0.15
+  }
+}
+
+test "a jump is blamed on its own station, and on no other" {
+  moves: List<Move> = [(each(0, 2, 4), 200, each(-1.0, 1.5))]
+  found = search(moved(each(0..3), 5, moves))
+  expect_breaks(found, moves)
+  expect found[0].supporters.size == 4
+}
+
+test "several stations have several breaks, some at the same time" {
+  moves: List<Move> = [(0, 60, 1.0), (0, 150, -2.0), (0, 250, -1.0), (3, 150, 1.2), (5, 170, -1.0)]
+  expect_breaks(search(moved(each(0..3), 8, moves)), moves)
+}
+
+test "two stations that move together don't drag the others along" {
+  moves: List<Move> = [(1, 100, 1.0), (2, 100, 1.0)]
+  expect_breaks(search(moved(1, 6, moves)), moves)
+}
+
+test "when half of the stations move together, none is adjusted" {
+  expect search(moved(1, 6, [(0, 100, 1.0), (1, 100, 1.0), (2, 100, 1.0)])).is_empty()
+}
+
+test "a jump that too few neighbors can see is left alone" {
+  moves: List<Move> = [(0, 100, 3.0)]
+  expect search(moved(1, each(1..=3), moves)).is_empty()
+  expect_breaks(search(moved(1, 3, moves), min_support: 2), moves)
+
+  var stations = moved(1, 6, moves)
+  for newer in 3..6 { keep_months(edit stations[newer], month => month >= 110) }
+  expect search(stations).is_empty()
+}
+
+test "a step that every station shares isn't a break" {
+  shared = List.filled_by(6, station => (Int(station), 180, 2.0))
+  expect search(moved(each(0..3), 6, shared)).is_empty()
+  expect_breaks(search(moved(1, 6, shared + [(4, 180, -1.0)])), [(4, 180, -1.0)])
+}
+
+type Hundredths = Int where -300 <= it <= 300
+
+// The records start at different times and lack different months, and one has a faint break.
+fn uneven(seed: Int, shared: [(u8, Hundredths)]) -> List<Station> {
+  var stations = network(seed, 4, 120, (station, month) => {
+    own = if station == 1 { step_at(60, 0.4, month) } else { 0.0 }
+    own + shared.sum(((at, size)) => step_at(at % 120, F64(size) / 100.0, month))
+  })
+
+  for i, edit station in stations {
+    keep_months(edit station, month => month >= 9 * i and month % 17 != i)
+  }
+
+  stations
+}
+
+test "no shared steps alter any break" (seed: u8, shared: [(u8, Hundredths); 4]) {
+  expect search(uneven(seed, shared)) == search(uneven(seed, []))
+}
+
+test "a jump during a gap is dated at the first reading after it" {
+  var stations = moved(1, 5, [(0, 130, 1.0)])
+  keep_months(edit stations[0], month => not (100 <= month < 160))
+  expect_breaks(search(stations), [(0, 160, 1.0)])
+}
+
+test "a jump in the last months is left alone, and doesn't spoil the break before it" {
+  expect_breaks(search(moved(1, 5, [(0, 320, 1.0), (0, 352, 4.0)])), [(0, 320, 1.0)])
+}
+
+test "two jumps within a year are one break, or none if they cancel" {
+  found = search(moved(1, 5, [(0, 100, 3.0), (0, 106, -1.0), (1, 200, 3.0), (1, 206, -3.0)]))
+  expect found.size == 1
+  expect_breaks(found, [(0, if found[0].month < 103 { 100 } else { 106 }, 2.0)])
+}
+
+test "a slip in one month isn't a break" {
+  expect search(moved(1, 5, [(0, 100, 15.0), (0, 101, -15.0)])).is_empty()
+}
