@@ -1,17 +1,32 @@
 import cli
+import file_trees
 import io
 import system
+import ./breaks { Break, MinSupport }
+import ./homogenize
 import ./input { Mistake, Network }
+import ./neighbors { Correlation, Criteria, Kilometers }
+import ./output
 
 // Finds artificial jumps in monthly temperature records by comparing neighboring stations, and
 // adjusts the past of the stations that are responsible.
 data Options {
-  stations: cli.File,      // a CSV file with the columns station, latitude and longitude
+  stations: cli.File,  // a CSV file with the columns station, latitude and longitude
   temperatures: cli.File,  // a CSV file with the columns station, month and temperature
-}
+  out: cli.File,  // a new folder, for adjusted.csv and breaks.csv
+  min_support: MinSupport = 3,  // how many neighbors have to agree on a break
+  neighbor_count: Int = 20,  // how many neighbors to seek for each month
+  radius: Kilometers = 500.0,  // how far away a neighbor may be
+  min_correlation: Correlation = 0.5,  // how closely a neighbor has to follow the station
+} where min_support <= neighbor_count, "--min-support is above --neighbors"
 
 Options is cli.Cli {
-  stations as "--stations FILE", temperatures as "--temperatures FILE"
+  stations as "--stations FILE",
+  temperatures as "--temperatures FILE",
+  out as "-o --out FOLDER",
+  neighbor_count as "--neighbors N",
+  radius as "--radius KM",
+  min_correlation as "--min-correlation R"
 }
 
 type Failure { exit_code: u8, message: Text }
@@ -24,14 +39,67 @@ fn mistake_in(file: cli.File, mistake: Mistake) -> Failure {
   Failure { exit_code: 1, message: "{file.text()}, line {mistake.line}: {mistake.message}" }
 }
 
+// The folder appears whole or not at all, and never replaces anything. So the records always come
+// with their own log, and can't overwrite an input.
+fn save(out: cli.File, temperatures: Str, network: Network, histories: [List<Break>]) {
+  options = system.TreeOptions { max_total_bytes: Size.largest(), mode: 0o666 }
+  file_trees.save_tree_with(out.path(), options, (edit folder) => {
+    folder.add_file("breaks.csv", add => add(output.break_log(network, histories)))
+    folder.add_file("adjusted.csv", add => {
+      output.write_adjusted(temperatures, network, histories, add) catch Mistake(_) {
+        panic("these rows have been read once already")
+      }
+    })
+  }) catch e {
+    fail Failure { exit_code: 3, message: "can't save {out.text()}: {e.operator_message()}" }
+  }
+}
+
+fn warn_of_unchecked(network: Network, nearby: [List<Size>], min_support: MinSupport) {
+  for position, station in network.stations {
+    count = nearby[position].size
+    if count < min_support and not station.record.readings.is_empty() {
+      found = count.with_noun("neighbor", "neighbors")
+      io.print_error(
+        "homogenize: {station.id} wasn't checked: it has {found} and needs {min_support}"
+      )
+    }
+  }
+}
+
+fn summary(histories: [List<Break>]) -> Text {
+  found = histories.sum(history => history.size).with_noun("break", "breaks")
+  adjusted = histories.count(history => not history.is_empty())
+  "Found {found} at {adjusted} of {histories.size.with_noun("station", "stations")}."
+}
+
 fn run(options: Options) {
+  // Saving would refuse this too, but only after all of the work.
+  is_taken = io.exists(options.out.path()) catch e {
+    fail Failure { exit_code: 3, message: e.unquoted() }
+  }
+
+  if is_taken {
+    fail Failure { exit_code: 3, message: "{options.out.text()} already exists: name a new folder" }
+  }
+
   var network = Network(read(options.stations)) catch Mistake(mistake) {
     fail mistake_in(options.stations, mistake)
   }
 
   temperatures = read(options.temperatures)
   network.read_temperatures(temperatures) catch e { fail mistake_in(options.temperatures, e) }
-  Console.print("Read {network.stations.size.with_noun("station", "stations")}.")
+
+  nearby = neighbors.choose(network.stations, Criteria {
+    radius: options.radius,
+    min_correlation: options.min_correlation,
+    wanted: options.neighbor_count,
+  })
+
+  warn_of_unchecked(network, nearby, options.min_support)
+  histories = homogenize.find_breaks(network.stations, nearby, options.min_support)
+  save(options.out, temperatures, network, histories)
+  Console.print(summary(histories))
 }
 
 fn main() -> u8 {

@@ -1,12 +1,128 @@
 // These tests run the real main on a simulated machine.
-import server/scenarios { CommandResult, run_command, write_file }
+import server/scenarios {
+  CommandResult, check_all_or_nothing, check_concurrent, read_file, run_command, write_file,
+}
+import ./records { Station }
+import ./synthetic { keep_months, network, step_at }
 
-const command = "--stations stations.csv --temperatures temperatures.csv"
+const command = "--stations stations.csv --temperatures temperatures.csv --out out"
 const one_station = "station,latitude,longitude\nA,50,0\n"
 
 fn with_files(stations: Str, temperatures: Str, scene: fn()) {
   files = [("stations.csv", stations.bytes), ("temperatures.csv", temperatures.bytes)]
   scenarios.run(main, autostart: false, files: files, scene)
+}
+
+fn temperatures_csv(stations: [Station]) -> Text {
+  var text = "station,month,temperature\n"
+  for station in stations {
+    for reading in station.record.readings {
+      text.add("{station.id},{records.month_text(reading.month)},{reading.temperature}\n")
+    }
+  }
+
+  text
+}
+
+fn with_network(stations: [Station], scene: fn()) {
+  rows = stations.map(each => "{each.id},{each.place.latitude},{each.place.longitude}\n")
+  with_files("station,latitude,longitude\n{rows.join("")}", temperatures_csv(stations), scene)
+}
+
+fn saved(name: Str) -> Text { read_file("out/{name}") else panic("{name} wasn't saved") }
+
+// Station S02 reads two degrees warmer from 0006-01 on, and lacks every tenth month.
+fn one_jump() -> List<Station> {
+  var stations = network(1, 5, 120, (at, m) => if at == 2 { step_at(72, 2.0, m) } else { 0.0 })
+  keep_months(edit stations[2], month => month % 10 != 0)
+  stations
+}
+
+test "the station that jumped has its past adjusted by the size in the log" with scenarios {
+  with_network(one_jump(), () => {
+    expect run_command(command) == CommandResult { stdout: "Found 1 break at 1 of 5 stations.\n" }
+    [_, line] = saved("breaks.csv").lines() else panic("the log has one break")
+    cells = line.split(',').list()
+    expect [cells[0], cells[1], cells[3], cells[4]] == ["S02", "0006-01", "4", "S00;S01;S03;S04"]
+    size = records.Degrees.read(cells[2]) else panic("that's a size")
+    expect 1.9 <= size <= 2.1
+
+    var expected = one_jump()
+    expected[2].record = records.Record {
+      readings: expected[2].record.readings.map(each => {
+        records.Reading {
+          ..each,
+          temperature: each.temperature + if each.month < 72 { size } else { 0 },
+        }
+      }),
+    }
+
+    expect saved("adjusted.csv") == temperatures_csv(expected)
+  })
+}
+
+test "a step that every station shares stays in the records" with scenarios {
+  stations = network(1, 5, 120, (_, month) => step_at(72, 2.0, month))
+  with_network(stations, () => {
+    expect run_command(command) == CommandResult { stdout: "Found 0 breaks at 0 of 5 stations.\n" }
+    expect saved("adjusted.csv") == temperatures_csv(stations)
+    expect saved("breaks.csv").lines().size == 1
+  })
+}
+
+test "a station with too few neighbors is named, and left alone" with scenarios {
+  (option, shortfall) = each(
+    ("--min-support 5", "4 neighbors and needs 5"),
+    ("--radius 1", "0 neighbors and needs 3"),
+    ("--min-correlation 1", "0 neighbors and needs 3"),
+  )
+  with_network(one_jump(), () => {
+    result = run_command("{command} {option}")
+    expect result.exit_code == 0
+    expect result.stderr.lines()[2] == "homogenize: S02 wasn't checked: it has {shortfall}"
+    expect saved("adjusted.csv") == temperatures_csv(one_jump())
+  })
+}
+
+test "the order of the rows doesn't change the log" with scenarios {
+  with_network(one_jump(), () => {
+    expect run_command(command).exit_code == 0
+    for name in ["stations.csv", "temperatures.csv"] {
+      text = read_file(name) else panic("the test wrote it")
+      lines = text.lines()
+      write_file(name, "{lines[0]}\n{lines[1..].reversed().join("\n")}")
+    }
+
+    expect run_command("{command}2").exit_code == 0
+    expect read_file("out2/breaks.csv") == saved("breaks.csv")
+  })
+}
+
+const one_reading = "station,month,temperature\nA,1950-01,1\n"
+
+test "nothing that exists is replaced" with scenarios {
+  name = each("temperatures.csv", ".")
+  with_files(one_station, one_reading, () => {
+    expect run_command(command.replace("--out out", "--out {name}")) == CommandResult {
+      exit_code: 3,
+      stderr: "homogenize: {name} already exists: name a new folder\n",
+    }
+
+    expect read_file("temperatures.csv") == one_reading
+  })
+}
+
+test "whatever fails, both files are saved or neither is" with scenarios {
+  with_files(one_station, one_reading, () => check_all_or_nothing(command))
+}
+
+test "two runs can't mix their files in one folder" with scenarios {
+  with_files(one_station, one_reading, () => {
+    write_file("other.csv", "{one_reading}A,1950-02,2\n")
+    check_concurrent(command, command.replace("temperatures.csv", "other.csv"), busy: [
+      "can't save",
+    ])
+  })
 }
 
 test "a mistake in a file is reported with its place" with scenarios {
@@ -24,11 +140,15 @@ test "a mistake in a file is reported with its place" with scenarios {
   })
 }
 
-test "a missing file or option is reported" with scenarios {
+test "a missing file or a wrong option is reported" with scenarios {
   with_files(one_station, "", () => {
     expect run_command(command.replace("temperatures.csv", "x"))
       == CommandResult { exit_code: 2, stderr: "homogenize: x: no such file or folder\n" }
     expect run_command("").exit_code == 2
+    for wrong in ["--min-support 1", "--neighbors 2", "--radius -1", "--min-correlation 2"] {
+      expect run_command("{command} {wrong}").exit_code == 2
+    }
+
     expect run_command("--help").stdout.contains("--stations FILE")
   })
 }
