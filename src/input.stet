@@ -1,6 +1,8 @@
 // Reads the data desk's CSV files.
 import csv
-import ./records { Latitude, Longitude, Month, Place, Reading, Record, Station, Temperature }
+import ./records {
+  KnownChange, Latitude, Longitude, Month, Place, Reading, Record, Station, Temperature,
+}
 
 // A mistake in one of the files.
 pub data Mistake { line: Int, message: Text }
@@ -21,9 +23,12 @@ fn csv_mistake(e: csv.ParseError) -> Mistake {
   Mistake { line: e.line, message: "{e.kind.message()}" }
 }
 
-fn Table.column(self, name: Str) -> Int {
+fn Table.find_column(self, name: Str) -> Int? {
   @reader.names.find_where(heading => heading.trim().equals_no_case_ascii(name))
-    else fail Mistake { line: 1, message: "there's no column named {name}" }
+}
+
+fn Table.column(self, name: Str) -> Int {
+  @find_column(name) else fail Mistake { line: 1, message: "there's no column named {name}" }
 }
 
 pub data TemperatureColumns { station: Int, month: Int, temperature: Int }
@@ -100,6 +105,22 @@ pub fn Network.new(text: Str) -> Network {
   var positions = Map<Text, Size>()
   for position, station in stations { positions[station.id] = position }
   Network { stations, positions }
+}
+
+pub fn Network.read_changes(edit self, text: Str) {
+  var rows = Table(text)
+  station_column = rows.column("station")
+  month_column = rows.column("month")
+  description_column = rows.find_column("description")
+  while rows.next() {
+    station = rows.station(station_column, self)
+    description = if description_column is some(column) { rows.cell(column) } else { "" }
+    @stations[station].changes.push(KnownChange { month: rows.month(month_column), description })
+  }
+
+  for edit station in @stations {
+    station.changes.sort_by(change => (change.month, change.description[..]))
+  }
 }
 
 type Entry { line: Int, month: Month, temperature: Temperature? }

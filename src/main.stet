@@ -13,6 +13,7 @@ import ./output
 data Options {
   stations: cli.File,  // a CSV file with the columns station, latitude and longitude
   temperatures: cli.File,  // a CSV file with the columns station, month and temperature
+  changes: cli.File?,  // a CSV file of known equipment changes: station, month and description
   out: cli.File,  // a new folder, for adjusted.csv and breaks.csv
   min_support: MinSupport = 3,  // how many neighbors have to agree on a break
   neighbor_count: Int = 20,  // how many neighbors to seek for each month
@@ -23,6 +24,7 @@ data Options {
 Options is cli.Cli {
   stations as "--stations FILE",
   temperatures as "--temperatures FILE",
+  changes as "--changes FILE",
   out as "-o --out FOLDER",
   neighbor_count as "--neighbors N",
   radius as "--radius KM",
@@ -89,6 +91,9 @@ fn run(options: Options) {
 
   temperatures = read(options.temperatures)
   network.read_temperatures(temperatures) catch e { fail mistake_in(options.temperatures, e) }
+  if options.changes is some(file) {
+    network.read_changes(read(file)) catch Mistake(mistake) { fail mistake_in(file, mistake) }
+  }
 
   nearby = neighbors.choose(network.stations, Criteria {
     radius: options.radius,

@@ -61,6 +61,32 @@ test "the station that jumped has its past adjusted by the size in the log" with
   })
 }
 
+test "the log names the known change nearest to a break, within five readings" with scenarios {
+  (rows, expected) = each(
+    ("S02,0005-10,paint\nS02,0006-02,new screen\nS02,0002-01,moved", "0006-02 new screen"),
+    ("S02,0006-06,", "0006-06"),
+    ("S02,0006-07,late", ""),
+  )
+  with_network(one_jump(), () => {
+    write_file("changes.csv", "station,month,description\n{rows}\n")
+    expect run_command("{command} --changes changes.csv").exit_code == 0
+    [_, line] = saved("breaks.csv").lines() else panic("the log has one break")
+    expect line.starts_with("S02,0006-01,") and line.ends_with(",{expected}")
+  })
+}
+
+test "a mistake in the known changes is refused, and nothing is saved" with scenarios {
+  with_network(one_jump(), () => {
+    write_file("changes.csv", "station,month\nS02,0006-01\nS02,June\n")
+    expect run_command("{command} --changes changes.csv") == CommandResult {
+      exit_code: 1,
+      stderr: "homogenize: changes.csv, line 3: expected a month such as 1950-01, but found \"June\"\n",
+    }
+
+    expect read_file("out/breaks.csv") is none
+  })
+}
+
 test "a step that every station shares stays in the records" with scenarios {
   stations = network(1, 5, 120, (_, month) => step_at(72, 2.0, month))
   with_network(stations, () => {

@@ -3,7 +3,7 @@ import csv
 import ./adjust
 import ./breaks { Break }
 import ./input { Network, Table }
-import ./records
+import ./records { KnownChange }
 
 const flush_bytes = 64 * 1024
 
@@ -39,21 +39,28 @@ pub fn write_adjusted<E>(
 
 pub fn break_log(network: Network, histories: [List<Break>]) -> Text {
   var out = csv.Writer.for_programs(',', line_ending: :lf)
-  out.write_row(["station", "month", "size", "support", "neighbors", "steps"])
+  out.write_row(["station", "month", "size", "support", "neighbors", "steps", "known_change"])
   for history in histories {
     for found in history {
+      station = network.stations[found.station]
       out.write_row([
-        network.stations[found.station].id,
+        station.id,
         records.month_text(found.month),
         found.size.text(),
         "{found.supporters.size}",
         list_cell(found.supporters.map((neighbor, _) => network.stations[neighbor].id)),
         list_cell(found.supporters.map((_, step) => step.text())),
+        change_cell(station.change_near(found.month)),
       ])
     }
   }
 
   out.take_text()
+}
+
+fn change_cell(change: KnownChange?) -> Text {
+  known = change else return ""
+  "{records.month_text(known.month)} {known.description}".trim_end()
 }
 
 // Joins items with semicolons, and quotes any that has one itself.

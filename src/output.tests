@@ -43,8 +43,8 @@ test "a file that's written in several pieces is whole" {
 
 test "the log has each break with its size and its supporters" {
   expect break_log(Network(stations), [[break_at("1950-04", -1.5)], [], []]) == """
-    station,month,size,support,neighbors,steps
-    A,1950-04,-1.50,2,"B;""C;1\"\"\",-1.60;-1.40
+    station,month,size,support,neighbors,steps,known_change
+    A,1950-04,-1.50,2,"B;""C;1\"\"\",-1.60;-1.40,
 
     """
 }

@@ -27,7 +27,21 @@ pub fn Record.position(self, month: Month) -> Int {
 
 pub fn Record.has(self, month: Month) -> Bool { @readings.get(@position(month))?.month == month }
 
-pub data Station { id: Text, place: Place, record: Record }
+// A known change of equipment, which may or may not have caused a break.
+pub data KnownChange { month: Month, description: Text }
+
+pub data Station { id: Text, place: Place, record: Record, changes: List<KnownChange> = [] }
+
+// Station histories are often a few months out.
+const max_readings_from_change = 5
+
+// The known change that best explains a break in this month, if any does.
+pub fn Station.change_near(self, month: Month) -> KnownChange? {
+  at = @record.position(month)
+  @changes
+    .filter(change => (@record.position(change.month) - at).abs() <= max_readings_from_change)
+    .min_by(change => (change.month - month).abs())
+}
 
 pub fn parse_month(text: Str) -> Month? {
   date = try time.YearMonth.parse(text)
