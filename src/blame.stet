@@ -3,7 +3,7 @@
 // steps is blamed for them, and those can't then count against anyone else.
 import parallel
 import ./breaks { MinSupport }
-import ./records { Month }
+import ./records { Month, Station }
 import ./steps { Step }
 
 // Two pairs that date a step this many months apart may still have seen the same one.
@@ -60,14 +60,20 @@ fn is_stronger(a: Case, b: Case) -> Bool {
   (a.votes, a.score, a.station, a.anchor) > (b.votes, b.score, b.station, b.anchor)
 }
 
-fn median_month(voters: [Sighting]) -> Month {
-  voters.map(voter => voter.step.month).sorted()[(voters.size - 1) / 2]
+// The median of the voters' dates, unless most of them also fit a known change.
+fn agreed_month(station: Station, voters: [Sighting]) -> Month {
+  median = voters.map(voter => voter.step.month).sorted()[(voters.size - 1) / 2]
+  station.changes
+      .map(change => change.month)
+      .filter(month => 2 * voters.count(voter => voter.step.fits(month)) > voters.size)
+      .min_by(month => (month - median).abs())
+    else median
 }
 
 // Returns each station's charges, the best supported first.
-pub fn assign(station_count: Size, pairs: [Pair], min_support: MinSupport) -> List<List<Charge>> {
-  var evidence = Evidence(station_count, pairs)
-  cases = parallel.filled_by(station_count, station => {
+pub fn assign(stations: [Station], pairs: [Pair], min_support: MinSupport) -> List<List<Charge>> {
+  var evidence = Evidence(stations.size, pairs)
+  cases = parallel.filled_by(stations.size, station => {
     List
       .filled_by(evidence.sightings[station].size, anchor => {
         case_of(station, anchor, evidence.voters(station, anchor))
@@ -76,7 +82,7 @@ pub fn assign(station_count: Size, pairs: [Pair], min_support: MinSupport) -> Li
   })
 
   var queue = Heap.of(cases.flat_map(own => own), is_stronger)
-  var charges = List.filled(station_count, List<Charge>())
+  var charges = List.filled(stations.size, List<Charge>())
   while queue.pop(is_stronger) is some(queued) {
     // A case only ever loses votes, so one that still has all of its own is the strongest.
     voters = evidence.voters(queued.station, queued.anchor)
@@ -88,7 +94,8 @@ pub fn assign(station_count: Size, pairs: [Pair], min_support: MinSupport) -> Li
     }
 
     for voter in voters { evidence.is_explained[voter.id] = true }
-    charges[current.station].push(Charge { month: median_month(voters), score: current.score })
+    month = agreed_month(stations[current.station], voters)
+    charges[current.station].push(Charge { month, score: current.score })
   }
 
   charges

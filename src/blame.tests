@@ -1,3 +1,5 @@
+import ./synthetic { network }
+
 fn rise(month: Month) -> Step {
   Step { month, earliest: month, latest: month, is_rise: true, score: 20.0 }
 }
@@ -6,7 +8,9 @@ fn fall(month: Month) -> Step { Step { ..rise(month), is_rise: false } }
 
 // The months that each of six stations is blamed for.
 fn blamed(pairs: [(Size, Size, List<Step>)]) -> List<List<Int>> {
-  charges = assign(6, pairs.map(((first, second, steps)) => Pair { first, second, steps }), 3)
+  stations = network(1, 6, 0, (_, _) => 0.0)
+  charges =
+    assign(stations, pairs.map(((first, second, steps)) => Pair { first, second, steps }), 3)
   charges.map(own => own.map(charge => Int(charge.month)))
 }
 

@@ -3,7 +3,7 @@ import parallel
 import ./blame { Pair }
 import ./breaks { Break, MinSupport, Testimony }
 import ./differences
-import ./records { Station }
+import ./records { Month, Station }
 import ./series { Series }
 import ./steps
 import ./suspects { Suspect }
@@ -21,7 +21,7 @@ pub fn find_breaks(
     }
   }
 
-  charges = blame.assign(stations.size, test_pairs(stations, neighbors), min_support)
+  charges = blame.assign(stations, test_pairs(stations, neighbors), min_support)
   var suspected = List.filled_by(stations.size, station => {
     suspects.from_charges(stations[station].record, charges[station])
   })
@@ -56,8 +56,15 @@ fn test_pairs(stations: [Station], neighbors: [List<Size>]) -> List<Pair> {
   }
 
   parallel.map(pairs, ((first, second)) => {
-    Pair { first, second, steps: steps.find(series_of(stations[first], stations[second])) }
+    known = (stations[first].changes + stations[second].changes).map(change => change.month)
+    Pair { first, second, steps: steps.find(series_of(stations[first], stations[second]), known) }
   })
+}
+
+// If only the neighbor had its equipment changed then, their step is no evidence against the
+// station.
+fn is_excused_by(station: Station, neighbor: Station, month: Month) -> Bool {
+  neighbor.change_near(month) is not none and station.change_near(month) is none
 }
 
 type Inquiry { suspect: Suspect, testimony: Testimony }
@@ -79,7 +86,8 @@ fn gather_testimony(
     difference = series_of(stations[station], stations[neighbor])
     for edit inquiry in inquiries {
       step = inquiry.suspect.measure(difference, own, suspected[neighbor]) else continue
-      inquiry.testimony[neighbor] = step
+      is_excused = is_excused_by(stations[station], stations[neighbor], inquiry.suspect.month)
+      inquiry.testimony[neighbor] = if is_excused { 0 } else { step }
     }
   }
 

@@ -1,3 +1,4 @@
+import ./records { KnownChange }
 import ./synthetic { keep_months, network, step_at }
 
 // A true break: a station, a month and a size.
@@ -100,4 +101,52 @@ test "two jumps within a year are one break, or none if they cancel" {
 
 test "a slip in one month isn't a break" {
   expect search(moved(1, 5, [(0, 100, 15.0), (0, 101, -15.0)])).is_empty()
+}
+
+fn document(edit station: Station, month: Month) {
+  station.changes.push(KnownChange { month, description: "new sensor" })
+}
+
+test "a known change without a step, or with one that all share, adjusts nothing" {
+  size = each(0.0, 2.0)
+  var stations = moved(1, 6, List.filled_by(6, station => (Int(station), 180, size)))
+  for station in 0..each(1, 6) { document(edit stations[station], 180) }
+  expect search(stations).is_empty()
+}
+
+test "a known change needs the same support as any other break" {
+  var stations = moved(1, 3, [(0, 180, 2.0)])
+  document(edit stations[0], 180)
+  expect search(stations).is_empty()
+}
+
+test "a known change doesn't move a break whose date is clear" {
+  var stations = moved(1, 5, [(0, 180, 2.0)])
+  document(edit stations[0], each(0, 150, 178, 183, 999))
+  expect search(stations).map(found => Int(found.month)) == [180]
+}
+
+test "when every station's equipment is changed, the one that jumps is still adjusted" {
+  var stations = moved(1, 6, [(3, 180, 1.0)])
+  for edit station in stations { document(edit station, 180) }
+  expect_breaks(search(stations), [(3, 180, 1.0)])
+}
+
+test "stations that kept their equipment aren't blamed for the many that changed theirs" {
+  var stations = moved(1, 7, List.filled_by(5, station => (Int(station), 180, 1.0)))
+  for station in 0..5 { document(edit stations[station], 180) }
+  expect search(stations).is_empty()
+}
+
+test "a faint break is found more often at a known change, and gets its date" {
+  var unaided = 0, dated = 0
+  for seed in 0..30 {
+    // A pair's score for this is about 9, which is enough only at a known date.
+    var stations = moved(seed, 7, [(0, 180, 0.09)])
+    unaided += Int(search(stations).any(found => found.station == 0))
+    document(edit stations[0], 180)
+    dated += Int(search(stations).any(found => found.station == 0 and found.month == 180))
+  }
+
+  expect dated > unaided and dated >= 15
 }

@@ -6,6 +6,9 @@ import ./series { Series }
 // Noise alone reaches this score somewhere in about one century-long series in twenty.
 const min_score = 12.0
 
+// A known date gives noise just one chance, and it reaches this score about one time in a hundred.
+const min_known_score = 6.6
+
 // A split whose score is within this of the best can't be ruled out, at about 95% confidence.
 const date_margin = 7.5
 
@@ -23,6 +26,8 @@ const min_window_score = 18.0
 // `month` is the likeliest first month at the new level, and any from `earliest` to `latest` fits.
 pub data Step { month: Month, earliest: Month, latest: Month, is_rise: Bool, score: F64 }
 
+pub fn Step.fits(self, month: Month) -> Bool { @earliest <= month <= @latest }
+
 // The positions from `start` up to `end`.
 type Run { start: Int, end: Int }
 type Split { at: Int, score: F64 }
@@ -30,7 +35,9 @@ type Split { at: Int, score: F64 }
 // `sums[i]` is the total of the first i anomalies.
 type Search { series: read Series, sums: List<F64> }
 
-pub fn find(series: Series) -> List<Step> {
+// Returns the steps that the series shows by itself, in order, and then any fainter ones at the
+// months of known changes.
+pub fn find(series: Series, known: [Month] = []) -> List<Step> {
   var sums: List<F64> = [0.0]
   for i, value in series.anomalies { sums.push(sums[i] + value) }
   search = Search { series, sums }
@@ -47,7 +54,21 @@ pub fn find(series: Series) -> List<Step> {
     }
   }
 
+  for month in known {
+    if steps.any(step => step.fits(month)) { continue }
+    if search.known_step(bounds, month) is some(step) { steps.push(step) }
+  }
+
   steps
+}
+
+fn Search.known_step(self, bounds: [Int], month: Month) -> Step? {
+  at = @series.position(month)
+  next = try bounds.find_where(bound => bound > at)
+  run = Run { start: bounds[next - 1], end: bounds[next] }
+  if min(at - run.start, run.end - at) < min_run { return none }
+  if @score(run, at) < min_known_score or @is_drift([run.start, at, run.end]) { return none }
+  @step_between(run, at, at, at)
 }
 
 fn Search.rise(self, run: Run, at: Int) -> F64 {
@@ -150,11 +171,15 @@ fn Search.step(self, run: Run, at: Int) -> Step {
     }
   }
 
+  @step_between(run, first, at, last)
+}
+
+fn Search.step_between(self, run: Run, first: Int, at: Int, last: Int) -> Step {
   Step {
     month: @series.points[at].month,
     earliest: @series.points[first - 1].month + 1,
     latest: @series.points[last].month,
     is_rise: @rise(run, at) > 0.0,
-    score,
+    score: @score(run, at),
   }
 }

@@ -60,7 +60,18 @@ def make_country():
                 if luck < 0.98:
                     cell = "" if luck > 0.95 else f"{value:.1f}"
                     temperatures.write(f"{name},{month_text(month)},{cell}\n")
+    write_changes(truth)
     return truth
+
+
+def write_changes(truth):
+    """A third of the breaks are known, and each station has two known changes that did nothing."""
+    with open("changes.csv", "w") as changes:
+        changes.write("station,month\n")
+        for name, moves in truth.items():
+            known = [month for month in moves if rng.random() < 1 / 3]
+            for month in known + rng.sample(range(MONTHS), 2):
+                changes.write(f"{name},{month_text(month)}\n")
 
 
 def read_log():
@@ -112,7 +123,7 @@ def root_mean_square(values):
 truth = make_country()
 started = time.monotonic()
 inputs = ["--stations", "stations.csv", "--temperatures", "temperatures.csv"]
-subprocess.run([os.environ["PROGRAM"], *inputs, "--out", "out"], check=True)
+subprocess.run([os.environ["PROGRAM"], *inputs, "--changes", "changes.csv", "--out", "out"], check=True)
 print(f"{STATIONS} stations and {YEARS} years took {time.monotonic() - started:.1f} s")
 found = read_log()
 check_records(found)
