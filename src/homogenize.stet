@@ -15,31 +15,44 @@ pub fn find_breaks(
   min_support: MinSupport,
 ) -> List<List<Break>> {
   claim result.size == stations.size
-  claim every station, history in result {
-    every found in history {
-      found.station == station and found.supporters.size >= min_support
-    }
-  }
+  claim every station, history in result { is_supported(history, station, min_support) }
 
   charges = blame.assign(stations, test_pairs(stations, neighbors), min_support)
   var suspected = List.filled_by(stations.size, station => {
     suspects.from_charges(stations[station].record, charges[station])
   })
 
-  // Dismissing a suspect changes the measurements around it, so this repeats until none is
-  // dismissed. Every break is then measured between breaks that are confirmed too.
-  loop {
-    hearings = parallel.filled_by(stations.size, station => {
+  // Dismissing a suspect changes the measurements around it, so the station and its neighbors
+  // are heard again, until none is dismissed.
+  var hearings = List.filled(stations.size, Hearing { confirmed: [], weakest_failure: none })
+  everyone: List<Size> = List.filled_by(stations.size, station => station)
+  var pending = everyone
+  while not pending.is_empty() {
+    invariant every at, hearing in hearings { is_supported(hearing.confirmed, at, min_support) }
+
+    heard = parallel.map(pending, station => {
       hear(station, gather_testimony(station, stations, neighbors[station], suspected), min_support)
     })
 
-    if hearings.all(hearing => hearing.weakest_failure is none) {
-      return hearings.map(hearing => hearing.confirmed)
+    for i, station in pending {
+      invariant every at, hearing in hearings { is_supported(hearing.confirmed, at, min_support) }
+
+      hearings[station] = heard[i]
+      if heard[i].weakest_failure is some(failed) { suspected[station].retain(s => s != failed) }
     }
 
-    for station, hearing in hearings {
-      if hearing.weakest_failure is some(failed) { suspected[station].retain(s => s != failed) }
-    }
+    pending = everyone.filter(station => {
+      hearings[station].weakest_failure is not none
+        or neighbors[station].any(neighbor => hearings[neighbor].weakest_failure is not none)
+    })
+  }
+
+  hearings.map(hearing => hearing.confirmed)
+}
+
+spec fn is_supported(history: [Break], station: Int, min_support: Int) -> Bool {
+  every found in history {
+    found.station == station and found.supporters.size >= min_support
   }
 }
 
@@ -98,9 +111,7 @@ fn gather_testimony(
 type Hearing { confirmed: List<Break>, weakest_failure: Suspect? }
 
 fn hear(station: Size, inquiries: [Inquiry], min_support: MinSupport) -> Hearing {
-  claim every found in result.confirmed {
-    found.station == station and found.supporters.size >= min_support
-  }
+  claim is_supported(result.confirmed, station, min_support)
 
   var confirmed = List<Break>(), failures = List<Suspect>()
   for inquiry in inquiries {
