@@ -9,6 +9,9 @@ const earth_radius_km = 6371.0
 // A correlation from fewer shared month-to-month changes than this isn't trusted.
 const min_overlap = 36
 
+// Changes whose squares add up to less than this are only the arithmetic's rounding errors.
+const min_squares = 1e-12
+
 pub type Kilometers = F64 where it >= 0.0
 pub type Correlation = F64 where 0.0 <= it <= 1.0
 
@@ -76,7 +79,7 @@ fn correlation(own: [Change], other: [Change]) -> F64? {
     at += 1
   }
 
-  if overlap < min_overlap or own_squares == 0.0 or other_squares == 0.0 { return none }
+  if overlap < min_overlap or min(own_squares, other_squares) < min_squares { return none }
   products / (own_squares * other_squares).sqrt()
 }
 

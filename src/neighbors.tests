@@ -45,3 +45,19 @@ test "a worse neighbor is taken only for months that the better ones lack" {
   for newer in 1..=3 { keep_months(edit stations[newer], month => month >= 120) }
   expect cover(stations[0].record, [1, 2, 3, 4, 5, 6], stations, 2) == [1, 2, 4, 5]
 }
+
+test "records that repeat exactly each year aren't correlated by their rounding errors" {
+  var stations = network(1, 2, 360, (_, _) => 0.0)
+  for edit station in stations {
+    station.record = Record {
+      readings: station.record.readings.map(each => {
+        records.Reading {
+          ..each,
+          temperature: synthetic.degrees(synthetic.season(each.month % 12)),
+        }
+      }),
+    }
+  }
+
+  expect choose(stations, criteria) == [[], []]
+}
