@@ -150,3 +150,46 @@ test "a faint break is found more often at a known change, and gets its date" {
 
   expect dated > unaided and dated >= 15
 }
+
+type Position = Int where 0 <= it < 5
+type Early = Int where 0 <= it < 150
+
+type Mishap =
+  | jump(Position, Early, Hundredths)
+  | gap(Position, Early, Early)
+  | known(Position, Early)
+
+test "whatever befalls the stations, breaks are in order and have readings on both sides" (
+  seed: u8,
+  mishaps: [Mishap; 12],
+) {
+  // A cold climate leaves room for twelve rises within the range of a Temperature.
+  var stations = network(seed, 5, 150, (station, month) => {
+    -20.0 + mishaps.sum(mishap => match mishap {
+      :jump(at, start, size) if at == station => step_at(start, F64(size) / 100.0, month)
+      else => 0.0
+    })
+  })
+
+  for mishap in mishaps {
+    match mishap {
+      :jump(_, _, _) => {}
+      :gap(at, start, end) => keep_months(edit stations[at], month => not (start <= month < end))
+      :known(at, month) => document(edit stations[at], month)
+    }
+  }
+
+  found = search(stations, min_support: 2)
+  for i, each in found {
+    record = stations[each.station].record
+    expect 12 <= record.position(each.month) <= record.readings.size - 12
+    if i > 0 {
+      expect (found[i - 1].station, found[i - 1].month) < (each.station, each.month)
+    }
+
+    // A neighbor that's adjusted at the same time is no witness.
+    for other in found {
+      if other.month == each.month { expect not each.supporters.has(other.station) }
+    }
+  }
+}

@@ -34,3 +34,11 @@ test "a mistake in the temperatures is refused with its line" {
 test "a file without its columns is refused" {
   expect Network(each("", "station,latitude\n")) fails Mistake { line: 1, .. }
 }
+
+test "a damaged file is read or refused, and never crashes" (position: u8, byte: u8?) {
+  var bytes = copy "station,month,temperature\nA,1950-01,\"-1.5\"\r\nB,1950-02,NA\n".bytes
+  at = Int(position) % bytes.size
+  if byte is some(new_byte) { bytes[at] = new_byte } else { bytes.truncate(at) }
+  var network = Network(two_stations)
+  network.read_temperatures(bytes.utf8_lossy()) catch mistake { expect 1 <= mistake.line <= 4 }
+}
