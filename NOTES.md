@@ -9,6 +9,9 @@
   other break.
 - **What if all but a few stations step together?** Differences can't tell that from the few
   stepping the other way, so the few are adjusted, unless the others have known changes then.
+- **Is a step "shared" if stations take it in different months, or by different amounts?** Only the
+  part that's the same in the same month cancels. A station that steps further than the rest is
+  adjusted by the excess, and steps that are spread over years are each station's own break.
 
 ## Rules that must always hold
 1. My station is adjusted only when enough distinct neighbors agree on the break and its direction.
@@ -19,3 +22,27 @@
    by nothing else.
 6. One station's jump is blamed on that station, and not on its neighbors.
 7. My input files are never overwritten, and I never get adjusted records without their log.
+
+## Other rules that a user would notice
+- A break's majority is counted among the station itself and those of its neighbors that share six
+  readings with it on each side. A neighbor agrees if it sees a step of two standard errors.
+- A neighbor can't agree if it has a suspected break of its own within six shared readings, or if it
+  has a known change within five readings and the station has none.
+- A break needs twelve of the station's readings on each side. One nearer to an end of the record is
+  neither adjusted nor logged, and nor is any other that lacks support.
+- Jumps less than twelve readings apart become one break with their combined size.
+- A break's size is measured from at most 120 shared readings on each side.
+- A break is one size for all seasons. A gradual drift isn't a break, though a faint one can be
+  taken for a small step.
+- One or two wild readings in a row are left out of the tests for steps, but stay in the records.
+- A known change lowers the bar for noticing a step in its month, and dates a break if most pairs fit
+  that month. The log names the nearest one within five readings.
+- Two stations are neighbors if either chose the other, so a station may have more than `--neighbors`.
+  They have to share 36 month-to-month changes, and both have to vary from year to year.
+- A station with fewer neighbors than `--min-support` is named on standard error. One that lacks
+  them in only some years isn't.
+- Temperatures outside -90 to 60 are refused, so that a code such as -99.9 is never taken for a
+  reading. So are an unlisted station, a repeated id and a repeated month.
+- Readings are rounded to hundredths for the search, and an adjusted one is written with two decimals.
+- adjusted.csv keeps every other cell's text, but has LF line endings and only the quotes it needs.
+- The log is in order of station id and month. In its lists, an id with a semicolon is quoted.
