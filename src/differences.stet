@@ -10,17 +10,14 @@ pub fn subtract(own: Record, other: Record) -> List<Point> {
 
   var points = List<Point>(), at = 0
   for i, reading in own.readings {
+    // The readings so far have been matched, and `at` has passed only months before the latest.
     invariant points == matched(own.readings[..i], other.readings)
     invariant 0 <= at <= other.readings.size
     invariant every j in 0..at {
       i > 0 and other.readings[j].month < own.readings[i - 1].month
     }
 
-    while at < other.readings.size and other.readings[at].month < reading.month {
-      invariant every j in 0..at { other.readings[j].month < reading.month }
-
-      at += 1
-    }
+    while at < other.readings.size and other.readings[at].month < reading.month { at += 1 }
 
     if other.readings.get(at) is some(same) and same.month == reading.month {
       points.push(Point { month: reading.month, value: reading.temperature - same.temperature })
