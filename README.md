@@ -59,8 +59,8 @@ Proved, for every input:
 - Every break that the search returns has at least `--min-support` distinct supporters, none of which
   is the station itself, and the step given for each has the break's direction. Choosing the
   neighbors and measuring those steps are only tested.
-- Given the neighbors' steps, a break is confirmed exactly when enough of them, and a majority,
-  agree. Its size lies within the range of its supporters' steps.
+- Given the neighbors' steps, a break is confirmed exactly when enough of them agree, and they
+  outnumber the rest together with the station. Its size lies within the range of its supporters' steps.
 - The rule that adjusts a cell returns it exactly as recorded if its month is missing or isn't before
   the last break, and otherwise adds just the sizes of the later breaks. Reading the cells, handing
   each its station's breaks, and writing the two files are only tested.
