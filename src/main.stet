@@ -76,6 +76,26 @@ fn summary(histories: [List<Break>]) -> Text {
 }
 
 fn run(options: Options) {
+  // Neighbors are chosen, and breaks confirmed, by the options that were given.
+  claim before neighbors.choose(_, criteria) {
+    criteria.wanted == options.neighbor_count
+      and identical(criteria.radius, options.radius)
+      and identical(criteria.min_correlation, options.min_correlation)
+  }
+
+  claim before homogenize.find_breaks(stations, candidates, min_support) {
+    min_support == options.min_support and any neighbors.choose(compared, _) returned chosen {
+      identical(compared, stations) and chosen == candidates
+    }
+  }
+
+  // What's saved is the result of that search, for the stations that it was given.
+  claim before save(_, _, saved_network, saved_histories) {
+    any homogenize.find_breaks(stations, _, _) returned found {
+      identical(stations, saved_network.stations) and identical(found, saved_histories)
+    }
+  }
+
   // Saving would refuse this too, but only after all of the work.
   is_taken = io.exists(options.out.path()) catch e {
     fail Failure { exit_code: 3, message: e.unquoted() }

@@ -110,6 +110,38 @@ test "a station with too few neighbors is named, and left alone" with scenarios 
   })
 }
 
+fn first_jumps(count: Size) -> List<Station> {
+  network(1, count, 48, (at, m) => if at == 0 { step_at(24, 6.0, m) } else { 0.0 })
+}
+
+// How many neighbors support the log's one break, or none if it has no break.
+fn only_support() -> Int? {
+  lines = saved("breaks.csv").lines()
+  expect lines.size <= 2
+  line = try lines.get(1)
+  line.split(',').list()[4].split(';').count()
+}
+
+test "a break needs just as many supporters as --min-support says" with scenarios {
+  (option, needed) = each(("--min-support 2", 2), ("", 3), ("--min-support 4", 4))
+  others = each(1..=4)
+  with_network(first_jumps(others + 1), () => {
+    expect run_command("{command} {option}").exit_code == 0
+    expect only_support() == if others >= needed { others } else { none }
+  })
+}
+
+test "a station is compared with as many neighbors as --neighbors says" with scenarios {
+  (option, wanted) =
+    each(("--neighbors 3", 3), ("--neighbors 5", 5), ("", 20), ("--neighbors 21", 21))
+
+  // The jump makes station 0 everyone's last choice, so it has only the neighbors that it chose.
+  with_network(first_jumps(23), () => {
+    expect run_command("{command} {option}").exit_code == 0
+    expect only_support() == wanted
+  })
+}
+
 test "the order of the rows doesn't change the log" with scenarios {
   with_network(one_jump(), () => {
     expect run_command(command).exit_code == 0
