@@ -20,21 +20,101 @@ pub data Criteria { radius: Kilometers, min_correlation: Correlation, wanted: In
 
 // Returns each station's neighbors, in order. Two stations are neighbors if either chose the other.
 pub fn choose(stations: [Station], criteria: Criteria) -> List<List<Size>> {
+  claim result.size == stations.size
+
+  // A neighbor is another station, and each of a pair is the other's neighbor.
+  claim every own, others in result {
+    every other in others {
+      other != own and other < result.size and result[other].has(own)
+    }
+  }
+
+  // No pair is too far apart, or too unlike.
+  claim every own, others in result {
+    every other in others {
+      is_suitable(stations[own], stations[other], criteria)
+        or is_suitable(stations[other], stations[own], criteria)
+    }
+  }
+
   changes = parallel.map(stations, station => monthly_changes(station.record))
   chosen = parallel.filled_by(stations.size, own => {
     cover(stations[own].record, ranked(own, stations, changes, criteria), stations, criteria.wanted)
   })
 
-  var neighbors = List.filled(stations.size, List<Size>())
+  prove every own, others in chosen {
+    every other in others {
+      other != own
+        and other < stations.size
+        and is_suitable(stations[own], stations[other], criteria)
+    }
+  }
+
+  both_ways(chosen)
+}
+
+fn both_ways(chosen: [List<Size>]) -> List<List<Size>> {
+  claim result.size == chosen.size
+  claim every own, others in result {
+    every other in others {
+      other < chosen.size and (chosen[own].has(other) or chosen[other].has(own))
+    }
+  }
+
+  claim every own, others in chosen {
+    every other in others {
+      other < chosen.size and result[own].has(other) and result[other].has(own)
+    }
+  }
+
+  var neighbors = List.filled(chosen.size, List<Size>())
   for own, others in chosen {
-    for other in others {
+    invariant neighbors.size == chosen.size
+    invariant every a, bs in neighbors {
+      every b in bs { b < chosen.size and (chosen[a].has(b) or chosen[b].has(a)) }
+    }
+
+    invariant every a in 0..own {
+      every b in chosen[a] {
+        b < chosen.size and neighbors[a].has(b) and neighbors[b].has(a)
+      }
+    }
+
+    for i, other in others {
+      invariant neighbors.size == chosen.size
+      invariant every a, bs in neighbors {
+        every b in bs { b < chosen.size and (chosen[a].has(b) or chosen[b].has(a)) }
+      }
+
+      invariant every a in 0..own {
+        every b in chosen[a] {
+          b < chosen.size and neighbors[a].has(b) and neighbors[b].has(a)
+        }
+      }
+
+      invariant every b in others[..i] {
+        b < chosen.size and neighbors[own].has(b) and neighbors[b].has(own)
+      }
+
       neighbors[own].push_unique(other)
       neighbors[other].push_unique(own)
     }
   }
 
-  for edit others in neighbors { others.sort() }
-  neighbors
+  neighbors.map(others => others.sorted())
+}
+
+spec fn is_suitable(own: Station, other: Station, criteria: Criteria) -> Bool {
+  is_near(own, other, criteria)
+    and is_alike(monthly_changes(own.record), monthly_changes(other.record), criteria)
+}
+
+spec fn is_near(own: Station, other: Station, criteria: Criteria) -> Bool {
+  not (distance_km(own.place, other.place) > criteria.radius)
+}
+
+spec fn is_alike(own: [Change], other: [Change], criteria: Criteria) -> Bool {
+  correlation(own, other) is some(likeness) and likeness >= criteria.min_correlation
 }
 
 // The haversine formula.
@@ -90,8 +170,23 @@ fn ranked(
   changes: [List<Change>],
   criteria: Criteria,
 ) -> List<Size> {
+  require own < stations.size, changes.size == stations.size
+  claim every other in result {
+    other != own
+      and other < stations.size
+      and is_near(stations[own], stations[other], criteria)
+      and is_alike(changes[own], changes[other], criteria)
+  }
+
   var candidates = List<(Size, F64)>()
   for other, station in stations {
+    invariant every candidate in candidates {
+      candidate.0 != own
+        and candidate.0 < stations.size
+        and is_near(stations[own], stations[candidate.0], criteria)
+        and is_alike(changes[own], changes[candidate.0], criteria)
+    }
+
     if other == own or distance_km(stations[own].place, station.place) > criteria.radius {
       continue
     }
@@ -109,6 +204,8 @@ type Need { month: Month, neighbors: Int }
 // Takes the first `wanted` candidates for each month of the record. Simply taking the best would
 // leave an old record's early years unchecked wherever there are many newer stations.
 fn cover(record: Record, candidates: [Size], stations: [Station], wanted: Int) -> List<Size> {
+  claim every other in result { candidates.has(other) }
+
   var needs = record.readings.map(reading => Need { month: reading.month, neighbors: wanted })
   var chosen = List<Size>()
   for candidate in candidates {

@@ -1,5 +1,7 @@
+import sim
+import ./plain
 import ./records
-import ./synthetic { keep_months, network, step_at }
+import ./synthetic { keep_months, network, patchy, step_at }
 
 const criteria = Criteria { radius: 500.0, min_correlation: 0.5, wanted: 20 }
 
@@ -60,4 +62,51 @@ test "records that repeat exactly each year aren't correlated by their rounding 
   }
 
   expect choose(stations, criteria) == [[], []]
+}
+
+test "a station is the neighbor of those that chose it, even if it chose others" {
+  stations = network(1, 3, 240, (station, m) => if station == 2 { F64(m % 5) * 0.3 } else { 0.0 })
+  neighbors = choose(stations, Criteria { ..criteria, wanted: 1 })
+  [chosen] = neighbors[2] else panic("the noisy station has only the neighbor that it chose")
+  expect neighbors[chosen] == [1 - chosen, 2]
+  expect neighbors[1 - chosen] == [chosen]
+}
+
+// For each of a station's months, the best suitable stations that have a reading then.
+fn plain_choices(own: Size, stations: [Station], given: Criteria) -> Set<Int> {
+  station = stations[own]
+  best_first = List
+    .filled_by(stations.size, other => Int(other))
+    .filter(other => {
+      other != own
+        and plain.may_be_neighbors(station, stations[other], given.radius, given.min_correlation)
+    })
+    .sorted_by(other => plain.correlation(station, stations[other]) else panic("it's suitable"))
+    .reversed()
+
+  var chosen = Set<Int>()
+  for reading in station.record.readings {
+    present = best_first.filter(other => {
+      stations[other].record.readings.any(each => each.month == reading.month)
+    })
+
+    chosen.extend(present.first_items(given.wanted))
+  }
+
+  chosen
+}
+
+test "neighbors are the best suitable stations for each month, taken both ways" (seed: u8) {
+  stations = patchy(seed, 7, 72, (_, _) => 0.0)
+  drawn = Criteria {
+    radius: F64(100 + 50 * Sim.below(8)),
+    min_correlation: F64(Sim.below(10)) / 10.0,
+    wanted: 1 + Sim.below(4),
+  }
+
+  everyone: List<Size> = List.filled_by(stations.size, station => station)
+  choices = everyone.map(own => plain_choices(own, stations, drawn))
+  expect choose(stations, drawn) == everyone.map(own => {
+    everyone.filter(other => choices[own].has(other) or choices[other].has(own))
+  })
 }

@@ -57,3 +57,28 @@ pub fn network(
 pub fn keep_months(edit station: Station, keep: fn(Month) -> Bool) {
   station.record = Record { readings: station.record.readings.filter(each => keep(each.month)) }
 }
+
+// Stations up to about 500 km apart, whose records start late, end early or have gaps. Some are
+// too noisy to correlate well. The seed alone decides all of that, whatever the signal.
+pub fn patchy(
+  seed: Int,
+  count: Size,
+  months: Size,
+  signal: fn(Size, Month) -> F64,
+) -> List<Station> {
+  var rng = random.new(seed + 1000), noise = List<List<F64>>()
+  for _ in 0..count {
+    level = [0.0, 0.0, 0.0, 0.3, 0.8, 2.0][rng.below(6)]
+    noise.push(List.filled_by(months, _ => F64(degrees(level * rng.normal()))))
+  }
+
+  var stations = network(seed, count, months, (at, month) => noise[at][month] + signal(at, month))
+  for edit station in stations {
+    station.place = Place { latitude: 50.0 + 3.0 * rng.float(), longitude: 5.0 * rng.float() }
+    gap_start = rng.below(months + 20) - 20
+    gap_end = gap_start + rng.below(30)
+    keep_months(edit station, month => not (gap_start <= month < gap_end) and rng.below(20) > 0)
+  }
+
+  stations
+}

@@ -1,0 +1,43 @@
+// Slow and obvious versions of the program's measures, for tests to check it against. They share no
+// code with it, so that one slip can't change both.
+import ./records { Place, Station }
+
+fn unit_vector(place: Place) -> [F64; 3] {
+  north = place.latitude.to_radians()
+  east = place.longitude.to_radians()
+  [north.cos() * east.cos(), north.cos() * east.sin(), north.sin()]
+}
+
+pub fn distance_km(a: Station, b: Station) -> F64 {
+  from = unit_vector(a.place)
+  to = unit_vector(b.place)
+  6371.0 * min(from[0] * to[0] + from[1] * to[1] + from[2] * to[2], 1.0).acos()
+}
+
+fn mean(values: [F64]) -> F64 { values.sum() / F64(values.size) }
+
+// Each reading, less the mean of its calendar month.
+fn anomalies(station: Station) -> Map<Int, F64> {
+  readings = station.record.readings
+  normals = List.filled_by(12, season => {
+    mean(readings.filter(each => each.month % 12 == season).map(each => F64(each.temperature)))
+  })
+
+  Map.of(readings, each => (Int(each.month), F64(each.temperature) - normals[each.month % 12]))
+}
+
+// The correlation of two stations' month-to-month changes, if they share 36 of them.
+pub fn correlation(a: Station, b: Station) -> F64? {
+  xs = anomalies(a)
+  ys = anomalies(b)
+  changes = xs.keys()
+    .filter(month => xs.has(month - 1) and ys.has(month) and ys.has(month - 1))
+    .map(month => (xs[month] - xs[month - 1], ys[month] - ys[month - 1]))
+  if changes.size < 36 { return none }
+  spread = changes.sum(((x, _)) => x * x) * changes.sum(((_, y)) => y * y)
+  changes.sum(((x, y)) => x * y) / spread.sqrt()
+}
+
+pub fn may_be_neighbors(a: Station, b: Station, radius: F64, min_correlation: F64) -> Bool {
+  distance_km(a, b) <= radius and correlation(a, b) is some(found) and found >= min_correlation
+}
