@@ -3,7 +3,7 @@ import parallel
 import ./blame { Pair }
 import ./breaks { Break, MinSupport, Testimony }
 import ./differences
-import ./records { Month, Station }
+import ./records { Degrees, Month, Station }
 import ./series { Series }
 import ./steps
 import ./suspects { Suspect }
@@ -82,6 +82,41 @@ fn is_excused_by(station: Station, neighbor: Station, month: Month) -> Bool {
 
 type Inquiry { suspect: Suspect, testimony: Testimony }
 
+// What a neighbor says of a station's suspect, or none if it can't be asked.
+spec fn statement(
+  suspect: Suspect,
+  station: Station,
+  neighbor: Station,
+  own: [Suspect],
+  neighbors_own: [Suspect],
+) -> Degrees? {
+  step = try suspect.measure(series_of(station, neighbor), own, neighbors_own)
+  if is_excused_by(station, neighbor, suspect.month) { 0 } else { step }
+}
+
+// The testimony has the statement of each neighbor that can be asked, and of nobody else.
+spec fn is_complete(
+  inquiry: Inquiry,
+  station: Size,
+  stations: [Station],
+  neighbors: [Size],
+  suspected: [List<Suspect>],
+) -> Bool {
+  (every witness, _ in inquiry.testimony { neighbors.has(witness) })
+    and every neighbor in neighbors {
+      station < stations.size
+        and neighbor < stations.size
+        and suspected.size == stations.size
+        and inquiry.testimony.get(neighbor) == statement(
+          inquiry.suspect,
+          stations[station],
+          stations[neighbor],
+          suspected[station],
+          suspected[neighbor],
+        )
+    }
+}
+
 // A suspect at either end of the record can't be measured, so it's neither confirmed nor dismissed.
 // It stays to keep its readings out of the other measurements.
 fn gather_testimony(
@@ -90,14 +125,36 @@ fn gather_testimony(
   neighbors: [Size],
   suspected: [List<Suspect>],
 ) -> List<Inquiry> {
+  require station < stations.size, suspected.size == stations.size
+  claim identical(
+    result.map(inquiry => inquiry.suspect),
+    suspected[station].filter(suspect => not suspect.is_at_edge(stations[station].record)),
+  )
+  claim every inquiry in result {
+    is_complete(inquiry, station, stations, neighbors, suspected)
+  }
+
   own = suspected[station]
   var inquiries = own
     .filter(suspect => not suspect.is_at_edge(stations[station].record))
     .map(suspect => Inquiry { suspect, testimony: Map() })
   if inquiries.is_empty() { return inquiries }
-  for neighbor in neighbors {
+  spec measurable = inquiries.map(inquiry => inquiry.suspect)
+  for asked, neighbor in neighbors {
+    invariant inquiries.size == measurable.size
+    invariant every i, inquiry in inquiries {
+      identical(inquiry.suspect, measurable[i])
+        and is_complete(inquiry, station, stations, neighbors[..asked], suspected)
+    }
+
     difference = series_of(stations[station], stations[neighbor])
-    for edit inquiry in inquiries {
+    for done, edit inquiry in inquiries {
+      invariant inquiries.size == measurable.size
+      invariant every i, each in inquiries {
+        identical(each.suspect, measurable[i])
+          and is_complete(each, station, stations, neighbors[..asked + Int(i < done)], suspected)
+      }
+
       step = inquiry.suspect.measure(difference, own, suspected[neighbor]) else continue
       is_excused = is_excused_by(stations[station], stations[neighbor], inquiry.suspect.month)
       inquiry.testimony[neighbor] = if is_excused { 0 } else { step }

@@ -138,6 +138,25 @@ test "stations that kept their equipment aren't blamed for the many that changed
   expect search(stations).is_empty()
 }
 
+test "a neighbor with a known change of its own can't agree, but still counts in the majority" {
+  // Three of the five neighbors can agree, and with the station itself that's only half.
+  var stations = moved(1, 6, [(0, 180, 2.0)])
+  document(edit stations[5], each(175, 180, 185))
+  expect search(stations).map(found => found.supporters.keys()) == [[1, 2, 3, 4]]
+  document(edit stations[4], 180)
+  expect search(stations).is_empty()
+}
+
+test "a neighbor that lacks one side of a break doesn't count in the majority" {
+  var stations = moved(1, 6, [(0, 180, 2.0)])
+  (first, is_asked) = each((174, true), (175, false))
+  document(edit stations[4], 180)
+  document(edit stations[5], 180)
+  keep_months(edit stations[5], month => month >= first)
+  expect search(stations).map(found => found.supporters.keys())
+    == if is_asked { [] } else { [[1, 2, 3]] }
+}
+
 test "a faint break is found more often at a known change, and gets its date" {
   var unaided = 0, dated = 0
   for seed in 0..30 {
