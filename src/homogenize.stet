@@ -14,13 +14,40 @@ pub fn find_breaks(
   neighbors: [List<Size>],
   min_support: MinSupport,
 ) -> List<List<Break>> {
+  require neighbors.size == stations.size
   claim result.size == stations.size
   claim every station, history in result { is_supported(history, station, min_support) }
+
+  // Only a station's neighbors support its breaks.
+  claim every station, history in result {
+    every found in history {
+      every witness, _ in found.supporters { neighbors[station].has(witness) }
+    }
+  }
 
   charges = blame.assign(stations, test_pairs(stations, neighbors), min_support)
   var suspected = List.filled_by(stations.size, station => {
     suspects.from_charges(stations[station].record, charges[station])
   })
+
+  settle(stations, neighbors, edit suspected, min_support)
+}
+
+// Dismisses suspects until all that can be measured are confirmed, and returns their breaks.
+fn settle(
+  stations: [Station],
+  neighbors: [List<Size>],
+  edit suspected: List<List<Suspect>>,
+  min_support: MinSupport,
+) -> List<List<Break>> {
+  require neighbors.size == stations.size, suspected.size == stations.size
+  claim result.size == stations.size and suspected.size == stations.size
+  claim every station, history in result { is_supported(history, station, min_support) }
+
+  // No break rests on a measurement that a dismissed suspect shaped.
+  claim every station, history in result {
+    is_upheld(history, station, stations, neighbors[station], suspected)
+  }
 
   // Dismissing a suspect changes the measurements around it, so the station and its neighbors
   // are heard again, until none is dismissed.
@@ -28,14 +55,38 @@ pub fn find_breaks(
   everyone: List<Size> = List.filled_by(stations.size, station => station)
   var pending = everyone
   while not pending.is_empty() {
+    invariant hearings.size == stations.size and suspected.size == stations.size
+    invariant every station in pending { station < stations.size }
+    invariant every i in 0..pending.size {
+      every j in 0..i { pending[j] < pending[i] }
+    }
+
     invariant every at, hearing in hearings { is_supported(hearing.confirmed, at, min_support) }
+    invariant every at, hearing in hearings {
+      pending.has(at)
+        or (hearing.weakest_failure is none
+          and is_upheld(hearing.confirmed, at, stations, neighbors[at], suspected))
+    }
 
-    heard = parallel.map(pending, station => {
-      hear(station, gather_testimony(station, stations, neighbors[station], suspected), min_support)
-    })
-
+    heard = parallel.map(
+      pending,
+      station => hear(station, stations, neighbors[station], suspected, min_support),
+    )
+    spec heard_among = suspected
+    spec earlier = hearings
     for i, station in pending {
+      invariant hearings.size == stations.size and suspected.size == stations.size
       invariant every at, hearing in hearings { is_supported(hearing.confirmed, at, min_support) }
+      invariant every at, hearing in hearings {
+        pending[i..].has(at)
+          or hearing.weakest_failure is not none
+          or is_upheld(hearing.confirmed, at, stations, neighbors[at], heard_among)
+      }
+
+      invariant every at, hearing in hearings {
+        identical(suspected[at], heard_among[at])
+          or (hearing.weakest_failure is not none and not pending[i..].has(at))
+      }
 
       hearings[station] = heard[i]
       if heard[i].weakest_failure is some(failed) { suspected[station].retain(s => s != failed) }
@@ -48,6 +99,28 @@ pub fn find_breaks(
   }
 
   hearings.map(hearing => hearing.confirmed)
+}
+
+// The station has a break for each of its suspects that can be measured, and no other. Each
+// supporter is a neighbor, whose step is its statement on that suspect.
+spec fn is_upheld(
+  history: [Break],
+  station: Size,
+  stations: [Station],
+  neighbors: [Size],
+  suspected: [List<Suspect>],
+) -> Bool {
+  if station >= stations.size or suspected.size != stations.size { return false }
+  own = suspected[station]
+  measurable = own.filter(suspect => not suspect.is_at_edge(stations[station].record))
+  history.size == measurable.size and every i, found in history {
+    found.month == measurable[i].month and every witness, step in found.supporters {
+      neighbors.has(witness)
+        and witness < stations.size
+        and statement(measurable[i], stations[station], stations[witness], own, suspected[witness])
+          == step
+    }
+  }
 }
 
 spec fn is_supported(history: [Break], station: Int, min_support: Int) -> Bool {
@@ -167,11 +240,31 @@ fn gather_testimony(
 // Only the weakest failure is dismissed in a round, since it may be why the others failed.
 type Hearing { confirmed: List<Break>, weakest_failure: Suspect? }
 
-fn hear(station: Size, inquiries: [Inquiry], min_support: MinSupport) -> Hearing {
+fn hear(
+  station: Size,
+  stations: [Station],
+  neighbors: [Size],
+  suspected: [List<Suspect>],
+  min_support: MinSupport,
+) -> Hearing {
+  require station < stations.size, suspected.size == stations.size
   claim is_supported(result.confirmed, station, min_support)
+  claim if result.weakest_failure is none {
+    is_upheld(result.confirmed, station, stations, neighbors, suspected)
+  }
 
   var confirmed = List<Break>(), failures = List<Suspect>()
-  for inquiry in inquiries {
+  inquiries = gather_testimony(station, stations, neighbors, suspected)
+  for done, inquiry in inquiries {
+    invariant is_supported(confirmed, station, min_support)
+    invariant if failures.is_empty() {
+      confirmed.size == done and every i, found in confirmed {
+        found.month == inquiries[i].suspect.month and every witness, step in found.supporters {
+          inquiries[i].testimony.get(witness) == step
+        }
+      }
+    }
+
     match breaks.confirm(station, inquiry.suspect.month, inquiry.testimony, min_support) {
       some(found) => confirmed.push(found)
       none => failures.push(inquiry.suspect)

@@ -10,11 +10,14 @@ fn moved(seed: Int, count: Size, moves: [Move]) -> List<Station> {
   })
 }
 
-// Compares every station with every other.
+// Makes every station a neighbor of every other.
+fn all_pairs(count: Size) -> List<List<Size>> {
+  everyone: List<Size> = List.filled_by(count, station => station)
+  everyone.map(own => everyone.filter(other => other != own))
+}
+
 fn search(stations: [Station], min_support: MinSupport = 3) -> List<Break> {
-  everyone: List<Size> = List.filled_by(stations.size, station => station)
-  neighbors = everyone.map(own => everyone.filter(other => other != own))
-  find_breaks(stations, neighbors, min_support).flat_map(history => history)
+  find_breaks(stations, all_pairs(stations.size), min_support).flat_map(history => history)
 }
 
 // The breaks are these and no others, to within a month and 0.15 degrees.
@@ -211,4 +214,59 @@ test "whatever befalls the stations, breaks are in order and have readings on bo
       if other.month == each.month { expect not each.supporters.has(other.station) }
     }
   }
+}
+
+fn suspect_at(month: Month) -> Suspect { Suspect { month, first: month, last: month, score: 50.0 } }
+
+test "a neighbor whose own suspect is dismissed is asked again" {
+  stations = moved(1, 6, [(0, 180, 2.0)])
+  var suspected = List.filled(6, List<Suspect>())
+  suspected[0].push(suspect_at(180))
+  suspected[5].push(suspect_at(182))
+  histories = settle(stations, all_pairs(6), edit suspected, 3)
+  expect suspected[5].is_empty()
+  expect histories.flat_map(history => history).map(found => found.supporters.keys())
+    == [[1, 2, 3, 4, 5]]
+}
+
+// Hears every station in every round.
+fn plain_settle(
+  stations: [Station],
+  neighbors: [List<Size>],
+  take suspected: List<List<Suspect>>,
+) -> List<List<Break>> {
+  loop {
+    hearings = List.filled_by(stations.size, at => hear(at, stations, neighbors[at], suspected, 2))
+    if hearings.all(hearing => hearing.weakest_failure is none) {
+      return hearings.map(hearing => hearing.confirmed)
+    }
+
+    for at, hearing in hearings {
+      suspected[at].retain(each => hearing.weakest_failure != each)
+    }
+  }
+}
+
+test "hearing only the stations near a dismissal is the same as hearing them all" (
+  seed: u8,
+  accused: [(Position, Early, Bool); 8],
+) {
+  stations = network(seed, 5, 150, (station, month) => {
+    accused.sum(((at, start, is_guilty)) => {
+      if is_guilty and at == station { step_at(start, 1.0, month) } else { 0.0 }
+    })
+  })
+
+  // The first and the last aren't neighbors, so a dismissal isn't always near everyone.
+  neighbors: List<List<Size>> = [[1, 2, 3], [0, 2, 3, 4], [0, 1, 3, 4], [0, 1, 2, 4], [1, 2, 3]]
+  var suspected = List.filled_by(5, station => {
+    own = accused.filter(((at, _, _)) => at == station)
+    suspects.from_charges(stations[station].record, own.map(((_, month, _)) => blame.Charge {
+      month,
+      score: F64(month),
+    }))
+  })
+
+  expected = plain_settle(stations, neighbors, suspected)
+  expect settle(stations, neighbors, edit suspected, 2) == expected
 }
