@@ -30,7 +30,9 @@
   has a known change within five readings and the station has none.
 - A break needs twelve of the station's readings on each side. One nearer to an end of the record is
   neither adjusted nor logged, and nor is any other that lacks support.
-- Jumps less than twelve readings apart become one break with their combined size.
+- Jumps that are found less than twelve readings apart become one break with their combined size,
+  however long the chain. So a station's breaks are always at least twelve readings apart. The middle
+  of a chain can pass for a drift, and then the jumps that were found share its whole size.
 - A break's size is measured from at most 120 shared readings on each side.
 - A break is one size for all seasons. A gradual drift isn't a break, though a faint one can be
   taken for a small step.

@@ -102,6 +102,25 @@ test "two jumps within a year are one break, or none if they cancel" {
   expect_breaks(found, [(0, if found[0].month < 103 { 100 } else { 106 }, 2.0)])
 }
 
+test "a chain of jumps, each within a year of the last, is one break" {
+  (gap, count, seeds) = each((10, 3, 3), (11, 3, 3), (4, 3, 3), (8, 4, 2))
+  moves: List<Move> = List.filled_by(count, i => (0, 150 + gap * i, 1.5))
+  [found] = search(moved(each(0..seeds), 6, moves)) else panic("they make one break")
+  expect found.station == 0 and 150 <= found.month <= 150 + gap * (count - 1)
+  expect (F64(found.size) - 1.5 * F64(count)).abs() <= 0.15
+}
+
+test "when the middle of a chain passes for a drift, the breaks at its ends share all of it" {
+  (gap, seed) = each((4, 0), (4, 1), (4, 2), (8, 2))
+  moves: List<Move> = List.filled_by(4, i => (0, 150 + gap * i, 1.5))
+  expect_breaks(search(moved(seed, 6, moves)), [(0, 150, 3.0), (0, 150 + 3 * gap, 3.0)])
+}
+
+test "jumps a whole year apart are separate breaks" {
+  moves: List<Move> = [(0, 150, 1.5), (0, 162, 1.5), (0, 174, 1.5)]
+  expect_breaks(search(moved(1, 6, moves)), moves)
+}
+
 test "a slip in one month isn't a break" {
   expect search(moved(1, 5, [(0, 100, 15.0), (0, 101, -15.0)])).is_empty()
 }

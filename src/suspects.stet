@@ -18,25 +18,25 @@ const min_score = 4.0
 // The station is at its old level before `first`, and at its new one from `last` on.
 pub data Suspect { month: Month, first: Month, last: Month, score: F64 }
 
-// Returns the suspects in order of time. Charges that are too close to measure apart become one, at
-// the date of the one that's listed first.
+// Returns the suspects in order of time. A run of charges that are each too close to the next to
+// measure apart becomes one, at the date of the one that's listed first.
 pub fn from_charges(record: Record, charges: [Charge]) -> List<Suspect> {
-  var suspects = List<Suspect>()
-  for charge in charges {
-    at = record.position(charge.month)
-    if edit suspects.first_where(other => {
-      record.position(other.first) - min_level_readings < at
-        and at < record.position(other.last) + min_level_readings
-    }) is some(near) {
-      near.first = min(near.first, charge.month)
-      near.last = max(near.last, charge.month)
+  by_date = List.filled_by(charges.size, rank => rank).sorted_by(rank => charges[rank].month)
+  var suspects = List<Suspect>(), best_rank = 0
+  for rank in by_date {
+    Charge { month, score } = charges[rank]
+    if edit suspects.last() is some(latest)
+        and record.position(month) - record.position(latest.last) < min_level_readings {
+      latest.last = month
+      if rank < best_rank {
+        (latest.month, latest.score, best_rank) = (month, score, rank)
+      }
     } else {
-      month = charge.month
-      suspects.push(Suspect { month, first: month, last: month, score: charge.score })
+      suspects.push(Suspect { month, first: month, last: month, score })
+      best_rank = rank
     }
   }
 
-  suspects.sort_by(suspect => suspect.month)
   suspects
 }
 

@@ -10,6 +10,12 @@ test "charges less than a year apart become one suspect" {
     == [at(30), Suspect { ..at(100), first: 95, last: 111 }, at(123)]
 }
 
+test "a charge that's near two others joins them, at the date of the one listed first" {
+  months = each([100, 120, 110], [120, 100, 110], [110, 120, 100], [100, 110, 120])
+  expect from_charges(record(), months.map(month => Charge { month, score: F64(month) }))
+    == [Suspect { month: months[0], first: 100, last: 120, score: F64(months[0]) }]
+}
+
 test "a suspect needs a year of readings on each side" {
   expect [11, 12, 228, 229].map(month => at(month).is_at_edge(record()))
     == [true, false, false, true]
