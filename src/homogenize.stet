@@ -3,10 +3,10 @@ import parallel
 import ./blame { Pair }
 import ./breaks { Break, MinSupport, Testimony }
 import ./differences
-import ./records { Degrees, Month, Station }
+import ./records { Degrees, Month, Record, Station }
 import ./series { Series }
 import ./steps
-import ./suspects { Suspect }
+import ./suspects { Suspect, are_apart }
 
 // Returns each station's breaks in order of time. `neighbors` lists each station's neighbors.
 pub fn find_breaks(
@@ -25,12 +25,20 @@ pub fn find_breaks(
     }
   }
 
+  // Breaks are in order, with twelve readings or more between any two, and from either end.
+  claim every station, history in result { is_spaced(history, stations[station].record) }
+
   charges = blame.assign(stations, test_pairs(stations, neighbors), min_support)
   var suspected = List.filled_by(stations.size, station => {
     suspects.from_charges(stations[station].record, charges[station])
   })
 
-  settle(stations, neighbors, edit suspected, min_support)
+  histories = settle(stations, neighbors, edit suspected, min_support)
+  prove every station, history in histories { is_spaced(history, stations[station].record) } by {
+    upheld_is_spaced(history, station, stations, neighbors[station], suspected)
+  }
+
+  histories
 }
 
 // Dismisses suspects until all that can be measured are confirmed, and returns their breaks.
@@ -44,6 +52,12 @@ fn settle(
   claim result.size == stations.size and suspected.size == stations.size
   claim every station, history in result { is_supported(history, station, min_support) }
 
+  claim every station, own in suspected {
+    if are_apart((old suspected)[station], stations[station].record) {
+      are_apart(own, stations[station].record)
+    }
+  }
+
   // No break rests on a measurement that a dismissed suspect shaped.
   claim every station, history in result {
     is_upheld(history, station, stations, neighbors[station], suspected)
@@ -56,6 +70,10 @@ fn settle(
   var pending = everyone
   while not pending.is_empty() {
     invariant hearings.size == stations.size and suspected.size == stations.size
+    invariant every at, own in suspected {
+      if are_apart((old suspected)[at], stations[at].record) { are_apart(own, stations[at].record) }
+    }
+
     invariant every station in pending { station < stations.size }
     invariant every i in 0..pending.size {
       every j in 0..i { pending[j] < pending[i] }
@@ -76,6 +94,12 @@ fn settle(
     spec earlier = hearings
     for i, station in pending {
       invariant hearings.size == stations.size and suspected.size == stations.size
+      invariant every at, own in suspected {
+        if are_apart((old suspected)[at], stations[at].record) {
+          are_apart(own, stations[at].record)
+        }
+      }
+
       invariant every at, hearing in hearings { is_supported(hearing.confirmed, at, min_support) }
       invariant every at, hearing in hearings {
         pending[i..].has(at)
@@ -126,6 +150,35 @@ spec fn is_upheld(
 spec fn is_supported(history: [Break], station: Int, min_support: Int) -> Bool {
   every found in history {
     found.station == station and found.supporters.size >= min_support
+  }
+}
+
+spec fn is_spaced(history: [Break], record: Record) -> Bool {
+  every i, found in history {
+    12 <= record.position(found.month) <= record.readings.size - 12 and every j in 0..i {
+      record.position(history[j].month) + 12 <= record.position(found.month)
+    }
+  }
+}
+
+proof fn upheld_is_spaced(
+  history: [Break],
+  station: Size,
+  stations: [Station],
+  neighbors: [Size],
+  suspected: [List<Suspect>],
+) {
+  require is_upheld(history, station, stations, neighbors, suspected)
+  require are_apart(suspected[station], stations[station].record)
+  claim is_spaced(history, stations[station].record)
+
+  record = stations[station].record
+  measurable = suspected[station].filter(suspect => not suspect.is_at_edge(record))
+  prove are_apart(measurable, record)
+  prove every suspect in measurable {
+    record.position(suspect.first)
+      <= record.position(suspect.month)
+      <= record.position(suspect.last)
   }
 }
 

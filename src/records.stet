@@ -22,6 +22,9 @@ pub data Record { readings: List<Reading> }
 
 // The number of readings before `month`.
 pub fn Record.position(self, month: Month) -> Int {
+  claim 0 <= result <= @readings.size
+  claim every i, reading in @readings { (i < result) == (reading.month < month) }
+
   @readings.partition_point(reading => reading.month < month)
 }
 

@@ -21,9 +21,25 @@ pub data Suspect { month: Month, first: Month, last: Month, score: F64 }
 // Returns the suspects in order of time. A run of charges that are each too close to the next to
 // measure apart becomes one, at the date of the one that's listed first.
 pub fn from_charges(record: Record, charges: [Charge]) -> List<Suspect> {
+  claim are_apart(result, record)
+
+  // No charge is lost.
+  claim every charge in charges {
+    any suspect in result { suspect.first <= charge.month <= suspect.last }
+  }
+
   by_date = List.filled_by(charges.size, rank => rank).sorted_by(rank => charges[rank].month)
   var suspects = List<Suspect>(), best_rank = 0
-  for rank in by_date {
+  for done, rank in by_date {
+    invariant are_apart(suspects, record)
+    invariant every suspect in suspects {
+      done > 0 and suspect.last <= charges[by_date[done - 1]].month
+    }
+
+    invariant every i in 0..done {
+      any suspect in suspects { suspect.first <= charges[by_date[i]].month <= suspect.last }
+    }
+
     Charge { month, score } = charges[rank]
     if edit suspects.last() is some(latest)
         and record.position(month) - record.position(latest.last) < min_level_readings {
@@ -38,6 +54,15 @@ pub fn from_charges(record: Record, charges: [Charge]) -> List<Suspect> {
   }
 
   suspects
+}
+
+// They're in order, with twelve readings or more between any two.
+pub spec fn are_apart(suspects: [Suspect], record: Record) -> Bool {
+  every i, suspect in suspects {
+    suspect.first <= suspect.month <= suspect.last and every j in 0..i {
+      record.position(suspects[j].last) + 12 <= record.position(suspect.first)
+    }
+  }
 }
 
 pub fn Suspect.is_at_edge(self, record: Record) -> Bool {
