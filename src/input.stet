@@ -10,6 +10,9 @@ pub data Mistake { line: Int, message: Text }
 // The stations in order of their ids, so that the order of a file's rows can't affect a result.
 // The rest of the program refers to a station by its position in this list.
 pub type Network { pub readonly stations: List<Station>, positions: Map<Text, Size> }
+  claim every id, position in @positions {
+    position < @stations.size and @stations[position].id == id
+  }
 
 // A CSV file with a header, which is read a row at a time.
 pub type Table { reader: csv.Reader }
@@ -57,6 +60,10 @@ fn Table.misfit(self, column: Int, expected: Str) -> Mistake {
 }
 
 pub fn Table.station(self, column: Int, network: Network) -> Size {
+  claim if succeeds {
+    result < network.stations.size and network.stations[result].id == @cell(column)
+  }
+
   network.positions.get(@cell(column))
     else fail @mistake("station \"{@cell(column)}\" isn't in the list of stations")
 }

@@ -2,7 +2,7 @@
 import csv
 import ./adjust
 import ./breaks { Break }
-import ./input { Network, Table }
+import ./input { Network, Table, TemperatureColumns }
 import ./records { KnownChange }
 
 const flush_bytes = 64 * 1024
@@ -16,25 +16,84 @@ pub fn write_adjusted<E>(
   histories: [List<Break>],
   add: fn([u8]) fails E,
 ) {
+  // The header is written, and then each row as it's read, once, until there are no more.
+  claim before csv.Writer.write_row(_, row) {
+    csv.Writer.write_row.calls.size == Table.next.calls.size
+      and adjusted_row.calls.size == Table.next.calls.size
+      and if Table.next called {
+        last adjusted_row returned made and made == row
+      } else {
+        last Table.new returned table and table.headings() == row
+      }
+  }
+
+  claim before adjusted_row(_, columns, given_network, given_histories) {
+    identical(given_network, network)
+      and identical(given_histories, histories)
+      and last Table.temperature_columns returned found
+      and found == columns
+  }
+
+  claim if succeeds {
+    last Table.next returned false and csv.Writer.write_row.calls.size == Table.next.calls.size
+  }
+
   var rows = Table(temperatures), out = csv.Writer.for_programs(',', line_ending: :lf)
   columns = rows.temperature_columns()
   out.write_row(rows.headings())
   while rows.next() {
-    history = histories[rows.station(columns.station, network)]
-    for column, cell in rows.cells() {
-      if column == columns.temperature {
-        month = rows.month(columns.month)
-        out.write_cell(adjust.adjusted_cell(cell, rows.temperature(column), month, history))
-      } else {
-        out.write_cell(cell)
-      }
-    }
+    invariant csv.Writer.write_row.calls.size == Table.next.calls.size + 1
+    invariant adjusted_row.calls.size == Table.next.calls.size
 
-    out.end_row()
+    out.write_row(adjusted_row(rows, columns, network, histories))
     if out.pending_bytes() >= flush_bytes { add(out.take_text()) }
   }
 
   add(out.take_text())
+}
+
+// Returns the cells to write for the table's current row.
+fn adjusted_row(
+  rows: Table,
+  columns: TemperatureColumns,
+  network: Network,
+  histories: [List<Break>],
+) -> List<Text> {
+  require histories.size == network.stations.size
+  require every column in [columns.station, columns.month, columns.temperature] {
+    0 <= column < rows.cells().size
+  }
+
+  spec cells = rows.cells()
+  spec recorded = cells[columns.temperature]
+
+  // Every other column is copied.
+  claim if succeeds {
+    result.size == cells.size
+      and every column, cell in cells { column == columns.temperature or result[column] == cell }
+  }
+
+  // Missing months stay missing.
+  claim if succeeds and recorded.trim() is "" | "NA" { result[columns.temperature] == recorded }
+
+  // A reading is adjusted for its own month, by the breaks of the station that its row names.
+  claim if succeeds and not (recorded.trim() is "" | "NA") {
+    records.parse_month(cells[columns.month].trim()) is some(month)
+      and records.parse_temperature(recorded.trim()) is some(temperature)
+      and any position, station in network.stations {
+        station.id == cells[columns.station].trim()
+          and result[columns.temperature]
+            == adjust.adjusted_cell(recorded, temperature, month, histories[position])
+      }
+  }
+
+  history = histories[rows.station(columns.station, network)]
+  month = rows.month(columns.month)
+  temperature = rows.temperature(columns.temperature)
+  var row = copy rows.cells()
+  row[columns.temperature] =
+    adjust.adjusted_cell(row[columns.temperature], temperature, month, history)
+  row
 }
 
 pub fn break_log(network: Network, histories: [List<Break>]) -> Text {
