@@ -1,8 +1,10 @@
 // These tests run the real main on a simulated machine.
+import csv
 import server/scenarios {
   CommandResult, check_all_or_nothing, check_concurrent, read_file, run_command, write_file,
 }
-import ./records { Station }
+import ./messy
+import ./records { Degrees, Month, Station }
 import ./synthetic { keep_months, network, step_at }
 
 const command = "--stations stations.csv --temperatures temperatures.csv --out out"
@@ -58,6 +60,61 @@ test "the station that jumped has its past adjusted by the size in the log" with
     }
 
     expect saved("adjusted.csv") == temperatures_csv(expected)
+  })
+}
+
+// A row of the log. `steps` has what each supporter saw, by its id.
+type Logged { station: Text, month: Month, size: Degrees, steps: Map<Text, Degrees> }
+
+fn degrees_in(cell: Str) -> Degrees { Degrees.read(cell) else panic("{cell} isn't in degrees") }
+
+fn saved_log() -> List<Logged> {
+  csv.rows(saved("breaks.csv"), ',')[1..].map(cells => {
+    var steps = Map<Text, Degrees>()
+    sizes = cells[5].split(';').list()
+    for i, id in cells[4].split(';').list() { steps[id] = degrees_in(sizes[i]) }
+    expect cells[3] == "{steps.size}" and sizes.size == steps.size
+    month = records.parse_month(cells[1]) else panic("that's a month")
+    Logged { station: cells[0], month, size: degrees_in(cells[2]), steps }
+  })
+}
+
+type Middle = Int where 18 <= it < 42
+
+test "the log explains every cell of a messy file" (seed: u8, starts: [Middle; 3]) with scenarios {
+  // The second jump at S00 undoes its first, so its earliest readings may need no adjustment.
+  moves = [
+    (0, starts[0], 2.0),
+    (0, starts[0] + 20, -2.0),
+    (3, starts[1], -1.5),
+    (5, starts[2] + 20, 3.0),
+  ]
+  var stations = network(seed, 7, 80, (station, month) => {
+    moves.sum(((at, start, size)) => if at == station { step_at(start, size, month) } else { 0.0 })
+  })
+
+  for i, edit station in stations { keep_months(edit station, month => (month + seed) % 13 != i) }
+  file = messy.File(seed, stations, 80)
+  with_network(stations, () => {
+    expect run_command("{command}-tidy").exit_code == 0
+    write_file("temperatures.csv", file.text())
+    expect run_command(command).exit_code == 0
+    expect saved("breaks.csv") == read_file("out-tidy/breaks.csv")
+    log = saved_log()
+    expect Set.of(log.map(entry => entry.station)).size >= 2
+
+    written = csv.rows(saved("adjusted.csv"), ',')
+    expect written.size == file.rows.size + 1 and written[0] == file.header
+    for i, row in file.rows {
+      later = log.filter(entry => entry.station == row.station and entry.month > row.month)
+      correction = later.sum(entry => entry.size)
+      var expected = copy row.cells
+      if row.reading is some(degrees) and correction != 0 {
+        expected[file.temperature_column] = (degrees + correction).text()
+      }
+
+      expect written[i + 1] == expected
+    }
   })
 }
 
