@@ -1,11 +1,13 @@
 // These tests run the real main on a simulated machine.
 import csv
+import sim
 import server/scenarios {
   CommandResult, check_all_or_nothing, check_concurrent, read_file, run_command, write_file,
 }
 import ./messy
+import ./plain
 import ./records { Degrees, Month, Station }
-import ./synthetic { keep_months, network, step_at }
+import ./synthetic { keep_months, network, patchy, step_at }
 
 const command = "--stations stations.csv --temperatures temperatures.csv --out out"
 const one_station = "station,latitude,longitude\nA,50,0\n"
@@ -114,6 +116,83 @@ test "the log explains every cell of a messy file" (seed: u8, starts: [Middle; 3
       }
 
       expect written[i + 1] == expected
+    }
+  })
+}
+
+test "a station that's too far away or too unlike is no supporter" with scenarios {
+  var stations = network(1, 7, 120, (at, month) => {
+    if at == 0 { step_at(60, 3.0, month) } else if at == 6 { 1.5 * F64(month % 5) } else { 0.0 }
+  })
+
+  stations[5].place.latitude = 53.0
+  (options, supporters) = each(
+    ("--radius 400 --min-correlation 0.3", ["S01", "S02", "S03", "S04", "S05", "S06"][..]),
+    ("--radius 200 --min-correlation 0.3", ["S01", "S02", "S03", "S04", "S06"][..]),
+    ("--radius 400 --min-correlation 0.8", ["S01", "S02", "S03", "S04", "S05"][..]),
+    ("--radius 200 --min-correlation 0.8", ["S01", "S02", "S03", "S04"][..]),
+  )
+  with_network(stations, () => {
+    expect run_command("{command} {options}").exit_code == 0
+    expect saved_log().map(entry => entry.steps.keys().join(";")) == [supporters.join(";")]
+  })
+}
+
+// A made-up network in which only some pairs are near and alike, and three stations jump.
+fn patchy_with_jumps(seed: Int, starts: [Middle; 3], shared: fn(Month) -> F64) -> List<Station> {
+  patchy(seed, 9, 108, (at, month) => {
+    own = if at < 3 { step_at(starts[at] + 24, [2.5, -1.5, -0.6][at], month) } else { 0.0 }
+    own + shared(month)
+  })
+}
+
+fn drawn_criteria() -> Criteria {
+  Criteria {
+    radius: F64(200 + 50 * Sim.below(4)),
+    min_correlation: F64(5 + Sim.below(5)) / 10.0,
+    wanted: 3 + Sim.below(4),
+  }
+}
+
+fn command_with(criteria: Criteria, min_support: Int) -> Text {
+  "{command} --min-support {min_support} --neighbors {criteria.wanted} --radius {criteria.radius}"
+    + " --min-correlation {criteria.min_correlation}"
+}
+
+// A suspect within twelve readings of an end isn't logged, but measurements stop at it. So this
+// also tries stopping at each of those readings. `month` is no bound, and stands for not stopping.
+fn is_size_seen(own: Station, other: Station, month: Int, bounds: [Int], size: F64) -> Bool {
+  readings = [own.record.readings[..], other.record.readings[..]]
+  starts = readings.flat_map(all => all.first_items(12).map(each => Int(each.month)))
+  ends = readings.flat_map(all => all.last_items(12).map(each => Int(each.month)))
+  ([month] + starts).any(start => {
+    ([month] + ends).any(end => {
+      (plain.step(own, other, month, bounds + [start, end]) - size).abs() <= 0.1 + 0.25 * size.abs()
+    })
+  })
+}
+
+test "each supporter is near and alike, and its step is in the two stations' readings" (
+  seed: u8,
+  starts: [Middle; 3],
+) with scenarios {
+  stations = patchy_with_jumps(seed, starts, _ => 0.0)
+  by_id = Map.of(stations, station => (station.id, station))
+  criteria = drawn_criteria()
+  min_support = 2 + Sim.below(2)
+  with_network(stations, () => {
+    expect run_command(command_with(criteria, min_support)).exit_code == 0
+    log = saved_log()
+    for entry in log {
+      expect entry.steps.size >= min_support and not entry.steps.has(entry.station)
+      own = by_id[entry.station]
+      for id, step in entry.steps {
+        expect plain.may_be_neighbors(own, by_id[id], criteria.radius, criteria.min_correlation)
+        theirs = log.filter(other => other.station == own.id or other.station == id)
+        bounds = theirs.map(other => Int(other.month))
+        expect plain.step(own, by_id[id], entry.month, bounds) * F64(entry.size) > 0.0
+        expect is_size_seen(own, by_id[id], entry.month, bounds, F64(step))
+      }
     }
   })
 }

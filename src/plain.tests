@@ -41,3 +41,23 @@ pub fn correlation(a: Station, b: Station) -> F64? {
 pub fn may_be_neighbors(a: Station, b: Station, radius: F64, min_correlation: F64) -> Bool {
   distance_km(a, b) <= radius and correlation(a, b) is some(found) and found >= min_correlation
 }
+
+// How much `own` minus `other` rises at `month`, between the nearest of `bounds` on each side. Only
+// readings from the same calendar month are compared.
+pub fn step(own: Station, other: Station, month: Int, bounds: [Int]) -> F64 {
+  start = bounds.filter(bound => bound < month).max() else 0
+  end = bounds.filter(bound => bound > month).min() else Int.max_value()
+  theirs = Map.of(other.record.readings, each => (each.month, each.temperature))
+  differences = own.record.readings
+    .filter(each => start <= each.month < end and theirs.has(each.month))
+    .map(each => (each.month, F64(each.temperature - theirs[each.month])))
+
+  var rises = List<F64>()
+  for (early, before) in differences {
+    for (late, after) in differences {
+      if early < month <= late and early % 12 == late % 12 { rises.push(after - before) }
+    }
+  }
+
+  mean(rises)
+}
