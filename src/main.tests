@@ -232,6 +232,66 @@ test "a step that every station shares stays in the records" with scenarios {
   })
 }
 
+// The saved records are these, with each reading moved by its station's later breaks in `log`.
+fn expect_adjusted(stations: [Station], log: [Logged]) {
+  var expected = copy stations
+  for edit station in expected {
+    own = log.filter(entry => entry.station == station.id)
+    station.record = records.Record {
+      readings: station.record.readings.map(each => {
+        correction = own.filter(entry => entry.month > each.month).sum(entry => entry.size)
+        records.Reading { ..each, temperature: each.temperature + correction }
+      }),
+    }
+  }
+
+  expect saved("adjusted.csv") == temperatures_csv(expected)
+}
+
+type Hundredths = Int where -800 <= it <= 800
+
+// A shared step makes stations look more alike, so it can change who their neighbors are. It
+// mustn't change anything else.
+test "whichever neighbors a shared step leads to, they find what they would without it" (
+  seed: u8,
+  starts: [Middle; 3],
+  shared: [(u8, Hundredths); 2],
+) with scenarios {
+  level = patchy_with_jumps(seed, starts, _ => 0.0)
+  stepped = patchy_with_jumps(seed, starts, month => {
+    shared.sum(((at, size)) => step_at(at % 108, F64(size) / 100.0, month))
+  })
+
+  criteria = drawn_criteria()
+  found = homogenize.find_breaks(level, neighbors.choose(stepped, criteria), 2)
+  expected = found.flat_map(history => history).map(each => Logged {
+    station: level[each.station].id,
+    month: each.month,
+    size: each.size,
+    steps: Map.of_pairs(each.supporters.map((at, step) => (level[at].id, step))),
+  })
+
+  with_network(stepped, () => {
+    expect run_command(command_with(criteria, 2)).exit_code == 0
+    expect saved_log() == expected
+    expect_adjusted(stepped, expected)
+  })
+}
+
+test "a shared step that makes neighbors of unrelated stations still stays" with scenarios {
+  size = each(0.0, 25.0)
+  stations = List.filled_by(5, at => {
+    Station { ..network(at, 1, 60, (_, month) => step_at(30, size, month))[0], id: "S{at}" }
+  })
+
+  with_network(stations, () => {
+    result = run_command(command)
+    expect result.stderr.lines().size == if size == 0.0 { 5 } else { 0 }
+    expect result.stdout == "Found 0 breaks at 0 of 5 stations.\n"
+    expect saved("adjusted.csv") == temperatures_csv(stations)
+  })
+}
+
 test "a station with too few neighbors is named, and left alone" with scenarios {
   (option, shortfall) = each(
     ("--min-support 5", "4 neighbors and needs 5"),
