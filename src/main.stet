@@ -8,6 +8,18 @@ import ./input { Mistake, Network }
 import ./neighbors { Correlation, Criteria, Kilometers }
 import ./output
 
+// Files are only read, apart from one save of a whole folder, which never replaces anything.
+claim never uses files except [
+  io.read_text,
+  io.exists,
+  file_trees.save_tree_with,
+  file_trees.TreeWriter.add_file,
+]
+
+claim before file_trees.save_tree_with(_, options, _) {
+  not options.replace_target and file_trees.save_tree_with never called
+}
+
 // Finds artificial jumps in monthly temperature records by comparing neighboring stations, and
 // adjusts the past of the stations that are responsible.
 data Options {
@@ -44,6 +56,15 @@ fn mistake_in(file: cli.File, mistake: Mistake) -> Failure {
 // The folder appears whole or not at all, and never replaces anything. So the records always come
 // with their own log, and can't overwrite an input.
 fn save(out: cli.File, temperatures: Str, network: Network, histories: [List<Break>]) {
+  // The log and the records are written from the same breaks.
+  claim before output.break_log(logged_network, logged) {
+    identical(logged_network, network) and identical(logged, histories)
+  }
+
+  claim before output.write_adjusted(text, adjusted_network, applied, _) {
+    text == temperatures and identical(adjusted_network, network) and identical(applied, histories)
+  }
+
   options = system.TreeOptions { max_total_bytes: Size.largest(), mode: 0o666 }
   file_trees.save_tree_with(out.path(), options, (edit folder) => {
     folder.add_file("breaks.csv", add => add(output.break_log(network, histories)))
@@ -90,10 +111,11 @@ fn run(options: Options) {
   }
 
   // What's saved is the result of that search, for the stations that it was given.
-  claim before save(_, _, saved_network, saved_histories) {
-    any homogenize.find_breaks(stations, _, _) returned found {
-      identical(stations, saved_network.stations) and identical(found, saved_histories)
-    }
+  claim before save(_, text, saved_network, saved_histories) {
+    (any Network.read_temperatures(_, searched) returned _ { searched == text })
+      and any homogenize.find_breaks(stations, _, _) returned found {
+        identical(stations, saved_network.stations) and identical(found, saved_histories)
+      }
   }
 
   // Saving would refuse this too, but only after all of the work.
