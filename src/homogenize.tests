@@ -36,6 +36,24 @@ test "a jump is blamed on its own station, and on no other" {
   expect found[0].supporters.size == 4
 }
 
+test "wherever a jump is, its station takes all of it and no neighbor takes any" (
+  seed: u8,
+  at: Position,
+  start: Early,
+  excess: Hundredths,
+) {
+  month = 105 + start
+  size = F64(excess + if excess < 0 { -200 } else { 200 }) / 100.0
+  stations = moved(seed, 5 + seed % 3, [(at, month, size)])
+  found = search(stations)
+
+  // Noise alone makes a small break now and then, so this adds up those near the jump.
+  for station in 0..stations.size {
+    near = found.filter(each => each.station == station and (each.month - month).abs() < 12)
+    expect (F64(near.sum(each => each.size)) - if station == at { size } else { 0.0 }).abs() <= 0.3
+  }
+}
+
 test "several stations have several breaks, some at the same time" {
   moves: List<Move> = [(0, 60, 1.0), (0, 150, -2.0), (0, 250, -1.0), (3, 150, 1.2), (5, 170, -1.0)]
   expect_breaks(search(moved(each(0..3), 8, moves)), moves)
@@ -180,13 +198,14 @@ test "a neighbor that lacks one side of a break doesn't count in the majority" {
 }
 
 test "a faint break is found more often at a known change, and gets its date" {
+  at = each(0, 6)
   var unaided = 0, dated = 0
   for seed in 0..30 {
     // A pair's score for this is about 9, which is enough only at a known date.
-    var stations = moved(seed, 7, [(0, 180, 0.09)])
-    unaided += Int(search(stations).any(found => found.station == 0))
-    document(edit stations[0], 180)
-    dated += Int(search(stations).any(found => found.station == 0 and found.month == 180))
+    var stations = moved(seed, 7, [(at, 180, 0.09)])
+    unaided += Int(search(stations).any(found => found.station == at))
+    document(edit stations[at], 180)
+    dated += Int(search(stations).any(found => found.station == at and found.month == 180))
   }
 
   expect dated > unaided and dated >= 15
@@ -246,6 +265,13 @@ test "a neighbor whose own suspect is dismissed is asked again" {
   expect suspected[5].is_empty()
   expect histories.flat_map(history => history).map(found => found.supporters.keys())
     == [[1, 2, 3, 4, 5]]
+}
+
+test "a weak suspect that crowds out a strong one is dismissed first" {
+  var suspected = List.filled(5, List<Suspect>())
+  suspected[0] = [Suspect { ..suspect_at(176), score: 20.0 }, suspect_at(180)]
+  histories = settle(moved(1, 5, [(0, 180, 2.0)]), all_pairs(5), edit suspected, 3)
+  expect_breaks(histories.flat_map(history => history), [(0, 180, 2.0)])
 }
 
 // Hears every station in every round.

@@ -322,8 +322,25 @@ test "a break needs just as many supporters as --min-support says" with scenario
   (option, needed) = each(("--min-support 2", 2), ("", 3), ("--min-support 4", 4))
   others = each(1..=4)
   with_network(first_jumps(others + 1), () => {
-    expect run_command("{command} {option}").exit_code == 0
+    result = run_command("{command} {option}")
+    expect result.exit_code == 0 and result.stderr.is_empty() == (others >= needed)
     expect only_support() == if others >= needed { others } else { none }
+  })
+}
+
+test "unless told otherwise, neighbors are within 500 km and have a correlation of 0.5"
+    with scenarios {
+  (latitude, wobble, is_neighbor) =
+    each((54.49, 0.0, true), (54.5, 0.0, false), (50.0, 1.4, true), (50.0, 1.7, false))
+  var stations =
+    network(1, 3, 120, (at, month) => if at == 2 { wobble * F64(month % 5) } else { 0.0 })
+  for i, edit station in stations {
+    station.place = records.Place { latitude: if i == 2 { latitude } else { 50.0 }, longitude: 0.0 }
+  }
+
+  expect plain.may_be_neighbors(stations[0], stations[2], 500.0, 0.5) == is_neighbor
+  with_network(stations, () => {
+    expect run_command("{command} --min-support 2").stderr.is_empty() == is_neighbor
   })
 }
 

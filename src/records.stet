@@ -70,4 +70,6 @@ expect ["1950-13", "1950-00", "1950", "1950-01-01", ""].all(text => parse_month(
 
 expect parse_temperature("-3.5") == -3.5
 expect parse_temperature("12.333333333333334") == 12.33
+expect parse_temperature("-90") == -90 and parse_temperature("60") == 60
+expect parse_temperature("-90.01") is none and parse_temperature("60.01") is none
 expect ["-99.9", "9999", "NaN", "inf", "1e300", "warm"].all(text => parse_temperature(text) is none)

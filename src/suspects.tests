@@ -36,6 +36,29 @@ test "the unsettled months of a suspect aren't measured" {
   expect suspect.measure(series, [suspect], []) == 1
 }
 
+test "nor are the unsettled months of another suspect" {
+  series = Series(difference(1, 240, 0.0, m => {
+    step_at(50, 3.0, m)
+      + step_at(58, 1.0, m)
+      + step_at(100, -0.8, m)
+      + step_at(130, 1.0, m)
+      + step_at(138, 3.0, m)
+  }))
+
+  others = [Suspect { ..at(50), last: 58 }, Suspect { ..at(138), first: 130 }]
+  expect at(100).measure(series, [at(100)], others) == -0.8
+}
+
+test "a step is measured from just 120 readings on each side" {
+  // The level is far off, except for this many readings before the step and after it.
+  (before, after, expected) = each((120, 120, 1.0), (119, 120, 1.1), (120, 119, 1.1))
+  series = Series(difference(1, 400, 0.0, m => {
+    step_at(200 - before, 12.0, m) + step_at(200, 1.0, m) + step_at(200 + after, 12.0, m)
+  }))
+
+  expect at(200).measure(series, [at(200)], []) == synthetic.degrees(expected)
+}
+
 test "a neighbor doesn't vouch for noise, or while it's a suspect itself" {
   series = Series(difference(1, 240, 0.3, m => step_at(200, 1.0, m)))
   expect at(80).measure(series, [at(80), at(200)], []) == 0
