@@ -11,7 +11,12 @@
   stepping the other way, so the few are adjusted, unless the others have known changes then.
 - **Is a step "shared" if stations take it in different months, or by different amounts?** Only the
   part that's the same in the same month cancels. A station that steps further than the rest is
-  adjusted by the excess, and steps that are spread over years are each station's own break.
+  adjusted by the excess.
+- **Should an equipment rollout be removed?** It's removed only if it's slow. While most neighbors
+  step at about the same time, none has a majority, so the rollout stays like any shared step, with
+  no warning. For 20 stations that each step by half a degree, it stays if it takes a year, and is
+  each station's own break if it takes ten. In between it goes either way, and usually as a whole:
+  one of three years is mostly removed from stations with 0.2 degrees of noise, and stays at 0.3.
 
 ## Rules that must always hold
 1. My station is adjusted only when enough distinct neighbors agree on the break and its direction.

@@ -1,3 +1,4 @@
+import random
 import ./records { KnownChange }
 import ./synthetic { keep_months, network, step_at }
 
@@ -82,6 +83,22 @@ test "a step that every station shares isn't a break" {
   shared = List.filled_by(6, station => (Int(station), 180, 2.0))
   expect search(moved(each(0..3), 6, shared)).is_empty()
   expect_breaks(search(moved(1, 6, shared + [(4, 180, -1.0)])), [(4, 180, -1.0)])
+}
+
+// Each of 20 stations takes a step of -0.5 degrees at its own month within these years.
+fn rollout(seed: Int, years: Int, extra_noise: F64) -> List<Station> {
+  var rng = random.new(seed + 1000)
+  starts = List.filled_by(20, _ => 60 + rng.below(12 * years))
+  noise = List.filled_by(20 * 240, _ => extra_noise * rng.normal())
+  network(seed, 20, 240, (at, month) => step_at(starts[at], -0.5, month) + noise[240 * at + month])
+}
+
+test "a rollout stays in the records, unless it's slow enough to tell the stations apart" {
+  (years, extra_noise, expected_left) =
+    each((1, 0.0, 0.5), (3, 0.3, 0.5), (10, 0.0, 0.0), (10, 0.2, 0.0))
+  found = search(rollout(each(0, 1), years, extra_noise))
+  left = 0.5 + F64(found.sum(each => each.size)) / 20.0
+  expect (left - expected_left).abs() <= 0.05
 }
 
 type Hundredths = Int where -300 <= it <= 300
