@@ -52,6 +52,7 @@ fn settle(
   claim result.size == stations.size and suspected.size == stations.size
   claim every station, history in result { is_supported(history, station, min_support) }
 
+  // Suspects that start apart stay apart.
   claim every station, own in suspected {
     if are_apart((old suspected)[station], stations[station].record) {
       are_apart(own, stations[station].record)
@@ -80,6 +81,8 @@ fn settle(
     }
 
     invariant every at, hearing in hearings { is_supported(hearing.confirmed, at, min_support) }
+
+    // Each station is still to be heard, or else its last hearing stands.
     invariant every at, hearing in hearings {
       pending.has(at)
         or (hearing.weakest_failure is none
@@ -91,7 +94,6 @@ fn settle(
       station => hear(station, stations, neighbors[station], suspected, min_support),
     )
     spec heard_among = suspected
-    spec earlier = hearings
     for i, station in pending {
       invariant hearings.size == stations.size and suspected.size == stations.size
       invariant every at, own in suspected {
@@ -107,6 +109,7 @@ fn settle(
           or is_upheld(hearing.confirmed, at, stations, neighbors[at], heard_among)
       }
 
+      // Only a station whose hearing failed in this round has lost a suspect.
       invariant every at, hearing in hearings {
         identical(suspected[at], heard_among[at])
           or (hearing.weakest_failure is not none and not pending[i..].has(at))
@@ -309,7 +312,6 @@ fn hear(
   var confirmed = List<Break>(), failures = List<Suspect>()
   inquiries = gather_testimony(station, stations, neighbors, suspected)
   for done, inquiry in inquiries {
-    invariant is_supported(confirmed, station, min_support)
     invariant if failures.is_empty() {
       confirmed.size == done and every i, found in confirmed {
         found.month == inquiries[i].suspect.month and every witness, step in found.supporters {

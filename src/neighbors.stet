@@ -69,7 +69,6 @@ fn both_ways(chosen: [List<Size>]) -> List<List<Size>> {
 
   var neighbors = List.filled(chosen.size, List<Size>())
   for own, others in chosen {
-    invariant neighbors.size == chosen.size
     invariant every a, bs in neighbors {
       every b in bs { b < chosen.size and (chosen[a].has(b) or chosen[b].has(a)) }
     }
@@ -80,22 +79,7 @@ fn both_ways(chosen: [List<Size>]) -> List<List<Size>> {
       }
     }
 
-    for i, other in others {
-      invariant neighbors.size == chosen.size
-      invariant every a, bs in neighbors {
-        every b in bs { b < chosen.size and (chosen[a].has(b) or chosen[b].has(a)) }
-      }
-
-      invariant every a in 0..own {
-        every b in chosen[a] {
-          b < chosen.size and neighbors[a].has(b) and neighbors[b].has(a)
-        }
-      }
-
-      invariant every b in others[..i] {
-        b < chosen.size and neighbors[own].has(b) and neighbors[b].has(own)
-      }
-
+    for other in others {
       neighbors[own].push_unique(other)
       neighbors[other].push_unique(own)
     }
