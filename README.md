@@ -55,24 +55,48 @@ It follows the pairwise method of Menne and Williams (2009), in a simpler form.
 5. Each reading moves by the sizes of its station's later breaks (adjust, output).
 
 ## What's proved, and what's tested
-Proved, for every input:
-- Every break that the search returns has at least `--min-support` distinct supporters, none of which
-  is the station itself, and the step given for each has the break's direction. Choosing the
-  neighbors and measuring those steps are only tested.
-- Given the neighbors' steps, a break is confirmed exactly when enough of them agree, and they
-  outnumber the rest together with the station. Its size lies within the range of its supporters' steps.
-- The rule that adjusts a cell returns it exactly as recorded if its month is missing or isn't before
-  the last break, and otherwise adds just the sizes of the later breaks. Reading the cells, handing
-  each its station's breaks, and writing the two files are only tested.
-- A change that two stations share, such as a step, leaves their difference exactly the same. That
-  the breaks found among the same neighbors are then the same is only tested.
+Proved, for every run that finishes:
+- **Options.** Neighbors are chosen with the `--neighbors`, `--radius` and `--min-correlation` that
+  were given. The search gets those neighbors and `--min-support`, and both files are written from
+  the breaks that it returns.
+- **Neighbors.** A neighbor is another station, each of a pair is the other's neighbor, and the pair
+  is within the radius and meets the correlation. Working out distances and correlations, and taking
+  the best for each month, are only tested.
+- **Support.** Every break has at least `--min-support` distinct supporters, all neighbors of its
+  station. The step given for each has the break's direction, and is what was measured against that
+  neighbor after the last dismissal of a suspected break. The measuring itself is only tested.
+- **Majority.** Every neighbor that can be measured is counted, even one that's excused by a known
+  change. Given those steps, a break is confirmed exactly when enough of them agree, and they
+  outnumber the rest together with the station. Its size lies within the range of its supporters'
+  steps. Handing the whole count to that rule, and deciding who is excused, are only tested.
+- **Spacing.** A station's breaks are in order, with at least twelve readings between any two, and
+  between each and the ends of the record.
+- **Adjusted rows.** The header, and then each row that's read, goes to the CSV writer once, in order,
+  with every other column unchanged. A temperature stays exactly as recorded if it's missing or isn't
+  before the last break of the station that its row names. Otherwise just the sizes of that station's
+  later breaks are added. Parsing CSV, months and numbers, getting the writer's text into the file,
+  and the text of the log are only tested.
+- **Shared steps.** A change that two stations share leaves their difference exactly the same. The
+  proof stops at one pair.
+- **Files.** The only change to any file is one save of the output folder, which is never told to
+  replace anything.
 
 Only tested:
 - Finding, dating and blaming breaks, which is statistics and is sometimes wrong. On the made-up
   country in test/benchmark.py, it finds 96% of the breaks of half a degree or more, and 97% of the
   log is genuine. It hasn't been tried on real records, and it finds fewer among few stations.
+- A shared step is never removed. It can make stations look more alike, and so change who their
+  neighbors are. On drawn networks and steps, the command logs exactly what those neighbors find in
+  the records without the step.
+- On drawn networks where only some pairs are near and alike, each logged supporter meets the radius
+  and the correlation, and its step is in the two stations' readings, by separate plain calculations.
+- On drawn files with shuffled rows and columns, other columns and several adjusted stations, the log
+  explains every cell of adjusted.csv.
 - The two files appear together or not at all, even after a kill, a power cut or a second run at the
   same time, and nothing is overwritten.
 
-Arithmetic and indexes that aren't proved safe are checked as the program runs. 10,000 stations over
-150 years (15 million rows) take about a minute on four cores, and 1.3 GB of memory.
+Checked as the program runs: that a record's months are in order, that no station is asked about
+itself, and any arithmetic or index that isn't proved safe.
+
+10,000 stations over 150 years (15 million rows) take about a minute on four cores, and 1.3 GB of
+memory.
