@@ -177,11 +177,31 @@ proof fn upheld_is_spaced(
 
   record = stations[station].record
   measurable = suspected[station].filter(suspect => not suspect.is_at_edge(record))
-  prove are_apart(measurable, record)
+  measurable_are_apart(suspected[station], record)
+  dates_are_spaced(history, measurable, record)
+}
+
+proof fn measurable_are_apart(own: [Suspect], record: Record) {
+  require are_apart(own, record)
+  claim are_apart(own.filter(suspect => not suspect.is_at_edge(record)), record)
+}
+
+proof fn dates_are_spaced(history: [Break], measurable: [Suspect], record: Record) {
+  require are_apart(measurable, record), history.size == measurable.size
+  require every i, suspect in measurable {
+    history[i].month == suspect.month and not suspect.is_at_edge(record)
+  }
+
+  claim is_spaced(history, record)
+
+  // A suspect's date is within its own span, so the dates are at least as far apart as the spans.
   prove every suspect in measurable {
     record.position(suspect.first)
       <= record.position(suspect.month)
       <= record.position(suspect.last)
+  } by {
+    records.position_rises(record, suspect.first, suspect.month)
+    records.position_rises(record, suspect.month, suspect.last)
   }
 }
 

@@ -28,6 +28,10 @@ pub fn Record.position(self, month: Month) -> Int {
   @readings.partition_point(reading => reading.month < month)
 }
 
+pub proof fn position_rises(record: Record, earlier: Month, later: Month) {
+  claim if earlier <= later { record.position(earlier) <= record.position(later) }
+}
+
 pub fn Record.has(self, month: Month) -> Bool { @readings.get(@position(month))?.month == month }
 
 // A known change of equipment, which may or may not have caused a break.
