@@ -177,13 +177,7 @@ proof fn upheld_is_spaced(
 
   record = stations[station].record
   measurable = suspected[station].filter(suspect => not suspect.is_at_edge(record))
-  measurable_are_apart(suspected[station], record)
   dates_are_spaced(history, measurable, record)
-}
-
-proof fn measurable_are_apart(own: [Suspect], record: Record) {
-  require are_apart(own, record)
-  claim are_apart(own.filter(suspect => not suspect.is_at_edge(record)), record)
 }
 
 proof fn dates_are_spaced(history: [Break], measurable: [Suspect], record: Record) {
@@ -200,8 +194,9 @@ proof fn dates_are_spaced(history: [Break], measurable: [Suspect], record: Recor
       <= record.position(suspect.month)
       <= record.position(suspect.last)
   } by {
-    records.position_rises(record, suspect.first, suspect.month)
-    records.position_rises(record, suspect.month, suspect.last)
+    // A later month never has fewer readings before it. The search for that is slow without these.
+    records.position_rises(record, suspect.first, suspect.month)  // from the start of the span
+    records.position_rises(record, suspect.month, suspect.last)   // to its end
   }
 }
 
