@@ -183,6 +183,17 @@ test "a known change doesn't move a break whose date is clear" {
   expect search(stations).map(found => Int(found.month)) == [180]
 }
 
+test "a jump is dated by the neighbors that were open at the time, even if most were closed" {
+  moves: List<Move> = [(0, 160, 2.0)]
+  var stations = moved(1, 8, moves)
+  for closed in 4..8 {
+    keep_months(edit stations[closed], month => not (150 <= month < 220))
+  }
+
+  if each(false, true) { document(edit stations[0], 200) }
+  expect_breaks(search(stations), moves)
+}
+
 test "when every station's equipment is changed, the one that jumps is still adjusted" {
   var stations = moved(1, 6, [(3, 180, 1.0)])
   for edit station in stations { document(edit station, 180) }
