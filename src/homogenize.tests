@@ -282,6 +282,43 @@ test "whatever befalls the stations, breaks are in order and have readings on bo
   }
 }
 
+type Season = Int where 0 <= it < 12
+
+// A station that's closed for longer has too few month-to-month changes to be anyone's neighbor.
+type Winter = Int where 0 <= it <= 9
+
+// A neighbor is closed for some months before a jump and some after it, or for part of every year.
+type Closure = once(before: Early, after: Early) | yearly(from: Season, months: Winter)
+
+fn Closure.covers(self, month: Month, jump: Month) -> Bool {
+  match self {
+    :once(before, after) => jump - before <= month < jump + after
+    :yearly(from, months) => (month + 12 - from) % 12 < months
+  }
+}
+
+test "whenever its other neighbors were closed, one that stayed open dates a jump" (
+  seed: u8,
+  closures: [Closure; 5],
+  known: Early?,
+) {
+  jump = 174 + seed % 12
+  var stations = moved(seed, 7, [(0, jump, 3.0)])
+  for i, closure in closures {
+    keep_months(edit stations[2 + i], month => not closure.covers(month, jump))
+  }
+
+  if known is some(month) { document(edit stations[0], 105 + month) }
+
+  // Noise alone makes a small break now and then. Two missing months are too few to be a gap.
+  large = search(stations, min_support: 2).filter(found => found.size.abs() > 1)
+  expect large.all(found => found.station == 0 and (found.month - jump).abs() <= 2)
+
+  // Across a gap of most of a record, a step can't be told from a drift.
+  expect large.size == 1
+    or closures.any(each => each is :once(before, after) and before + after > 180)
+}
+
 fn suspect_at(month: Month) -> Suspect { Suspect { month, first: month, last: month, score: 50.0 } }
 
 test "a neighbor whose own suspect is dismissed is asked again" {
