@@ -44,6 +44,8 @@
 - One or two wild readings in a row are left out of the tests for steps, but stay in the records.
 - A known change lowers the bar for noticing a step in its month, and dates a break if most pairs fit
   that month. The log names the nearest one within five readings.
+- A pair that lacks three months in a row at a step leaves the date within that gap to the other
+  pairs. If all lack them, and no change is known, the break is dated at their next shared reading.
 - Two stations are neighbors if either chose the other, so a station may have more than `--neighbors`.
   They have to share 36 month-to-month changes, and both have to vary from year to year.
 - A station with fewer neighbors than `--min-support` is named on standard error. One that lacks

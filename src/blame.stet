@@ -60,12 +60,32 @@ fn is_stronger(a: Case, b: Case) -> Bool {
   (a.votes, a.score, a.station, a.anchor) > (b.votes, b.score, b.station, b.anchor)
 }
 
-// The median of the voters' dates, unless most of them also fit a known change.
+// The median of the steps' dates. A step at a gap has no one date, so it only pulls the median
+// toward the months that it fits, and leaves the choice among those to the other steps.
+fn median_month(steps: [Step]) -> Month {
+  ends = steps
+    .flat_map(step => if step.has_gap { [step.earliest, step.latest] } else { [step.month; 2] })
+    .sorted()
+  median = steps.map(step => step.month).sorted()[(steps.size - 1) / 2]
+
+  // The months between the two middle ends are those nearest, in total, to all of the steps.
+  median.clamp(ends[steps.size - 1], ends[steps.size])
+}
+
+// Whether most of the steps fit a known change. One whose gap hides the difference between that
+// month and the median has no say.
+fn is_dated_by(known: Month, median: Month, steps: [Step]) -> Bool {
+  judges = steps.filter(step => not (step.has_gap and step.fits(known) and step.fits(median)))
+  judges.is_empty() or 2 * judges.count(step => step.fits(known)) > judges.size
+}
+
+// The median of the voters' dates, unless a known change dates the break.
 fn agreed_month(station: Station, voters: [Sighting]) -> Month {
-  median = voters.map(voter => voter.step.month).sorted()[(voters.size - 1) / 2]
+  steps = voters.map(voter => voter.step)
+  median = median_month(steps)
   station.changes
       .map(change => change.month)
-      .filter(month => 2 * voters.count(voter => voter.step.fits(month)) > voters.size)
+      .filter(month => is_dated_by(month, median, steps))
       .min_by(month => (month - median).abs())
     else median
 }

@@ -1,7 +1,7 @@
 import ./synthetic { network }
 
 fn rise(month: Month) -> Step {
-  Step { month, earliest: month, latest: month, is_rise: true, score: 20.0 }
+  Step { month, earliest: month, latest: month, has_gap: false, is_rise: true, score: 20.0 }
 }
 
 fn fall(month: Month) -> Step { Step { ..rise(month), is_rise: false } }
@@ -29,6 +29,11 @@ test "steps that differ in direction or in date blame nobody" {
 test "a step with an uncertain date joins those that are sure of theirs" {
   vague = Step { ..rise(130), earliest: 90 }
   expect blamed([(0, 1, [rise(100)]), (0, 2, [rise(100)]), (0, 3, [vague])])[0] == [100]
+}
+
+test "steps at a gap leave the date to the others, even if noise puts them just after it" {
+  hidden = Step { ..rise(each(160, 162)), earliest: 80, latest: 165, has_gap: true }
+  expect blamed([(0, 1, [hidden]), (0, 2, [hidden]), (0, 3, [rise(100)])])[0] == [100]
 }
 
 test "one neighbor can't vote twice" {

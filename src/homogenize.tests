@@ -194,6 +194,17 @@ test "a jump is dated by the neighbors that were open at the time, even if most 
   expect_breaks(search(stations), moves)
 }
 
+test "a known change dates a jump that no neighbor was open for" {
+  moves: List<Move> = [(0, 160, 2.0)]
+  var stations = moved(1, 5, moves)
+  for closed in 1..5 {
+    keep_months(edit stations[closed], month => not (150 <= month < 220))
+  }
+
+  document(edit stations[0], 160)
+  expect_breaks(search(stations), moves)
+}
+
 test "when every station's equipment is changed, the one that jumps is still adjusted" {
   var stations = moved(1, 6, [(3, 180, 1.0)])
   for edit station in stations { document(edit station, 180) }

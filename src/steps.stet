@@ -1,5 +1,6 @@
 // Finds the sudden steps in one pair's difference, by splitting it again and again where the means
 // on the two sides differ most, as the standard normal homogeneity test does.
+import ./differences { Point }
 import ./records { Month }
 import ./series { Series }
 
@@ -18,13 +19,24 @@ const drift_margins = [1.0, 14.0]
 
 const min_run = 3
 
+// This many missing months in a row are a gap. Fewer hardly move a step's date.
+const min_gap = 3
+
 // A step that's soon undone hardly shows in a long run, so windows of this size are searched too.
 // There are many windows for noise to get lucky in, so they need a higher score.
 const window = 96
 const min_window_score = 18.0
 
 // `month` is the likeliest first month at the new level, and any from `earliest` to `latest` fits.
-pub data Step { month: Month, earliest: Month, latest: Month, is_rise: Bool, score: F64 }
+// If the pair has a gap in those months, the step may be anywhere in it, and `month` says little.
+pub data Step {
+  month: Month,
+  earliest: Month,
+  latest: Month,
+  has_gap: Bool,
+  is_rise: Bool,
+  score: F64,
+}
 
 pub fn Step.fits(self, month: Month) -> Bool { @earliest <= month <= @latest }
 
@@ -175,11 +187,21 @@ fn Search.step(self, run: Run, at: Int) -> Step {
 }
 
 fn Search.step_between(self, run: Run, first: Int, at: Int, last: Int) -> Step {
+  points = @series.points
   Step {
-    month: @series.points[at].month,
-    earliest: @series.points[first - 1].month + 1,
-    latest: @series.points[last].month,
+    month: points[at].month,
+    earliest: points[first - 1].month + 1,
+    latest: points[last].month,
+    has_gap: has_gap(points[first - 1..last + 1]),
     is_rise: @rise(run, at) > 0.0,
     score: @score(run, at),
   }
+}
+
+fn has_gap(points: [Point]) -> Bool {
+  for i in 1..points.size {
+    if points[i].month - points[i - 1].month > min_gap { return true }
+  }
+
+  false
 }
