@@ -131,6 +131,17 @@ test "a jump in the last months is left alone, and doesn't spoil the break befor
   expect_breaks(search(moved(1, 5, [(0, 320, 1.0), (0, 352, 4.0)])), [(0, 320, 1.0)])
 }
 
+test "a jump that's left alone for want of support doesn't spoil the break after it" {
+  // Two of the four stations jump at about the same time, so neither has three supporters.
+  fall: Move = (0, 200, -0.6)
+  expect_breaks(search(moved(1, 4, [(0, 180, 2.0), (1, 183, -1.0), fall])), [fall])
+}
+
+test "a jump that's soon undone doesn't spoil the break before it" {
+  rise: Move = (0, 130, 1.0)
+  expect_breaks(search(moved(1, 6, [rise, (0, 150, 3.0), (0, 160, -3.0)])), [rise])
+}
+
 test "two jumps within a year are one break, or none if they cancel" {
   found = search(moved(1, 5, [(0, 100, 3.0), (0, 106, -1.0), (1, 200, 3.0), (1, 206, -3.0)]))
   expect found.size == 1
