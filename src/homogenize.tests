@@ -304,6 +304,32 @@ test "whatever befalls the stations, breaks are in order and have readings on bo
   }
 }
 
+// Jumps are three years apart or in the same month, where they can cost each other their support.
+type Slot = Int where 1 <= it <= 5
+
+test "a supporter's step is the pair's jump in that month, whatever other jumps went unadjusted" (
+  seed: u8,
+  jumps: [(Position, Slot, Bool); 5],
+  excused: Slot,
+) {
+  var sizes = Map<(Int, Int), F64>()
+  for (at, slot, is_rise) in jumps {
+    sizes[(at, 36 * slot)] = if is_rise { 1.5 } else { -1.5 }
+  }
+
+  var stations = moved(seed, 5, sizes.map(((at, month), size) => (at, month, size)))
+  document(edit stations[4], 36 * excused)
+
+  // Noise alone makes a small break now and then, and can move a date a little.
+  for found in search(stations).filter(each => each.size.abs() > 0.5) {
+    month = 36 * ((found.month + 18) / 36)
+    for neighbor, step in found.supporters {
+      jump = (sizes.get((found.station, month)) else 0.0) - (sizes.get((neighbor, month)) else 0.0)
+      expect (F64(step) - jump).abs() <= 0.5
+    }
+  }
+}
+
 type Season = Int where 0 <= it < 12
 
 // A station that's closed for longer has too few month-to-month changes to be anyone's neighbor.
