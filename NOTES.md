@@ -38,7 +38,9 @@
 - Jumps that are found less than twelve readings apart become one break with their combined size,
   however long the chain. So a station's breaks are always at least twelve readings apart. The middle
   of a chain can pass for a drift, and then the jumps that were found share its whole size.
-- A break's size is measured from at most 120 shared readings on each side.
+- A break's size is measured from at most 120 shared readings on each side, and not past another
+  clear step in the pair, even one that isn't adjusted. One within six shared readings counts as part
+  of the break. A neighbor can't agree if such steps undo more than half of what it sees.
 - A break is one size for all seasons. A gradual drift isn't a break, though a faint one can be
   taken for a small step.
 - One or two wild readings in a row are left out of the tests for steps, but stay in the records.

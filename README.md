@@ -50,7 +50,7 @@ It follows the pairwise method of Menne and Williams (2009), in a simpler form.
 1. Each station gets its best correlated neighbors (src/neighbors.stet).
 2. Each pair is subtracted, cleared of its seasons and tested for steps (differences, series, steps).
 3. The station common to the most steps at one date is blamed for them, then the next (blame).
-4. Each suspected break is measured against every neighbor, between the two stations' other breaks
+4. Each suspected break is measured against every neighbor, between the pair's other steps
    (suspects, homogenize). If enough agree, its size is the median of what they saw (breaks).
 5. Each reading moves by the sizes of its station's later breaks (adjust, output).
 

@@ -40,6 +40,11 @@ pub fn Series.position(self, month: Int) -> Int {
   @points.partition_point(point => point.month < month)
 }
 
+// The points from position `start` up to `end`, with the whole series' seasons and noise.
+pub fn Series.part(self, start: Int, end: Int) -> Series {
+  Series { points: @points[start..end], anomalies: @anomalies[start..end], variance: @variance }
+}
+
 // Totals for each calendar month.
 type Seasons { sums: [F64; 12] = [0.0; 12], counts: [F64; 12] = [0.0; 12] }
 

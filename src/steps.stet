@@ -48,13 +48,13 @@ type Split { at: Int, score: F64 }
 type Search { series: read Series, sums: List<F64> }
 
 // Returns the steps that the series shows by itself, in order, and then any fainter ones at the
-// months of known changes.
-pub fn find(series: Series, known: [Month] = []) -> List<Step> {
+// months of known changes. A caller that wants only clearer steps can raise `needed_score`.
+pub fn find(series: Series, known: [Month] = [], needed_score: F64 = min_score) -> List<Step> {
   var sums: List<F64> = [0.0]
   for i, value in series.anomalies { sums.push(sums[i] + value) }
   search = Search { series, sums }
   var bounds = search.divide()
-  search.prune(edit bounds)
+  search.prune(edit bounds, needed_score)
 
   var steps = List<Step>()
   for i in 1..bounds.size - 1 {
@@ -160,10 +160,10 @@ fn Search.divide(self) -> List<Int> {
 }
 
 // An early split was made without knowing of the later ones. So this moves each to its best place
-// between those beside it, and drops the weakest until all are significant.
-fn Search.prune(self, edit bounds: List<Int>) {
+// between those beside it, and drops the weakest until all have the needed score.
+fn Search.prune(self, edit bounds: List<Int>, needed_score: F64) {
   loop {
-    var weakest: Int? = none, lowest_score = min_score
+    var weakest: Int? = none, lowest_score = needed_score
     for i in 1..bounds.size - 1 {
       split = @best_split(Run { start: bounds[i - 1], end: bounds[i + 1] })
       bounds[i] = split.at

@@ -1,7 +1,8 @@
 // A suspect is a break that hasn't been confirmed yet. This measures one against a neighbor.
 import ./blame { Charge }
 import ./records { Degrees, Month, Record }
-import ./series { Series }
+import ./series { Series, Shift }
+import ./steps
 
 // A station has to keep a level for this many readings before that level can be measured.
 const min_level_readings = 12
@@ -14,6 +15,10 @@ const max_shared_readings = 120
 
 // A neighbor vouches for a step of two standard errors.
 const min_score = 4.0
+
+// A measurement stops at another step of five standard errors. Stopping at fainter ones, which are
+// often noise, costs more accuracy than it gains.
+const min_bound_score = 25.0
 
 // The station is at its old level before `first`, and at its new one from `last` on.
 pub data Suspect { month: Month, first: Month, last: Month, score: F64 }
@@ -86,6 +91,25 @@ fn Sides.avoid(edit self, series: Series, month: Month, others: [Suspect]) -> Bo
   min(@before_end - @start, @end - @after_start) >= min_shared_readings
 }
 
+// Shortens the sides so that they hold none of the pair's other steps. Those needn't be suspects: a
+// real jump may have been dismissed, or never charged, for want of support. A step that would leave
+// too little to measure can't be told from the suspect's own, and counts as a part of it.
+fn Sides.avoid_steps(edit self, series: Series) {
+  for step in steps.find(series.part(@start, @before_end), needed_score: min_bound_score) {
+    at = series.position(step.month)
+    if @before_end - at >= min_shared_readings { @start = max(@start, at) }
+  }
+
+  for step in steps.find(series.part(@after_start, @end), needed_score: min_bound_score) {
+    at = series.position(step.month)
+    if at - @after_start >= min_shared_readings { @end = min(@end, at) }
+  }
+}
+
+fn Sides.shift(self, series: Series) -> Shift? {
+  series.shift(series.points[@start..@before_end], series.points[@after_start..@end])
+}
+
 // Returns the step that the station takes against one neighbor, or none if the two share too few
 // readings to ask. It's zero if the neighbor sees no clear step, or is itself a suspect at the
 // time. `series` is the station minus the neighbor, and `own` has all of the station's suspects.
@@ -102,10 +126,15 @@ pub fn Suspect.measure(self, series: Series, own: [Suspect], neighbors_own: [Sus
   if not sides.avoid(series, @month, own.filter(other => other.month != @month)) { return none }
   if not sides.avoid(series, @month, neighbors_own) { return 0 }
 
-  before = series.points[sides.start..before_end]
-  after = series.points[after_start..sides.end]
-  shift = series.shift(before, after) else return 0
+  overall = sides.shift(series) else return 0
+  sides.avoid_steps(series)
+  shift = sides.shift(series) else return 0
   if shift.score < min_score { return 0 }
+
+  // If the pair's other steps mostly undo this one, the neighbor may only have taken the same step
+  // at another time, as in a rollout.
+  if 2.0 * overall.size.abs() < shift.size.abs() { return 0 }
+
   size = Degrees.from_float(shift.size, :half_even) else panic("temperatures have a small range")
   size
 }

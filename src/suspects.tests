@@ -49,6 +49,19 @@ test "nor are the unsettled months of another suspect" {
   expect at(100).measure(series, [at(100)], others) == -0.8
 }
 
+test "a measurement stops at a step that's no suspect, if that leaves it six readings" {
+  (other, is_apart) = each((94, true), (95, false), (105, false), (106, true))
+  series = Series(difference(1, 240, 0.0, m => step_at(100, 1.0, m) + step_at(other, 2.0, m)))
+  step = at(100).measure(series, [at(100)], []) else panic("both sides have readings")
+  expect if is_apart { step == 1 } else { 2.9 <= step <= 3 }
+}
+
+test "a neighbor doesn't vouch for a step that the pair's other steps mostly undo" {
+  (undone, expected) = each((-0.5, 1.0), (-0.7, 0.0), (-1.0, 0.0))
+  series = Series(difference(1, 240, 0.0, m => step_at(120, 1.0, m) + step_at(144, undone, m)))
+  expect at(120).measure(series, [at(120)], []) == synthetic.degrees(expected)
+}
+
 test "a step is measured from just 120 readings on each side" {
   // The level is far off, except for this many readings before the step and after it.
   (before, after, expected) = each((120, 120, 1.0), (119, 120, 1.1), (120, 119, 1.1))
