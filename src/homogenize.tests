@@ -142,6 +142,11 @@ test "a jump that's soon undone doesn't spoil the break before it" {
   expect_breaks(search(moved(1, 6, [rise, (0, 150, 3.0), (0, 160, -3.0)])), [rise])
 }
 
+test "a sharp jump back to an old level is dated in its month" {
+  moves: List<Move> = [(1, 36, -1.5), (2, 108, 1.5), (2, 144, -1.5)]
+  expect_breaks(search(moved(35, 5, moves)), moves)
+}
+
 test "two jumps within a year are one break, or none if they cancel" {
   found = search(moved(1, 5, [(0, 100, 3.0), (0, 106, -1.0), (1, 200, 3.0), (1, 206, -3.0)]))
   expect found.size == 1
