@@ -26,6 +26,32 @@ test "a step that's undone two years later is found in a long series" {
   expect not steps[1].is_rise and steps[1].earliest <= 924 <= steps[1].latest
 }
 
+type Length = Int where 24 <= it <= 120
+
+test "each sharp step is found just once, and fits its month" (
+  seed: u16,
+  runs: [(Length, Bool); 3],
+) {
+  var jumps = List<(Month, Bool)>(), month = 0
+  for (length, is_rise) in runs {
+    month += length
+    jumps.push((month, is_rise))
+  }
+
+  // It takes some luck to mislead the search, so each drawn shape gets several tries.
+  for attempt in 0..20 {
+    steps = find(Series(difference(20 * Int(seed) + attempt, 600, 0.25, m => {
+      jumps.sum(((start, is_rise)) => step_at(start, if is_rise { 3.0 } else { -3.0 }, m))
+    })))
+
+    // Noise alone makes a faint step now and then, so this looks only near the true ones.
+    for (start, is_rise) in jumps {
+      near = steps.filter(step => (step.month - start).abs() <= 2)
+      expect near.size == 1 and near[0].fits(start) and near[0].is_rise == is_rise
+    }
+  }
+}
+
 test "a step in a gap may be anywhere in the gap" {
   points = difference(3, 600, 0.1, m => step_at(310, 2.0, m))
   steps = find(Series(points.filter(point => not (300 <= point.month < 340))))
