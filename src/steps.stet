@@ -97,6 +97,17 @@ fn Search.score(self, run: Run, at: Int) -> F64 {
   gap * gap / (size * before * (size - before) * @series.variance)
 }
 
+// The same for all of the steps inside these bounds.
+fn Search.steps_score(self, bounds: [Int]) -> F64 {
+  end = bounds[bounds.size - 1]
+  var total = 0.0
+  for i in 1..bounds.size - 1 {
+    total += @score(Run { start: bounds[i - 1], end }, bounds[i])
+  }
+
+  total
+}
+
 // The same for a straight line.
 fn Search.drift_score(self, run: Run) -> F64 {
   points = @series.points[run.start..run.end]
@@ -113,13 +124,8 @@ fn Search.drift_score(self, run: Run) -> F64 {
 
 // Whether a straight line does about as well as the one or two steps inside these bounds.
 fn Search.is_drift(self, bounds: [Int]) -> Bool {
-  end = bounds[bounds.size - 1]
-  var steps_score = 0.0
-  for i in 1..bounds.size - 1 {
-    steps_score += @score(Run { start: bounds[i - 1], end }, bounds[i])
-  }
-
-  steps_score < @drift_score(Run { start: bounds[0], end }) + drift_margins[bounds.size - 3]
+  run = Run { start: bounds[0], end: bounds[bounds.size - 1] }
+  @steps_score(bounds) < @drift_score(run) + drift_margins[bounds.size - 3]
 }
 
 // A run that's too short to split has a score of zero.
@@ -159,6 +165,12 @@ fn Search.divide(self) -> List<Int> {
   bounds
 }
 
+// How much more the two steps inside these bounds explain than the best single one. Two splits on
+// either side of one true step can each look significant, and keep each other from moving onto it.
+fn Search.gain_over_one(self, bounds: [Int]) -> F64 {
+  @steps_score(bounds) - @best_split(Run { start: bounds[0], end: bounds[3] }).score
+}
+
 // An early split was made without knowing of the later ones. So this moves each to its best place
 // between those beside it, and drops the weakest until all have the needed score.
 fn Search.prune(self, edit bounds: List<Int>, needed_score: F64) {
@@ -167,7 +179,13 @@ fn Search.prune(self, edit bounds: List<Int>, needed_score: F64) {
     for i in 1..bounds.size - 1 {
       split = @best_split(Run { start: bounds[i - 1], end: bounds[i + 1] })
       bounds[i] = split.at
-      if split.score < lowest_score { (weakest, lowest_score) = (i, split.score) }
+      score = if i == 1 {
+        split.score
+      } else {
+        min(split.score, @gain_over_one(bounds[i - 2..i + 2]))
+      }
+
+      if score < lowest_score { (weakest, lowest_score) = (i, score) }
     }
 
     _ = bounds.remove(weakest else return)
