@@ -35,6 +35,17 @@ test "a file without its columns is refused" {
   expect Network(each("", "station,latitude\n")) fails Mistake { line: 1, .. }
 }
 
+test "a file with two columns for the temperature is refused" {
+  var network = Network(two_stations)
+  expect network.read_temperatures(
+    "station,month,Temperature,temperature\nA,1950-01,1,2\n"
+  ) fails Mistake { line: 1, message: "there's more than one column named temperature" }
+}
+
+test "other columns may differ only in case" {
+  expect Network("station,latitude,longitude,flag,Flag\nA,50,0,x,y\n").stations.size == 1
+}
+
 test "a damaged file is read or refused, and never crashes" (position: u8, byte: u8?) {
   var bytes = copy "station,month,temperature\nA,1950-01,\"-1.5\"\r\nB,1950-02,NA\n".bytes
   at = Int(position) % bytes.size
