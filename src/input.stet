@@ -26,8 +26,15 @@ fn csv_mistake(e: csv.ParseError) -> Mistake {
   Mistake { line: e.line, message: "{e.kind.message()}" }
 }
 
+fn is_named(heading: Str, name: Str) -> Bool { heading.trim().equals_no_case_ascii(name) }
+
 fn Table.find_column(self, name: Str) -> Int? {
-  @reader.names.find_where(heading => heading.trim().equals_no_case_ascii(name))
+  // No other column could have been meant.
+  claim if succeeds {
+    every column, heading in @reader.names { is_named(heading, name) == (result == column) }
+  }
+
+  @reader.names.find_where(heading => is_named(heading, name))
 }
 
 fn Table.column(self, name: Str) -> Int {
