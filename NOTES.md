@@ -54,6 +54,7 @@
   them in only some years isn't.
 - Temperatures outside -90 to 60 are refused, so that a code such as -99.9 is never taken for a
   reading. So are an unlisted station, a repeated id and a repeated month.
+- A column is found whatever its case or padding, and a file with two that fit is refused.
 - Readings are rounded to hundredths for the search, and an adjusted one is written with two decimals.
 - adjusted.csv keeps every other cell's text, but has LF line endings and only the quotes it needs.
 - The log is in order of station id and month. In its lists, an id with a semicolon is quoted.

@@ -34,7 +34,12 @@ fn Table.find_column(self, name: Str) -> Int? {
     every column, heading in @reader.names { is_named(heading, name) == (result == column) }
   }
 
-  @reader.names.find_where(heading => is_named(heading, name))
+  first = try @reader.names.find_where(heading => is_named(heading, name))
+  if @reader.names[first + 1..].any(heading => is_named(heading, name)) {
+    fail Mistake { line: 1, message: "there's more than one column named {name}" }
+  }
+
+  first
 }
 
 fn Table.column(self, name: Str) -> Int {
