@@ -178,6 +178,7 @@ test "each supporter is near and alike, and its step is in the two stations' rea
 ) with scenarios {
   stations = patchy_with_jumps(seed, starts, _ => 0.0)
   by_id = Map.of(stations, station => (station.id, station))
+  jump_months = Map.of([0, 1, 2], at => (stations[at].id, starts[at] + 24))
   criteria = drawn_criteria()
   min_support = 2 + Sim.below(2)
   with_network(stations, () => {
@@ -189,11 +190,37 @@ test "each supporter is near and alike, and its step is in the two stations' rea
       for id, step in entry.steps {
         expect plain.may_be_neighbors(own, by_id[id], criteria.radius, criteria.min_correlation)
         theirs = log.filter(other => other.station == own.id or other.station == id)
-        bounds = theirs.map(other => Int(other.month))
-        expect plain.step(own, by_id[id], entry.month, bounds) * F64(entry.size) > 0.0
-        expect is_size_seen(own, by_id[id], entry.month, bounds, F64(step))
+        logged = theirs.map(other => Int(other.month))
+
+        // A measurement also stops at a true jump that isn't logged, if the pair shows it clearly.
+        // A noisy pair can date that jump some months out.
+        jumps = [own.id, id].filter_map(each => jump_months.get(each))
+        stops = jumps.flat_map(jump => List.filled_by(13, i => jump - 6 + i))
+        choices = [logged, logged + jumps] + stops.map(stop => logged + [stop])
+        expect choices.any(bounds => {
+          plain.step(own, by_id[id], entry.month, bounds) * F64(entry.size) > 0.0
+            and is_size_seen(own, by_id[id], entry.month, bounds, F64(step))
+        })
       }
     }
+  })
+}
+
+test "a supporter's own jump isn't in its step, even if that station wasn't checked"
+    with scenarios {
+  // S01 falls by 1.5 degrees in month 42, and S00 rises by 2.5 in month 58.
+  var stations = network(1, 5, 108, (at, month) => {
+    if at < 2 { step_at([58, 42][at], [2.5, -1.5][at], month) } else { 0.0 }
+  })
+
+  for at, edit station in stations {
+    station.place = records.Place { latitude: [48.0, 50.0, 51.0, 51.0, 51.0][at], longitude: 0.0 }
+  }
+
+  with_network(stations, () => {
+    expect run_command("{command} --radius 250").stderr.contains("S00 wasn't checked")
+    [entry] = saved_log() else panic("the log has one break")
+    expect entry.station == "S01" and -1.7 <= entry.steps["S00"] <= -1.3
   })
 }
 
