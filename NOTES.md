@@ -4,7 +4,9 @@
 - **How many neighbors are "enough"?** Three, unless `--min-support` says otherwise. They must also
   be a majority, so that a station isn't blamed for a step that half of its area shares.
 - **What makes neighbors "distinct"?** Their ids. One record that's supplied under two ids counts
-  as two neighbors.
+  as two neighbors, with no warning. So if a record with a jump is there three times, beside one
+  sound station, the jump stays and the sound station is adjusted. The alternative is to count
+  records that are the same as one, which needs a rule for partial and rounded copies.
 - **Is a known equipment change enough for an adjustment?** No. It needs the same support as any
   other break.
 - **What if all but a few stations step together?** Differences can't tell that from the few
@@ -17,6 +19,13 @@
   no warning. For 20 stations that each step by half a degree, it stays if it takes a year, and is
   each station's own break if it takes ten. In between it goes either way, and usually as a whole:
   one of three years is mostly removed from stations with 0.2 degrees of noise, and stays at 0.3.
+- **Should a drift at one station be removed?** One that lasts the whole record stays. One that
+  starts or stops is often logged as a break at each end: two degrees over ten years are removed as
+  two breaks of one degree, and over thirty years nearly half is removed. Leaving it would also leave
+  a quick chain of real jumps, which looks the same.
+- **Should the user be told of a clear jump that's left alone?** Nothing is said today. It may have
+  too few neighbors in its years, be near an end of the record, or lie in a gap during which several
+  neighbors jumped. The alternative is a third file that lists them.
 
 ## Rules that must always hold
 1. My station is adjusted only when enough distinct neighbors agree on the break and its direction.
@@ -41,9 +50,9 @@
 - A break's size is measured from at most 120 shared readings on each side, and not past another
   clear step in the pair, even one that isn't adjusted. One within six shared readings counts as part
   of the break. A neighbor can't agree if such steps undo more than half of what it sees.
-- A break is one size for all seasons. A gradual drift isn't a break, though a faint one can be
-  taken for a small step.
+- A break is one size for all seasons.
 - One or two wild readings in a row are left out of the tests for steps, but stay in the records.
+  They still count in correlations, so in a steady climate one can cost a station its neighbors.
 - A known change lowers the bar for noticing a step in its month, and dates a break if most pairs fit
   that month. The log names the nearest one within five readings.
 - A pair that lacks three months in a row at a step leaves the date within that gap to the other
@@ -56,5 +65,6 @@
   reading. So are an unlisted station, a repeated id and a repeated month.
 - A column is found whatever its case or padding, and a file with two that fit is refused.
 - Readings are rounded to hundredths for the search, and an adjusted one is written with two decimals.
-- adjusted.csv keeps every other cell's text, but has LF line endings and only the quotes it needs.
+- adjusted.csv keeps every other cell's text, but has LF line endings, only the quotes it needs, and
+  no blank lines or byte-order mark.
 - The log is in order of station id and month. In its lists, an id with a semicolon is quoted.

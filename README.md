@@ -73,9 +73,10 @@ Proved, for every run that finishes:
   between each and the ends of the record.
 - **Adjusted rows.** The header, and then each row that's read, goes to the CSV writer once, in order,
   with every other column unchanged. A temperature stays exactly as recorded if it's missing or isn't
-  before the last break of the station that its row names. Otherwise just the sizes of that station's
-  later breaks are added. Parsing CSV, months and numbers, getting the writer's text into the file,
-  and the text of the log are only tested.
+  before the last break of the station that its row names. Otherwise it's rounded to hundredths, and
+  just the sizes of that station's later breaks are added. Parsing CSV, months and numbers, getting
+  the writer's text into the file, and the text of the log are only tested.
+- **Columns.** A column that's read is the only one with its name, whatever the case or padding.
 - **Shared steps.** A change that two stations share leaves their difference exactly the same. The
   proof stops at one pair.
 - **Files.** The only change to any file is one save of the output folder, which is never told to
@@ -90,6 +91,8 @@ Only tested:
   the records without the step.
 - On drawn networks where only some pairs are near and alike, each logged supporter meets the radius
   and the correlation, and its step is in the two stations' readings, by separate plain calculations.
+- On drawn networks, a large jump is dated to within two months while one neighbor has readings
+  then, and a supporter's step leaves out the pair's other jumps, even those that aren't adjusted.
 - On drawn files with shuffled rows and columns, other columns and several adjusted stations, the log
   explains every cell of adjusted.csv.
 - The two files appear together or not at all, even after a kill, a power cut or a second run at the
@@ -98,5 +101,5 @@ Only tested:
 Checked as the program runs: that a record's months are in order, that no station is asked about
 itself, and any arithmetic or index that isn't proved safe.
 
-10,000 stations over 150 years (15 million rows) take about a minute on four cores, and 1.3 GB of
+10,000 stations over 150 years (15 million rows) take about 80 seconds on four cores, and 1.3 GB of
 memory.

@@ -167,6 +167,21 @@ test "when the middle of a chain passes for a drift, the breaks at its ends shar
   expect_breaks(search(moved(seed, 6, moves)), [(0, 150, 3.0), (0, 150 + 3 * gap, 3.0)])
 }
 
+test "a steady drift stays, but one that starts and stops is taken for a break at each end" {
+  (start, months, expected) = each((0, 1200, 0), (500, 120, 2))
+  found = search(network(1, 6, 1200, (at, month) => {
+    if at == 0 { 2.0 * F64((month - start).clamp(0, months)) / F64(months) } else { 0.0 }
+  }))
+
+  expect found.size == expected and found.all(each => each.station == 0 and each.size >= 0.8)
+}
+
+test "one record under three ids outvotes a station that didn't move" {
+  var stations = moved(1, 4, [(1, 180, 2.0)])
+  for at in 2..4 { stations[at].record = stations[1].record }
+  expect_breaks(search(stations), [(0, 180, -2.0)])
+}
+
 test "jumps a whole year apart are separate breaks" {
   moves: List<Move> = [(0, 150, 1.5), (0, 162, 1.5), (0, 174, 1.5)]
   expect_breaks(search(moved(1, 6, moves)), moves)

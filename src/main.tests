@@ -206,8 +206,7 @@ test "each supporter is near and alike, and its step is in the two stations' rea
   })
 }
 
-test "a supporter's own jump isn't in its step, even if that station wasn't checked"
-    with scenarios {
+test "a supporter's own jump isn't in its step, even if it wasn't checked" with scenarios {
   // S01 falls by 1.5 degrees in month 42, and S00 rises by 2.5 in month 58.
   var stations = network(1, 5, 108, (at, month) => {
     if at < 2 { step_at([58, 42][at], [2.5, -1.5][at], month) } else { 0.0 }
