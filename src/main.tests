@@ -7,6 +7,7 @@ import server/scenarios {
 import ./messy
 import ./plain
 import ./records { Degrees, Month, Station }
+import ./reported
 import ./synthetic { keep_months, network, patchy, step_at }
 
 const command = "--stations stations.csv --temperatures temperatures.csv --out out"
@@ -329,6 +330,43 @@ test "a station with too few neighbors is named, and left alone" with scenarios 
     expect result.exit_code == 0
     expect result.stderr.lines()[2] == "homogenize: S02 wasn't checked: it has {shortfall}"
     expect saved("adjusted.csv") == temperatures_csv(one_jump())
+  })
+}
+
+// The log has a rise of about this size for each of these stations, with these supporters.
+fn expect_rises(ids: [Text], month: Str, size: Degrees, supporters: Str) {
+  log = saved_log()
+  expect log.map(entry => entry.station) == ids
+  for entry in log {
+    expect records.month_text(entry.month) == month and (entry.size - size).abs() <= 0.15
+    expect entry.steps.keys().join(";") == supporters
+  }
+}
+
+test "a mistyped reading doesn't hide its station's jump, and is adjusted too" with scenarios {
+  stations = reported.misplaced_point()
+  with_network(stations, () => {
+    expect run_command(command) == CommandResult { stdout: "Found 1 break at 1 of 5 stations.\n" }
+    expect_rises(["Brook"], "1907-07", 1.5, "Ashby;Colne;Denby;Eaton")
+    expect_adjusted(stations, saved_log())
+  })
+}
+
+test "two zeros in a row don't cost a station its place as a neighbor" with scenarios {
+  stations = reported.two_zeros()
+  with_network(stations, () => {
+    expect run_command(command) == CommandResult { stdout: "Found 1 break at 1 of 4 stations.\n" }
+    expect_rises(["Brook"], "1907-07", 1.5, "Ashby;Colne;Denby")
+    expect_adjusted(stations, saved_log())
+  })
+}
+
+test "a mistyped station that doesn't follow the others has no neighbors" with scenarios {
+  with_network(reported.unlike_and_mistyped(), () => {
+    expect run_command(command) == CommandResult {
+      stdout: "Found 0 breaks at 0 of 5 stations.\n",
+      stderr: "homogenize: Brook wasn't checked: it has 0 neighbors and needs 3\n",
+    }
   })
 }
 
