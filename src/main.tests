@@ -8,7 +8,7 @@ import ./messy
 import ./plain
 import ./records { Degrees, Month, Station }
 import ./reported
-import ./synthetic { keep_months, network, patchy, step_at }
+import ./synthetic { keep_months, mistype, network, patchy, steady, step_at }
 
 const command = "--stations stations.csv --temperatures temperatures.csv --out out"
 const one_station = "station,latitude,longitude\nA,50,0\n"
@@ -367,6 +367,31 @@ test "a mistyped station that doesn't follow the others has no neighbors" with s
       stdout: "Found 0 breaks at 0 of 5 stations.\n",
       stderr: "homogenize: Brook wasn't checked: it has 0 neighbors and needs 3\n",
     }
+  })
+}
+
+type Typo = Int where -30 <= it <= 30
+
+test "no slip in one reading hides a clear jump" (seed: u8, is_steady: Bool, error: Typo)
+    with scenarios {
+  // With four stations, the jump needs every one of them.
+  months = 48 + Sim.below(100)
+  jump = 16 + Sim.below(months - 32)
+  var stations =
+    network(seed, 4, months, (at, m) => if at == 0 { step_at(jump, 3.0, m) } else { 0.0 })
+  if is_steady { stations = steady(stations) }
+  mistype(edit stations[Sim.below(4)], Sim.below(months), error)
+
+  size = if is_steady { 0.75 } else { 3.0 }
+  with_network(stations, () => {
+    expect run_command(command).stderr.is_empty()
+
+    // Noise alone makes a small break now and then, and a slip beside the jump can move its date.
+    [found] = saved_log().filter(entry => F64(entry.size).abs() > size / 2.0)
+      else panic("the log has one large break")
+    expect found.station == "S00" and (found.month - jump).abs() <= 2
+    expect (F64(found.size) - size).abs() <= size / 4.0
+    expect_adjusted(stations, saved_log())
   })
 }
 

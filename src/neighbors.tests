@@ -1,7 +1,7 @@
 import sim
 import ./plain
 import ./records
-import ./synthetic { keep_months, network, patchy, step_at }
+import ./synthetic { keep_months, mistype, network, patchy, steady, step_at }
 
 const criteria = Criteria { radius: 500.0, min_correlation: 0.5, wanted: 20 }
 
@@ -38,8 +38,7 @@ test "a station that's far away, unlike the others, brief, stuck or empty has no
 
 test "the best correlated come first" {
   stations = network(1, 4, 240, (station, m) => [0.0, 1.0, 0.0, 0.5][station] * F64(m % 5))
-  changes = stations.map(station => monthly_changes(station.record))
-  expect ranked(0, stations, changes, criteria) == [2, 3, 1]
+  expect rankings(stations)[0] == [2, 3, 1]
 }
 
 test "a worse neighbor is taken only for months that the better ones lack" {
@@ -72,20 +71,23 @@ test "a station is the neighbor of those that chose it, even if it chose others"
   expect neighbors[1 - chosen] == [chosen]
 }
 
-// For each of a station's months, the best suitable stations that have a reading then.
-fn plain_choices(own: Size, stations: [Station], given: Criteria) -> Set<Int> {
+fn plain_ranking(own: Size, stations: [Station], given: Criteria) -> List<Size> {
   station = stations[own]
-  best_first = List
-    .filled_by(stations.size, other => Int(other))
+  everyone: List<Size> = List.filled_by(stations.size, other => other)
+  everyone
     .filter(other => {
       other != own
         and plain.may_be_neighbors(station, stations[other], given.radius, given.min_correlation)
     })
     .sorted_by(other => plain.correlation(station, stations[other]) else panic("it's suitable"))
     .reversed()
+}
 
-  var chosen = Set<Int>()
-  for reading in station.record.readings {
+// For each of a station's months, the best suitable stations that have a reading then.
+fn plain_choices(own: Size, stations: [Station], given: Criteria) -> Set<Size> {
+  best_first = plain_ranking(own, stations, given)
+  var chosen = Set<Size>()
+  for reading in stations[own].record.readings {
     present = best_first.filter(other => {
       stations[other].record.readings.any(each => each.month == reading.month)
     })
@@ -109,4 +111,72 @@ test "neighbors are the best suitable stations for each month, taken both ways" 
   expect choose(stations, drawn) == everyone.map(own => {
     everyone.filter(other => choices[own].has(other) or choices[other].has(own))
   })
+}
+
+// Far more than the weather, in degrees.
+type Blunder = Int where 20 <= it <= 30
+
+// One wild reading, or two in a row, each of which is too high or too low.
+type Slip { month: u8, first: (Blunder, Bool), second: (Blunder, Bool)? }
+
+// Returns the months that it spoils.
+fn Slip.spoil(self, edit station: Station, months: Int) -> List<Int> {
+  errors = [some(@first), @second].filter_map(error => error)
+  start = @month % (months - errors.size + 1)
+  for i, (size, is_high) in errors {
+    mistype(edit station, start + i, if is_high { size } else { -size })
+  }
+
+  List.filled_by(errors.size, i => start + i)
+}
+
+// Each station's suitable neighbors, best first.
+fn rankings(stations: [Station]) -> List<List<Size>> {
+  changes = stations.map(station => monthly_changes(station.record))
+  List.filled_by(stations.size, own => ranked(own, stations, changes, criteria))
+}
+
+test "wild readings leave every station ranked as empty cells would" (
+  seed: u8,
+  is_steady: Bool,
+  slips: [Slip?; 3],
+) {
+  months = 72 + Sim.below(100)
+  var stations = network(seed, 7, months, (_, _) => 0.0)
+  stations[2].record = network(seed + 1000, 1, months, (_, _) => 0.0)[0].record
+  if is_steady { stations = steady(stations) }
+
+  // A wild reading also skews its season in the years that it shares with a newer station.
+  keep_months(edit stations[3], month => month >= 18)
+
+  var emptied = copy stations
+  for at, drawn in slips {
+    slip = drawn else continue
+    spoiled = slip.spoil(edit stations[at], months)
+    keep_months(edit emptied[at], month => not spoiled.has(month))
+  }
+
+  expect rankings(stations) == rankings(emptied)
+}
+
+test "a record that's only just long enough keeps its neighbors despite a slip" (
+  seed: u8,
+  is_steady: Bool,
+  slip: Slip,
+) {
+  months = 37 + Sim.below(4)
+  var stations = network(seed, 3, months, (_, _) => 0.0)
+  if is_steady { stations = steady(stations) }
+  _ = slip.spoil(edit stations[0], months)
+  expect choose(stations, criteria) == [[1, 2], [0, 2], [0, 1]]
+}
+
+test "freak weather that the stations share still counts in their correlations" (seed: u8) {
+  freak = Sim.below(72)
+  size = F64(8 + Sim.below(12))
+  var stations = network(seed, 7, 72, (_, month) => if month == freak { -size } else { 0.0 })
+  keep_months(edit stations[3], month => month >= 18)
+  for own, ranking in rankings(stations) {
+    expect ranking == plain_ranking(own, stations, criteria)
+  }
 }

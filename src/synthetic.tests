@@ -82,3 +82,27 @@ pub fn patchy(
 
   stations
 }
+
+// The same stations in the tropics, where everything varies a quarter as much.
+pub fn steady(take stations: List<Station>) -> List<Station> {
+  for edit station in stations {
+    station.record = Record {
+      readings: station.record.readings.map(each => {
+        Reading { ..each, temperature: degrees(23.0 + F64(each.temperature) / 4.0) }
+      }),
+    }
+  }
+
+  stations
+}
+
+pub fn mistype(edit station: Station, month: Int, error: Int) {
+  station.record = Record {
+    readings: station.record.readings.map(each => {
+      Reading {
+        ..each,
+        temperature: each.temperature + if each.month == month { Degrees(error) } else { 0 },
+      }
+    }),
+  }
+}
