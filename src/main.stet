@@ -5,8 +5,9 @@ import system
 import ./breaks { Break, MinSupport }
 import ./homogenize
 import ./input { Mistake, Network }
-import ./neighbors { Correlation, Criteria, Kilometers }
+import ./neighbors { Correlation, Criteria }
 import ./output
+import ./records { Kilometers }
 
 // Files are only read, apart from one save of a whole folder, which never replaces anything.
 claim never uses files except [

@@ -1,10 +1,8 @@
 // Chooses the stations that each station is compared with.
 import parallel
 import ./differences { Point }
-import ./records { Month, Place, Record, Station }
+import ./records { Kilometers, Month, Record, Station, distance_km }
 import ./series
-
-const earth_radius_km = 6371.0
 
 // A correlation from fewer shared month-to-month changes than this isn't trusted.
 const min_overlap = 36
@@ -12,7 +10,6 @@ const min_overlap = 36
 // Changes whose squares add up to less than this are only the arithmetic's rounding errors.
 const min_squares = 1e-12
 
-pub type Kilometers = F64 where it >= 0.0
 pub type Correlation = F64 where 0.0 <= it <= 1.0
 
 // `wanted` is the number of neighbors to seek for each month of a record.
@@ -99,16 +96,6 @@ spec fn is_near(own: Station, other: Station, criteria: Criteria) -> Bool {
 
 spec fn is_alike(own: [Change], other: [Change], criteria: Criteria) -> Bool {
   correlation(own, other) is some(likeness) and likeness >= criteria.min_correlation
-}
-
-// The haversine formula.
-fn distance_km(a: Place, b: Place) -> F64 {
-  north = ((b.latitude - a.latitude).to_radians() / 2.0).sin()
-  east = ((b.longitude - a.longitude).to_radians() / 2.0).sin()
-  widths = a.latitude.to_radians().cos() * b.latitude.to_radians().cos()
-
-  // Rounding can take this just past 1 for opposite ends of the earth.
-  2.0 * earth_radius_km * min(north * north + widths * east * east, 1.0).sqrt().asin()
 }
 
 // How much the anomaly rose from the month before. Stations are correlated by these because the

@@ -1,6 +1,6 @@
 import sim
 import ./plain
-import ./records
+import ./records { Place }
 import ./synthetic { keep_months, mistype, network, patchy, steady, step_at }
 
 const criteria = Criteria { radius: 500.0, min_correlation: 0.5, wanted: 20 }

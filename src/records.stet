@@ -14,6 +14,21 @@ pub type Latitude = F64 where -90.0 <= it <= 90.0
 pub type Longitude = F64 where -180.0 <= it <= 180.0
 
 pub data Place { latitude: Latitude, longitude: Longitude }
+
+const earth_radius_km = 6371.0
+
+pub type Kilometers = F64 where it >= 0.0
+
+// The haversine formula.
+pub fn distance_km(a: Place, b: Place) -> F64 {
+  north = ((b.latitude - a.latitude).to_radians() / 2.0).sin()
+  east = ((b.longitude - a.longitude).to_radians() / 2.0).sin()
+  widths = a.latitude.to_radians().cos() * b.latitude.to_radians().cos()
+
+  // Rounding can take this just past 1 for opposite ends of the earth.
+  2.0 * earth_radius_km * min(north * north + widths * east * east, 1.0).sqrt().asin()
+}
+
 pub data Reading { month: Month, temperature: Temperature }
 
 // A station's readings in order of time. A missing month has no reading.
