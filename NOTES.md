@@ -36,6 +36,7 @@
    by nothing else.
 6. One station's jump is blamed on that station, and not on its neighbors.
 7. My input files are never overwritten, and I never get adjusted records without their log.
+8. A slip in one reading doesn't hide a jump that's otherwise clear.
 
 ## Other rules that a user would notice
 - A break's majority is counted among the station itself and those of its neighbors that share six
@@ -51,8 +52,11 @@
   clear step in the pair, even one that isn't adjusted. One within six shared readings counts as part
   of the break. A neighbor can't agree if such steps undo more than half of what it sees.
 - A break is one size for all seasons.
-- One or two wild readings in a row are left out of the tests for steps, but stay in the records.
-  They still count in correlations, so in a steady climate one can cost a station its neighbors.
+- One or two wild readings in a row are left out of the correlations and the tests for steps. They
+  stay in the records, are adjusted like any other, and count toward the 36 changes that a pair needs.
+- For correlations, a reading is wild if it stands out of its record, and is six of that record's
+  standard deviations from what the five nearest stations show. So freak weather that they share
+  still counts, and so does a smaller slip, which can lose a pair that only just meets the correlation.
 - A known change lowers the bar for noticing a step in its month, and dates a break if most pairs fit
   that month. The log names the nearest one within five readings.
 - A pair that lacks three months in a row at a step leaves the date within that gap to the other

@@ -47,7 +47,8 @@ a file that can't be read, and 3 if the folder can't be saved.
 ## How it works
 It follows the pairwise method of Menne and Williams (2009), in a simpler form.
 
-1. Each station gets its best correlated neighbors (src/neighbors.stet).
+1. Each station gets its best correlated neighbors (src/neighbors.stet). A wild reading, such as 2.53
+   for 25.3, or two in a row, is left out of that, though it stays in the records (slips).
 2. Each pair is subtracted, cleared of its seasons and tested for steps (differences, series, steps).
 3. The station common to the most steps at one date is blamed for them, then the next (blame).
 4. Each suspected break is measured against every neighbor, between the pair's other steps
@@ -60,8 +61,8 @@ Proved, for every run that finishes:
   were given. The search gets those neighbors and `--min-support`, and both files are written from
   the breaks that it returns.
 - **Neighbors.** A neighbor is another station, each of a pair is the other's neighbor, and the pair
-  is within the radius and meets the correlation. Working out distances and correlations, and taking
-  the best for each month, are only tested.
+  is within the radius and meets the correlation. Working out distances and correlations, finding
+  wild readings and taking the best for each month are only tested.
 - **Support.** Every break has at least `--min-support` distinct supporters, all neighbors of its
   station. The step given for each has the break's direction, and is what was measured against that
   neighbor after the last dismissal of a suspected break. The measuring itself is only tested.
@@ -93,6 +94,8 @@ Only tested:
   and the correlation, and its step is in the two stations' readings, by separate plain calculations.
 - On drawn networks, a large jump is dated to within two months while one neighbor has readings
   then, and a supporter's step leaves out the pair's other jumps, even those that aren't adjusted.
+- On drawn networks, one wild reading or two in a row leave the same stations suitable as empty
+  cells would, and no slip in one reading hides a clear jump.
 - On drawn files with shuffled rows and columns, other columns and several adjusted stations, the log
   explains every cell of adjusted.csv.
 - The two files appear together or not at all, even after a kill, a power cut or a second run at the

@@ -1,8 +1,7 @@
 // Chooses the stations that each station is compared with.
 import parallel
-import ./differences { Point }
 import ./records { Kilometers, Month, Record, Station, distance_km }
-import ./series
+import ./slips
 
 // A correlation from fewer shared month-to-month changes than this isn't trusted.
 const min_overlap = 36
@@ -29,21 +28,19 @@ pub fn choose(stations: [Station], criteria: Criteria) -> List<List<Size>> {
   // No pair is too far apart, or too unlike.
   claim every own, others in result {
     every other in others {
-      is_suitable(stations[own], stations[other], criteria)
-        or is_suitable(stations[other], stations[own], criteria)
+      is_suitable(own, other, stations, criteria) or is_suitable(other, own, stations, criteria)
     }
   }
 
-  changes = parallel.map(stations, station => monthly_changes(station.record))
+  changes =
+    parallel.filled_by(stations.size, own => monthly_changes(own, stations, criteria.radius))
   chosen = parallel.filled_by(stations.size, own => {
     cover(stations[own].record, ranked(own, stations, changes, criteria), stations, criteria.wanted)
   })
 
   prove every own, others in chosen {
     every other in others {
-      other != own
-        and other < stations.size
-        and is_suitable(stations[own], stations[other], criteria)
+      other != own and other < stations.size and is_suitable(own, other, stations, criteria)
     }
   }
 
@@ -85,9 +82,14 @@ fn both_ways(chosen: [List<Size>]) -> List<List<Size>> {
   neighbors.map(others => others.sorted())
 }
 
-spec fn is_suitable(own: Station, other: Station, criteria: Criteria) -> Bool {
-  is_near(own, other, criteria)
-    and is_alike(monthly_changes(own.record), monthly_changes(other.record), criteria)
+spec fn is_suitable(own: Size, other: Size, stations: [Station], criteria: Criteria) -> Bool {
+  max(own, other) < stations.size
+    and is_near(stations[own], stations[other], criteria)
+    and is_alike(
+      monthly_changes(own, stations, criteria.radius),
+      monthly_changes(other, stations, criteria.radius),
+      criteria,
+    )
 }
 
 spec fn is_near(own: Station, other: Station, criteria: Criteria) -> Bool {
@@ -100,21 +102,23 @@ spec fn is_alike(own: [Change], other: [Change], criteria: Criteria) -> Bool {
 
 // How much the anomaly rose from the month before. Stations are correlated by these because the
 // seasons would make any two look alike, and because a break spoils only one change.
-type Change { month: Month, value: F64 }
+// There's no value next to a wild reading, which could outweigh all of the weather.
+type Change { month: Month, value: F64? }
 
-fn monthly_changes(record: Record) -> List<Change> {
-  points =
-    record.readings.map(reading => Point { month: reading.month, value: reading.temperature })
-  anomalies = series.anomalies_of(points)
+fn monthly_changes(own: Size, stations: [Station], radius: Kilometers) -> List<Change> {
+  readings = stations[own].record.readings
+  anomalies = slips.tame_anomalies(own, stations, radius)
   var changes = List<Change>()
-  for i in 1..points.size {
-    if points[i].month == points[i - 1].month + 1 {
-      changes.push(Change { month: points[i].month, value: anomalies[i] - anomalies[i - 1] })
+  for i in 1..readings.size {
+    if readings[i].month == readings[i - 1].month + 1 {
+      changes.push(Change { month: readings[i].month, value: rise(anomalies[i - 1], anomalies[i]) })
     }
   }
 
   changes
 }
+
+fn rise(from: F64?, to: F64?) -> F64? { (try to) - (try from) }
 
 // Changes average about zero, so they aren't centered.
 fn correlation(own: [Change], other: [Change]) -> F64? {
@@ -123,10 +127,15 @@ fn correlation(own: [Change], other: [Change]) -> F64? {
     while at < other.size and other[at].month < change.month { at += 1 }
     if at == other.size { break }
     if other[at].month != change.month { continue }
+
+    // A change without a value counts here, so that a slip can't make a record too short.
     overlap += 1
-    products += change.value * other[at].value
-    own_squares += change.value * change.value
-    other_squares += other[at].value * other[at].value
+    if change.value is some(ours) and other[at].value is some(theirs) {
+      products += ours * theirs
+      own_squares += ours * ours
+      other_squares += theirs * theirs
+    }
+
     at += 1
   }
 

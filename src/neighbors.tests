@@ -132,7 +132,7 @@ fn Slip.spoil(self, edit station: Station, months: Int) -> List<Int> {
 
 // Each station's suitable neighbors, best first.
 fn rankings(stations: [Station]) -> List<List<Size>> {
-  changes = stations.map(station => monthly_changes(station.record))
+  changes = List.filled_by(stations.size, own => monthly_changes(own, stations, criteria.radius))
   List.filled_by(stations.size, own => ranked(own, stations, changes, criteria))
 }
 
@@ -149,14 +149,20 @@ test "wild readings leave every station ranked as empty cells would" (
   // A wild reading also skews its season in the years that it shares with a newer station.
   keep_months(edit stations[3], month => month >= 18)
 
-  var emptied = copy stations
+  var emptied = copy stations, seasons = List<Int>()
   for at, drawn in slips {
     slip = drawn else continue
     spoiled = slip.spoil(edit stations[at], months)
     keep_months(edit emptied[at], month => not spoiled.has(month))
+    seasons.extend(spoiled.map(month => month % 12))
   }
 
-  expect rankings(stations) == rankings(emptied)
+  found = rankings(stations)
+  expected = rankings(emptied)
+  expect found.map(ranking => ranking.sorted()) == expected.map(ranking => ranking.sorted())
+
+  // Several slips in one season can make a sound reading look wild too, which reorders near ties.
+  if Set.of(seasons).size == seasons.size { expect found == expected }
 }
 
 test "a record that's only just long enough keeps its neighbors despite a slip" (
@@ -179,4 +185,12 @@ test "freak weather that the stations share still counts in their correlations" 
   for own, ranking in rankings(stations) {
     expect ranking == plain_ranking(own, stations, criteria)
   }
+}
+
+test "two stations that are mistyped in the same month keep just the neighbors that they had" {
+  var stations = network(1, 5, 120, (_, _) => 0.0)
+  stations[4].record = network(2, 1, 120, (_, _) => 0.0)[0].record
+  stations = steady(stations)
+  for at in [0, each(1, 4)] { mistype(edit stations[at], 30, -25) }
+  expect choose(stations, criteria) == [[1, 2, 3], [0, 2, 3], [0, 1, 3], [0, 1, 2], []]
 }

@@ -65,16 +65,28 @@ pub fn anomalies_of(points: [Point]) -> List<F64> {
   points.map(point => F64(point.value) - seasons.mean(point.month))
 }
 
+// Estimates the standard deviation from the changes between values, which a step hardly affects.
+pub fn deviation(values: [F64]) -> F64 {
+  var total_change = 0.0
+  for i in 1..values.size { total_change += (values[i] - values[i - 1]).abs() }
+  max(total_change / F64(values.size - 1) * pi.sqrt() / 2.0, min_deviation)
+}
+
+fn five_around(values: [F64], at: Int) -> [F64] {
+  first = (at - 2).clamp(0, values.size - 5)
+  values[first..first + 5]
+}
+
+// How far a value is above the median of the five around it.
+pub fn excess(values: [F64], at: Int) -> F64 { values[at] - five_around(values, at).sorted()[2] }
+
 // Finds the points that are far from the median of the five around them, which a step's aren't.
 fn find_strays(values: [F64]) -> List<Int> {
-  var strays = List<Int>(), total_change = 0.0
+  var strays = List<Int>()
   if values.size < 5 { return strays }
-  for i in 1..values.size { total_change += (values[i] - values[i - 1]).abs() }
-  deviation = total_change / F64(values.size - 1) * pi.sqrt() / 2.0
-  limit = stray_deviations * max(deviation, min_deviation)
+  limit = stray_deviations * deviation(values)
   for i, value in values {
-    first = (i - 2).clamp(0, values.size - 5)
-    around = values[first..first + 5]
+    around = five_around(values, i)
     is_low = around.count(other => other > value + limit) >= 3
     is_high = around.count(other => other < value - limit) >= 3
     if is_low or is_high { strays.push(i) }

@@ -1,0 +1,84 @@
+// Finds a station's wild readings, so that they can be left out of its correlations.
+import ./differences { Point }
+import ./records { Kilometers, Month, Record, Station, distance_km }
+import ./series
+
+// A reading that's this many standard deviations from those around it is looked into.
+const outlier_deviations = 3.5
+
+// It's wild if it's this many from what the nearest stations show in that month. Its own record
+// can't settle that, since freak weather stands out just as a slip does.
+const wild_deviations = 6.0
+const witness_count = 5
+
+// Over fewer readings than this, a slip would pass for what's usual in its season.
+const min_shared_readings = 36
+
+// Returns the anomaly of each of a station's readings, or none for a wild one. The rest are what
+// they would be if its cell were empty.
+pub fn tame_anomalies(own: Size, stations: [Station], radius: Kilometers) -> List<F64?> {
+  nearby = nearest_first(own, stations, radius)
+  var tame = stations[own].record, removed = List<Int>()
+
+  // A wild reading skews the others in its season, so they go one at a time.
+  while find_wildest(tame, nearby, stations) is some(at) {
+    tame = Record { readings: tame.readings[..at] + tame.readings[at + 1..] }
+    removed.push(at)
+  }
+
+  var anomalies: List<F64?> = series.anomalies_of(points_of(tame)).map(anomaly => some(anomaly))
+  for at in reverse removed { anomalies.insert(at, none) }
+  anomalies
+}
+
+fn points_of(record: Record) -> List<Point> {
+  record.readings.map(reading => Point { month: reading.month, value: reading.temperature })
+}
+
+// The position of the wild reading that stands out most, if there is one.
+fn find_wildest(record: Record, nearby: [Size], stations: [Station]) -> Int? {
+  points = points_of(record)
+  if points.size < 5 { return none }
+  anomalies = series.anomalies_of(points)
+  var excesses = List.filled_by(points.size, at => series.excess(anomalies, at).abs())
+  while excesses.find_max_by(excess => excess) is some(at) {
+    // Two wild readings in a row would inflate a short record's deviation enough to hide in it.
+    month = points[at].month
+    rest = points.filter(point => (point.month - month).abs() > 1)
+    deviation = series.deviation(series.anomalies_of(rest))
+    if excesses[at] <= outlier_deviations * deviation { break }
+    unexplained = excess_over(record, month, nearby, stations) else excesses[at]
+    if unexplained.abs() > wild_deviations * deviation { return at }
+    excesses[at] = 0.0
+  }
+
+  none
+}
+
+fn nearest_first(own: Size, stations: [Station], radius: Kilometers) -> List<Size> {
+  var nearby = List<(F64, Size)>()
+  for other, station in stations {
+    distance = distance_km(stations[own].place, station.place)
+    if other != own and distance <= radius { nearby.push((distance, other)) }
+  }
+
+  nearby.sorted_by(((distance, _)) => distance).map(((_, other)) => other)
+}
+
+// The month's excess in the record's difference from the nearest stations that have it, where the
+// weather cancels. Returns the median of those, or none if no station can be asked.
+fn excess_over(record: Record, month: Month, nearby: [Size], stations: [Station]) -> F64? {
+  var seen = List<F64>()
+  for other in nearby {
+    if seen.size == witness_count { break }
+    if not stations[other].record.has(month) { continue }
+    points = differences.subtract(record, stations[other].record)
+    if points.size < min_shared_readings { continue }
+    at = points.partition_point(point => point.month < month)
+    seen.push(series.excess(series.anomalies_of(points), at))
+  }
+
+  if seen.is_empty() { return none }
+  seen.sort_by(excess => excess)
+  (seen[(seen.size - 1) / 2] + seen[seen.size / 2]) / 2.0
+}
