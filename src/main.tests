@@ -395,6 +395,59 @@ test "no slip in one reading hides a clear jump" (seed: u8, is_steady: Bool, err
   })
 }
 
+const copies_warning = "homogenize: copies that count as one neighbor: "
+
+test "one record under three ids doesn't outvote a station that didn't move" with scenarios {
+  stations = reported.copies_and_one_other()
+  unchecked = stations.map(each => {
+    "homogenize: {each.id} wasn't checked: it has 1 neighbor and needs 3\n"
+  })
+
+  with_network(stations, () => {
+    expect run_command(command) == CommandResult {
+      stdout: "Found 0 breaks at 0 of 4 stations.\n",
+      stderr: "{copies_warning}Brook, Brook2, Brook3\n{unchecked.join("")}",
+    }
+
+    expect saved("adjusted.csv") == temperatures_csv(stations)
+  })
+}
+
+test "a jump in a copied record is removed under each of its ids" with scenarios {
+  stations = reported.copies_and_three_others()
+  with_network(stations, () => {
+    expect run_command(command) == CommandResult {
+      stdout: "Found 3 breaks at 3 of 6 stations.\n",
+      stderr: "{copies_warning}Brook, Brook2, Brook3\n",
+    }
+
+    expect_rises(["Brook", "Brook2", "Brook3"], "1905-01", 2, "Ashby;Colne;Denby")
+    expect_adjusted(stations, saved_log())
+  })
+}
+
+test "a record that's equal to another in nine months of ten is no second supporter"
+    with scenarios {
+  with_network(reported.near_copy(12), () => {
+    result = run_command("{command}-of-three")
+    expect result.exit_code == 0 and result.stdout == "Found 0 breaks at 0 of 4 stations.\n"
+    expect result.stderr.starts_with("{copies_warning}Colne, Colne2\n")
+    expect run_command("{command} --min-support 2") == CommandResult {
+      stdout: "Found 1 break at 1 of 4 stations.\n",
+      stderr: "{copies_warning}Colne, Colne2\n",
+    }
+
+    expect_rises(["Brook"], "1905-01", 2, "Ashby;Colne")
+  })
+}
+
+test "a record that differs in one more month counts separately" with scenarios {
+  with_network(reported.near_copy(13), () => {
+    expect run_command(command) == CommandResult { stdout: "Found 1 break at 1 of 4 stations.\n" }
+    expect_rises(["Brook"], "1905-01", 2, "Ashby;Colne;Colne2")
+  })
+}
+
 fn first_jumps(count: Size) -> List<Station> {
   network(1, count, 48, (at, m) => if at == 0 { step_at(24, 6.0, m) } else { 0.0 })
 }

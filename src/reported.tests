@@ -1,5 +1,6 @@
 // Networks that users have reported. Each record begins in 1900, and has a year on each line.
 import ./records { Latitude, Longitude, Place, Reading, Record, Station }
+import ./synthetic { keep_months }
 
 fn station(id: Str, latitude: Latitude, longitude: Longitude, years: Str) -> Station {
   cells = years.words().list()
@@ -265,4 +266,140 @@ pub fn unlike_and_mistyped() -> List<Station> {
       27.5 27.4 27.3 26.5 26.5 25.9 25.9 26.4 26.6 26.6 27.0 27.8
       """),
   ]
+}
+
+// Brook rises by 2 degrees in 1905-01, and is also there as Brook2 and Brook3.
+pub fn copies_and_one_other() -> List<Station> {
+  stations: List<Station> = [
+    station("Ashby", 45.315, 0.054, """
+      4.9 6.8 7.4 11.5 15.5 16.1 18.7 19.6 15.2 14.1 8.5 6.8
+      4.8 5.6 9.0 11.5 15.0 16.9 20.6 16.6 16.5 11.1 8.8 3.5
+      3.6 9.8 7.6 15.4 19.7 16.5 15.9 20.1 16.3 10.3 9.3 4.7
+      3.5 5.0 7.4 11.0 15.7 20.2 14.4 17.6 16.5 15.3 10.7 4.6
+      8.2 6.9 8.9 14.6 15.1 20.5 19.4 13.7 18.4 11.2 11.2 6.2
+      3.1 5.7 11.0 7.9 16.4 17.4 17.1 19.5 18.2 11.2 5.5 3.7
+      5.7 6.0 7.9 14.9 11.6 16.0 18.8 21.5 15.5 9.2 6.8 7.1
+      9.0 7.8 5.0 12.1 16.5 17.6 21.3 17.2 15.6 12.2 8.1 7.2
+      6.7 8.7 8.4 14.7 17.5 17.5 19.8 18.0 14.1 10.5 10.2 9.1
+      2.8 5.1 10.4 12.0 17.6 19.2 20.0 18.2 20.6 13.0 5.7 3.6
+      """),
+    station("Brook", 45.351, 0.024, """
+      4.2 6.4 7.3 12.0 16.4 17.5 20.4 21.1 16.4 14.4 8.3 6.1
+      4.1 5.0 9.0 12.0 15.9 18.4 22.2 18.3 17.1 11.5 8.3 3.0
+      3.3 9.5 7.6 15.9 20.5 17.8 17.3 21.7 17.5 10.5 9.2 4.0
+      2.9 4.4 7.1 11.4 16.6 21.6 16.1 19.1 17.3 15.5 10.6 4.1
+      7.3 6.2 9.0 15.3 15.7 22.0 20.9 15.4 19.0 11.7 11.0 5.5
+      4.7 7.2 12.8 10.4 19.6 20.9 20.6 23.0 21.4 13.6 7.4 5.2
+      6.7 7.5 9.7 17.6 14.6 19.4 22.3 24.5 18.3 11.6 8.7 8.8
+      10.4 9.2 6.9 14.6 19.4 21.0 24.8 20.9 18.3 14.4 10.0 8.5
+      7.9 10.3 10.2 17.1 20.6 21.2 23.4 21.4 17.2 13.0 11.7 10.9
+      4.2 7.0 12.0 14.6 20.6 22.4 23.3 21.7 23.7 15.4 7.4 5.1
+      """),
+  ]
+  stations + [Station { ..stations[1], id: "Brook2" }, Station { ..stations[1], id: "Brook3" }]
+}
+
+// The same with three sound stations, and Brook3 begins a year late.
+pub fn copies_and_three_others() -> List<Station> {
+  stations: List<Station> = [
+    station("Ashby", 45.284, 0.567, """
+      -0.5 0.6 7.3 9.8 11.5 16.5 15.2 15.7 12.2 6.6 3.4 2.1
+      0.6 3.2 3.7 7.1 11.5 13.6 15.6 13.8 12.8 8.7 3.1 -4.9
+      1.2 -0.0 3.5 6.6 15.0 15.1 14.4 17.0 13.1 10.1 6.6 3.0
+      1.1 0.4 3.4 9.3 14.7 13.1 15.7 13.9 12.0 9.9 2.9 0.3
+      -2.3 -1.1 2.9 4.9 9.8 17.4 17.2 15.1 9.9 8.4 5.3 2.3
+      0.9 2.3 4.8 9.2 11.3 15.3 19.2 15.8 10.6 8.4 4.4 0.7
+      0.8 2.9 5.2 8.2 12.4 14.7 16.1 15.8 13.0 9.0 1.7 1.8
+      -0.4 -1.0 4.6 9.8 12.6 18.3 14.1 15.3 10.1 10.5 6.1 -0.6
+      0.4 1.1 4.8 11.0 11.7 16.2 15.5 13.8 12.0 5.4 2.4 0.4
+      -0.5 2.8 4.7 8.4 10.4 13.9 16.3 14.8 11.6 8.0 2.3 1.8
+      """),
+    station("Brook", 45.479, 0.209, """
+      -3.4 -2.1 4.4 7.7 10.4 15.2 14.7 14.7 10.4 5.0 1.1 -0.9
+      -2.3 0.0 1.0 5.2 9.8 12.6 14.7 12.8 11.5 6.7 0.9 -7.3
+      -1.7 -2.6 0.9 4.7 13.4 14.0 13.6 16.0 11.8 8.2 4.1 0.0
+      -1.9 -2.0 1.2 7.2 13.4 12.0 14.8 12.7 10.4 7.9 0.7 -2.2
+      -5.3 -3.9 0.6 3.1 8.5 16.2 16.3 14.3 8.8 6.4 2.7 -0.1
+      0.1 1.5 4.7 9.1 12.0 16.4 20.0 16.6 11.2 8.6 3.8 0.1
+      -0.2 2.2 5.1 8.2 12.9 15.5 17.3 16.9 13.6 8.9 1.3 1.2
+      -1.2 -1.6 4.2 9.9 13.3 19.1 15.3 16.5 10.8 10.4 6.0 -1.5
+      -0.3 0.1 4.3 11.2 12.7 17.1 16.6 15.0 12.9 5.5 2.1 -0.2
+      -1.1 2.1 4.4 8.8 11.4 14.9 17.2 15.9 12.5 8.2 2.0 1.1
+      """),
+    station("Colne", 45.137, 0.371, """
+      0.4 1.7 9.0 12.6 14.9 19.9 19.3 19.7 15.1 9.2 5.6 3.4
+      1.6 4.1 5.4 9.6 14.5 17.5 19.6 17.6 16.1 11.2 5.1 -3.8
+      2.4 1.5 5.3 9.0 17.9 18.8 18.6 21.0 16.3 12.6 8.4 3.8
+      2.0 1.9 5.3 11.9 17.7 16.8 19.5 17.5 15.3 12.3 4.9 1.7
+      -1.1 0.3 5.1 7.7 13.2 21.0 20.9 18.7 13.4 10.9 6.9 3.7
+      2.2 3.7 7.1 11.7 14.2 19.2 23.2 19.2 13.8 11.0 6.3 1.9
+      1.8 4.0 7.3 10.8 15.5 18.1 20.0 19.4 16.0 11.4 3.2 3.2
+      0.8 0.5 6.4 12.2 15.4 21.9 18.3 19.2 13.2 13.0 8.3 0.9
+      2.0 2.3 6.8 13.6 15.3 19.8 19.5 17.6 15.3 8.1 4.4 1.8
+      0.8 4.1 6.7 11.1 13.9 17.5 20.1 18.7 15.0 10.7 4.3 3.0
+      """),
+    station("Denby", 45.25, 0.29, """
+      2.6 3.9 10.8 14.1 16.6 21.7 20.9 21.3 17.1 11.1 7.4 5.3
+      3.6 6.1 7.2 11.4 16.1 19.1 21.4 19.4 18.1 13.0 7.0 -1.6
+      4.5 3.3 6.8 10.9 19.8 20.6 20.2 22.5 17.9 14.4 10.2 6.0
+      4.1 3.7 6.9 13.6 19.6 18.6 21.6 19.3 17.0 14.0 7.0 3.7
+      1.0 2.1 6.9 9.5 15.1 22.7 22.6 20.5 15.1 12.8 8.8 5.6
+      4.0 5.8 9.1 13.4 16.1 21.0 24.9 21.1 15.8 12.7 8.0 3.7
+      3.8 6.1 9.0 12.6 17.3 20.2 22.0 21.4 17.9 13.4 5.3 5.3
+      2.5 2.5 8.6 13.9 17.5 23.7 20.2 20.8 15.2 14.7 10.3 2.5
+      3.6 4.2 8.7 15.4 17.1 21.7 21.4 19.3 17.3 9.9 6.3 3.8
+      2.7 6.1 8.9 12.8 15.8 19.4 21.7 20.2 16.7 12.5 6.3 4.9
+      """),
+  ]
+  var late = Station { ..stations[1], id: "Brook3" }
+  keep_months(edit late, month => month >= 1901 * 12)
+  stations + [Station { ..stations[1], id: "Brook2" }, late]
+}
+
+// Brook rises by 2 degrees in 1905-01. Colne2 is a tenth off Colne in this many of 120 months.
+pub fn near_copy(differing: Size) -> List<Station> {
+  stations: List<Station> = [
+    station("Ashby", 45.457, 0.523, """
+      -0.5 0.2 3.4 6.1 13.9 15.2 16.9 16.4 8.6 10.0 6.4 1.7
+      0.8 -0.8 5.7 8.7 13.3 15.4 19.8 16.7 14.3 9.9 1.8 -2.1
+      -1.7 1.3 5.6 7.9 8.5 15.7 17.3 13.3 10.3 12.6 5.8 1.6
+      -0.3 1.5 3.6 8.2 11.8 14.2 16.2 18.2 11.0 5.4 3.3 0.0
+      -1.5 1.4 4.4 6.3 11.1 16.2 15.8 15.0 14.1 7.9 2.9 1.2
+      -1.0 0.5 4.1 6.6 11.6 12.3 16.5 16.8 13.7 7.7 5.5 -2.5
+      -1.3 2.6 5.0 9.9 12.6 17.4 16.3 17.2 11.8 7.4 3.6 -1.1
+      -1.4 0.1 2.7 8.7 11.1 15.2 15.3 13.0 12.7 8.0 0.5 2.0
+      -0.9 1.4 3.3 8.7 13.9 15.5 19.2 14.4 11.4 9.0 6.8 -0.9
+      -1.8 2.8 4.0 7.8 15.0 13.1 16.6 15.0 15.0 8.4 3.2 -1.3
+      """),
+    station("Brook", 45.331, 0.168, """
+      -0.5 0.0 2.6 4.7 11.1 12.0 13.8 13.2 6.1 8.5 5.8 1.5
+      0.6 -1.2 4.8 7.2 10.9 12.6 16.4 13.2 11.7 8.2 1.1 -2.0
+      -1.7 1.4 4.8 6.1 5.8 12.8 14.0 10.5 8.0 10.8 4.6 1.4
+      -0.2 1.5 2.8 6.8 9.4 10.9 12.8 14.7 8.6 3.8 2.5 0.3
+      -1.2 1.4 3.8 4.6 8.6 13.0 12.7 11.8 11.6 6.7 2.1 1.0
+      1.2 2.4 5.1 6.9 11.3 11.3 14.9 15.6 13.2 8.4 6.9 -0.6
+      1.0 4.5 6.3 10.0 12.3 16.5 14.9 16.4 11.5 8.1 4.7 0.8
+      0.7 2.0 4.1 9.0 10.7 14.1 14.1 12.2 12.2 8.3 1.8 3.9
+      1.0 3.5 4.7 9.2 13.3 14.4 17.6 13.4 11.1 9.3 8.4 0.9
+      0.4 4.6 5.2 8.5 14.2 12.2 15.2 13.9 14.3 9.1 4.8 0.5
+      """),
+    station("Colne", 45.278, 0.323, """
+      0.7 1.3 3.9 7.0 14.5 15.9 18.0 17.1 9.5 11.0 7.6 2.6
+      1.9 0.2 6.7 9.7 14.5 16.3 20.5 16.8 14.9 10.6 2.8 -1.1
+      -0.7 2.3 6.5 9.0 8.9 16.7 18.0 14.4 11.2 13.5 6.7 2.8
+      0.8 2.4 4.5 9.5 12.4 14.9 16.7 18.6 11.6 6.4 4.3 1.6
+      -0.4 2.5 5.0 7.1 12.1 16.7 16.5 15.5 15.0 8.9 3.8 2.0
+      0.2 1.5 4.8 7.6 12.4 13.3 16.7 17.4 14.3 8.7 6.5 -1.7
+      -0.1 3.7 6.0 10.6 13.4 17.8 16.7 18.0 12.7 8.3 4.5 0.0
+      -0.3 1.1 3.7 9.5 11.6 15.7 15.9 13.9 13.4 8.6 1.6 2.9
+      0.1 2.4 4.5 9.5 14.3 16.2 19.8 15.1 12.4 9.6 7.8 0.1
+      -0.8 3.8 5.1 8.6 15.5 14.0 17.1 15.6 15.6 9.3 4.5 -0.2
+      """),
+  ]
+  var readings = copy stations[2].record.readings
+  for i in 0..differing {
+    readings[4 + 9 * i].temperature += if i % 2 == 0 { -0.1 } else { 0.1 }
+  }
+
+  stations + [Station { ..stations[2], id: "Colne2", record: Record { readings } }]
 }
