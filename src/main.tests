@@ -448,6 +448,94 @@ test "a record that differs in one more month counts separately" with scenarios 
   })
 }
 
+// Two of the stations that jump in `patchy_with_jumps`, and two that don't.
+type Original = Int where 1 <= it <= 4
+
+// A copy's id ends with its original's, and sorts before all of those or after them.
+fn copy_id(number: Int, original: Str) -> Text {
+  "{if number % 2 == 0 { "A" } else { "Z" }}{number}-{original}"
+}
+
+fn original_id(id: Str) -> Text { id.last_bytes(3) }
+
+test "supplying records again changes no break, and each copy gets its original's" (
+  seed: u8,
+  starts: [Middle; 3],
+  copied: [Original; 4],
+) with scenarios {
+  var stations = patchy_with_jumps(seed, starts, _ => 0.0)
+  mistype(edit stations[copied[0]], Sim.below(108), -25)
+  once = copy stations
+  for i, at in copied {
+    stations.push(Station { ..once[at], id: copy_id(i, once[at].id) })
+  }
+
+  options = command_with(drawn_criteria(), 2 + Sim.below(2))
+
+  var log = List<Logged>(), warnings = List<Text>()
+  with_network(once, () => {
+    warnings = run_command(options).stderr.lines().map(line => copy line)
+    log = saved_log()
+  })
+
+  with_network(stations, () => {
+    stderr = run_command(options).stderr
+    for station in stations {
+      original = original_id(station.id)
+      expect stderr.lines()
+          .filter(line => line.starts_with("homogenize: {station.id} "))
+          .map(line => line.replace(station.id, original))
+        == warnings.filter(line => line.starts_with("homogenize: {original} "))
+
+      own = saved_log().filter(entry => entry.station == station.id)
+      as_originals = own.map(entry => {
+        steps = Map.of_pairs(entry.steps.map((id, step) => (original_id(id), step)))
+        expect steps.size == entry.steps.size
+        Logged { ..entry, station: original, steps }
+      })
+
+      expect as_originals == log.filter(entry => entry.station == original)
+    }
+  })
+}
+
+// Part of a record, or of an earlier copy, which may have moved north and had some readings edited.
+type Recopy { source: u8, from: u8, months: u8, edits: u8, moved: u8 }
+
+fn Recopy.add_to(self, edit stations: List<Station>) {
+  var made = stations[stations.size - 1 - @source % stations.size]
+  made.id = copy_id(stations.size, original_id(made.id))
+  made.place.latitude += F64(@moved % 3)
+  keep_months(edit made, month => @from % 54 <= month < @from % 54 + 108 - @months % 80)
+  for i in 0..@edits % 14 { mistype(edit made, (stations.size + 7 * i) % 108, 1) }
+  stations.push(made)
+}
+
+test "each group of partial copies is named, and gives a break at most one supporter" (
+  seed: u8,
+  starts: [Middle; 3],
+  recopies: [Recopy; 5],
+) with scenarios {
+  var stations = patchy_with_jumps(seed, starts, _ => 0.0)
+  for recopy in recopies { recopy.add_to(edit stations) }
+  criteria = drawn_criteria()
+  groups = Map.of(stations, each => (each.id, plain.group_of(each, stations, criteria.radius)))
+  var named = groups.values().filter(ids => ids.size > 1).sorted()
+  named.dedup()
+  with_network(stations, () => {
+    result = run_command(command_with(criteria, 2))
+    expect result.exit_code == 0 and result.stdout.ends_with(" of 14 stations.\n")
+    expect result.stderr.starts_with(
+      named.map(ids => "{copies_warning}{ids.join(", ")}\n").join("")
+    )
+    expect result.stderr.count(copies_warning) == named.size
+    for entry in saved_log() {
+      involved = [entry.station] + entry.steps.keys()
+      expect Set.of(involved.map(id => groups[id])).size == involved.size
+    }
+  })
+}
+
 fn first_jumps(count: Size) -> List<Station> {
   network(1, count, 48, (at, m) => if at == 0 { step_at(24, 6.0, m) } else { 0.0 })
 }

@@ -61,3 +61,23 @@ pub fn step(own: Station, other: Station, month: Int, bounds: [Int]) -> F64 {
 
   mean(rises)
 }
+
+pub fn are_copies(a: Station, b: Station, radius: F64) -> Bool {
+  theirs = Map.of(b.record.readings, each => (each.month, each.temperature))
+  shared = a.record.readings.filter(each => theirs.has(each.month))
+  differing = shared.count(each => each.temperature != theirs[each.month])
+  distance_km(a, b) <= radius and shared.size >= 36 and differing <= shared.size / 10
+}
+
+// The ids of a station, its copies, their copies and so on, in order.
+pub fn group_of(station: Station, stations: [Station], radius: F64) -> List<Text> {
+  var members: List<Station> = [station]
+  while stations.first_where(other => {
+    not members.any(member => member.id == other.id)
+      and members.any(member => are_copies(member, other, radius))
+  }) is some(joining) {
+    members.push(joining)
+  }
+
+  members.map(member => member.id).sorted()
+}
