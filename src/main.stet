@@ -3,6 +3,7 @@ import file_trees
 import io
 import system
 import ./breaks { Break, MinSupport }
+import ./copies
 import ./homogenize
 import ./input { Mistake, Network }
 import ./neighbors { Correlation, Criteria }
@@ -79,6 +80,16 @@ fn save(out: cli.File, temperatures: Str, network: Network, histories: [List<Bre
   }
 }
 
+fn warn_of_copies(network: Network, groups: [Size]) {
+  var members = List.filled(groups.size, List<Text>())
+  for position, station in network.stations { members[groups[position]].push(station.id) }
+  for ids in members {
+    if ids.size > 1 {
+      io.print_error("homogenize: copies that count as one neighbor: {ids.join(", ")}")
+    }
+  }
+}
+
 fn warn_of_unchecked(network: Network, nearby: [List<Size>], min_support: MinSupport) {
   for position, station in network.stations {
     count = nearby[position].size
@@ -138,6 +149,8 @@ fn run(options: Options) {
     network.read_changes(read(file)) catch Mistake(mistake) { fail mistake_in(file, mistake) }
   }
 
+  groups = copies.find_groups(network.stations, options.radius)
+  warn_of_copies(network, groups)
   nearby = neighbors.choose(network.stations, Criteria {
     radius: options.radius,
     min_correlation: options.min_correlation,
