@@ -90,9 +90,14 @@ fn warn_of_copies(network: Network, groups: [Size]) {
   }
 }
 
-fn warn_of_unchecked(network: Network, nearby: [List<Size>], min_support: MinSupport) {
+fn warn_of_unchecked(
+  network: Network,
+  groups: [Size],
+  nearby: [List<Size>],
+  min_support: MinSupport,
+) {
   for position, station in network.stations {
-    count = nearby[position].size
+    count = Set.of(nearby[position].map(neighbor => groups[neighbor])).size
     if count < min_support and not station.record.readings.is_empty() {
       found = count.with_noun("neighbor", "neighbors")
       io.print_error(
@@ -110,14 +115,14 @@ fn summary(histories: [List<Break>]) -> Text {
 
 fn run(options: Options) {
   // Neighbors are chosen, and breaks confirmed, by the options that were given.
-  claim before neighbors.choose(_, criteria) {
+  claim before neighbors.choose(_, _, criteria) {
     criteria.wanted == options.neighbor_count
       and identical(criteria.radius, options.radius)
       and identical(criteria.min_correlation, options.min_correlation)
   }
 
   claim before homogenize.find_breaks(stations, candidates, min_support) {
-    min_support == options.min_support and any neighbors.choose(compared, _) returned chosen {
+    min_support == options.min_support and any neighbors.choose(compared, _, _) returned chosen {
       identical(compared, stations) and chosen == candidates
     }
   }
@@ -151,13 +156,13 @@ fn run(options: Options) {
 
   groups = copies.find_groups(network.stations, options.radius)
   warn_of_copies(network, groups)
-  nearby = neighbors.choose(network.stations, Criteria {
+  nearby = neighbors.choose(network.stations, groups, Criteria {
     radius: options.radius,
     min_correlation: options.min_correlation,
     wanted: options.neighbor_count,
   })
 
-  warn_of_unchecked(network, nearby, options.min_support)
+  warn_of_unchecked(network, groups, nearby, options.min_support)
   histories = homogenize.find_breaks(network.stations, nearby, options.min_support)
   save(options.out, temperatures, network, histories)
   Console.print(summary(histories))

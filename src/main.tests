@@ -8,7 +8,7 @@ import ./messy
 import ./plain
 import ./records { Degrees, Month, Station }
 import ./reported
-import ./synthetic { keep_months, mistype, network, patchy, steady, step_at }
+import ./synthetic { keep_months, mistype, network, patchy, separate, steady, step_at }
 
 const command = "--stations stations.csv --temperatures temperatures.csv --out out"
 const one_station = "station,latitude,longitude\nA,50,0\n"
@@ -290,7 +290,7 @@ test "whichever neighbors a shared step leads to, they find what they would with
   })
 
   criteria = drawn_criteria()
-  found = homogenize.find_breaks(level, neighbors.choose(stepped, criteria), 2)
+  found = homogenize.find_breaks(level, neighbors.choose(stepped, separate(stepped), criteria), 2)
   expected = found.flat_map(history => history).map(each => Logged {
     station: level[each.station].id,
     month: each.month,

@@ -15,7 +15,9 @@ pub type Correlation = F64 where 0.0 <= it <= 1.0
 pub data Criteria { radius: Kilometers, min_correlation: Correlation, wanted: Int }
 
 // Returns each station's neighbors, in order. Two stations are neighbors if either chose the other.
-pub fn choose(stations: [Station], criteria: Criteria) -> List<List<Size>> {
+// `groups` has each station's group of copies.
+pub fn choose(stations: [Station], groups: [Size], criteria: Criteria) -> List<List<Size>> {
+  require groups.size == stations.size
   claim result.size == stations.size
 
   // A neighbor is another station, and each of a pair is the other's neighbor.
@@ -25,22 +27,33 @@ pub fn choose(stations: [Station], criteria: Criteria) -> List<List<Size>> {
     }
   }
 
+  // Copies aren't neighbors of one another.
+  claim every own, others in result {
+    every other in others { groups[other] != groups[own] }
+  }
+
   // No pair is too far apart, or too unlike.
   claim every own, others in result {
     every other in others {
-      is_suitable(own, other, stations, criteria) or is_suitable(other, own, stations, criteria)
+      is_suitable(own, other, stations, groups, criteria)
+        or is_suitable(other, own, stations, groups, criteria)
     }
   }
 
-  changes =
-    parallel.filled_by(stations.size, own => monthly_changes(own, stations, criteria.radius))
+  changes = parallel.filled_by(
+    stations.size,
+    own => monthly_changes(own, stations, groups, criteria.radius),
+  )
   chosen = parallel.filled_by(stations.size, own => {
-    cover(stations[own].record, ranked(own, stations, changes, criteria), stations, criteria.wanted)
+    candidates = ranked(own, stations, groups, changes, criteria)
+    cover(stations[own].record, candidates, stations, groups, criteria.wanted)
   })
 
   prove every own, others in chosen {
     every other in others {
-      other != own and other < stations.size and is_suitable(own, other, stations, criteria)
+      other < stations.size
+        and groups[other] != groups[own]
+        and is_suitable(own, other, stations, groups, criteria)
     }
   }
 
@@ -82,12 +95,18 @@ fn both_ways(chosen: [List<Size>]) -> List<List<Size>> {
   neighbors.map(others => others.sorted())
 }
 
-spec fn is_suitable(own: Size, other: Size, stations: [Station], criteria: Criteria) -> Bool {
+spec fn is_suitable(
+  own: Size,
+  other: Size,
+  stations: [Station],
+  groups: [Size],
+  criteria: Criteria,
+) -> Bool {
   max(own, other) < stations.size
     and is_near(stations[own], stations[other], criteria)
     and is_alike(
-      monthly_changes(own, stations, criteria.radius),
-      monthly_changes(other, stations, criteria.radius),
+      monthly_changes(own, stations, groups, criteria.radius),
+      monthly_changes(other, stations, groups, criteria.radius),
       criteria,
     )
 }
@@ -105,9 +124,14 @@ spec fn is_alike(own: [Change], other: [Change], criteria: Criteria) -> Bool {
 // There's no value next to a wild reading, which could outweigh all of the weather.
 type Change { month: Month, value: F64? }
 
-fn monthly_changes(own: Size, stations: [Station], radius: Kilometers) -> List<Change> {
+fn monthly_changes(
+  own: Size,
+  stations: [Station],
+  groups: [Size],
+  radius: Kilometers,
+) -> List<Change> {
   readings = stations[own].record.readings
-  anomalies = slips.tame_anomalies(own, stations, radius)
+  anomalies = slips.tame_anomalies(own, stations, groups, radius)
   var changes = List<Change>()
   for i in 1..readings.size {
     if readings[i].month == readings[i - 1].month + 1 {
@@ -147,13 +171,14 @@ fn correlation(own: [Change], other: [Change]) -> F64? {
 fn ranked(
   own: Size,
   stations: [Station],
+  groups: [Size],
   changes: [List<Change>],
   criteria: Criteria,
 ) -> List<Size> {
-  require own < stations.size, changes.size == stations.size
+  require own < stations.size, groups.size == stations.size, changes.size == stations.size
   claim every other in result {
-    other != own
-      and other < stations.size
+    other < stations.size
+      and groups[other] != groups[own]
       and is_near(stations[own], stations[other], criteria)
       and is_alike(changes[own], changes[other], criteria)
   }
@@ -161,13 +186,14 @@ fn ranked(
   var candidates = List<(Size, F64)>()
   for other, station in stations {
     invariant every candidate in candidates {
-      candidate.0 != own
-        and candidate.0 < stations.size
+      candidate.0 < stations.size
+        and groups[candidate.0] != groups[own]
         and is_near(stations[own], stations[candidate.0], criteria)
         and is_alike(changes[own], changes[candidate.0], criteria)
     }
 
-    if other == own or distance_km(stations[own].place, station.place) > criteria.radius {
+    if groups[other] == groups[own]
+        or distance_km(stations[own].place, station.place) > criteria.radius {
       continue
     }
 
@@ -182,22 +208,26 @@ fn ranked(
 type Need { month: Month, neighbors: Int }
 
 // Takes the first `wanted` candidates for each month of the record. Simply taking the best would
-// leave an old record's early years unchecked wherever there are many newer stations.
-fn cover(record: Record, candidates: [Size], stations: [Station], wanted: Int) -> List<Size> {
+// leave an old record's early years unchecked wherever there are many newer stations. Copies take
+// one place together, at the rank of their best, so that each is checked against the same stations.
+fn cover(
+  record: Record,
+  candidates: [Size],
+  stations: [Station],
+  groups: [Size],
+  wanted: Int,
+) -> List<Size> {
   claim every other in result { candidates.has(other) }
 
   var needs = record.readings.map(reading => Need { month: reading.month, neighbors: wanted })
   var chosen = List<Size>()
-  for candidate in candidates {
-    var is_useful = false
+  for _, members in candidates.group_by(candidate => groups[candidate]) {
+    useful = members.filter(member => needs.any(need => stations[member].record.has(need.month)))
     for edit need in needs {
-      if stations[candidate].record.has(need.month) {
-        need.neighbors -= 1
-        is_useful = true
-      }
+      if useful.any(member => stations[member].record.has(need.month)) { need.neighbors -= 1 }
     }
 
-    if is_useful { chosen.push(candidate) }
+    chosen.extend(useful)
     needs.retain(need => need.neighbors > 0)
   }
 

@@ -1,7 +1,7 @@
 import sim
 import ./plain
 import ./records { Place }
-import ./synthetic { keep_months, mistype, network, patchy, steady, step_at }
+import ./synthetic { keep_months, mistype, network, patchy, separate, steady, step_at }
 
 const criteria = Criteria { radius: 500.0, min_correlation: 0.5, wanted: 20 }
 
@@ -20,7 +20,7 @@ test "distances follow the globe" {
 test "stations with the same weather are neighbors, even across a large break" {
   stations =
     network(1, 3, 240, (station, m) => if station == 0 { step_at(99, 8.0, m) } else { 0.0 })
-  expect choose(stations, criteria) == [[1, 2], [0, 2], [0, 1]]
+  expect choose(stations, separate(stations), criteria) == [[1, 2], [0, 2], [0, 1]]
 }
 
 test "a station that's far away, unlike the others, brief, stuck or empty has no neighbors" {
@@ -33,7 +33,7 @@ test "a station that's far away, unlike the others, brief, stuck or empty has no
   }
 
   keep_months(edit stations[6], _ => false)
-  expect choose(stations, criteria) == [[1], [0], [], [], [], [], []]
+  expect choose(stations, separate(stations), criteria) == [[1], [0], [], [], [], [], []]
 }
 
 test "the best correlated come first" {
@@ -44,7 +44,17 @@ test "the best correlated come first" {
 test "a worse neighbor is taken only for months that the better ones lack" {
   var stations = network(1, 7, 240, (_, _) => 0.0)
   for newer in 1..=3 { keep_months(edit stations[newer], month => month >= 120) }
-  expect cover(stations[0].record, [1, 2, 3, 4, 5, 6], stations, 2) == [1, 2, 4, 5]
+  expect cover(stations[0].record, [1, 2, 3, 4, 5, 6], stations, separate(stations), 2)
+    == [1, 2, 4, 5]
+}
+
+test "a group of copies takes one place, in each month that any of them has" {
+  var stations = network(1, 6, 240, (_, _) => 0.0)
+  keep_months(edit stations[1], month => month < 150)
+  keep_months(edit stations[3], month => month >= 100)
+  groups: List<Size> = [0, 1, 2, 1, 4, 5]
+  expect cover(stations[0].record, [1, 3, 2, 4, 5], stations, groups, 2) == [1, 3, 2]
+  expect cover(stations[0].record, [1, 3, 2, 4, 5], stations, groups, 3) == [1, 3, 2, 4]
 }
 
 test "records that repeat exactly each year aren't correlated by their rounding errors" {
@@ -60,12 +70,12 @@ test "records that repeat exactly each year aren't correlated by their rounding 
     }
   }
 
-  expect choose(stations, criteria) == [[], []]
+  expect choose(stations, separate(stations), criteria) == [[], []]
 }
 
 test "a station is the neighbor of those that chose it, even if it chose others" {
   stations = network(1, 3, 240, (station, m) => if station == 2 { F64(m % 5) * 0.3 } else { 0.0 })
-  neighbors = choose(stations, Criteria { ..criteria, wanted: 1 })
+  neighbors = choose(stations, separate(stations), Criteria { ..criteria, wanted: 1 })
   [chosen] = neighbors[2] else panic("the noisy station has only the neighbor that it chose")
   expect neighbors[chosen] == [1 - chosen, 2]
   expect neighbors[1 - chosen] == [chosen]
@@ -108,7 +118,7 @@ test "neighbors are the best suitable stations for each month, taken both ways" 
 
   everyone: List<Size> = List.filled_by(stations.size, station => station)
   choices = everyone.map(own => plain_choices(own, stations, drawn))
-  expect choose(stations, drawn) == everyone.map(own => {
+  expect choose(stations, separate(stations), drawn) == everyone.map(own => {
     everyone.filter(other => choices[own].has(other) or choices[other].has(own))
   })
 }
@@ -132,8 +142,10 @@ fn Slip.spoil(self, edit station: Station, months: Int) -> List<Int> {
 
 // Each station's suitable neighbors, best first.
 fn rankings(stations: [Station]) -> List<List<Size>> {
-  changes = List.filled_by(stations.size, own => monthly_changes(own, stations, criteria.radius))
-  List.filled_by(stations.size, own => ranked(own, stations, changes, criteria))
+  groups = separate(stations)
+  changes =
+    List.filled_by(stations.size, own => monthly_changes(own, stations, groups, criteria.radius))
+  List.filled_by(stations.size, own => ranked(own, stations, groups, changes, criteria))
 }
 
 test "wild readings leave every station ranked as empty cells would" (
@@ -174,7 +186,7 @@ test "a record that's only just long enough keeps its neighbors despite a slip" 
   var stations = network(seed, 3, months, (_, _) => 0.0)
   if is_steady { stations = steady(stations) }
   _ = slip.spoil(edit stations[0], months)
-  expect choose(stations, criteria) == [[1, 2], [0, 2], [0, 1]]
+  expect choose(stations, separate(stations), criteria) == [[1, 2], [0, 2], [0, 1]]
 }
 
 test "freak weather that the stations share still counts in their correlations" (seed: u8) {
@@ -192,5 +204,6 @@ test "two stations that are mistyped in the same month keep just the neighbors t
   stations[4].record = network(2, 1, 120, (_, _) => 0.0)[0].record
   stations = steady(stations)
   for at in [0, each(1, 4)] { mistype(edit stations[at], 30, -25) }
-  expect choose(stations, criteria) == [[1, 2, 3], [0, 2, 3], [0, 1, 3], [0, 1, 2], []]
+  expect choose(stations, separate(stations), criteria)
+    == [[1, 2, 3], [0, 2, 3], [0, 1, 3], [0, 1, 2], []]
 }

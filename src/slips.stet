@@ -16,12 +16,17 @@ const min_shared_readings = 36
 
 // Returns the anomaly of each of a station's readings, or none for a wild one. The rest are what
 // they would be if its cell were empty.
-pub fn tame_anomalies(own: Size, stations: [Station], radius: Kilometers) -> List<F64?> {
-  nearby = nearest_first(own, stations, radius)
+pub fn tame_anomalies(
+  own: Size,
+  stations: [Station],
+  groups: [Size],
+  radius: Kilometers,
+) -> List<F64?> {
+  nearby = nearest_first(own, stations, groups, radius)
   var tame = stations[own].record, removed = List<Int>()
 
   // A wild reading skews the others in its season, so they go one at a time.
-  while find_wildest(tame, nearby, stations) is some(at) {
+  while find_wildest(tame, nearby, stations, groups) is some(at) {
     tame = Record { readings: tame.readings[..at] + tame.readings[at + 1..] }
     removed.push(at)
   }
@@ -36,7 +41,7 @@ fn points_of(record: Record) -> List<Point> {
 }
 
 // The position of the wild reading that stands out most, if there is one.
-fn find_wildest(record: Record, nearby: [Size], stations: [Station]) -> Int? {
+fn find_wildest(record: Record, nearby: [Size], stations: [Station], groups: [Size]) -> Int? {
   points = points_of(record)
   if points.size < 5 { return none }
   anomalies = series.anomalies_of(points)
@@ -47,7 +52,7 @@ fn find_wildest(record: Record, nearby: [Size], stations: [Station]) -> Int? {
     rest = points.filter(point => (point.month - month).abs() > 1)
     deviation = series.deviation(series.anomalies_of(rest))
     if excesses[at] <= outlier_deviations * deviation { break }
-    unexplained = excess_over(record, month, nearby, stations) else excesses[at]
+    unexplained = excess_over(record, month, nearby, stations, groups) else excesses[at]
     if unexplained.abs() > wild_deviations * deviation { return at }
     excesses[at] = 0.0
   }
@@ -55,11 +60,12 @@ fn find_wildest(record: Record, nearby: [Size], stations: [Station]) -> Int? {
   none
 }
 
-fn nearest_first(own: Size, stations: [Station], radius: Kilometers) -> List<Size> {
+// Leaves out the station's copies, which have its slips too.
+fn nearest_first(own: Size, stations: [Station], groups: [Size], radius: Kilometers) -> List<Size> {
   var nearby = List<(F64, Size)>()
   for other, station in stations {
     distance = distance_km(stations[own].place, station.place)
-    if other != own and distance <= radius { nearby.push((distance, other)) }
+    if groups[other] != groups[own] and distance <= radius { nearby.push((distance, other)) }
   }
 
   nearby.sorted_by(((distance, _)) => distance).map(((_, other)) => other)
@@ -67,18 +73,24 @@ fn nearest_first(own: Size, stations: [Station], radius: Kilometers) -> List<Siz
 
 // The month's excess in the record's difference from the nearest stations that have it, where the
 // weather cancels. Returns the median of those, or none if no station can be asked.
-fn excess_over(record: Record, month: Month, nearby: [Size], stations: [Station]) -> F64? {
-  var seen = List<F64>()
+fn excess_over(
+  record: Record,
+  month: Month,
+  nearby: [Size],
+  stations: [Station],
+  groups: [Size],
+) -> F64? {
+  var by_group = Map<Size, F64>()
   for other in nearby {
-    if seen.size == witness_count { break }
-    if not stations[other].record.has(month) { continue }
+    if by_group.size == witness_count { break }
+    if by_group.has(groups[other]) or not stations[other].record.has(month) { continue }
     points = differences.subtract(record, stations[other].record)
     if points.size < min_shared_readings { continue }
     at = points.partition_point(point => point.month < month)
-    seen.push(series.excess(series.anomalies_of(points), at))
+    by_group[groups[other]] = series.excess(series.anomalies_of(points), at)
   }
 
-  if seen.is_empty() { return none }
-  seen.sort_by(excess => excess)
+  if by_group.is_empty() { return none }
+  seen = by_group.values().sorted_by(excess => excess)
   (seen[(seen.size - 1) / 2] + seen[seen.size / 2]) / 2.0
 }

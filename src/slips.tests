@@ -1,7 +1,7 @@
-import ./synthetic { keep_months, mistype, network, patchy, steady, step_at }
+import ./synthetic { keep_months, mistype, network, patchy, separate, steady, step_at }
 
 fn wild_at(own: Size, stations: [Station]) -> List<Int> {
-  anomalies = tame_anomalies(own, stations, 500.0)
+  anomalies = tame_anomalies(own, stations, separate(stations), 500.0)
   record = stations[own].record
   expect anomalies.size == record.readings.size
   record.readings
@@ -54,4 +54,13 @@ test "a wild reading that no other station has a month for is still found" {
   for newer in 1..3 { keep_months(edit stations[newer], month => month >= 40) }
   mistype(edit stations[0], 30, -23)
   expect wild_at(0, stations) == [30]
+}
+
+test "copies of a slip don't vouch for it, in its own record or another" {
+  var stations = steady(network(1, 4, 120, (_, _) => 0.0))
+  for at in 0..2 { mistype(edit stations[at], 30, -23) }
+  copied = each(0, 1)
+  groups = separate(stations) + List.filled(4, Size(copied))
+  stations += List.filled(4, stations[copied])
+  expect tame_anomalies(0, stations, groups, 500.0)[30] is none
 }

@@ -106,3 +106,6 @@ pub fn mistype(edit station: Station, month: Int, error: Int) {
     }),
   }
 }
+
+// The groups of a network that has no copies.
+pub fn separate(stations: [Station]) -> List<Size> { List.filled_by(stations.size, at => at) }
