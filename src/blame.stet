@@ -16,39 +16,67 @@ pub data Pair { first: Size, second: Size, steps: List<Step> }
 pub data Charge { month: Month, score: F64 }
 
 // A step as one station of its pair sees it. The other station's sighting has the same id.
-type Sighting { id: Size, neighbor: Size, step: Step }
+// `group` is the neighbor's group of copies.
+type Sighting { id: Size, neighbor: Size, group: Size, step: Step }
 
 // The evidence that a station moved at the time of its sighting number `anchor`.
 type Case { station: Size, anchor: Size, votes: Size, score: F64 }
 
-// Each station's sightings, with one neighbor's next to each other.
+// Each station's sightings, with one group's next to each other, and one neighbor's too.
 type Evidence { sightings: List<List<Sighting>>, is_explained: List<Bool> }
 
-fn Evidence.new(station_count: Size, pairs: [Pair]) -> Evidence {
-  var sightings = List.filled(station_count, List<Sighting>()), id = 0
+fn Evidence.new(groups: [Size], pairs: [Pair]) -> Evidence {
+  var sightings = List.filled(groups.size, List<Sighting>()), id = 0
   for pair in pairs {
     for step in pair.steps {
-      sightings[pair.first].push(Sighting { id, neighbor: pair.second, step })
+      sightings[pair.first].push(Sighting {
+        id,
+        neighbor: pair.second,
+        group: groups[pair.second],
+        step,
+      })
+
       mirrored = Step { ..step, is_rise: not step.is_rise }
-      sightings[pair.second].push(Sighting { id, neighbor: pair.first, step: mirrored })
+      sightings[pair.second].push(Sighting {
+        id,
+        neighbor: pair.first,
+        group: groups[pair.first],
+        step: mirrored,
+      })
+
       id += 1
     }
   }
 
+  for edit own in sightings { own.sort_by_int(sighting => sighting.group) }
   Evidence { sightings, is_explained: List.filled(id, false) }
 }
 
 // The unexplained sightings that fit the anchor's date and direction, one for each neighbor.
-fn Evidence.voters(self, station: Size, anchor: Size) -> List<Sighting> {
+fn Evidence.fitting(self, station: Size, anchor: Size) -> List<Sighting> {
   Sighting { id, step, .. } = @sightings[station][anchor]
   if @is_explained[id] { return [] }
-  var voters = @sightings[station].filter(other => {
+  var fitting = @sightings[station].filter(other => {
     other.step.earliest - slack <= step.month <= other.step.latest + slack
       and other.step.is_rise == step.is_rise
       and not @is_explained[other.id]
   })
 
-  voters.dedup_by(voter => voter.neighbor)
+  fitting.dedup_by(sighting => sighting.neighbor)
+  fitting
+}
+
+// A group of copies votes once, with its clearest sighting.
+fn Evidence.voters(self, station: Size, anchor: Size) -> List<Sighting> {
+  var voters = List<Sighting>()
+  for sighting in @fitting(station, anchor) {
+    if edit voters.last() is some(latest) and latest.group == sighting.group {
+      if sighting.step.score > latest.step.score { latest = sighting }
+    } else {
+      voters.push(sighting)
+    }
+  }
+
   voters
 }
 
@@ -91,8 +119,13 @@ fn agreed_month(station: Station, voters: [Sighting]) -> Month {
 }
 
 // Returns each station's charges, the best supported first.
-pub fn assign(stations: [Station], pairs: [Pair], min_support: MinSupport) -> List<List<Charge>> {
-  var evidence = Evidence(stations.size, pairs)
+pub fn assign(
+  stations: [Station],
+  groups: [Size],
+  pairs: [Pair],
+  min_support: MinSupport,
+) -> List<List<Charge>> {
+  var evidence = Evidence(groups, pairs)
   cases = parallel.filled_by(stations.size, station => {
     List
       .filled_by(evidence.sightings[station].size, anchor => {
@@ -113,7 +146,10 @@ pub fn assign(stations: [Station], pairs: [Pair], min_support: MinSupport) -> Li
       continue
     }
 
-    for voter in voters { evidence.is_explained[voter.id] = true }
+    for sighting in evidence.fitting(current.station, current.anchor) {
+      evidence.is_explained[sighting.id] = true
+    }
+
     month = agreed_month(stations[current.station], voters)
     charges[current.station].push(Charge { month, score: current.score })
   }

@@ -7,10 +7,17 @@ fn rise(month: Month) -> Step {
 fn fall(month: Month) -> Step { Step { ..rise(month), is_rise: false } }
 
 // The months that each of six stations is blamed for.
-fn blamed(pairs: [(Size, Size, List<Step>)]) -> List<List<Int>> {
+fn blamed(
+  pairs: [(Size, Size, List<Step>)],
+  groups: [Size; 6] = [0, 1, 2, 3, 4, 5],
+) -> List<List<Int>> {
   stations = network(1, 6, 0, (_, _) => 0.0)
-  charges =
-    assign(stations, pairs.map(((first, second, steps)) => Pair { first, second, steps }), 3)
+  charges = assign(
+    stations,
+    groups,
+    pairs.map(((first, second, steps)) => Pair { first, second, steps }),
+    3,
+  )
   charges.map(own => own.map(charge => Int(charge.month)))
 }
 
@@ -51,4 +58,19 @@ test "a step that's been explained doesn't count against the other station" {
     (1, 5, [rise(100)]),
   ]
   expect blamed(pairs) == [[], [100], [], [], [], []]
+}
+
+test "copies can't vote twice, whatever ids lie between them" {
+  pairs: List<(Size, Size, List<Step>)> = List.filled_by(3, i => (0, i + 1, [rise(100)]))
+  expect blamed(pairs, groups: [0, 1, 2, 1, 4, 5]) == nobody
+}
+
+test "a step is explained for every copy that saw it" {
+  // Station 0 moved. Stations 2 and 3 are copies, and each has two other steps in that month.
+  var pairs: List<(Size, Size, List<Step>)> = List.filled_by(5, i => (0, i + 1, [rise(100)]))
+  for member in [2, 3] {
+    pairs += [(member, 4, [fall(100)]), (member, 5, [fall(100)])]
+  }
+
+  expect blamed(pairs, groups: [0, 1, 2, 2, 4, 5]) == [[100], [], [], [], [], []]
 }

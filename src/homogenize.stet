@@ -8,13 +8,15 @@ import ./series { Series }
 import ./steps
 import ./suspects { Suspect, are_apart }
 
-// Returns each station's breaks in order of time. `neighbors` lists each station's neighbors.
+// Returns each station's breaks in order of time. `neighbors` lists each station's neighbors,
+// and `groups` has its group of copies.
 pub fn find_breaks(
   stations: [Station],
+  groups: [Size],
   neighbors: [List<Size>],
   min_support: MinSupport,
 ) -> List<List<Break>> {
-  require neighbors.size == stations.size
+  require groups.size == stations.size, neighbors.size == stations.size
   claim result.size == stations.size
   claim every station, history in result { is_supported(history, station, min_support) }
 
@@ -28,7 +30,7 @@ pub fn find_breaks(
   // Breaks are in order, with twelve readings or more between any two, and from either end.
   claim every station, history in result { is_spaced(history, stations[station].record) }
 
-  charges = blame.assign(stations, test_pairs(stations, neighbors), min_support)
+  charges = blame.assign(stations, groups, test_pairs(stations, neighbors), min_support)
   var suspected = List.filled_by(stations.size, station => {
     suspects.from_charges(stations[station].record, charges[station])
   })

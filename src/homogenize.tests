@@ -1,6 +1,6 @@
 import random
 import ./records { KnownChange }
-import ./synthetic { keep_months, network, step_at }
+import ./synthetic { keep_months, network, separate, step_at }
 
 // A true break: a station, a month and a size.
 type Move = (Int, Int, F64)
@@ -18,7 +18,8 @@ fn all_pairs(count: Size) -> List<List<Size>> {
 }
 
 fn search(stations: [Station], min_support: MinSupport = 3) -> List<Break> {
-  find_breaks(stations, all_pairs(stations.size), min_support).flat_map(history => history)
+  find_breaks(stations, separate(stations), all_pairs(stations.size), min_support)
+    .flat_map(history => history)
 }
 
 // The breaks are these and no others, to within a month and 0.15 degrees.

@@ -121,7 +121,7 @@ fn run(options: Options) {
       and identical(criteria.min_correlation, options.min_correlation)
   }
 
-  claim before homogenize.find_breaks(stations, candidates, min_support) {
+  claim before homogenize.find_breaks(stations, _, candidates, min_support) {
     min_support == options.min_support and any neighbors.choose(compared, _, _) returned chosen {
       identical(compared, stations) and chosen == candidates
     }
@@ -130,7 +130,7 @@ fn run(options: Options) {
   // What's saved is the result of that search, for the stations that it was given.
   claim before save(_, text, saved_network, saved_histories) {
     (any Network.read_temperatures(_, searched) returned _ { searched == text })
-      and any homogenize.find_breaks(stations, _, _) returned found {
+      and any homogenize.find_breaks(stations, _, _, _) returned found {
         identical(stations, saved_network.stations) and identical(found, saved_histories)
       }
   }
@@ -163,7 +163,7 @@ fn run(options: Options) {
   })
 
   warn_of_unchecked(network, groups, nearby, options.min_support)
-  histories = homogenize.find_breaks(network.stations, nearby, options.min_support)
+  histories = homogenize.find_breaks(network.stations, groups, nearby, options.min_support)
   save(options.out, temperatures, network, histories)
   Console.print(summary(histories))
 }

@@ -290,7 +290,12 @@ test "whichever neighbors a shared step leads to, they find what they would with
   })
 
   criteria = drawn_criteria()
-  found = homogenize.find_breaks(level, neighbors.choose(stepped, separate(stepped), criteria), 2)
+  found = homogenize.find_breaks(
+    level,
+    separate(level),
+    neighbors.choose(stepped, separate(stepped), criteria),
+    2,
+  )
   expected = found.flat_map(history => history).map(each => Logged {
     station: level[each.station].id,
     month: each.month,
