@@ -1,6 +1,7 @@
 // Finds the stations that hold the same record under different ids.
 import graph
 import parallel
+import ./breaks { Testimony }
 import ./records { Kilometers, Record, Station, distance_km }
 
 const min_shared_readings = 36
@@ -46,4 +47,25 @@ fn is_same(own: Record, other: Record) -> Bool {
   }
 
   shared >= min_shared_readings and 10 * differing <= shared
+}
+
+// Keeps one statement from each group: that of the member with the highest standing, or the first
+// of those.
+pub fn one_voice_each(
+  testimony: Testimony,
+  groups: [Size],
+  standing: fn(Size) -> (Bool, Int),
+) -> Testimony {
+  var speakers = Map<Size, Size>()
+  for member, _ in testimony {
+    if speakers.get(groups[member]) is some(speaker) and standing(speaker) >= standing(member) {
+      continue
+    }
+
+    speakers[groups[member]] = member
+  }
+
+  var voices = testimony
+  voices.retain((member, _) => speakers.get(groups[member]) == member)
+  voices
 }

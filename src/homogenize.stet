@@ -2,6 +2,7 @@
 import parallel
 import ./blame { Pair }
 import ./breaks { Break, MinSupport, Testimony }
+import ./copies
 import ./differences
 import ./records { Degrees, Month, Record, Station }
 import ./series { Series }
@@ -35,7 +36,7 @@ pub fn find_breaks(
     suspects.from_charges(stations[station].record, charges[station])
   })
 
-  histories = settle(stations, neighbors, edit suspected, min_support)
+  histories = settle(stations, groups, neighbors, edit suspected, min_support)
   prove every station, history in histories { is_spaced(history, stations[station].record) } by {
     upheld_is_spaced(history, station, stations, neighbors[station], suspected)
   }
@@ -46,6 +47,7 @@ pub fn find_breaks(
 // Dismisses suspects until all that can be measured are confirmed, and returns their breaks.
 fn settle(
   stations: [Station],
+  groups: [Size],
   neighbors: [List<Size>],
   edit suspected: List<List<Suspect>>,
   min_support: MinSupport,
@@ -93,7 +95,7 @@ fn settle(
 
     heard = parallel.map(
       pending,
-      station => hear(station, stations, neighbors[station], suspected, min_support),
+      station => hear(station, stations, groups, neighbors[station], suspected, min_support),
     )
     spec heard_among = suspected
     for i, station in pending {
@@ -226,6 +228,12 @@ fn is_excused_by(station: Station, neighbor: Station, month: Month) -> Bool {
   neighbor.change_near(month) is not none and station.change_near(month) is none
 }
 
+// Decides which of a group of copies speaks for it. A known change under one id happened to them
+// all, so that one comes first. Otherwise it's the one that can measure best.
+fn standing(suspect: Suspect, station: Station, member: Station) -> (Bool, Int) {
+  (is_excused_by(station, member, suspect.month), suspect.readings_around(member.record))
+}
+
 type Inquiry { suspect: Suspect, testimony: Testimony }
 
 // What a neighbor says of a station's suspect, or none if it can't be asked.
@@ -316,6 +324,7 @@ type Hearing { confirmed: List<Break>, weakest_failure: Suspect? }
 fn hear(
   station: Size,
   stations: [Station],
+  groups: [Size],
   neighbors: [Size],
   suspected: [List<Suspect>],
   min_support: MinSupport,
@@ -337,7 +346,11 @@ fn hear(
       }
     }
 
-    match breaks.confirm(station, inquiry.suspect.month, inquiry.testimony, min_support) {
+    voices = copies.one_voice_each(inquiry.testimony, groups, member => {
+      standing(inquiry.suspect, stations[station], stations[member])
+    })
+
+    match breaks.confirm(station, inquiry.suspect.month, voices, min_support) {
       some(found) => confirmed.push(found)
       none => failures.push(inquiry.suspect)
     }

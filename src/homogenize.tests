@@ -177,10 +177,37 @@ test "a steady drift stays, but one that starts and stops is taken for a break a
   expect found.size == expected and found.all(each => each.station == 0 and each.size >= 0.8)
 }
 
-test "one record under three ids outvotes a station that didn't move" {
-  var stations = moved(1, 4, [(1, 180, 2.0)])
-  for at in 2..4 { stations[at].record = stations[1].record }
-  expect_breaks(search(stations), [(0, 180, -2.0)])
+// Station 0 jumps in month 180, and the last two of these stations hold one record.
+fn with_copy(count: Size) -> List<Station> {
+  var stations = moved(1, count, [(0, 180, 2.0)])
+  stations[count - 1].record = stations[count - 2].record
+  stations
+}
+
+// The supporters of each break at station 0.
+fn supporters(stations: [Station]) -> List<List<Size>> {
+  groups = copies.find_groups(stations, 500.0)
+  neighbors = all_pairs(stations.size)
+  strangers = List.filled_by(
+    stations.size,
+    own => neighbors[own].filter(other => groups[other] != groups[own]),
+  )
+  find_breaks(stations, groups, strangers, 3)[0].map(found => found.supporters.keys())
+}
+
+test "the copy with the most readings around a break speaks for its group" {
+  // The short one has no readings after the break, just enough to be asked, or a few years.
+  (short, long) = each((3, 4), (4, 3))
+  end = each(100, 186, 230)
+  var stations = with_copy(5)
+  keep_months(edit stations[short], month => month < end)
+  expect supporters(stations) == [[1, 2, long]]
+}
+
+test "a known change under one id excuses the whole group, which counts once against" {
+  var stations = with_copy(6)
+  for member in each([4][..], [5][..], [4, 5][..]) { document(edit stations[member], 180) }
+  expect supporters(stations) == [[1, 2, 3]]
 }
 
 test "jumps a whole year apart are separate breaks" {
@@ -395,7 +422,7 @@ test "a neighbor whose own suspect is dismissed is asked again" {
   var suspected = List.filled(6, List<Suspect>())
   suspected[0].push(suspect_at(180))
   suspected[5].push(suspect_at(182))
-  histories = settle(stations, all_pairs(6), edit suspected, 3)
+  histories = settle(stations, separate(stations), all_pairs(6), edit suspected, 3)
   expect suspected[5].is_empty()
   expect histories.flat_map(history => history).map(found => found.supporters.keys())
     == [[1, 2, 3, 4, 5]]
@@ -404,7 +431,8 @@ test "a neighbor whose own suspect is dismissed is asked again" {
 test "a weak suspect that crowds out a strong one is dismissed first" {
   var suspected = List.filled(5, List<Suspect>())
   suspected[0] = [Suspect { ..suspect_at(176), score: 20.0 }, suspect_at(180)]
-  histories = settle(moved(1, 5, [(0, 180, 2.0)]), all_pairs(5), edit suspected, 3)
+  stations = moved(1, 5, [(0, 180, 2.0)])
+  histories = settle(stations, separate(stations), all_pairs(5), edit suspected, 3)
   expect_breaks(histories.flat_map(history => history), [(0, 180, 2.0)])
 }
 
@@ -415,7 +443,10 @@ fn plain_settle(
   take suspected: List<List<Suspect>>,
 ) -> List<List<Break>> {
   loop {
-    hearings = List.filled_by(stations.size, at => hear(at, stations, neighbors[at], suspected, 2))
+    hearings = List.filled_by(
+      stations.size,
+      at => hear(at, stations, separate(stations), neighbors[at], suspected, 2),
+    )
     if hearings.all(hearing => hearing.weakest_failure is none) {
       return hearings.map(hearing => hearing.confirmed)
     }
@@ -447,5 +478,5 @@ test "hearing only the stations near a dismissal is the same as hearing them all
   })
 
   expected = plain_settle(stations, neighbors, suspected)
-  expect settle(stations, neighbors, edit suspected, 2) == expected
+  expect settle(stations, separate(stations), neighbors, edit suspected, 2) == expected
 }

@@ -75,6 +75,13 @@ pub fn Suspect.is_at_edge(self, record: Record) -> Bool {
     or record.readings.size - record.position(@last) < min_level_readings
 }
 
+// How many readings a record has within ten years of the suspect, on the side that has fewer.
+pub fn Suspect.readings_around(self, record: Record) -> Int {
+  before = record.readings.count(each => @first - max_shared_readings <= each.month < @first)
+  after = record.readings.count(each => @last <= each.month < @last + max_shared_readings)
+  min(before, after)
+}
+
 // The positions in a series of the level before a suspect, and of the level after it.
 type Sides { start: Int, before_end: Int, after_start: Int, end: Int }
 
