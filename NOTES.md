@@ -3,10 +3,6 @@
 ## Open questions about the spec
 - **How many neighbors are "enough"?** Three, unless `--min-support` says otherwise. They must also
   be a majority, so that a station isn't blamed for a step that half of its area shares.
-- **What makes neighbors "distinct"?** Their ids. One record that's supplied under two ids counts
-  as two neighbors, with no warning. So if a record with a jump is there three times, beside one
-  sound station, the jump stays and the sound station is adjusted. The alternative is to count
-  records that are the same as one, which needs a rule for partial and rounded copies.
 - **Is a known equipment change enough for an adjustment?** No. It needs the same support as any
   other break.
 - **What if all but a few stations step together?** Differences can't tell that from the few
@@ -37,6 +33,7 @@
 6. One station's jump is blamed on that station, and not on its neighbors.
 7. My input files are never overwritten, and I never get adjusted records without their log.
 8. A slip in one reading doesn't hide a jump that's otherwise clear.
+9. Copies of one record never count as more than one neighbor, and never vouch for each other.
 
 ## Other rules that a user would notice
 - A break's majority is counted among the station itself and those of its neighbors that share six
@@ -63,6 +60,13 @@
   pairs. If all lack them, and no change is known, the break is dated at their next shared reading.
 - Two stations are neighbors if either chose the other, so a station may have more than `--neighbors`.
   They have to share 36 month-to-month changes, and both have to vary from year to year.
+- A group of copies is ranked as a neighbor by its best correlated member. A station that chooses it
+  gets each suitable member that has a month that it needs.
+- Of the members that can be asked about a break, one speaks for the group and is the one that the
+  log names: the one with the most readings within ten years, on its shorter side, or the first by
+  id in a tie. But if any of them is excused by a known change, the group can't agree.
+- The lines about copies come before the other warnings, in order of their first id, and the ids in
+  each are in the log's order. Every member counts as a station in the summary.
 - A station with fewer neighbors than `--min-support` is named on standard error. One that lacks
   them in only some years isn't.
 - Temperatures outside -90 to 60 are refused, so that a code such as -99.9 is never taken for a

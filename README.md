@@ -44,11 +44,26 @@ be other columns.
 The exit code is 1 for a mistake in a file, which is reported with its line, 2 for a wrong option or
 a file that can't be read, and 3 if the folder can't be saved.
 
+### Copied records
+Archives often hold one record under several ids. Two stations within `--radius` of each other are
+copies if they both have a reading in at least 36 months, and at least nine in ten of those readings
+are equal, to the hundredth. A copy of a copy is in the same group.
+
+Members of a group aren't neighbors of one another, and to any other station the group counts as one
+neighbor. Each member is still checked, adjusted and logged under its own id. Each group gets a line
+on standard error, and the exit code stays 0:
+
+    homogenize: copies that count as one neighbor: Brook, Brook2, Brook3
+
+A copy that's been rounded or shifted, or copied for only part of the months in common, may still
+count separately.
+
 ## How it works
 It follows the pairwise method of Menne and Williams (2009), in a simpler form.
 
-1. Each station gets its best correlated neighbors (src/neighbors.stet). A wild reading, such as 2.53
-   for 25.3, or two in a row, is left out of that, though it stays in the records (slips).
+1. Copies are grouped (src/copies.stet), and each station gets its best correlated neighbors
+   (neighbors). A wild reading, such as 2.53 for 25.3, or two in a row, is left out of that, though
+   it stays in the records (slips).
 2. Each pair is subtracted, cleared of its seasons and tested for steps (differences, series, steps).
 3. The station common to the most steps at one date is blamed for them, then the next (blame).
 4. Each suspected break is measured against every neighbor, between the pair's other steps
@@ -57,19 +72,23 @@ It follows the pairwise method of Menne and Williams (2009), in a simpler form.
 
 ## What's proved, and what's tested
 Proved, for every run that finishes:
-- **Options.** Neighbors are chosen with the `--neighbors`, `--radius` and `--min-correlation` that
-  were given. The search gets those neighbors and `--min-support`, and both files are written from
-  the breaks that it returns.
+- **Options.** Copies are found and neighbors are chosen with the `--neighbors`, `--radius` and
+  `--min-correlation` that were given. The search gets those groups and neighbors, and
+  `--min-support`, and both files are written from the breaks that it returns.
+- **Copies.** Stations that are copies by the rule above are in one group. Members of a group are
+  never neighbors, and no break has two supporters from one group. That no other station joins a
+  group, and that a group counts once toward `--neighbors`, in blame and in warnings, are only tested.
 - **Neighbors.** A neighbor is another station, each of a pair is the other's neighbor, and the pair
   is within the radius and meets the correlation. Working out distances and correlations, finding
   wild readings and taking the best for each month are only tested.
 - **Support.** Every break has at least `--min-support` distinct supporters, all neighbors of its
   station. The step given for each has the break's direction, and is what was measured against that
   neighbor after the last dismissal of a suspected break. The measuring itself is only tested.
-- **Majority.** Every neighbor that can be measured is counted, even one that's excused by a known
-  change. Given those steps, a break is confirmed exactly when enough of them agree, and they
-  outnumber the rest together with the station. Its size lies within the range of its supporters'
-  steps. Handing the whole count to that rule, and deciding who is excused, are only tested.
+- **Majority.** Every neighbor that can be measured is asked, even one that's excused by a known
+  change, and just one step is kept for each group among them. Given those steps, a break is
+  confirmed exactly when enough of them agree, and they outnumber the rest together with the station.
+  Its size lies within the range of its supporters' steps. Handing the whole count to that rule, and
+  deciding who is excused and which copy speaks, are only tested.
 - **Spacing.** A station's breaks are in order, with at least twelve readings between any two, and
   between each and the ends of the record.
 - **Adjusted rows.** The header, and then each row that's read, goes to the CSV writer once, in order,
@@ -96,6 +115,8 @@ Only tested:
   then, and a supporter's step leaves out the pair's other jumps, even those that aren't adjusted.
 - On drawn networks, one wild reading or two in a row leave the same stations suitable as empty
   cells would, and no slip in one reading hides a clear jump.
+- On drawn networks, supplying whole records again changes no break, and each copy gets its
+  original's. For partial and edited copies, the groups are those of a separate plain calculation.
 - On drawn files with shuffled rows and columns, other columns and several adjusted stations, the log
   explains every cell of adjusted.csv.
 - The two files appear together or not at all, even after a kill, a power cut or a second run at the

@@ -19,7 +19,7 @@ pub fn find_breaks(
 ) -> List<List<Break>> {
   require groups.size == stations.size, neighbors.size == stations.size
   claim result.size == stations.size
-  claim every station, history in result { is_supported(history, station, min_support) }
+  claim every station, history in result { is_supported(history, station, groups, min_support) }
 
   // Only a station's neighbors support its breaks.
   claim every station, history in result {
@@ -54,7 +54,7 @@ fn settle(
 ) -> List<List<Break>> {
   require neighbors.size == stations.size, suspected.size == stations.size
   claim result.size == stations.size and suspected.size == stations.size
-  claim every station, history in result { is_supported(history, station, min_support) }
+  claim every station, history in result { is_supported(history, station, groups, min_support) }
 
   // Suspects that start apart stay apart.
   claim every station, own in suspected {
@@ -84,7 +84,9 @@ fn settle(
       every j in 0..i { pending[j] < pending[i] }
     }
 
-    invariant every at, hearing in hearings { is_supported(hearing.confirmed, at, min_support) }
+    invariant every at, hearing in hearings {
+      is_supported(hearing.confirmed, at, groups, min_support)
+    }
 
     // Each station is still to be heard, or else its last hearing stands.
     invariant every at, hearing in hearings {
@@ -106,7 +108,10 @@ fn settle(
         }
       }
 
-      invariant every at, hearing in hearings { is_supported(hearing.confirmed, at, min_support) }
+      invariant every at, hearing in hearings {
+        is_supported(hearing.confirmed, at, groups, min_support)
+      }
+
       invariant every at, hearing in hearings {
         pending[i..].has(at)
           or hearing.weakest_failure is not none
@@ -154,9 +159,11 @@ spec fn is_upheld(
   }
 }
 
-spec fn is_supported(history: [Break], station: Int, min_support: Int) -> Bool {
+spec fn is_supported(history: [Break], station: Int, groups: [Size], min_support: Int) -> Bool {
   every found in history {
-    found.station == station and found.supporters.size >= min_support
+    found.station == station
+      and found.supporters.size >= min_support
+      and copies.are_distinct(found.supporters, groups)
   }
 }
 
@@ -330,10 +337,13 @@ fn hear(
   min_support: MinSupport,
 ) -> Hearing {
   require station < stations.size, suspected.size == stations.size
-  claim is_supported(result.confirmed, station, min_support)
+  claim is_supported(result.confirmed, station, groups, min_support)
   claim if result.weakest_failure is none {
     is_upheld(result.confirmed, station, stations, neighbors, suspected)
   }
+
+  // A group counts once against a break, just as it does for one.
+  claim before breaks.confirm(_, _, testimony, _) { copies.are_distinct(testimony, groups) }
 
   var confirmed = List<Break>(), failures = List<Suspect>()
   inquiries = gather_testimony(station, stations, neighbors, suspected)

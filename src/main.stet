@@ -121,10 +121,17 @@ fn run(options: Options) {
       and identical(criteria.min_correlation, options.min_correlation)
   }
 
-  claim before homogenize.find_breaks(stations, _, candidates, min_support) {
-    min_support == options.min_support and any neighbors.choose(compared, _, _) returned chosen {
-      identical(compared, stations) and chosen == candidates
+  claim before neighbors.choose(stations, groups, _) {
+    any copies.find_groups(compared, radius) returned found {
+      identical(compared, stations) and identical(radius, options.radius) and found == groups
     }
+  }
+
+  claim before homogenize.find_breaks(stations, groups, candidates, min_support) {
+    min_support == options.min_support
+      and any neighbors.choose(compared, grouped, _) returned chosen {
+        identical(compared, stations) and grouped == groups and chosen == candidates
+      }
   }
 
   // What's saved is the result of that search, for the stations that it was given.
