@@ -1,27 +1,7 @@
 # Notes
 
 ## Open questions about the spec
-- **How many neighbors are "enough"?** Three, unless `--min-support` says otherwise. They must also
-  be a majority, so that a station isn't blamed for a step that half of its area shares.
-- **Is a known equipment change enough for an adjustment?** No. It needs the same support as any
-  other break.
-- **What if all but a few stations step together?** Differences can't tell that from the few
-  stepping the other way, so the few are adjusted, unless the others have known changes then.
-- **Is a step "shared" if stations take it in different months, or by different amounts?** Only the
-  part that's the same in the same month cancels. A station that steps further than the rest is
-  adjusted by the excess.
-- **Should an equipment rollout be removed?** It's removed only if it's slow. While most neighbors
-  step at about the same time, none has a majority, so the rollout stays like any shared step, with
-  no warning. For 20 stations that each step by half a degree, it stays if it takes a year, and is
-  each station's own break if it takes ten. In between it goes either way, and usually as a whole:
-  one of three years is mostly removed from stations with 0.2 degrees of noise, and stays at 0.3.
-- **Should a drift at one station be removed?** One that lasts the whole record stays. One that
-  starts or stops is often logged as a break at each end: two degrees over ten years are removed as
-  two breaks of one degree, and over thirty years nearly half is removed. Leaving it would also leave
-  a quick chain of real jumps, which looks the same.
-- **Should the user be told of a clear jump that's left alone?** Nothing is said today. It may have
-  too few neighbors in its years, be near an end of the record, or lie in a gap during which several
-  neighbors jumped. The alternative is a third file that lists them.
+None.
 
 ## Rules that must always hold
 1. My station is adjusted only when enough distinct neighbors agree on the break and its direction.
@@ -36,6 +16,20 @@
 9. Copies of one record never count as more than one neighbor, and never vouch for each other.
 
 ## Other rules that a user would notice
+- The neighbors that agree on a break must also be a majority, so that a station isn't blamed for a
+  step that half of its area shares.
+- A known equipment change needs the same support as any other break.
+- If all but a few stations step together, the few are adjusted, unless the others have known
+  changes then. Differences can't tell that from the few stepping the other way.
+- Only the part of a step that's the same in the same month is shared. A station that steps further
+  than the rest is adjusted by the excess.
+- An equipment rollout is removed only if it's slow. While most neighbors step at about the same
+  time, none has a majority, so the rollout stays like any shared step, with no warning. For 20
+  stations that each step by half a degree, it stays if it takes a year, and is each station's own
+  break if it takes ten. In between it goes either way, and usually as a whole: one of three years is
+  mostly removed from stations with 0.2 degrees of noise, and stays at 0.3.
+- Nothing is said of a clear jump that's left alone. It may have too few neighbors in its years, be
+  near an end of the record, or lie in a gap during which several neighbors jumped.
 - A break's majority is counted among the station itself and those of its neighbors that share six
   readings with it on each side. A neighbor agrees if it sees a step of two standard errors.
 - A neighbor can't agree if it has a suspected break of its own within six shared readings, or if it

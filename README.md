@@ -58,6 +58,11 @@ on standard error, and the exit code stays 0:
 A copy that's been rounded or shifted, or copied for only part of the months in common, may still
 count separately.
 
+### Drifts
+A drift at one station stays if it lasts the whole record. One that starts or stops may be removed as
+breaks, since a quick chain of real jumps looks the same. Two degrees over ten years are removed as
+two breaks of one degree, and over thirty years nearly half is removed.
+
 ## How it works
 It follows the pairwise method of Menne and Williams (2009), in a simpler form.
 
