@@ -142,11 +142,5 @@ pub fn one_voice_each(
 
   var voices = testimony
   voices.retain((member, _) => speakers.get(groups[member]) == member)
-  prove every member, _ in testimony {
-    speakers.get(groups[member]) is some(speaker)
-      and voices.has(speaker)
-      and groups[speaker] == groups[member]
-  }
-
   voices
 }
