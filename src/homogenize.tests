@@ -1,6 +1,6 @@
 import random
 import ./records { KnownChange }
-import ./synthetic { keep_months, network, separate, step_at }
+import ./synthetic { keep_months, mistype, network, separate, step_at }
 
 // A true break: a station, a month and a size.
 type Move = (Int, Int, F64)
@@ -217,6 +217,13 @@ test "jumps a whole year apart are separate breaks" {
 
 test "a slip in one month isn't a break" {
   expect search(moved(1, 5, [(0, 100, 15.0), (0, 101, -15.0)])).is_empty()
+}
+
+test "two slips in a row don't hide a jump in a short record" {
+  var stations =
+    network(1, 4, 40, (at, month) => if at == 0 { step_at(20, 2.0, month) } else { 0.0 })
+  for i, error in each([-25, 25], [-25, -8]) { mistype(edit stations[2], 5 + i, error) }
+  expect search(stations).map(found => (Int(found.station), Int(found.month))) == [(0, 20)]
 }
 
 fn document(edit station: Station, month: Month) {
