@@ -16,6 +16,25 @@ test "stray readings are left out, and the edges of a step are kept" {
   expect not series.points.any(point => slips.has(point.month))
 }
 
+type Months = Int where 37 <= it <= 200
+type Blunder = Int where 8 <= it <= 50
+
+test "one wild reading or two in a row leave the series that empty cells would" (
+  seed: u8,
+  months: Months,
+  at: u8,
+  slips: [(Blunder, Bool); 2],
+  is_double: Bool,
+) {
+  start = at % (months - 1)
+  errors = Map.of([0, 1][..1 + Int(is_double)], i => {
+    (start + i, F64(if slips[i].1 { slips[i].0 } else { -slips[i].0 }))
+  })
+
+  points = difference(seed, months, 0.3, month => errors.get(month) else 0.0)
+  expect Series(points) == Series(points.filter(point => not errors.has(point.month)))
+}
+
 test "a step hardly changes the estimate of the noise" {
   series = Series(difference(each(0..10), 2400, 0.5, month => step_at(900, 2.0, month)))
   expect 0.22 < series.variance < 0.33
