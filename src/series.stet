@@ -7,6 +7,9 @@ import ./records { Month }
 // A reading this many standard deviations from those around it is a slip, and not a step.
 const stray_deviations = 5.0
 
+// One that's this far out, by the deviation without it, is wild beyond doubt.
+const blunder_deviations = 8.0
+
 // Two thermometers are never taken to agree more closely than this, in degrees.
 const min_deviation = 0.05
 
@@ -26,6 +29,13 @@ pub data Shift { size: F64, score: F64 }
 
 pub fn Series.new(take points: List<Point>) -> Series {
   var anomalies = anomalies_of(points)
+
+  // Blunders inflate the limit for strays, enough to hide each other in a short series.
+  while find_blunder(points, anomalies) is some(at) {
+    _ = points.remove(at)
+    anomalies = anomalies_of(points)
+  }
+
   strays = find_strays(anomalies)
   if not strays.is_empty() {
     for at in reverse strays { _ = points.remove(at) }
@@ -66,10 +76,15 @@ pub fn anomalies_of(points: [Point]) -> List<F64> {
 }
 
 // Estimates the standard deviation from the changes between values, which a step hardly affects.
-pub fn deviation(values: [F64]) -> F64 {
+fn deviation(values: [F64]) -> F64 {
   var total_change = 0.0
   for i in 1..values.size { total_change += (values[i] - values[i - 1]).abs() }
   max(total_change / F64(values.size - 1) * pi.sqrt() / 2.0, min_deviation)
+}
+
+// The same without one point or those next to it, any of which may be wild.
+pub fn deviation_without(points: [Point], at: Int) -> F64 {
+  deviation(anomalies_of(points.filter(point => (point.month - points[at].month).abs() > 1)))
 }
 
 fn five_around(values: [F64], at: Int) -> [F64] {
@@ -79,6 +94,20 @@ fn five_around(values: [F64], at: Int) -> [F64] {
 
 // How far a value is above the median of the five around it.
 pub fn excess(values: [F64], at: Int) -> F64 { values[at] - five_around(values, at).sorted()[2] }
+
+// The position of the worst blunder, if there is one. Only points at a sharp change are tried.
+fn find_blunder(points: [Point], anomalies: [F64]) -> Int? {
+  if points.size < 5 { return none }
+  limit = stray_deviations * deviation(anomalies)
+  var sharp = List<Int>()
+  for i in 1..points.size {
+    if (anomalies[i] - anomalies[i - 1]).abs() > limit { sharp += [i - 1, i] }
+  }
+
+  worst = try sharp.max_by(at => excess(anomalies, at).abs())
+  needed = blunder_deviations * deviation_without(points, worst)
+  if excess(anomalies, worst).abs() > needed { worst } else { none }
+}
 
 // Finds the points that are far from the median of the five around them, which a step's aren't.
 fn find_strays(values: [F64]) -> List<Int> {

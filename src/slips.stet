@@ -47,12 +47,9 @@ fn find_wildest(record: Record, nearby: [Size], stations: [Station], groups: [Si
   anomalies = series.anomalies_of(points)
   var excesses = List.filled_by(points.size, at => series.excess(anomalies, at).abs())
   while excesses.find_max_by(excess => excess) is some(at) {
-    // Two wild readings in a row would inflate a short record's deviation enough to hide in it.
-    month = points[at].month
-    rest = points.filter(point => (point.month - month).abs() > 1)
-    deviation = series.deviation(series.anomalies_of(rest))
+    deviation = series.deviation_without(points, at)
     if excesses[at] <= outlier_deviations * deviation { break }
-    unexplained = excess_over(record, month, nearby, stations, groups) else excesses[at]
+    unexplained = excess_over(record, points[at].month, nearby, stations, groups) else excesses[at]
     if unexplained.abs() > wild_deviations * deviation { return at }
     excesses[at] = 0.0
   }
