@@ -46,8 +46,8 @@ None.
 - One or two wild readings in a row are left out of the correlations and the tests for steps. They
   stay in the records, are adjusted like any other, and count toward the 36 changes that a pair needs.
 - For correlations, a reading is wild if it stands out of its record, and is six of that record's
-  standard deviations from what the five nearest stations show. So freak weather that they share
-  still counts, and so does a smaller slip, which can lose a pair that only just meets the correlation.
+  standard deviations from the median of what the five nearest stations show. So a smaller slip still
+  counts, and so does anything that most of them share, such as freak weather.
 - A known change lowers the bar for noticing a step in its month, and dates a break if most pairs fit
   that month. The log names the nearest one within five readings.
 - A pair that lacks three months in a row at a step leaves the date within that gap to the other

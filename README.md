@@ -119,7 +119,8 @@ Only tested:
 - On drawn networks, a large jump is dated to within two months while one neighbor has readings
   then, and a supporter's step leaves out the pair's other jumps, even those that aren't adjusted.
 - On drawn networks, one wild reading or two in a row leave the same stations suitable as empty
-  cells would, and no slip in one reading hides a clear jump.
+  cells would, and no slip in one reading hides a clear jump. In a record of five years or less, a
+  slip that's too small to tell from weather or noise can still tip a close case.
 - On drawn networks, supplying whole records again changes no break, and each copy gets its
   original's. For partial and edited copies, the groups are those of a separate plain calculation.
 - On drawn files with shuffled rows and columns, other columns and several adjusted stations, the log
