@@ -98,7 +98,10 @@ pub fn excess(values: [F64], at: Int) -> F64 { values[at] - five_around(values, 
 // The position of the worst blunder, if there is one. Only points at a sharp change are tried.
 fn find_blunder(points: [Point], anomalies: [F64]) -> Int? {
   if points.size < 5 { return none }
-  limit = stray_deviations * deviation(anomalies)
+
+  // Two blunders in a row inflate the deviation as much as sixty more points' worth of noise would.
+  size = F64(points.size)
+  limit = blunder_deviations * deviation(anomalies) * size / (size + 60.0)
   var sharp = List<Int>()
   for i in 1..points.size {
     if (anomalies[i] - anomalies[i - 1]).abs() > limit { sharp += [i - 1, i] }
