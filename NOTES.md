@@ -1,19 +1,23 @@
 # Notes
 
 ## Open questions about the spec
-None.
+- With `--seasonal`, "`--min-support` of them have a say on every season" is read as that many for
+  each season, who needn't be the same neighbors. So three that lack summers and three that lack
+  winters can size a break by season between them. Should they have to be the same?
 
 ## Rules that must always hold
 1. My station is adjusted only when enough distinct neighbors agree on the break and its direction.
 2. Readings from my station's last break on stay exactly as recorded.
 3. Missing months stay missing, and no reading is lost.
-4. A step shared by every station is never removed.
-5. The log explains every change: a reading moves by the sizes of its station's later breaks, and
-   by nothing else.
+4. A step shared by every station is never removed, even if it's in one season only.
+5. The log explains every change: a reading moves by its station's later breaks, each by its one
+   size or by its size for that reading's season, and by nothing else.
 6. One station's jump is blamed on that station, and not on its neighbors.
 7. My input files are never overwritten, and I never get adjusted records without their log.
 8. A slip in one reading doesn't hide a jump that's otherwise clear.
 9. Copies of one record never count as more than one neighbor, and never vouch for each other.
+10. A seasonal size moves only its own season's readings, and only when enough distinct neighbors
+    agree on that season and its direction.
 
 ## Other rules that a user would notice
 - The neighbors that agree on a break must also be a majority, so that a station isn't blamed for a
@@ -42,7 +46,7 @@ None.
 - A break's size is measured from at most 120 shared readings on each side, and not past another
   clear step in the pair, even one that isn't adjusted. One within six shared readings counts as part
   of the break. A neighbor can't agree if such steps undo more than half of what it sees.
-- A break is one size for all seasons.
+- Without `--seasonal`, a break is one size for all seasons.
 - One or two wild readings in a row are left out of the correlations and the tests for steps. They
   stay in the records, are adjusted like any other, and count toward the 36 changes that a pair needs.
 - For correlations, a reading is wild if it stands out of its record, and is six of that record's
@@ -70,3 +74,18 @@ None.
 - adjusted.csv keeps every other cell's text, but has LF line endings, only the quotes it needs, and
   no blank lines or byte-order mark.
 - The log is in order of station id and month. In its lists, an id with a semicolon is quoted.
+
+### With `--seasonal`
+- The seasons are DJF, MAM, JJA and SON, by calendar month, in both hemispheres.
+- A jump is also found, dated and blamed when it shows in only some seasons, or cancels over the year.
+- A neighbor has a say on a season if it shares six of that season's readings with the station on
+  each side of the break.
+- A break is sized by season if its neighbors agree that it differs by season, and `--min-support`
+  of them have a say on every season in which the station has earlier readings. Each season then
+  needs its own support, by the rules for a break, and one without support isn't moved. Otherwise,
+  or if no season is supported, the rules for one size decide.
+- A break has one date. Where that could be anywhere among months whose seasons don't move, it's the
+  station's latest known change that fits, or else the first reading that shows the jump.
+- A wild reading, one odd summer, or winters that are always noisier aren't a break.
+- The log has a line for each supported season, or one for `all`. The summary counts a break once,
+  and a second line counts those that were sized by season.
