@@ -16,8 +16,8 @@ pub fn adjusted_cell(
   // Missing months stay missing.
   claim if temperature is none { result == recorded }
 
-  // A reading moves by the sizes of the later breaks, and by nothing else.
-  spec later = history.filter(found => found.month > month).sum(found => found.size)
+  // A reading moves by the later breaks' sizes for its season, and by nothing else.
+  spec later = history.filter(found => found.month > month).sum(found => found.size_for(month))
   claim if temperature is some(degrees) {
     result == if later == 0 { recorded } else { (degrees + later).text() }
   }
@@ -25,7 +25,7 @@ pub fn adjusted_cell(
   degrees = temperature else return recorded
   var correction: Degrees = 0
   for found in history {
-    if month < found.month { correction += found.size }
+    if month < found.month { correction += found.size_for(month) }
   }
 
   if correction == 0 { recorded } else { (degrees + correction).text() }

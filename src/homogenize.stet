@@ -24,7 +24,9 @@ pub fn find_breaks(
   // Only a station's neighbors support its breaks.
   claim every station, history in result {
     every found in history {
-      every witness, _ in found.supporters { neighbors[station].has(witness) }
+      every part in found.parts {
+        every witness, _ in part.supporters { neighbors[station].has(witness) }
+      }
     }
   }
 
@@ -150,20 +152,27 @@ spec fn is_upheld(
   own = suspected[station]
   measurable = own.filter(suspect => not suspect.is_at_edge(stations[station].record))
   history.size == measurable.size and every i, found in history {
-    found.month == measurable[i].month and every witness, step in found.supporters {
-      neighbors.has(witness)
-        and witness < stations.size
-        and statement(measurable[i], stations[station], stations[witness], own, suspected[witness])
-          == step
+    found.month == measurable[i].month and every part in found.parts {
+      every witness, step in part.supporters {
+        neighbors.has(witness)
+          and witness < stations.size
+          and statement(
+            measurable[i],
+            stations[station],
+            stations[witness],
+            own,
+            suspected[witness],
+          ) == step
+      }
     }
   }
 }
 
 spec fn is_supported(history: [Break], station: Int, groups: [Size], min_support: Int) -> Bool {
   every found in history {
-    found.station == station
-      and found.supporters.size >= min_support
-      and copies.are_distinct(found.supporters, groups)
+    found.station == station and every part in found.parts {
+      part.supporters.size >= min_support and copies.are_distinct(part.supporters, groups)
+    }
   }
 }
 
@@ -350,8 +359,8 @@ fn hear(
   for done, inquiry in inquiries {
     invariant if failures.is_empty() {
       confirmed.size == done and every i, found in confirmed {
-        found.month == inquiries[i].suspect.month and every witness, step in found.supporters {
-          inquiries[i].testimony.get(witness) == step
+        found.month == inquiries[i].suspect.month and every part in found.parts {
+          every witness, step in part.supporters { inquiries[i].testimony.get(witness) == step }
         }
       }
     }

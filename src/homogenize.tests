@@ -22,12 +22,17 @@ fn search(stations: [Station], min_support: MinSupport = 3) -> List<Break> {
     .flat_map(history => history)
 }
 
+fn Break.whole(self) -> breaks.Part {
+  expect not @is_seasonal()
+  @parts[0]
+}
+
 // The breaks are these and no others, to within a month and 0.15 degrees.
 fn expect_breaks(found: [Break], moves: [Move]) {
   expect found.map(each => Int(each.station)) == moves.map(move => move.0)
   for i, (_, month, size) in moves {
     expect (found[i].month - month).abs() <= 1
-    expect (F64(found[i].size) - size).abs() <= 0.15
+    expect (F64(found[i].whole().size) - size).abs() <= 0.15
   }
 }
 
@@ -35,7 +40,7 @@ test "a jump is blamed on its own station, and on no other" {
   moves: List<Move> = [(each(0, 2, 4), 200, each(-1.0, 1.5))]
   found = search(moved(each(0..3), 5, moves))
   expect_breaks(found, moves)
-  expect found[0].supporters.size == 4
+  expect found[0].whole().supporters.size == 4
 }
 
 test "wherever a jump is, its station takes all of it and no neighbor takes any" (
@@ -52,7 +57,8 @@ test "wherever a jump is, its station takes all of it and no neighbor takes any"
   // Noise alone makes a small break now and then, so this adds up those near the jump.
   for station in 0..stations.size {
     near = found.filter(each => each.station == station and (each.month - month).abs() < 12)
-    expect (F64(near.sum(each => each.size)) - if station == at { size } else { 0.0 }).abs() <= 0.3
+    expect (F64(near.sum(each => each.whole().size)) - if station == at { size } else { 0.0 }).abs()
+      <= 0.3
   }
 }
 
@@ -98,7 +104,7 @@ test "a rollout stays in the records, unless it's slow enough to tell the statio
   (years, extra_noise, expected_left) =
     each((1, 0.0, 0.5), (3, 0.3, 0.5), (10, 0.0, 0.0), (10, 0.2, 0.0))
   found = search(rollout(each(0, 1), years, extra_noise))
-  left = 0.5 + F64(found.sum(each => each.size)) / 20.0
+  left = 0.5 + F64(found.sum(each => each.whole().size)) / 20.0
   expect (left - expected_left).abs() <= 0.05
 }
 
@@ -159,7 +165,7 @@ test "a chain of jumps, each within a year of the last, is one break" {
   moves: List<Move> = List.filled_by(count, i => (0, 150 + gap * i, 1.5))
   [found] = search(moved(each(0..seeds), 6, moves)) else panic("they make one break")
   expect found.station == 0 and 150 <= found.month <= 150 + gap * (count - 1)
-  expect (F64(found.size) - 1.5 * F64(count)).abs() <= 0.15
+  expect (F64(found.whole().size) - 1.5 * F64(count)).abs() <= 0.15
 }
 
 test "when the middle of a chain passes for a drift, the breaks at its ends share all of it" {
@@ -174,7 +180,8 @@ test "a steady drift stays, but one that starts and stops is taken for a break a
     if at == 0 { 2.0 * F64((month - start).clamp(0, months)) / F64(months) } else { 0.0 }
   }))
 
-  expect found.size == expected and found.all(each => each.station == 0 and each.size >= 0.8)
+  expect found.size == expected
+    and found.all(each => each.station == 0 and each.whole().size >= 0.8)
 }
 
 // Station 0 jumps in month 180, and the last two of these stations hold one record.
@@ -192,7 +199,7 @@ fn supporters(stations: [Station]) -> List<List<Size>> {
     stations.size,
     own => neighbors[own].filter(other => groups[other] != groups[own]),
   )
-  find_breaks(stations, groups, strangers, 3)[0].map(found => found.supporters.keys())
+  find_breaks(stations, groups, strangers, 3)[0].map(found => found.whole().supporters.keys())
 }
 
 test "the copy with the most readings around a break speaks for its group" {
@@ -287,7 +294,7 @@ test "a neighbor with a known change of its own can't agree, but still counts in
   // Three of the five neighbors can agree, and with the station itself that's only half.
   var stations = moved(1, 6, [(0, 180, 2.0)])
   document(edit stations[5], each(175, 180, 185))
-  expect search(stations).map(found => found.supporters.keys()) == [[1, 2, 3, 4]]
+  expect search(stations).map(found => found.whole().supporters.keys()) == [[1, 2, 3, 4]]
   document(edit stations[4], 180)
   expect search(stations).is_empty()
 }
@@ -298,7 +305,7 @@ test "a neighbor that lacks one side of a break doesn't count in the majority" {
   document(edit stations[4], 180)
   document(edit stations[5], 180)
   keep_months(edit stations[5], month => month >= first)
-  expect search(stations).map(found => found.supporters.keys())
+  expect search(stations).map(found => found.whole().supporters.keys())
     == if is_asked { [] } else { [[1, 2, 3]] }
 }
 
@@ -354,7 +361,7 @@ test "whatever befalls the stations, breaks are in order and have readings on bo
 
     // A neighbor that's adjusted at the same time is no witness.
     for other in found {
-      if other.month == each.month { expect not each.supporters.has(other.station) }
+      if other.month == each.month { expect not each.whole().supporters.has(other.station) }
     }
   }
 }
@@ -376,9 +383,9 @@ test "a supporter's step is the pair's jump in that month, whatever other jumps 
   document(edit stations[4], 36 * excused)
 
   // Noise alone makes a small break now and then, and can move a date a little.
-  for found in search(stations).filter(each => each.size.abs() > 0.5) {
+  for found in search(stations).filter(each => each.whole().size.abs() > 0.5) {
     month = 36 * ((found.month + 18) / 36)
-    for neighbor, step in found.supporters {
+    for neighbor, step in found.whole().supporters {
       jump = (sizes.get((found.station, month)) else 0.0) - (sizes.get((neighbor, month)) else 0.0)
       expect (F64(step) - jump).abs() <= 0.5
     }
@@ -414,7 +421,7 @@ test "whenever its other neighbors were closed, one that stayed open dates a jum
   if known is some(month) { document(edit stations[0], 105 + month) }
 
   // Noise alone makes a small break now and then. Two missing months are too few to be a gap.
-  large = search(stations, min_support: 2).filter(found => found.size.abs() > 1)
+  large = search(stations, min_support: 2).filter(found => found.whole().size.abs() > 1)
   expect large.all(found => found.station == 0 and (found.month - jump).abs() <= 2)
 
   // Across a gap of most of a record, a step can't be told from a drift.
@@ -431,7 +438,7 @@ test "a neighbor whose own suspect is dismissed is asked again" {
   suspected[5].push(suspect_at(182))
   histories = settle(stations, separate(stations), all_pairs(6), edit suspected, 3)
   expect suspected[5].is_empty()
-  expect histories.flat_map(history => history).map(found => found.supporters.keys())
+  expect histories.flat_map(history => history).map(found => found.whole().supporters.keys())
     == [[1, 2, 3, 4, 5]]
 }
 

@@ -299,8 +299,8 @@ test "whichever neighbors a shared step leads to, they find what they would with
   expected = found.flat_map(history => history).map(each => Logged {
     station: level[each.station].id,
     month: each.month,
-    size: each.size,
-    steps: Map.of_pairs(each.supporters.map((at, step) => (level[at].id, step))),
+    size: each.parts[0].size,
+    steps: Map.of_pairs(each.parts[0].supporters.map((at, step) => (level[at].id, step))),
   })
 
   with_network(stepped, () => {

@@ -102,15 +102,17 @@ pub fn break_log(network: Network, histories: [List<Break>]) -> Text {
   for history in histories {
     for found in history {
       station = network.stations[found.station]
-      out.write_row([
-        station.id,
-        records.month_text(found.month),
-        found.size.text(),
-        "{found.supporters.size}",
-        list_cell(found.supporters.map((neighbor, _) => network.stations[neighbor].id)),
-        list_cell(found.supporters.map((_, step) => step.text())),
-        change_cell(station.change_near(found.month)),
-      ])
+      for part in found.parts {
+        out.write_row([
+          station.id,
+          records.month_text(found.month),
+          part.size.text(),
+          "{part.supporters.size}",
+          list_cell(part.supporters.map((neighbor, _) => network.stations[neighbor].id)),
+          list_cell(part.supporters.map((_, step) => step.text())),
+          change_cell(station.change_near(found.month)),
+        ])
+      }
     }
   }
 

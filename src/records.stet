@@ -4,6 +4,17 @@ import time
 // A count of months since January of the year 0.
 pub type Month = Int where 0 <= it < 10_000 * 12
 
+// The seasons go by calendar month, in both hemispheres.
+pub type Season = djf | mam | jja | son
+
+pub fn season_of(month: Month) -> Season {
+  claim (result == :djf) == (month % 12 is 11 | 0 | 1)
+  claim (result == :mam) == (month % 12 is 2 | 3 | 4)
+  claim (result == :jja) == (month % 12 is 5 | 6 | 7)
+
+  Season.all[(month + 1) / 3 % 4]
+}
+
 pub type Degrees = Decimal(2)
 
 // This covers every air temperature that has been measured, in Celsius, and leaves out the codes
@@ -86,6 +97,10 @@ test "a month reads back from its text" (month: Month) {
 
 expect parse_month("1950-01") == 1950 * 12
 expect ["1950-13", "1950-00", "1950", "1950-01-01", ""].all(text => parse_month(text) is none)
+
+expect ["1949-12", "1950-02", "1950-03", "1950-08", "1950-09"].filter_map(parse_month)
+    .map(season_of)
+  == [:djf, :djf, :mam, :jja, :son]
 
 expect parse_temperature("-3.5") == -3.5
 expect parse_temperature("12.333333333333334") == 12.33
