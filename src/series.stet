@@ -11,7 +11,7 @@ const stray_deviations = 5.0
 const blunder_deviations = 8.0
 
 // Two thermometers are never taken to agree more closely than this, in degrees.
-const min_deviation = 0.05
+pub const min_deviation = 0.05
 
 // Any more persistence than this is likelier to come from steps than from noise.
 const max_autocorrelation = 0.7
@@ -43,6 +43,11 @@ pub fn Series.new(take points: List<Point>) -> Series {
   }
 
   Series { variance: long_run_variance(anomalies), anomalies, points }
+}
+
+// For points that have no strays, and whose noise has been estimated in another way.
+pub fn Series.with_variance(take points: List<Point>, variance: F64) -> Series {
+  Series { anomalies: anomalies_of(points), points, variance }
 }
 
 // The number of points before `month`.

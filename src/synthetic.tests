@@ -14,6 +14,11 @@ pub fn step_at(start: Int, size: F64, month: Month) -> F64 {
   if month >= start { size } else { 0.0 }
 }
 
+// A step with a size for each season, in their order.
+pub fn seasonal_step(start: Int, sizes: [F64], month: Month) -> F64 {
+  step_at(start, sizes[(month + 1) % 12 / 3], month)
+}
+
 // A pair's difference from month 0 on: a seasonal cycle, the signal and white noise.
 pub fn difference(seed: Int, months: Size, noise: F64, signal: fn(Month) -> F64) -> List<Point> {
   var rng = random.new(seed), points = List<Point>()

@@ -1,0 +1,108 @@
+// A pair's difference as four series, one for each season. Each has its own noise, since winters
+// are often noisier, and none has an odd year that could pass for a step.
+import ./differences { Point }
+import ./records { Degrees, Month, Season, season_of }
+import ./series { Series, min_deviation }
+
+// A change of more than this many standard deviations is a step or an odd year, and isn't noise.
+const noise_deviations = 4.0
+
+// A season is odd if its mean is this many standard errors beyond both of the years beside it.
+const odd_errors = 3.0
+
+// One season of one year: the mean anomaly of the points from position `start` up to `end`.
+type Quarter { number: Int, start: Int, end: Int, mean: F64 }
+
+fn quarter_number(month: Month) -> Int { (month + 1) / 3 }
+
+fn Quarter.count(self) -> F64 { F64(@end - @start) }
+
+// Returns a series for each season, in their order.
+pub fn split(points: [Point]) -> List<Series> {
+  claim result.size == Season.all.size
+
+  var sorted = List.filled(Season.all.size, List<Point>())
+  for point in points { sorted[Int(season_of(point.month))].push(point) }
+  rough = sorted.map(own => Series(own))
+  var quarters = rough.map(quarters_of)
+  var tamed = List<Series>()
+  for season, own in rough {
+    variance = variance_of(own, quarters[season])
+    var kept = own.points
+    for at in 0..quarters[season].size {
+      // An odd season is brought into line and not left out, so that its readings still count.
+      excess = odd_excess(quarters, season, at, variance) else continue
+      edit odd = quarters[season][at]
+      odd.mean -= excess
+      degrees = Degrees.from_float(excess, :half_even) else panic("temperatures have a small range")
+      for edit point in kept[odd.start..odd.end] { point.value -= degrees }
+    }
+
+    tamed.push(Series.with_variance(kept, variance))
+  }
+
+  tamed
+}
+
+fn quarters_of(season: Series) -> List<Quarter> {
+  var quarters = List<Quarter>(), start = 0
+  for points in season.points.chunks_by(point => quarter_number(point.month)) {
+    end = start + points.size
+    mean = season.anomalies[start..end].sum() / F64(points.size)
+    quarters.push(Quarter { number: quarter_number(points[0].month), start, end, mean })
+    start = end
+  }
+
+  quarters
+}
+
+// The mean square of those changes that are noise.
+fn noise_in(changes: [F64]) -> F64 {
+  squares = changes.map(change => change * change)
+
+  // The median square of normal noise is 0.455 of its variance.
+  rough = squares.sorted_by(square => square)[(squares.size - 1) / 2] / 0.455
+  limit = noise_deviations.powi(2) * max(rough, min_deviation.powi(2))
+  kept = squares.filter(square => square <= limit)
+  kept.sum() / F64(kept.size)
+}
+
+// The mean of n of a season's points has this variance over n. It's judged from year to year, since
+// a whole winter may be mild. Few years can agree by luck, so single readings set a floor.
+fn variance_of(season: Series, quarters: [Quarter]) -> F64 {
+  if quarters.size < 3 or season.points.size < 6 { return F64.infinity() }
+  of_means = List.filled_by(quarters.size - 1, i => {
+    weight = 1.0 / (1.0 / quarters[i].count() + 1.0 / quarters[i + 1].count())
+    (quarters[i + 1].mean - quarters[i].mean) * weight.sqrt()
+  })
+
+  values = season.anomalies
+  of_readings = List.filled_by(values.size - 1, i => values[i + 1] - values[i])
+
+  // The three monthly means absorb three points' worth of the noise.
+  floor = noise_in(of_readings) / 2.0 * F64(values.size) / F64(values.size - 3)
+  max(max(noise_in(of_means), floor), min_deviation.powi(2))
+}
+
+// How far a quarter is above the median of the three years around it.
+fn excess_at(quarters: [Quarter], at: Int) -> F64 {
+  if quarters.size < 3 { return 0.0 }
+  first = (at - 1).clamp(0, quarters.size - 3)
+  (a, b, c) = (quarters[first].mean, quarters[first + 1].mean, quarters[first + 2].mean)
+  quarters[at].mean - c.clamp(min(a, b), max(a, b))
+}
+
+// The excess of a quarter that's odd by itself. If the one before or after it is off in the same
+// way, that may be a jump in all seasons that's undone a year or so later.
+fn odd_excess(quarters: [List<Quarter>], season: Int, at: Int, variance: F64) -> F64? {
+  own = quarters[season][at]
+  excess = excess_at(quarters[season], at)
+  if excess.powi(2) * own.count() <= odd_errors.powi(2) * variance { return none }
+  for number in [own.number - 1, own.number + 1] {
+    beside = quarters[number.floor_mod(4)]
+    found = beside.find_where(quarter => quarter.number == number) else continue
+    if excess_at(beside, found) / excess > 0.5 { return none }
+  }
+
+  excess
+}
