@@ -260,7 +260,7 @@ spec fn statement(
   own: [Suspect],
   neighbors_own: [Suspect],
 ) -> Degrees? {
-  step = try suspect.measure(series_of(station, neighbor), own, neighbors_own)
+  step = try suspect.measure(series_of(station, neighbor), own, neighbors_own)?.step
   if is_excused_by(station, neighbor, suspect.month) { 0 } else { step }
 }
 
@@ -325,7 +325,7 @@ fn gather_testimony(
           and is_complete(each, station, stations, neighbors[..asked + Int(i < done)], suspected)
       }
 
-      step = inquiry.suspect.measure(difference, own, suspected[neighbor]) else continue
+      step = inquiry.suspect.measure(difference, own, suspected[neighbor])?.step else continue
       is_excused = is_excused_by(stations[station], stations[neighbor], inquiry.suspect.month)
       inquiry.testimony[neighbor] = if is_excused { 0 } else { step }
     }

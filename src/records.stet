@@ -17,6 +17,12 @@ pub fn season_of(month: Month) -> Season {
 
 pub type Degrees = Decimal(2)
 
+// Rounds a difference of temperatures to a hundredth.
+pub fn to_degrees(value: F64) -> Degrees {
+  degrees = Degrees.from_float(value, :half_even) else panic("temperatures have a small range")
+  degrees
+}
+
 // This covers every air temperature that has been measured, in Celsius, and leaves out the codes
 // that archives use for a missing month, such as -99.9 and 9999.
 pub type Temperature = Degrees where -90 <= it <= 60

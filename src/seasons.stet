@@ -1,7 +1,7 @@
 // A pair's difference as four series, one for each season. Each has its own noise, since winters
 // are often noisier, and none has an odd year that could pass for a step.
 import ./differences { Point }
-import ./records { Degrees, Month, Season, season_of }
+import ./records { Month, Season, season_of, to_degrees }
 import ./series { Series, min_deviation }
 
 // A change of more than this many standard deviations is a step or an odd year, and isn't noise.
@@ -34,8 +34,7 @@ pub fn split(points: [Point]) -> List<Series> {
       excess = odd_excess(quarters, season, at, variance) else continue
       edit odd = quarters[season][at]
       odd.mean -= excess
-      degrees = Degrees.from_float(excess, :half_even) else panic("temperatures have a small range")
-      for edit point in kept[odd.start..odd.end] { point.value -= degrees }
+      for edit point in kept[odd.start..odd.end] { point.value -= to_degrees(excess) }
     }
 
     tamed.push(Series.with_variance(kept, variance))

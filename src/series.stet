@@ -24,8 +24,9 @@ pub type Series {
   pub readonly variance: F64,
 }
 
-// A change of level in degrees, and the square of that size in standard errors.
-pub data Shift { size: F64, score: F64 }
+// A change of level in degrees, the square of that size in standard errors, and the square of one
+// standard error.
+pub data Shift { size: F64, score: F64, variance: F64 }
 
 pub fn Series.new(take points: List<Point>) -> Series {
   var anomalies = anomalies_of(points)
@@ -166,5 +167,5 @@ pub fn Series.shift(self, before: [Point], after: [Point]) -> Shift? {
 
   if total_weight == 0.0 { return none }
   size = total / total_weight
-  Shift { size, score: size * size * total_weight / @variance }
+  Shift { size, score: size * size * total_weight / @variance, variance: @variance / total_weight }
 }

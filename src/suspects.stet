@@ -1,6 +1,6 @@
 // A suspect is a break that hasn't been confirmed yet. This measures one against a neighbor.
 import ./blame { Charge }
-import ./records { Degrees, Month, Record }
+import ./records { Degrees, Month, Record, Season, to_degrees }
 import ./series { Series, Shift }
 import ./steps
 
@@ -15,6 +15,10 @@ const max_shared_readings = 120
 
 // A neighbor vouches for a step of two standard errors.
 const min_score = 4.0
+
+// It sees that two seasons differ at two and a half. There are six pairs of them for noise to get
+// lucky in.
+const min_contrast_score = 6.25
 
 // A measurement stops at another step of five standard errors. Stopping at fainter ones, which are
 // often noise, costs more accuracy than it gains.
@@ -117,31 +121,49 @@ fn Sides.shift(self, series: Series) -> Shift? {
   series.shift(series.points[@start..@before_end], series.points[@after_start..@end])
 }
 
-// Returns the step that the station takes against one neighbor, or none if the two share too few
-// readings to ask. It's zero if the neighbor sees no clear step, or is itself a suspect at the
-// time. `series` is the station minus the neighbor, and `own` has all of the station's suspects.
-pub fn Suspect.measure(self, series: Series, own: [Suspect], neighbors_own: [Suspect]) -> Degrees? {
+// What one neighbor sees at a suspect. `step` is zero unless it can vouch for one. `shift` is what
+// it measured, however faint, or none if that can't be put down to the station.
+pub data Finding { step: Degrees = 0, shift: Shift? = none }
+
+// Measures the step that the station takes against one neighbor, or returns none if the two share
+// too few readings to ask. The neighbor doesn't vouch if it sees no clear step, or is itself a
+// suspect at the time. `series` is the station minus the neighbor, in one season or in all of them,
+// and `own` has all of the station's suspects.
+pub fn Suspect.measure(
+  self,
+  series: Series,
+  own: [Suspect],
+  neighbors_own: [Suspect],
+  season: Season? = none,
+) -> Finding? {
+  reach = if season is none { max_shared_readings } else { max_shared_readings / Season.all.size }
   before_end = series.position(@first)
   after_start = series.position(@last)
   var sides = Sides {
-    start: max(before_end - max_shared_readings, 0),
+    start: max(before_end - reach, 0),
     before_end,
     after_start,
-    end: min(after_start + max_shared_readings, series.points.size),
+    end: min(after_start + reach, series.points.size),
   }
 
   if not sides.avoid(series, @month, own.filter(other => other.month != @month)) { return none }
-  if not sides.avoid(series, @month, neighbors_own) { return 0 }
+  if not sides.avoid(series, @month, neighbors_own) { return Finding {} }
 
-  overall = sides.shift(series) else return 0
+  overall = sides.shift(series) else return Finding {}
   sides.avoid_steps(series)
-  shift = sides.shift(series) else return 0
-  if shift.score < min_score { return 0 }
+  shift = sides.shift(series) else return Finding {}
+  if shift.score < min_score { return Finding { shift } }
 
   // If the pair's other steps mostly undo this one, the neighbor may only have taken the same step
   // at another time, as in a rollout.
-  if 2.0 * overall.size.abs() < shift.size.abs() { return 0 }
+  if 2.0 * overall.size.abs() < shift.size.abs() { return Finding {} }
 
-  size = Degrees.from_float(shift.size, :half_even) else panic("temperatures have a small range")
-  size
+  Finding { step: to_degrees(shift.size), shift }
+}
+
+// How much more a neighbor sees one season rise than another, or zero if that isn't clear.
+pub fn compare(first: Finding, second: Finding) -> Degrees {
+  (some(a), some(b)) = (first.shift, second.shift) else return 0
+  if (a.size - b.size).powi(2) < min_contrast_score * (a.variance + b.variance) { return 0 }
+  to_degrees(a.size - b.size)
 }

@@ -1,4 +1,6 @@
-import ./synthetic { difference, network, step_at }
+import ./differences { Point }
+import ./seasons
+import ./synthetic { difference, network, seasonal_step, step_at }
 
 fn at(month: Month) -> Suspect { Suspect { month, first: month, last: month, score: 50.0 } }
 
@@ -26,14 +28,14 @@ test "a step is measured only as far as either station's other suspects" {
     step_at(50, 3.0, m) + step_at(100, -0.8, m) + step_at(130, 2.0, m)
   }))
 
-  expect at(100).measure(series, [at(50), at(100)], [at(130)]) == -0.8
-  expect at(100).measure(series, [at(100), at(130)], [at(50)]) == -0.8
+  expect at(100).measure(series, [at(50), at(100)], [at(130)])?.step == -0.8
+  expect at(100).measure(series, [at(100), at(130)], [at(50)])?.step == -0.8
 }
 
 test "the unsettled months of a suspect aren't measured" {
   series = Series(difference(1, 240, 0.0, m => step_at(100, 3.0, m) + step_at(106, -2.0, m)))
   suspect = Suspect { ..at(100), last: 106 }
-  expect suspect.measure(series, [suspect], []) == 1
+  expect suspect.measure(series, [suspect], [])?.step == 1
 }
 
 test "nor are the unsettled months of another suspect" {
@@ -46,20 +48,20 @@ test "nor are the unsettled months of another suspect" {
   }))
 
   others = [Suspect { ..at(50), last: 58 }, Suspect { ..at(138), first: 130 }]
-  expect at(100).measure(series, [at(100)], others) == -0.8
+  expect at(100).measure(series, [at(100)], others)?.step == -0.8
 }
 
 test "a measurement stops at a step that's no suspect, if that leaves it six readings" {
   (other, is_apart) = each((94, true), (95, false), (105, false), (106, true))
   series = Series(difference(1, 240, 0.0, m => step_at(100, 1.0, m) + step_at(other, 2.0, m)))
-  step = at(100).measure(series, [at(100)], []) else panic("both sides have readings")
+  step = at(100).measure(series, [at(100)], [])?.step else panic("both sides have readings")
   expect if is_apart { step == 1 } else { 2.9 <= step <= 3 }
 }
 
 test "a neighbor doesn't vouch for a step that the pair's other steps mostly undo" {
   (undone, expected) = each((-0.5, 1.0), (-0.7, 0.0), (-1.0, 0.0))
   series = Series(difference(1, 240, 0.0, m => step_at(120, 1.0, m) + step_at(144, undone, m)))
-  expect at(120).measure(series, [at(120)], []) == synthetic.degrees(expected)
+  expect at(120).measure(series, [at(120)], [])?.step == synthetic.degrees(expected)
 }
 
 test "a step is measured from just 120 readings on each side" {
@@ -69,16 +71,54 @@ test "a step is measured from just 120 readings on each side" {
     step_at(200 - before, 12.0, m) + step_at(200, 1.0, m) + step_at(200 + after, 12.0, m)
   }))
 
-  expect at(200).measure(series, [at(200)], []) == synthetic.degrees(expected)
+  expect at(200).measure(series, [at(200)], [])?.step == synthetic.degrees(expected)
 }
 
 test "a neighbor doesn't vouch for noise, or while it's a suspect itself" {
   series = Series(difference(1, 240, 0.3, m => step_at(200, 1.0, m)))
-  expect at(80).measure(series, [at(80), at(200)], []) == 0
-  expect at(200).measure(series, [at(200)], [at(each(195..=205))]) == 0
+  expect at(80).measure(series, [at(80), at(200)], [])?.step == 0
+  expect at(200).measure(series, [at(200)], [at(each(195..=205))])?.step == 0
 }
 
 test "a neighbor that lacks one side isn't asked" {
   series = Series(difference(1, 105, 0.3, m => step_at(100, 1.0, m)))
   expect at(100).measure(series, [at(100)], []) is none
+}
+
+// What a neighbor sees in each season, at a suspect in month 200.
+fn by_season(points: [Point], own: [Suspect] = []) -> List<Finding?> {
+  split = seasons.split(points)
+  Season.all.map(season => at(200).measure(split[Int(season)], own, [], season))
+}
+
+test "a neighbor has a say on a season if it shares six of its readings on each side" {
+  (first, end, expected) = each(
+    (176, 224, [true, true, true, true]),
+    (177, 224, [true, true, true, false]),
+    (176, 223, [true, true, false, true]),
+  )
+  points = difference(1, end, 0.2, _ => 0.0).filter(point => point.month >= first)
+  expect by_season(points).map(finding => finding is not none) == expected
+}
+
+test "those readings have to be nearer than the station's other suspects" {
+  points = difference(1, 400, 0.2, _ => 0.0)
+  expect by_season(points, [at(223)]).map(finding => finding is not none)
+    == [true, true, false, true]
+}
+
+test "each season is measured by itself, from ten years on each side" {
+  points = difference(1, 400, 0.0, m => {
+    seasonal_step(200, [-1.0, 0.0, 1.5, 0.0], m) + step_at(80, 0.1, m) + step_at(320, 0.1, m)
+  })
+
+  expect by_season(points).filter_map(finding => finding?.step) == [-1, 0, 1.5, 0]
+}
+
+test "a neighbor sees that two seasons differ only if that's clear of their noise" {
+  points = difference(1, 400, 0.3, m => seasonal_step(200, [1.0, 1.1, 2.0, 0.0], m))
+  seen = by_season(points).filter_map(finding => finding)
+  expect seen.map(other => F64(compare(seen[0], other)).round()) == [0.0, 0.0, -1.0, 1.0]
+    and compare(seen[0], seen[1]) == 0
+  expect compare(seen[2], Finding {}) == 0
 }
