@@ -86,6 +86,11 @@ fn agreed_part(season: Season?, testimony: Testimony, min_support: MinSupport) -
   Part { season, size: median(supporters.values()), supporters }
 }
 
+// Whether the testimony has all the support that a break would need.
+pub fn is_agreed(testimony: Testimony, min_support: MinSupport) -> Bool {
+  agreed_part(none, testimony, min_support) is not none
+}
+
 // Makes a break with one size.
 pub fn confirm(
   station: Size,

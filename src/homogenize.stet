@@ -4,18 +4,21 @@ import ./blame { Pair }
 import ./breaks { Break, MinSupport, Testimony }
 import ./copies
 import ./differences
-import ./records { Degrees, Month, Record, Station }
+import ./records { Degrees, Month, Record, Season, Station }
+import ./seasons
 import ./series { Series }
+import ./sizing { Witness }
 import ./steps
-import ./suspects { Suspect, are_apart }
+import ./suspects { Finding, Suspect, are_apart }
 
 // Returns each station's breaks in order of time. `neighbors` lists each station's neighbors,
-// and `groups` has its group of copies.
+// and `groups` has its group of copies. Unless `by_season` is set, every break has one size.
 pub fn find_breaks(
   stations: [Station],
   groups: [Size],
   neighbors: [List<Size>],
   min_support: MinSupport,
+  by_season: Bool = false,
 ) -> List<List<Break>> {
   require groups.size == stations.size, neighbors.size == stations.size
   claim result.size == stations.size
@@ -38,7 +41,7 @@ pub fn find_breaks(
     suspects.from_charges(stations[station].record, charges[station])
   })
 
-  histories = settle(stations, groups, neighbors, edit suspected, min_support)
+  histories = settle(stations, groups, neighbors, edit suspected, min_support, by_season)
   prove every station, history in histories { is_spaced(history, stations[station].record) } by {
     upheld_is_spaced(history, station, stations, neighbors[station], suspected)
   }
@@ -53,6 +56,7 @@ fn settle(
   neighbors: [List<Size>],
   edit suspected: List<List<Suspect>>,
   min_support: MinSupport,
+  by_season: Bool = false,
 ) -> List<List<Break>> {
   require neighbors.size == stations.size, suspected.size == stations.size
   claim result.size == stations.size and suspected.size == stations.size
@@ -99,7 +103,15 @@ fn settle(
 
     heard = parallel.map(
       pending,
-      station => hear(station, stations, groups, neighbors[station], suspected, min_support),
+      station => hear(
+        station,
+        stations,
+        groups,
+        neighbors[station],
+        suspected,
+        min_support,
+        by_season,
+      ),
     )
     spec heard_among = suspected
     for i, station in pending {
@@ -334,6 +346,26 @@ fn gather_testimony(
   inquiries
 }
 
+// What a neighbor finds in each season, for each of these suspects of a station.
+fn question_by_season(
+  measurable: [Suspect],
+  station: Size,
+  neighbor: Size,
+  stations: [Station],
+  suspected: [List<Suspect>],
+) -> List<Witness> {
+  split = seasons.split(differences.subtract(stations[station].record, stations[neighbor].record))
+  measurable.map(suspect => {
+    is_excused = is_excused_by(stations[station], stations[neighbor], suspect.month)
+    findings = Season.all.map(season => {
+      suspect.measure(split[Int(season)], suspected[station], suspected[neighbor], season)
+        .map(finding => if is_excused { Finding {} } else { finding })
+    })
+
+    Witness { neighbor, findings }
+  })
+}
+
 // Only the weakest failure is dismissed in a round, since it may be why the others failed.
 type Hearing { confirmed: List<Break>, weakest_failure: Suspect? }
 
@@ -344,6 +376,7 @@ fn hear(
   neighbors: [Size],
   suspected: [List<Suspect>],
   min_support: MinSupport,
+  by_season: Bool = false,
 ) -> Hearing {
   require station < stations.size, suspected.size == stations.size
   claim is_supported(result.confirmed, station, groups, min_support)
@@ -356,6 +389,15 @@ fn hear(
 
   var confirmed = List<Break>(), failures = List<Suspect>()
   inquiries = gather_testimony(station, stations, neighbors, suspected)
+  measurable = inquiries.map(inquiry => inquiry.suspect)
+  answers: List<List<Witness>> = if by_season and not measurable.is_empty() {
+    neighbors.map(
+      neighbor => question_by_season(measurable, station, neighbor, stations, suspected)
+    )
+  } else {
+    []
+  }
+
   for done, inquiry in inquiries {
     invariant if failures.is_empty() {
       confirmed.size == done and every i, found in confirmed {
@@ -363,6 +405,20 @@ fn hear(
           every witness, step in part.supporters { inquiries[i].testimony.get(witness) == step }
         }
       }
+    }
+
+    if by_season
+        and sizing.confirm(
+          station,
+          stations[station].record,
+          inquiry.suspect.month,
+          answers.map(own => own[done]),
+          groups,
+          member => standing(inquiry.suspect, stations[station], stations[member]),
+          min_support,
+        ) is some(found) {
+      confirmed.push(found)
+      continue
     }
 
     voices = copies.one_voice_each(inquiry.testimony, groups, member => {

@@ -1,6 +1,6 @@
 import random
 import ./records { KnownChange }
-import ./synthetic { keep_months, mistype, network, separate, step_at }
+import ./synthetic { keep_months, mistype, network, seasonal_step, separate, step_at }
 
 // A true break: a station, a month and a size.
 type Move = (Int, Int, F64)
@@ -191,15 +191,17 @@ fn with_copy(count: Size) -> List<Station> {
   stations
 }
 
+// Makes every station a neighbor of all but its copies.
+fn strangers(groups: [Size]) -> List<List<Size>> {
+  neighbors = all_pairs(groups.size)
+  List.filled_by(groups.size, own => neighbors[own].filter(other => groups[other] != groups[own]))
+}
+
 // The supporters of each break at station 0.
 fn supporters(stations: [Station]) -> List<List<Size>> {
   groups = copies.find_groups(stations, 500.0)
-  neighbors = all_pairs(stations.size)
-  strangers = List.filled_by(
-    stations.size,
-    own => neighbors[own].filter(other => groups[other] != groups[own]),
-  )
-  find_breaks(stations, groups, strangers, 3)[0].map(found => found.whole().supporters.keys())
+  find_breaks(stations, groups, strangers(groups), 3)[0]
+    .map(found => found.whole().supporters.keys())
 }
 
 test "the copy with the most readings around a break speaks for its group" {
@@ -392,13 +394,13 @@ test "a supporter's step is the pair's jump in that month, whatever other jumps 
   }
 }
 
-type Season = Int where 0 <= it < 12
+type CalendarMonth = Int where 0 <= it < 12
 
 // A station that's closed for longer has too few month-to-month changes to be anyone's neighbor.
 type Winter = Int where 0 <= it <= 9
 
 // A neighbor is closed for some months before a jump and some after it, or for part of every year.
-type Closure = once(before: Early, after: Early) | yearly(from: Season, months: Winter)
+type Closure = once(before: Early, after: Early) | yearly(from: CalendarMonth, months: Winter)
 
 fn Closure.covers(self, month: Month, jump: Month) -> Bool {
   match self {
@@ -493,4 +495,87 @@ test "hearing only the stations near a dismissal is the same as hearing them all
 
   expected = plain_settle(stations, neighbors, suspected)
   expect settle(stations, separate(stations), neighbors, edit suspected, 2) == expected
+}
+
+// A true break with a size for each season.
+type SeasonalMove = (Int, Int, [F64; 4])
+
+fn moved_by_season(seed: Int, count: Size, moves: [SeasonalMove]) -> List<Station> {
+  network(seed, count, 360, (station, month) => {
+    moves.sum(((at, start, sizes)) => if at == station {
+      seasonal_step(start, sizes, month)
+    } else {
+      0.0
+    })
+  })
+}
+
+fn seasonal_search(stations: [Station], min_support: MinSupport = 3) -> List<Break> {
+  groups = copies.find_groups(stations, 500.0)
+  find_breaks(stations, groups, strangers(groups), min_support, by_season: true)
+    .flat_map(history => history)
+}
+
+// Each part's season, and its size to the nearest half degree.
+fn Break.sizes(self) -> Text {
+  @parts
+    .map(part => "{part.season?.name else "all"} {(2.0 * F64(part.size)).round() / 2.0}")
+    .join(", ")
+}
+
+fn outline(found: [Break]) -> List<Text> {
+  found.map(each => "{each.station} in {each.month}: {each.sizes()}")
+}
+
+const warmer_summers = [1.0, 1.0, 2.5, 1.0]
+
+test "a jump that differs by season gets a size for each" {
+  stations = moved_by_season(each(0..3), 5, [(2, 180, warmer_summers)])
+  expect outline(seasonal_search(stations)) == ["2 in 180: djf 1, mam 1, jja 2.5, son 1"]
+  expect search(stations).map(found => found.sizes()) == ["all 1.5"]
+}
+
+test "a jump that's the same all year gets the break that it would without seasons" {
+  stations = moved(each(0..3), 6, [(0, 60, 1.0), (0, 250, -2.0), (3, 150, 1.2)])
+  expect seasonal_search(stations) == search(stations)
+}
+
+fn is_summer(month: Month) -> Bool { 5 <= month % 12 <= 7 }
+
+test "a jump has one size if too few neighbors have a say on a season that it would move" {
+  var stations = moved_by_season(1, 5, [(0, 180, [2.0, 1.0, 1.0, 1.0])])
+  (first_summer, expected) = each((161, "djf 2, mam 1, jja 1, son 1"), (162, "all 1.5"))
+  for late in 3..5 {
+    keep_months(edit stations[late], month => month >= first_summer or not is_summer(month))
+  }
+
+  expect seasonal_search(stations).map(found => found.sizes()) == [expected]
+}
+
+test "a season needs no say if the station has no earlier readings in it" {
+  var stations = moved_by_season(1, 5, [(0, 180, [2.0, 1.0, 1.0, 1.0])])
+  (kept, expected) = each((-1, "djf 2, mam 1, son 1"), (6, "all 1.5"))
+  keep_months(edit stations[0], month => month >= 180 or month == kept or not is_summer(month))
+  expect seasonal_search(stations).map(found => found.sizes()) == [expected]
+}
+
+test "the neighbors that have a say needn't be the same in each season" {
+  var stations = moved_by_season(1, 7, [(0, 180, warmer_summers)])
+  for at in 1..7 {
+    keep_months(edit stations[at], month => not is_summer(month + 6 * (at % 2)))
+  }
+
+  [found] = seasonal_search(stations) else panic("there's one break")
+  expect found.parts.map(part => part.supporters.size) == [3, 6, 3, 6]
+}
+
+test "copies have one voice in each season, and one that's excused has none" {
+  var stations = moved_by_season(1, 7, [(0, 180, warmer_summers)])
+  stations[6].record = stations[5].record
+  keep_months(edit stations[5], month => not is_summer(month) or month > 180)
+  keep_months(edit stations[6], month => month >= 120 and (is_summer(month) or month < 300))
+  document(edit stations[1], 183)
+  [found] = seasonal_search(stations) else panic("there's one break")
+  expect found.parts.map(part => part.supporters.keys())
+    == [[2, 3, 4, 5], [2, 3, 4, 5], [2, 3, 4, 6], [2, 3, 4, 5]]
 }
