@@ -33,6 +33,7 @@ data Options {
   neighbor_count: Int = 20,  // how many neighbors to seek for each month
   radius: Kilometers = 500.0,  // how far away a neighbor may be
   min_correlation: Correlation = 0.5,  // how closely a neighbor has to follow the station
+  seasonal: Bool,  // also find breaks that differ by season, and size them by season
 } where min_support <= neighbor_count, "--min-support is above --neighbors"
 
 Options is cli.Cli {
@@ -57,9 +58,15 @@ fn mistake_in(file: cli.File, mistake: Mistake) -> Failure {
 
 // The folder appears whole or not at all, and never replaces anything. So the records always come
 // with their own log, and can't overwrite an input.
-fn save(out: cli.File, temperatures: Str, network: Network, histories: [List<Break>]) {
+fn save(
+  out: cli.File,
+  temperatures: Str,
+  network: Network,
+  histories: [List<Break>],
+  by_season: Bool,
+) {
   // The log and the records are written from the same breaks.
-  claim before output.break_log(logged_network, logged) {
+  claim before output.break_log(logged_network, logged, _) {
     identical(logged_network, network) and identical(logged, histories)
   }
 
@@ -69,7 +76,7 @@ fn save(out: cli.File, temperatures: Str, network: Network, histories: [List<Bre
 
   options = system.TreeOptions { max_total_bytes: Size.largest(), mode: 0o666 }
   file_trees.save_tree_with(out.path(), options, (edit folder) => {
-    folder.add_file("breaks.csv", add => add(output.break_log(network, histories)))
+    folder.add_file("breaks.csv", add => add(output.break_log(network, histories, by_season)))
     folder.add_file("adjusted.csv", add => {
       output.write_adjusted(temperatures, network, histories, add) catch Mistake(_) {
         panic("these rows have been read once already")
@@ -127,17 +134,18 @@ fn run(options: Options) {
     }
   }
 
-  claim before homogenize.find_breaks(stations, groups, candidates, min_support) {
+  claim before homogenize.find_breaks(stations, groups, candidates, min_support, by_season) {
     min_support == options.min_support
+      and by_season == options.seasonal
       and any neighbors.choose(compared, grouped, _) returned chosen {
         identical(compared, stations) and grouped == groups and chosen == candidates
       }
   }
 
   // What's saved is the result of that search, for the stations that it was given.
-  claim before save(_, text, saved_network, saved_histories) {
+  claim before save(_, text, saved_network, saved_histories, _) {
     (any Network.read_temperatures(_, searched) returned _ { searched == text })
-      and any homogenize.find_breaks(stations, _, _, _) returned found {
+      and any homogenize.find_breaks(stations, _, _, _, _) returned found {
         identical(stations, saved_network.stations) and identical(found, saved_histories)
       }
   }
@@ -170,9 +178,14 @@ fn run(options: Options) {
   })
 
   warn_of_unchecked(network, groups, nearby, options.min_support)
-  histories = homogenize.find_breaks(network.stations, groups, nearby, options.min_support)
-  save(options.out, temperatures, network, histories)
+  histories =
+    homogenize.find_breaks(network.stations, groups, nearby, options.min_support, options.seasonal)
+  save(options.out, temperatures, network, histories, options.seasonal)
   Console.print(summary(histories))
+  if options.seasonal {
+    count = histories.sum(history => history.count(found => found.is_seasonal()))
+    Console.print("Sized by season: {count}.")
+  }
 }
 
 fn main() -> u8 {

@@ -8,7 +8,9 @@ import ./messy
 import ./plain
 import ./records { Degrees, Month, Station }
 import ./reported
-import ./synthetic { keep_months, mistype, network, patchy, separate, steady, step_at }
+import ./synthetic {
+  keep_months, mistype, network, patchy, seasonal_step, separate, steady, step_at,
+}
 
 const command = "--stations stations.csv --temperatures temperatures.csv --out out"
 const one_station = "station,latitude,longitude\nA,50,0\n"
@@ -67,18 +69,32 @@ test "the station that jumped has its past adjusted by the size in the log" with
 }
 
 // A row of the log. `steps` has what each supporter saw, by its id.
-type Logged { station: Text, month: Month, size: Degrees, steps: Map<Text, Degrees> }
+type Logged {
+  station: Text,
+  month: Month,
+  season: Text = "all",
+  size: Degrees,
+  steps: Map<Text, Degrees>,
+}
+
+fn Logged.moves(self, month: Month) -> Bool {
+  seasons = ["DJF", "DJF", "MAM", "MAM", "MAM", "JJA", "JJA", "JJA", "SON", "SON", "SON", "DJF"]
+  month < @month and (@season == "all" or @season == seasons[month % 12])
+}
 
 fn degrees_in(cell: Str) -> Degrees { Degrees.read(cell) else panic("{cell} isn't in degrees") }
 
 fn saved_log() -> List<Logged> {
-  csv.rows(saved("breaks.csv"), ',')[1..].map(cells => {
+  rows = csv.rows(saved("breaks.csv"), ',')
+  rows[1..].map(row => {
+    var cells = copy row
+    season = if rows[0][2] == "season" { cells.remove(2) } else { "all" }
     var steps = Map<Text, Degrees>()
     sizes = cells[5].split(';').list()
     for i, id in cells[4].split(';').list() { steps[id] = degrees_in(sizes[i]) }
     expect cells[3] == "{steps.size}" and sizes.size == steps.size
     month = records.parse_month(cells[1]) else panic("that's a month")
-    Logged { station: cells[0], month, size: degrees_in(cells[2]), steps }
+    Logged { station: cells[0], month, season, size: degrees_in(cells[2]), steps }
   })
 }
 
@@ -266,7 +282,7 @@ fn expect_adjusted(stations: [Station], log: [Logged]) {
     own = log.filter(entry => entry.station == station.id)
     station.record = records.Record {
       readings: station.record.readings.map(each => {
-        correction = own.filter(entry => entry.month > each.month).sum(entry => entry.size)
+        correction = own.filter(entry => entry.moves(each.month)).sum(entry => entry.size)
         records.Reading { ..each, temperature: each.temperature + correction }
       }),
     }
@@ -656,5 +672,43 @@ test "a missing file or a wrong option is reported" with scenarios {
     }
 
     expect run_command("--help").stdout.contains("--stations FILE")
+  })
+}
+
+const seasonal = "{command} --seasonal"
+
+fn printed(summary: Str, sized_by_season: Int) -> CommandResult {
+  CommandResult { stdout: "Found {summary} stations.\nSized by season: {sized_by_season}.\n" }
+}
+
+// The log has just these lines, all of them Brook's, and it explains the adjusted records.
+fn expect_lines(stations: [Station], lines: [(Str, Str, Degrees)]) {
+  log = saved_log()
+  expect log.size == lines.size
+  for i, (month, season, size) in lines {
+    expect log[i].station == "Brook" and records.month_text(log[i].month) == month
+    expect log[i].season == season and (log[i].size - size).abs() <= 0.1
+  }
+
+  expect_adjusted(stations, log)
+}
+
+test "a jump with only fifteen readings after it has one size" with scenarios {
+  stations = reported.late_uneven_jump()
+  with_network(stations, () => {
+    expect run_command(seasonal) == printed("1 break at 1 of 5", 0)
+    expect_lines(stations, [("1918-10", "all", 2)])
+  })
+}
+
+test "a break is counted once, however many lines it has" with scenarios {
+  stations = network(1, 5, 120, (at, month) => {
+    if at == 2 { seasonal_step(60, [1.0, 1.0, 2.0, 1.0], month) } else { 0.0 }
+  })
+
+  with_network(stations, () => {
+    expect run_command(seasonal) == printed("1 break at 1 of 5", 1)
+    expect saved_log().map(entry => entry.season) == ["DJF", "MAM", "JJA", "SON"]
+    expect_adjusted(stations, saved_log())
   })
 }

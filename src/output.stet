@@ -3,9 +3,10 @@ import csv
 import ./adjust
 import ./breaks { Break }
 import ./input { Network, Table, TemperatureColumns }
-import ./records { KnownChange }
+import ./records { KnownChange, Season }
 
 const flush_bytes = 64 * 1024
+const season_column = 2
 
 // Copies the file of temperatures, and changes only the cells that a break adjusts. That keeps its
 // other columns, the order of its rows and the spelling of its numbers. `histories` has each
@@ -96,14 +97,19 @@ fn adjusted_row(
   row
 }
 
-pub fn break_log(network: Network, histories: [List<Break>]) -> Text {
+// Has a line for each part of each break. Only a run by season has a column for the part's season.
+pub fn break_log(network: Network, histories: [List<Break>], by_season: Bool = false) -> Text {
   var out = csv.Writer.for_programs(',', line_ending: :lf)
-  out.write_row(["station", "month", "size", "support", "neighbors", "steps", "known_change"])
+  var headings: List<Text> = [
+    "station", "month", "size", "support", "neighbors", "steps", "known_change",
+  ]
+  if by_season { headings.insert(season_column, "season") }
+  out.write_row(headings)
   for history in histories {
     for found in history {
       station = network.stations[found.station]
       for part in found.parts {
-        out.write_row([
+        var row: List<Text> = [
           station.id,
           records.month_text(found.month),
           part.size.text(),
@@ -111,13 +117,17 @@ pub fn break_log(network: Network, histories: [List<Break>]) -> Text {
           list_cell(part.supporters.map((neighbor, _) => network.stations[neighbor].id)),
           list_cell(part.supporters.map((_, step) => step.text())),
           change_cell(station.change_near(found.month)),
-        ])
+        ]
+        if by_season { row.insert(season_column, season_cell(part.season)) }
+        out.write_row(row)
       }
     }
   }
 
   out.take_text()
 }
+
+fn season_cell(season: Season?) -> Text { season?.name.upper_ascii() else "all" }
 
 fn change_cell(change: KnownChange?) -> Text {
   known = change else return ""

@@ -48,3 +48,38 @@ test "the log has each break with its size and its supporters" {
 
     """
 }
+
+// A break at station A in winter and in summer.
+fn seasonal_break_at(month: Str) -> Break {
+  testimonies: List<breaks.Testimony> = [
+    Map.of_pairs([(1, -1.4), (2, -1.6)]),
+    Map(),
+    Map.of_pairs([(1, 1.0), (2, 1.2)]),
+    Map(),
+  ]
+  breaks.confirm_by_season(
+    0,
+    records.parse_month(month) else panic("that's a month"),
+    testimonies,
+    2,
+  ) else panic("both agree")
+}
+
+test "a reading moves by each later break's one size, or by its size for that season" {
+  recorded =
+    "station,month,temperature\nA,1948-07,0\nA,1948-10,0\nA,1949-10,0\nA,1949-12,0\nA,1950-07,0\n"
+  written = adjusted(recorded, [break_at("1949-01", 0.5), seasonal_break_at("1950-06")])
+  expect written.lines()[1..].map(line => line[10..]) == ["1.60", "0.50", "0", "-1.50", "0"]
+}
+
+test "by season, the log has a line for each size" {
+  history = [break_at("1949-01", 0.5), seasonal_break_at("1950-06")]
+  log = break_log(Network(stations.replace("C;1", "C")), [history, [], []], by_season: true)
+  expect log == """
+    station,month,season,size,support,neighbors,steps,known_change
+    A,1949-01,all,0.50,2,B;C,0.40;0.60,
+    A,1950-06,DJF,-1.50,2,B;C,-1.40;-1.60,
+    A,1950-06,JJA,1.10,2,B;C,1.00;1.20,
+
+    """
+}

@@ -403,3 +403,119 @@ pub fn near_copy(differing: Size) -> List<Station> {
 
   stations + [Station { ..stations[2], id: "Colne2", record: Record { readings } }]
 }
+
+// Brook rises in 1918-10, more in summer than in winter, and just fifteen readings follow.
+pub fn late_uneven_jump() -> List<Station> {
+  [
+    station("Ashby", 45.128, 0.09, """
+      0.2 0.3 1.9 6.3 10.7 16.2 14.5 17.1 12.1 5.9 2.7 -2.4
+      -0.4 -4.1 6.2 8.4 10.0 13.4 17.2 12.2 12.4 5.2 2.0 0.3
+      -0.6 0.2 1.8 6.3 11.7 10.1 17.0 13.5 9.4 7.7 1.0 -0.7
+      -1.4 0.1 1.6 8.7 11.1 11.9 15.4 13.5 10.1 6.2 2.0 -1.6
+      -1.0 -0.3 3.3 5.4 10.5 13.0 16.9 13.6 10.8 9.1 1.4 1.9
+      -0.5 -1.0 0.9 7.0 9.3 12.9 14.0 14.0 11.3 4.0 3.8 -2.3
+      -1.3 -1.7 2.2 4.3 14.2 12.4 13.9 15.3 10.8 4.8 2.9 1.5
+      -0.0 0.6 2.7 7.6 10.7 14.0 16.9 12.3 14.5 5.4 2.6 0.2
+      -0.7 2.9 1.3 6.8 11.5 15.3 15.1 12.5 10.1 7.5 4.6 -1.8
+      0.9 1.0 1.1 10.4 13.2 11.2 15.4 14.1 13.1 4.5 3.4 2.0
+      -1.9 0.1 4.2 4.6 7.8 12.5 16.4 13.4 9.8 6.3 3.5 -0.1
+      0.3 -0.1 3.5 7.7 9.5 11.5 12.7 15.1 9.9 5.1 4.5 -0.2
+      0.1 2.4 1.1 5.3 11.5 15.1 12.5 14.5 13.5 7.6 2.3 1.5
+      1.9 2.1 3.9 8.0 12.3 13.6 15.4 13.0 9.0 5.4 3.1 -1.8
+      0.5 2.6 1.1 8.9 13.1 14.2 14.7 12.3 10.3 7.5 2.7 -1.3
+      -1.6 -1.2 1.6 8.7 10.5 11.8 15.2 13.4 10.7 6.2 4.5 -1.1
+      -1.9 -2.9 3.5 5.7 11.9 14.2 15.4 14.2 10.2 5.0 2.6 1.6
+      -3.5 0.1 3.0 5.6 9.0 14.7 12.6 17.4 10.0 7.7 1.0 -1.7
+      -1.6 0.1 4.9 9.3 12.7 12.3 12.1 14.7 11.9 8.3 2.1 -1.2
+      -0.7 -1.7 1.3 8.9 10.0 12.2 14.2 13.9 12.5 7.7 4.6 1.6
+      """),
+    station("Brook", 45.492, 0.512, """
+      2.1 1.8 4.9 9.5 14.7 21.1 19.3 21.5 16.2 9.1 5.3 -0.1
+      1.3 -2.0 8.8 11.6 14.0 17.9 22.0 16.8 16.2 8.4 4.4 2.4
+      1.4 1.8 4.3 9.9 15.7 14.6 22.0 17.7 13.4 11.1 3.5 1.5
+      0.6 2.5 4.3 11.6 15.0 16.7 20.2 17.6 13.8 9.8 5.1 0.1
+      0.8 1.9 6.4 8.2 14.5 17.4 21.9 18.1 14.9 12.3 3.8 4.1
+      1.3 1.0 2.8 9.7 13.5 17.4 18.8 19.0 15.2 7.4 6.0 -0.4
+      0.4 0.6 5.0 7.6 18.3 16.6 18.7 19.7 14.6 8.3 5.8 3.6
+      2.1 2.6 5.5 11.4 14.6 18.7 21.8 16.3 18.5 8.5 5.2 2.4
+      1.3 5.1 4.1 10.3 15.8 19.6 19.9 16.7 14.3 11.0 7.1 0.7
+      3.1 3.5 3.7 13.5 16.7 15.3 19.9 18.3 17.1 7.5 6.2 3.6
+      0.2 2.2 7.0 7.8 11.7 17.2 20.6 18.1 13.7 9.5 6.1 2.0
+      2.2 2.5 6.1 11.1 13.1 16.3 17.0 19.0 13.3 8.1 7.1 1.9
+      2.2 4.0 3.9 8.7 15.8 19.2 17.2 19.1 17.5 10.7 4.8 3.6
+      3.7 4.0 6.8 11.7 16.3 18.3 20.0 17.5 13.2 8.3 5.7 0.3
+      2.6 4.8 3.4 12.5 17.2 19.0 19.3 17.3 14.3 10.7 5.4 0.7
+      0.0 1.0 4.2 11.9 14.4 16.5 19.7 18.1 14.7 9.6 7.2 1.1
+      -0.0 -1.0 5.6 8.7 16.1 18.4 20.0 18.7 14.0 8.5 5.1 3.2
+      -1.5 2.1 6.3 8.8 13.1 19.2 17.0 21.8 14.1 10.3 3.5 0.2
+      0.2 1.9 7.7 12.3 16.4 16.7 16.8 19.1 15.7 13.3 6.7 2.9
+      2.4 1.6 5.7 14.5 16.4 19.1 21.3 21.2 18.5 13.6 9.1 5.6
+      """),
+    station("Colne", 45.588, 0.372, """
+      -1.2 -1.4 1.6 5.0 10.1 15.9 14.4 16.9 11.5 4.8 1.9 -3.6
+      -2.0 -5.4 5.3 7.7 9.2 13.2 16.6 11.6 11.6 4.6 1.2 -1.0
+      -1.5 -1.3 0.6 5.8 11.1 9.7 16.9 12.9 9.0 6.9 -0.3 -1.8
+      -2.4 -0.9 0.4 7.6 10.5 11.5 14.9 12.8 8.9 5.5 1.3 -2.7
+      -2.4 -1.7 2.7 4.3 9.6 12.3 16.6 13.1 10.7 8.1 -0.0 0.8
+      -2.0 -2.4 -0.5 6.2 8.9 12.3 13.6 13.5 10.6 3.6 2.7 -3.8
+      -2.5 -2.6 1.3 3.4 13.7 11.8 13.5 14.8 10.2 4.1 2.1 0.1
+      -1.2 -0.7 1.9 7.5 9.9 14.0 16.4 11.8 14.1 4.6 1.9 -0.7
+      -1.8 1.7 0.4 5.9 11.2 14.9 14.7 11.9 9.7 6.5 3.4 -2.8
+      -0.0 0.1 0.2 9.5 12.2 10.2 15.0 13.8 12.8 3.4 2.5 0.1
+      -2.9 -1.0 3.1 3.8 6.8 12.1 15.4 12.8 9.0 5.5 2.2 -1.0
+      -1.0 -1.2 2.6 6.8 8.6 11.1 11.5 14.4 8.6 3.7 3.5 -1.2
+      -1.1 1.5 0.3 5.0 11.3 14.4 12.0 14.0 12.8 6.6 1.2 0.4
+      0.5 1.1 3.5 7.2 11.5 13.3 15.0 13.0 8.7 4.1 2.2 -3.2
+      -1.0 1.6 -0.2 8.4 12.5 14.2 14.1 12.0 9.5 6.2 1.4 -2.5
+      -3.0 -2.3 0.8 7.8 9.6 11.5 14.4 13.0 10.4 5.4 3.9 -2.1
+      -3.2 -4.4 2.2 4.6 11.3 13.4 14.8 13.5 9.0 4.3 1.8 0.4
+      -4.7 -1.4 2.3 4.8 8.6 14.0 12.1 17.0 9.4 6.2 -0.3 -2.6
+      -3.1 -1.2 4.2 8.3 12.1 11.6 11.6 14.0 11.2 7.4 1.0 -1.6
+      -2.3 -3.1 0.2 8.6 9.5 11.5 13.8 13.9 11.7 7.6 3.5 0.4
+      """),
+    station("Denby", 45.201, 0.258, """
+      -1.9 -1.9 0.6 4.8 9.7 15.4 13.9 16.2 11.3 4.2 0.9 -4.0
+      -2.2 -6.3 4.8 7.2 8.9 12.5 16.1 11.2 11.2 3.8 0.6 -1.7
+      -2.4 -2.0 0.1 4.9 10.7 9.5 16.5 12.8 8.5 6.1 -0.5 -2.8
+      -3.4 -1.6 -0.2 7.1 10.0 11.7 14.4 12.6 8.9 5.0 0.2 -3.6
+      -3.1 -2.4 2.1 4.0 9.3 12.2 16.2 12.6 10.0 7.8 -0.4 -0.1
+      -2.8 -2.8 -0.8 5.8 8.4 11.9 13.0 13.3 10.3 3.2 2.0 -4.2
+      -3.1 -3.7 0.3 2.9 13.2 11.7 13.6 14.3 9.6 3.6 1.3 -0.6
+      -2.1 -1.3 1.0 6.6 9.4 13.2 16.3 11.4 13.7 4.1 1.0 -1.5
+      -2.6 1.0 0.2 5.4 10.6 14.3 14.3 11.7 8.9 6.2 3.0 -3.3
+      -0.8 -0.5 -0.1 8.9 11.7 10.1 14.6 13.2 12.3 3.0 1.7 -0.3
+      -3.6 -1.8 2.7 3.3 6.5 11.9 15.5 12.6 8.6 4.6 1.6 -1.7
+      -1.3 -1.8 1.9 6.3 8.2 10.5 11.9 14.0 8.4 3.6 3.0 -2.0
+      -1.8 0.3 -0.2 4.1 10.6 14.1 11.8 13.7 12.8 5.8 1.0 -0.2
+      -0.3 0.5 3.1 7.0 11.1 12.7 14.8 12.1 7.9 3.2 1.3 -3.8
+      -1.5 0.8 -0.5 7.8 11.9 13.4 13.9 11.5 9.1 5.9 1.1 -3.1
+      -3.6 -3.0 0.0 7.0 9.4 11.2 14.5 12.5 9.8 5.1 2.8 -2.8
+      -3.9 -4.8 1.8 4.3 10.7 13.3 14.7 13.4 9.1 3.9 1.1 -0.1
+      -5.5 -2.2 1.7 4.2 7.7 13.7 11.5 16.5 9.0 5.9 -0.7 -3.4
+      -3.5 -2.0 3.2 7.7 11.4 11.4 11.2 13.7 10.6 7.1 0.6 -3.0
+      -3.0 -3.8 -0.2 7.7 9.0 11.4 13.4 13.4 11.3 6.7 2.7 0.0
+      """),
+    station("Eaton", 45.111, 0.404, """
+      5.6 5.6 7.7 11.6 16.6 22.4 21.1 23.0 18.2 11.4 8.4 3.2
+      5.0 1.2 11.8 14.2 15.9 19.5 23.3 18.4 18.4 10.8 7.4 5.6
+      5.0 5.1 7.3 12.2 17.7 16.6 23.7 19.8 15.5 13.7 6.7 4.2
+      4.2 5.8 7.2 14.5 17.0 18.1 21.2 19.3 15.8 12.1 7.7 3.6
+      4.2 5.1 9.2 11.1 16.5 19.0 23.4 19.9 17.1 14.7 6.9 7.2
+      4.5 4.0 6.2 12.5 15.4 19.0 20.4 20.7 17.2 9.9 9.1 3.0
+      4.2 3.5 8.2 10.2 20.3 18.4 20.2 21.6 17.0 10.8 8.8 6.8
+      5.4 5.9 8.4 13.8 16.6 20.3 23.4 18.5 20.6 11.1 8.3 5.7
+      5.0 8.3 7.2 12.6 17.9 21.4 21.3 18.7 16.1 13.2 10.0 3.9
+      6.4 6.4 6.9 15.6 19.1 17.0 21.9 20.2 19.2 9.8 9.1 7.0
+      3.8 5.4 9.7 10.1 13.6 19.0 22.3 19.1 15.5 12.1 8.8 5.4
+      5.6 5.6 8.9 13.5 15.3 17.7 18.5 21.1 16.0 10.6 10.0 5.4
+      5.3 7.7 6.8 11.1 17.4 20.9 18.8 20.9 20.0 13.4 8.1 7.1
+      7.1 7.6 9.9 14.0 18.3 19.9 21.4 19.3 15.0 10.7 8.5 3.3
+      5.8 7.9 6.7 15.0 19.2 20.9 21.0 18.7 16.2 13.2 8.5 4.4
+      3.6 4.3 7.2 14.5 16.5 18.4 21.4 19.7 16.6 12.2 10.0 4.5
+      3.4 2.5 8.7 11.6 17.7 20.2 21.4 20.6 16.3 10.9 8.3 7.0
+      2.1 5.4 8.8 11.4 14.9 20.6 18.5 23.3 16.0 13.0 6.3 3.7
+      3.7 5.5 10.5 14.9 18.8 18.4 18.2 20.8 17.6 14.0 7.7 4.6
+      4.5 3.6 6.7 14.9 16.1 18.3 20.5 20.0 17.9 13.8 10.0 7.2
+      """),
+  ]
+}
