@@ -36,12 +36,11 @@ fn Evidence.new(groups: [Size], pairs: [Pair]) -> Evidence {
         step,
       })
 
-      mirrored = Step { ..step, is_rise: not step.is_rise }
       sightings[pair.second].push(Sighting {
         id,
         neighbor: pair.first,
         group: groups[pair.first],
-        step: mirrored,
+        step: step.mirrored(),
       })
 
       id += 1
@@ -58,7 +57,7 @@ fn Evidence.fitting(self, station: Size, anchor: Size) -> List<Sighting> {
   if @is_explained[id] { return [] }
   var fitting = @sightings[station].filter(other => {
     other.step.earliest - slack <= step.month <= other.step.latest + slack
-      and other.step.is_rise == step.is_rise
+      and other.step.is_like(step)
       and not @is_explained[other.id]
   })
 

@@ -1,10 +1,10 @@
 import ./synthetic { network }
 
 fn rise(month: Month) -> Step {
-  Step { month, earliest: month, latest: month, has_gap: false, is_rise: true, score: 20.0 }
+  Step { month, earliest: month, latest: month, has_gap: false, directions: [1; 4], score: 20.0 }
 }
 
-fn fall(month: Month) -> Step { Step { ..rise(month), is_rise: false } }
+fn fall(month: Month) -> Step { Step { ..rise(month), directions: [-1; 4] } }
 
 // The months that each of six stations is blamed for.
 fn blamed(
@@ -73,4 +73,15 @@ test "a step is explained for every copy that saw it" {
   }
 
   expect blamed(pairs, groups: [0, 1, 2, 2, 4, 5]) == [[100], [], [], [], [], []]
+}
+
+test "steps vote together if most of the seasons that both move go the same way" {
+  summer = Step { ..rise(100), directions: [0, 0, 1, 0] }
+  (third, is_blamed) = each(
+    (Step { ..summer, directions: [-1, 0, 1, 0] }, true),
+    (rise(100), true),
+    (summer.mirrored(), false),
+    (Step { ..summer, directions: [1, 0, 0, 0] }, false),
+  )
+  expect blamed([(0, 1, [summer]), (0, 2, [summer]), (0, 3, [third])])[0].size == Int(is_blamed)
 }

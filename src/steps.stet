@@ -1,7 +1,9 @@
 // Finds the sudden steps in one pair's difference, by splitting it again and again where the means
 // on the two sides differ most, as the standard normal homogeneity test does.
+import arrays
 import ./differences { Point }
 import ./records { Month }
+import ./scores { Directions, OneSize, Run, Scores }
 import ./series { Series }
 
 // Noise alone reaches this score somewhere in about one century-long series in twenty.
@@ -34,105 +36,87 @@ pub data Step {
   earliest: Month,
   latest: Month,
   has_gap: Bool,
-  is_rise: Bool,
+  directions: Directions,
   score: F64,
 }
 
 pub fn Step.fits(self, month: Month) -> Bool { @earliest <= month <= @latest }
 
-// The positions from `start` up to `end`.
-type Run { start: Int, end: Int }
+// The same step, as the pair's other station sees it.
+pub fn Step.mirrored(self) -> Step {
+  Step { ..self, directions: arrays.map(@directions, sign => -sign) }
+}
+
+// Whether the two go the same way in more seasons than they go opposite ways.
+pub fn Step.is_like(self, other: Step) -> Bool {
+  var agreement = 0
+  for season, sign in @directions { agreement += sign * other.directions[season] }
+  agreement > 0
+}
+
 type Split { at: Int, score: F64 }
 
-// `sums[i]` is the total of the first i anomalies.
-type Search { series: read Series, sums: List<F64> }
+type Search<S: Scores> { points: [Point], scores: S }
 
 // Returns the steps that the series shows by itself, in order, and then any fainter ones at the
 // months of known changes. A caller that wants only clearer steps can raise `needed_score`.
 pub fn find(series: Series, known: [Month] = [], needed_score: F64 = min_score) -> List<Step> {
-  var sums: List<F64> = [0.0]
-  for i, value in series.anomalies { sums.push(sums[i] + value) }
-  search = Search { series, sums }
-  var bounds = search.divide()
-  search.prune(edit bounds, needed_score)
+  Search { points: series.points, scores: OneSize(series) }.steps(known, needed_score)
+}
+
+fn Search.steps(self, known: [Month], needed_score: F64) -> List<Step> {
+  var bounds = @divide()
+  @prune(edit bounds, needed_score)
 
   var steps = List<Step>()
   for i in 1..bounds.size - 1 {
-    is_drift = search.is_drift(bounds[i - 1..i + 2])
-      or (i >= 2 and search.is_drift(bounds[i - 2..i + 2]))
-      or (i + 3 <= bounds.size and search.is_drift(bounds[i - 1..i + 3]))
+    is_drift = @is_drift(bounds[i - 1..i + 2])
+      or (i >= 2 and @is_drift(bounds[i - 2..i + 2]))
+      or (i + 3 <= bounds.size and @is_drift(bounds[i - 1..i + 3]))
     if not is_drift {
-      steps.push(search.step(Run { start: bounds[i - 1], end: bounds[i + 1] }, bounds[i]))
+      steps.push(@step(Run { start: bounds[i - 1], end: bounds[i + 1] }, bounds[i]))
     }
   }
 
   for month in known {
     if steps.any(step => step.fits(month)) { continue }
-    if search.known_step(bounds, month) is some(step) { steps.push(step) }
+    if @known_step(bounds, month) is some(step) { steps.push(step) }
   }
 
   steps
 }
 
 fn Search.known_step(self, bounds: [Int], month: Month) -> Step? {
-  at = @series.position(month)
+  at = @points.partition_point(point => point.month < month)
   next = try bounds.find_where(bound => bound > at)
   run = Run { start: bounds[next - 1], end: bounds[next] }
   if min(at - run.start, run.end - at) < min_run { return none }
-  if @score(run, at) < min_known_score or @is_drift([run.start, at, run.end]) { return none }
+  if @scores.score(run, at) < min_known_score or @is_drift([run.start, at, run.end]) { return none }
   @step_between(run, at, at, at)
 }
 
-fn Search.rise(self, run: Run, at: Int) -> F64 {
-  after = (@sums[run.end] - @sums[at]) / F64(run.end - at)
-  before = (@sums[at] - @sums[run.start]) / F64(at - run.start)
-  after - before
-}
-
-// How much of the run's variation a step at `at` explains, in units of the noise.
-fn Search.score(self, run: Run, at: Int) -> F64 {
-  size = F64(run.end - run.start)
-  before = F64(at - run.start)
-  gap = before * (@sums[run.end] - @sums[run.start]) - size * (@sums[at] - @sums[run.start])
-  gap * gap / (size * before * (size - before) * @series.variance)
-}
-
-// The same for all of the steps inside these bounds.
+// The score of all of the steps inside these bounds.
 fn Search.steps_score(self, bounds: [Int]) -> F64 {
   end = bounds[bounds.size - 1]
   var total = 0.0
   for i in 1..bounds.size - 1 {
-    total += @score(Run { start: bounds[i - 1], end }, bounds[i])
+    total += @scores.score(Run { start: bounds[i - 1], end }, bounds[i])
   }
 
   total
 }
 
-// The same for a straight line.
-fn Search.drift_score(self, run: Run) -> F64 {
-  points = @series.points[run.start..run.end]
-  middle = F64(points.sum(point => point.month)) / F64(points.size)
-  var covariance = 0.0, spread = 0.0
-  for i, point in points {
-    time = F64(point.month) - middle
-    covariance += time * @series.anomalies[run.start + i]
-    spread += time * time
-  }
-
-  covariance * covariance / (spread * @series.variance)
-}
-
 // Whether a straight line does about as well as the one or two steps inside these bounds.
 fn Search.is_drift(self, bounds: [Int]) -> Bool {
   run = Run { start: bounds[0], end: bounds[bounds.size - 1] }
-  @steps_score(bounds) < @drift_score(run) + drift_margins[bounds.size - 3]
+  @steps_score(bounds) < @scores.drift_score(run) + drift_margins[bounds.size - 3]
 }
 
 // A run that's too short to split has a score of zero.
 fn Search.best_split(self, run: Run) -> Split {
   var best = Split { at: run.start + min_run, score: 0.0 }
   for at in run.start + min_run..=run.end - min_run {
-    score = @score(run, at)
+    score = @scores.score(run, at)
     if score > best.score { best = Split { at, score } }
   }
 
@@ -152,7 +136,7 @@ fn Search.significant_split(self, run: Run) -> Int? {
 
 // Returns the bounds of the level runs, in order, including the two ends of the series.
 fn Search.divide(self) -> List<Int> {
-  size = @series.points.size
+  size = @points.size
   var bounds: List<Int> = [0, size], pending: List<Run> = [Run { start: 0, end: size }]
   while pending.pop() is some(run) {
     at = @significant_split(run) else continue
@@ -193,10 +177,10 @@ fn Search.prune(self, edit bounds: List<Int>, needed_score: F64) {
 }
 
 fn Search.step(self, run: Run, at: Int) -> Step {
-  score = @score(run, at)
+  score = @scores.score(run, at)
   var first = at, last = at
   for other in run.start + 1..run.end {
-    if @score(run, other) >= score - date_margin {
+    if @scores.score(run, other) >= score - date_margin {
       (first, last) = (min(first, other), max(last, other))
     }
   }
@@ -205,14 +189,13 @@ fn Search.step(self, run: Run, at: Int) -> Step {
 }
 
 fn Search.step_between(self, run: Run, first: Int, at: Int, last: Int) -> Step {
-  points = @series.points
   Step {
-    month: points[at].month,
-    earliest: points[first - 1].month + 1,
-    latest: points[last].month,
-    has_gap: has_gap(points[first - 1..last + 1]),
-    is_rise: @rise(run, at) > 0.0,
-    score: @score(run, at),
+    month: @points[at].month,
+    earliest: @points[first - 1].month + 1,
+    latest: @points[last].month,
+    has_gap: has_gap(@points[first - 1..last + 1]),
+    directions: @scores.directions(run, at),
+    score: @scores.score(run, at),
   }
 }
 

@@ -2,8 +2,13 @@ import ./differences { Point }
 import ./records { Temperature }
 import ./synthetic { difference, step_at }
 
+fn Step.is_rise(self) -> Bool {
+  expect @directions == [1; 4] or @directions == [-1; 4]
+  @directions[0] > 0
+}
+
 fn dates(points: List<Point>) -> List<(Int, Bool)> {
-  find(Series(points)).map(step => (Int(step.month), step.is_rise))
+  find(Series(points)).map(step => (Int(step.month), step.is_rise()))
 }
 
 test "without noise, each step is found in its month" {
@@ -22,8 +27,8 @@ test "a step that's undone two years later is found in a long series" {
   points = difference(2, 1800, 0.3, m => step_at(900, 1.0, m) - step_at(924, 1.0, m))
   steps = find(Series(points))
   expect steps.size == 2
-  expect steps[0].is_rise and steps[0].earliest <= 900 <= steps[0].latest
-  expect not steps[1].is_rise and steps[1].earliest <= 924 <= steps[1].latest
+  expect steps[0].is_rise() and steps[0].earliest <= 900 <= steps[0].latest
+  expect not steps[1].is_rise() and steps[1].earliest <= 924 <= steps[1].latest
 }
 
 type Length = Int where 24 <= it <= 120
@@ -47,7 +52,7 @@ test "each sharp step is found just once, and fits its month" (
     // Noise alone makes a faint step now and then, so this looks only near the true ones.
     for (start, is_rise) in jumps {
       near = steps.filter(step => (step.month - start).abs() <= 2)
-      expect near.size == 1 and near[0].fits(start) and near[0].is_rise == is_rise
+      expect near.size == 1 and near[0].fits(start) and near[0].is_rise() == is_rise
     }
   }
 }
@@ -79,7 +84,7 @@ test "a gradual drift seldom makes a step" {
 test "a step as small as the noise is nearly always found, and its dates hold the true one" {
   found = count_series(
     m => step_at(500, 0.4, m),
-    steps => steps.any(step => step.is_rise and step.earliest <= 500 <= step.latest),
+    steps => steps.any(step => step.is_rise() and step.earliest <= 500 <= step.latest),
   )
   expect found >= 185
 }
