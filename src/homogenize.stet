@@ -36,7 +36,7 @@ pub fn find_breaks(
   // Breaks are in order, with twelve readings or more between any two, and from either end.
   claim every station, history in result { is_spaced(history, stations[station].record) }
 
-  charges = blame.assign(stations, groups, test_pairs(stations, neighbors), min_support)
+  charges = blame.assign(stations, groups, test_pairs(stations, neighbors, by_season), min_support)
   var suspected = List.filled_by(stations.size, station => {
     suspects.from_charges(stations[station].record, charges[station])
   })
@@ -236,7 +236,7 @@ fn series_of(own: Station, other: Station) -> Series {
   Series(differences.subtract(own.record, other.record))
 }
 
-fn test_pairs(stations: [Station], neighbors: [List<Size>]) -> List<Pair> {
+fn test_pairs(stations: [Station], neighbors: [List<Size>], by_season: Bool) -> List<Pair> {
   var pairs = List<(Size, Size)>()
   for first, others in neighbors {
     for second in others {
@@ -246,7 +246,14 @@ fn test_pairs(stations: [Station], neighbors: [List<Size>]) -> List<Pair> {
 
   parallel.map(pairs, ((first, second)) => {
     known = (stations[first].changes + stations[second].changes).map(change => change.month)
-    Pair { first, second, steps: steps.find(series_of(stations[first], stations[second]), known) }
+    points = differences.subtract(stations[first].record, stations[second].record)
+    found = if by_season {
+      steps.find_by_season(points, known)
+    } else {
+      steps.find(Series(points), known)
+    }
+
+    Pair { first, second, steps: found }
   })
 }
 

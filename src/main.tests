@@ -712,3 +712,26 @@ test "a break is counted once, however many lines it has" with scenarios {
     expect_adjusted(stations, saved_log())
   })
 }
+
+test "a jump that cancels over the year is found only with --seasonal" with scenarios {
+  stations = reported.winters_down_summers_up()
+  with_network(stations, () => {
+    expect run_command("{command}-plain")
+      == CommandResult { stdout: "Found 0 breaks at 0 of 5 stations.\n" }
+    expect run_command(seasonal) == printed("1 break at 1 of 5", 1)
+    expect_lines(stations, [("1910-01", "DJF", -1.5), ("1910-01", "JJA", 1.6)])
+  })
+}
+
+test "a step in summer that every station shares stays in the records" with scenarios {
+  var stations = reported.winters_down_summers_up()
+  for edit station in stations {
+    sizes = if station.id == "Brook" { [1.5, 0.0, 0.5, 0.0] } else { [0.0, 0.0, 2.0, 0.0] }
+    synthetic.add_signal(edit station, month => seasonal_step(1910 * 12, sizes, month))
+  }
+
+  with_network(stations, () => {
+    expect run_command(seasonal) == printed("0 breaks at 0 of 5", 0)
+    expect_lines(stations, [])
+  })
+}

@@ -519,3 +519,119 @@ pub fn late_uneven_jump() -> List<Station> {
       """),
   ]
 }
+
+// From 1910-01 on, Brook's winters are 1.5 degrees colder, and its summers that much warmer.
+pub fn winters_down_summers_up() -> List<Station> {
+  [
+    station("Ashby", 45.192, 0.111, """
+      1.4 0.7 5.3 10.7 12.0 17.5 18.4 15.6 13.8 7.6 4.1 -1.5
+      -0.4 4.1 3.7 7.9 11.8 18.2 17.0 18.8 13.1 11.2 6.4 4.7
+      -2.3 0.7 7.6 8.3 10.0 15.9 17.0 17.9 14.7 12.0 3.7 2.7
+      0.9 2.2 5.1 8.9 13.9 16.3 12.5 17.2 15.0 8.1 5.9 3.5
+      4.5 1.6 6.0 10.8 17.4 16.1 15.3 19.3 14.7 10.0 3.0 2.2
+      0.1 3.5 7.1 10.7 14.3 17.3 16.7 17.2 14.7 11.9 4.2 1.4
+      -2.4 4.1 4.0 10.4 11.9 15.3 18.2 18.0 10.0 10.5 5.4 2.9
+      2.9 -0.4 4.8 7.8 15.4 16.0 15.8 15.8 13.3 9.9 6.1 -0.6
+      -2.3 4.1 2.3 11.5 14.1 16.5 16.9 16.9 12.5 8.0 4.4 3.4
+      0.5 0.9 4.8 9.3 12.8 16.6 19.3 16.8 17.8 8.5 6.7 5.1
+      -1.1 1.2 3.9 11.2 13.6 20.2 18.1 16.8 13.7 8.1 6.8 1.6
+      -0.3 1.9 6.9 9.9 11.7 15.0 20.8 18.9 17.0 9.7 7.1 3.9
+      -0.8 3.7 4.8 9.1 14.4 17.8 20.3 19.3 10.6 9.6 3.8 1.6
+      3.1 1.2 3.7 7.8 15.7 16.9 16.5 14.6 10.1 9.3 6.4 -0.2
+      -1.3 3.2 1.9 6.5 10.2 17.9 19.5 19.4 13.5 8.1 9.0 1.3
+      0.7 -0.4 1.2 7.2 13.0 19.2 20.8 16.0 18.1 9.4 4.1 4.2
+      1.9 2.4 2.8 12.1 14.0 18.4 18.6 16.4 12.9 9.7 4.6 2.9
+      -0.7 1.7 7.4 7.7 13.4 16.2 18.0 19.4 12.3 8.9 6.6 2.9
+      1.1 3.2 5.2 5.2 14.0 18.3 18.5 15.9 13.2 9.1 7.3 2.8
+      2.7 1.5 6.5 10.9 11.8 15.6 17.7 19.0 11.2 8.8 3.6 -0.1
+      """),
+    station("Brook", 45.696, 0.036, """
+      5.2 4.4 9.6 14.2 16.0 21.0 22.3 19.2 17.8 11.2 8.0 2.3
+      3.6 7.9 7.3 11.8 15.7 21.6 20.5 22.0 16.6 15.2 10.3 8.6
+      1.4 4.6 11.0 12.1 13.7 19.8 20.8 21.6 18.6 15.9 7.6 6.5
+      5.0 6.4 9.2 12.8 17.8 20.1 16.4 20.7 18.7 11.8 9.7 7.4
+      8.4 5.5 10.0 14.8 21.2 19.5 19.6 22.8 18.5 13.8 6.6 6.1
+      4.0 7.6 11.0 14.4 18.1 20.8 20.5 20.7 18.5 15.9 8.2 5.2
+      1.4 8.2 8.2 14.4 15.5 19.2 21.6 21.1 14.2 14.5 9.3 7.0
+      6.6 3.7 8.7 11.6 18.8 19.5 19.5 19.3 17.1 13.7 10.1 3.5
+      1.7 8.5 6.0 15.7 18.0 20.5 20.8 20.6 15.9 12.1 8.1 7.7
+      4.3 5.0 8.7 13.4 16.4 20.2 23.1 20.1 21.4 12.1 10.8 8.8
+      1.3 3.4 7.9 15.0 16.8 25.2 23.6 22.1 17.9 12.0 10.4 4.1
+      2.2 4.0 10.7 14.3 15.2 20.5 26.0 24.0 20.9 13.7 10.9 6.4
+      1.6 6.1 9.0 12.6 18.4 23.0 25.7 25.1 14.5 13.5 7.3 4.0
+      5.5 3.8 7.5 11.5 19.4 21.9 21.8 19.9 14.0 12.9 10.3 1.9
+      1.1 5.7 5.8 10.4 13.6 22.8 24.9 24.5 17.3 11.5 12.7 4.1
+      3.1 2.0 5.0 11.2 16.9 24.3 25.6 21.2 22.1 13.5 7.5 6.8
+      4.7 5.3 7.0 15.6 18.2 23.6 24.0 21.9 16.6 13.3 8.6 5.3
+      1.4 4.5 11.3 11.5 16.9 21.6 23.3 24.5 16.2 12.8 10.9 5.0
+      3.8 5.6 9.1 8.9 17.8 23.5 23.3 21.3 16.4 13.0 11.2 5.0
+      5.3 3.7 10.5 15.0 15.6 20.7 22.9 23.8 15.0 12.6 7.5 2.6
+      """),
+    station("Colne", 45.548, 0.12, """
+      6.1 5.1 9.5 13.6 15.0 19.5 20.7 17.8 16.5 10.6 8.4 2.6
+      4.1 8.2 7.3 11.2 14.7 20.2 18.9 21.0 15.4 14.4 10.3 9.0
+      1.8 5.1 11.3 11.7 12.9 18.2 19.1 20.4 17.7 15.5 7.7 6.8
+      5.6 6.7 9.1 12.6 16.9 18.8 15.0 19.2 17.5 11.3 10.0 7.7
+      9.2 6.0 9.8 14.2 20.1 18.3 17.9 21.3 17.2 13.3 6.6 6.8
+      4.8 8.3 10.7 14.1 17.3 19.4 18.9 19.1 17.5 15.3 8.6 5.6
+      2.3 8.6 7.8 14.0 14.4 17.9 20.0 20.2 12.9 14.1 9.5 7.4
+      7.2 3.9 8.7 11.2 18.0 18.3 17.7 18.0 16.3 13.0 10.1 4.1
+      2.2 8.5 5.9 15.2 16.8 19.2 19.0 19.0 14.8 11.8 8.2 8.2
+      4.8 5.6 8.6 12.9 15.5 18.7 21.5 19.0 20.4 11.5 10.8 9.2
+      3.0 5.4 8.1 14.6 15.8 22.4 20.4 18.9 16.6 11.6 10.7 5.8
+      4.3 6.4 10.6 13.6 14.5 17.0 23.1 21.0 19.7 13.0 10.7 8.4
+      3.6 8.1 8.8 12.0 17.4 20.0 22.5 22.0 13.2 13.3 7.4 5.8
+      7.6 5.8 7.5 11.0 18.5 18.9 18.8 17.0 13.0 12.6 10.3 4.0
+      3.3 7.6 5.6 9.4 12.7 19.8 21.4 21.9 16.4 11.2 12.7 6.0
+      5.0 3.7 5.2 10.5 15.8 21.5 22.6 18.3 20.6 12.8 7.9 8.4
+      6.6 7.1 7.0 15.4 17.2 20.7 21.0 18.8 15.5 12.8 8.2 7.2
+      3.3 6.4 11.5 10.9 16.4 18.3 20.2 21.4 14.8 12.2 10.7 7.0
+      5.8 7.7 9.0 8.5 16.8 20.4 20.4 17.9 16.0 12.3 11.3 7.1
+      7.5 5.9 10.5 14.4 14.2 17.9 19.9 21.2 14.1 11.9 7.4 4.2
+      """),
+    station("Denby", 45.404, 0.687, """
+      5.4 4.2 8.7 12.8 14.0 18.0 19.3 15.8 15.0 9.7 7.7 1.9
+      3.4 8.2 6.1 10.6 13.0 19.0 17.4 19.3 14.3 14.0 9.5 8.1
+      1.5 4.1 10.2 10.6 11.4 17.2 17.4 19.1 15.9 14.5 7.0 6.1
+      4.8 6.0 8.5 11.0 15.7 17.0 13.3 18.2 16.5 10.5 9.1 6.9
+      8.8 5.2 8.6 13.2 18.7 16.8 16.3 19.5 16.6 12.1 5.9 6.1
+      4.7 7.5 10.3 12.8 15.4 18.0 16.9 17.9 16.2 14.1 7.3 4.8
+      1.5 8.2 7.2 13.1 13.2 16.0 18.4 19.2 11.4 12.9 8.7 6.8
+      6.8 3.4 7.9 10.0 16.6 16.6 15.7 16.6 15.0 12.1 9.3 3.5
+      1.2 7.5 5.2 14.1 15.9 17.6 17.3 17.9 13.8 10.6 7.2 8.1
+      4.6 4.8 7.9 11.8 14.0 17.2 20.4 17.1 19.2 10.2 10.1 9.1
+      2.7 4.8 7.2 13.5 14.3 20.6 18.7 18.0 15.2 10.7 9.9 5.3
+      3.9 5.3 10.0 12.9 13.3 15.7 21.4 19.5 18.1 12.0 10.8 8.2
+      3.3 7.4 7.9 10.9 15.8 18.2 20.8 20.3 11.9 12.3 6.5 4.6
+      7.5 5.6 6.4 9.7 17.3 17.5 16.8 15.7 12.2 11.4 9.5 3.3
+      2.6 7.1 4.7 8.5 11.5 18.0 19.7 20.1 14.7 10.2 12.1 5.1
+      4.1 3.5 4.7 9.4 14.5 20.1 21.4 17.0 19.6 11.5 6.8 8.3
+      5.6 6.4 6.3 14.5 16.2 19.2 19.2 17.3 13.9 11.6 7.7 6.7
+      2.8 5.9 10.4 9.6 15.2 17.0 18.6 20.4 14.0 11.0 10.1 6.8
+      5.0 6.7 8.0 7.3 15.5 19.2 18.9 16.6 14.5 11.3 11.0 6.0
+      7.3 5.8 9.8 13.2 13.2 16.1 18.1 19.5 12.8 11.1 6.1 3.7
+      """),
+    station("Eaton", 45.646, 0.657, """
+      -2.9 -3.8 1.5 6.4 8.4 13.1 14.9 11.3 9.8 3.1 0.2 -6.0
+      -4.8 -0.0 -0.9 4.2 7.6 14.0 12.8 14.6 9.1 7.1 2.4 0.7
+      -6.6 -4.0 2.9 4.5 6.1 12.3 12.7 14.3 10.7 8.2 -0.1 -1.7
+      -3.5 -2.0 0.8 5.0 10.2 12.0 8.6 13.1 10.9 3.9 1.3 -1.2
+      0.6 -2.6 1.4 7.0 13.3 11.8 11.7 14.8 11.3 5.9 -1.1 -2.1
+      -3.5 -0.8 2.8 6.3 10.2 13.3 12.5 13.4 10.4 7.2 -0.0 -3.3
+      -7.0 0.2 -0.1 6.6 7.8 11.2 14.0 14.0 5.8 6.9 1.8 -0.8
+      -1.5 -4.5 0.4 3.6 11.2 11.9 11.4 11.8 9.4 5.7 1.6 -4.9
+      -7.2 -0.4 -2.1 7.5 10.5 12.8 12.8 13.1 8.3 4.3 -0.0 0.0
+      -4.0 -3.2 0.6 5.4 8.4 12.4 15.9 12.2 14.2 3.8 2.6 1.1
+      -5.7 -3.5 0.4 7.5 8.9 15.8 14.2 13.2 9.7 4.2 2.5 -2.8
+      -4.4 -2.4 2.5 6.4 7.8 10.8 16.9 14.7 12.7 5.4 3.3 -0.0
+      -5.3 -0.4 0.6 4.4 10.3 13.3 16.2 15.7 6.5 6.3 -0.8 -3.3
+      -0.7 -2.5 -0.9 3.2 11.8 13.2 12.2 11.0 6.7 4.6 2.0 -4.7
+      -5.6 -0.7 -2.6 2.1 6.4 13.5 15.3 15.3 9.3 3.8 4.8 -2.6
+      -3.8 -4.7 -2.8 3.0 9.1 15.4 16.6 12.3 14.4 5.0 -0.6 0.3
+      -2.5 -1.6 -1.1 7.8 10.4 14.1 14.7 12.4 8.5 5.2 0.4 -1.2
+      -5.5 -2.0 3.2 3.5 9.2 12.1 13.8 15.3 8.4 4.7 2.4 -1.6
+      -3.2 -1.1 0.9 1.1 9.7 14.5 14.5 11.5 9.2 5.1 3.3 -1.9
+      -1.0 -2.3 2.2 7.0 7.7 11.3 13.4 14.8 7.9 4.9 -1.1 -4.4
+      """),
+  ]
+}

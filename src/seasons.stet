@@ -83,24 +83,24 @@ fn variance_of(season: Series, quarters: [Quarter]) -> F64 {
   max(max(noise_in(of_means), floor), min_deviation.powi(2))
 }
 
-// How far a quarter is above the median of the three years around it.
-fn excess_at(quarters: [Quarter], at: Int) -> F64 {
-  if quarters.size < 3 { return 0.0 }
-  first = (at - 1).clamp(0, quarters.size - 3)
-  (a, b, c) = (quarters[first].mean, quarters[first + 1].mean, quarters[first + 2].mean)
-  quarters[at].mean - c.clamp(min(a, b), max(a, b))
+// How far a quarter is above the median of this many years around it.
+fn excess_at(quarters: [Quarter], at: Int, years: Int) -> F64 {
+  if quarters.size < years { return 0.0 }
+  first = (at - years / 2).clamp(0, quarters.size - years)
+  around = quarters[first..first + years].map(quarter => quarter.mean)
+  quarters[at].mean - around.sorted_by(mean => mean)[years / 2]
 }
 
 // The excess of a quarter that's odd by itself. If the one before or after it is off in the same
-// way, that may be a jump in all seasons that's undone a year or so later.
+// way, that may be a jump in all seasons that's undone within two years.
 fn odd_excess(quarters: [List<Quarter>], season: Int, at: Int, variance: F64) -> F64? {
   own = quarters[season][at]
-  excess = excess_at(quarters[season], at)
+  excess = excess_at(quarters[season], at, 3)
   if excess.powi(2) * own.count() <= odd_errors.powi(2) * variance { return none }
   for number in [own.number - 1, own.number + 1] {
     beside = quarters[number.floor_mod(4)]
     found = beside.find_where(quarter => quarter.number == number) else continue
-    if excess_at(beside, found) / excess > 0.5 { return none }
+    if excess_at(beside, found, 5) / excess > 0.5 { return none }
   }
 
   excess

@@ -28,6 +28,11 @@ pub type Series {
 // standard error.
 pub data Shift { size: F64, score: F64, variance: F64 }
 
+// The square of the difference between two shifts, in its standard errors.
+pub fn Shift.score_against(self, other: Shift) -> F64 {
+  (@size - other.size).powi(2) / (@variance + other.variance)
+}
+
 pub fn Series.new(take points: List<Point>) -> Series {
   var anomalies = anomalies_of(points)
 

@@ -3,7 +3,8 @@
 import arrays
 import ./differences { Point }
 import ./records { Month }
-import ./scores { Directions, OneSize, Run, Scores }
+import ./scores { Directions, FourSizes, OneSize, Run, Scores }
+import ./seasons
 import ./series { Series }
 
 // Noise alone reaches this score somewhere in about one century-long series in twenty.
@@ -64,6 +65,19 @@ pub fn find(series: Series, known: [Month] = [], needed_score: F64 = min_score) 
   Search { points: series.points, scores: OneSize(series) }.steps(known, needed_score)
 }
 
+// Returns the steps that differ by season, and then those that `find` sees between them. Each of
+// those stretches has a yearly cycle of its own, which would otherwise pass for noise or for steps.
+pub fn find_by_season(take points: List<Point>, known: [Month] = []) -> List<Step> {
+  split = seasons.split(points)
+  var steps = Search { points, scores: FourSizes(points, split) }.steps(known, min_score)
+  for month in reverse steps.map(step => step.month).sorted() {
+    later = points.split_off(points.partition_point(point => point.month < month))
+    steps += find(Series(later), known)
+  }
+
+  steps + find(Series(points), known)
+}
+
 fn Search.steps(self, known: [Month], needed_score: F64) -> List<Step> {
   var bounds = @divide()
   @prune(edit bounds, needed_score)
@@ -73,8 +87,9 @@ fn Search.steps(self, known: [Month], needed_score: F64) -> List<Step> {
     is_drift = @is_drift(bounds[i - 1..i + 2])
       or (i >= 2 and @is_drift(bounds[i - 2..i + 2]))
       or (i + 3 <= bounds.size and @is_drift(bounds[i - 1..i + 3]))
-    if not is_drift {
-      steps.push(@step(Run { start: bounds[i - 1], end: bounds[i + 1] }, bounds[i]))
+    if not is_drift
+        and @step(Run { start: bounds[i - 1], end: bounds[i + 1] }, bounds[i]) is some(step) {
+      steps.push(step)
     }
   }
 
@@ -176,7 +191,7 @@ fn Search.prune(self, edit bounds: List<Int>, needed_score: F64) {
   }
 }
 
-fn Search.step(self, run: Run, at: Int) -> Step {
+fn Search.step(self, run: Run, at: Int) -> Step? {
   score = @scores.score(run, at)
   var first = at, last = at
   for other in run.start + 1..run.end {
@@ -188,13 +203,19 @@ fn Search.step(self, run: Run, at: Int) -> Step {
   @step_between(run, first, at, last)
 }
 
-fn Search.step_between(self, run: Run, first: Int, at: Int, last: Int) -> Step {
+fn Search.step_between(self, run: Run, first: Int, at: Int, last: Int) -> Step? {
+  directions = try @scores.directions(run, at)
+
+  // The step is dated by the first reading that shows it.
+  shown =
+    at + try @points[at..].find_where(point => directions[Int(records.season_of(point.month))] != 0)
+  end = max(last, shown)
   Step {
-    month: @points[at].month,
+    month: @points[shown].month,
     earliest: @points[first - 1].month + 1,
-    latest: @points[last].month,
-    has_gap: has_gap(@points[first - 1..last + 1]),
-    directions: @scores.directions(run, at),
+    latest: @points[end].month,
+    has_gap: has_gap(@points[first - 1..end + 1]),
+    directions,
     score: @scores.score(run, at),
   }
 }

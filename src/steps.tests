@@ -1,6 +1,6 @@
 import ./differences { Point }
 import ./records { Temperature }
-import ./synthetic { difference, step_at }
+import ./synthetic { difference, seasonal_step, step_at }
 
 fn Step.is_rise(self) -> Bool {
   expect @directions == [1; 4] or @directions == [-1; 4]
@@ -98,4 +98,55 @@ test "any series gives steps in order, inside their own dates" (runs: List<(u8, 
   steps = find(Series(points))
   expect steps.map(step => step.month).is_sorted()
   expect steps.all(step => step.earliest <= step.month <= step.latest)
+}
+
+test "without noise, a step in some seasons is dated by the first reading that shows it" {
+  (sizes, start, first, directions) = each<([F64; 4], Int, Int, Directions)>(
+    ([-1.0, 0.0, 1.0, 0.0], 300, 300, [-1, 0, 1, 0]),
+    ([-1.0, 0.0, 1.0, 0.0], 302, 305, [-1, 0, 1, 0]),
+    ([0.0, 0.0, 1.0, 0.0], 297, 305, [0, 0, 1, 0]),
+    ([0.0, 0.0, -8.0, 0.0], 307, 307, [0, 0, -1, 0]),
+  )
+  [step] = find_by_season(difference(0, 600, 0.0, m => seasonal_step(start, sizes, m)))
+    else panic("there's one")
+  expect step.month == first and step.directions == directions and step.fits(start)
+}
+
+test "a small step with one size is found beside a large one in summer" {
+  points =
+    difference(1, 600, 0.2, m => seasonal_step(500, [0.0, 0.0, 4.0, 0.0], m) + step_at(200, 0.4, m))
+  [summer, small] = find_by_season(points) else panic("there are two")
+  expect summer.month == 509 and small.fits(200) and small.is_rise()
+}
+
+test "steps that have one size are found just as they are without seasons" {
+  end = 200 + each(3..30)
+  points = difference(each(0..3), 600, 0.2, m => step_at(200, 2.0, m) - step_at(end, 2.0, m))
+  expect find_by_season(points) == find(Series(points))
+}
+
+// How many of 200 noisy centuries with this signal have a step that differs by season.
+fn count_seasonal(signal: fn(Month) -> F64) -> Int {
+  List.filled_by(200, seed => difference(seed, 1200, 0.4, signal)).count(points => {
+    find_by_season(points).any(step => step.directions != [1; 4] and step.directions != [-1; 4])
+  })
+}
+
+test "noise, or a drift in summer, seldom makes a step that differs by season" {
+  expect count_seasonal(_ => 0.0) <= 10
+  expect count_seasonal(m => seasonal_step(0, [0.0, 0.0, F64(m) / 1200.0, 0.0], m)) <= 50
+}
+
+test "any series gives steps by season that are inside their own dates" (
+  runs: List<(u8, Temperature, Temperature)>,
+) {
+  var points = List<Point>(), month = 0
+  for (length, winter, summer) in runs {
+    for _ in 0..length % 64 {
+      month += 1 + length / 128 * (month % 5)
+      points.push(Point { month, value: if month % 12 < 6 { winter } else { summer } })
+    }
+  }
+
+  expect find_by_season(points, [50, 55]).all(step => step.earliest <= step.month <= step.latest)
 }

@@ -164,6 +164,5 @@ pub fn Suspect.measure(
 // How much more a neighbor sees one season rise than another, or zero if that isn't clear.
 pub fn compare(first: Finding, second: Finding) -> Degrees {
   (some(a), some(b)) = (first.shift, second.shift) else return 0
-  if (a.size - b.size).powi(2) < min_contrast_score * (a.variance + b.variance) { return 0 }
-  to_degrees(a.size - b.size)
+  if a.score_against(b) >= min_contrast_score { to_degrees(a.size - b.size) } else { 0 }
 }

@@ -101,6 +101,14 @@ pub fn steady(take stations: List<Station>) -> List<Station> {
   stations
 }
 
+pub fn add_signal(edit station: Station, signal: fn(Month) -> F64) {
+  station.record = Record {
+    readings: station.record.readings.map(each => {
+      Reading { ..each, temperature: each.temperature + degrees(signal(each.month)) }
+    }),
+  }
+}
+
 pub fn mistype(edit station: Station, month: Int, error: Int) {
   station.record = Record {
     readings: station.record.readings.map(each => {
