@@ -1,6 +1,7 @@
 // The rule that decides whether a station has a break. Only this module can make a Break, and only
 // a Break can change a reading, so no slip in the statistics can get around this rule.
-import ./records { Degrees, Month, Season, season_of }
+import arrays
+import ./records { Degrees, Month, Moved, Season, season_of }
 
 // One pair can't tell which of its two stations moved.
 pub type MinSupport = Int where it >= 2
@@ -38,6 +39,13 @@ spec fn are_in_order(parts: [Part]) -> Bool {
 }
 
 pub fn Break.is_seasonal(self) -> Bool { @parts[0].season is not none }
+
+pub fn Break.moved(self) -> Moved {
+  arrays.map(
+    [0, 1, 2, 3],
+    at => @parts.any(part => part.season is none or part.season == Season.all[at]),
+  )
+}
 
 // How much the break moves a reading of this earlier month.
 pub fn Break.size_for(self, month: Month) -> Degrees {

@@ -74,9 +74,9 @@ fn settle(
     is_upheld(history, station, stations, neighbors[station], suspected)
   }
 
-  // Dismissing a suspect changes the measurements around it, so the station and its neighbors
-  // are heard again, until none is dismissed.
-  var hearings = List.filled(stations.size, Hearing { confirmed: [], weakest_failure: none })
+  // Dismissing or moving a suspect changes the measurements around it, so the station and its
+  // neighbors are heard again, until nothing changes.
+  var hearings = List.filled(stations.size, Hearing { confirmed: [], revised: none })
   everyone: List<Size> = List.filled_by(stations.size, station => station)
   var pending = everyone
   while not pending.is_empty() {
@@ -97,7 +97,7 @@ fn settle(
     // Each station is still to be heard, or else its last hearing stands.
     invariant every at, hearing in hearings {
       pending.has(at)
-        or (hearing.weakest_failure is none
+        or (hearing.revised is none
           and is_upheld(hearing.confirmed, at, stations, neighbors[at], suspected))
     }
 
@@ -128,23 +128,23 @@ fn settle(
 
       invariant every at, hearing in hearings {
         pending[i..].has(at)
-          or hearing.weakest_failure is not none
+          or hearing.revised is not none
           or is_upheld(hearing.confirmed, at, stations, neighbors[at], heard_among)
       }
 
-      // Only a station whose hearing failed in this round has lost a suspect.
+      // Only a station whose hearing revised them in this round has other suspects.
       invariant every at, hearing in hearings {
         identical(suspected[at], heard_among[at])
-          or (hearing.weakest_failure is not none and not pending[i..].has(at))
+          or (hearing.revised is not none and not pending[i..].has(at))
       }
 
       hearings[station] = heard[i]
-      if heard[i].weakest_failure is some(failed) { suspected[station].retain(s => s != failed) }
+      if heard[i].revised is some(revised) { suspected[station] = revised }
     }
 
     pending = everyone.filter(station => {
-      hearings[station].weakest_failure is not none
-        or neighbors[station].any(neighbor => hearings[neighbor].weakest_failure is not none)
+      hearings[station].revised is not none
+        or neighbors[station].any(neighbor => hearings[neighbor].revised is not none)
     })
   }
 
@@ -373,8 +373,9 @@ fn question_by_season(
   })
 }
 
-// Only the weakest failure is dismissed in a round, since it may be why the others failed.
-type Hearing { confirmed: List<Break>, weakest_failure: Suspect? }
+// `revised` has the station's suspects for the next round, if one was dismissed or given a new
+// date.
+type Hearing { confirmed: List<Break>, revised: List<Suspect>? }
 
 fn hear(
   station: Size,
@@ -387,8 +388,13 @@ fn hear(
 ) -> Hearing {
   require station < stations.size, suspected.size == stations.size
   claim is_supported(result.confirmed, station, groups, min_support)
-  claim if result.weakest_failure is none {
+  claim if result.revised is none {
     is_upheld(result.confirmed, station, stations, neighbors, suspected)
+  }
+
+  claim if result.revised is some(revised)
+      and are_apart(suspected[station], stations[station].record) {
+    are_apart(revised, stations[station].record)
   }
 
   // A group counts once against a break, just as it does for one.
@@ -438,5 +444,11 @@ fn hear(
     }
   }
 
-  Hearing { confirmed, weakest_failure: failures.min_by(suspect => suspect.score) }
+  // Only the weakest failure is dismissed in a round, since it may be why the others failed.
+  revised = match failures.min_by(suspect => suspect.score) {
+    some(failed) => some(suspected[station].filter(suspect => suspect != failed))
+    none => suspects.redate(suspected[station], stations[station], confirmed)
+  }
+
+  Hearing { confirmed, revised }
 }

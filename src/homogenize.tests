@@ -463,12 +463,12 @@ fn plain_settle(
       stations.size,
       at => hear(at, stations, separate(stations), neighbors[at], suspected, 2),
     )
-    if hearings.all(hearing => hearing.weakest_failure is none) {
+    if hearings.all(hearing => hearing.revised is none) {
       return hearings.map(hearing => hearing.confirmed)
     }
 
     for at, hearing in hearings {
-      suspected[at].retain(each => hearing.weakest_failure != each)
+      if hearing.revised is some(revised) { suspected[at] = revised }
     }
   }
 }
@@ -578,4 +578,26 @@ test "copies have one voice in each season, and one that's excused has none" {
   [found] = seasonal_search(stations) else panic("there's one break")
   expect found.parts.map(part => part.supporters.keys())
     == [[2, 3, 4, 5], [2, 3, 4, 5], [2, 3, 4, 6], [2, 3, 4, 5]]
+}
+
+const summer_only = [0.0, 0.0, 1.5, 0.0]
+
+test "a jump in summer is dated by the latest known change that fits, or else in June" {
+  // The last old summer ends with month 175, and the first new one begins with month 185.
+  (known, month) = each<(List<Month>, Int)>(
+    ([], 185),
+    ([175, 186], 185),
+    ([176], 176),
+    ([177, 182, 179], 182),
+    ([178, 185], 185),
+  )
+  var stations = moved_by_season(1, 5, [(0, 180, summer_only)])
+  for change in known { document(edit stations[0], change) }
+  expect outline(seasonal_search(stations)) == ["0 in {month}: jja 1.5"]
+
+  // It makes no difference where among those months the suspect starts.
+  var suspected = List.filled(5, List<Suspect>())
+  suspected[0].push(suspect_at(each(176, 180, 185)))
+  histories = settle(stations, separate(stations), all_pairs(5), edit suspected, 3, by_season: true)
+  expect outline(histories[0]) == ["0 in {month}: jja 1.5"]
 }

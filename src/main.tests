@@ -735,3 +735,14 @@ test "a step in summer that every station shares stays in the records" with scen
     expect_lines(stations, [])
   })
 }
+
+test "a known change dates a jump in summer, and earlier summers move by both breaks"
+    with scenarios {
+  stations = reported.move_and_new_screen()
+  with_network(stations, () => {
+    write_file("changes.csv", "station,month,description\nBrook,1916-03,new screen\n")
+    expect run_command("{seasonal} --changes changes.csv") == printed("2 breaks at 1 of 5", 1)
+    expect_lines(stations, [("1908-01", "all", 1), ("1916-03", "JJA", 1.5)])
+    expect saved("breaks.csv").ends_with(",1916-03 new screen\n")
+  })
+}

@@ -82,6 +82,36 @@ pub fn Station.change_near(self, month: Month) -> KnownChange? {
     .min_by(change => (change.month - month).abs())
 }
 
+// Whether a jump moves each season, in their order.
+pub type Moved = [Bool; 4]
+
+// A jump in only some seasons looks the same at any date from `earliest` to `latest`.
+pub data Dates { earliest: Month, latest: Month }
+
+pub fn Dates.has(self, month: Month) -> Bool { @earliest <= month <= @latest }
+
+// The dates that put each reading of the moved seasons on the same side as `month` does. It's none
+// unless there's such a reading on each side.
+pub fn Record.dates_like(self, month: Month, moved: Moved) -> Dates? {
+  claim if result is some(dates) {
+    dates.has(month)
+      and @readings.any(each => each.month == dates.latest and moved[Int(season_of(each.month))])
+      and every each in @readings {
+        not (moved[Int(season_of(each.month))] and dates.earliest <= each.month < dates.latest)
+      }
+  }
+
+  at = @position(month)
+  before = try @readings[..at].last_where(each => moved[Int(season_of(each.month))])
+  after = try @readings[at..].first_where(each => moved[Int(season_of(each.month))])
+  Dates { earliest: before.month + 1, latest: after.month }
+}
+
+// The latest known change among the dates, or else the first reading that shows the jump.
+pub fn Station.best_of(self, dates: Dates) -> Month {
+  @changes.map(change => change.month).filter(month => dates.has(month)).max() else dates.latest
+}
+
 pub fn parse_month(text: Str) -> Month? {
   date = try time.YearMonth.parse(text)
   date.year * 12 + date.month - 1

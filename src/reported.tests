@@ -635,3 +635,144 @@ pub fn winters_down_summers_up() -> List<Station> {
       """),
   ]
 }
+
+// Brook rises by a degree in 1908-01, and its summers by 1.5 more from 1916 on.
+pub fn move_and_new_screen() -> List<Station> {
+  [
+    station("Ashby", 45.001, 0.464, """
+      3.6 3.5 4.6 10.5 17.3 18.8 21.5 18.0 15.4 11.4 6.3 2.8
+      0.9 -0.1 8.0 12.4 18.4 21.8 20.1 21.3 17.7 11.7 8.0 2.7
+      1.5 2.2 4.6 9.9 15.7 18.8 19.9 17.1 14.0 9.8 4.7 1.7
+      2.8 3.3 7.8 10.7 15.3 21.4 18.2 19.2 15.4 10.3 7.3 3.9
+      0.5 4.9 5.3 9.8 16.0 18.8 22.5 20.0 19.5 11.5 6.5 3.7
+      2.8 4.3 7.3 9.6 17.0 20.3 21.5 20.2 15.8 13.5 7.1 2.0
+      0.8 1.1 7.1 11.1 19.3 19.6 21.6 21.0 17.7 12.0 7.8 1.9
+      2.8 3.3 6.0 11.7 13.0 21.1 20.3 20.2 15.3 9.9 5.8 2.8
+      1.9 3.6 5.2 12.8 17.7 20.7 22.3 17.8 15.6 10.0 4.1 2.6
+      3.1 4.5 4.8 8.1 15.2 21.4 22.9 18.4 17.5 11.6 7.3 2.9
+      2.3 4.0 3.8 9.9 15.2 20.3 24.4 16.6 15.3 12.8 7.0 1.1
+      2.6 4.2 7.6 11.1 15.4 19.1 21.0 19.7 15.6 13.2 4.4 2.6
+      4.3 3.3 5.5 8.6 19.4 17.8 23.5 19.7 15.3 10.9 8.7 5.2
+      3.9 2.2 9.4 9.8 15.0 19.5 21.7 19.5 18.4 13.6 5.5 2.4
+      2.9 2.7 5.0 13.2 16.0 17.8 19.0 19.0 15.8 11.4 5.7 3.4
+      3.0 1.8 7.8 10.6 16.1 20.3 21.5 18.2 18.9 14.0 8.4 3.8
+      4.2 -0.5 5.9 9.9 13.6 19.7 21.8 24.4 16.3 11.3 7.4 4.0
+      2.4 3.3 7.4 13.6 15.8 23.3 22.4 21.1 17.6 12.8 6.5 5.2
+      3.5 3.5 7.1 12.5 18.1 16.2 20.3 20.5 15.8 12.4 8.0 3.4
+      2.6 3.2 3.8 13.0 13.1 19.2 22.0 20.9 17.6 11.6 5.7 4.8
+      1.1 4.6 6.6 12.6 16.4 18.9 19.8 23.1 15.7 12.8 6.5 1.8
+      4.9 4.2 5.6 11.7 15.7 20.7 19.5 17.7 17.6 14.3 5.4 2.2
+      2.5 7.9 7.5 14.7 18.3 18.6 21.6 18.0 15.4 12.9 9.0 4.0
+      2.6 2.2 6.8 12.5 17.0 20.4 20.1 20.6 16.8 10.7 7.2 4.6
+      5.5 1.6 5.7 9.6 15.8 19.7 19.4 19.9 17.1 12.3 6.3 3.5
+      """),
+    station("Brook", 45.135, 0.413, """
+      3.2 3.7 4.7 10.2 17.5 18.8 21.2 17.7 15.2 11.3 6.1 2.1
+      0.8 -0.2 7.8 11.8 17.9 21.9 20.2 21.3 18.0 11.7 7.9 2.3
+      1.4 2.1 4.3 10.2 15.8 18.7 20.2 17.3 14.1 9.8 4.7 1.3
+      2.6 3.2 7.9 10.3 15.1 21.5 18.2 19.3 15.2 10.3 7.2 3.8
+      -0.0 4.8 5.0 9.7 15.6 18.8 22.6 20.0 19.6 11.7 6.1 3.6
+      2.9 4.1 7.4 9.5 16.7 20.2 21.3 20.2 15.7 13.8 7.3 2.3
+      0.5 1.0 7.1 11.0 18.9 19.7 21.7 20.9 17.7 12.1 7.5 1.4
+      2.4 3.0 5.9 11.5 13.0 21.2 20.3 20.5 15.3 10.0 5.6 2.2
+      2.8 4.4 6.1 13.7 19.0 21.9 23.0 18.4 16.6 11.0 5.1 3.3
+      4.2 5.1 5.7 8.9 16.3 22.1 24.0 18.8 18.5 12.1 8.2 3.8
+      3.2 4.7 4.8 10.9 16.0 21.6 25.4 17.8 16.1 13.6 8.2 1.9
+      3.1 4.9 8.9 11.7 16.0 20.0 22.0 20.5 16.9 14.1 5.4 3.8
+      4.9 4.4 6.5 9.7 20.4 18.7 24.6 20.5 15.7 11.8 9.6 6.1
+      4.4 2.8 10.1 10.4 16.1 20.8 22.5 21.0 19.3 14.7 5.9 3.1
+      4.0 3.7 5.6 14.0 17.4 19.1 20.0 19.9 16.5 12.4 6.4 3.9
+      4.2 2.8 8.5 11.1 17.3 21.1 22.4 19.2 19.7 15.0 9.6 4.1
+      5.1 0.5 6.7 10.6 14.6 22.7 24.7 27.3 17.0 12.5 8.5 4.9
+      3.5 4.2 8.2 14.7 16.3 25.5 24.8 23.1 18.6 13.9 7.5 6.1
+      4.7 4.0 8.3 13.7 19.2 18.6 23.2 22.8 16.7 13.4 8.6 3.9
+      3.2 4.4 4.7 14.0 14.3 21.4 24.5 23.7 18.5 12.6 6.5 5.8
+      2.1 5.4 7.4 13.6 17.2 21.6 21.9 25.4 16.5 13.5 7.3 2.7
+      5.5 5.3 6.9 12.6 16.8 23.0 22.3 20.2 18.4 15.2 6.6 3.2
+      3.6 8.8 8.4 15.6 19.4 21.3 23.9 20.2 16.2 13.5 10.0 4.7
+      3.7 3.3 7.5 13.1 18.0 22.8 22.7 23.4 18.0 11.6 8.2 5.1
+      6.2 2.5 6.4 10.3 17.0 21.9 21.8 22.2 17.7 13.0 7.2 4.6
+      """),
+    station("Colne", 45.597, 0.154, """
+      3.8 4.0 4.5 9.0 15.5 16.0 18.2 14.8 13.7 10.0 5.7 2.8
+      1.1 0.1 7.3 10.8 15.8 18.9 17.1 18.4 15.6 10.2 7.9 2.8
+      1.5 1.9 3.7 8.8 13.8 16.0 16.8 14.3 12.3 8.3 4.1 1.8
+      2.9 3.1 7.2 9.1 12.5 19.0 15.1 16.4 13.6 9.0 6.4 4.1
+      0.6 5.0 4.8 8.2 13.1 16.1 19.6 17.3 17.6 10.2 5.9 3.8
+      3.9 4.2 6.7 8.5 15.0 17.4 18.2 17.1 13.5 12.1 6.4 2.2
+      1.0 1.6 6.7 9.6 16.8 16.9 18.9 18.2 15.5 10.6 6.9 1.9
+      2.8 3.5 5.4 9.9 10.6 18.5 16.8 17.2 13.0 8.6 5.4 3.1
+      2.4 3.5 4.7 11.7 15.6 18.4 19.0 14.6 13.5 8.9 3.5 2.4
+      3.8 4.5 4.3 6.4 13.0 18.4 19.6 14.8 14.8 10.1 6.7 2.9
+      3.1 3.7 3.6 8.9 12.9 17.8 21.1 13.7 12.9 11.1 6.8 1.4
+      2.7 4.4 7.2 9.3 13.2 16.1 17.7 16.4 13.6 11.8 4.3 3.3
+      4.5 3.8 4.9 7.0 17.1 14.6 20.4 16.8 12.8 9.2 8.0 4.8
+      3.9 2.3 8.8 8.2 13.0 17.2 18.6 17.2 16.1 12.3 5.1 2.5
+      3.8 3.1 4.4 12.0 14.2 15.2 16.1 16.0 13.4 10.1 4.8 3.2
+      3.4 2.3 7.1 8.8 13.7 17.7 18.5 15.9 16.7 12.6 7.9 3.7
+      4.5 -0.6 5.3 8.1 11.6 17.6 19.1 21.9 14.2 10.2 6.7 4.4
+      2.8 3.6 6.5 12.2 12.9 20.2 19.2 18.1 15.6 11.4 6.2 5.7
+      4.4 3.3 6.6 11.8 15.9 13.5 17.6 17.5 13.6 10.6 7.3 3.1
+      2.8 3.5 3.3 11.6 10.9 16.2 19.1 18.4 15.3 10.2 5.2 5.0
+      1.2 5.0 5.8 11.2 14.3 16.0 16.4 20.6 13.2 11.6 6.0 1.8
+      4.9 4.2 5.5 9.8 13.7 18.0 16.5 14.7 14.9 13.0 5.0 2.1
+      3.1 7.9 7.1 13.1 16.7 15.6 18.2 14.9 13.0 11.6 8.6 3.9
+      3.2 2.1 6.2 10.5 14.5 17.2 17.0 18.3 14.5 9.3 6.5 4.7
+      5.9 1.7 5.1 7.5 13.7 16.8 16.0 16.7 14.6 10.8 6.0 3.6
+      """),
+    station("Denby", 45.75, 0.123, """
+      6.3 6.7 7.0 11.8 18.3 18.7 21.0 17.7 16.1 12.6 8.3 5.3
+      3.7 2.5 10.0 13.1 18.3 21.9 20.0 21.2 18.4 12.9 10.4 5.0
+      4.0 4.8 6.0 11.6 16.3 18.8 19.5 17.1 14.4 10.9 6.7 4.7
+      5.5 5.5 9.9 11.9 15.1 21.6 17.9 19.5 16.0 11.9 9.5 6.7
+      3.2 7.9 7.2 10.8 15.7 18.4 22.1 19.9 20.2 12.7 8.4 6.6
+      6.1 7.0 9.3 11.2 17.6 19.8 20.8 19.8 16.1 15.0 8.8 4.8
+      3.2 4.3 9.4 12.3 20.0 19.7 21.4 20.9 17.7 13.0 9.5 4.5
+      5.7 5.9 7.6 12.6 13.4 21.3 19.5 20.1 15.7 11.1 8.1 5.3
+      5.1 6.1 7.6 14.4 18.3 21.0 21.4 17.3 16.2 11.4 5.8 5.2
+      6.5 7.3 6.7 8.8 16.0 20.8 22.5 17.5 17.1 12.6 9.4 5.1
+      5.6 6.2 6.0 11.2 15.3 20.1 23.7 16.3 15.3 13.8 9.5 3.9
+      5.4 6.7 9.8 11.9 15.5 18.7 20.5 19.4 16.2 14.5 6.7 5.6
+      6.9 6.3 7.2 9.9 19.7 17.7 23.0 19.3 15.6 11.9 10.7 7.5
+      6.9 4.9 11.6 10.5 15.6 19.5 21.5 19.6 18.9 14.9 7.7 5.1
+      6.5 5.8 7.0 14.6 17.1 17.6 18.5 18.7 16.1 12.8 7.2 5.7
+      6.1 4.8 9.9 11.5 16.2 20.0 21.2 18.2 19.1 15.6 10.8 6.2
+      6.9 2.2 7.7 10.9 14.0 20.3 21.6 24.5 16.7 12.7 9.4 6.9
+      5.7 6.1 9.5 15.0 16.0 23.2 21.6 20.7 17.8 14.0 8.7 8.3
+      7.1 6.0 9.2 14.2 18.5 15.8 20.2 19.9 16.2 13.4 9.9 5.6
+      5.3 6.3 5.6 14.3 13.4 18.9 21.7 21.1 17.8 13.0 7.7 7.8
+      3.8 7.6 8.5 13.8 17.4 18.9 19.2 22.9 16.0 14.2 8.6 4.2
+      7.7 7.3 8.1 12.6 16.0 21.1 18.9 17.3 17.8 15.6 7.2 4.6
+      5.8 10.4 9.6 15.9 19.1 18.3 21.0 17.6 15.5 14.3 11.3 6.5
+      6.2 4.9 8.3 13.1 17.4 19.9 19.3 21.0 17.3 11.8 8.9 7.2
+      8.5 4.2 7.7 10.8 16.6 19.3 18.8 19.7 16.9 13.7 8.3 5.6
+      """),
+    station("Eaton", 45.531, 0.152, """
+      5.8 6.1 6.6 11.3 17.6 18.4 20.5 17.3 15.6 11.9 7.9 4.6
+      3.2 2.2 9.8 12.7 17.9 21.3 19.5 20.7 18.0 12.6 9.9 4.8
+      3.6 4.5 5.9 11.0 16.2 18.2 19.2 16.5 14.1 10.7 6.1 4.3
+      5.4 5.2 9.3 11.5 14.6 21.1 17.5 18.6 15.5 11.3 8.7 6.2
+      3.0 7.4 7.0 10.4 15.4 18.1 21.6 19.6 19.6 12.3 8.0 6.1
+      5.5 6.8 8.6 10.5 17.2 19.4 20.3 19.5 15.5 14.3 8.9 4.2
+      3.4 3.9 9.2 12.1 19.6 19.1 20.9 20.7 17.5 12.8 9.0 3.9
+      5.2 5.5 7.7 11.9 12.8 20.9 19.3 19.8 15.4 10.5 7.4 5.0
+      4.2 5.7 6.9 13.5 17.8 20.3 21.2 16.9 15.9 11.0 5.6 4.6
+      6.1 7.1 6.5 8.7 15.4 20.5 21.6 17.0 17.1 11.9 9.0 5.1
+      5.2 6.2 5.6 11.1 15.0 20.1 23.0 16.0 15.0 13.2 9.2 3.5
+      4.7 6.5 9.5 11.8 15.3 18.3 20.0 18.8 15.8 14.0 6.3 5.2
+      6.5 6.1 7.3 9.4 19.2 16.8 22.8 19.1 15.0 11.6 10.4 7.0
+      6.5 4.3 11.1 10.7 15.1 19.0 20.9 19.0 18.6 14.1 7.1 4.7
+      5.8 5.0 6.3 14.2 16.3 17.4 18.4 18.5 15.4 12.4 6.9 5.2
+      5.8 4.3 9.3 11.0 16.0 19.7 20.7 18.1 19.0 15.1 10.0 5.9
+      6.7 1.8 7.3 10.6 13.8 19.4 21.4 24.2 16.5 12.6 9.5 6.4
+      5.1 5.6 8.9 14.5 15.3 22.6 21.0 20.0 17.6 13.8 8.2 8.0
+      6.5 5.9 9.0 13.5 18.0 15.3 19.6 19.4 16.0 13.0 9.5 5.2
+      4.7 5.3 5.1 13.6 13.1 18.5 21.2 20.7 17.4 12.4 7.6 7.6
+      3.5 7.0 7.9 13.2 16.6 18.3 18.6 22.3 15.6 13.7 8.5 3.9
+      7.0 6.6 7.9 12.3 15.9 20.4 18.7 17.1 17.4 15.2 7.2 4.0
+      5.4 10.2 9.3 15.4 18.7 18.0 20.5 16.8 15.1 14.0 10.8 6.3
+      5.5 4.3 8.4 12.9 16.9 20.0 18.9 20.9 16.7 11.5 8.6 6.9
+      8.0 3.6 7.2 10.1 16.0 18.8 18.2 19.2 16.9 13.2 7.7 5.6
+      """),
+  ]
+}

@@ -1,6 +1,7 @@
 // A suspect is a break that hasn't been confirmed yet. This measures one against a neighbor.
 import ./blame { Charge }
-import ./records { Degrees, Month, Record, Season, to_degrees }
+import ./breaks { Break }
+import ./records { Degrees, Month, Record, Season, Station, to_degrees }
 import ./series { Series, Shift }
 import ./steps
 
@@ -72,6 +73,53 @@ pub spec fn are_apart(suspects: [Suspect], record: Record) -> Bool {
       record.position(suspects[j].last) + 12 <= record.position(suspect.first)
     }
   }
+}
+
+// Returns a station's suspects with each break that's sized by season at the best of the dates that
+// its readings can't tell apart, or none if none moves. A suspect only moves forward or onto a
+// known change, and from there only to a later one, so moving comes to an end.
+pub fn redate(suspects: [Suspect], station: Station, confirmed: [Break]) -> List<Suspect>? {
+  claim if result is some(revised) and are_apart(suspects, station.record) {
+    are_apart(revised, station.record)
+  }
+
+  var revised = copy suspects, is_changed = false
+  for i, suspect in suspects {
+    invariant revised.size == suspects.size
+    invariant if are_apart(suspects, station.record) { are_apart(revised, station.record) }
+
+    found = confirmed.first_where(each => each.month == suspect.month and each.is_seasonal())
+      else continue
+    dates = station.record.dates_like(suspect.month, found.moved()) else continue
+    moved = suspect.at(station.best_of(dates))
+    if moved.month != suspect.month
+        and moved.has_room(station.record, revised[..i], revised[i + 1..]) {
+      revised[i] = moved
+      is_changed = true
+    }
+  }
+
+  if is_changed { revised } else { none }
+}
+
+// The same suspect at another date. An end of its span that was at the old date goes with it.
+fn Suspect.at(self, month: Month) -> Suspect {
+  Suspect {
+    ..self,
+    month,
+    first: if @first == @month { month } else { min(@first, month) },
+    last: if @last == @month { month } else { max(@last, month) },
+  }
+}
+
+fn Suspect.has_room(self, record: Record, earlier: [Suspect], later: [Suspect]) -> Bool {
+  not @is_at_edge(record)
+    and earlier.all(
+      other => record.position(@first) - record.position(other.last) >= min_level_readings
+    )
+    and later.all(
+      other => record.position(other.first) - record.position(@last) >= min_level_readings
+    )
 }
 
 pub fn Suspect.is_at_edge(self, record: Record) -> Bool {

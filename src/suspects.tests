@@ -122,3 +122,19 @@ test "a neighbor sees that two seasons differ only if that's clear of their nois
     and compare(seen[0], seen[1]) == 0
   expect compare(seen[2], Finding {}) == 0
 }
+
+test "a break gets a new date only if it keeps twelve readings from the others and the ends" {
+  // It's in the summers from month 101 on, and a change is known in month 92.
+  summers: List<breaks.Testimony> = [Map(), Map(), Map.of_pairs([(1, 1), (2, 1)]), Map()]
+  found = breaks.confirm_by_season(0, 97, summers, 2) else panic("both agree")
+  var station = copy network(1, 1, 240, (_, _) => 0.0)[0]
+  expect redate([at(97), at(113)], station, [found]) == [at(101), at(113)]
+  expect redate([at(97), at(112)], station, [found]) is none
+
+  station.changes.push(records.KnownChange { month: 92, description: "" })
+  expect redate([at(80), at(97)], station, [found]) == [at(80), at(92)]
+  expect redate([at(81), at(97)], station, [found]) is none
+
+  synthetic.keep_months(edit station, month => month >= 81)
+  expect redate([at(97)], station, [found]) is none
+}
