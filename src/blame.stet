@@ -1,9 +1,10 @@
 // Decides which station of a pair caused a step. A station that moves leaves a step in all of its
 // pairs, and each of its neighbors has a step in just one. So the station that's common to the most
 // steps is blamed for them, and those can't then count against anyone else.
+import arrays
 import parallel
 import ./breaks { MinSupport }
-import ./records { Month, Station }
+import ./records { Month, Moved, Station, all_year }
 import ./steps { Step }
 
 // Two pairs that date a step this many months apart may still have seen the same one.
@@ -106,10 +107,31 @@ fn is_dated_by(known: Month, median: Month, steps: [Step]) -> Bool {
   judges.is_empty() or 2 * judges.count(step => step.fits(known)) > judges.size
 }
 
+fn agreed_seasons(voters: [Sighting]) -> Moved {
+  arrays.map([0, 1, 2, 3], season => {
+    2 * voters.count(voter => voter.step.directions[season] != 0) > voters.size
+  })
+}
+
+// Of the steps' dates, the one that fits the most of them, and is nearest to the median. For a jump
+// in one season, a single doubtful reading puts a pair's date out by most of a year.
+fn best_fitting_month(steps: [Step]) -> Month {
+  median = median_month(steps)
+  steps
+      .map(step => step.month)
+      .max_by(month => (steps.count(step => step.fits(month)), -(month - median).abs()))
+    else median
+}
+
 // The median of the voters' dates, unless a known change dates the break.
 fn agreed_month(station: Station, voters: [Sighting]) -> Month {
   steps = voters.map(voter => voter.step)
-  median = median_month(steps)
+  median = if agreed_seasons(voters) == all_year {
+    median_month(steps)
+  } else {
+    best_fitting_month(steps)
+  }
+
   station.changes
       .map(change => change.month)
       .filter(month => is_dated_by(month, median, steps))

@@ -85,3 +85,9 @@ test "steps vote together if most of the seasons that both move go the same way"
   )
   expect blamed([(0, 1, [summer]), (0, 2, [summer]), (0, 3, [third])])[0].size == Int(is_blamed)
 }
+
+test "a step in summer gets the date that fits the most pairs, and not their median" {
+  sure = Step { ..rise(113), earliest: 104, directions: [0, 0, 1, 0] }
+  doubtful = Step { ..sure, month: 103, earliest: 103 }
+  expect blamed([(0, 1, [doubtful]), (0, 2, [doubtful]), (0, 3, [sure])])[0] == [113]
+}

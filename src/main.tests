@@ -746,3 +746,24 @@ test "a known change dates a jump in summer, and earlier summers move by both br
     expect saved("breaks.csv").ends_with(",1916-03 new screen\n")
   })
 }
+
+test "a season needs its own supporters, and a copy isn't another" with scenarios {
+  stations = reported.few_earlier_summers()
+  stderr = "{copies_warning}Colne, Colne2\n"
+  with_network(stations, () => {
+    expect run_command("{command}-of-three --seasonal")
+      == CommandResult { ..printed("0 breaks at 0 of 5", 0), stderr }
+    expect run_command("{seasonal} --min-support 2")
+      == CommandResult { ..printed("1 break at 1 of 5", 1), stderr }
+    expect_lines(stations, [("1910-06", "JJA", 1.5)])
+    expect saved_log()[0].steps.keys() == ["Ashby", "Colne"]
+  })
+}
+
+test "a wild reading, one odd summer and noisy winters aren't breaks" with scenarios {
+  stations = reported.odd_but_sound()
+  with_network(stations, () => {
+    expect run_command(seasonal) == printed("0 breaks at 0 of 5", 0)
+    expect_lines(stations, [])
+  })
+}

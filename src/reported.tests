@@ -4,10 +4,12 @@ import ./synthetic { keep_months }
 
 fn station(id: Str, latitude: Latitude, longitude: Longitude, years: Str) -> Station {
   cells = years.words().list()
-  readings = List.filled_by(cells.size, i => Reading {
-    month: 1900 * 12 + i,
-    temperature: records.parse_temperature(cells[i]) else panic("that's a temperature"),
-  })
+  var readings = List<Reading>()
+  for i, cell in cells {
+    if cell == "NA" { continue }
+    temperature = records.parse_temperature(cell) else panic("that's a temperature")
+    readings.push(Reading { month: 1900 * 12 + i, temperature })
+  }
 
   Station { id, place: Place { latitude, longitude }, record: Record { readings } }
 }
@@ -773,6 +775,217 @@ pub fn move_and_new_screen() -> List<Station> {
       5.4 10.2 9.3 15.4 18.7 18.0 20.5 16.8 15.1 14.0 10.8 6.3
       5.5 4.3 8.4 12.9 16.9 20.0 18.9 20.9 16.7 11.5 8.6 6.9
       8.0 3.6 7.2 10.1 16.0 18.8 18.2 19.2 16.9 13.2 7.7 5.6
+      """),
+  ]
+}
+
+// Brook's summers rise by 1.5 degrees in 1910. Denby has none before then, and Colne2 is a copy.
+pub fn few_earlier_summers() -> List<Station> {
+  stations: List<Station> = [
+    station("Ashby", 45.18, 0.743, """
+      0.4 2.6 4.0 8.2 11.0 13.4 16.6 14.1 12.6 7.5 2.9 0.7
+      1.1 0.6 3.5 7.9 9.9 14.1 16.3 15.9 13.2 8.7 4.0 0.8
+      -1.9 0.2 3.1 7.4 14.4 15.6 16.9 15.2 10.1 9.2 1.1 1.0
+      1.9 3.8 3.2 7.2 12.4 16.6 12.1 13.3 10.8 6.7 3.0 1.1
+      -0.6 0.4 4.9 6.8 11.6 14.2 13.7 13.6 12.4 8.7 3.3 2.2
+      -0.2 0.7 2.2 9.1 13.6 12.6 15.2 14.4 12.4 6.2 3.6 -1.3
+      -1.0 0.1 3.7 7.7 12.0 15.1 14.2 15.1 11.3 9.4 4.4 1.7
+      0.3 0.9 1.0 7.7 11.5 13.1 15.9 13.1 12.4 8.5 2.6 1.3
+      1.1 1.4 1.9 5.9 9.8 13.7 16.5 13.9 13.8 7.4 2.9 0.7
+      0.7 1.1 4.0 8.7 12.5 12.7 16.0 12.9 12.4 8.5 3.3 3.1
+      -0.2 -0.9 3.2 6.6 12.8 12.5 16.0 13.7 10.8 7.4 4.7 1.7
+      0.4 -0.7 4.4 8.2 12.3 14.7 15.0 14.9 11.2 5.7 3.7 -0.8
+      -0.3 -0.2 2.5 8.0 10.4 14.4 16.9 12.7 11.7 7.5 3.2 3.4
+      -2.2 1.1 3.3 8.4 12.2 14.0 14.5 14.4 9.0 5.8 2.7 0.2
+      -0.6 2.0 5.7 7.5 14.0 14.5 16.7 15.0 10.9 7.5 2.8 -1.4
+      1.3 -0.8 3.5 7.8 13.8 12.9 17.6 13.7 12.2 7.2 5.0 1.8
+      0.2 0.4 4.3 6.6 11.7 13.8 14.5 14.2 12.6 7.1 3.6 0.7
+      0.4 0.9 5.0 7.8 9.6 12.3 14.5 14.4 11.7 7.5 3.3 2.5
+      -1.0 -1.0 4.5 7.7 13.1 13.3 14.8 14.2 13.2 9.6 3.0 3.3
+      -0.5 -0.6 5.5 8.3 10.2 14.1 13.5 15.0 12.3 6.4 3.8 0.3
+      """),
+    station("Brook", 45.704, 0.027, """
+      2.4 5.0 6.7 12.2 16.2 19.9 22.7 19.8 16.9 11.1 5.8 3.1
+      3.0 2.6 6.8 12.0 15.6 19.8 22.7 21.8 17.7 12.8 7.0 2.8
+      0.8 2.2 6.2 11.3 19.9 21.6 23.0 20.8 15.6 13.0 5.4 2.7
+      2.8 5.4 6.1 11.5 16.9 22.3 18.7 18.8 15.6 10.8 6.1 3.1
+      1.3 2.5 7.9 10.9 17.2 20.2 19.6 19.3 17.1 12.8 5.8 4.3
+      1.6 2.5 6.3 12.7 18.6 19.1 21.9 20.4 17.1 10.4 5.8 1.0
+      0.5 2.5 6.5 12.2 16.7 21.2 20.0 20.6 16.5 13.2 7.0 3.9
+      2.3 2.8 4.4 12.2 16.6 19.1 21.9 19.0 17.0 12.1 6.0 3.7
+      2.7 2.9 4.4 10.1 15.0 20.0 22.6 19.6 18.3 11.5 5.9 3.3
+      2.6 3.0 6.8 12.2 17.3 19.2 22.2 19.5 17.4 12.6 6.2 5.0
+      2.7 1.3 6.2 11.0 17.7 19.4 23.7 21.1 15.8 11.3 7.0 4.1
+      1.9 1.6 7.1 12.1 17.3 21.5 23.2 21.7 16.2 9.9 6.3 1.7
+      1.6 2.0 6.0 12.0 15.5 22.4 25.0 20.2 16.9 11.8 6.2 5.0
+      -0.2 3.8 6.2 13.0 17.0 21.8 22.6 21.8 14.0 10.2 5.4 2.6
+      1.0 4.2 8.0 11.4 19.0 21.9 24.1 22.7 16.0 11.5 5.8 0.7
+      2.7 1.7 6.8 11.6 18.7 20.7 25.3 21.4 17.4 11.4 7.8 4.1
+      2.0 2.9 7.1 10.5 16.5 21.4 22.5 21.6 18.2 10.7 6.1 2.6
+      2.2 3.2 7.6 12.4 15.2 19.6 21.7 21.9 16.5 11.0 6.6 5.0
+      1.2 1.4 7.3 11.8 17.8 21.3 22.4 21.2 17.9 13.1 5.9 4.4
+      1.4 1.6 7.6 12.1 15.8 21.5 22.2 22.4 17.6 10.4 6.9 3.1
+      """),
+    station("Colne", 45.618, 0.347, """
+      0.8 3.4 4.3 8.9 12.6 15.3 17.9 15.3 13.3 8.5 3.6 1.0
+      1.6 1.1 4.4 8.7 11.7 15.3 17.9 17.6 14.3 10.1 4.5 1.4
+      -0.7 0.4 3.8 8.4 16.0 17.2 18.6 16.8 11.6 10.1 2.6 1.4
+      1.7 4.0 4.3 8.3 13.5 17.8 13.8 14.9 11.9 7.6 3.5 1.3
+      -0.3 1.0 5.9 8.1 12.9 15.9 15.1 14.9 13.2 9.7 3.7 3.1
+      0.3 0.6 3.5 9.6 15.1 14.4 17.3 16.0 13.4 7.3 3.7 -0.8
+      -0.8 1.1 4.8 9.0 12.8 17.1 15.7 16.3 12.6 10.8 4.8 2.1
+      0.8 1.3 2.2 9.2 12.8 14.9 17.6 14.5 13.5 9.4 3.5 1.9
+      1.3 1.5 2.4 6.7 11.2 15.5 17.9 15.3 14.5 8.5 4.1 1.7
+      1.1 1.1 4.8 9.1 13.5 14.7 17.5 15.0 13.9 9.4 3.9 3.5
+      1.5 -0.1 4.3 8.0 14.2 13.9 17.6 15.4 12.1 8.2 5.2 2.5
+      0.7 -0.1 5.1 9.3 13.2 15.9 17.1 15.9 12.3 7.0 4.0 0.1
+      -0.1 0.4 3.4 8.8 11.6 16.3 18.6 13.8 13.1 8.3 4.0 4.0
+      -1.6 1.9 3.8 9.8 13.2 15.8 16.2 15.8 10.6 6.9 3.3 0.7
+      -0.3 2.5 6.1 8.5 15.1 15.9 18.3 16.7 12.5 8.4 3.4 -1.0
+      1.5 -0.2 4.2 8.8 14.9 14.7 19.3 15.5 13.6 8.3 5.5 2.7
+      0.6 0.8 5.2 7.7 12.6 15.5 16.6 15.9 14.4 8.0 3.8 0.9
+      1.0 1.5 5.2 9.3 11.5 13.8 15.9 16.0 12.6 8.2 4.4 3.3
+      -0.5 -0.2 5.3 8.6 14.3 15.6 16.6 15.6 14.3 10.3 3.7 3.3
+      -0.0 0.1 5.7 9.0 11.9 15.4 15.6 16.6 13.8 7.4 4.6 1.4
+      """),
+    station("Denby", 45.723, 0.026, """
+      3.7 6.3 8.3 13.2 17.1 NA NA NA 18.0 12.4 7.0 4.3
+      4.7 4.5 7.9 13.4 16.4 NA NA NA 18.6 13.8 8.2 4.7
+      2.4 3.2 7.4 12.7 20.9 NA NA NA 16.4 14.2 6.8 4.4
+      4.2 6.8 7.8 12.5 18.3 NA NA NA 16.8 11.9 7.4 4.6
+      2.9 4.2 9.3 12.1 17.9 NA NA NA 17.9 13.7 6.8 6.0
+      3.2 3.8 6.9 14.0 19.5 NA NA NA 17.9 11.8 7.2 2.4
+      1.9 4.1 8.3 13.0 17.7 NA NA NA 17.5 14.2 8.3 5.1
+      3.9 4.7 5.8 13.3 17.8 NA NA NA 18.2 13.2 7.1 4.8
+      4.2 4.7 6.1 11.5 16.0 NA NA NA 19.5 13.0 7.5 4.7
+      3.8 4.7 8.4 13.4 18.1 NA NA NA 18.2 13.6 7.6 6.5
+      4.5 2.6 7.9 12.0 18.8 18.6 22.4 20.5 16.6 12.6 8.3 5.7
+      3.9 3.4 8.1 13.4 18.0 20.8 22.3 21.1 17.5 11.0 7.5 3.1
+      3.0 3.5 7.3 13.2 16.7 21.7 24.0 19.2 17.7 12.4 7.9 6.5
+      1.6 4.9 7.4 14.0 17.9 20.7 21.8 20.8 15.5 11.0 6.7 4.1
+      2.6 5.7 9.4 12.4 20.0 21.1 23.4 21.7 16.9 12.6 6.8 2.8
+      4.3 3.2 8.2 12.8 20.1 19.8 24.8 20.8 18.4 12.4 9.1 5.6
+      3.6 4.0 8.9 11.4 17.4 20.7 22.0 20.9 19.1 12.1 7.2 3.6
+      3.7 4.8 8.8 13.7 16.1 19.2 21.2 21.5 17.3 12.5 8.1 6.7
+      3.0 2.8 8.5 13.0 18.5 21.0 21.9 20.3 19.0 14.5 7.6 6.0
+      2.9 2.9 8.9 13.3 16.9 20.7 21.1 21.6 18.3 11.3 8.0 4.6
+      """),
+  ]
+  stations + [Station { ..stations[2], id: "Colne2" }]
+}
+
+// Brook has noisy winters, Colne an odd summer in 1912, and Denby a wild reading in 1917-07.
+pub fn odd_but_sound() -> List<Station> {
+  [
+    station("Ashby", 45.328, 0.754, """
+      2.1 2.0 6.2 3.3 16.5 9.3 17.4 15.5 11.1 9.9 8.1 0.2
+      1.1 -0.7 6.6 7.3 11.9 16.7 16.4 17.1 13.6 7.3 6.8 -2.6
+      3.3 -0.3 4.0 7.2 13.6 17.6 15.7 12.6 16.3 6.1 5.4 -0.7
+      -0.6 5.2 3.9 9.0 14.8 11.3 19.5 12.5 13.2 10.8 4.3 -0.6
+      -0.3 5.8 5.0 5.7 10.0 13.0 18.0 18.8 15.1 7.3 5.8 0.6
+      -0.3 1.2 4.5 7.8 13.9 15.2 15.2 15.0 12.2 7.4 4.0 2.4
+      -1.4 3.4 4.3 6.9 13.9 14.3 17.9 17.1 12.7 4.5 5.3 3.9
+      1.7 4.9 6.2 8.5 15.5 16.7 14.3 18.9 14.5 9.7 5.5 2.0
+      2.3 0.2 7.7 11.9 12.6 16.6 18.8 17.1 13.4 8.6 5.6 3.1
+      0.6 0.9 6.3 11.0 15.3 17.9 14.8 17.2 12.8 9.1 8.0 -0.1
+      1.3 -0.5 7.9 7.4 15.7 13.8 17.2 16.8 15.2 5.6 3.8 1.3
+      -2.5 2.0 5.6 9.4 14.6 16.6 18.6 11.9 17.9 5.3 5.1 1.0
+      2.4 2.6 5.5 9.1 13.4 12.1 19.4 15.4 9.0 8.7 1.2 3.4
+      -0.1 0.4 8.9 9.0 10.3 17.8 20.7 19.1 15.1 8.5 5.4 2.0
+      1.7 2.9 4.5 11.1 14.4 15.7 18.9 16.0 12.4 10.3 5.9 3.0
+      -2.0 4.0 6.4 5.8 13.0 16.4 17.0 18.2 12.6 11.0 8.8 3.4
+      -1.0 0.8 7.5 7.6 11.0 17.7 17.3 18.9 12.5 8.5 5.2 0.9
+      1.8 0.5 4.1 10.6 12.2 17.6 18.2 15.3 13.0 7.4 4.7 0.5
+      1.0 3.7 8.2 10.5 13.0 17.1 17.9 18.9 10.6 9.4 5.6 2.5
+      3.1 2.5 0.0 12.5 14.3 18.2 16.6 14.0 13.9 8.5 3.6 1.4
+      """),
+    station("Brook", 45.501, 0.751, """
+      6.5 4.8 9.8 7.5 20.2 12.6 20.7 18.9 14.6 13.8 11.7 3.3
+      5.4 4.0 10.5 11.0 15.8 19.8 19.8 20.5 17.2 11.4 10.6 1.2
+      5.9 3.8 7.4 10.9 17.2 21.0 19.4 16.3 19.9 10.1 9.0 2.9
+      4.1 9.2 7.4 12.8 18.6 14.9 22.8 16.1 16.9 14.5 8.4 4.4
+      3.4 9.0 8.6 9.3 13.9 16.9 21.4 22.2 18.5 11.2 9.3 3.7
+      3.3 5.1 8.2 11.8 17.5 18.8 18.7 18.3 15.9 11.4 7.7 7.1
+      2.6 7.0 7.7 10.2 17.3 17.5 21.1 20.6 16.4 7.8 9.2 8.0
+      4.8 9.0 10.0 12.4 18.6 20.0 17.6 22.5 18.1 13.0 9.1 5.3
+      6.8 4.7 11.5 15.4 16.3 19.9 22.4 20.3 16.9 12.3 9.3 7.3
+      3.7 5.0 9.9 14.4 19.0 21.3 18.5 20.5 16.3 13.0 11.8 3.9
+      4.9 3.0 11.9 11.3 19.5 17.4 20.9 20.4 18.8 9.5 7.3 5.2
+      1.4 6.2 9.2 13.1 18.1 19.8 21.6 15.4 21.2 9.0 8.7 5.5
+      5.2 7.1 9.1 13.1 16.5 15.8 23.1 18.7 12.8 12.9 5.0 7.7
+      3.4 3.8 12.8 12.9 14.4 21.4 23.9 22.0 19.1 12.1 9.2 5.0
+      6.3 5.3 8.0 14.9 18.2 19.3 22.7 19.8 16.1 13.9 9.4 7.3
+      2.3 7.7 10.3 9.6 16.5 19.8 20.6 21.5 16.5 14.2 12.4 7.0
+      2.7 4.6 11.3 11.4 14.5 21.4 20.7 22.6 16.0 12.2 9.0 4.8
+      5.0 5.4 8.3 14.4 15.5 21.4 21.4 18.7 16.3 11.1 8.8 4.7
+      4.8 8.0 11.6 13.8 16.1 20.8 21.2 22.7 13.9 13.0 9.6 6.2
+      7.0 6.5 3.7 16.2 17.8 21.8 20.1 17.4 17.7 12.5 7.2 6.3
+      """),
+    station("Colne", 45.075, 0.421, """
+      -0.2 -0.3 4.3 2.3 15.8 8.8 17.2 15.1 10.9 8.5 6.4 -2.0
+      -1.4 -3.0 4.8 6.3 11.8 16.4 16.3 16.6 12.5 6.1 4.8 -4.7
+      0.7 -2.5 1.6 5.8 13.0 17.0 16.0 12.2 15.4 5.1 3.5 -3.1
+      -2.6 3.0 1.8 7.9 14.2 10.8 19.4 12.4 12.2 9.5 2.2 -3.0
+      -2.6 3.4 3.2 4.3 9.3 13.1 17.8 18.3 14.1 6.2 4.1 -1.6
+      -2.9 -1.4 2.6 6.9 13.4 15.0 15.4 14.7 11.8 6.0 2.1 0.0
+      -3.8 1.3 1.9 5.5 12.9 13.7 17.7 17.2 12.3 3.1 3.7 1.4
+      -0.9 2.9 4.5 7.5 15.0 16.5 14.2 18.5 13.9 8.3 3.2 -0.6
+      -0.2 -2.0 5.9 10.3 12.0 16.4 18.8 16.4 12.8 7.5 3.4 0.6
+      -1.8 -1.2 4.1 9.3 14.3 17.3 14.7 16.7 12.1 7.7 6.2 -2.5
+      -1.2 -2.6 6.4 6.4 15.2 13.3 17.2 16.9 14.5 4.6 2.0 -1.3
+      -4.9 -0.3 3.6 8.2 13.8 16.0 18.1 11.5 17.3 3.9 2.9 -1.3
+      -0.5 -0.3 3.7 8.0 12.4 14.0 21.5 16.9 8.2 7.7 -0.5 1.1
+      -2.8 -1.6 7.2 7.7 9.8 17.7 20.4 18.7 14.9 7.2 3.9 -0.3
+      -0.8 1.0 2.5 10.0 13.9 16.0 19.4 15.9 11.5 8.9 4.1 0.6
+      -4.5 1.9 4.4 4.1 12.0 16.1 17.0 18.0 12.3 9.4 7.1 1.2
+      -3.3 -1.4 5.9 6.5 10.2 17.4 17.3 18.7 11.8 6.9 3.4 -1.9
+      -0.8 -1.5 2.1 9.5 11.2 17.5 18.2 15.0 12.1 6.1 3.4 -1.9
+      -1.8 1.6 5.8 8.8 11.7 16.9 17.4 18.9 9.8 8.1 4.0 0.6
+      0.6 -0.0 -2.3 11.3 13.6 18.0 16.6 13.5 13.4 7.4 1.3 -1.1
+      """),
+    station("Denby", 45.232, 0.091, """
+      4.9 4.2 7.9 4.9 18.0 10.2 18.0 16.0 12.6 11.4 10.4 2.6
+      3.6 1.8 8.5 9.2 13.4 17.5 17.1 18.1 14.4 9.3 8.8 -0.4
+      5.6 2.4 6.0 9.0 14.9 18.4 16.3 13.7 17.4 7.6 7.5 1.7
+      2.2 7.8 5.9 10.8 16.3 12.0 20.2 13.6 14.2 12.5 6.6 1.5
+      2.3 8.2 7.2 7.4 11.4 14.0 18.7 19.7 16.2 8.9 7.7 3.0
+      2.2 3.4 6.5 9.9 15.2 16.2 15.9 16.1 13.6 9.1 5.9 4.6
+      1.1 5.8 6.1 8.1 15.1 15.0 18.8 18.0 14.0 6.0 7.7 5.8
+      4.1 7.2 8.3 10.2 16.7 17.8 14.8 19.9 15.6 11.2 7.2 4.5
+      4.7 2.5 9.7 13.6 13.8 17.3 19.8 17.5 14.8 10.0 7.6 5.3
+      3.2 3.3 8.2 12.7 16.2 18.6 15.7 17.8 13.8 10.9 10.3 2.5
+      3.6 1.8 10.2 9.4 16.9 14.5 18.0 17.8 16.1 7.5 5.9 3.2
+      0.1 4.6 7.5 11.1 15.7 17.7 19.0 12.7 19.4 6.9 6.8 3.6
+      4.8 4.5 7.4 11.0 13.9 13.1 20.3 16.0 9.8 10.5 3.3 5.4
+      2.5 2.8 11.0 10.5 11.7 18.8 21.1 19.8 16.8 10.1 7.5 4.6
+      4.4 5.6 6.5 12.6 16.1 16.7 20.0 17.3 13.6 12.1 7.8 5.3
+      0.7 6.6 8.6 7.2 14.0 17.2 18.1 19.1 14.3 12.4 11.0 5.9
+      1.8 3.4 9.8 9.1 12.3 18.8 18.5 20.1 13.5 9.9 7.1 2.9
+      4.1 3.0 6.2 12.5 12.9 18.5 1.89 16.3 14.3 9.0 6.9 3.0
+      3.5 6.4 10.2 11.9 13.8 17.8 18.7 20.2 11.7 11.1 8.1 5.4
+      5.6 4.7 2.0 14.3 15.5 19.3 17.4 14.8 15.2 10.4 5.6 3.6
+      """),
+    station("Eaton", 45.607, 0.201, """
+      4.0 3.9 7.7 4.9 17.8 10.1 18.6 16.6 12.7 11.5 10.0 1.6
+      3.2 1.4 8.3 8.9 13.6 17.7 17.5 18.3 14.8 9.1 8.2 -0.8
+      5.0 1.7 5.4 8.7 15.2 18.9 17.2 13.9 18.0 7.7 7.2 1.2
+      1.6 7.1 5.7 10.7 16.4 12.5 20.8 13.8 14.6 12.3 6.1 1.0
+      1.4 7.4 6.6 7.3 11.4 14.7 19.2 20.0 16.5 8.9 7.7 2.4
+      1.2 2.9 6.0 9.8 15.4 16.7 16.3 16.1 13.7 9.0 5.7 4.3
+      0.5 5.3 5.7 8.0 15.4 15.2 19.1 18.7 14.6 6.2 7.0 5.3
+      3.6 6.7 7.9 10.0 16.8 18.2 15.5 20.2 15.9 11.3 6.8 3.6
+      4.0 2.0 9.3 13.7 14.5 17.7 20.6 17.8 14.8 10.3 7.4 4.7
+      2.4 2.5 7.7 12.4 16.9 19.2 15.8 18.3 14.2 10.9 10.1 1.9
+      3.0 1.0 10.2 9.0 17.5 15.0 18.3 18.3 16.8 7.4 5.5 3.2
+      -0.5 4.1 7.4 11.3 15.8 17.8 19.6 12.8 19.3 6.9 6.6 3.2
+      4.2 3.7 7.1 10.8 14.3 13.5 21.0 16.6 10.2 10.4 3.0 4.9
+      1.9 2.3 11.1 10.6 11.7 19.3 21.8 20.3 16.8 10.2 7.3 3.8
+      3.4 5.1 6.2 12.6 16.1 17.2 20.2 17.7 13.8 12.0 7.5 5.1
+      -0.3 6.1 8.0 7.1 14.1 17.4 18.4 19.7 14.3 12.1 10.7 5.1
+      0.9 2.8 9.4 9.4 12.1 19.4 18.7 20.7 13.7 9.6 7.0 2.1
+      3.4 2.5 6.0 12.1 13.0 18.8 19.3 16.7 14.4 8.9 6.7 2.3
+      2.5 5.7 9.5 11.9 14.2 18.6 19.3 20.2 11.8 11.0 7.8 4.7
+      5.2 4.1 1.5 14.2 15.9 19.7 17.7 15.3 15.5 10.5 5.1 3.5
       """),
   ]
 }
