@@ -13,8 +13,9 @@ const slack = 2
 // The steps in `first` minus `second`.
 pub data Pair { first: Size, second: Size, steps: List<Step> }
 
-// A date at which a station seems to have moved, and the total score of the steps that say so.
-pub data Charge { month: Month, score: F64 }
+// A date at which a station seems to have moved, the total score of the steps that say so, and the
+// seasons in which most of them show.
+pub data Charge { month: Month, score: F64, moved: Moved = all_year }
 
 // A step as one station of its pair sees it. The other station's sighting has the same id.
 // `group` is the neighbor's group of copies.
@@ -172,7 +173,11 @@ pub fn assign(
     }
 
     month = agreed_month(stations[current.station], voters)
-    charges[current.station].push(Charge { month, score: current.score })
+    charges[current.station].push(Charge {
+      month,
+      score: current.score,
+      moved: agreed_seasons(voters),
+    })
   }
 
   charges

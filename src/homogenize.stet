@@ -4,7 +4,7 @@ import ./blame { Pair }
 import ./breaks { Break, MinSupport, Testimony }
 import ./copies
 import ./differences
-import ./records { Degrees, Month, Record, Season, Station }
+import ./records { Degrees, Record, Season, Station }
 import ./seasons
 import ./series { Series }
 import ./sizing { Witness }
@@ -258,15 +258,19 @@ fn test_pairs(stations: [Station], neighbors: [List<Size>], by_season: Bool) -> 
 }
 
 // If only the neighbor had its equipment changed then, their step is no evidence against the
-// station.
-fn is_excused_by(station: Station, neighbor: Station, month: Month) -> Bool {
-  neighbor.change_near(month) is not none and station.change_near(month) is none
+// station. A change may come many months before the first reading of a season that shows it.
+fn is_excused_by(station: Station, neighbor: Station, suspect: Suspect) -> Bool {
+  if station.change_near(suspect.month) is not none { return false }
+  if neighbor.change_near(suspect.month) is not none { return true }
+  suspect.moved != records.all_year
+    and station.record.dates_like(suspect.month, suspect.moved) is some(dates)
+    and neighbor.changes.any(change => dates.has(change.month))
 }
 
 // Decides which of a group of copies speaks for it. A known change under one id happened to them
 // all, so that one comes first. Otherwise it's the one that can measure best.
 fn standing(suspect: Suspect, station: Station, member: Station) -> (Bool, Int) {
-  (is_excused_by(station, member, suspect.month), suspect.readings_around(member.record))
+  (is_excused_by(station, member, suspect), suspect.readings_around(member.record))
 }
 
 type Inquiry { suspect: Suspect, testimony: Testimony }
@@ -280,7 +284,7 @@ spec fn statement(
   neighbors_own: [Suspect],
 ) -> Degrees? {
   step = try suspect.measure(series_of(station, neighbor), own, neighbors_own)?.step
-  if is_excused_by(station, neighbor, suspect.month) { 0 } else { step }
+  if is_excused_by(station, neighbor, suspect) { 0 } else { step }
 }
 
 // The testimony has the statement of each neighbor that can be asked, and of nobody else.
@@ -345,7 +349,7 @@ fn gather_testimony(
       }
 
       step = inquiry.suspect.measure(difference, own, suspected[neighbor])?.step else continue
-      is_excused = is_excused_by(stations[station], stations[neighbor], inquiry.suspect.month)
+      is_excused = is_excused_by(stations[station], stations[neighbor], inquiry.suspect)
       inquiry.testimony[neighbor] = if is_excused { 0 } else { step }
     }
   }
@@ -363,7 +367,7 @@ fn question_by_season(
 ) -> List<Witness> {
   split = seasons.split(differences.subtract(stations[station].record, stations[neighbor].record))
   measurable.map(suspect => {
-    is_excused = is_excused_by(stations[station], stations[neighbor], suspect.month)
+    is_excused = is_excused_by(stations[station], stations[neighbor], suspect)
     findings = Season.all.map(season => {
       suspect.measure(split[Int(season)], suspected[station], suspected[neighbor], season)
         .map(finding => if is_excused { Finding {} } else { finding })

@@ -1,5 +1,5 @@
 import random
-import ./records { KnownChange }
+import ./records { KnownChange, Month }
 import ./synthetic { keep_months, mistype, network, seasonal_step, separate, step_at }
 
 // A true break: a station, a month and a size.
@@ -600,4 +600,19 @@ test "a jump in summer is dated by the latest known change that fits, or else in
   suspected[0].push(suspect_at(each(176, 180, 185)))
   histories = settle(stations, separate(stations), all_pairs(5), edit suspected, 3, by_season: true)
   expect outline(histories[0]) == ["0 in {month}: jja 1.5"]
+}
+
+test "stations that kept their screens aren't blamed for the summers of the many that didn't" {
+  // However long before June the screens were changed, it first shows then.
+  changed = each(176, 179, 182, 185)
+  var stations = moved_by_season(1, 7, List.filled_by(5, at => (Int(at), changed, summer_only)))
+  for station in 0..5 { document(edit stations[station], changed) }
+  expect seasonal_search(stations).is_empty()
+}
+
+test "a neighbor isn't excused by a change that came before the last summer at the old level" {
+  var stations = moved_by_season(1, 6, [(0, 185, summer_only)])
+  (changed, expected) = each((175, 5), (176, 4))
+  document(edit stations[5], changed)
+  expect seasonal_search(stations).map(found => found.parts[0].supporters.size) == [expected]
 }

@@ -1,7 +1,7 @@
 // A suspect is a break that hasn't been confirmed yet. This measures one against a neighbor.
 import ./blame { Charge }
 import ./breaks { Break }
-import ./records { Degrees, Month, Record, Season, Station, to_degrees }
+import ./records { Degrees, Month, Moved, Record, Season, Station, all_year, to_degrees }
 import ./series { Series, Shift }
 import ./steps
 
@@ -25,8 +25,9 @@ const min_contrast_score = 6.25
 // often noise, costs more accuracy than it gains.
 const min_bound_score = 25.0
 
-// The station is at its old level before `first`, and at its new one from `last` on.
-pub data Suspect { month: Month, first: Month, last: Month, score: F64 }
+// The station is at its old level before `first`, and at its new one from `last` on. `moved` has
+// the seasons that seem to show it.
+pub data Suspect { month: Month, first: Month, last: Month, score: F64, moved: Moved = all_year }
 
 // Returns the suspects in order of time. A run of charges that are each too close to the next to
 // measure apart becomes one, at the date of the one that's listed first.
@@ -50,15 +51,15 @@ pub fn from_charges(record: Record, charges: [Charge]) -> List<Suspect> {
       any suspect in suspects { suspect.first <= charges[by_date[i]].month <= suspect.last }
     }
 
-    Charge { month, score } = charges[rank]
+    Charge { month, score, moved } = charges[rank]
     if edit suspects.last() is some(latest)
         and record.position(month) - record.position(latest.last) < min_level_readings {
       latest.last = month
       if rank < best_rank {
-        (latest.month, latest.score, best_rank) = (month, score, rank)
+        (latest.month, latest.score, latest.moved, best_rank) = (month, score, moved, rank)
       }
     } else {
-      suspects.push(Suspect { month, first: month, last: month, score })
+      suspects.push(Suspect { month, first: month, last: month, score, moved })
       best_rank = rank
     }
   }
@@ -91,10 +92,10 @@ pub fn redate(suspects: [Suspect], station: Station, confirmed: [Break]) -> List
     found = confirmed.first_where(each => each.month == suspect.month and each.is_seasonal())
       else continue
     dates = station.record.dates_like(suspect.month, found.moved()) else continue
-    moved = suspect.at(station.best_of(dates))
-    if moved.month != suspect.month
-        and moved.has_room(station.record, revised[..i], revised[i + 1..]) {
-      revised[i] = moved
+    dated = suspect.at(station.best_of(dates))
+    if dated.month != suspect.month
+        and dated.has_room(station.record, revised[..i], revised[i + 1..]) {
+      revised[i] = dated
       is_changed = true
     }
   }
