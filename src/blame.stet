@@ -4,7 +4,7 @@
 import arrays
 import parallel
 import ./breaks { MinSupport }
-import ./records { Month, Moved, Station, all_year }
+import ./records { Month, Moved, Station }
 import ./steps { Step }
 
 // Two pairs that date a step this many months apart may still have seen the same one.
@@ -13,9 +13,9 @@ const slack = 2
 // The steps in `first` minus `second`.
 pub data Pair { first: Size, second: Size, steps: List<Step> }
 
-// A date at which a station seems to have moved, the total score of the steps that say so, and the
-// seasons in which most of them show.
-pub data Charge { month: Month, score: F64, moved: Moved = all_year }
+// A date at which a station seems to have moved, and the total score of the steps that say so. If
+// most of those differ by season, `moved` has the seasons in which most of them show.
+pub data Charge { month: Month, score: F64, moved: Moved? = none }
 
 // A step as one station of its pair sees it. The other station's sighting has the same id.
 // `group` is the neighbor's group of copies.
@@ -108,7 +108,8 @@ fn is_dated_by(known: Month, median: Month, steps: [Step]) -> Bool {
   judges.is_empty() or 2 * judges.count(step => step.fits(known)) > judges.size
 }
 
-fn agreed_seasons(voters: [Sighting]) -> Moved {
+fn agreed_seasons(voters: [Sighting]) -> Moved? {
+  if 2 * voters.count(voter => voter.step.is_seasonal) <= voters.size { return none }
   arrays.map([0, 1, 2, 3], season => {
     2 * voters.count(voter => voter.step.directions[season] != 0) > voters.size
   })
@@ -127,10 +128,10 @@ fn best_fitting_month(steps: [Step]) -> Month {
 // The median of the voters' dates, unless a known change dates the break.
 fn agreed_month(station: Station, voters: [Sighting]) -> Month {
   steps = voters.map(voter => voter.step)
-  median = if agreed_seasons(voters) == all_year {
-    median_month(steps)
-  } else {
+  median = if agreed_seasons(voters) is some(moved) and moved.has(false) {
     best_fitting_month(steps)
+  } else {
+    median_month(steps)
   }
 
   station.changes

@@ -87,7 +87,7 @@ test "steps vote together if most of the seasons that both move go the same way"
 }
 
 test "a step in summer gets the date that fits the most pairs, and not their median" {
-  sure = Step { ..rise(113), earliest: 104, directions: [0, 0, 1, 0] }
+  sure = Step { ..rise(113), earliest: 104, directions: [0, 0, 1, 0], is_seasonal: true }
   doubtful = Step { ..sure, month: 103, earliest: 103 }
   expect blamed([(0, 1, [doubtful]), (0, 2, [doubtful]), (0, 3, [sure])])[0] == [113]
 }

@@ -232,8 +232,16 @@ proof fn dates_are_spaced(history: [Break], measurable: [Suspect], record: Recor
   }
 }
 
-fn series_of(own: Station, other: Station) -> Series {
-  Series(differences.subtract(own.record, other.record))
+// The series that a break with one size is measured in.
+fn series_of(
+  station: Station,
+  neighbor: Station,
+  own: [Suspect],
+  neighbors_own: [Suspect],
+) -> Series {
+  seasonal = (own + neighbors_own).filter(suspect => suspect.moved is not none)
+  Series(differences.subtract(station.record, neighbor.record))
+    .with_cycles_from(seasonal.map(suspect => suspect.month))
 }
 
 fn test_pairs(stations: [Station], neighbors: [List<Size>], by_season: Bool) -> List<Pair> {
@@ -262,8 +270,8 @@ fn test_pairs(stations: [Station], neighbors: [List<Size>], by_season: Bool) -> 
 fn is_excused_by(station: Station, neighbor: Station, suspect: Suspect) -> Bool {
   if station.change_near(suspect.month) is not none { return false }
   if neighbor.change_near(suspect.month) is not none { return true }
-  suspect.moved != records.all_year
-    and station.record.dates_like(suspect.month, suspect.moved) is some(dates)
+  suspect.moved is some(moved)
+    and station.record.dates_like(suspect.month, moved) is some(dates)
     and neighbor.changes.any(change => dates.has(change.month))
 }
 
@@ -283,7 +291,8 @@ spec fn statement(
   own: [Suspect],
   neighbors_own: [Suspect],
 ) -> Degrees? {
-  step = try suspect.measure(series_of(station, neighbor), own, neighbors_own)?.step
+  step =
+    try suspect.measure(series_of(station, neighbor, own, neighbors_own), own, neighbors_own)?.step
   if is_excused_by(station, neighbor, suspect) { 0 } else { step }
 }
 
@@ -340,7 +349,7 @@ fn gather_testimony(
         and is_complete(inquiry, station, stations, neighbors[..asked], suspected)
     }
 
-    difference = series_of(stations[station], stations[neighbor])
+    difference = series_of(stations[station], stations[neighbor], own, suspected[neighbor])
     for done, edit inquiry in inquiries {
       invariant inquiries.size == measurable.size
       invariant every i, each in inquiries {

@@ -616,3 +616,10 @@ test "a neighbor isn't excused by a change that came before the last summer at t
   document(edit stations[5], changed)
   expect seasonal_search(stations).map(found => found.parts[0].supporters.size) == [expected]
 }
+
+test "a large jump by season, here or next door, doesn't hide a small one with one size" {
+  at = each(0, 1)
+  moves: List<SeasonalMove> = [(0, 60, [0.5; 4]), (at, 240, [-3.0, 0.0, 3.0, 0.0])]
+  found = seasonal_search(moved_by_season(1, 4, moves))
+  expect outline(found) == ["0 in 60: all 0.5", "{at} in 240: djf -3, jja 3"]
+}

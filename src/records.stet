@@ -85,8 +85,6 @@ pub fn Station.change_near(self, month: Month) -> KnownChange? {
 // Whether a jump moves each season, in their order.
 pub type Moved = [Bool; 4]
 
-pub const all_year: Moved = [true; 4]
-
 // A jump in only some seasons looks the same at any date from `earliest` to `latest`.
 pub data Dates { earliest: Month, latest: Month }
 

@@ -48,7 +48,21 @@ pub fn Series.new(take points: List<Point>) -> Series {
     anomalies = anomalies_of(points)
   }
 
-  Series { variance: long_run_variance(anomalies), anomalies, points }
+  Series { variance: long_run_variance(anomalies, 12), anomalies, points }
+}
+
+// Starts a new yearly cycle at each of these months, so that a change of cycle isn't taken for
+// noise.
+pub fn Series.with_cycles_from(take self, months: [Month]) -> Series {
+  if months.is_empty() { return self }
+  var anomalies = List<F64>(), means = 0
+  for end in months.map(month => @position(month)).sorted() + [@points.size] {
+    stretch = @points[anomalies.size..end]
+    anomalies += anomalies_of(stretch)
+    means += min(stretch.size, 12)
+  }
+
+  Series { variance: long_run_variance(anomalies, means), anomalies, points: take @points }
 }
 
 // For points that have no strays, and whose noise has been estimated in another way.
@@ -146,10 +160,10 @@ fn mean_square_change(values: [F64], lag: Int) -> F64 {
 
 // Fits first-order autoregressive noise to the changes over one month and over two. A step spoils
 // only a few of those, while it would inflate a plain variance and so hide itself.
-fn long_run_variance(anomalies: [F64]) -> F64 {
-  // The twelve seasonal means absorb twelve points' worth of the noise.
-  if anomalies.size <= 12 { return F64.infinity() }
-  correction = F64(anomalies.size) / F64(anomalies.size - 12)
+fn long_run_variance(anomalies: [F64], means: Int) -> F64 {
+  // Each mean that was taken out absorbed a point's worth of the noise.
+  if anomalies.size <= means { return F64.infinity() }
+  correction = F64(anomalies.size) / F64(anomalies.size - means)
   one_month = max(mean_square_change(anomalies, 1), 2.0 * min_deviation * min_deviation)
   two_months = mean_square_change(anomalies, 2)
   autocorrelation = (two_months / one_month - 1.0).clamp(0.0, max_autocorrelation)

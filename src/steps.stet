@@ -39,6 +39,7 @@ pub data Step {
   has_gap: Bool,
   directions: Directions,
   score: F64,
+  is_seasonal: Bool = false,
 }
 
 pub fn Step.fits(self, month: Month) -> Bool { @earliest <= month <= @latest }
@@ -70,6 +71,7 @@ pub fn find(series: Series, known: [Month] = [], needed_score: F64 = min_score) 
 pub fn find_by_season(take points: List<Point>, known: [Month] = []) -> List<Step> {
   split = seasons.split(points)
   var steps = Search { points, scores: FourSizes(points, split) }.steps(known, min_score)
+  for edit step in steps { step.is_seasonal = true }
   for month in reverse steps.map(step => step.month).sorted() {
     later = points.split_off(points.partition_point(point => point.month < month))
     steps += find(Series(later), known)

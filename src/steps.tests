@@ -127,9 +127,9 @@ test "steps that have one size are found just as they are without seasons" {
 
 // How many of 200 noisy centuries with this signal have a step that differs by season.
 fn count_seasonal(signal: fn(Month) -> F64) -> Int {
-  List.filled_by(200, seed => difference(seed, 1200, 0.4, signal)).count(points => {
-    find_by_season(points).any(step => step.directions != [1; 4] and step.directions != [-1; 4])
-  })
+  List
+    .filled_by(200, seed => difference(seed, 1200, 0.4, signal))
+    .count(points => { find_by_season(points).any(step => step.is_seasonal) })
 }
 
 test "noise, or a drift in summer, seldom makes a step that differs by season" {

@@ -1,7 +1,7 @@
 // A suspect is a break that hasn't been confirmed yet. This measures one against a neighbor.
 import ./blame { Charge }
 import ./breaks { Break }
-import ./records { Degrees, Month, Moved, Record, Season, Station, all_year, to_degrees }
+import ./records { Degrees, Month, Moved, Record, Season, Station, to_degrees }
 import ./series { Series, Shift }
 import ./steps
 
@@ -25,9 +25,9 @@ const min_contrast_score = 6.25
 // often noise, costs more accuracy than it gains.
 const min_bound_score = 25.0
 
-// The station is at its old level before `first`, and at its new one from `last` on. `moved` has
-// the seasons that seem to show it.
-pub data Suspect { month: Month, first: Month, last: Month, score: F64, moved: Moved = all_year }
+// The station is at its old level before `first`, and at its new one from `last` on. If it seems to
+// differ by season, `moved` has the seasons that show it.
+pub data Suspect { month: Month, first: Month, last: Month, score: F64, moved: Moved? = none }
 
 // Returns the suspects in order of time. A run of charges that are each too close to the next to
 // measure apart becomes one, at the date of the one that's listed first.
