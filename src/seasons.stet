@@ -1,7 +1,8 @@
 // A pair's difference as four series, one for each season. Each has its own noise, since winters
 // are often noisier, and none has an odd year that could pass for a step.
+import sorted
 import ./differences { Point }
-import ./records { Month, Season, season_of, to_degrees }
+import ./records { Month, Season, season_of }
 import ./series { Series, min_deviation }
 
 // A change of more than this many standard deviations is a step or an odd year, and isn't noise.
@@ -21,23 +22,20 @@ fn Quarter.count(self) -> F64 { F64(@end - @start) }
 pub fn split(points: [Point]) -> List<Series> {
   claim result.size == Season.all.size
 
-  var sorted = List.filled(Season.all.size, List<Point>())
-  for point in points { sorted[Int(season_of(point.month))].push(point) }
-  rough = sorted.map(own => Series(own))
-  var quarters = rough.map(quarters_of)
-  var tamed = List<Series>()
-  for season, own in rough {
-    variance = variance_of(own, quarters[season])
-    var kept = own.points
+  var apart = List.filled(Season.all.size, List<Point>()), tamed = List<Series>()
+  for edit own in apart { own.reserve(points.size / 3) }
+  for point in points { apart[Int(season_of(point.month))].push(point) }
+  for own in take apart { tamed.push(Series(own)) }
+  var quarters = tamed.map(quarters_of)
+  for season, edit own in tamed {
+    own.set_variance(variance_of(own, quarters[season]))
     for at in 0..quarters[season].size {
       // An odd season is brought into line and not left out, so that its readings still count.
-      excess = odd_excess(quarters, season, at, variance) else continue
+      excess = odd_excess(quarters, season, at, own.variance) else continue
       edit odd = quarters[season][at]
       odd.mean -= excess
-      for edit point in kept[odd.start..odd.end] { point.value -= to_degrees(excess) }
+      own.lower(odd.start, odd.end, excess)
     }
-
-    tamed.push(Series.with_variance(kept, variance))
   }
 
   tamed
@@ -57,13 +55,15 @@ fn quarters_of(season: Series) -> List<Quarter> {
 
 // The mean square of those changes that are noise.
 fn noise_in(changes: [F64]) -> F64 {
-  squares = changes.map(change => change * change)
+  var squares = changes.map(change => change * change)
 
   // The median square of normal noise is 0.455 of its variance.
-  rough = squares.sorted_by(square => square)[(squares.size - 1) / 2] / 0.455
+  middle = (squares.size - 1) / 2
+  sorted.select_nth(edit squares, middle, (a, b) => a < b)
+  rough = squares[middle] / 0.455
   limit = noise_deviations.powi(2) * max(rough, min_deviation.powi(2))
-  kept = squares.filter(square => square <= limit)
-  kept.sum() / F64(kept.size)
+  squares.retain(square => square <= limit)
+  squares.sum() / F64(squares.size)
 }
 
 // The mean of n of a season's points has this variance over n. It's judged from year to year, since
@@ -83,24 +83,25 @@ fn variance_of(season: Series, quarters: [Quarter]) -> F64 {
   max(max(noise_in(of_means), floor), min_deviation.powi(2))
 }
 
-// How far a quarter is above the median of this many years around it.
-fn excess_at(quarters: [Quarter], at: Int, years: Int) -> F64 {
-  if quarters.size < years { return 0.0 }
-  first = (at - years / 2).clamp(0, quarters.size - years)
-  around = quarters[first..first + years].map(quarter => quarter.mean)
-  quarters[at].mean - around.sorted_by(mean => mean)[years / 2]
+// How far a quarter is above the median of the three years around it.
+fn excess_at(quarters: [Quarter], at: Int) -> F64 {
+  first = (at - 1).clamp(0, quarters.size - 3)
+  (a, b, c) = (quarters[first].mean, quarters[first + 1].mean, quarters[first + 2].mean)
+  quarters[at].mean - c.clamp(min(a, b), max(a, b))
 }
 
 // The excess of a quarter that's odd by itself. If the one before or after it is off in the same
 // way, that may be a jump in all seasons that's undone within two years.
 fn odd_excess(quarters: [List<Quarter>], season: Int, at: Int, variance: F64) -> F64? {
+  if quarters[season].size < 3 { return none }
   own = quarters[season][at]
-  excess = excess_at(quarters[season], at, 3)
+  excess = excess_at(quarters[season], at)
   if excess.powi(2) * own.count() <= odd_errors.powi(2) * variance { return none }
   for number in [own.number - 1, own.number + 1] {
     beside = quarters[number.floor_mod(4)]
     found = beside.find_where(quarter => quarter.number == number) else continue
-    if excess_at(beside, found, 5) / excess > 0.5 { return none }
+    means = beside.map(quarter => quarter.mean)
+    if means.size >= 5 and series.excess(means, found) / excess > 0.5 { return none }
   }
 
   excess

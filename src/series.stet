@@ -65,9 +65,13 @@ pub fn Series.with_cycles_from(take self, months: [Month]) -> Series {
   Series { variance: long_run_variance(anomalies, means), anomalies, points: take @points }
 }
 
-// For points that have no strays, and whose noise has been estimated in another way.
-pub fn Series.with_variance(take points: List<Point>, variance: F64) -> Series {
-  Series { anomalies: anomalies_of(points), points, variance }
+// For noise that has been estimated in another way.
+pub fn Series.set_variance(edit self, variance: F64) { @variance = variance }
+
+// Takes `excess` off the points from position `start` up to `end`.
+pub fn Series.lower(edit self, start: Int, end: Int, excess: F64) {
+  for edit point in @points[start..end] { point.value -= records.to_degrees(excess) }
+  @anomalies = anomalies_of(@points)
 }
 
 // The number of points before `month`.
