@@ -623,3 +623,9 @@ test "a large jump by season, here or next door, doesn't hide a small one with o
   found = seasonal_search(moved_by_season(1, 4, moves))
   expect outline(found) == ["0 in 60: all 0.5", "{at} in 240: djf -3, jja 3"]
 }
+
+test "a jump is sized by season even if another follows within two years" {
+  moves: List<SeasonalMove> = [(0, 180, warmer_summers), (0, 198, [-2.0; 4])]
+  expect outline(seasonal_search(moved_by_season(1, 6, moves)))
+    == ["0 in 180: djf 1, mam 1, jja 2.5, son 1", "0 in 198: all -2"]
+}

@@ -11,6 +11,9 @@ const min_level_readings = 12
 // A pair has to share this many of them on each side.
 const min_shared_readings = 6
 
+// If either station has another suspect among a season's six, one year's worth will do.
+const min_season_readings = 3
+
 // Readings further from the break than this add more risk of drift than they take away noise.
 const max_shared_readings = 120
 
@@ -138,8 +141,8 @@ pub fn Suspect.readings_around(self, record: Record) -> Int {
 // The positions in a series of the level before a suspect, and of the level after it.
 type Sides { start: Int, before_end: Int, after_start: Int, end: Int }
 
-// Shortens the sides so that they hold none of these suspects. Returns false if too little is left.
-fn Sides.avoid(edit self, series: Series, month: Month, others: [Suspect]) -> Bool {
+// Shortens the sides so that they hold none of these suspects.
+fn Sides.avoid(edit self, series: Series, month: Month, others: [Suspect]) {
   for other in others {
     if other.month <= month {
       @start = max(@start, series.position(other.last))
@@ -147,9 +150,9 @@ fn Sides.avoid(edit self, series: Series, month: Month, others: [Suspect]) -> Bo
       @end = min(@end, series.position(other.first))
     }
   }
-
-  min(@before_end - @start, @end - @after_start) >= min_shared_readings
 }
+
+fn Sides.shortest(self) -> Int { min(@before_end - @start, @end - @after_start) }
 
 // Shortens the sides so that they hold none of the pair's other steps. Those needn't be suspects: a
 // real jump may have been dismissed, or never charged, for want of support. A step that would leave
@@ -195,8 +198,12 @@ pub fn Suspect.measure(
     end: min(after_start + reach, series.points.size),
   }
 
-  if not sides.avoid(series, @month, own.filter(other => other.month != @month)) { return none }
-  if not sides.avoid(series, @month, neighbors_own) { return Finding {} }
+  if sides.shortest() < min_shared_readings { return none }
+  needed = if season is none { min_shared_readings } else { min_season_readings }
+  sides.avoid(series, @month, own.filter(other => other.month != @month))
+  if sides.shortest() < needed { return none }
+  sides.avoid(series, @month, neighbors_own)
+  if sides.shortest() < needed { return Finding {} }
 
   overall = sides.shift(series) else return Finding {}
   sides.avoid_steps(series)

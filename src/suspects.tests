@@ -101,10 +101,18 @@ test "a neighbor has a say on a season if it shares six of its readings on each 
   expect by_season(points).map(finding => finding is not none) == expected
 }
 
-test "those readings have to be nearer than the station's other suspects" {
+test "a year of those readings has to be nearer than the station's other suspects" {
   points = difference(1, 400, 0.2, _ => 0.0)
-  expect by_season(points, [at(223)]).map(finding => finding is not none)
+  expect by_season(points, [at(212)]).all(finding => finding is not none)
+  expect by_season(points.filter(point => point.month != 210), [at(212)])
+      .map(finding => finding is not none)
     == [true, true, false, true]
+}
+
+test "a neighbor can vouch for a season if a year of it is nearer than its own suspects" {
+  summers = seasons.split(difference(1, 400, 0.0, m => step_at(200, 1.0, m)))[2]
+  expect [211, 212].filter_map(month => at(200).measure(summers, [], [at(month)], :jja)?.step)
+    == [0, 1]
 }
 
 test "each season is measured by itself, from ten years on each side" {
