@@ -17,12 +17,8 @@ const min_season_readings = 3
 // Readings further from the break than this add more risk of drift than they take away noise.
 const max_shared_readings = 120
 
-// A neighbor vouches for a step of two standard errors.
+// A neighbor vouches for a step, or for a difference between two seasons, of two standard errors.
 const min_score = 4.0
-
-// It sees that two seasons differ at two and a half. There are six pairs of them for noise to get
-// lucky in.
-const min_contrast_score = 6.25
 
 // A measurement stops at another step of five standard errors. Stopping at fainter ones, which are
 // often noise, costs more accuracy than it gains.
@@ -220,5 +216,5 @@ pub fn Suspect.measure(
 // How much more a neighbor sees one season rise than another, or zero if that isn't clear.
 pub fn compare(first: Finding, second: Finding) -> Degrees {
   (some(a), some(b)) = (first.shift, second.shift) else return 0
-  if a.score_against(b) >= min_contrast_score { to_degrees(a.size - b.size) } else { 0 }
+  if a.score_against(b) >= min_score { to_degrees(a.size - b.size) } else { 0 }
 }
