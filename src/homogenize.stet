@@ -386,6 +386,33 @@ fn question_by_season(
   })
 }
 
+// Returns the break for each of these suspects that's sized by season, and none for the others.
+fn size_by_season(
+  measurable: [Suspect],
+  station: Size,
+  stations: [Station],
+  groups: [Size],
+  neighbors: [Size],
+  suspected: [List<Suspect>],
+  min_support: MinSupport,
+) -> List<Break?> {
+  if measurable.is_empty() { return [] }
+  answers = neighbors.map(
+    neighbor => question_by_season(measurable, station, neighbor, stations, suspected)
+  )
+  List.filled_by(measurable.size, i => {
+    sizing.confirm(
+      station,
+      stations[station].record,
+      measurable[i].month,
+      answers.map(own => own[i]),
+      groups,
+      member => standing(measurable[i], stations[station], stations[member]),
+      min_support,
+    )
+  })
+}
+
 // `revised` has the station's suspects for the next round, if one was dismissed or given a new
 // date.
 type Hearing { confirmed: List<Break>, revised: List<Suspect>? }
@@ -414,16 +441,17 @@ fn hear(
   claim before breaks.confirm(_, _, testimony, _) { copies.are_distinct(testimony, groups) }
 
   var confirmed = List<Break>(), failures = List<Suspect>()
-  inquiries = gather_testimony(station, stations, neighbors, suspected)
-  measurable = inquiries.map(inquiry => inquiry.suspect)
-  answers: List<List<Witness>> = if by_season and not measurable.is_empty() {
-    neighbors.map(
-      neighbor => question_by_season(measurable, station, neighbor, stations, suspected)
-    )
+  measurable =
+    suspected[station].filter(suspect => not suspect.is_at_edge(stations[station].record))
+  sized = if by_season {
+    size_by_season(measurable, station, stations, groups, neighbors, suspected, min_support)
   } else {
-    []
+    List.filled<Break?>(measurable.size, none)
   }
 
+  // Nobody is asked for one size if every break has its sizes already.
+  asked = if sized.any(found => found is none) { neighbors } else { neighbors[..0] }
+  inquiries = gather_testimony(station, stations, asked, suspected)
   for done, inquiry in inquiries {
     invariant if failures.is_empty() {
       confirmed.size == done and every i, found in confirmed {
@@ -433,16 +461,7 @@ fn hear(
       }
     }
 
-    if by_season
-        and sizing.confirm(
-          station,
-          stations[station].record,
-          inquiry.suspect.month,
-          answers.map(own => own[done]),
-          groups,
-          member => standing(inquiry.suspect, stations[station], stations[member]),
-          min_support,
-        ) is some(found) {
+    if sized[done] is some(found) {
       confirmed.push(found)
       continue
     }
