@@ -624,6 +624,10 @@ test "a large jump by season, here or next door, doesn't hide a small one with o
   expect outline(found) == ["0 in 60: all 0.5", "{at} in 240: djf -3, jja 3"]
 }
 
+test "an odd autumn beside a cool last one isn't a break" {
+  expect seasonal_search(moved(173, 5, [(0, 344, -2.2), (0, 347, 2.2)])).is_empty()
+}
+
 test "a jump is sized by season even if another follows within two years" {
   moves: List<SeasonalMove> = [(0, 180, warmer_summers), (0, 198, [-2.0; 4])]
   expect outline(seasonal_search(moved_by_season(1, 6, moves)))

@@ -83,11 +83,11 @@ fn variance_of(season: Series, quarters: [Quarter]) -> F64 {
   max(max(noise_in(of_means), floor), min_deviation.powi(2))
 }
 
-// How far a quarter is above the median of the three years around it.
-fn excess_at(quarters: [Quarter], at: Int) -> F64 {
-  first = (at - 1).clamp(0, quarters.size - 3)
-  (a, b, c) = (quarters[first].mean, quarters[first + 1].mean, quarters[first + 2].mean)
-  quarters[at].mean - c.clamp(min(a, b), max(a, b))
+// The means of the two years nearest to a quarter, the lower first.
+fn years_beside(quarters: [Quarter], at: Int) -> (F64, F64) {
+  a = quarters[if at == 0 { 2 } else { at - 1 }].mean
+  b = quarters[if at == quarters.size - 1 { at - 2 } else { at + 1 }].mean
+  (min(a, b), max(a, b))
 }
 
 // The excess of a quarter that's odd by itself. If the one before or after it is off in the same
@@ -95,7 +95,8 @@ fn excess_at(quarters: [Quarter], at: Int) -> F64 {
 fn odd_excess(quarters: [List<Quarter>], season: Int, at: Int, variance: F64) -> F64? {
   if quarters[season].size < 3 { return none }
   own = quarters[season][at]
-  excess = excess_at(quarters[season], at)
+  (low, high) = years_beside(quarters[season], at)
+  excess = own.mean - own.mean.clamp(low, high)
   if excess.powi(2) * own.count() <= odd_errors.powi(2) * variance { return none }
   for number in [own.number - 1, own.number + 1] {
     beside = quarters[number.floor_mod(4)]
@@ -104,5 +105,6 @@ fn odd_excess(quarters: [List<Quarter>], season: Int, at: Int, variance: F64) ->
     if means.size >= 5 and series.excess(means, found) / excess > 0.5 { return none }
   }
 
-  excess
+  // Taking the nearer year would count its noise twice, but at a step it's the only one that fits.
+  if high - low < excess.abs() { own.mean - (low + high) / 2.0 } else { excess }
 }
