@@ -633,3 +633,19 @@ test "a jump is sized by season even if another follows within two years" {
   expect outline(seasonal_search(moved_by_season(1, 6, moves)))
     == ["0 in 180: djf 1, mam 1, jja 2.5, son 1", "0 in 198: all -2"]
 }
+
+test "a small slip a few months before a jump by season doesn't hide it" {
+  var stations = moved_by_season(0, 5, [(0, 129, [-3.0, 3.0, 0.0, 3.0])])
+  mistype(edit stations[0], 124, 2)
+  expect outline(seasonal_search(stations)) == ["0 in 129: djf -3, mam 3, son 3"]
+}
+
+test "two jumps that cancel over the year are both removed, however near they are" {
+  sizes = [-1.5, 0.0, 1.5, 0.0]
+  found =
+    seasonal_search(moved_by_season(1, 5, [(0, 180, sizes), (0, 180 + each(6, 12, 18, 24), sizes)]))
+  expect found.all(each => each.station == 0)
+  for month, expected in [-3.0, -3.0, 0.0, 0.0, 0.0, 3.0] {
+    expect (F64(found.sum(each => each.size_for(month))) - expected).abs() <= 0.3
+  }
+}

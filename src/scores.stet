@@ -1,5 +1,4 @@
 // Says how well a step, or a straight line, explains a part of a pair's difference.
-import arrays
 import ./differences { Point }
 import ./series { Series, Shift }
 import ./records
@@ -16,6 +15,8 @@ const min_season_readings = 6
 // The positions from `start` up to `end`.
 pub data Run { start: Int, end: Int }
 
+fn Run.size(self) -> Int { @end - @start }
+
 // For each season, 1 if it rises, -1 if it falls, and 0 if it doesn't clearly move.
 pub type Sign = i8 where -1 <= it <= 1
 pub type Directions = [Sign; 4]
@@ -28,7 +29,8 @@ pub trait Scores {
   drift_score(self, run: Run) -> F64
 
   // Returns none for a step that's of another kind than these scores are meant to find.
-  directions(self, run: Run, at: Int) -> Directions?
+  // `bounds` has the positions of all of the series' steps, and its two ends.
+  directions(self, bounds: [Int], run: Run, at: Int) -> Directions?
 }
 
 // Scores steps that have one size. `sums[i]` is the total of the first i anomalies.
@@ -40,11 +42,7 @@ pub fn OneSize.new(series: Series) -> OneSize {
   OneSize { series, sums }
 }
 
-fn OneSize.rise(self, run: Run, at: Int) -> F64 {
-  after = (@sums[run.end] - @sums[at]) / F64(run.end - at)
-  before = (@sums[at] - @sums[run.start]) / F64(at - run.start)
-  after - before
-}
+fn OneSize.mean(self, run: Run) -> F64 { (@sums[run.end] - @sums[run.start]) / F64(run.size()) }
 
 pub OneSize is Scores {
   fn score(self, run: Run, at: Int) -> F64 {
@@ -67,8 +65,8 @@ pub OneSize is Scores {
     covariance * covariance / (spread * @series.variance)
   }
 
-  fn directions(self, run: Run, at: Int) -> Directions? {
-    if @rise(run, at) > 0.0 { [1; 4] } else { [-1; 4] }
+  fn directions(self, _bounds: [Int], run: Run, at: Int) -> Directions? {
+    if @mean(Run { ..run, start: at }) > @mean(Run { ..run, end: at }) { [1; 4] } else { [-1; 4] }
   }
 }
 
@@ -93,15 +91,30 @@ fn FourSizes.run_in(self, season: Int, run: Run) -> Run {
   Run { start: @positions[run.start][season], end: @positions[run.end][season] }
 }
 
-// One season's share of a step, if it has this many readings on each side.
-fn FourSizes.shift(self, season: Int, run: Run, at: Int, min_readings: Int) -> Shift? {
-  own = @run_in(season, run)
-  split = @positions[at][season]
-  if min(split - own.start, own.end - split) < min_readings { return none }
-  size = @seasons[season].rise(own, split)
-  variance =
-    @seasons[season].series.variance * (1.0 / F64(split - own.start) + 1.0 / F64(own.end - split))
+// One season's change from one run to another, if it has this many readings in each.
+fn FourSizes.shift(self, season: Int, before: Run, after: Run, min_readings: Int) -> Shift? {
+  (early, late) = (@run_in(season, before), @run_in(season, after))
+  if min(early.size(), late.size()) < min_readings { return none }
+  size = @seasons[season].mean(late) - @seasons[season].mean(early)
+  variance = @seasons[season].series.variance * (1.0 / F64(early.size()) + 1.0 / F64(late.size()))
   Shift { size, score: size * size / variance, variance }
+}
+
+fn FourSizes.differs(self, before: Run, after: Run) -> Bool {
+  lasting = [0, 1, 2, 3].filter_map(season => @shift(season, before, after, min_season_readings))
+  lasting.any(a => lasting.any(b => a.score_against(b) >= min_clear_score))
+}
+
+// Whether the seasons differ between the nearest levels around `at` that last two years. A level
+// that's shorter, such as one that a slip makes, shouldn't hide a step beside it.
+fn FourSizes.differs_around(self, bounds: [Int], at: Int) -> Bool {
+  cuts = (bounds.filter(bound => bound != at) + [at]).sorted()
+  levels = List
+    .filled_by(cuts.size - 1, i => Run { start: cuts[i], end: cuts[i + 1] })
+    .filter(level => level.size() >= 4 * min_season_readings)
+  levels.last_where(level => level.end <= at) is some(before)
+    and levels.first_where(level => level.start >= at) is some(after)
+    and @differs(before, after)
 }
 
 pub FourSizes is Scores {
@@ -120,27 +133,27 @@ pub FourSizes is Scores {
     var total = -seasonal_handicap
     for season, scores in @seasons {
       own = @run_in(season, run)
-      if own.end - own.start >= 2 { total += scores.drift_score(own) }
+      if own.size() >= 2 { total += scores.drift_score(own) }
     }
 
     total
   }
 
   // A step whose seasons don't clearly differ is left to the search for one size.
-  fn directions(self, run: Run, at: Int) -> Directions? {
-    lasting = [0, 1, 2, 3].filter_map(season => @shift(season, run, at, min_season_readings))
-    if not lasting.any(a => lasting.any(b => a.score_against(b) >= min_clear_score)) { return none }
+  fn directions(self, bounds: [Int], run: Run, at: Int) -> Directions? {
+    (before, after) = (Run { ..run, end: at }, Run { ..run, start: at })
+    if not @differs(before, after) and not @differs_around(bounds, at) { return none }
 
-    shifts = arrays.map([0, 1, 2, 3], season => @shift(season, run, at, 1))
-    var best = 0.0
-    for shift in lasting { best = max(best, shift.score) }
-    arrays.map(shifts, found => match found {
-      some(shift) if shift.score >= min(best, min_clear_score) => if shift.size > 0.0 {
-        Sign(1)
-      } else {
-        Sign(-1)
+    // The season that shows the step best always counts as moving.
+    shifts = [0, 1, 2, 3].map(season => @shift(season, before, after, 1))
+    best = try shifts.filter_map(shift => shift).max_by(shift => shift.score)
+    var directions: Directions = [0; 4]
+    for season, found in shifts {
+      if found is some(shift) and shift.score >= min(best.score, min_clear_score) {
+        directions[season] = if shift.size > 0.0 { 1 } else { -1 }
       }
-      else => Sign(0)
-    })
+    }
+
+    directions
   }
 }

@@ -90,7 +90,8 @@ fn Search.steps(self, known: [Month], needed_score: F64) -> List<Step> {
       or (i >= 2 and @is_drift(bounds[i - 2..i + 2]))
       or (i + 3 <= bounds.size and @is_drift(bounds[i - 1..i + 3]))
     if not is_drift
-        and @step(Run { start: bounds[i - 1], end: bounds[i + 1] }, bounds[i]) is some(step) {
+        and @step(bounds, Run { start: bounds[i - 1], end: bounds[i + 1] }, bounds[i])
+          is some(step) {
       steps.push(step)
     }
   }
@@ -109,7 +110,7 @@ fn Search.known_step(self, bounds: [Int], month: Month) -> Step? {
   run = Run { start: bounds[next - 1], end: bounds[next] }
   if min(at - run.start, run.end - at) < min_run { return none }
   if @scores.score(run, at) < min_known_score or @is_drift([run.start, at, run.end]) { return none }
-  @step_between(run, at, at, at)
+  @step_between(bounds, run, at, at, at)
 }
 
 // The score of all of the steps inside these bounds.
@@ -193,7 +194,7 @@ fn Search.prune(self, edit bounds: List<Int>, needed_score: F64) {
   }
 }
 
-fn Search.step(self, run: Run, at: Int) -> Step? {
+fn Search.step(self, bounds: [Int], run: Run, at: Int) -> Step? {
   score = @scores.score(run, at)
   var first = at, last = at
   for other in run.start + 1..run.end {
@@ -202,11 +203,11 @@ fn Search.step(self, run: Run, at: Int) -> Step? {
     }
   }
 
-  @step_between(run, first, at, last)
+  @step_between(bounds, run, first, at, last)
 }
 
-fn Search.step_between(self, run: Run, first: Int, at: Int, last: Int) -> Step? {
-  directions = try @scores.directions(run, at)
+fn Search.step_between(self, bounds: [Int], run: Run, first: Int, at: Int, last: Int) -> Step? {
+  directions = try @scores.directions(bounds, run, at)
 
   // The step is dated by the first reading that shows it.
   shown =
