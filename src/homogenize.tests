@@ -1,4 +1,6 @@
+import arrays
 import random
+import ./plain
 import ./records { KnownChange, Month }
 import ./synthetic { keep_months, mistype, network, seasonal_step, separate, step_at }
 
@@ -647,5 +649,145 @@ test "two jumps that cancel over the year are both removed, however near they ar
   expect found.all(each => each.station == 0)
   for month, expected in [-3.0, -3.0, 0.0, 0.0, 0.0, 3.0] {
     expect (F64(found.sum(each => each.size_for(month))) - expected).abs() <= 0.3
+  }
+}
+
+test "no shared steps alter any break by season" (seed: u8, shared: [(u8, [Hundredths; 4]); 3]) {
+  var level = uneven(seed, [])
+  synthetic.add_signal(edit level[2], month => seasonal_step(70, [-1.0, 0.0, 1.0, 0.0], month))
+  var stepped = copy level
+  for edit station in stepped {
+    synthetic.add_signal(edit station, month => {
+      shared.sum(
+        ((at, sizes)) => seasonal_step(at % 120, sizes.map(size => F64(size) / 100.0), month)
+      )
+    })
+  }
+
+  expect seasonal_search(stepped) == seasonal_search(level)
+}
+
+type Sign = Int where -1 <= it <= 1
+
+test "whichever seasons jump, just that station's move, and a slip doesn't hide it" (
+  seed: u8,
+  at: Position,
+  start: Early,
+  signs: [Sign; 4],
+  slip: (Position, Early, Hundredths),
+) {
+  sizes = arrays.map(signs, sign => 3.0 * F64(sign))
+  var stations = moved_by_season(seed, 5, [(at, 105 + start, sizes)])
+  mistype(edit stations[slip.0], 105 + slip.1, slip.2 / 10)
+  found = seasonal_search(stations)
+
+  // Noise alone makes a small break now and then, and a slip beside the jump can move its date by
+  // two readings, as it can without seasons.
+  for station in 0..5 {
+    var wrong = 0
+    for month in 0..360 {
+      size = if station == at and month < 105 + start {
+        seasonal_step(0, sizes, month)
+      } else {
+        0.0
+      }
+
+      later = found.filter(each => each.station == station and each.month > month)
+      wrong += Int((F64(later.sum(each => each.size_for(month))) - size).abs() > 0.75)
+    }
+
+    expect wrong <= 2 * Int(station == at and slip.0 == at and (slip.1 - start).abs() <= 12)
+  }
+}
+
+// Noise alone makes a break now and then, and a faint odd season can add to it, so this counts.
+test "one odd season, of any size and in any year, seldom makes a break" {
+  size = each(0.5, -1.0, 2.0, -6.0)
+  var adjusted = 0
+  for quarter in 0..=120 by 3 {
+    start = 3 * quarter - 1
+    stations = moved(quarter, 5, [(0, start, size), (0, start + 3, -size)])
+    adjusted += Int(not seasonal_search(stations).is_empty())
+  }
+
+  expect adjusted <= 1
+}
+
+test "winters that are always noisier seldom make a break" {
+  run = each(1, 3)
+  var adjusted = 0
+  for seed in 0..40 {
+    var rng = random.new(seed + 1000)
+    draws = List.filled_by(361, _ => rng.normal())
+    stations = network(seed, 5, 360, (at, month) => {
+      if at == 0 {
+        seasonal_step(0, [draws[(month + 1) / run], 0.0, 0.0, 0.0], month)
+      } else {
+        0.0
+      }
+    })
+
+    adjusted += Int(not seasonal_search(stations).is_empty())
+  }
+
+  expect adjusted <= 2
+}
+
+type SeasonalMishap =
+  | jump(Position, Early, [Hundredths; 4])
+  | gap(Position, Early, Early)
+  | closed(Position, Early, CalendarMonth)
+  | known(Position, Early)
+
+test "whatever befalls the stations, a break by season has its readings and its date" (
+  seed: u8,
+  mishaps: [SeasonalMishap; 8],
+) {
+  // A cold climate leaves room for eight rises within the range of a Temperature.
+  var stations = network(seed, 5, 150, (station, month) => {
+    -20.0 + mishaps.sum(mishap => match mishap {
+      :jump(at, start, sizes) if at == station =>
+        seasonal_step(start, sizes.map(size => F64(size) / 100.0), month)
+      else => 0.0
+    })
+  })
+
+  for mishap in mishaps {
+    match mishap {
+      :jump(_, _, _) => {}
+      :gap(at, start, end) => keep_months(edit stations[at], month => not (start <= month < end))
+      :closed(at, end, from) =>
+        keep_months(edit stations[at], month => month >= end or (month + from) % 12 >= 3)
+      :known(at, month) => document(edit stations[at], month)
+    }
+  }
+
+  found = seasonal_search(stations, min_support: 2)
+  for each in found.filter(each => each.is_seasonal()) {
+    own = stations[each.station]
+    for part in each.parts {
+      season = Int(part.season else panic("it's sized by season"))
+      expect part.supporters.all((at, _) => plain.has_say(own, stations[at], each.month, season))
+    }
+
+    for earlier in own.record.readings.filter(reading => reading.month < each.month) {
+      says = stations.count(other => {
+        other.id != own.id and plain.has_say(own, other, each.month, plain.season(earlier.month))
+      })
+
+      expect says >= 2
+    }
+
+    // Only the need for twelve readings between breaks can keep it from its best date.
+    best = plain.best_date(own, each.month, month => each.size_for(month) != 0)
+    is_crowded = found.any(other => {
+      other.station == each.station
+        and other.month != each.month
+        and (own.record.position(other.month) - own.record.position(best)).abs() < 24
+    })
+
+    expect each.month == best
+      or is_crowded
+      or not (24 <= own.record.position(best) <= own.record.readings.size - 24)
   }
 }

@@ -483,8 +483,13 @@ test "supplying records again changes no break, and each copy gets its original'
   seed: u8,
   starts: [Middle; 3],
   copied: [Original; 4],
+  by_season: Bool,
 ) with scenarios {
   var stations = patchy_with_jumps(seed, starts, _ => 0.0)
+  if by_season {
+    synthetic.add_signal(edit stations[3], month => seasonal_step(54, [-2.0, 0.0, 2.0, 0.0], month))
+  }
+
   mistype(edit stations[copied[0]], Sim.below(108), -25)
   once = copy stations
   for i, at in copied {
@@ -492,6 +497,7 @@ test "supplying records again changes no break, and each copy gets its original'
   }
 
   options = command_with(drawn_criteria(), 2 + Sim.below(2))
+    + if by_season { " --seasonal" } else { "" }
 
   var log = List<Logged>(), warnings = List<Text>()
   with_network(once, () => {

@@ -1,6 +1,6 @@
 // Slow and obvious versions of the program's measures, for tests to check it against. They share no
 // code with it, so that one slip can't change both.
-import ./records { Place, Station }
+import ./records { Month, Place, Station }
 
 fn unit_vector(place: Place) -> [F64; 3] {
   north = place.latitude.to_radians()
@@ -80,4 +80,27 @@ pub fn group_of(station: Station, stations: [Station], radius: F64) -> List<Text
   }
 
   members.map(member => member.id).sorted()
+}
+
+// 0 for December to February, and so on.
+pub fn season(month: Int) -> Int { [0, 0, 1, 1, 1, 2, 2, 2, 3, 3, 3, 0][month % 12] }
+
+// Whether the two share six readings of a season on each side of `month`.
+pub fn has_say(own: Station, other: Station, month: Int, wanted: Int) -> Bool {
+  theirs = Set.of(other.record.readings.map(each => each.month))
+  shared =
+    own.record.readings.filter(each => theirs.has(each.month) and season(each.month) == wanted)
+  shared.count(each => each.month < month) >= 6 and shared.count(each => each.month >= month) >= 6
+}
+
+// The latest known change that would move the same readings as a break in `month`, or else the
+// first reading that shows the jump.
+pub fn best_date(own: Station, month: Month, is_moved: fn(Month) -> Bool) -> Month {
+  showing = own.record.readings.map(each => each.month).filter(each => is_moved(each))
+  before = showing.count(each => each < month)
+  own.changes
+      .map(change => change.month)
+      .filter(known => showing.count(each => each < known) == before)
+      .max()
+    else showing[before]
 }
