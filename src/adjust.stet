@@ -1,6 +1,6 @@
 // Brings a station's past to the level of its present.
 import ./breaks { Break }
-import ./records { Degrees, Month, Temperature }
+import ./records { Degrees, Month, Temperature, season_of }
 
 // Returns the text to write for one month, given the text that was recorded, the temperature that
 // was read from it, and the station's breaks.
@@ -12,6 +12,13 @@ pub fn adjusted_cell(
 ) -> Text {
   // Readings from the last break on stay exactly as recorded.
   claim if history.all(found => found.month <= month) { result == recorded }
+
+  // Sizes for other seasons never touch a reading.
+  claim if history.all(
+    found => found.parts.all(part => part.season is some(own) and own != season_of(month))
+  ) {
+    result == recorded
+  }
 
   // Missing months stay missing.
   claim if temperature is none { result == recorded }

@@ -23,6 +23,7 @@ pub fn find_breaks(
   require groups.size == stations.size, neighbors.size == stations.size
   claim result.size == stations.size
   claim every station, history in result { is_supported(history, station, groups, min_support) }
+  claim every history in result { by_season or has_one_size(history) }
 
   // Only a station's neighbors support its breaks.
   claim every station, history in result {
@@ -61,6 +62,7 @@ fn settle(
   require neighbors.size == stations.size, suspected.size == stations.size
   claim result.size == stations.size and suspected.size == stations.size
   claim every station, history in result { is_supported(history, station, groups, min_support) }
+  claim every history in result { by_season or has_one_size(history) }
 
   // Suspects that start apart stay apart.
   claim every station, own in suspected {
@@ -92,6 +94,7 @@ fn settle(
 
     invariant every at, hearing in hearings {
       is_supported(hearing.confirmed, at, groups, min_support)
+        and (by_season or has_one_size(hearing.confirmed))
     }
 
     // Each station is still to be heard, or else its last hearing stands.
@@ -124,6 +127,7 @@ fn settle(
 
       invariant every at, hearing in hearings {
         is_supported(hearing.confirmed, at, groups, min_support)
+          and (by_season or has_one_size(hearing.confirmed))
       }
 
       invariant every at, hearing in hearings {
@@ -164,18 +168,31 @@ spec fn is_upheld(
   own = suspected[station]
   measurable = own.filter(suspect => not suspect.is_at_edge(stations[station].record))
   history.size == measurable.size and every i, found in history {
-    found.month == measurable[i].month and every part in found.parts {
-      every witness, step in part.supporters {
-        neighbors.has(witness)
-          and witness < stations.size
-          and statement(
-            measurable[i],
-            stations[station],
-            stations[witness],
-            own,
-            suspected[witness],
-          ) == step
-      }
+    rests_on(found, measurable[i], station, stations, neighbors, suspected)
+  }
+}
+
+spec fn rests_on(
+  found: Break,
+  suspect: Suspect,
+  station: Size,
+  stations: [Station],
+  neighbors: [Size],
+  suspected: [List<Suspect>],
+) -> Bool {
+  if station >= stations.size or suspected.size != stations.size { return false }
+  found.month == suspect.month and every part in found.parts {
+    every witness, step in part.supporters {
+      neighbors.has(witness)
+        and witness < stations.size
+        and statement(
+          suspect,
+          part.season,
+          stations[station],
+          stations[witness],
+          suspected[station],
+          suspected[witness],
+        ) == step
     }
   }
 }
@@ -186,6 +203,10 @@ spec fn is_supported(history: [Break], station: Int, groups: [Size], min_support
       part.supporters.size >= min_support and copies.are_distinct(part.supporters, groups)
     }
   }
+}
+
+spec fn has_one_size(history: [Break]) -> Bool {
+  every found in history { found.parts.size == 1 and found.parts[0].season is none }
 }
 
 spec fn is_spaced(history: [Break], record: Record) -> Bool {
@@ -283,16 +304,23 @@ fn standing(suspect: Suspect, station: Station, member: Station) -> (Bool, Int) 
 
 type Inquiry { suspect: Suspect, testimony: Testimony }
 
-// What a neighbor says of a station's suspect, or none if it can't be asked.
-spec fn statement(
+// What a neighbor says of a station's suspect, in one season or in all, or none if it can't be
+// asked. Only claims use this. It's no spec function, since they couldn't then assume that it
+// returns.
+fn statement(
   suspect: Suspect,
+  season: Season?,
   station: Station,
   neighbor: Station,
   own: [Suspect],
   neighbors_own: [Suspect],
 ) -> Degrees? {
-  step =
-    try suspect.measure(series_of(station, neighbor, own, neighbors_own), own, neighbors_own)?.step
+  series = match season {
+    some(one) => seasons.split(differences.subtract(station.record, neighbor.record))[Int(one)]
+    none => series_of(station, neighbor, own, neighbors_own)
+  }
+
+  step = try suspect.measure(series, own, neighbors_own, season)?.step
   if is_excused_by(station, neighbor, suspect) { 0 } else { step }
 }
 
@@ -311,6 +339,7 @@ spec fn is_complete(
         and suspected.size == stations.size
         and inquiry.testimony.get(neighbor) == statement(
           inquiry.suspect,
+          none,
           stations[station],
           stations[neighbor],
           suspected[station],
@@ -366,6 +395,30 @@ fn gather_testimony(
   inquiries
 }
 
+// The witness gives its neighbor's statement on each season.
+spec fn is_truthful(
+  witness: Witness,
+  suspect: Suspect,
+  station: Size,
+  stations: [Station],
+  suspected: [List<Suspect>],
+) -> Bool {
+  neighbor = witness.neighbor
+  station < stations.size
+    and neighbor < stations.size
+    and suspected.size == stations.size
+    and every season: Season {
+      witness.finding(season)?.step == statement(
+        suspect,
+        season,
+        stations[station],
+        stations[neighbor],
+        suspected[station],
+        suspected[neighbor],
+      )
+    }
+}
+
 // What a neighbor finds in each season, for each of these suspects of a station.
 fn question_by_season(
   measurable: [Suspect],
@@ -374,6 +427,13 @@ fn question_by_season(
   stations: [Station],
   suspected: [List<Suspect>],
 ) -> List<Witness> {
+  require station < stations.size, neighbor < stations.size, suspected.size == stations.size
+  claim result.size == measurable.size
+  claim every i, witness in result {
+    witness.neighbor == neighbor
+      and is_truthful(witness, measurable[i], station, stations, suspected)
+  }
+
   split = seasons.split(differences.subtract(stations[station].record, stations[neighbor].record))
   measurable.map(suspect => {
     is_excused = is_excused_by(stations[station], stations[neighbor], suspect)
@@ -396,21 +456,78 @@ fn size_by_season(
   suspected: [List<Suspect>],
   min_support: MinSupport,
 ) -> List<Break?> {
+  require station < stations.size, suspected.size == stations.size
+  claim result.size == measurable.size
+  claim every i, sized in result {
+    if sized is some(found) {
+      is_supported([found], station, groups, min_support)
+        and rests_on(found, measurable[i], station, stations, neighbors, suspected)
+    }
+  }
+
   if measurable.is_empty() { return [] }
   answers = neighbors.map(
     neighbor => question_by_season(measurable, station, neighbor, stations, suspected)
   )
-  List.filled_by(measurable.size, i => {
-    sizing.confirm(
+  var sized = List<Break?>()
+  for done, suspect in measurable {
+    invariant sized.size == done and every i, each in sized {
+      if each is some(found) {
+        is_supported([found], station, groups, min_support)
+          and rests_on(found, measurable[i], station, stations, neighbors, suspected)
+      }
+    }
+
+    witnesses = answers.map(own => own[done])
+    prove every k, witness in witnesses {
+      witness.neighbor == neighbors[k]
+        and is_truthful(witness, suspect, station, stations, suspected)
+    }
+
+    verdict = sizing.confirm(
       station,
       stations[station].record,
-      measurable[i].month,
-      answers.map(own => own[i]),
+      suspect.month,
+      witnesses,
       groups,
-      member => standing(measurable[i], stations[station], stations[member]),
+      member => standing(suspect, stations[station], stations[member]),
       min_support,
     )
+    prove if verdict is some(found) {
+      rests_on(found, suspect, station, stations, neighbors, suspected)
+    }
+
+    sized.push(verdict)
+  }
+
+  sized
+}
+
+// Returns the break with one size, if it has its support.
+fn size_once(
+  inquiry: Inquiry,
+  station: Size,
+  stations: [Station],
+  groups: [Size],
+  min_support: MinSupport,
+) -> Break? {
+  claim if result is some(found) {
+    is_supported([found], station, groups, min_support)
+      and has_one_size([found])
+      and found.month == inquiry.suspect.month
+      and every witness, step in found.parts[0].supporters {
+        inquiry.testimony.get(witness) == step
+      }
+  }
+
+  // A group counts once against a break, just as it does for one.
+  claim before breaks.confirm(_, _, testimony, _) { copies.are_distinct(testimony, groups) }
+
+  voices = copies.one_voice_each(inquiry.testimony, groups, member => {
+    standing(inquiry.suspect, stations[station], stations[member])
   })
+
+  breaks.confirm(station, inquiry.suspect.month, voices, min_support)
 }
 
 // `revised` has the station's suspects for the next round, if one was dismissed or given a new
@@ -428,6 +545,7 @@ fn hear(
 ) -> Hearing {
   require station < stations.size, suspected.size == stations.size
   claim is_supported(result.confirmed, station, groups, min_support)
+  claim by_season or has_one_size(result.confirmed)
   claim if result.revised is none {
     is_upheld(result.confirmed, station, stations, neighbors, suspected)
   }
@@ -436,9 +554,6 @@ fn hear(
       and are_apart(suspected[station], stations[station].record) {
     are_apart(revised, stations[station].record)
   }
-
-  // A group counts once against a break, just as it does for one.
-  claim before breaks.confirm(_, _, testimony, _) { copies.are_distinct(testimony, groups) }
 
   var confirmed = List<Break>(), failures = List<Suspect>()
   measurable =
@@ -455,22 +570,24 @@ fn hear(
   for done, inquiry in inquiries {
     invariant if failures.is_empty() {
       confirmed.size == done and every i, found in confirmed {
-        found.month == inquiries[i].suspect.month and every part in found.parts {
-          every witness, step in part.supporters { inquiries[i].testimony.get(witness) == step }
-        }
+        rests_on(found, measurable[i], station, stations, neighbors, suspected)
       }
     }
 
-    if sized[done] is some(found) {
-      confirmed.push(found)
-      continue
+    invariant is_supported(confirmed, station, groups, min_support)
+    invariant by_season or has_one_size(confirmed)
+
+    verdict = (copy sized[done]) else size_once(inquiry, station, stations, groups, min_support)
+    prove identical(inquiry.suspect, measurable[done])
+    prove if sized[done] is none {
+      is_complete(inquiry, station, stations, neighbors, suspected)
     }
 
-    voices = copies.one_voice_each(inquiry.testimony, groups, member => {
-      standing(inquiry.suspect, stations[station], stations[member])
-    })
+    prove if verdict is some(found) {
+      rests_on(found, measurable[done], station, stations, neighbors, suspected)
+    }
 
-    match breaks.confirm(station, inquiry.suspect.month, voices, min_support) {
+    match verdict {
       some(found) => confirmed.push(found)
       none => failures.push(inquiry.suspect)
     }

@@ -66,8 +66,8 @@ fn save(
   by_season: Bool,
 ) {
   // The log and the records are written from the same breaks.
-  claim before output.break_log(logged_network, logged, _) {
-    identical(logged_network, network) and identical(logged, histories)
+  claim before output.break_log(logged_network, logged, has_seasons) {
+    identical(logged_network, network) and identical(logged, histories) and has_seasons == by_season
   }
 
   claim before output.write_adjusted(text, adjusted_network, applied, _) {
@@ -143,8 +143,9 @@ fn run(options: Options) {
   }
 
   // What's saved is the result of that search, for the stations that it was given.
-  claim before save(_, text, saved_network, saved_histories, _) {
-    (any Network.read_temperatures(_, searched) returned _ { searched == text })
+  claim before save(_, text, saved_network, saved_histories, by_season) {
+    by_season == options.seasonal
+      and (any Network.read_temperatures(_, searched) returned _ { searched == text })
       and any homogenize.find_breaks(stations, _, _, _, _) returned found {
         identical(stations, saved_network.stations) and identical(found, saved_histories)
       }
