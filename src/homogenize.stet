@@ -82,19 +82,12 @@ fn settle(
   everyone: List<Size> = List.filled_by(stations.size, station => station)
   var pending = everyone
   while not pending.is_empty() {
-    invariant hearings.size == stations.size and suspected.size == stations.size
     invariant every at, own in suspected {
       if are_apart((old suspected)[at], stations[at].record) { are_apart(own, stations[at].record) }
     }
 
-    invariant every station in pending { station < stations.size }
     invariant every i in 0..pending.size {
       every j in 0..i { pending[j] < pending[i] }
-    }
-
-    invariant every at, hearing in hearings {
-      is_supported(hearing.confirmed, at, groups, min_support)
-        and (by_season or has_one_size(hearing.confirmed))
     }
 
     // Each station is still to be heard, or else its last hearing stands.
@@ -118,7 +111,6 @@ fn settle(
     )
     spec heard_among = suspected
     for i, station in pending {
-      invariant hearings.size == stations.size and suspected.size == stations.size
       invariant every at, own in suspected {
         if are_apart((old suspected)[at], stations[at].record) {
           are_apart(own, stations[at].record)
@@ -380,7 +372,6 @@ fn gather_testimony(
 
     difference = series_of(stations[station], stations[neighbor], own, suspected[neighbor])
     for done, edit inquiry in inquiries {
-      invariant inquiries.size == measurable.size
       invariant every i, each in inquiries {
         identical(each.suspect, measurable[i])
           and is_complete(each, station, stations, neighbors[..asked + Int(i < done)], suspected)

@@ -85,9 +85,6 @@ pub fn redate(suspects: [Suspect], station: Station, confirmed: [Break]) -> List
 
   var revised = copy suspects, is_changed = false
   for i, suspect in suspects {
-    invariant revised.size == suspects.size
-    invariant if are_apart(suspects, station.record) { are_apart(revised, station.record) }
-
     found = confirmed.first_where(each => each.month == suspect.month and each.is_seasonal())
       else continue
     dates = station.record.dates_like(suspect.month, found.moved()) else continue
