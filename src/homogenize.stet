@@ -50,7 +50,8 @@ pub fn find_breaks(
   histories
 }
 
-// Dismisses suspects until all that can be measured are confirmed, and returns their breaks.
+// Dismisses or moves suspects until all that can be measured are confirmed, and returns their
+// breaks.
 fn settle(
   stations: [Station],
   groups: [Size],
@@ -454,6 +455,13 @@ fn size_by_season(
       is_supported([found], station, groups, min_support)
         and rests_on(found, measurable[i], station, stations, neighbors, suspected)
     }
+  }
+
+  // Every neighbor is asked, and the seasons that need a say are those of the station's own record.
+  claim before sizing.confirm(_, record, _, heard, _, _, _) {
+    identical(record, stations[station].record)
+      and heard.size == neighbors.size
+      and every k, witness in heard { witness.neighbor == neighbors[k] }
   }
 
   if measurable.is_empty() { return [] }
