@@ -76,16 +76,20 @@
 - The log is in order of station id and month. In its lists, an id with a semicolon is quoted.
 
 ### With `--seasonal`
-- The seasons are DJF, MAM, JJA and SON, by calendar month, in both hemispheres.
-- A jump is also found, dated and blamed when it shows in only some seasons, or cancels over the year.
-- A neighbor has a say on a season if it shares six of that season's readings with the station on
-  each side of the break.
-- A break is sized by season if its neighbors agree that it differs by season, and `--min-support`
-  of them have a say on every season in which the station has earlier readings. Each season then
-  needs its own support, by the rules for a break, and one without support isn't moved. Otherwise,
-  or if no season is supported, the rules for one size decide.
-- A break has one date. Where that could be anywhere among months whose seasons don't move, it's the
-  station's latest known change that fits, or else the first reading that shows the jump.
-- A wild reading, one odd summer, or winters that are always noisier aren't a break.
-- The log has a line for each supported season, or one for `all`. The summary counts a break once,
-  and a second line counts those that were sized by season.
+README.md has the main rules.
+- The neighbors agree that a break differs by season if they agree, as they would on a break, that
+  one season rose more than another by two standard errors. Only those with a say on both are counted.
+- Each season needs its own support, by the rules for a break. If none has it, the rules for one size
+  decide.
+- A season is measured from at most 30 of its shared readings on each side. A neighbor has no say if
+  another of the station's suspected breaks leaves fewer than three of them, and can't agree if one
+  of its own does. So breaks a year apart can each be sized by season.
+- A neighbor is also excused if its known change lies anywhere among the months that a jump in only
+  some seasons could date from, and the station has none within five readings.
+- A break keeps the date at which it was found if its best one would be within twelve readings of
+  another suspected break, or of an end of the record.
+- A wild reading, one odd summer, or winters that are always noisier aren't a break. In measuring a
+  season, an odd year of it counts as the years beside it do, unless the season before or after was
+  off in the same way. It stays in the records. Two odd summers in a row may be two breaks.
+- A steady drift in one season usually stays, like any other.
+- The count in `Sized by season:` has no thousands separator.

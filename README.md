@@ -40,9 +40,54 @@ be other columns.
 | `--neighbors` | 20 | how many neighbors to seek for each month of a record |
 | `--radius` | 500 | how far away a neighbor may be, in km |
 | `--min-correlation` | 0.5 | how closely a neighbor's month-to-month changes have to follow the station's |
+| `--seasonal` | off | also find breaks that differ by season, and size them by season |
 
 The exit code is 1 for a mistake in a file, which is reported with its line, 2 for a wrong option or
 a file that can't be read, and 3 if the folder can't be saved.
+
+### Breaks that differ by season
+A move may warm only the summers, or warm them and cool the winters. With `--seasonal`, such a jump
+is found too, and gets a size for each of DJF, MAM, JJA and SON in which enough neighbors support it.
+A season without support isn't moved. The seasons go by calendar month in both hemispheres.
+
+    Found 2 breaks at 1 of 5 stations.
+    Sized by season: 1.
+
+The log gains a column, and has a line for each size. Here summers before 1908 rise by 2.44:
+
+    station,month,season,size,support,neighbors,steps,known_change
+    Brook,1908-01,all,1.00,4,Ashby;Colne;Denby;Eaton,0.99;0.98;1.01;1.00,
+    Brook,1916-03,JJA,1.44,4,Ashby;Colne;Denby;Eaton,1.44;1.45;1.44;1.50,1916-03 new screen
+
+A neighbor has a say on a season if it shares six of that season's readings with the station on each
+side of the break. A break keeps one size unless its neighbors agree that it differs by season, and
+`--min-support` of them have a say on each season in which the station has earlier readings. So one
+within about two years of an end of its record has one size, or stays if it cancels over the year.
+
+**The readings can't date a jump among months whose seasons don't move.** One that first shows in
+June may have happened at any time since the last August. The log gives the station's latest known
+change in those months, or else the first reading that shows the jump, which may be up to nine months
+late, or more after a gap. The adjusted readings are the same either way.
+
+These are from `test/seasons.py 1000`, on made-up countries of 1,000 stations over a century. A trend
+error is the root mean square over the stations, in degrees a century.
+
+| Country | Measure | Without | With `--seasonal` |
+|-|-|-:|-:|
+| Every jump has one size | jumps of half a degree or more that are found | 95.7% | 95.7% |
+| | breaks in the log that are genuine | 97.2% | 97.1% |
+| | breaks that are sized by season | | 0.1% |
+| | trend error in winter, and in summer | 0.15, 0.15 | 0.15, 0.16 |
+| | time | 3.7 s | 8.1 s |
+| Jumps have a yearly cycle of about 0.4 | trend error in winter, and in summer | 1.06, 1.08 | 0.49, 0.45 |
+| | time | 3.2 s | 9.4 s |
+| Every record is sound | records that are adjusted | 2.1% | 2.6% |
+| | time | 1.4 s | 1.9 s |
+
+Much of the error that's left is from cycles too faint for the neighbors to agree on. If every jump
+cancels over the year, a run without the option has nothing to measure, and one with it takes a little
+over four times as long. If each station has noise of its own that lasts for whole seasons, more sound
+records are adjusted, with the option or without: one in seven, in one trial.
 
 ### Copied records
 Archives often hold one record under several ids. Two stations within `--radius` of each other are
@@ -75,32 +120,41 @@ It follows the pairwise method of Menne and Williams (2009), in a simpler form.
    (suspects, homogenize). If enough agree, its size is the median of what they saw (breaks).
 5. Each reading moves by the sizes of its station's later breaks (adjust, output).
 
+With `--seasonal`, each pair is also split into its seasons, each with its own noise (seasons), and
+tested for steps with four sizes (scores). Each suspected break is measured season by season, and
+sized that way if the neighbors agree (sizing).
+
 ## What's proved, and what's tested
 Proved, for every run that finishes:
 - **Options.** Copies are found and neighbors are chosen with the `--neighbors`, `--radius` and
-  `--min-correlation` that were given. The search gets those groups and neighbors, and
-  `--min-support`, and both files are written from the breaks that it returns.
+  `--min-correlation` that were given. The search gets those groups and neighbors,
+  `--min-support` and `--seasonal`, and both files are written from the breaks that it returns.
 - **Copies.** Stations that are copies by the rule above are in one group. Members of a group are
-  never neighbors, and no break has two supporters from one group. That no other station joins a
+  never neighbors, and no size has two supporters from one group. That no other station joins a
   group, and that a group counts once toward `--neighbors`, in blame and in warnings, are only tested.
 - **Neighbors.** A neighbor is another station, each of a pair is the other's neighbor, and the pair
   is within the radius and meets the correlation. Working out distances and correlations, finding
   wild readings and taking the best for each month are only tested.
-- **Support.** Every break has at least `--min-support` distinct supporters, all neighbors of its
-  station. The step given for each has the break's direction, and is what was measured against that
-  neighbor after the last dismissal of a suspected break. The measuring itself is only tested.
+- **Support.** Every size has at least `--min-support` distinct supporters, all neighbors of its
+  station. The step given for each has the size's direction, and is what was measured against that
+  neighbor, in that season or in all, after the last suspected break was dismissed or given a new date.
+  The measuring itself is only tested.
 - **Majority.** Every neighbor that can be measured is asked, even one that's excused by a known
-  change, and just one step is kept for each group among them. Given those steps, a break is
-  confirmed exactly when enough of them agree, and they outnumber the rest together with the station.
-  Its size lies within the range of its supporters' steps. Handing the whole count to that rule, and
-  deciding who is excused and which copy speaks, are only tested.
+  change, and just one step is kept for each group among them. Given those steps, a break or a season
+  is confirmed exactly when enough of them agree, and they outnumber the rest together with the
+  station. Its size lies within the range of its supporters' steps. Handing the whole count to that
+  rule, and deciding who is excused and which copy speaks, are only tested.
+- **Seasons.** A break has one size, or at most one for each season, and without `--seasonal` it
+  always has one. A seasonal size moves only its own season's readings. A break is sized by season
+  only if `--min-support` neighbors gave an answer on each season in which the station has earlier
+  readings. Who has a say, whether the seasons differ, and the choice of date are only tested.
 - **Spacing.** A station's breaks are in order, with at least twelve readings between any two, and
   between each and the ends of the record.
 - **Adjusted rows.** The header, and then each row that's read, goes to the CSV writer once, in order,
   with every other column unchanged. A temperature stays exactly as recorded if it's missing or isn't
   before the last break of the station that its row names. Otherwise it's rounded to hundredths, and
-  just the sizes of that station's later breaks are added. Parsing CSV, months and numbers, getting
-  the writer's text into the file, and the text of the log are only tested.
+  just the sizes of that station's later breaks, for its season or for all, are added. Parsing CSV,
+  months and numbers, getting the writer's text into the file, and the text of the log are only tested.
 - **Columns.** A column that's read is the only one with its name, whatever the case or padding.
 - **Shared steps.** A change that two stations share leaves their difference exactly the same. The
   proof stops at one pair.
@@ -121,6 +175,10 @@ Only tested:
 - On drawn networks, one wild reading or two in a row leave the same stations suitable as empty
   cells would, and no slip in one reading hides a clear jump. In a record of five years or less, a
   slip that's too small to tell from weather or noise can still tip a close case.
+- With `--seasonal`, on drawn networks, steps that every station shares in any seasons alter no break,
+  and a large jump in any seasons moves just those, at its own station. Each seasonal break has its
+  neighbors' six readings, and its date, by separate plain calculations. One odd season, or noisy
+  winters, seldom make a break.
 - On drawn networks, supplying whole records again changes no break, and each copy gets its
   original's. For partial and edited copies, the groups are those of a separate plain calculation.
 - On drawn files with shuffled rows and columns, other columns and several adjusted stations, the log
@@ -132,4 +190,4 @@ Checked as the program runs: that a record's months are in order, that no statio
 itself, and any arithmetic or index that isn't proved safe.
 
 10,000 stations over 150 years (15 million rows) take about 80 seconds on four cores, and 1.3 GB of
-memory.
+memory. With `--seasonal`, and yearly cycles to find, they take about 190 seconds in that memory.
