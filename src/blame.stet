@@ -1,7 +1,6 @@
 // Decides which station of a pair caused a step. A station that moves leaves a step in all of its
 // pairs, and each of its neighbors has a step in just one. So the station that's common to the most
 // steps is blamed for them, and those can't then count against anyone else.
-import arrays
 import parallel
 import ./breaks { MinSupport }
 import ./records { Month, Moved, Station }
@@ -110,9 +109,12 @@ fn is_dated_by(known: Month, median: Month, steps: [Step]) -> Bool {
 
 fn agreed_seasons(voters: [Sighting]) -> Moved? {
   if 2 * voters.count(voter => voter.step.is_seasonal) <= voters.size { return none }
-  arrays.map([0, 1, 2, 3], season => {
-    2 * voters.count(voter => voter.step.directions[season] != 0) > voters.size
-  })
+  var moved: Moved = [false; 4]
+  for season in 0..moved.size {
+    moved[season] = 2 * voters.count(voter => voter.step.directions[season] != 0) > voters.size
+  }
+
+  moved
 }
 
 // Of the steps' dates, the one that fits the most of them, and is nearest to the median. For a jump

@@ -1,6 +1,5 @@
 // The rule that decides whether a station has a break. Only this module can make a Break, and only
 // a Break can change a reading, so no slip in the statistics can get around this rule.
-import arrays
 import ./records { Degrees, Month, Moved, Season, season_of }
 
 // One pair can't tell which of its two stations moved.
@@ -41,10 +40,12 @@ spec fn are_in_order(parts: [Part]) -> Bool {
 pub fn Break.is_seasonal(self) -> Bool { @parts[0].season is not none }
 
 pub fn Break.moved(self) -> Moved {
-  arrays.map(
-    [0, 1, 2, 3],
-    at => @parts.any(part => part.season is none or part.season == Season.all[at]),
-  )
+  var moved: Moved = [false; 4]
+  for at, season in Season.all {
+    moved[at] = @parts.any(part => part.season is none or part.season == season)
+  }
+
+  moved
 }
 
 // How much the break moves a reading of this earlier month.

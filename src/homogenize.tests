@@ -1,4 +1,3 @@
-import arrays
 import random
 import ./plain
 import ./records { KnownChange, Month }
@@ -676,7 +675,7 @@ test "whichever seasons jump, just that station's move, and a slip doesn't hide 
   signs: [Sign; 4],
   slip: (Position, Early, Hundredths),
 ) {
-  sizes = arrays.map(signs, sign => 3.0 * F64(sign))
+  sizes = [3.0 * F64(signs[0]), 3.0 * F64(signs[1]), 3.0 * F64(signs[2]), 3.0 * F64(signs[3])]
   var stations = moved_by_season(seed, 5, [(at, 105 + start, sizes)])
   mistype(edit stations[slip.0], 105 + slip.1, slip.2 / 10)
   found = seasonal_search(stations)

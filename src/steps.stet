@@ -1,6 +1,5 @@
 // Finds the sudden steps in one pair's difference, by splitting it again and again where the means
 // on the two sides differ most, as the standard normal homogeneity test does.
-import arrays
 import ./differences { Point }
 import ./records { Month }
 import ./scores { Directions, FourSizes, OneSize, Run, Scores }
@@ -46,7 +45,9 @@ pub fn Step.fits(self, month: Month) -> Bool { @earliest <= month <= @latest }
 
 // The same step, as the pair's other station sees it.
 pub fn Step.mirrored(self) -> Step {
-  Step { ..self, directions: arrays.map(@directions, sign => -sign) }
+  var mirrored = self
+  for edit sign in mirrored.directions { sign = -sign }
+  mirrored
 }
 
 // Whether the two go the same way in more seasons than they go opposite ways.
