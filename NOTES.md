@@ -49,6 +49,8 @@
 - Without `--seasonal`, a break is one size for all seasons.
 - One or two wild readings in a row are left out of the correlations and the tests for steps. They
   stay in the records, are adjusted like any other, and count toward the 36 changes that a pair needs.
+- Two readings at a new level and then one back at the old, just before a step, are taken for one slip
+  after an earlier step, and not for two slips before a later one. The same goes in reverse.
 - For correlations, a reading is wild if it stands out of its record, and is six of that record's
   standard deviations from the median of what the five nearest stations show. So a smaller slip still
   counts, and so does anything that most of them share, such as freak weather.

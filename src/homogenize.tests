@@ -236,6 +236,13 @@ test "two slips in a row don't hide a jump in a short record" {
   expect search(stations).map(found => (Int(found.station), Int(found.month))) == [(0, 20)]
 }
 
+test "a neighbor's slip as large as a jump, two months after it, doesn't hide it" {
+  var stations =
+    network(106, 4, 131, (at, month) => if at == 0 { step_at(28, 3.0, month) } else { 0.0 })
+  mistype(edit stations[1], 30, 3)
+  expect search(stations).map(found => (Int(found.station), Int(found.month))) == [(0, 28)]
+}
+
 fn document(edit station: Station, month: Month) {
   station.changes.push(KnownChange { month, description: "new sensor" })
 }

@@ -137,8 +137,21 @@ fn find_blunder(points: [Point], anomalies: [F64]) -> Int? {
   }
 
   worst = try sharp.max_by(at => excess(anomalies, at).abs())
-  needed = blunder_deviations * deviation_without(points, worst)
-  if excess(anomalies, worst).abs() > needed { worst } else { none }
+  if not is_blunder(points, anomalies, worst) { return none }
+
+  // A slip back to the old level makes the two readings between it and a step look wild too. Only
+  // the slip has a sharp change on both sides.
+  if sharp.count(at => at == worst) == 2 { return worst }
+  sharp.first_where(at => {
+    (at - worst).abs() <= 2
+      and sharp.count(other => other == at) == 2
+      and excess(anomalies, at) * excess(anomalies, worst) < 0.0
+      and is_blunder(points, anomalies, at)
+  }) else worst
+}
+
+fn is_blunder(points: [Point], anomalies: [F64], at: Int) -> Bool {
+  excess(anomalies, at).abs() > blunder_deviations * deviation_without(points, at)
 }
 
 // Finds the points that are far from the median of the five around them, which a step's aren't.
