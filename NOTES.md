@@ -1,9 +1,9 @@
 # Notes
 
 ## Open questions about the spec
-- With `--seasonal`, "`--min-support` of them have a say on every season" is read as that many for
-  each season, who needn't be the same neighbors. So three that lack summers and three that lack
-  winters can size a break by season between them. Should they have to be the same?
+- With `--replace`, an input may be one of the files to be replaced, as in
+  `--temperatures out/adjusted.csv --out out`. The ticket would replace it, but rule 7 forbids that,
+  so the run is refused. Should it be allowed?
 
 ## Rules that must always hold
 1. My station is adjusted only when enough distinct neighbors agree on the break and its direction.
@@ -18,6 +18,8 @@
 9. Copies of one record never count as more than one neighbor, and never vouch for each other.
 10. A seasonal size moves only its own season's readings, and only when enough distinct neighbors
     agree on that season and its direction.
+11. Without `--replace`, a folder that exists is never touched. With it, only earlier results are.
+12. A run that's refused, or that fails, leaves the earlier results as they were.
 
 ## Other rules that a user would notice
 - The neighbors that agree on a break must also be a majority, so that a station isn't blamed for a
@@ -81,6 +83,7 @@
 README.md has the main rules.
 - The neighbors agree that a break differs by season if they agree, as they would on a break, that
   one season rose more than another by two standard errors. Only those with a say on both are counted.
+- The `--min-support` neighbors with a say may differ from season to season.
 - Each season needs its own support, by the rules for a break. If none has it, the rules for one size
   decide.
 - A season is measured from at most 30 of its shared readings on each side. A neighbor has no say if
@@ -95,3 +98,13 @@ README.md has the main rules.
   off in the same way. It stays in the records. Two odd summers in a row may be two breaks.
 - A steady drift in one season usually stays, like any other.
 - The count in `Sized by season:` has no thousands separator.
+
+### With `--replace`
+README.md has the main rules.
+- The two files are known by their exact names, and not by what's in them. A link or a folder with
+  one of those names is another entry. Names are ordered by their bytes, so Z comes before a.
+- `--out` is checked before the inputs are read, so its refusal comes before a mistake in a file.
+- An input is in the folder if its path leads there, even through symbolic links. A hard link
+  elsewhere keeps its contents, so it's allowed. Another entry is named before an input is.
+- `--out` has to end in the folder's own name, with or without a slash, so `.` and `out/.` are
+  refused. The save fails if the folder is the working folder.
