@@ -10,17 +10,26 @@ import ./neighbors { Correlation, Criteria }
 import ./output
 import ./records { Kilometers }
 
-// Files are only read, apart from one save of a whole folder, which never replaces anything.
+// Files are only read, apart from one save of a whole folder.
 claim never uses files except [
   io.read_text,
   io.exists,
+  io.stat_no_follow,
+  io.list_names,
+  io.is_within,
   file_trees.save_tree_with,
   file_trees.TreeWriter.add_file,
 ]
 
-claim before file_trees.save_tree_with(_, options, _) {
-  not options.replace_target and file_trees.save_tree_with never called
+// That folder is --out, and it replaces nothing without --replace.
+claim before file_trees.save_tree_with(path, tree, _) {
+  file_trees.save_tree_with never called and any cli.read<Options>(_, _, _, _, _) returned given {
+    identical(path, given.out.path()) and tree.replace_target == given.replace
+  }
 }
+
+const adjusted_name = "adjusted.csv"
+const log_name = "breaks.csv"
 
 // Finds artificial jumps in monthly temperature records by comparing neighboring stations, and
 // adjusts the past of the stations that are responsible.
@@ -28,7 +37,8 @@ data Options {
   stations: cli.File,  // a CSV file with the columns station, latitude and longitude
   temperatures: cli.File,  // a CSV file with the columns station, month and temperature
   changes: cli.File?,  // a CSV file of known equipment changes: station, month and description
-  out: cli.File,  // a new folder, for adjusted.csv and breaks.csv
+  out: cli.File,  // a folder for adjusted.csv and breaks.csv, which is new unless you --replace it
+  replace: Bool,  // replace earlier results in --out, if it holds nothing else
   min_support: MinSupport = 3,  // how many neighbors have to agree on a break
   neighbor_count: Int = 20,  // how many neighbors to seek for each month
   radius: Kilometers = 500.0,  // how far away a neighbor may be
@@ -48,36 +58,91 @@ Options is cli.Cli {
 
 type Failure { exit_code: u8, message: Text }
 
+fn unreadable(problem: io.Error) -> Failure {
+  Failure { exit_code: 2, message: problem.unquoted() }
+}
+
 fn read(file: cli.File) -> Text {
-  io.read_text(file.path()) catch e { fail Failure { exit_code: 2, message: e.unquoted() } }
+  io.read_text(file.path()) catch e { fail unreadable(e) }
 }
 
 fn mistake_in(file: cli.File, mistake: Mistake) -> Failure {
   Failure { exit_code: 1, message: "{file.text()}, line {mistake.line}: {mistake.message}" }
 }
 
-// The folder appears whole or not at all, and never replaces anything. So the records always come
-// with their own log, and can't overwrite an input.
-fn save(
-  out: cli.File,
-  temperatures: Str,
-  network: Network,
-  histories: [List<Break>],
-  by_season: Bool,
-) {
+fn Options.inputs(self) -> List<cli.File> {
+  var files: List<cli.File> = [@stations, @temperatures]
+  if @changes is some(file) { files.push(file) }
+  files
+}
+
+// Says why the save mustn't take the place of what's at --out, or returns none if it may.
+fn refusal(options: Options) -> Text? {
+  out = options.out.path()
+  if not io.exists(out) { return none }
+  if not options.replace {
+    return "{options.out.text()} already exists: name a new folder"
+  }
+
+  prefix = "can't replace {options.out.text()}"
+  kind = io.stat_no_follow(out)?.kind
+  if kind == :link { return "{prefix}: it's a symbolic link" }
+  if kind != :folder { return "{prefix}: it isn't a folder" }
+
+  names = io.list_names(out)
+  for name in names {
+    if name != adjusted_name and name != log_name { return "{prefix}: it holds {name}" }
+    if io.stat_no_follow("{out}/{name}")?.kind != :file {
+      return "{prefix}: its {name} isn't a plain file"
+    }
+  }
+
+  for file in options.inputs() {
+    for name in names {
+      is_input = io.is_within(file.path(), "{out}/{name}") catch e { fail unreadable(e) }
+      if is_input {
+        return "{prefix}: its {name} is an input, so copy that elsewhere first"
+      }
+    }
+  }
+
+  // A path such as link/. hides a link, and can't be saved to in any case.
+  if out.name() is none { return "{prefix}: end the path with the folder's own name" }
+  none
+}
+
+fn check_out(options: Options) {
+  reason = refusal(options) catch io.Error(e) {
+    fail Failure { exit_code: 3, message: e.unquoted() }
+  }
+
+  if reason is some(message) { fail Failure { exit_code: 3, message } }
+}
+
+// The folder appears, or takes the earlier one's place, whole or not at all. So the records always
+// come with their own log.
+fn save(options: Options, temperatures: Str, network: Network, histories: [List<Break>]) {
   // The log and the records are written from the same breaks.
   claim before output.break_log(logged_network, logged, has_seasons) {
-    identical(logged_network, network) and identical(logged, histories) and has_seasons == by_season
+    identical(logged_network, network)
+      and identical(logged, histories)
+      and has_seasons == options.seasonal
   }
 
   claim before output.write_adjusted(text, adjusted_network, applied, _) {
     text == temperatures and identical(adjusted_network, network) and identical(applied, histories)
   }
 
-  options = system.TreeOptions { max_total_bytes: Size.largest(), mode: 0o666 }
-  file_trees.save_tree_with(out.path(), options, (edit folder) => {
-    folder.add_file("breaks.csv", add => add(output.break_log(network, histories, by_season)))
-    folder.add_file("adjusted.csv", add => {
+  out = options.out
+  tree = system.TreeOptions {
+    max_total_bytes: Size.largest(),
+    mode: 0o666,
+    replace_target: options.replace,
+  }
+
+  file_trees.save_tree_with(out.path(), tree, (edit folder) => {
+    folder.add_file(log_name, add => add(output.break_log(network, histories, options.seasonal)))
+    folder.add_file(adjusted_name, add => {
       output.write_adjusted(temperatures, network, histories, add) catch Mistake(_) {
         panic("these rows have been read once already")
       }
@@ -143,23 +208,15 @@ fn run(options: Options) {
   }
 
   // What's saved is the result of that search, for the stations that it was given.
-  claim before save(_, text, saved_network, saved_histories, by_season) {
-    by_season == options.seasonal
+  claim before save(given, text, saved_network, saved_histories) {
+    identical(given, options)
       and (any Network.read_temperatures(_, searched) returned _ { searched == text })
       and any homogenize.find_breaks(stations, _, _, _, _) returned found {
         identical(stations, saved_network.stations) and identical(found, saved_histories)
       }
   }
 
-  // Saving would refuse this too, but only after all of the work.
-  is_taken = io.exists(options.out.path()) catch e {
-    fail Failure { exit_code: 3, message: e.unquoted() }
-  }
-
-  if is_taken {
-    fail Failure { exit_code: 3, message: "{options.out.text()} already exists: name a new folder" }
-  }
-
+  check_out(options)
   var network = Network(read(options.stations)) catch Mistake(mistake) {
     fail mistake_in(options.stations, mistake)
   }
@@ -181,7 +238,7 @@ fn run(options: Options) {
   warn_of_unchecked(network, groups, nearby, options.min_support)
   histories =
     homogenize.find_breaks(network.stations, groups, nearby, options.min_support, options.seasonal)
-  save(options.out, temperatures, network, histories, options.seasonal)
+  save(options, temperatures, network, histories)
   Console.print(summary(histories))
   if options.seasonal {
     count = histories.sum(history => history.count(found => found.is_seasonal()))

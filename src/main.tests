@@ -1,5 +1,7 @@
 // These tests run the real main on a simulated machine.
 import csv
+import file_details
+import io
 import sim
 import server/scenarios {
   CommandResult, check_all_or_nothing, check_concurrent, read_file, run_command, write_file,
@@ -771,5 +773,154 @@ test "a wild reading, one odd summer and noisy winters aren't breaks" with scena
   with_network(stations, () => {
     expect run_command(seasonal) == printed("0 breaks at 0 of 5", 0)
     expect_lines(stations, [])
+  })
+}
+
+const replacing = "{command} --replace"
+const both_names: List<Text> = ["adjusted.csv", "breaks.csv"]
+
+fn write_earlier(names: [Text]) {
+  for name in names { write_file("out/{name}", "earlier {name}") }
+}
+
+fn has_earlier_results() -> Bool {
+  both_names.all(name => read_file("out/{name}") == "earlier {name}")
+}
+
+// Runs `scene` with inputs that have nothing to find, and with earlier results in the folder out.
+fn with_earlier_results(scene: fn()) {
+  with_files(one_station, one_reading, () => {
+    write_earlier(both_names)
+    scene()
+  })
+}
+
+// The search would warn of station A, so this also shows that it didn't begin.
+fn refused(reason: Str) -> CommandResult {
+  CommandResult { exit_code: 3, stderr: "homogenize: can't replace {reason}\n" }
+}
+
+test "--replace gives just what a new folder would get" with scenarios {
+  earlier = each(both_names[..], both_names[..1], both_names[1..], both_names[..0])
+  options = each("", "--seasonal", "--min-support 5")
+  with_network(one_jump(), () => {
+    io.make_folders("out")
+    write_earlier(earlier)
+    expected = run_command("{command}-new {options}")
+    beside = io.list_names(".")
+    expect expected.exit_code == 0 and run_command("{replacing} {options}") == expected
+    for name in both_names { expect saved(name) == read_file("out-new/{name}") }
+    expect io.list_names("out") == both_names
+    expect io.list_names(".") == beside  // No backup is kept.
+  })
+}
+
+test "without --replace, earlier results are never touched" with scenarios {
+  with_earlier_results(() => {
+    expect run_command(command) == CommandResult {
+      exit_code: 3,
+      stderr: "homogenize: out already exists: name a new folder\n",
+    }
+
+    expect has_earlier_results()
+  })
+}
+
+test "a folder with any other entry is refused, and the first is named" with scenarios {
+  (other, first) = each(
+    ("notes.txt", "notes.txt"),
+    (".hidden", ".hidden"),
+    ("Breaks.csv", "Breaks.csv"),
+    ("adjusted.csv.bak", "adjusted.csv.bak"),
+    ("old/breaks.csv", "old"),
+    ("zebra.txt", "plot.txt"),
+  )
+  with_earlier_results(() => {
+    write_earlier([other, "plot.txt"])
+    expect run_command(replacing) == refused("out: it holds {first}")
+    expect has_earlier_results() and saved(other) == "earlier {other}"
+  })
+}
+
+test "a link or a folder with a result's name is another entry" with scenarios {
+  name = each(both_names)
+  is_link = each(true, false)
+  with_files(one_station, one_reading, () => {
+    write_earlier(["plot.txt"])
+    if is_link {
+      file_details.make_symlink("../stations.csv", "out/{name}")
+    } else {
+      io.make_folders("out/{name}")
+    }
+
+    expect run_command(replacing) == refused("out: its {name} isn't a plain file")
+    expect io.list_names("out") == [name, "plot.txt"]
+  })
+}
+
+test "a file or a symbolic link isn't replaced, however it's spelled" with scenarios {
+  (out, reason) = each(
+    ("temperatures.csv", "it isn't a folder"),
+    ("link", "it's a symbolic link"),
+    ("link/", "it's a symbolic link"),
+    ("dangling", "it's a symbolic link"),
+    ("link/.", "end the path with the folder's own name"),
+    (".", "it holds dangling"),
+  )
+  with_earlier_results(() => {
+    file_details.make_symlink("out", "link")
+    file_details.make_symlink("nowhere", "dangling")
+    expect run_command(replacing.replace("--out out", "--out {out}")) == refused("{out}: {reason}")
+    expect has_earlier_results() and read_file("temperatures.csv") == one_reading
+  })
+}
+
+test "an input among the earlier results isn't replaced, however it's named" with scenarios {
+  option = each("--stations", "--temperatures", "--changes")
+  (path, name) = each(
+    ("out/adjusted.csv", "adjusted.csv"),
+    ("out/../out/breaks.csv", "breaks.csv"),
+    ("file-link", "adjusted.csv"),
+    ("folder-link/breaks.csv", "breaks.csv"),
+  )
+  with_earlier_results(() => {
+    write_file("changes.csv", "station,month\n")
+    file_details.make_symlink("out/adjusted.csv", "file-link")
+    file_details.make_symlink("out", "folder-link")
+    arguments = "{replacing} --changes changes.csv".replace("{option[2..]}.csv", path)
+    expect run_command(arguments)
+      == refused("out: its {name} is an input, so copy that elsewhere first")
+    expect has_earlier_results()
+  })
+}
+
+test "an input that's a hard link to an earlier result is read, and survives" with scenarios {
+  with_files(one_station, "{one_reading}\n", () => {
+    io.make_folders("out")
+    file_details.make_hard_link("temperatures.csv", "out/adjusted.csv")
+    expect run_command(replacing).exit_code == 0
+    expect saved("adjusted.csv") == one_reading
+    expect read_file("temperatures.csv") == "{one_reading}\n"
+  })
+}
+
+test "a wrong input or option leaves the earlier results" with scenarios {
+  (options, exit_code) = each(
+    ("--changes stations.csv", 1),
+    ("--changes missing.csv", 2),
+    ("--changes out/missing.csv", 2),
+    ("--changes stations.csv/below", 2),
+    ("--min-support 1", 2),
+  )
+  with_earlier_results(() => {
+    outcome = run_command("{replacing} {options}")
+    expect outcome.exit_code == exit_code and outcome == run_command("{command}-new {options}")
+    expect has_earlier_results()
+  })
+}
+
+test "the help describes --replace" with scenarios {
+  with_files("", "", () => {
+    expect run_command("--help").stdout.contains("replace earlier results in --out")
   })
 }
