@@ -924,3 +924,65 @@ test "the help describes --replace" with scenarios {
     expect run_command("--help").stdout.contains("replace earlier results in --out")
   })
 }
+
+const found_at_brook = "Found 1 break at 1 of 5 stations.\n"
+const log_header = "station,month,size,support,neighbors,steps,known_change\n"
+
+test "monthly reruns replace the results, unless they're refused or fail" with scenarios {
+  stations = reported.monthly_rerun()
+  var sound = copy stations
+  sound[1].record = records.Record {
+    readings: sound[1].record.readings.map(each => {
+      jump: Degrees = if each.month >= 1905 * 12 { 1.5 } else { 0 }
+      records.Reading { ..each, temperature: each.temperature - jump }
+    }),
+  }
+
+  with_network(stations, () => {
+    write_file("sound.csv", temperatures_csv(sound))
+    write_file("typo.csv", "station,month,temperature\nAshby,1900-01,3.1\nAshby,1900-13,4.0\n")
+    expect run_command(replacing) == CommandResult { stdout: found_at_brook }
+    expect_lines(stations, [("1905-01", "all", 1.5)])
+
+    first = both_names.map(saved)
+    unasked = run_command(command.replace("temperatures.csv", "sound.csv"))
+    expect unasked.exit_code == 3 and unasked.stdout == "" and unasked.stderr.contains("exists")
+    expect both_names.map(saved) == first
+
+    expect run_command("{replacing} --seasonal") == printed("1 break at 1 of 5", 0)
+    expect saved("breaks.csv").starts_with("station,month,season,")
+    expect_lines(stations, [("1905-01", "all", 1.5)])
+
+    second = both_names.map(saved)
+    mistyped = run_command(replacing.replace("temperatures.csv", "typo.csv"))
+    expect mistyped.exit_code == 1 and mistyped.stdout == "" and mistyped.stderr.contains("1900-13")
+    expect both_names.map(saved) == second
+
+    expect run_command(replacing.replace("temperatures.csv", "sound.csv"))
+      == CommandResult { stdout: "Found 0 breaks at 0 of 5 stations.\n" }
+    expect both_names.map(saved) == [temperatures_csv(sound), log_header]
+  })
+}
+
+test "a log without its records is replaced by both" with scenarios {
+  with_network(reported.monthly_rerun(), () => {
+    write_file("out/breaks.csv", log_header)
+    expect run_command(replacing) == CommandResult { stdout: found_at_brook }
+    expect_lines(reported.monthly_rerun(), [("1905-01", "all", 1.5)])
+  })
+}
+
+test "notes beside the results, or in the folder's place, are kept" with scenarios {
+  (names, reason) = each(
+    (
+      ["out/adjusted.csv", "out/breaks.csv", "out/notes.txt", "out/plot.txt"][..],
+      "it holds notes.txt",
+    ),
+    (["out"][..], "it isn't a folder"),
+  )
+  with_network(reported.monthly_rerun(), () => {
+    for name in names { write_file(name, "Ask about Brook.\n") }
+    expect run_command(replacing) == refused("out: {reason}")
+    for name in names { expect read_file(name) == "Ask about Brook.\n" }
+  })
+}

@@ -989,3 +989,69 @@ pub fn odd_but_sound() -> List<Station> {
       """),
   ]
 }
+
+// Brook rises by 1.5 degrees in 1905-01, and the records are otherwise sound.
+pub fn monthly_rerun() -> List<Station> {
+  [
+    station("Ashby", 46.447, 1.35, """
+      7.8 4.5 8.0 13.1 19.1 19.4 21.3 20.6 18.1 15.2 9.2 8.6
+      4.9 4.1 11.3 12.7 16.0 22.2 19.3 22.4 19.2 12.3 10.0 9.8
+      5.7 8.6 12.5 13.5 19.7 20.4 25.1 22.8 19.1 15.3 11.9 6.6
+      6.0 6.9 7.1 12.2 16.3 23.8 22.4 24.3 19.2 15.2 8.8 5.4
+      4.1 4.2 7.6 13.3 20.5 19.8 21.1 19.2 19.5 16.3 9.8 6.9
+      5.3 6.2 9.8 14.0 16.3 24.0 21.6 18.8 16.2 12.4 8.1 8.4
+      5.2 7.3 8.7 15.0 17.5 20.6 19.8 23.9 15.2 10.0 6.3 6.1
+      5.9 5.1 11.4 14.2 19.3 18.6 23.0 25.5 18.5 17.2 8.9 7.0
+      4.6 5.9 9.5 12.4 20.0 20.7 22.7 21.0 16.2 12.9 10.4 9.1
+      5.3 8.4 12.0 14.8 17.9 22.8 23.4 22.6 17.0 11.5 8.9 8.2
+      """),
+    station("Brook", 45.365, 1.223, """
+      5.1 1.4 4.6 9.7 15.5 15.5 17.3 16.8 14.7 11.4 5.6 5.2
+      1.9 1.0 7.7 9.2 12.3 18.3 15.4 18.3 15.5 8.8 6.7 6.5
+      3.2 5.8 9.0 9.9 15.8 15.9 21.1 18.8 15.9 11.9 8.6 3.7
+      3.3 3.9 3.7 9.0 12.8 19.7 18.5 19.9 15.3 11.5 5.2 2.5
+      1.4 1.1 4.0 9.7 16.8 15.8 17.0 15.0 15.5 12.9 6.4 4.2
+      3.7 4.7 8.6 11.8 14.3 22.0 19.4 16.0 13.7 10.0 6.3 7.2
+      3.8 5.8 7.2 13.1 15.1 18.0 17.2 21.1 12.8 8.2 4.9 4.3
+      4.2 3.5 9.9 12.3 17.1 16.2 20.5 23.4 16.5 15.4 7.0 5.1
+      3.0 4.1 7.2 10.3 17.7 18.2 20.1 18.2 14.1 11.0 9.0 7.9
+      4.2 7.3 10.4 12.6 15.6 20.6 20.3 20.1 15.0 10.0 7.2 6.6
+      """),
+    station("Colne", 45.17, 0.195, """
+      -0.3 -4.2 0.9 6.0 13.5 14.6 16.0 15.0 12.4 7.8 0.8 -0.1
+      -3.5 -3.9 2.8 5.7 10.1 16.5 14.6 16.9 13.2 5.4 1.6 0.7
+      -2.6 0.5 4.2 6.8 13.6 14.7 19.7 17.5 13.6 8.2 4.7 -1.2
+      -2.3 -2.2 -1.0 6.2 10.2 17.6 17.0 18.3 12.9 8.1 1.2 -2.5
+      -4.5 -4.2 -0.7 6.3 14.7 14.5 16.0 13.4 13.2 9.6 2.1 -1.3
+      -3.0 -2.2 2.6 6.7 9.9 19.1 16.9 13.1 10.3 5.3 0.1 0.6
+      -2.9 -1.4 1.2 7.7 11.1 15.1 15.4 17.8 8.9 3.3 -1.5 -2.7
+      -3.2 -3.2 3.6 7.0 13.1 13.5 18.0 19.7 12.7 10.1 1.3 -1.6
+      -3.7 -3.4 1.0 5.3 13.9 15.1 16.9 15.1 10.5 6.0 3.2 1.1
+      -2.4 0.5 4.5 8.0 11.4 17.6 16.9 16.7 11.1 4.9 1.4 -0.2
+      """),
+    station("Denby", 46.423, 0.092, """
+      -0.4 -4.0 0.6 5.3 12.2 13.3 14.4 13.5 11.1 7.3 0.8 -0.1
+      -3.7 -3.9 2.8 4.9 8.9 14.6 12.6 15.5 12.0 4.8 1.6 0.8
+      -2.9 0.7 4.0 5.9 12.5 13.2 17.8 16.1 12.0 7.3 4.0 -1.2
+      -2.4 -2.0 -1.4 5.0 8.9 16.1 15.8 16.7 11.7 7.2 0.8 -2.5
+      -4.6 -4.1 -1.0 5.7 13.7 12.8 14.5 12.0 12.0 8.9 1.7 -1.5
+      -3.0 -1.8 2.4 5.9 8.6 17.6 15.0 11.4 9.1 4.7 -0.2 0.5
+      -2.9 -1.6 0.7 7.2 10.2 13.5 13.4 16.4 7.5 2.3 -1.9 -2.6
+      -2.9 -3.4 3.4 6.4 11.8 12.0 16.3 18.1 11.2 8.7 1.0 -1.7
+      -3.3 -3.1 1.0 4.6 12.9 13.7 15.2 13.7 9.1 5.2 2.9 0.8
+      -2.3 0.2 3.9 7.1 10.3 16.0 15.4 15.4 9.7 4.1 1.1 0.1
+      """),
+    station("Eaton", 45.605, 0.746, """
+      5.1 1.4 5.7 11.1 17.9 18.8 20.5 19.3 16.7 13.1 6.7 5.6
+      2.1 1.4 8.5 10.5 14.5 20.7 18.3 21.1 17.8 10.4 7.2 6.5
+      3.2 6.3 10.0 11.5 18.2 19.0 24.0 21.8 18.0 13.3 9.4 4.2
+      3.2 3.8 4.2 10.5 15.0 22.3 21.5 22.7 17.5 13.3 6.4 2.9
+      1.2 1.1 4.7 11.3 19.1 18.9 19.9 18.1 18.0 14.4 7.2 4.3
+      2.2 3.5 7.9 12.0 15.0 23.4 21.0 17.2 14.7 10.2 5.6 5.9
+      2.4 4.0 6.4 12.9 15.9 19.6 19.3 22.4 13.6 8.3 3.8 3.0
+      2.8 2.1 9.2 12.1 17.7 17.4 22.2 24.4 17.0 15.2 6.4 4.0
+      1.9 2.7 6.5 10.1 18.6 19.5 21.4 19.5 15.1 10.8 8.1 6.1
+      2.9 5.9 9.6 12.8 16.5 21.8 21.6 21.2 15.8 9.9 6.5 5.3
+      """),
+  ]
+}
