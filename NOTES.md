@@ -108,3 +108,5 @@ README.md has the main rules.
   elsewhere keeps its contents, so it's allowed. Another entry is named before an input is.
 - `--out` has to end in the folder's own name, with or without a slash, so `.` and `out/.` are
   refused. The save fails if the folder is the working folder.
+- The folder is checked again once the new files are written, so what's put in it during the search
+  is kept, and the run is refused then. What's put there in the last moment before the swap is lost.

@@ -1,4 +1,5 @@
 import cli
+import error
 import file_trees
 import io
 import system
@@ -147,7 +148,10 @@ fn save(options: Options, temperatures: Str, network: Network, histories: [List<
         panic("these rows have been read once already")
       }
     })
-  }) catch e {
+
+    // The search can take minutes, and anything that was put in the folder meanwhile would be lost.
+    if options.replace { check_out(options) }
+  }) catch error.Error(e) {
     fail Failure { exit_code: 3, message: "can't save {out.text()}: {e.operator_message()}" }
   }
 }

@@ -986,3 +986,49 @@ test "notes beside the results, or in the folder's place, are kept" with scenari
     for name in names { expect read_file(name) == "Ask about Brook.\n" }
   })
 }
+
+test "whatever fails, the folder has the earlier results or the new ones" with scenarios {
+  with_earlier_results(() => check_all_or_nothing(replacing))
+}
+
+test "two reruns can't mix their files in one folder" with scenarios {
+  with_earlier_results(() => {
+    write_file("other.csv", "{one_reading}A,1950-02,2\n")
+    check_concurrent(replacing, replacing.replace("temperatures.csv", "other.csv"), busy: [
+      "can't save",
+    ])
+  })
+}
+
+test "a file that's put in the folder before the new results are written is kept" with scenarios {
+  had_results = each(true, false)
+  operation = each(1..=60)
+  with_files(one_station, one_reading, () => {
+    if had_results { write_earlier(both_names) }
+    (outcome, was_early) = sim.pause_at_file_operation(
+      operation,
+      1m,
+      () => run_command(replacing),
+      _ => {
+        is_early = not has_written_records()
+        if is_early { write_file("out/notes.txt", "mine") }
+        is_early
+      },
+    )
+
+    if operation == 1 { expect was_early == true }
+    if operation == 60 { expect was_early != true }  // So no operation was left out.
+    if was_early == true {
+      expect outcome.exit_code == 3 and outcome.stdout == ""
+      expect outcome.stderr.ends_with("homogenize: can't replace out: it holds notes.txt\n")
+      expect saved("notes.txt") == "mine" and has_earlier_results() == had_results
+    }
+  })
+}
+
+// Whether a run has written adjusted.csv, even if that isn't in its place yet.
+fn has_written_records() -> Bool {
+  scenarios.main_host().edit_disk(disk => {
+    disk.files.any((path, bytes) => path.ends_with("/adjusted.csv") and bytes == one_reading.bytes)
+  })
+}
