@@ -4,6 +4,9 @@
 - With `--replace`, an input may be one of the files to be replaced, as in
   `--temperatures out/adjusted.csv --out out`. The ticket would replace it, but rule 7 forbids that,
   so the run is refused. Should it be allowed?
+- Rule 12 can't be kept if the disk stops working just after the folders are swapped, since the swap
+  can then be neither made to last nor undone. That run exits with 3, and says that the new results
+  are in place. Would exit code 0 and a warning suit you better?
 
 ## Rules that must always hold
 1. My station is adjusted only when enough distinct neighbors agree on the break and its direction.
@@ -110,3 +113,5 @@ README.md has the main rules.
   refused. The save fails if the folder is the working folder.
 - The folder is checked again once the new files are written, so what's put in it during the search
   is kept, and the run is refused then. What's put there in the last moment before the swap is lost.
+- Once the new results are in place, a summary that can't be printed is only a warning, and the exit
+  code is 0. So is a disk error, if a second try at making the swap last succeeds.

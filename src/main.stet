@@ -18,6 +18,7 @@ claim never uses files except [
   io.stat_no_follow,
   io.list_names,
   io.is_within,
+  io.sync_parent,
   file_trees.save_tree_with,
   file_trees.TreeWriter.add_file,
 ]
@@ -31,6 +32,7 @@ claim before file_trees.save_tree_with(path, tree, _) {
 
 const adjusted_name = "adjusted.csv"
 const log_name = "breaks.csv"
+const in_place = "the new results are in place"
 
 // Finds artificial jumps in monthly temperature records by comparing neighboring stations, and
 // adjusts the past of the stations that are responsible.
@@ -112,12 +114,33 @@ fn refusal(options: Options) -> Text? {
   none
 }
 
+fn unsavable(problem: io.Error) -> Failure { Failure { exit_code: 3, message: problem.unquoted() } }
+
 fn check_out(options: Options) {
-  reason = refusal(options) catch io.Error(e) {
-    fail Failure { exit_code: 3, message: e.unquoted() }
+  reason = refusal(options) catch io.Error(e) { fail unsavable(e) }
+  if reason is some(message) { fail Failure { exit_code: 3, message } }
+}
+
+fn look_at(out: cli.File) -> io.Stat? {
+  io.stat_no_follow(out.path()) catch e { fail unsavable(e) }
+}
+
+// Whether another folder has taken the place of the `earlier` one.
+fn was_replaced(out: cli.File, earlier: io.Stat?) -> Bool {
+  earlier is some(then) and look_at(out) is some(now) and not now.is_same_file(then)
+}
+
+// A run that fails has to leave the earlier results. So if the disk reports an error once they've
+// been replaced, this tries again to make that last.
+fn finish_swap(out: cli.File, problem: error.Error) {
+  io.sync_parent(out.path()) catch e {
+    fail Failure {
+      exit_code: 3,
+      message: "{in_place}, but a power cut may undo that: {e.unquoted()}",
+    }
   }
 
-  if reason is some(message) { fail Failure { exit_code: 3, message } }
+  io.print_error("homogenize: {in_place}, despite this: {problem.operator_message()}")
 }
 
 // The folder appears, or takes the earlier one's place, whole or not at all. So the records always
@@ -141,6 +164,7 @@ fn save(options: Options, temperatures: Str, network: Network, histories: [List<
     replace_target: options.replace,
   }
 
+  var earlier: io.Stat? = none
   file_trees.save_tree_with(out.path(), tree, (edit folder) => {
     folder.add_file(log_name, add => add(output.break_log(network, histories, options.seasonal)))
     folder.add_file(adjusted_name, add => {
@@ -150,8 +174,12 @@ fn save(options: Options, temperatures: Str, network: Network, histories: [List<
     })
 
     // The search can take minutes, and anything that was put in the folder meanwhile would be lost.
-    if options.replace { check_out(options) }
+    if options.replace {
+      check_out(options)
+      earlier = look_at(out)
+    }
   }) catch error.Error(e) {
+    if not e.had_no_effect() and was_replaced(out, earlier) { return finish_swap(out, e) }
     fail Failure { exit_code: 3, message: "can't save {out.text()}: {e.operator_message()}" }
   }
 }
@@ -183,10 +211,13 @@ fn warn_of_unchecked(
   }
 }
 
-fn summary(histories: [List<Break>]) -> Text {
+fn summary(histories: [List<Break>], by_season: Bool) -> Text {
   found = histories.sum(history => history.size).with_noun("break", "breaks")
   adjusted = histories.count(history => not history.is_empty())
-  "Found {found} at {adjusted} of {histories.size.with_noun("station", "stations")}."
+  total = "Found {found} at {adjusted} of {histories.size.with_noun("station", "stations")}."
+  if not by_season { return total }
+  seasonal = histories.sum(history => history.count(each => each.is_seasonal()))
+  "{total}\nSized by season: {seasonal}."
 }
 
 fn run(options: Options) {
@@ -243,10 +274,14 @@ fn run(options: Options) {
   histories =
     homogenize.find_breaks(network.stations, groups, nearby, options.min_support, options.seasonal)
   save(options, temperatures, network, histories)
-  Console.print(summary(histories))
-  if options.seasonal {
-    count = histories.sum(history => history.count(found => found.is_seasonal()))
-    Console.print("Sized by season: {count}.")
+  report = summary(histories, options.seasonal)
+  if options.replace {
+    // The earlier results are gone by now, so a lost summary mustn't fail the run.
+    io.write_stdout("{report}\n") catch e {
+      io.print_error("homogenize: {in_place}, but the summary was lost: {e.reason}")
+    }
+  } else {
+    Console.print(report)
   }
 }
 

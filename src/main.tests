@@ -1032,3 +1032,43 @@ fn has_written_records() -> Bool {
     disk.files.any((path, bytes) => path.ends_with("/adjusted.csv") and bytes == one_reading.bytes)
   })
 }
+
+test "a run that a disk error fails leaves the earlier results" with scenarios {
+  can_swap = each(true, false)
+  change = each(0..=30)
+  with_earlier_results(() => {
+    scenarios.main_host().edit_disk(disk => {
+      disk.supports_swaps = can_swap
+      disk.failing_changes = [change]
+    })
+
+    outcome = run_command(replacing)
+    if outcome.exit_code == 0 {
+      expect both_names.map(saved) == [one_reading, log_header]
+    } else {
+      expect outcome.exit_code == 3 and outcome.stdout == "" and has_earlier_results()
+    }
+
+    // So no change was left out.
+    if change == 30 {
+      expect scenarios.main_host().edit_disk(disk => disk.failing_changes.size) == 1
+    }
+  })
+}
+
+test "if the disk stops working after the swap, the message says which results are there"
+    with scenarios {
+  syncs = each(0..=8)
+  with_earlier_results(() => {
+    scenarios.main_host().edit_disk(disk => { disk.syncs_before_failure = syncs })
+    outcome = run_command(replacing)
+    is_new = outcome.exit_code == 0 or outcome.stderr.contains("the new results are in place")
+    expect if is_new {
+      both_names.map(saved) == [one_reading, log_header]
+    } else {
+      has_earlier_results()
+    }
+
+    if syncs == 8 { expect outcome.exit_code == 0 }  // So no sync was left out.
+  })
+}

@@ -1,0 +1,33 @@
+#!/bin/sh
+# Tries --replace through the built program, $PROGRAM, where a simulated machine can't: with real
+# streams, and within the limits in package.stet.
+set -eu
+example=$(dirname "$0")/../example
+
+homogenize() { "$PROGRAM" --stations "$example/stations.csv" "$@"; }
+
+homogenize --temperatures "$example/temperatures.csv" --out first > expected
+homogenize --temperatures first/adjusted.csv --out second > /dev/null
+cp -R second result
+
+# A result is an input even as standard input.
+status=0
+homogenize --temperatures /dev/stdin --out result --replace < result/adjusted.csv \
+  > printed 2> warned || status=$?
+[ "$status" -eq 3 ]
+[ ! -s printed ]
+grep -q 'adjusted.csv is an input' warned
+diff -r second result
+
+# A pipe is none, and the folder's name may end in a slash.
+cat "$example/temperatures.csv" |
+  homogenize --temperatures /dev/stdin --out result/ --replace > printed
+cmp expected printed
+diff -r first result
+
+# A run that has replaced the results doesn't then fail for want of somewhere to say so.
+if [ -c /dev/full ]; then
+  homogenize --temperatures first/adjusted.csv --out result --replace > /dev/full 2> warned
+  grep -q 'the summary was lost' warned
+  diff -r second result
+fi
