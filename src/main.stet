@@ -17,6 +17,7 @@ claim never uses files except [
   io.exists,
   io.stat_no_follow,
   io.list_names,
+  io.is_same_file,
   io.is_within,
   io.sync_parent,
   file_trees.save_tree_with,
@@ -79,6 +80,14 @@ fn Options.inputs(self) -> List<cli.File> {
   files
 }
 
+// Whether removing `path` would lose the input. One that's a hard link elsewhere would survive.
+fn leads_to(file: cli.File, path: Path) -> Bool {
+  // Keep this order, since is_within fails on a pipe such as /dev/fd/63.
+  (io.is_same_file(file.path(), path) and io.is_within(file.path(), path)) catch e {
+    fail unreadable(e)
+  }
+}
+
 // Says why the save mustn't take the place of what's at --out, or returns none if it may.
 fn refusal(options: Options) -> Text? {
   out = options.out.path()
@@ -102,8 +111,7 @@ fn refusal(options: Options) -> Text? {
 
   for file in options.inputs() {
     for name in names {
-      is_input = io.is_within(file.path(), "{out}/{name}") catch e { fail unreadable(e) }
-      if is_input {
+      if leads_to(file, "{out}/{name}") {
         return "{prefix}: its {name} is an input, so copy that elsewhere first"
       }
     }

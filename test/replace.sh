@@ -25,6 +25,11 @@ cat "$example/temperatures.csv" |
 cmp expected printed
 diff -r first result
 
+# Nor is a pipe on another descriptor, as from bash's <(...).
+cat "$example/temperatures.csv" |
+  homogenize --temperatures /dev/fd/5 --out result --replace 5<&0 < /dev/null > printed
+cmp expected printed
+
 # A run that has replaced the results doesn't then fail for want of somewhere to say so.
 if [ -c /dev/full ]; then
   homogenize --temperatures first/adjusted.csv --out result --replace > /dev/full 2> warned
