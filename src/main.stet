@@ -24,10 +24,12 @@ claim never uses files except [
   file_trees.TreeWriter.add_file,
 ]
 
-// That folder is --out, and it replaces nothing without --replace.
+// That folder is --out, which has been accepted, and it replaces nothing without --replace.
 claim before file_trees.save_tree_with(path, tree, _) {
   file_trees.save_tree_with never called and any cli.read<Options>(_, _, _, _, _) returned given {
-    identical(path, given.out.path()) and tree.replace_target == given.replace
+    identical(path, given.out.path())
+      and tree.replace_target == given.replace
+      and refusal(given) returned none
   }
 }
 
@@ -90,6 +92,15 @@ fn leads_to(file: cli.File, path: Path) -> Bool {
 
 // Says why the save mustn't take the place of what's at --out, or returns none if it may.
 fn refusal(options: Options) -> Text? {
+  // What exists is accepted only with --replace, and if it lists nothing but results.
+  claim if succeeds and result is none {
+    io.exists(options.out.path()) returned false
+      or (options.replace and any io.list_names(folder) returned listed {
+        identical(folder, options.out.path())
+          and every name in listed { name == "adjusted.csv" or name == "breaks.csv" }
+      })
+  }
+
   out = options.out.path()
   if not io.exists(out) { return none }
   if not options.replace {
@@ -229,6 +240,9 @@ fn summary(histories: [List<Break>], by_season: Bool) -> Text {
 }
 
 fn run(options: Options) {
+  // No input is read until --out has been accepted.
+  claim before read(_) { refusal(options) returned none }
+
   // Neighbors are chosen, and breaks confirmed, by the options that were given.
   claim before neighbors.choose(_, _, criteria) {
     criteria.wanted == options.neighbor_count
