@@ -14,8 +14,8 @@ It prints
 
     Found 2 breaks at 2 of 6 stations.
 
-and makes the folder result, which must be new. In it, adjusted.csv is a copy of the temperatures
-with only the adjusted cells changed, and breaks.csv is the log:
+and makes the folder result, which must be new unless you add `--replace`. In it, adjusted.csv is a
+copy of the temperatures with only the adjusted cells changed, and breaks.csv is the log:
 
     station,month,size,support,neighbors,steps,known_change
     Brook,1985-06,-0.91,5,Ashby;Colne;Denby;Eaton;Frome,-0.92;-0.90;-0.91;-0.92;-0.91,1985-06 moved to the airfield
@@ -41,9 +41,32 @@ be other columns.
 | `--radius` | 500 | how far away a neighbor may be, in km |
 | `--min-correlation` | 0.5 | how closely a neighbor's month-to-month changes have to follow the station's |
 | `--seasonal` | off | also find breaks that differ by season, and size them by season |
+| `--replace` | off | replace earlier results in `--out`, if it holds nothing else |
 
 The exit code is 1 for a mistake in a file, which is reported with its line, 2 for a wrong option or
-a file that can't be read, and 3 if the folder can't be saved.
+a file that can't be read, and 3 if the folder is refused or can't be saved.
+
+### Rerunning into the same folder
+With `--replace`, `--out` may also be a folder that holds only the plain files adjusted.csv and
+breaks.csv, or one of them, or nothing. It gets just what a new folder would, whatever the earlier
+run's options were, and no backup is kept. The earlier results stay there while the run lasts, and if
+it's refused or fails. The one exception is a disk that stops working just after they're replaced,
+and the message then says that the new results are in place.
+
+Anything else is refused before the search: a file, a symbolic link, or a folder with any other entry,
+even a hidden one. So is a folder whose adjusted.csv or breaks.csv is one of this run's inputs.
+
+    homogenize: can't replace result: it holds notes.txt
+
+The new folder is written beside the old one, and the two are swapped in one step. So:
+- You need to own the folder, to be able to write beside it, and room for both sets of results.
+- Other programs should open the folder by name each time. One that opens a file before the swap and
+  the other after it gets one of each run.
+- The folder keeps its permissions, less your umask, but not a group or access list of its own. The
+  files get the permissions of any new file.
+- On a disk that can't swap, such as NFS or SMB, the folder is missing for a moment. After a kill in
+  that moment, the next run to reach its save puts the earlier one back first.
+- A kill or a disk error can leave a hidden .partial-tree-of- folder beside it, until the next save.
 
 ### Breaks that differ by season
 A move may warm only the summers, or warm them and cool the winters. With `--seasonal`, such a jump
@@ -158,8 +181,10 @@ Proved, for every run that finishes:
 - **Columns.** A column that's read is the only one with its name, whatever the case or padding.
 - **Shared steps.** A change that two stations share leaves their difference exactly the same. The
   proof stops at one pair.
-- **Files.** The only change to any file is one save of the output folder, which is never told to
-  replace anything.
+- **Files.** The only change to any file is one save of `--out`, which is told to replace a folder
+  only with `--replace`. Before any input is read, `--out` was found to be missing or, with that flag,
+  to list no names but adjusted.csv and breaks.csv. That those are plain files and aren't inputs, that
+  a link is refused, and the second check just before the swap are only tested.
 
 Only tested:
 - Finding, dating and blaming breaks, which is statistics and is sometimes wrong. On the made-up
@@ -184,7 +209,8 @@ Only tested:
 - On drawn files with shuffled rows and columns, other columns and several adjusted stations, the log
   explains every cell of adjusted.csv.
 - The two files appear together or not at all, even after a kill, a power cut or a second run at the
-  same time, and nothing is overwritten.
+  same time. Without `--replace`, nothing is overwritten. With it, the folder has the earlier results
+  or the new ones, and a run that fails at a mistake or at any one disk error leaves the earlier ones.
 
 Checked as the program runs: that a record's months are in order, that no station is asked about
 itself, and any arithmetic or index that isn't proved safe.
