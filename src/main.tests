@@ -988,6 +988,7 @@ test "notes beside the results, or in the folder's place, are kept" with scenari
 }
 
 test "whatever fails, the folder has the earlier results or the new ones" with scenarios {
+  set_time_limit(120s)
   with_earlier_results(() => check_all_or_nothing(replacing))
 }
 
