@@ -148,10 +148,15 @@ tested for steps with four sizes (scores). Each suspected break is measured seas
 sized that way if the neighbors agree (sizing).
 
 ## What's proved, and what's tested
+The proofs limit which breaks can be applied, and what they do to the readings. They don't say that a
+break is real, or that a real one is found: a search that found nothing would meet them all. They
+start from the records as the program read them, and end at the rows that it hands over to be saved.
+Reading the files into each station's place, readings and changes is only tested, and so are writing
+the files and the text of the log.
+
 Proved, for every run that finishes:
-- **Options.** Copies are found and neighbors are chosen with the `--neighbors`, `--radius` and
-  `--min-correlation` that were given. The search gets those groups and neighbors,
-  `--min-support` and `--seasonal`, and both files are written from the breaks that it returns.
+- **Options.** The search uses the `--neighbors`, `--radius`, `--min-correlation`, `--min-support` and
+  `--seasonal` that you gave. Both files are written from the breaks that it returns.
 - **Copies.** Stations that are copies by the rule above are in one group. Members of a group are
   never neighbors, and no size has two supporters from one group. That no other station joins a
   group, and that a group counts once toward `--neighbors`, in blame and in warnings, are only tested.
@@ -159,32 +164,30 @@ Proved, for every run that finishes:
   is within the radius and meets the correlation. Working out distances and correlations, finding
   wild readings and taking the best for each month are only tested.
 - **Support.** Every size has at least `--min-support` distinct supporters, all neighbors of its
-  station. The step given for each has the size's direction, and is what was measured against that
-  neighbor, in that season or in all, after the last suspected break was dismissed or given a new date.
-  The measuring itself is only tested.
-- **Majority.** Every neighbor that can be measured is asked, even one that's excused by a known
-  change, and just one step is kept for each group among them. Given those steps, a break or a season
-  is confirmed exactly when enough of them agree, and they outnumber the rest together with the
-  station. Its size lies within the range of its supporters' steps. Handing the whole count to that
-  rule, and deciding who is excused and which copy speaks, are only tested.
+  station. Each one's step has the size's direction, and is the final measurement against that
+  neighbor. The size lies within the range of those steps. The measuring itself is only tested.
+- **Majority.** Every neighbor that can be measured is asked, and a group of copies has one vote. A
+  size passes the vote exactly when enough agree, and they outnumber the other voters plus the station.
+  That every vote reaches the count, and that a break that passes is kept, are only tested. So are
+  which copy votes, and whether a known change stops a neighbor from agreeing.
 - **Seasons.** A break has one size, or at most one for each season, and without `--seasonal` it
   always has one. A seasonal size moves only its own season's readings. A break is sized by season
-  only if `--min-support` neighbors gave an answer on each season in which the station has earlier
+  only if `--min-support` neighbors had a say on each season in which the station has earlier
   readings. Who has a say, whether the seasons differ, and the choice of date are only tested.
 - **Spacing.** A station's breaks are in order, with at least twelve readings between any two, and
   between each and the ends of the record.
-- **Adjusted rows.** The header, and then each row that's read, goes to the CSV writer once, in order,
-  with every other column unchanged. A temperature stays exactly as recorded if it's missing or isn't
-  before the last break of the station that its row names. Otherwise it's rounded to hundredths, and
-  just the sizes of that station's later breaks, for its season or for all, are added. Parsing CSV,
-  months and numbers, getting the writer's text into the file, and the text of the log are only tested.
+- **Adjusted rows.** The header and each row that's read come out once, in order, and only the
+  temperature can change. A missing one stays missing, and one from its station's last break on stays
+  exactly as recorded. An earlier one moves by the sizes of that station's later breaks, for its season
+  or for all, and by nothing else. One that moves is rounded to hundredths.
 - **Columns.** A column that's read is the only one with its name, whatever the case or padding.
-- **Shared steps.** A change that two stations share leaves their difference exactly the same. The
-  proof stops at one pair.
-- **Files.** The only change to any file is one save of `--out`, which is told to replace a folder
+- **Shared steps.** A change that two stations share leaves their difference exactly the same. That the
+  whole search then leaves a shared step alone is only tested.
+- **Files.** The only change to any file is one save of `--out`, which is allowed to replace a folder
   only with `--replace`. Before any input is read, `--out` was found to be missing or, with that flag,
-  to list no names but adjusted.csv and breaks.csv. That those are plain files and aren't inputs, that
-  a link is refused, and the second check just before the swap are only tested.
+  to hold no names but adjusted.csv and breaks.csv. That those are plain files and aren't inputs, that
+  a link is refused, and the second check just before the swap are only tested. A file that's put in
+  the folder after that check is lost.
 
 Only tested:
 - Finding, dating and blaming breaks, which is statistics and is sometimes wrong. On the made-up
