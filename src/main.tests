@@ -776,6 +776,47 @@ test "a wild reading, one odd summer and noisy winters aren't breaks" with scena
   })
 }
 
+// A station's id, the first month at its new level, and how far it rose.
+type Jump = (Str, Str, F64)
+
+fn with_jumps(take stations: List<Station>, jumps: [Jump]) -> List<Station> {
+  for (id, start, size) in jumps {
+    edit station = stations.first_where(each => each.id == id) else panic("that's a station")
+    first = records.parse_month(start) else panic("that's a month")
+    synthetic.add_signal(edit station, month => step_at(first, size, month))
+  }
+
+  stations
+}
+
+// With --seasonal or without, the log has just these jumps, and it explains the adjusted records.
+fn expect_jumps(stations: [Station], jumps: [Jump]) {
+  options = each(command, seasonal)
+  with_network(stations, () => {
+    outcome = run_command(options)
+    expect outcome.exit_code == 0 and outcome.stderr == ""
+    log = saved_log()
+    expect log.map(entry => "{entry.station} {records.month_text(entry.month)} {entry.season}")
+      == jumps.map(((id, month, _)) => "{id} {month} all")
+    for i, (_, _, size) in jumps { expect (F64(log[i].size) - size).abs() <= 0.1 }
+    expect_adjusted(stations, log)
+  })
+}
+
+test "a closed station isn't blamed for what its neighbors did meanwhile" with scenarios {
+  jumps: List<Jump> = [
+    ("Brook", "1917-01", 1.0),
+    ("Colne", "1920-01", 1.0),
+    ("Denby", "1923-01", 1.0),
+  ]
+  expect_jumps(with_jumps(reported.closed_ten_years(), jumps), jumps)
+}
+
+test "a station that reopens warmer is adjusted" with scenarios {
+  jumps: List<Jump> = [("Ashby", "1925-01", 1.5)]
+  expect_jumps(with_jumps(reported.closed_ten_years(), jumps), jumps)
+}
+
 const replacing = "{command} --replace"
 const both_names: List<Text> = ["adjusted.csv", "breaks.csv"]
 
