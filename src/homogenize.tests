@@ -439,6 +439,64 @@ test "whenever its other neighbors were closed, one that stayed open dates a jum
     or closures.any(each => each is :once(before, after) and before + after > 180)
 }
 
+type Shut = Int where 0 <= it <= 9
+
+// A neighbor jumps by one degree or two, and may be shut for some months before it does.
+type Meanwhile { is_large: Bool, is_reversed: Bool, shut: Shut }
+
+test "whatever its neighbors do while a station is closed, each jump goes to its own station" (
+  seed: u8,
+  is_rise: Bool,
+  meanwhile: [Meanwhile; 5],
+  spacing: Slot,
+) {
+  count = 3 + seed % 4
+  apart = 12 + 4 * spacing
+  moves: List<Move> = List.filled_by(count - 1, i => {
+    size = if meanwhile[i].is_large { 2.0 } else { 1.0 }
+    is_reversed = i >= 3 and meanwhile[i].is_reversed
+    (i + 1, 110 + apart * i, if is_rise != is_reversed { size } else { -size })
+  })
+
+  var stations = moved(seed, count, moves)
+  keep_months(edit stations[0], month => not (98 <= month < 98 + apart * moves.size))
+  for i, (at, start, _) in moves {
+    keep_months(edit stations[at], month => not (start - meanwhile[i].shut <= month < start))
+  }
+
+  // Noise alone makes a small break now and then, and can move a date a little.
+  large = search(stations, min(count - 1, 3)).filter(found => found.whole().size.abs() > 0.5)
+  for found in large {
+    expect found.station != 0
+    (_, start, size) = moves[found.station - 1]
+    expect start - meanwhile[found.station - 1].shut - 4 <= found.month <= start + 4
+    expect (F64(found.whole().size) - size).abs() <= 0.4
+  }
+
+  // One noisy reading can put a pair's step of a degree after the gap, and so cost it a supporter.
+  for (at, _, size) in moves {
+    expect size.abs() < 2.0 or large.count(found => found.station == at) == 1
+  }
+}
+
+test "nor is a closed station blamed for jumps that have too few supporters to be adjusted" {
+  // Each of the four that jump is a neighbor of the closed one, and of two of the others.
+  var stations = moved(each(0..3), 5, List.filled_by(4, i => (i + 1, 120 + 30 * i, 1.0)))
+  keep_months(edit stations[0], month => not (100 <= month < 230))
+  ring: List<List<Size>> = [[1, 2, 3, 4], [0, 2, 4], [0, 1, 3], [0, 2, 4], [0, 1, 3]]
+  expect find_breaks(stations, separate(stations), ring, 4).all(history => history.is_empty())
+}
+
+test "stations that reopen warmer are adjusted, even if several were closed at once" {
+  moves: List<Move> = [(0, 170, 1.5), (1, 172, 1.5), (2, 220, 1.5)]
+  var stations = moved(each(0..3), 9, moves)
+  for (at, start, _) in moves {
+    keep_months(edit stations[at], month => not (150 <= month < start))
+  }
+
+  expect_breaks(search(stations), moves)
+}
+
 fn suspect_at(month: Month) -> Suspect { Suspect { month, first: month, last: month, score: 50.0 } }
 
 test "a neighbor whose own suspect is dismissed is asked again" {
