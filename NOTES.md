@@ -15,7 +15,7 @@
 4. A step shared by every station is never removed, even if it's in one season only.
 5. The log explains every change: a reading moves by its station's later breaks, each by its one
    size or by its size for that reading's season, and by nothing else.
-6. One station's jump is blamed on that station, and not on its neighbors.
+6. One station's jump is blamed on that station, and not on a neighbor, even one that was closed.
 7. My input files are never overwritten, and I never get adjusted records without their log.
 8. A slip in one reading doesn't hide a jump that's otherwise clear.
 9. Copies of one record never count as more than one neighbor, and never vouch for each other.
@@ -63,6 +63,9 @@
   that month. The log names the nearest one within five readings.
 - A pair that lacks three months in a row at a step leaves the date within that gap to the other
   pairs. If all lack them, and no change is known, the break is dated at their next shared reading.
+- A step in a pair's gap doesn't count toward blaming one station if two others (or one, with
+  `--min-support 2`) saw its neighbor jump that way within the gap, even if that jump isn't adjusted.
+  A neighbor's unadjusted jump the other way is still part of the step that it reports.
 - Two stations are neighbors if either chose the other, so a station may have more than `--neighbors`.
   They have to share 36 month-to-month changes, and both have to vary from year to year.
 - A group of copies is ranked as a neighbor by its best correlated member. A station that chooses it

@@ -24,7 +24,8 @@ type Sighting { id: Size, neighbor: Size, group: Size, step: Step }
 type Case { station: Size, anchor: Size, votes: Size, score: F64 }
 
 // Each station's sightings, with one group's next to each other, and one neighbor's too.
-type Evidence { sightings: List<List<Sighting>>, is_explained: List<Bool> }
+// `blamed` has the station that each step has been put down to, by its id.
+type Evidence { sightings: List<List<Sighting>>, blamed: List<Size?> }
 
 fn Evidence.new(groups: [Size], pairs: [Pair]) -> Evidence {
   var sightings = List.filled(groups.size, List<Sighting>()), id = 0
@@ -49,17 +50,19 @@ fn Evidence.new(groups: [Size], pairs: [Pair]) -> Evidence {
   }
 
   for edit own in sightings { own.sort_by_int(sighting => sighting.group) }
-  Evidence { sightings, is_explained: List.filled(id, false) }
+  Evidence { sightings, blamed: List.filled<Size?>(id, none) }
+}
+
+fn may_be_at(step: Step, month: Month) -> Bool {
+  step.earliest - slack <= month <= step.latest + slack
 }
 
 // The unexplained sightings that fit the anchor's date and direction, one for each neighbor.
 fn Evidence.fitting(self, station: Size, anchor: Size) -> List<Sighting> {
   Sighting { id, step, .. } = @sightings[station][anchor]
-  if @is_explained[id] { return [] }
+  if @blamed[id] is not none { return [] }
   var fitting = @sightings[station].filter(other => {
-    other.step.earliest - slack <= step.month <= other.step.latest + slack
-      and other.step.is_like(step)
-      and not @is_explained[other.id]
+    may_be_at(other.step, step.month) and other.step.is_like(step) and @blamed[other.id] is none
   })
 
   fitting.dedup_by(sighting => sighting.neighbor)
@@ -143,18 +146,15 @@ fn agreed_month(station: Station, voters: [Sighting]) -> Month {
     else median
 }
 
-// Returns each station's charges, the best supported first.
-pub fn assign(
-  stations: [Station],
-  groups: [Size],
-  pairs: [Pair],
-  min_support: MinSupport,
-) -> List<List<Charge>> {
-  var evidence = Evidence(groups, pairs)
+// Blames the steps on stations, the strongest case first, and returns each station's charges.
+fn Evidence.charge(edit self, stations: [Station], min_support: MinSupport) -> List<List<Charge>> {
+  claim result.size == stations.size
+
+  @blamed = List.filled<Size?>(@blamed.size, none)
   cases = parallel.filled_by(stations.size, station => {
     List
-      .filled_by(evidence.sightings[station].size, anchor => {
-        case_of(station, anchor, evidence.voters(station, anchor))
+      .filled_by(@sightings[station].size, anchor => {
+        case_of(station, anchor, @voters(station, anchor))
       })
       .filter(case => case.votes >= min_support)
   })
@@ -163,7 +163,7 @@ pub fn assign(
   var charges = List.filled(stations.size, List<Charge>())
   while queue.pop(is_stronger) is some(queued) {
     // A case only ever loses votes, so one that still has all of its own is the strongest.
-    voters = evidence.voters(queued.station, queued.anchor)
+    voters = @voters(queued.station, queued.anchor)
     if voters.size < min_support { continue }
     current = case_of(queued.station, queued.anchor, voters)
     if current.votes < queued.votes {
@@ -171,8 +171,8 @@ pub fn assign(
       continue
     }
 
-    for sighting in evidence.fitting(current.station, current.anchor) {
-      evidence.is_explained[sighting.id] = true
+    for sighting in @fitting(current.station, current.anchor) {
+      @blamed[sighting.id] = current.station
     }
 
     month = agreed_month(stations[current.station], voters)
@@ -184,4 +184,47 @@ pub fn assign(
   }
 
   charges
+}
+
+// Whether `step` dates a jump that `vague` could only place somewhere in its gap.
+fn narrows(step: Step, vague: Step) -> Bool {
+  vague.fits(step.month)
+    and step.is_like(vague)
+    and (not step.has_gap or 2 * (step.latest - step.earliest) <= vague.latest - vague.earliest)
+}
+
+// Whether `needed` groups saw the station jump at one time within this step's gap, in steps that
+// aren't their own doing.
+fn Evidence.accounts_for(self, station: Size, vague: Step, needed: Int) -> Bool {
+  own = @sightings[station].filter(sighting => {
+    narrows(sighting.step, vague) and @blamed[sighting.id] != sighting.neighbor
+  })
+
+  own.any(anchor => {
+    witnesses = own.filter(other => may_be_at(other.step, anchor.step.month))
+    Set.of(witnesses.map(witness => witness.group)).size >= needed
+  })
+}
+
+// Returns each station's charges, the best supported first.
+pub fn assign(
+  stations: [Station],
+  groups: [Size],
+  pairs: [Pair],
+  min_support: MinSupport,
+) -> List<List<Charge>> {
+  var evidence = Evidence(groups, pairs)
+  _ = evidence.charge(stations, min_support)
+
+  // Jumps that its neighbors made years apart all fit one date at a station that was closed. So a
+  // step in a gap is no evidence if the neighbor is seen to have jumped then, even without the
+  // support to be charged. It takes the first round to tell which steps are the neighbor's own.
+  needed = min(2, min_support - 1)
+  evidence.sightings = evidence.sightings.map(own => {
+    own.filter(each => {
+      not (each.step.has_gap and evidence.accounts_for(each.neighbor, each.step.mirrored(), needed))
+    })
+  })
+
+  evidence.charge(stations, min_support)
 }
