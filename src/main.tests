@@ -817,6 +817,21 @@ test "a station that reopens warmer is adjusted" with scenarios {
   expect_jumps(with_jumps(reported.closed_ten_years(), jumps), jumps)
 }
 
+test "a jump is found when a summer station opens all year, or the reverse" with scenarios {
+  (first, last, change, opens) =
+    each((6, 8, "1935-06", true), (5, 9, "1935-10", true), (6, 8, "1905-06", false))
+  start = records.parse_month(change) else panic("that's a month")
+  var stations = reported.summer_station()
+  keep_months(
+    edit stations[1],
+    month => first <= month % 12 + 1 <= last or (month >= start) == opens,
+  )
+
+  // A new schedule alone is no break.
+  jumps: List<Jump> = if each(true, false) { [("Brook", change, 2.0)] } else { [] }
+  expect_jumps(with_jumps(stations, jumps), jumps)
+}
+
 const replacing = "{command} --replace"
 const both_names: List<Text> = ["adjusted.csv", "breaks.csv"]
 

@@ -1229,3 +1229,219 @@ pub fn closed_ten_years() -> List<Station> {
       """),
   ]
 }
+
+// Brook is read only from May to September between 1905 and 1935. No station jumps.
+pub fn summer_station() -> List<Station> {
+  [
+    station("Ashby", 45.951, 0.256, """
+      -3.5 -2.5 2.5 7.4 11.2 12.7 15.0 13.9 13.7 6.8 1.6 -0.5
+      -3.1 0.5 -0.6 4.4 10.6 15.3 11.6 13.5 11.3 7.2 2.4 -0.5
+      -1.8 0.0 2.8 10.9 10.1 13.8 16.6 17.5 14.5 11.6 1.1 3.9
+      -2.7 -1.4 1.6 4.3 13.9 14.6 18.0 15.4 12.1 3.7 5.2 -1.2
+      -2.6 0.9 2.2 8.4 9.3 14.8 14.2 14.8 9.4 3.4 3.3 -1.9
+      -5.6 0.7 2.4 8.2 10.9 14.2 14.3 18.6 12.1 6.4 4.4 -1.8
+      -4.9 -0.9 2.6 7.6 8.2 12.1 16.3 13.4 7.7 7.8 0.8 -2.2
+      -4.1 -0.5 3.8 5.6 12.1 15.1 17.3 16.8 12.9 6.7 3.6 0.2
+      1.2 -3.1 0.1 9.2 9.5 16.8 16.0 15.6 14.5 6.3 2.4 0.8
+      -0.3 0.1 3.4 6.0 9.8 13.5 20.4 13.7 11.1 6.4 1.6 0.3
+      -2.0 2.7 1.9 5.2 11.0 15.0 10.9 14.8 13.3 9.6 6.4 -3.7
+      -4.9 -1.5 0.7 6.7 11.9 15.0 13.9 14.1 13.7 7.9 1.8 -0.8
+      -2.3 1.4 4.2 6.6 10.4 13.4 14.1 16.5 9.3 4.7 0.7 -1.4
+      -0.9 0.8 2.3 4.6 10.8 14.3 16.4 9.7 13.3 7.1 5.2 -1.6
+      -2.8 1.7 2.8 9.1 7.5 14.4 13.9 14.0 10.0 5.6 2.4 -0.2
+      -1.3 -2.8 2.8 8.0 13.7 14.2 11.4 13.7 11.9 8.7 4.8 2.3
+      -1.3 -3.8 -0.1 8.0 10.9 15.7 11.6 14.0 11.4 8.7 2.4 -0.9
+      -2.9 1.4 2.2 6.7 12.4 14.3 14.9 14.9 14.4 6.3 2.5 -1.8
+      -1.4 -0.5 5.7 8.5 12.1 11.5 16.9 16.2 9.4 7.9 1.1 3.0
+      -0.6 -0.6 0.1 5.9 11.6 17.1 18.0 14.6 12.0 9.4 3.3 -2.6
+      -1.9 1.2 0.6 8.9 12.6 13.5 17.7 13.9 10.1 3.9 6.2 1.0
+      -2.7 -3.1 6.0 6.4 10.5 13.3 16.2 16.7 12.7 6.6 2.7 -1.2
+      -0.1 0.5 2.8 7.2 9.0 17.2 17.2 13.6 12.9 7.2 1.2 -1.2
+      -0.3 3.2 2.9 6.4 8.9 12.6 17.1 13.7 11.5 9.3 2.0 -1.9
+      -0.9 -3.4 2.8 11.3 18.7 17.9 18.2 13.3 7.7 9.0 0.0 2.0
+      1.7 -3.1 3.4 5.7 11.5 15.7 14.3 13.9 8.5 6.2 0.7 0.2
+      -2.3 -4.1 2.7 4.5 13.5 15.8 14.1 15.0 13.4 9.5 4.5 2.0
+      -3.6 -2.2 1.1 6.9 12.5 15.4 14.7 14.9 8.5 4.8 3.2 -1.5
+      -3.5 -1.9 3.5 6.6 11.3 13.6 15.7 15.3 11.9 5.0 3.7 -3.4
+      -2.7 -0.8 2.7 7.6 10.7 15.9 14.9 13.5 11.5 9.3 3.4 -0.2
+      -1.3 0.9 1.3 6.3 13.4 11.8 16.5 15.2 14.6 8.8 1.0 0.0
+      -2.4 -0.6 4.0 5.9 10.2 16.7 17.4 14.9 9.1 7.3 -2.1 -0.1
+      -3.2 -0.7 4.2 9.7 10.3 17.5 15.2 16.0 14.8 3.4 1.8 -2.4
+      0.1 -0.6 7.6 5.8 10.9 15.0 14.4 17.0 8.4 8.4 5.6 -2.4
+      -3.2 -2.5 1.8 6.1 11.3 13.9 17.2 18.4 11.9 5.9 1.9 0.0
+      2.9 -0.3 5.9 7.7 14.4 14.1 18.1 12.5 15.5 5.7 1.0 0.9
+      -2.5 2.2 4.2 8.7 8.7 14.5 18.9 15.5 14.2 7.0 5.4 -2.3
+      -1.8 -5.9 5.3 8.1 11.6 14.6 15.4 15.5 9.8 6.9 3.6 0.6
+      -1.9 2.1 2.1 4.9 15.7 14.2 15.2 15.5 12.4 7.5 7.2 -0.5
+      2.8 0.8 3.0 7.1 7.1 13.1 15.7 12.1 10.5 4.6 2.5 -2.2
+      """),
+    station("Brook", 46.282, 0.505, """
+      3.5 4.5 9.3 14.2 18.2 19.1 21.8 20.8 20.4 13.8 8.6 6.3
+      3.7 7.2 6.3 11.5 17.6 22.0 18.5 20.3 18.1 13.7 9.4 6.3
+      5.2 6.8 9.8 17.5 16.9 20.7 23.5 24.2 21.4 18.4 7.7 10.8
+      3.9 5.4 8.3 11.0 20.6 21.2 24.6 22.0 18.7 10.4 11.8 5.9
+      4.3 7.4 8.7 15.0 16.0 21.5 21.0 21.6 16.3 10.3 10.4 4.6
+      1.2 7.5 9.2 14.9 17.7 20.8 20.9 25.1 18.9 NA NA NA
+      NA NA NA NA 15.0 19.2 23.2 20.2 14.4 NA NA NA
+      NA NA NA NA 19.1 22.0 24.0 23.5 19.4 NA NA NA
+      NA NA NA NA 16.3 23.5 22.7 22.4 21.5 NA NA NA
+      NA NA NA NA 16.4 20.3 27.1 20.5 18.0 NA NA NA
+      NA NA NA NA 17.7 21.8 17.8 21.4 20.0 NA NA NA
+      NA NA NA NA 18.6 21.9 20.6 21.1 20.3 NA NA NA
+      NA NA NA NA 17.2 20.1 20.8 23.2 16.3 NA NA NA
+      NA NA NA NA 17.4 21.1 23.2 16.6 20.1 NA NA NA
+      NA NA NA NA 14.4 21.1 20.6 20.8 16.8 NA NA NA
+      NA NA NA NA 20.5 21.1 18.5 20.7 18.6 NA NA NA
+      NA NA NA NA 17.6 22.4 18.7 20.7 18.0 NA NA NA
+      NA NA NA NA 19.5 21.5 21.6 21.8 21.0 NA NA NA
+      NA NA NA NA 18.9 18.5 23.8 22.9 16.1 NA NA NA
+      NA NA NA NA 18.8 24.0 24.6 21.3 18.8 NA NA NA
+      NA NA NA NA 19.4 20.4 24.3 20.6 17.1 NA NA NA
+      NA NA NA NA 17.1 20.0 23.1 23.7 19.7 NA NA NA
+      NA NA NA NA 16.0 24.0 24.4 20.6 19.6 NA NA NA
+      NA NA NA NA 15.6 19.4 24.0 20.6 18.2 NA NA NA
+      NA NA NA NA 25.5 25.0 24.8 20.4 14.6 NA NA NA
+      NA NA NA NA 18.1 22.4 21.4 20.9 15.6 NA NA NA
+      NA NA NA NA 20.2 22.5 20.7 21.7 20.4 NA NA NA
+      NA NA NA NA 19.6 22.3 21.7 21.4 15.4 NA NA NA
+      NA NA NA NA 18.2 20.3 22.5 22.0 18.4 NA NA NA
+      NA NA NA NA 17.3 22.6 21.5 20.3 18.1 NA NA NA
+      NA NA NA NA 20.2 18.7 23.3 22.0 21.3 NA NA NA
+      NA NA NA NA 17.1 23.3 24.3 21.5 15.6 NA NA NA
+      NA NA NA NA 17.2 24.0 22.3 22.6 21.5 NA NA NA
+      NA NA NA NA 17.6 21.8 21.2 23.6 15.1 NA NA NA
+      NA NA NA NA 18.0 20.8 23.9 25.0 18.6 NA NA NA
+      NA NA NA NA 20.9 20.6 25.0 19.2 22.3 12.7 7.9 7.8
+      4.7 9.1 10.9 15.5 15.3 21.5 25.5 22.3 20.9 13.6 12.1 4.9
+      4.9 1.0 12.4 14.9 18.7 21.2 22.0 21.9 16.6 13.4 10.4 7.6
+      4.8 8.8 8.7 11.8 22.5 21.1 22.0 22.4 19.2 14.2 14.2 6.1
+      9.5 7.8 9.7 13.9 13.9 19.9 22.6 18.7 17.4 11.5 9.5 4.6
+      """),
+    station("Colne", 45.635, 0.991, """
+      3.6 4.3 8.3 13.4 16.7 17.6 19.5 18.9 18.8 12.4 8.1 6.2
+      3.7 6.9 5.4 10.5 16.0 19.9 16.8 18.7 16.7 12.7 8.6 5.6
+      4.6 6.5 8.6 16.1 15.3 18.8 21.6 22.3 19.9 17.1 7.1 10.2
+      3.7 5.0 7.6 10.0 19.1 19.0 22.9 20.0 17.1 9.6 11.0 5.8
+      4.0 7.2 7.7 13.9 14.5 19.8 19.2 19.7 14.9 9.2 9.5 4.2
+      1.2 7.4 8.6 13.9 16.4 19.3 19.1 23.2 16.8 12.0 10.0 4.5
+      1.9 5.6 9.1 13.3 13.6 17.6 21.2 18.4 13.4 13.8 7.1 4.4
+      2.9 6.2 10.2 11.3 17.6 19.9 22.0 21.5 17.9 11.9 9.6 6.4
+      7.6 3.1 6.1 14.7 14.7 21.5 21.0 20.5 19.8 11.9 8.4 7.1
+      6.3 6.5 9.3 12.0 15.0 18.3 25.0 18.8 16.5 12.0 8.0 6.8
+      4.6 9.1 8.0 10.9 16.0 19.9 16.2 19.6 18.3 15.1 12.7 2.7
+      1.4 4.8 7.0 12.2 17.0 19.9 18.6 19.1 19.0 13.5 7.7 5.7
+      3.9 7.6 10.2 12.5 15.6 18.2 19.1 20.9 14.7 10.6 6.9 4.8
+      5.4 7.3 8.4 9.8 15.7 19.1 21.4 14.7 18.3 12.7 11.1 4.5
+      3.5 8.3 8.8 14.6 12.8 19.1 18.6 18.7 15.1 10.9 8.7 6.4
+      5.3 3.5 8.7 13.4 19.0 19.2 16.7 18.8 17.2 14.4 10.8 8.3
+      5.2 2.8 6.3 13.9 16.1 20.4 16.6 18.8 16.5 14.5 8.5 5.7
+      3.5 7.6 8.6 12.5 17.5 19.4 19.4 19.9 19.3 12.2 8.5 4.6
+      4.9 6.1 11.7 13.9 17.4 16.4 21.7 20.9 14.4 13.3 7.5 9.4
+      5.8 6.0 6.2 11.5 17.3 21.9 22.6 19.4 17.4 14.7 9.7 4.0
+      4.5 7.5 6.9 14.4 17.8 18.2 22.1 18.4 15.4 10.1 12.1 7.6
+      4.3 3.8 12.3 12.1 15.5 18.3 21.4 21.5 18.1 12.1 8.8 5.2
+      6.3 6.8 8.9 12.5 14.5 22.4 21.9 18.9 18.1 12.4 7.4 5.2
+      6.1 9.4 9.5 12.0 14.1 17.8 21.8 18.6 17.2 14.7 8.1 4.3
+      5.6 3.0 8.5 16.9 24.0 22.7 23.1 18.5 13.1 14.3 6.1 8.4
+      8.4 3.6 9.3 11.3 16.6 20.6 19.1 18.8 14.0 11.8 6.7 6.7
+      4.4 2.4 8.7 10.1 18.6 20.4 18.8 19.9 18.6 15.2 10.1 8.1
+      3.1 4.2 7.5 12.5 17.9 20.1 19.5 19.5 14.3 10.7 9.3 4.8
+      3.4 4.4 9.5 12.4 16.6 18.4 20.7 19.7 17.0 10.5 9.6 3.0
+      3.8 5.1 8.5 12.9 15.8 20.5 19.5 18.6 16.8 14.6 8.7 6.0
+      5.4 7.2 7.8 12.3 18.6 16.9 21.6 20.3 20.1 14.2 7.2 6.1
+      4.5 6.2 10.1 11.3 15.6 21.8 22.1 19.9 14.1 12.7 4.2 6.3
+      3.4 5.8 10.3 15.2 15.9 22.0 20.0 20.9 19.8 9.2 8.1 3.7
+      6.3 6.0 13.5 11.3 15.9 19.8 19.0 21.7 13.0 13.9 11.4 4.2
+      3.7 4.3 7.9 11.8 16.8 18.9 21.7 23.2 17.0 11.6 8.4 6.5
+      9.3 6.1 11.9 13.4 19.4 18.9 23.0 17.1 20.6 11.5 7.0 7.4
+      4.1 8.5 10.1 14.1 13.4 19.1 23.2 20.4 19.1 12.5 11.2 4.4
+      4.6 0.7 11.4 13.5 17.5 19.4 19.9 20.3 15.2 12.4 9.6 7.2
+      4.3 8.1 8.2 10.5 21.0 19.2 20.1 20.8 17.5 13.1 12.9 5.8
+      9.4 7.2 9.0 12.8 12.2 18.2 20.9 16.9 15.9 10.4 8.9 4.6
+      """),
+    station("Denby", 45.599, 0.137, """
+      4.1 4.8 9.1 13.5 16.2 17.3 19.3 18.6 18.8 12.7 8.6 6.8
+      4.2 7.9 6.1 10.4 15.8 19.7 16.1 18.2 16.8 13.3 9.5 6.8
+      5.9 7.2 9.6 16.7 15.3 18.6 21.2 22.3 19.7 17.9 7.7 11.4
+      4.8 6.0 8.5 10.0 19.1 19.1 22.2 19.8 17.1 9.6 11.8 6.2
+      5.0 8.0 8.5 14.5 14.2 19.2 18.5 19.4 14.6 9.4 9.9 5.1
+      2.1 8.1 9.3 14.2 16.1 18.7 18.6 23.2 17.3 12.3 11.1 5.5
+      2.8 6.4 9.5 13.7 13.5 16.8 20.8 18.0 12.7 13.9 7.4 5.2
+      3.5 7.0 10.7 11.5 17.6 19.9 21.6 21.5 17.9 12.6 10.4 7.7
+      8.7 4.0 6.7 15.0 14.6 21.2 20.3 20.3 19.8 12.0 9.0 7.9
+      7.1 7.5 10.2 12.2 14.8 18.2 24.9 18.3 16.5 12.4 8.3 7.7
+      5.5 10.2 8.4 11.0 16.2 19.7 15.4 19.3 18.4 15.6 13.3 3.8
+      2.6 5.7 7.5 12.6 17.2 19.4 17.9 18.6 18.8 13.6 8.5 6.6
+      5.2 9.0 11.1 12.7 15.6 17.9 18.4 20.8 14.6 10.8 7.3 5.8
+      6.6 8.4 9.1 10.4 15.8 18.7 20.8 14.1 18.5 13.2 11.9 5.8
+      4.8 9.0 9.6 15.1 12.6 18.9 18.3 18.7 15.2 11.3 9.1 7.2
+      6.6 4.5 9.7 13.8 18.8 18.7 15.8 18.4 17.0 14.4 11.5 9.7
+      6.1 3.8 6.7 14.0 16.1 20.3 15.9 18.3 16.4 14.6 9.0 6.4
+      4.6 8.7 8.9 12.8 17.6 19.0 19.2 19.3 19.3 12.5 9.6 5.8
+      6.2 7.0 12.5 14.5 17.4 16.2 21.2 20.7 14.5 13.5 7.6 10.2
+      6.9 6.9 6.8 11.9 17.0 21.8 22.1 18.9 17.0 15.4 10.3 4.9
+      5.6 8.6 7.3 14.8 17.7 18.2 22.1 18.6 15.5 10.1 13.0 8.5
+      5.2 4.6 13.2 12.5 15.7 17.9 20.8 21.4 17.9 12.6 9.5 6.4
+      7.7 8.0 9.5 13.2 14.3 22.0 21.8 18.1 18.1 13.3 8.1 6.2
+      7.6 10.6 9.6 12.2 14.1 17.0 21.3 18.0 16.6 15.2 8.5 5.3
+      6.4 3.9 9.7 17.5 24.1 22.5 22.6 18.1 13.0 14.9 6.9 9.5
+      9.6 4.5 10.3 11.7 16.5 20.0 18.8 18.5 13.7 12.3 7.6 7.7
+      5.5 3.5 9.4 10.3 18.7 20.3 18.4 19.7 18.6 15.4 11.3 9.4
+      3.9 5.0 7.9 12.8 17.9 20.0 18.9 19.5 13.7 10.5 9.8 6.0
+      4.3 5.4 10.3 12.7 16.3 18.0 20.1 19.9 17.0 10.7 10.2 3.6
+      5.1 6.5 9.2 13.3 16.0 20.6 19.1 18.1 16.7 15.0 10.3 7.1
+      6.4 8.3 8.1 12.3 18.5 16.2 20.8 19.7 19.8 14.6 7.7 7.4
+      5.2 6.7 10.7 11.8 15.5 21.1 21.6 19.3 14.0 13.1 4.7 7.2
+      4.3 6.6 10.9 15.8 15.7 22.1 19.7 20.7 20.2 9.4 8.8 4.7
+      7.6 7.0 14.5 11.9 16.2 19.8 18.9 21.3 13.4 14.4 12.3 5.1
+      4.2 5.0 8.5 12.3 16.6 18.5 21.5 22.8 17.1 12.2 8.7 7.7
+      10.7 7.2 12.6 13.5 19.3 18.5 22.3 17.1 20.8 11.8 7.8 8.2
+      5.1 9.4 11.1 14.8 13.7 18.9 23.0 20.0 19.2 13.0 12.1 5.2
+      5.7 1.4 12.0 14.1 17.0 19.1 19.7 19.9 15.0 12.6 10.2 8.0
+      5.7 9.4 8.7 11.1 20.9 18.7 19.4 20.2 17.5 13.3 14.2 6.8
+      10.3 8.1 9.7 13.3 12.2 17.9 20.2 16.8 15.8 10.6 9.5 5.1
+      """),
+    station("Eaton", 45.915, 0.979, """
+      -2.8 -2.2 2.1 6.8 9.7 10.6 12.9 11.8 12.3 6.1 1.4 -0.3
+      -2.6 0.6 -1.2 3.8 9.4 13.4 10.0 11.6 10.1 6.1 2.3 -0.8
+      -1.4 0.1 2.4 9.8 8.7 12.2 14.7 15.5 13.1 10.5 0.8 3.8
+      -2.7 -1.2 1.1 3.5 12.2 12.5 15.9 13.3 10.3 2.8 4.8 -0.5
+      -2.2 0.9 1.6 7.4 7.6 13.0 12.5 12.9 8.0 2.5 3.1 -2.1
+      -5.1 0.9 2.3 7.4 9.7 12.4 12.3 16.7 10.6 5.5 3.7 -1.6
+      -4.2 -0.5 2.5 6.7 6.6 10.7 14.5 11.5 6.5 7.0 0.9 -2.0
+      -3.7 -0.4 3.8 4.6 10.8 13.3 15.2 14.6 11.2 5.4 3.3 0.4
+      1.5 -3.0 -0.2 8.0 8.1 14.8 14.0 13.6 13.1 5.4 2.0 0.8
+      0.0 0.3 3.2 5.2 8.1 11.5 18.2 11.9 9.8 5.3 1.6 0.4
+      -1.6 2.7 1.6 4.2 9.2 13.0 9.3 12.7 11.4 8.6 6.1 -3.4
+      -4.7 -1.4 0.5 5.4 10.2 13.0 11.7 12.5 12.1 6.9 1.1 -0.6
+      -2.2 1.4 3.7 5.6 9.0 11.4 12.1 14.4 8.1 3.9 0.3 -1.4
+      -0.6 1.3 2.2 3.4 9.4 12.3 14.5 8.0 11.8 6.2 4.8 -1.5
+      -2.6 2.2 2.3 7.9 6.0 12.4 11.6 11.7 8.6 4.4 2.2 0.1
+      -0.9 -2.6 2.5 6.7 12.1 12.3 9.7 11.9 10.5 7.7 4.1 2.0
+      -1.2 -3.4 -0.2 7.3 9.2 13.5 9.8 11.7 9.9 7.8 2.0 -0.9
+      -2.7 1.4 2.3 5.9 10.9 12.7 12.6 13.1 12.5 5.8 2.4 -1.3
+      -1.3 -0.3 5.3 7.5 10.4 9.7 14.9 14.2 7.6 6.8 1.1 3.1
+      -0.4 -0.2 -0.2 5.0 10.4 15.2 15.6 12.5 10.5 8.2 3.3 -2.4
+      -1.8 1.2 0.5 7.7 10.9 11.5 15.4 11.7 9.0 3.2 5.7 1.2
+      -2.1 -2.6 5.8 5.4 8.7 11.3 14.6 14.7 11.3 5.7 2.3 -0.8
+      0.3 0.5 2.1 6.1 7.5 15.3 15.3 11.9 10.9 5.9 1.2 -0.9
+      0.0 3.4 3.2 5.4 7.4 11.2 15.1 11.9 10.5 8.2 1.7 -2.1
+      -0.7 -3.2 2.2 10.3 17.3 15.8 16.2 11.5 6.5 7.9 -0.3 2.1
+      2.1 -2.6 3.1 4.7 9.7 13.7 12.2 11.9 7.5 5.4 0.5 0.5
+      -1.6 -3.6 2.3 3.5 12.0 13.8 12.0 13.0 12.0 8.7 3.9 1.8
+      -3.1 -2.0 1.1 5.8 10.9 13.2 12.6 12.5 7.4 4.0 3.0 -1.5
+      -2.9 -1.9 3.0 5.7 9.7 11.5 13.9 13.1 10.4 4.0 3.2 -3.2
+      -2.4 -1.0 2.1 6.3 9.0 13.9 12.7 11.9 10.1 8.1 2.6 -0.1
+      -0.9 1.0 1.3 5.8 11.8 10.0 14.7 13.6 13.4 7.7 0.8 0.0
+      -1.7 -0.1 3.9 4.9 8.7 14.9 15.4 12.9 7.4 6.4 -2.3 0.1
+      -2.9 -0.4 4.0 8.7 9.0 15.4 13.3 14.4 13.2 2.7 1.8 -2.3
+      0.1 -0.5 7.2 4.9 9.3 12.9 12.1 14.8 6.7 7.4 5.1 -2.3
+      -2.7 -2.4 1.4 5.2 9.9 12.0 14.7 16.4 10.4 5.6 2.0 0.2
+      3.0 -0.3 5.5 6.4 12.7 11.9 15.9 10.4 13.9 4.8 0.8 0.9
+      -2.1 2.3 3.7 7.8 6.9 12.4 16.4 13.6 12.5 6.0 5.0 -1.8
+      -1.3 -5.6 5.1 6.8 10.4 12.3 13.2 13.4 8.4 5.8 3.0 0.8
+      -1.8 2.0 1.6 3.9 14.3 12.4 13.2 14.0 10.8 6.9 6.7 -0.4
+      3.1 0.7 2.8 6.1 5.5 11.4 13.8 10.2 9.2 3.8 2.4 -1.8
+      """),
+  ]
+}
