@@ -855,3 +855,58 @@ test "whatever befalls the stations, a break by season has its readings and its 
       or not (24 <= own.record.position(best) <= own.record.readings.size - 24)
   }
 }
+
+type Summer = Int where 2 <= it <= 9
+type Years = Int where 3 <= it <= 20
+
+// A station is read in every month for some years at one end of its record, and otherwise for only
+// some months of each year.
+type Schedule { from: CalendarMonth, months: Summer, full_years: Years, is_full_first: Bool }
+
+fn Schedule.change(self) -> Int {
+  if @is_full_first { 12 * @full_years + 5 } else { 353 - 12 * @full_years }
+}
+
+fn Schedule.has(self, month: Month) -> Bool {
+  (month + 12 - @from) % 12 < @months or (month < @change()) == @is_full_first
+}
+
+test "whatever a station's schedule, each reading moves by the jump after it and nothing else" (
+  seed: u8,
+  schedule: Schedule,
+  sign: Sign,
+  timing: CalendarMonth,
+  by_season: Bool,
+) {
+  jump = schedule.change() + [0, 0, 0, 1, -1, 2, -2, 5, -5, 8, -8, 12][timing]
+  var stations = moved(seed, 5, [(0, jump, 3.0 * F64(sign))])
+  keep_months(edit stations[0], month => schedule.has(month))
+  found = if by_season { seasonal_search(stations) } else { search(stations) }
+
+  // Noise alone makes a small break now and then.
+  for at, station in stations {
+    for reading in station.record.readings {
+      later = found.filter(each => each.station == at and each.month > reading.month)
+      size = if at == 0 and reading.month < jump { 3.0 * F64(sign) } else { 0.0 }
+      expect (F64(later.sum(each => each.size_for(reading.month))) - size).abs() <= 0.75
+    }
+  }
+}
+
+test "a new schedule alone seldom makes a break" {
+  schedule = Schedule {
+    from: 5,
+    months: each(3, 5),
+    full_years: 5,
+    is_full_first: each(true, false),
+  }
+
+  var adjusted = 0
+  for seed in 0..40 {
+    var stations = moved(seed, 5, [])
+    keep_months(edit stations[0], month => schedule.has(month))
+    adjusted += Int(not search(stations).is_empty() or not seasonal_search(stations).is_empty())
+  }
+
+  expect adjusted <= 1
+}

@@ -207,3 +207,21 @@ test "two stations that are mistyped in the same month keep just the neighbors t
   expect choose(stations, separate(stations), criteria)
     == [[1, 2, 3], [0, 2, 3], [0, 1, 3], [0, 1, 2], []]
 }
+
+type Summer = Int where 3 <= it <= 9
+
+test "a jump doesn't cost a station its neighbors when its schedule changes too" (
+  seed: u8,
+  summer: Summer,
+  is_rise: Bool,
+  opens: Bool,
+) {
+  change = Int(seed % 12) + if opens { 300 } else { 48 }
+  var stations = steady(network(seed, 4, 360, (_, _) => 0.0))
+  synthetic.add_signal(
+    edit stations[0],
+    month => step_at(change, if is_rise { 4.0 } else { -4.0 }, month),
+  )
+  keep_months(edit stations[0], month => (month + 8) % 12 < summer or (month >= change) == opens)
+  expect choose(stations, separate(stations), criteria)[0] == [1, 2, 3]
+}
