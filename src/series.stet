@@ -1,6 +1,7 @@
 // A pair's difference, made ready for testing: without its seasonal cycle or its stray readings,
 // and with an estimate of its noise.
 import math { pi }
+import ./cycles { Cycle, Totals }
 import ./differences { Point }
 import ./records { Month }
 
@@ -18,7 +19,7 @@ const max_autocorrelation = 0.7
 
 pub type Series {
   pub readonly points: List<Point>,
-  // Each point's value, less the mean of its calendar month.
+  // Each point's value, less what's usual in its calendar month.
   pub readonly anomalies: List<F64>,
   // The mean of n points has this variance over n, allowing for autocorrelation.
   pub readonly variance: F64,
@@ -34,18 +35,18 @@ pub fn Shift.score_against(self, other: Shift) -> F64 {
 }
 
 pub fn Series.new(take points: List<Point>) -> Series {
-  var anomalies = anomalies_of(points)
+  var anomalies = fitted_anomalies(points)
 
   // Blunders inflate the limit for strays, enough to hide each other in a short series.
   while find_blunder(points, anomalies) is some(at) {
     _ = points.remove(at)
-    anomalies = anomalies_of(points)
+    anomalies = fitted_anomalies(points)
   }
 
   strays = find_strays(anomalies)
   if not strays.is_empty() {
     for at in reverse strays { _ = points.remove(at) }
-    anomalies = anomalies_of(points)
+    anomalies = fitted_anomalies(points)
   }
 
   Series { variance: long_run_variance(anomalies, 12), anomalies, points }
@@ -58,7 +59,7 @@ pub fn Series.with_cycles_from(take self, months: [Month]) -> Series {
   var anomalies = List<F64>(), means = 0
   for end in months.map(month => @position(month)).sorted() + [@points.size] {
     stretch = @points[anomalies.size..end]
-    anomalies += anomalies_of(stretch)
+    anomalies += fitted_anomalies(stretch)
     means += min(stretch.size, 12)
   }
 
@@ -71,7 +72,7 @@ pub fn Series.set_variance(edit self, variance: F64) { @variance = variance }
 // Takes `excess` off the points from position `start` up to `end`.
 pub fn Series.lower(edit self, start: Int, end: Int, excess: F64) {
   for edit point in @points[start..end] { point.value -= records.to_degrees(excess) }
-  @anomalies = anomalies_of(@points)
+  @anomalies = fitted_anomalies(@points)
 }
 
 // The number of points before `month`.
@@ -84,24 +85,20 @@ pub fn Series.part(self, start: Int, end: Int) -> Series {
   Series { points: @points[start..end], anomalies: @anomalies[start..end], variance: @variance }
 }
 
-// Totals for each calendar month.
-type Seasons { sums: [F64; 12] = [0.0; 12], counts: [F64; 12] = [0.0; 12] }
-
-fn Seasons.new(points: [Point]) -> Seasons {
-  var seasons = Seasons {}
-  for point in points {
-    seasons.sums[point.month % 12] += F64(point.value)
-    seasons.counts[point.month % 12] += 1.0
-  }
-
-  seasons
+fn without_cycle(points: [Point], cycle: Cycle) -> List<F64> {
+  points.map(point => F64(point.value) - cycle[point.month % 12])
 }
 
-fn Seasons.mean(self, month: Month) -> F64 { @sums[month % 12] / @counts[month % 12] }
+// Each point's value, less the plain mean of its calendar month.
+pub fn anomalies_of(points: [Point]) -> List<F64> { without_cycle(points, Totals(points).means()) }
 
-pub fn anomalies_of(points: [Point]) -> List<F64> {
-  seasons = Seasons(points)
-  points.map(point => F64(point.value) - seasons.mean(point.month))
+// The same with a cycle that allows for clear steps. Where the months are read evenly, a step moves
+// all of their means alike, and the plain ones will do.
+fn fitted_anomalies(points: [Point]) -> List<F64> {
+  totals = Totals(points)
+  plain = without_cycle(points, totals.means())
+  if totals.is_even() { return plain }
+  without_cycle(points, cycles.fit(points, cycles.find_levels(points, deviation(plain))))
 }
 
 // Estimates the standard deviation from the changes between values, which a step hardly affects.
@@ -191,13 +188,14 @@ fn long_run_variance(anomalies: [F64], means: Int) -> F64 {
 // Measures the change between two runs of points. It compares each calendar month only with itself,
 // so that a gap can't make the seasons look like a step, and returns none if they share none.
 pub fn Series.shift(self, before: [Point], after: [Point]) -> Shift? {
-  earlier = Seasons(before)
-  later = Seasons(after)
+  earlier = Totals(before)
+  later = Totals(after)
+  (old_means, new_means) = (earlier.means(), later.means())
   var total = 0.0, total_weight = 0.0
   for month in 0..12 {
     if earlier.counts[month] == 0.0 or later.counts[month] == 0.0 { continue }
     weight = 1.0 / (1.0 / earlier.counts[month] + 1.0 / later.counts[month])
-    total += weight * (later.mean(month) - earlier.mean(month))
+    total += weight * (new_means[month] - old_means[month])
     total_weight += weight
   }
 

@@ -1,0 +1,117 @@
+// Tells a pair's yearly cycle from its steps. A calendar month's plain mean takes in a part of each
+// step, and all of one if that month was read on only one side of it.
+import ./differences { Point }
+import ./records { Month }
+
+// A step is clear at this score, which is high because it doesn't allow for noise that persists.
+const min_score = 30.0
+
+// One wild reading, or two in a row, aren't a level.
+const min_level = 3
+
+// A cycle has been fitted once no month of it moves by more than this, in degrees.
+const tolerance = 1e-4
+
+// What's usual in each calendar month.
+pub type Cycle = [F64; 12]
+
+// Totals for each calendar month.
+pub data Totals { sums: [F64; 12] = [0.0; 12], counts: [F64; 12] = [0.0; 12] }
+
+pub fn Totals.new(points: [Point]) -> Totals {
+  var totals = Totals {}
+  for point in points { totals.add(point.month, F64(point.value)) }
+  totals
+}
+
+pub fn Totals.add(edit self, month: Month, value: F64) {
+  @sums[month % 12] += value
+  @counts[month % 12] += 1.0
+}
+
+// A month that has no readings gets zero.
+pub fn Totals.means(self) -> Cycle {
+  var means = [0.0; 12]
+  for month in 0..12 {
+    if @counts[month] > 0.0 { means[month] = @sums[month] / @counts[month] }
+  }
+
+  means
+}
+
+// Whether each month that's read at all is read about as often as any other.
+pub fn Totals.is_even(self) -> Bool {
+  @counts.all(count => count == 0.0 or @counts.all(other => other <= 1.25 * count + 1.0))
+}
+
+// The position of the best step, if it's clear. This scores each as `Series.shift` would, comparing
+// a calendar month only with itself, but keeps running totals.
+fn clear_step(points: [Point], deviation: F64) -> Int? {
+  if points.size < 2 * min_level { return none }
+  totals = Totals(points)
+  means = totals.means()
+  var passed = [0.0; 12], excess = 0.0, weight = 0.0
+  var best: Int? = none, most_explained = min_score * deviation * deviation
+  for i, point in points[..points.size - min_level] {
+    month = point.month % 12
+    excess += F64(point.value) - means[month]
+    weight += 1.0 - (2.0 * passed[month] + 1.0) / totals.counts[month]
+    passed[month] += 1.0
+
+    // A month that's on both sides weighs at least a half, so less is only a rounding error.
+    if excess * excess > most_explained * weight and weight > 0.25 and i + 1 >= min_level {
+      (best, most_explained) = (i + 1, excess * excess / weight)
+    }
+  }
+
+  best
+}
+
+// Returns how many points each level has, from one clear step to the next. `deviation` is that of
+// the noise.
+pub fn find_levels(points: [Point], deviation: F64) -> List<Int> {
+  var sizes = List<Int>(), start = 0, ends: List<Int> = [points.size]
+  while ends.pop() is some(end) {
+    if clear_step(points[start..end], deviation) is some(at) {
+      ends += [end, start + at]
+    } else {
+      sizes.push(end - start)
+      start = end
+    }
+  }
+
+  sizes
+}
+
+// The cycle that fits best if the points are in levels of these sizes. It fits the cycle and the
+// levels' heights in turn. If nothing links two levels, their difference goes to the cycle.
+pub fn fit(points: [Point], sizes: [Int]) -> Cycle {
+  var levels = List<Totals>(), start = 0
+  for size in sizes {
+    levels.push(Totals(points[start..start + size]))
+    start += size
+  }
+
+  var cycle = Totals(points).means()
+  loop {
+    var rest = Totals {}
+    for level in levels {
+      height = level.mean_above(cycle)
+      for month in 0..12 {
+        rest.sums[month] += level.sums[month] - level.counts[month] * height
+        rest.counts[month] += level.counts[month]
+      }
+    }
+
+    var moved = 0.0
+    for month, mean in rest.means() { moved = max(moved, (mean - cycle[month]).abs()) }
+    if moved <= tolerance { return cycle }
+    cycle = rest.means()
+  }
+}
+
+fn Totals.mean_above(self, cycle: Cycle) -> F64 {
+  var total = 0.0
+  for month in 0..12 { total += @sums[month] - @counts[month] * cycle[month] }
+  total / @counts.sum()
+}
