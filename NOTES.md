@@ -51,6 +51,8 @@
 - A break's size is measured from at most 120 shared readings on each side, and not past another
   clear step in the pair, even one that isn't adjusted. One within six shared readings counts as part
   of the break. A neighbor can't agree if such steps undo more than half of what it sees.
+- A size compares each calendar month only with itself. So a jump as a summer station opens all year
+  is measured from its summers, and a change of schedule with no month in common shows no jump.
 - Without `--seasonal`, a break is one size for all seasons.
 - One or two wild readings in a row are left out of the correlations and the tests for steps. They
   stay in the records, are adjusted like any other, and count toward the 36 changes that a pair needs.
@@ -102,6 +104,8 @@ README.md has the main rules.
 - A wild reading, one odd summer, or winters that are always noisier aren't a break. In measuring a
   season, an odd year of it counts as the years beside it do, unless the season before or after was
   off in the same way. It stays in the records. Two odd summers in a row may be two breaks.
+- A season that's first read after a break may have moved too, so the date never passes its readings.
+  Where a schedule changes, a season's first or last year is never taken for an odd one.
 - A steady drift in one season usually stays, like any other.
 - The count in `Sized by season:` has no thousands separator.
 

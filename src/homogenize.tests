@@ -843,7 +843,14 @@ test "whatever befalls the stations, a break by season has its readings and its 
     }
 
     // Only the need for twelve readings between breaks can keep it from its best date.
-    best = plain.best_date(own, each.month, month => each.size_for(month) != 0)
+    seen = own.record.readings
+      .filter(reading => reading.month < each.month)
+      .map(reading => plain.season(reading.month))
+    best = plain.best_date(
+      own,
+      each.month,
+      month => each.size_for(month) != 0 or not seen.has(plain.season(month)),
+    )
     is_crowded = found.any(other => {
       other.station == each.station
         and other.month != each.month
@@ -891,6 +898,21 @@ test "whatever a station's schedule, each reading moves by the jump after it and
       expect (F64(later.sum(each => each.size_for(reading.month))) - size).abs() <= 0.75
     }
   }
+}
+
+test "two seasons that differ by chance don't misdate a jump as the other two begin" {
+  schedule = Schedule { from: 9, months: 3, full_years: 10, is_full_first: false }
+  moves: List<Move> = [(0, schedule.change(), 3.0)]
+  var stations = moved(115, 5, moves)
+  keep_months(edit stations[0], month => schedule.has(month))
+  expect seasonal_search(stations).map(found => Int(found.month)) == [schedule.change()]
+}
+
+test "a new season's one year before a jump isn't taken for an odd one" {
+  schedule = Schedule { from: 0, months: 2, full_years: 3, is_full_first: false }
+  var stations = moved(0, 5, [(0, schedule.change() + 12, 3.0)])
+  keep_months(edit stations[0], month => schedule.has(month))
+  expect outline(seasonal_search(stations)) == ["0 in {schedule.change() + 12}: all 3"]
 }
 
 test "a new schedule alone seldom makes a break" {

@@ -95,14 +95,30 @@ fn FourSizes.run_in(self, season: Int, run: Run) -> Run {
 fn FourSizes.shift(self, season: Int, before: Run, after: Run, min_readings: Int) -> Shift? {
   (early, late) = (@run_in(season, before), @run_in(season, after))
   if min(early.size(), late.size()) < min_readings { return none }
-  size = @seasons[season].mean(late) - @seasons[season].mean(early)
-  variance = @seasons[season].series.variance * (1.0 / F64(early.size()) + 1.0 / F64(late.size()))
-  Shift { size, score: size * size / variance, variance }
+  series = @seasons[season].series
+  series.shift(series.points[early.start..early.end], series.points[late.start..late.end])
+}
+
+fn FourSizes.lasting_shifts(self, before: Run, after: Run) -> List<Shift> {
+  [0, 1, 2, 3].filter_map(season => @shift(season, before, after, min_season_readings))
 }
 
 fn FourSizes.differs(self, before: Run, after: Run) -> Bool {
-  lasting = [0, 1, 2, 3].filter_map(season => @shift(season, before, after, min_season_readings))
+  lasting = @lasting_shifts(before, after)
   lasting.any(a => lasting.any(b => a.score_against(b) >= min_clear_score))
+}
+
+// Whether a season is read on only one side, and the rest all clearly move the same way. With a
+// size of its own, that season would fit any date, and would be taken not to have moved.
+fn FourSizes.is_best_dated_as_one(self, before: Run, after: Run) -> Bool {
+  lasting = @lasting_shifts(before, after)
+  seasons_read = [0, 1, 2, 3].count(season => {
+    max(@run_in(season, before).size(), @run_in(season, after).size()) >= min_season_readings
+  })
+
+  min(before.size(), after.size()) >= 4 * min_season_readings
+    and lasting.size < seasons_read
+    and lasting.all(shift => shift.score >= min_clear_score and shift.size * lasting[0].size > 0.0)
 }
 
 // Whether the seasons differ between the nearest levels around `at` that last two years. A level
@@ -143,6 +159,7 @@ pub FourSizes is Scores {
   fn directions(self, bounds: [Int], run: Run, at: Int) -> Directions? {
     (before, after) = (Run { ..run, end: at }, Run { ..run, start: at })
     if not @differs(before, after) and not @differs_around(bounds, at) { return none }
+    if @is_best_dated_as_one(before, after) { return none }
 
     // The season that shows the step best always counts as moving.
     shifts = [0, 1, 2, 3].map(season => @shift(season, before, after, 1))

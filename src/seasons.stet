@@ -90,10 +90,19 @@ fn years_beside(quarters: [Quarter], at: Int) -> (F64, F64) {
   (min(a, b), max(a, b))
 }
 
+// Whether a quarter is its season's first or last, in a record that goes on for over a year beyond
+// it. A jump can then come between it and the rest, and it's all that shows which side they're on.
+fn is_at_change_of_schedule(quarters: [List<Quarter>], season: Int, at: Int) -> Bool {
+  number = quarters[season][at].number
+  (at == 0 and quarters.any(own => own.first() is some(first) and first.number < number - 4))
+    or (at == quarters[season].size - 1
+      and quarters.any(own => own.last() is some(last) and last.number > number + 4))
+}
+
 // The excess of a quarter that's odd by itself. If the one before or after it is off in the same
 // way, that may be a jump in all seasons that's undone within two years.
 fn odd_excess(quarters: [List<Quarter>], season: Int, at: Int, variance: F64) -> F64? {
-  if quarters[season].size < 3 { return none }
+  if quarters[season].size < 3 or is_at_change_of_schedule(quarters, season, at) { return none }
   own = quarters[season][at]
   (low, high) = years_beside(quarters[season], at)
   excess = own.mean - own.mean.clamp(low, high)

@@ -87,7 +87,8 @@ pub fn redate(suspects: [Suspect], station: Station, confirmed: [Break]) -> List
   for i, suspect in suspects {
     found = confirmed.first_where(each => each.month == suspect.month and each.is_seasonal())
       else continue
-    dates = station.record.dates_like(suspect.month, found.moved()) else continue
+    dates =
+      station.record.dates_like(suspect.month, may_have_moved(found, station.record)) else continue
     dated = suspect.at(station.best_of(dates))
     if dated.month != suspect.month
         and dated.has_room(station.record, revised[..i], revised[i + 1..]) {
@@ -97,6 +98,18 @@ pub fn redate(suspects: [Suspect], station: Station, confirmed: [Break]) -> List
   }
 
   if is_changed { revised } else { none }
+}
+
+// A season that's first read after a break may have moved too, so the date mustn't pass its
+// readings.
+fn may_have_moved(found: Break, record: Record) -> Moved {
+  earlier = record.readings[..record.position(found.month)]
+  var moved = found.moved()
+  for at, season in Season.all {
+    if not earlier.any(each => records.season_of(each.month) == season) { moved[at] = true }
+  }
+
+  moved
 }
 
 // The same suspect at another date. An end of its span that was at the old date goes with it.
