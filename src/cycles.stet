@@ -39,6 +39,13 @@ pub fn Totals.means(self) -> Cycle {
   means
 }
 
+// How much of the values' sum of squares their means explain.
+pub fn Totals.explained(self) -> F64 {
+  var total = 0.0
+  for month, mean in @means() { total += mean * @sums[month] }
+  total
+}
+
 // Whether each month that's read at all is read about as often as any other.
 pub fn Totals.is_even(self) -> Bool {
   @counts.all(count => count == 0.0 or @counts.all(other => other <= 1.25 * count + 1.0))

@@ -1,6 +1,8 @@
 // Chooses the stations that each station is compared with.
 import parallel
+import ./cycles { Totals }
 import ./records { Kilometers, Month, Record, Station, distance_km }
+import ./series
 import ./slips
 
 // A correlation from fewer shared month-to-month changes than this isn't trusted.
@@ -8,6 +10,10 @@ const min_overlap = 36
 
 // Changes whose squares add up to less than this are only the arithmetic's rounding errors.
 const min_squares = 1e-12
+
+// A yearly cycle in the changes is clear if it explains this many times the variance of one change.
+// Twelve means explain about twelve times that by chance.
+const min_cycle_score = 60.0
 
 pub type Correlation = F64 where 0.0 <= it <= 1.0
 
@@ -139,7 +145,29 @@ fn monthly_changes(
     }
   }
 
+  // From one year to the next, a month's changes differ only by the weather.
+  by_calendar = changes.sorted_by(change => change.month % 12).filter_map(change => change.value)
+  remove_cycle(edit changes, min_cycle_score * series.deviation(by_calendar).powi(2))
   changes
+}
+
+fn add_change(edit totals: Totals, change: Change) {
+  if change.value is some(value) { totals.add(change.month, value) }
+}
+
+fn totals_of(changes: [Change]) -> Totals {
+  var totals = Totals {}
+  for change in changes { add_change(edit totals, change) }
+  totals
+}
+
+// A jump that spoils the means of some months more than others spoils some changes in every year.
+// This takes out such a cycle if it explains more than `limit`.
+fn remove_cycle(edit changes: [Change], limit: F64) {
+  totals = totals_of(changes)
+  if totals.explained() <= limit { return }
+  usual = totals.means()
+  for edit change in changes { change.value = rise(usual[change.month % 12], change.value) }
 }
 
 fn rise(from: F64?, to: F64?) -> F64? { (try to) - (try from) }
