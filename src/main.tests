@@ -832,6 +832,15 @@ test "a jump is found when a summer station opens all year, or the reverse" with
   expect_jumps(with_jumps(stations, jumps), jumps)
 }
 
+test "in ten years, a jump is found beside a larger one" with scenarios {
+  (first, second) = each((2.0, -0.5), (4.0, -1.0))
+  stations = with_jumps(reported.two_jumps_in_ten_years(), [
+    ("Brook", "1903-01", first - 2.0),
+    ("Brook", "1905-01", second + 0.5),
+  ])
+  expect_jumps(stations, [("Brook", "1903-01", first), ("Brook", "1905-01", second)])
+}
+
 const replacing = "{command} --replace"
 const both_names: List<Text> = ["adjusted.csv", "breaks.csv"]
 

@@ -1445,3 +1445,69 @@ pub fn summer_station() -> List<Station> {
       """),
   ]
 }
+
+// Brook rises by 2 degrees in 1903-01, and falls by 0.5 in 1905-01.
+pub fn two_jumps_in_ten_years() -> List<Station> {
+  [
+    station("Ashby", 45.787, 0.136, """
+      5.0 6.9 7.4 11.6 15.5 16.2 18.7 19.7 15.0 14.2 8.3 6.5
+      5.0 5.6 8.9 11.4 15.1 16.8 20.6 16.7 16.4 11.2 8.8 3.4
+      3.6 9.9 7.5 15.6 19.9 16.5 15.8 20.2 16.2 9.9 9.4 4.8
+      3.6 4.9 7.4 11.0 15.7 20.3 14.5 17.6 16.5 15.5 10.9 4.6
+      8.1 6.9 8.8 14.5 14.8 20.7 19.5 13.7 18.4 11.2 11.1 6.2
+      3.1 5.5 10.9 7.8 16.4 17.5 17.0 19.6 18.2 11.4 5.5 3.5
+      5.7 6.1 7.9 14.8 11.5 16.1 18.8 21.3 15.4 9.1 6.7 7.0
+      9.1 7.7 4.8 11.9 16.5 17.7 21.3 17.1 15.4 12.2 7.9 7.1
+      6.8 8.7 8.3 14.9 17.5 17.5 19.7 18.0 14.0 10.4 10.1 9.3
+      2.5 5.2 10.5 12.0 17.5 19.0 20.0 18.1 20.6 13.1 5.6 3.5
+      """),
+    station("Brook", 45.877, 0.06, """
+      4.2 6.4 7.3 12.1 16.5 17.5 20.3 21.2 16.2 14.6 8.1 5.8
+      4.2 5.0 8.9 11.9 16.0 18.4 22.2 18.3 17.2 11.6 8.3 2.9
+      3.2 9.6 7.6 16.1 20.8 17.8 17.2 21.7 17.5 10.2 9.3 4.1
+      5.0 6.4 9.1 13.4 18.6 23.7 18.1 21.1 19.3 17.8 12.7 6.1
+      9.2 8.2 10.9 17.2 17.6 24.1 23.0 17.3 21.1 13.6 12.9 7.5
+      4.2 6.6 12.3 9.7 19.1 20.5 20.0 22.6 20.9 13.3 6.9 4.5
+      6.3 7.0 9.2 17.0 14.1 19.0 21.8 23.9 17.7 10.9 8.0 8.1
+      10.0 8.6 6.2 13.9 18.9 20.5 24.3 20.2 17.7 13.9 9.3 7.9
+      7.5 9.8 9.6 16.7 20.1 20.7 22.8 21.0 16.6 12.4 11.2 10.4
+      3.5 6.5 11.7 14.0 20.1 21.8 22.8 21.1 23.2 15.1 6.8 4.5
+      """),
+    station("Colne", 45.729, 0.013, """
+      5.1 7.0 8.2 13.4 17.8 19.2 22.0 23.0 17.6 15.9 9.2 6.7
+      5.0 5.9 9.6 13.2 17.5 20.0 24.1 20.1 18.8 13.0 9.5 3.8
+      3.8 10.2 8.3 17.4 22.4 19.8 19.3 23.2 18.9 11.7 10.0 4.7
+      3.6 5.0 8.2 12.7 18.3 23.4 18.1 20.9 19.0 17.0 11.7 4.6
+      7.8 6.9 9.9 16.4 17.3 23.9 22.8 17.1 20.7 13.1 12.0 6.4
+      3.2 5.7 11.7 9.7 19.0 20.8 20.3 22.8 20.9 13.1 6.3 3.8
+      5.8 6.3 8.9 16.7 14.1 19.3 22.4 24.5 17.7 10.9 7.6 7.2
+      9.0 7.8 5.7 13.8 19.1 20.8 24.7 20.3 18.0 13.6 8.7 7.2
+      6.6 8.9 9.1 16.3 20.1 20.8 23.2 21.2 16.6 12.2 10.7 9.5
+      2.7 5.6 11.2 13.7 20.0 22.2 23.3 21.4 23.4 14.9 6.2 3.8
+      """),
+    station("Denby", 45.817, 1.266, """
+      2.6 4.6 5.8 11.1 15.8 17.1 19.5 20.7 14.9 13.7 6.0 3.6
+      2.7 3.5 7.0 10.7 15.7 17.8 21.9 18.0 16.4 10.7 7.3 1.3
+      1.3 7.9 5.5 15.1 20.5 17.2 16.8 21.0 16.3 8.6 7.7 2.5
+      1.4 3.0 5.9 10.5 16.1 21.2 16.0 18.6 16.6 15.1 9.4 2.5
+      5.4 4.2 7.2 13.6 14.4 22.0 20.8 15.0 18.7 10.6 9.3 3.6
+      0.7 3.4 9.1 7.2 16.7 18.8 17.9 20.8 18.4 11.0 3.8 0.9
+      3.2 3.7 6.3 14.0 11.6 17.0 20.0 21.7 15.2 8.2 4.8 4.2
+      6.9 5.3 2.8 11.1 16.8 18.9 22.3 17.7 15.2 11.3 5.9 4.6
+      4.1 6.7 6.5 14.2 17.7 18.6 20.6 18.9 14.2 9.6 8.3 7.2
+      -0.4 3.2 9.2 11.4 17.5 19.2 20.8 18.8 20.9 13.0 4.0 1.0
+      """),
+    station("Eaton", 45.028, 0.595, """
+      1.5 3.6 4.9 10.1 14.9 16.0 19.1 19.9 14.5 12.6 5.9 3.0
+      1.5 2.3 6.3 10.1 14.4 17.1 21.3 17.0 15.7 9.5 6.1 0.4
+      0.4 6.9 5.1 14.1 19.1 16.6 16.3 20.2 15.9 8.5 6.9 1.5
+      0.1 2.0 4.9 9.6 15.5 20.3 15.0 18.0 15.7 13.7 8.3 1.3
+      4.3 3.5 6.7 13.2 14.2 20.8 19.6 14.1 17.7 9.7 8.5 2.8
+      0.0 2.6 8.4 6.6 15.8 17.7 17.3 19.9 17.8 10.0 2.9 0.4
+      2.0 2.8 5.3 13.4 11.0 16.3 19.4 21.3 14.8 7.6 4.4 3.7
+      5.4 4.4 2.5 10.7 16.1 17.9 21.6 17.5 14.7 10.2 5.2 4.1
+      3.2 5.9 5.9 13.2 17.3 17.9 20.2 18.3 13.6 9.3 7.4 5.9
+      -0.7 2.1 8.0 10.6 16.9 19.3 20.6 18.5 20.3 11.6 3.1 0.4
+      """),
+  ]
+}
