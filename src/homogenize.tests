@@ -402,6 +402,46 @@ test "a supporter's step is the pair's jump in that month, whatever other jumps 
   }
 }
 
+type Level = Int where 18 <= it <= 40
+type Large = Int where 2 <= it <= 8
+
+test "however short the record, a clear jump is found beside a larger one" (
+  seed: u8,
+  levels: [Level; 3],
+  large: Large,
+  rises: [Bool; 2],
+  is_large_first: Bool,
+  at: Position,
+) {
+  sizes = if is_large_first { [F64(large), 1.0] } else { [1.0, F64(large)] }
+  moves: List<Move> = List.filled_by(2, i => {
+    (
+      if sizes[i] == 1.0 { 0 } else { at / 3 },
+      levels[0] + i * levels[1],
+      if rises[i] { sizes[i] } else { -sizes[i] },
+    )
+  })
+
+  stations = network(seed, 5, levels[0] + levels[1] + levels[2], (station, month) => {
+    moves.sum(((own, start, size)) => if own == station {
+      step_at(start, size, month)
+    } else {
+      0.0
+    })
+  })
+
+  // Noise alone makes a small break now and then, and can move a date a little.
+  found = search(stations).filter(each => each.whole().size.abs() > 0.5)
+  expect found.size == 2
+  for (own, start, size) in moves {
+    expect found.any(each => {
+      each.station == own
+        and (each.month - start).abs() <= 4
+        and (F64(each.whole().size) - size).abs() <= 0.4
+    })
+  }
+}
+
 type CalendarMonth = Int where 0 <= it < 12
 
 // A station that's closed for longer has too few month-to-month changes to be anyone's neighbor.

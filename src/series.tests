@@ -40,6 +40,23 @@ test "a step hardly changes the estimate of the noise" {
   expect 0.22 < series.variance < 0.33
 }
 
+type Level = Int where 18 <= it <= 60
+type Large = Int where 3 <= it <= 20
+
+test "however large the steps and short the series, they aren't taken for noise" (
+  seed: u8,
+  levels: [Level; 3],
+  steps: [(Large, Bool); 2],
+) {
+  months = levels[0] + levels[1] + levels[2]
+  sizes = steps.map(((size, is_rise)) => F64(if is_rise { size } else { -size }))
+  stepped = Series(difference(seed, months, 0.2, month => {
+    step_at(levels[0], sizes[0], month) + step_at(levels[0] + levels[1], sizes[1], month)
+  }))
+
+  expect stepped.variance <= 2.0 * Series(difference(seed, months, 0.2, _ => 0.0)).variance
+}
+
 test "persistent noise counts for more" {
   var rng = random.new(1), level = 0.0, points = List<Point>()
   for month in 0..12_000 {
