@@ -44,7 +44,8 @@
 - A neighbor can't agree if it has a suspected break of its own within six shared readings, or if it
   has a known change within five readings and the station has none.
 - A break needs twelve of the station's readings on each side. One nearer to an end of the record is
-  neither adjusted nor logged, and nor is any other that lacks support.
+  neither adjusted nor logged, and nor is any other that lacks support. A jump less than twelve
+  readings from that one stays too, unless it's about twice as large or more.
 - Jumps that are found less than twelve readings apart become one break with their combined size,
   however long the chain. So a station's breaks are always at least twelve readings apart. The middle
   of a chain can pass for a drift, and then the jumps that were found share its whole size.

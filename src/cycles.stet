@@ -6,9 +6,6 @@ import ./records { Month }
 // A step is clear at this score, which is high because it doesn't allow for noise that persists.
 const min_score = 30.0
 
-// One wild reading, or two in a row, aren't a level.
-const min_level = 3
-
 // A cycle has been fitted once no month of it moves by more than this, in degrees.
 const tolerance = 1e-4
 
@@ -54,19 +51,18 @@ pub fn Totals.is_even(self) -> Bool {
 // The position of the best step, if it's clear. This scores each as `Series.shift` would, comparing
 // a calendar month only with itself, but keeps running totals.
 fn clear_step(points: [Point], deviation: F64) -> Int? {
-  if points.size < 2 * min_level { return none }
   totals = Totals(points)
   means = totals.means()
   var passed = [0.0; 12], excess = 0.0, weight = 0.0
   var best: Int? = none, most_explained = min_score * deviation * deviation
-  for i, point in points[..points.size - min_level] {
+  for i, point in points {
     month = point.month % 12
     excess += F64(point.value) - means[month]
     weight += 1.0 - (2.0 * passed[month] + 1.0) / totals.counts[month]
     passed[month] += 1.0
 
     // A month that's on both sides weighs at least a half, so less is only a rounding error.
-    if excess * excess > most_explained * weight and weight > 0.25 and i + 1 >= min_level {
+    if excess * excess > most_explained * weight and weight > 0.25 {
       (best, most_explained) = (i + 1, excess * excess / weight)
     }
   }
@@ -77,17 +73,22 @@ fn clear_step(points: [Point], deviation: F64) -> Int? {
 // Returns how many points each level has, from one clear step to the next. `deviation` is that of
 // the noise.
 pub fn find_levels(points: [Point], deviation: F64) -> List<Int> {
-  var sizes = List<Int>(), start = 0, ends: List<Int> = [points.size]
+  var bounds: List<Int> = [0], ends: List<Int> = [points.size]
   while ends.pop() is some(end) {
-    if clear_step(points[start..end], deviation) is some(at) {
-      ends += [end, start + at]
-    } else {
-      sizes.push(end - start)
-      start = end
+    start = bounds[bounds.size - 1]
+    match clear_step(points[start..end], deviation) {
+      some(at) => ends += [end, start + at]
+      none => bounds.push(end)
     }
   }
 
-  sizes
+  // An early step was placed without knowing of the later ones, and may be a month or two out.
+  for i in 1..bounds.size - 1 {
+    at = clear_step(points[bounds[i - 1]..bounds[i + 1]], deviation) else continue
+    bounds[i] = bounds[i - 1] + at
+  }
+
+  List.filled_by(bounds.size - 1, i => bounds[i + 1] - bounds[i])
 }
 
 // The cycle that fits best if the points are in levels of these sizes. It fits the cycle and the

@@ -39,7 +39,8 @@ pub fn find_breaks(
 
   charges = blame.assign(stations, groups, test_pairs(stations, neighbors, by_season), min_support)
   var suspected = List.filled_by(stations.size, station => {
-    suspects.from_charges(stations[station].record, charges[station])
+    record = stations[station].record
+    suspects.from_charges(record, suspects.without_faint_ends(record, charges[station]))
   })
 
   histories = settle(stations, groups, neighbors, edit suspected, min_support, by_season)

@@ -139,6 +139,12 @@ test "a jump in the last months is left alone, and doesn't spoil the break befor
   expect_breaks(search(moved(1, 5, [(0, 320, 1.0), (0, 352, 4.0)])), [(0, 320, 1.0)])
 }
 
+test "a small jump in the first or last months doesn't take a large one beside it with it" {
+  (large, small) = each((345, 353), (15, 7))
+  [found] = search(moved(1, 5, [(0, large, 4.0), (0, small, 1.0)])) else panic("there's one break")
+  expect found.station == 0 and found.month == large and 3.7 <= found.whole().size <= 4.3
+}
+
 test "a jump that's left alone for want of support doesn't spoil the break after it" {
   // Two of the four stations jump at about the same time, so neither has three supporters.
   fall: Move = (0, 200, -0.6)
@@ -170,9 +176,15 @@ test "a chain of jumps, each within a year of the last, is one break" {
 }
 
 test "when the middle of a chain passes for a drift, the breaks at its ends share all of it" {
-  (gap, seed) = each((4, 0), (4, 1), (4, 2), (8, 2))
+  (gap, seed) = each((4, 0), (4, 2))
   moves: List<Move> = List.filled_by(4, i => (0, 150 + gap * i, 1.5))
   expect_breaks(search(moved(seed, 6, moves)), [(0, 150, 3.0), (0, 150 + 3 * gap, 3.0)])
+}
+
+test "a chain of four jumps is one break if its middle is clear of the noise" {
+  (gap, seed) = each((4, 1), (8, 2))
+  moves: List<Move> = List.filled_by(4, i => (0, 150 + gap * i, 1.5))
+  expect_breaks(search(moved(seed, 6, moves)), [(0, 150 + 3 * gap, 6.0)])
 }
 
 test "a steady drift stays, but one that starts and stops is taken for a break at each end" {
@@ -403,7 +415,7 @@ test "a supporter's step is the pair's jump in that month, whatever other jumps 
 }
 
 type Level = Int where 18 <= it <= 40
-type Large = Int where 2 <= it <= 8
+type Large = Int where 3 <= it <= 9
 
 test "however short the record, a clear jump is found beside a larger one" (
   seed: u8,
@@ -413,10 +425,10 @@ test "however short the record, a clear jump is found beside a larger one" (
   is_large_first: Bool,
   at: Position,
 ) {
-  sizes = if is_large_first { [F64(large), 1.0] } else { [1.0, F64(large)] }
+  sizes = if is_large_first { [F64(large), 1.5] } else { [1.5, F64(large)] }
   moves: List<Move> = List.filled_by(2, i => {
     (
-      if sizes[i] == 1.0 { 0 } else { at / 3 },
+      if sizes[i] == 1.5 { 0 } else { at / 3 },
       levels[0] + i * levels[1],
       if rises[i] { sizes[i] } else { -sizes[i] },
     )

@@ -25,7 +25,7 @@ pub fn split(points: [Point]) -> List<Series> {
   var apart = List.filled(Season.all.size, List<Point>()), tamed = List<Series>()
   for edit own in apart { own.reserve(points.size / 3) }
   for point in points { apart[Int(season_of(point.month))].push(point) }
-  for own in take apart { tamed.push(Series(own)) }
+  for own in take apart { tamed.push(Series(own, is_rough: true)) }
   var quarters = tamed.map(quarters_of)
   for season, edit own in tamed {
     own.set_variance(variance_of(own, quarters[season]))

@@ -17,6 +17,9 @@ pub const min_deviation = 0.05
 // Any more persistence than this is likelier to come from steps than from noise.
 const max_autocorrelation = 0.7
 
+// A step matters to the noise once it's this share of the squares of all changes between points.
+const sharp_share = 0.04
+
 pub type Series {
   pub readonly points: List<Point>,
   // Each point's value, less what's usual in its calendar month.
@@ -34,36 +37,40 @@ pub fn Shift.score_against(self, other: Shift) -> F64 {
   (@size - other.size).powi(2) / (@variance + other.variance)
 }
 
-pub fn Series.new(take points: List<Point>) -> Series {
-  var anomalies = fitted_anomalies(points)
-
+// A caller that estimates the noise in its own way can save time with `is_rough`.
+pub fn Series.new(take points: List<Point>, is_rough: Bool = false) -> Series {
   // Blunders inflate the limit for strays, enough to hide each other in a short series.
-  while find_blunder(points, anomalies) is some(at) {
+  while find_blunder(points, Fit(points, is_rough: true).anomalies) is some(at) {
     _ = points.remove(at)
-    anomalies = fitted_anomalies(points)
   }
 
-  strays = find_strays(anomalies)
+  var fit = Fit(points, is_rough)
+  strays = find_strays(fit.anomalies)
   if not strays.is_empty() {
     for at in reverse strays { _ = points.remove(at) }
-    anomalies = fitted_anomalies(points)
+    fit = Fit(points, is_rough)
   }
 
-  Series { variance: long_run_variance(anomalies, 12), anomalies, points }
+  Series { variance: fit.long_run_variance(12), anomalies: take fit.anomalies, points }
 }
 
 // Starts a new yearly cycle at each of these months, so that a change of cycle isn't taken for
 // noise.
 pub fn Series.with_cycles_from(take self, months: [Month]) -> Series {
   if months.is_empty() { return self }
-  var anomalies = List<F64>(), means = 0
+  var fit = Fit { anomalies: [], levels: [] }, means = 0
   for end in months.map(month => @position(month)).sorted() + [@points.size] {
-    stretch = @points[anomalies.size..end]
-    anomalies += fitted_anomalies(stretch)
-    means += min(stretch.size, 12)
+    stretch = Fit(@points[fit.anomalies.size..end])
+    fit.anomalies += stretch.anomalies
+    fit.levels += stretch.levels
+    means += min(stretch.anomalies.size, 12)
   }
 
-  Series { variance: long_run_variance(anomalies, means), anomalies, points: take @points }
+  Series {
+    variance: fit.long_run_variance(means),
+    anomalies: take fit.anomalies,
+    points: take @points,
+  }
 }
 
 // For noise that has been estimated in another way.
@@ -72,7 +79,7 @@ pub fn Series.set_variance(edit self, variance: F64) { @variance = variance }
 // Takes `excess` off the points from position `start` up to `end`.
 pub fn Series.lower(edit self, start: Int, end: Int, excess: F64) {
   for edit point in @points[start..end] { point.value -= records.to_degrees(excess) }
-  @anomalies = fitted_anomalies(@points)
+  @anomalies = Fit(@points, is_rough: true).anomalies
 }
 
 // The number of points before `month`.
@@ -92,13 +99,40 @@ fn without_cycle(points: [Point], cycle: Cycle) -> List<F64> {
 // Each point's value, less the plain mean of its calendar month.
 pub fn anomalies_of(points: [Point]) -> List<F64> { without_cycle(points, Totals(points).means()) }
 
-// The same with a cycle that allows for clear steps. Where the months are read evenly, a step moves
-// all of their means alike, and the plain ones will do.
-fn fitted_anomalies(points: [Point]) -> List<F64> {
+// Anomalies from a cycle that allows for clear steps, and how many of them each level has.
+type Fit { anomalies: List<F64>, levels: List<Int> }
+
+// A rough fit allows for steps only where months are read unevenly. It will do to find blunders,
+// each of which is a sharp change.
+fn Fit.new(points: [Point], is_rough: Bool = false) -> Fit {
   totals = Totals(points)
   plain = without_cycle(points, totals.means())
-  if totals.is_even() { return plain }
-  without_cycle(points, cycles.fit(points, cycles.find_levels(points, deviation(plain))))
+
+  // Looking for levels is slow. In most long series, steps hardly affect the means or the noise.
+  if totals.is_even() and (is_rough or not has_sharp_change(plain)) {
+    return Fit { anomalies: plain, levels: [points.size] }
+  }
+
+  // The largest steps make the noise look larger at first, which can hide the others.
+  first = Fit.around_steps(points, deviation(plain))
+  if first.levels.size == 1 { return first }
+  Fit.around_steps(points, max((first.mean_square_change(1) / 2.0).sqrt(), min_deviation))
+}
+
+fn Fit.around_steps(points: [Point], noise: F64) -> Fit {
+  levels = cycles.find_levels(points, noise)
+  Fit { anomalies: without_cycle(points, cycles.fit(points, levels)), levels }
+}
+
+fn has_sharp_change(values: [F64]) -> Bool {
+  var total = 0.0, largest = 0.0
+  for i in 1..values.size {
+    square = (values[i] - values[i - 1]).powi(2)
+    total += square
+    if square > largest { largest = square }
+  }
+
+  largest > sharp_share * total
 }
 
 // Estimates the standard deviation from the changes between values, which a step hardly affects.
@@ -157,6 +191,12 @@ fn find_strays(values: [F64]) -> List<Int> {
   if values.size < 5 { return strays }
   limit = stray_deviations * deviation(values)
   for i, value in values {
+    // One that's near both of those beside it can't be far from three of the five.
+    if 0 < i < values.size - 1
+        and max((value - values[i - 1]).abs(), (value - values[i + 1]).abs()) <= limit {
+      continue
+    }
+
     around = five_around(values, i)
     is_low = around.count(other => other > value + limit) >= 3
     is_high = around.count(other => other < value - limit) >= 3
@@ -166,20 +206,27 @@ fn find_strays(values: [F64]) -> List<Int> {
   strays
 }
 
-fn mean_square_change(values: [F64], lag: Int) -> F64 {
-  var total = 0.0
-  for i in lag..values.size { total += (values[i] - values[i - lag]).powi(2) }
-  total / F64(values.size - lag)
+// Leaves out the changes from one level to another.
+fn Fit.mean_square_change(self, lag: Int) -> F64 {
+  var total = 0.0, count = 0, start = 0
+  for size in @levels {
+    values = @anomalies[start..start + size]
+    for i in lag..size { total += (values[i] - values[i - lag]).powi(2) }
+    count += max(size - lag, 0)
+    start += size
+  }
+
+  total / F64(count)
 }
 
-// Fits first-order autoregressive noise to the changes over one month and over two. A step spoils
-// only a few of those, while it would inflate a plain variance and so hide itself.
-fn long_run_variance(anomalies: [F64], means: Int) -> F64 {
+// Fits first-order autoregressive noise to the changes over one month and over two. A faint step
+// spoils only a few of those, while it would inflate a plain variance and so hide itself.
+fn Fit.long_run_variance(self, means: Int) -> F64 {
   // Each mean that was taken out absorbed a point's worth of the noise.
-  if anomalies.size <= means { return F64.infinity() }
-  correction = F64(anomalies.size) / F64(anomalies.size - means)
-  one_month = max(mean_square_change(anomalies, 1), 2.0 * min_deviation * min_deviation)
-  two_months = mean_square_change(anomalies, 2)
+  if @anomalies.size <= means { return F64.infinity() }
+  correction = F64(@anomalies.size) / F64(@anomalies.size - means)
+  one_month = max(@mean_square_change(1), 2.0 * min_deviation * min_deviation)
+  two_months = @mean_square_change(2)
   autocorrelation = (two_months / one_month - 1.0).clamp(0.0, max_autocorrelation)
   variance = correction * one_month / (2.0 * (1.0 - autocorrelation))
   variance * (1.0 + autocorrelation) / (1.0 - autocorrelation)

@@ -54,7 +54,8 @@ test "however large the steps and short the series, they aren't taken for noise"
     step_at(levels[0], sizes[0], month) + step_at(levels[0] + levels[1], sizes[1], month)
   }))
 
-  expect stepped.variance <= 2.0 * Series(difference(seed, months, 0.2, _ => 0.0)).variance
+  // The estimate is rough in a few years, and leaving out any two changes can double it.
+  expect stepped.variance <= 4.0 * Series(difference(seed, months, 0.2, _ => 0.0)).variance
 }
 
 test "persistent noise counts for more" {

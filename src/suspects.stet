@@ -24,6 +24,9 @@ const min_score = 4.0
 // often noise, costs more accuracy than it gains.
 const min_bound_score = 25.0
 
+// A step with this many times another's score is about twice as large.
+const clearer_factor = 4.0
+
 // The station is at its old level before `first`, and at its new one from `last` on. If it seems to
 // differ by season, `moved` has the seasons that show it.
 pub data Suspect { month: Month, first: Month, last: Month, score: F64, moved: Moved? = none }
@@ -64,6 +67,22 @@ pub fn from_charges(record: Record, charges: [Charge]) -> List<Suspect> {
   }
 
   suspects
+}
+
+// Leaves out each charge that's too near an end of the record to measure, if it would take a much
+// clearer one with it into the same suspect.
+pub fn without_faint_ends(record: Record, charges: [Charge]) -> List<Charge> {
+  charges.filter(faint => {
+    not is_near_end(record, faint.month) or not charges.any(clear => {
+      clear.score >= clearer_factor * faint.score
+        and not is_near_end(record, clear.month)
+        and (record.position(clear.month) - record.position(faint.month)).abs() < min_level_readings
+    })
+  })
+}
+
+fn is_near_end(record: Record, month: Month) -> Bool {
+  not (min_level_readings <= record.position(month) <= record.readings.size - min_level_readings)
 }
 
 // They're in order, with twelve readings or more between any two.
