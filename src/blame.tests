@@ -47,6 +47,12 @@ test "one neighbor can't vote twice" {
   expect blamed([(0, 1, [rise(100), rise(101), rise(102)]), (0, 2, [rise(101)])]) == nobody
 }
 
+test "a neighbor that has two steps at about one date votes with the clearer" {
+  faint = Step { ..rise(94), latest: 98, score: 12.0 }
+  expect blamed([(0, 1, [faint, rise(100)]), (0, 2, [faint, rise(100)]), (0, 3, [rise(100)])])[0]
+    == [100]
+}
+
 test "a step that's been explained doesn't count against the other station" {
   // Station 0 is in three affected pairs, but one of them is station 1's doing.
   pairs: List<(Size, Size, List<Step>)> = [

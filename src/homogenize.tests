@@ -454,6 +454,15 @@ test "however short the record, a clear jump is found beside a larger one" (
   }
 }
 
+test "a faint step in some pairs doesn't pull a large jump off its date" {
+  moves: List<Move> = [(0, 25, -1.5), (0, 43, 3.0)]
+  stations = network(1, 5, 69, (at, month) => {
+    moves.sum(((own, start, size)) => if own == at { step_at(start, size, month) } else { 0.0 })
+  })
+
+  expect search(stations).map(found => Int(found.month)) == [25, 43]
+}
+
 type CalendarMonth = Int where 0 <= it < 12
 
 // A station that's closed for longer has too few month-to-month changes to be anyone's neighbor.
@@ -756,6 +765,12 @@ test "a small slip a few months before a jump by season doesn't hide it" {
   var stations = moved_by_season(0, 5, [(0, 129, [-3.0, 3.0, 0.0, 3.0])])
   mistype(edit stations[0], 124, 2)
   expect outline(seasonal_search(stations)) == ["0 in 129: djf -3, mam 3, son 3"]
+}
+
+test "a small slip in the second year of a jump by season doesn't split it" {
+  var stations = moved_by_season(24, 5, [(4, 105, [0.0, -3.0, 0.0, 0.0])])
+  mistype(edit stations[4], 124, 2)
+  expect outline(seasonal_search(stations)) == ["4 in 110: mam -3"]
 }
 
 test "two jumps that cancel over the year are both removed, however near they are" {
