@@ -61,26 +61,30 @@ fn may_be_at(step: Step, month: Month) -> Bool {
 fn Evidence.fitting(self, station: Size, anchor: Size) -> List<Sighting> {
   Sighting { id, step, .. } = @sightings[station][anchor]
   if @blamed[id] is not none { return [] }
-  var fitting = @sightings[station].filter(other => {
+  fitting = @sightings[station].filter(other => {
     may_be_at(other.step, step.month) and other.step.is_like(step) and @blamed[other.id] is none
   })
 
-  fitting.dedup_by(sighting => sighting.neighbor)
-  fitting
+  clearest_of_each(fitting, sighting => sighting.neighbor)
 }
 
 // A group of copies votes once, with its clearest sighting.
 fn Evidence.voters(self, station: Size, anchor: Size) -> List<Sighting> {
-  var voters = List<Sighting>()
-  for sighting in @fitting(station, anchor) {
-    if edit voters.last() is some(latest) and latest.group == sighting.group {
+  clearest_of_each(@fitting(station, anchor), sighting => sighting.group)
+}
+
+// Sightings that have the same key are next to each other.
+fn clearest_of_each(sightings: [Sighting], key: fn(Sighting) -> Size) -> List<Sighting> {
+  var clearest = List<Sighting>()
+  for sighting in sightings {
+    if edit clearest.last() is some(latest) and key(latest) == key(sighting) {
       if sighting.step.score > latest.step.score { latest = sighting }
     } else {
-      voters.push(sighting)
+      clearest.push(sighting)
     }
   }
 
-  voters
+  clearest
 }
 
 fn case_of(station: Size, anchor: Size, voters: [Sighting]) -> Case {
