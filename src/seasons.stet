@@ -115,5 +115,13 @@ fn odd_excess(quarters: [List<Quarter>], season: Int, at: Int, variance: F64) ->
   }
 
   // Taking the nearer year would count its noise twice, but at a step it's the only one that fits.
-  if high - low < excess.abs() { own.mean - (low + high) / 2.0 } else { excess }
+  if high - low < excess.abs() { return own.mean - (low + high) / 2.0 }
+
+  // And if the year beyond that one is like this one, it's the nearer year that's odd.
+  is_like_next = [at - 2, at + 2].any(other => {
+    quarters[season].get(other) is some(beyond)
+      and (own.mean - beyond.mean).abs() < excess.abs() / 2.0
+  })
+
+  if is_like_next { none } else { excess }
 }
