@@ -969,6 +969,40 @@ test "an input that's a hard link to an earlier result is read, and survives" wi
   })
 }
 
+// The inputs have a mistake, so this also shows that they weren't read.
+fn expect_unsavable(arguments: Str, out: Str, reason: Str) {
+  write_file("temperatures.csv", "station,month,temperature\nA,1900-01,warm\n")
+  expect run_command(arguments.replace("--out out", "--out {out}"))
+    == CommandResult { exit_code: 3, stderr: "homogenize: can't save --out {out}: {reason}\n" }
+}
+
+test "a folder without a parent is refused before any input is read" with scenarios {
+  (out, reason) = each(
+    ("nowhere/out", "its parent folder doesn't exist"),
+    ("stations.csv/out", "its parent isn't a folder"),
+  )
+  arguments = each(command, replacing)
+  with_files(one_station, "", () => {
+    expect_unsavable(arguments, out, reason)
+    expect io.list_names(".") == ["stations.csv", "temperatures.csv"]
+  })
+}
+
+test "a folder that would lose its group is refused before any input is read" with scenarios {
+  mode = each(0o750, 0o775)
+  with_earlier_results(() => {
+    file_details.chown("out", none, 50)
+    file_details.chmod("out", mode)
+    expect_unsavable(
+      replacing,
+      "out",
+      "the new results wouldn't get its group, so give its parent folder that group and chmod g+s",
+    )
+    kept = file_details.metadata("out", false) else panic("it's still there")
+    expect has_earlier_results() and (kept.group, kept.mode) == (50, mode)
+  })
+}
+
 test "a wrong input or option leaves the earlier results" with scenarios {
   (options, exit_code) = each(
     ("--changes stations.csv", 1),

@@ -2,7 +2,7 @@
 # Tries --replace through the built program, $PROGRAM, where a simulated machine can't: with real
 # streams, and within the limits in package.stet.
 set -eu
-example=$(dirname "$0")/../example
+example=$(cd "$(dirname "$0")/../example" && pwd)
 
 homogenize() { "$PROGRAM" --stations "$example/stations.csv" "$@"; }
 
@@ -36,3 +36,15 @@ if [ -c /dev/full ]; then
   grep -q 'the summary was lost' warned
   diff -r second result
 fi
+
+# The working folder can't be replaced, and that's said before the input's mistake is found.
+printf 'station,month,temperature\nAshby,1900-01,warm\n' > bad.csv
+rm -r first
+cp -R result first
+status=0
+(cd result && homogenize --temperatures ../bad.csv --out ../result --replace) > printed 2> warned ||
+  status=$?
+[ "$status" -eq 3 ]
+[ ! -s printed ]
+[ "$(cat warned)" = "homogenize: can't save --out ../result: it's the working folder, so run from outside it" ]
+diff -r first result
