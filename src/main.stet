@@ -243,6 +243,9 @@ fn run(options: Options) {
   // No input is read until --out has been accepted.
   claim before read(_) { refusal(options) returned none }
 
+  // Nor until the save itself has been tried, since only it knows all that could stop it.
+  claim before read(_) { file_trees.save_tree_with called }
+
   // Neighbors are chosen, and breaks confirmed, by the options that were given.
   claim before neighbors.choose(_, _, criteria) {
     criteria.wanted == options.neighbor_count

@@ -1003,6 +1003,44 @@ test "a folder that would lose its group is refused before any input is read" wi
   })
 }
 
+// A folder's mode, and whether it has another group or another owner.
+type Access { mode: u16, is_shared: Bool, is_foreign: Bool }
+
+fn Access.apply(self, folder: Path) {
+  // The test itself has to be able to look inside.
+  file_details.chmod(folder, Int(@mode % 0o4000) | 0o500)
+  file_details.chown(folder, if @is_foreign { 7 } else { 0 }, if @is_shared { 50 } else { 0 })
+}
+
+test "whatever stops the save is found before any input is read" (
+  own: Access,
+  parent: Access,
+  may_replace: Bool,
+) with scenarios {
+  places: List<Text> = [
+    "top/out", "top/out/", "top/new", "top/new/.", "top/new/..", "top/new/out", "top/out/new",
+    "top/out/breaks.csv/new",
+  ]
+  out = places[Sim.below(places.size)]
+  arguments = (if may_replace { replacing } else { command }).replace("--out out", "--out {out}")
+  with_files(one_station, one_reading, () => {
+    for name in both_names { write_file("top/out/{name}", "earlier") }
+    own.apply("top/out")
+    parent.apply("top")
+    write_file("wrong.csv", "")
+    unread = run_command(arguments.replace("temperatures.csv", "wrong.csv"))
+    expect io.list_names("top") == ["out"] and io.list_names("top/out") == both_names
+    expect both_names.all(name => read_file("top/out/{name}") == "earlier")
+
+    outcome = run_command(arguments)
+    if unread.exit_code == 3 {
+      expect outcome == unread and unread.stdout == "" and unread.stderr.lines().size == 1
+    } else {
+      expect unread.exit_code == 1 and outcome.exit_code == 0
+    }
+  })
+}
+
 test "a wrong input or option leaves the earlier results" with scenarios {
   (options, exit_code) = each(
     ("--changes stations.csv", 1),
