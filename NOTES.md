@@ -1,12 +1,7 @@
 # Notes
 
 ## Open questions about the spec
-- With `--replace`, an input may be one of the files to be replaced, as in
-  `--temperatures out/adjusted.csv --out out`. The ticket would replace it, but rule 7 forbids that,
-  so the run is refused. Should it be allowed?
-- Rule 12 can't be kept if the disk stops working just after the folders are swapped, since the swap
-  can then be neither made to last nor undone. That run exits with 3, and says that the new results
-  are in place. Would exit code 0 and a warning suit you better?
+None.
 
 ## Rules that must always hold
 1. My station is adjusted only when enough distinct neighbors agree on the break and its direction.
@@ -22,7 +17,8 @@
 10. A seasonal size moves only its own season's readings, and only when enough distinct neighbors
     agree on that season and its direction.
 11. Without `--replace`, a folder that exists is never touched. With it, only earlier results are.
-12. A run that's refused, or that fails, leaves the earlier results as they were.
+12. A run that's refused, or that fails, leaves the earlier results as they were. The one exception
+    is a disk that stops just after the swap, and then the message says which results are there.
 
 ## Other rules that a user would notice
 - The neighbors that agree on a break must also be a majority, so that a station isn't blamed for a
@@ -80,6 +76,8 @@
   each are in the log's order. Every member counts as a station in the summary.
 - A station with fewer neighbors than `--min-support` is named on standard error. One that lacks
   them in only some years isn't.
+- A save of `--out` is begun and abandoned before any input is read, so a hidden folder appears
+  beside it for a moment even in a run that then fails.
 - Temperatures outside -90 to 60 are refused, so that a code such as -99.9 is never taken for a
   reading. So are an unlisted station, a repeated id and a repeated month.
 - A column is found whatever its case or padding, and a file with two that fit is refused.
@@ -118,7 +116,7 @@ README.md has the main rules.
 - An input is in the folder if its path leads there, even through symbolic links. A hard link
   elsewhere keeps its contents, so it's allowed. Another entry is named before an input is.
 - `--out` has to end in the folder's own name, with or without a slash, so `.` and `out/.` are
-  refused. The save fails if the folder is the working folder.
+  refused.
 - The folder is checked again once the new files are written, so what's put in it during the search
   is kept, and the run is refused then. What's put there in the last moment before the swap is lost.
 - Once the new results are in place, a summary that can't be printed is only a warning, and the exit

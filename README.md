@@ -44,7 +44,8 @@ be other columns.
 | `--replace` | off | replace earlier results in `--out`, if it holds nothing else |
 
 The exit code is 1 for a mistake in a file, which is reported with its line, 2 for a wrong option or
-a file that can't be read, and 3 if the folder is refused or can't be saved.
+a file that can't be read, and 3 if the folder is refused or can't be saved. One that plainly can't
+be, as when its parent is missing, is refused before any input is read.
 
 ### Rerunning into the same folder
 With `--replace`, `--out` may also be a folder that holds only the plain files adjusted.csv and
@@ -54,16 +55,21 @@ it's refused or fails. The one exception is a disk that stops working just after
 and the message then says that the new results are in place.
 
 Anything else is refused before the search: a file, a symbolic link, or a folder with any other entry,
-even a hidden one. So is a folder whose adjusted.csv or breaks.csv is one of this run's inputs.
+even a hidden one. So is the working folder, and one whose adjusted.csv or breaks.csv is one of this
+run's inputs.
 
     homogenize: can't replace result: it holds notes.txt
 
 The new folder is written beside the old one, and the two are swapped in one step. So:
-- You need to own the folder, to be able to write beside it, and room for both sets of results.
+- You need to own the folder, to be able to write in it and beside it, and room for both sets of results.
 - Other programs should open the folder by name each time. One that opens a file before the swap and
   the other after it gets one of each run.
 - The folder keeps its permissions, less your umask, but not a group or access list of its own. The
   files get the permissions of any new file.
+- A folder whose group has rights of its own, as with mode 750 or 775, is refused before the search
+  unless a new folder beside it would get that group, since its readers would be locked out. To share
+  results that way, run `chgrp readers PARENT && chmod g+s PARENT` once, on the folder that holds them,
+  and use a umask that lets the group read, such as 022 or 027.
 - On a disk that can't swap, such as NFS or SMB, the folder is missing for a moment. After a kill in
   that moment, the next run to reach its save puts the earlier one back first.
 - A kill or a disk error can leave a hidden .partial-tree-of- folder beside it, until the next save.
@@ -183,11 +189,12 @@ Proved, for every run that finishes:
 - **Columns.** A column that's read is the only one with its name, whatever the case or padding.
 - **Shared steps.** A change that two stations share leaves their difference exactly the same. That the
   whole search then leaves a shared step alone is only tested.
-- **Files.** The only change to any file is one save of `--out`, which is allowed to replace a folder
-  only with `--replace`. Before any input is read, `--out` was found to be missing or, with that flag,
-  to hold no names but adjusted.csv and breaks.csv. That those are plain files and aren't inputs, that
-  a link is refused, and the second check just before the swap are only tested. A file that's put in
-  the folder after that check is lost.
+- **Files.** The only changes to any file are one save of `--out`, which is allowed to replace a folder
+  only with `--replace`, and a trial of that save, which is abandoned with no file added. Before any
+  input is read, the trial was made, and `--out` was found to be missing or, with that flag, to hold no
+  names but adjusted.csv and breaks.csv. That those are plain files and aren't inputs, that a link is
+  refused, that a folder that can't be saved is refused early, and the second check just before the
+  swap are only tested. A file that's put in the folder after that check is lost.
 
 Only tested:
 - Finding, dating and blaming breaks, which is statistics and is sometimes wrong. On the made-up

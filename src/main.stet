@@ -1,8 +1,10 @@
 import cli
 import error
+import file_details
 import file_trees
 import io
 import system
+import unix { FileInfo, Process }
 import ./breaks { Break, MinSupport }
 import ./copies
 import ./homogenize
@@ -11,7 +13,7 @@ import ./neighbors { Correlation, Criteria }
 import ./output
 import ./records { Kilometers }
 
-// Files are only read, apart from one save of a whole folder.
+// Files are only read, apart from one save of a whole folder, and a trial that saves nothing.
 claim never uses files except [
   io.read_text,
   io.exists,
@@ -20,17 +22,24 @@ claim never uses files except [
   io.is_same_file,
   io.is_within,
   io.sync_parent,
+  file_details.metadata,
+  FileInfo.check_access,
   file_trees.save_tree_with,
   file_trees.TreeWriter.add_file,
 ]
 
+// The limits list the working folder, but only a file that the command line names is ever read.
+claim never uses io.read_text except [read]
+
 // That folder is --out, which has been accepted, and it replaces nothing without --replace.
 claim before file_trees.save_tree_with(path, tree, _) {
-  file_trees.save_tree_with never called and any cli.read<Options>(_, _, _, _, _) returned given {
-    identical(path, given.out.path())
-      and tree.replace_target == given.replace
-      and refusal(given) returned none
-  }
+  (file_trees.save_tree_with never called
+      or (file_trees.save_tree_with.calls.size == 1 and try_saving returned _))
+    and any cli.read<Options>(_, _, _, _, _) returned given {
+      identical(path, given.out.path())
+        and tree.replace_target == given.replace
+        and refusal(given) returned none
+    }
 }
 
 const adjusted_name = "adjusted.csv"
@@ -140,6 +149,63 @@ fn check_out(options: Options) {
   if reason is some(message) { fail Failure { exit_code: 3, message } }
 }
 
+fn Options.tree(self) -> system.TreeOptions {
+  system.TreeOptions { max_total_bytes: Size.largest(), mode: 0o666, replace_target: @replace }
+}
+
+// The save says only that access is denied, so this looks for the cause.
+fn why_denied(out: Path) -> Text {
+  if file_details.metadata(out, false) is some(folder) {
+    if folder.user != Process.user() { return "it belongs to another user" }
+    if folder.group != Process.group() and folder.mode / 8 % 8 != folder.mode % 8 {
+      return "the new results wouldn't get its group, so give its parent folder that group and chmod g+s"
+    }
+  }
+
+  "you can't write in its parent folder"
+}
+
+fn why_unsavable(out: Path, problem: error.Error) -> Text {
+  if problem.code == "missing" { return "its parent folder doesn't exist" }
+  if problem.code == "not_folder" { return "its parent isn't a folder" }
+  if problem.code != "denied" or problem.subject.contains(".partial-tree-of-") {
+    return problem.operator_message()
+  }
+
+  why_denied(out) catch e { e.unquoted() }
+}
+
+fn cant_save(out: cli.File, reason: Str) -> Failure {
+  Failure { exit_code: 3, message: "can't save --out {out.text()}: {reason}" }
+}
+
+type Abandoned {}
+
+// Begins the save and abandons it, to find whatever would stop it after the search.
+fn try_saving(options: Options) {
+  claim file_trees.TreeWriter.add_file never called
+  claim if succeeds { file_trees.save_tree_with failed _ }
+
+  out = options.out
+
+  // Only the swap itself would find these two.
+  is_working = options.replace and (io.is_same_file(out.path(), ".") catch e { fail unsavable(e) })
+  if is_working {
+    fail cant_save(out, "it's the working folder, so run from outside it")
+  }
+
+  if FileInfo.check_access(out.path(), :write) is :failed(:denied) {
+    fail cant_save(out, "you can't write in it")
+  }
+
+  file_trees.save_tree_with(out.path(), options.tree(), _ => fail Abandoned {}) catch e {
+    error.Error(problem) = e else return
+    fail cant_save(out, why_unsavable(out.path(), problem))
+  }
+
+  panic("a save fails if its function does")
+}
+
 fn look_at(out: cli.File) -> io.Stat? {
   io.stat_no_follow(out.path()) catch e { fail unsavable(e) }
 }
@@ -177,14 +243,8 @@ fn save(options: Options, temperatures: Str, network: Network, histories: [List<
   }
 
   out = options.out
-  tree = system.TreeOptions {
-    max_total_bytes: Size.largest(),
-    mode: 0o666,
-    replace_target: options.replace,
-  }
-
   var earlier: io.Stat? = none
-  file_trees.save_tree_with(out.path(), tree, (edit folder) => {
+  file_trees.save_tree_with(out.path(), options.tree(), (edit folder) => {
     folder.add_file(log_name, add => add(output.break_log(network, histories, options.seasonal)))
     folder.add_file(adjusted_name, add => {
       output.write_adjusted(temperatures, network, histories, add) catch Mistake(_) {
@@ -244,7 +304,9 @@ fn run(options: Options) {
   claim before read(_) { refusal(options) returned none }
 
   // Nor until the save itself has been tried, since only it knows all that could stop it.
-  claim before read(_) { file_trees.save_tree_with called }
+  claim before read(_) {
+    file_trees.save_tree_with called and try_saving(options) returned _
+  }
 
   // Neighbors are chosen, and breaks confirmed, by the options that were given.
   claim before neighbors.choose(_, _, criteria) {
@@ -277,6 +339,7 @@ fn run(options: Options) {
   }
 
   check_out(options)
+  try_saving(options)
   var network = Network(read(options.stations)) catch Mistake(mistake) {
     fail mistake_in(options.stations, mistake)
   }

@@ -983,8 +983,9 @@ test "a folder without a parent is refused before any input is read" with scenar
   )
   arguments = each(command, replacing)
   with_files(one_station, "", () => {
+    beside = io.list_names(".")
     expect_unsavable(arguments, out, reason)
-    expect io.list_names(".") == ["stations.csv", "temperatures.csv"]
+    expect io.list_names(".") == beside
   })
 }
 
@@ -1016,6 +1017,7 @@ test "whatever stops the save is found before any input is read" (
   own: Access,
   parent: Access,
   may_replace: Bool,
+  ignores_modes: Bool,
 ) with scenarios {
   places: List<Text> = [
     "top/out", "top/out/", "top/new", "top/new/.", "top/new/..", "top/new/out", "top/out/new",
@@ -1025,9 +1027,11 @@ test "whatever stops the save is found before any input is read" (
   arguments = (if may_replace { replacing } else { command }).replace("--out out", "--out {out}")
   with_files(one_station, one_reading, () => {
     for name in both_names { write_file("top/out/{name}", "earlier") }
+    write_file("wrong.csv", "")
     own.apply("top/out")
     parent.apply("top")
-    write_file("wrong.csv", "")
+    scenarios.main_host().edit_disk(disk => { disk.ignores_modes = ignores_modes })
+
     unread = run_command(arguments.replace("temperatures.csv", "wrong.csv"))
     expect io.list_names("top") == ["out"] and io.list_names("top/out") == both_names
     expect both_names.all(name => read_file("top/out/{name}") == "earlier")
@@ -1140,7 +1144,7 @@ test "two reruns can't mix their files in one folder" with scenarios {
 
 test "a file that's put in the folder before the new results are written is kept" with scenarios {
   had_results = each(true, false)
-  operation = each(1..=60)
+  operation = each(1..=120)
   with_files(one_station, one_reading, () => {
     if had_results { write_earlier(both_names) }
     (outcome, was_early) = sim.pause_at_file_operation(
@@ -1155,7 +1159,7 @@ test "a file that's put in the folder before the new results are written is kept
     )
 
     if operation == 1 { expect was_early == true }
-    if operation == 60 { expect was_early != true }  // So no operation was left out.
+    if operation == 120 { expect was_early != true }  // So no operation was left out.
     if was_early == true {
       expect outcome.exit_code == 3 and outcome.stdout == ""
       expect outcome.stderr.ends_with("homogenize: can't replace out: it holds notes.txt\n")

@@ -48,3 +48,23 @@ status=0
 [ ! -s printed ]
 [ "$(cat warned)" = "homogenize: can't save --out ../result: it's the working folder, so run from outside it" ]
 diff -r first result
+
+# A folder that's shared through another group is refused, and README.md's way around that works.
+if [ "$(id -u)" -eq 0 ]; then group=50; else group=$(id -G | tr ' ' '\n' | grep -vx "$(id -g)" | head -1); fi
+if [ -n "$group" ] && chgrp "$group" result; then
+  umask 022
+  chmod 750 result
+  status=0
+  homogenize --temperatures bad.csv --out result --replace 2> warned || status=$?
+  [ "$status" -eq 3 ]
+  grep -q "wouldn't get its group" warned
+
+  mkdir shared
+  chgrp "$group" shared
+  chmod g+s shared
+  mv result shared/
+  homogenize --temperatures "$example/temperatures.csv" --out shared/result --replace > printed
+  cmp expected printed
+  [ "$(find shared/result -group "$group" -perm -g+r | wc -l)" -eq 3 ]
+  [ -z "$(find shared/result -prune -perm -o+x)" ]
+fi
