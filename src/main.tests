@@ -731,6 +731,21 @@ test "a jump that cancels over the year is found only with --seasonal" with scen
   })
 }
 
+test "a large jump by season doesn't leave a tropical station unchecked" with scenarios {
+  stations = reported.tropical_seasonal_jump()
+  with_network(stations, () => {
+    expect run_command(seasonal) == printed("1 break at 1 of 6", 1)
+    expect_lines(stations, [("1915-06", "DJF", -2), ("1915-06", "JJA", 2)])
+  })
+}
+
+test "a station with weather of its own goes unchecked with --seasonal too" with scenarios {
+  with_network(reported.unlike_and_mistyped(), () => {
+    stderr = "homogenize: Brook wasn't checked: it has 0 neighbors and needs 3\n"
+    expect run_command(seasonal) == CommandResult { ..printed("0 breaks at 0 of 5", 0), stderr }
+  })
+}
+
 test "a step in summer that every station shares stays in the records" with scenarios {
   var stations = reported.winters_down_summers_up()
   for edit station in stations {

@@ -1511,3 +1511,201 @@ pub fn two_jumps_in_ten_years() -> List<Station> {
       """),
   ]
 }
+
+// From 1915-06, Brook's JJA is 2 degrees warmer and its DJF 2 degrees colder.
+pub fn tropical_seasonal_jump() -> List<Station> {
+  [
+    station("Ashby", 1.15, 103.26, """
+      27.2 26.2 25.9 25.9 25.3 25.1 25.4 25.1 25.1 25.8 26.6 26.6
+      26.7 27.1 26.6 26.0 26.3 25.0 25.2 24.8 25.0 26.3 26.9 26.6
+      26.7 26.3 26.0 25.7 26.4 25.5 24.4 24.9 25.2 26.6 26.6 27.0
+      27.0 26.2 26.5 25.6 25.9 25.6 25.5 25.4 25.5 26.3 26.8 27.6
+      27.4 27.9 27.3 26.2 26.0 26.0 24.7 25.0 25.7 26.5 26.7 26.2
+      26.8 26.3 26.8 26.1 25.3 24.9 24.9 24.9 25.1 25.6 26.1 26.7
+      26.7 26.3 25.9 25.9 25.6 24.5 25.5 25.0 26.0 25.9 26.0 26.5
+      26.5 26.2 26.5 25.4 25.8 25.0 25.7 25.3 25.1 25.7 27.0 27.1
+      27.2 27.0 26.0 25.7 24.7 24.5 24.8 25.6 26.1 26.4 27.0 26.5
+      26.8 26.5 26.7 26.7 26.6 25.7 26.0 25.4 25.7 26.1 26.2 26.3
+      26.0 26.1 25.6 26.1 26.0 25.6 25.5 25.5 25.7 26.4 27.2 26.3
+      27.1 26.8 26.8 26.4 25.9 26.1 25.5 25.7 26.0 26.1 27.6 28.0
+      27.7 27.6 26.7 25.4 25.6 25.2 24.7 24.3 25.3 26.0 26.7 26.7
+      26.6 27.4 26.7 26.4 25.3 25.4 24.8 25.2 25.4 26.1 26.8 27.0
+      26.9 26.8 26.5 25.9 25.9 25.4 25.4 26.4 26.1 26.4 26.2 27.3
+      26.9 26.4 26.2 25.6 24.8 25.3 25.4 25.4 25.4 26.3 26.5 26.5
+      26.8 26.7 26.1 26.0 25.3 25.0 24.9 25.2 25.2 26.0 26.8 27.1
+      26.7 26.8 26.4 25.1 24.8 25.0 24.4 24.9 25.9 25.9 26.9 28.2
+      27.5 27.2 26.4 25.1 24.8 25.1 25.0 25.4 25.6 26.3 26.6 26.4
+      27.0 27.0 25.9 25.3 25.0 25.8 26.2 26.2 26.2 26.4 26.7 27.2
+      27.3 26.5 26.4 26.4 25.8 25.2 25.3 25.4 25.8 26.0 26.5 26.3
+      27.3 26.9 26.5 26.1 25.7 24.8 24.5 24.6 25.4 25.7 25.9 26.7
+      26.9 27.4 26.8 26.5 25.6 25.7 25.4 25.3 25.6 26.0 26.8 28.0
+      27.6 27.6 26.5 26.2 25.3 25.3 25.4 25.4 25.6 26.0 26.1 27.0
+      26.9 26.8 26.9 26.1 26.2 24.9 24.7 25.4 25.7 25.5 26.0 26.9
+      27.7 26.8 25.9 25.3 26.1 25.3 25.4 25.5 25.8 25.9 26.9 27.0
+      26.6 26.6 25.7 25.9 25.2 24.9 24.2 25.4 25.9 26.9 26.4 27.0
+      27.5 27.6 26.6 25.5 24.9 25.3 25.3 25.6 25.8 26.3 26.9 26.9
+      27.3 27.1 26.4 26.4 26.3 26.6 26.2 25.9 25.7 26.2 26.7 26.8
+      26.8 26.7 26.3 25.8 25.6 25.0 24.7 25.0 25.0 26.5 27.3 26.8
+      """),
+    station("Brook", 1.65, 103.14, """
+      27.2 26.2 26.1 25.9 25.3 25.0 25.1 25.0 25.1 25.5 26.5 26.7
+      26.6 27.2 26.6 25.9 26.4 25.4 25.5 24.8 25.0 26.0 26.9 26.9
+      26.7 26.7 25.9 25.9 26.4 25.3 24.3 25.0 25.6 26.6 26.8 26.8
+      26.9 26.4 26.6 25.7 25.5 25.5 25.4 25.3 25.1 26.5 26.8 27.3
+      27.3 28.0 27.4 26.3 26.1 25.6 24.5 25.0 25.7 26.5 26.5 26.4
+      26.6 26.3 26.5 26.0 25.3 25.0 24.7 24.8 25.0 25.4 26.2 27.0
+      26.4 26.0 25.7 25.7 25.6 24.6 25.5 25.2 26.0 26.0 25.9 26.2
+      26.6 26.5 26.4 25.5 25.6 24.9 25.4 25.3 25.2 26.1 27.0 27.1
+      27.1 26.7 26.2 25.7 25.0 24.4 24.9 25.7 26.0 26.2 26.5 26.5
+      26.8 26.7 26.7 26.4 26.3 26.0 25.8 25.3 25.9 26.1 26.0 26.1
+      26.1 26.2 25.4 26.3 25.7 25.3 25.6 25.4 25.8 26.5 26.8 26.3
+      26.8 26.6 26.7 26.2 25.9 26.0 25.4 25.4 25.6 26.2 27.3 27.7
+      27.6 27.7 26.8 25.7 25.3 25.1 24.7 24.2 25.4 26.1 26.7 26.6
+      26.7 27.1 26.8 26.2 25.1 25.3 24.8 25.0 25.2 26.1 26.4 26.9
+      26.7 26.5 26.3 25.7 25.5 25.4 25.3 26.1 26.3 26.5 26.0 27.3
+      26.8 26.3 26.2 25.4 24.9 27.1 27.2 27.6 25.6 26.1 26.5 24.4
+      25.0 24.6 25.9 25.9 25.7 27.0 26.7 26.9 25.1 25.9 26.5 25.1
+      24.7 24.4 26.7 25.3 24.9 26.9 26.3 27.0 25.8 25.8 26.7 26.0
+      25.6 25.2 26.4 25.1 24.7 26.9 27.1 27.3 25.5 26.0 26.5 24.3
+      24.8 24.7 26.0 25.2 24.9 27.8 28.0 28.1 26.1 26.3 26.5 25.1
+      25.2 24.3 26.8 26.3 25.7 27.2 27.1 27.4 25.7 25.9 26.2 24.0
+      25.1 24.9 26.6 25.9 25.6 26.8 26.6 26.3 25.6 25.6 25.8 24.6
+      25.0 25.1 26.9 26.3 25.5 27.8 27.6 27.3 25.6 25.8 27.0 25.7
+      25.4 25.2 26.6 26.1 25.1 27.3 27.4 27.5 25.5 25.9 26.2 24.8
+      24.7 24.5 26.7 25.9 26.1 26.9 26.9 27.3 25.6 25.5 25.6 24.9
+      25.7 24.9 26.2 25.4 25.9 27.3 27.2 27.3 25.6 25.9 26.9 24.9
+      24.4 24.6 25.9 25.6 25.4 26.8 26.3 27.4 25.5 26.5 26.3 24.9
+      25.6 25.7 26.6 25.7 24.8 26.9 27.1 27.6 25.7 26.3 26.8 24.7
+      25.1 25.0 26.5 26.1 26.2 28.4 28.2 28.1 25.5 26.1 26.9 24.7
+      25.2 24.7 26.0 25.6 25.4 26.8 26.6 27.1 25.0 26.4 27.2 24.7
+      """),
+    station("Colne", 1.33, 103.02, """
+      28.4 27.8 27.6 27.3 26.6 26.5 26.5 26.4 26.3 27.1 28.2 27.9
+      28.1 28.5 28.2 27.1 27.8 26.6 26.8 26.0 26.4 27.7 28.4 28.1
+      28.2 28.2 27.2 27.2 28.0 26.8 26.1 26.4 26.8 27.7 28.2 28.2
+      28.2 27.7 27.6 26.9 27.2 26.9 26.8 26.6 26.6 28.1 28.3 28.8
+      28.8 29.2 28.8 27.6 27.4 27.1 26.0 26.1 27.3 27.8 27.8 27.8
+      28.1 27.7 27.9 27.6 26.6 26.4 25.9 26.2 26.3 27.1 27.7 28.3
+      27.8 27.7 27.4 27.0 27.1 25.9 26.8 26.6 27.7 27.3 27.6 27.8
+      28.0 27.8 27.9 26.8 27.0 26.5 26.9 26.6 26.4 27.5 28.6 28.5
+      28.3 28.3 27.5 26.8 26.1 25.7 26.1 27.0 27.4 27.7 28.0 28.1
+      28.3 28.0 28.1 28.1 27.8 27.3 27.2 27.0 27.2 27.3 27.5 27.6
+      27.7 27.4 26.9 27.5 27.1 26.8 26.9 26.7 27.4 27.7 28.5 27.7
+      28.2 28.1 28.2 27.8 27.4 27.5 26.9 27.1 27.3 27.4 28.7 29.5
+      28.8 28.7 28.0 27.0 26.9 26.5 26.1 25.7 26.9 27.6 28.1 28.2
+      27.9 28.6 28.0 27.6 27.0 26.6 26.3 26.3 26.8 27.0 28.2 28.0
+      28.1 28.0 27.8 27.0 26.9 26.7 26.7 27.6 27.5 27.9 27.7 28.6
+      28.2 27.8 27.4 26.9 26.4 26.6 26.6 26.5 26.8 27.6 27.6 27.8
+      28.2 28.0 27.2 27.4 27.1 25.9 26.4 26.4 26.8 27.3 27.9 28.6
+      28.1 28.1 27.9 26.4 26.5 26.4 25.9 26.4 27.4 27.1 28.2 29.5
+      29.2 28.4 27.8 26.4 25.9 26.5 26.0 26.6 27.0 27.6 28.1 27.8
+      28.1 28.1 27.3 26.5 26.5 27.6 27.6 27.8 27.4 27.9 27.9 28.7
+      28.6 27.6 27.9 27.7 27.2 26.6 26.7 26.7 27.0 27.5 27.6 27.4
+      28.7 28.0 27.8 27.4 27.0 26.3 25.8 25.9 26.8 27.3 27.3 27.9
+      28.3 28.7 28.6 27.7 26.7 27.3 26.9 26.5 26.7 27.2 28.1 29.0
+      29.0 28.8 27.9 27.6 26.9 26.6 26.9 26.8 27.4 27.3 27.6 28.0
+      28.1 28.1 28.0 27.3 27.7 26.2 26.0 26.6 27.0 27.2 27.4 28.4
+      28.9 27.9 27.4 27.2 27.5 26.8 26.9 26.8 27.2 27.4 28.1 28.3
+      27.8 27.9 27.4 27.0 26.7 26.1 25.8 26.7 27.2 28.3 28.0 28.1
+      28.8 28.8 28.1 27.0 26.1 26.4 26.7 27.1 27.3 27.5 28.4 28.1
+      28.6 28.5 27.6 27.8 27.6 28.1 27.8 27.4 26.7 27.7 28.2 28.1
+      28.4 28.1 27.5 27.0 26.8 26.4 26.3 26.4 26.4 27.7 28.5 28.2
+      """),
+    station("Denby", 1.14, 103.81, """
+      27.5 26.8 26.2 26.0 25.4 25.2 25.4 25.1 25.2 25.7 26.7 26.5
+      26.6 27.3 26.7 26.1 26.7 25.5 25.7 24.9 25.3 26.6 27.3 26.9
+      26.8 26.9 26.1 26.1 26.5 25.6 24.7 25.1 25.8 26.6 26.6 27.1
+      27.0 26.7 26.8 25.9 25.8 25.7 25.5 25.5 25.3 26.8 26.9 27.6
+      27.3 28.2 27.7 26.4 26.1 25.9 24.7 25.2 25.9 26.6 26.8 26.5
+      27.1 26.6 26.7 26.3 25.8 25.1 24.8 25.0 25.2 25.6 26.3 27.0
+      26.7 26.3 26.0 26.2 25.7 25.1 25.7 25.3 26.4 26.1 26.2 26.7
+      26.9 26.6 26.6 25.7 25.9 25.3 25.7 25.5 25.1 25.9 27.4 27.5
+      27.3 26.9 26.5 25.6 25.2 24.6 24.9 26.1 26.0 26.7 26.8 26.8
+      27.0 26.6 26.8 27.0 26.5 25.9 26.1 25.6 25.9 26.2 26.5 26.3
+      26.4 26.6 25.5 26.2 25.8 25.7 25.7 25.6 26.0 26.5 27.3 26.6
+      27.3 27.2 26.8 26.6 26.0 26.3 25.6 26.0 25.8 26.5 27.5 28.1
+      27.5 27.7 27.2 25.8 25.9 25.4 24.9 24.3 25.6 26.3 26.8 26.8
+      26.9 27.5 26.4 26.2 25.7 25.4 25.1 25.1 25.3 26.3 26.9 26.8
+      27.1 26.9 26.6 25.7 25.7 25.7 25.5 26.5 26.0 26.8 26.5 27.1
+      27.1 26.4 26.1 25.7 25.2 25.6 25.5 25.4 25.6 26.5 26.3 26.4
+      27.1 26.6 26.1 26.2 25.9 25.0 25.0 25.2 25.5 26.1 26.6 27.4
+      26.9 27.0 26.7 25.3 24.9 25.2 24.8 25.1 25.9 26.1 27.0 28.5
+      27.7 27.4 26.5 25.3 24.9 25.1 25.3 25.7 25.9 25.9 26.7 26.7
+      26.8 26.9 26.2 25.4 25.2 26.3 26.1 26.3 26.2 26.6 27.2 27.4
+      27.6 26.7 26.6 26.6 25.8 25.3 25.6 25.3 25.9 26.2 26.4 26.3
+      27.5 26.7 26.7 26.5 26.1 25.0 24.7 24.7 25.7 26.0 26.1 27.1
+      27.2 27.6 27.0 26.5 25.7 25.9 25.7 25.4 25.5 25.9 27.4 28.2
+      27.5 27.6 26.7 26.2 25.4 25.5 25.8 25.6 25.8 26.1 26.3 26.9
+      26.9 27.0 26.9 26.3 26.4 25.0 25.0 25.4 25.6 25.9 26.3 27.3
+      28.0 26.9 26.3 25.9 26.2 25.6 25.4 25.8 26.1 26.2 26.7 27.1
+      26.6 26.6 25.8 25.9 25.4 25.1 24.3 25.3 25.8 26.6 26.6 27.2
+      27.8 27.5 26.8 25.9 24.7 25.6 25.5 25.7 26.2 26.1 26.9 27.2
+      27.3 27.2 26.5 26.4 26.5 26.5 26.6 26.1 25.7 26.5 27.0 26.6
+      27.2 26.9 26.1 26.0 25.4 25.1 25.3 25.3 25.2 26.5 27.3 27.1
+      """),
+    station("Eaton", 1.03, 103.84, """
+      28.5 27.7 27.5 27.2 26.5 26.6 26.5 26.3 26.3 26.8 27.9 27.9
+      27.8 28.4 27.7 27.3 27.8 26.7 26.9 26.0 26.4 27.6 28.2 28.2
+      28.1 28.2 27.3 27.4 27.6 26.9 26.1 26.2 27.0 27.9 28.0 28.2
+      28.2 27.8 27.7 27.0 27.2 26.8 26.8 26.4 26.6 27.9 28.2 28.9
+      28.8 29.4 28.6 27.6 27.4 27.3 25.8 26.4 27.2 27.7 27.7 27.6
+      28.1 27.6 28.0 27.8 26.6 26.5 26.1 26.0 26.4 26.7 27.6 28.1
+      27.9 27.7 27.4 27.3 26.8 25.9 26.7 26.5 27.5 27.2 27.7 27.7
+      27.9 27.5 27.8 26.9 26.9 26.5 26.8 26.5 26.6 27.3 28.5 28.5
+      28.6 28.0 27.6 27.0 26.1 25.8 26.1 26.9 27.2 27.7 28.2 28.0
+      28.1 27.8 28.2 27.9 27.8 27.2 27.1 26.9 27.1 27.3 27.4 27.6
+      27.4 27.6 26.7 27.7 27.2 26.7 26.8 26.7 27.1 27.6 28.1 27.6
+      28.3 27.9 28.1 27.8 27.1 27.4 26.9 26.9 27.3 27.3 28.5 29.2
+      28.9 28.9 28.1 27.0 26.9 26.5 26.0 25.3 26.8 27.5 28.0 28.0
+      28.1 28.7 28.1 27.5 26.8 26.6 26.3 26.5 26.5 27.6 28.3 28.0
+      28.2 28.0 27.9 26.9 27.0 27.0 26.6 27.7 27.3 27.9 27.4 28.5
+      28.1 27.5 27.6 26.9 26.2 26.6 26.8 26.7 26.9 27.6 27.6 27.6
+      28.2 27.8 27.6 27.2 26.9 26.2 26.3 26.4 26.4 27.0 27.8 28.5
+      27.9 28.2 27.9 26.6 26.2 26.2 25.9 26.6 27.2 27.0 28.3 29.5
+      28.8 28.7 28.0 26.5 26.0 26.4 26.3 26.9 26.9 27.3 28.1 28.0
+      28.2 28.0 27.5 26.4 26.5 27.4 27.6 27.5 27.3 27.8 28.1 28.7
+      28.6 27.9 27.8 27.6 27.0 26.4 26.7 26.5 27.0 27.3 27.7 27.7
+      28.9 28.1 27.8 27.6 27.1 26.2 25.7 25.7 27.0 27.1 27.3 28.1
+      28.2 28.5 28.1 27.6 26.7 27.3 27.1 26.4 27.0 27.3 28.2 29.1
+      28.8 28.7 28.0 27.7 26.8 26.4 26.7 26.9 26.9 27.4 27.5 28.1
+      28.1 28.0 28.2 27.4 27.5 26.0 25.8 26.7 27.0 27.1 27.4 28.3
+      29.1 28.2 27.7 27.1 27.3 26.9 26.6 26.9 27.2 27.4 28.0 28.4
+      27.8 27.9 27.3 27.1 26.5 26.0 25.5 26.9 27.1 28.1 27.8 28.4
+      28.9 28.7 27.9 26.8 26.0 26.2 26.5 27.1 27.2 27.3 28.0 28.2
+      28.4 28.4 27.4 27.8 27.7 28.1 27.6 27.3 27.0 27.7 28.1 28.0
+      28.4 28.1 27.5 27.2 26.8 26.3 26.2 26.4 26.5 27.6 28.7 28.1
+      """),
+    station("Frome", 1.65, 103.74, """
+      27.7 26.8 26.6 26.2 25.7 25.5 25.6 25.3 25.5 26.1 26.9 27.1
+      27.2 27.5 27.1 26.2 27.0 25.7 26.0 25.2 25.4 26.7 27.6 27.2
+      27.2 27.0 26.3 26.4 26.7 25.8 25.0 25.7 25.6 26.9 27.3 27.1
+      27.3 26.9 26.8 25.9 26.3 26.0 25.8 25.7 25.7 26.8 27.4 27.8
+      27.7 28.2 27.6 26.5 26.5 26.2 25.1 25.5 26.1 26.8 26.8 26.9
+      27.5 26.8 27.0 26.4 25.7 25.4 25.0 25.3 25.4 26.1 26.5 27.0
+      27.0 26.5 26.4 26.2 26.3 25.1 25.8 25.4 26.5 26.3 26.6 26.7
+      26.9 26.7 26.8 25.7 26.3 25.5 26.2 26.0 25.7 26.2 27.5 27.7
+      27.5 27.2 26.6 26.0 25.4 24.6 25.1 26.0 26.3 26.8 27.4 27.2
+      27.5 26.9 26.9 27.0 26.9 26.5 26.5 25.9 26.2 26.5 26.6 26.7
+      26.6 26.8 25.9 26.6 26.4 25.8 26.0 25.9 26.3 26.8 27.2 26.6
+      27.5 27.4 27.1 27.1 26.3 26.2 26.1 26.0 26.2 26.5 27.8 28.4
+      28.1 27.9 27.4 26.1 26.1 25.7 25.2 24.7 25.8 26.8 27.1 27.2
+      27.2 27.4 27.0 26.7 25.8 25.8 25.3 25.3 25.6 26.5 26.8 27.3
+      27.2 27.0 26.9 26.0 26.2 25.8 25.6 26.8 26.3 26.9 26.6 27.7
+      27.1 26.8 26.5 25.9 25.5 25.4 25.7 25.9 25.9 26.5 26.8 26.9
+      27.3 26.8 26.3 26.3 25.8 25.4 25.5 25.6 25.8 26.4 27.0 27.5
+      27.1 27.2 26.8 25.7 25.4 25.2 24.7 25.4 26.5 26.3 27.2 28.6
+      28.1 27.7 26.8 25.4 24.9 25.6 25.4 26.0 26.0 26.3 27.2 26.9
+      27.3 27.2 26.3 25.4 25.3 26.4 26.6 26.7 26.5 27.0 26.8 27.5
+      27.7 26.9 26.9 26.6 26.0 25.3 25.8 25.6 25.9 26.5 26.6 26.6
+      27.9 27.4 27.0 26.5 26.0 25.4 24.9 24.8 26.1 26.2 26.3 27.3
+      27.3 27.9 27.5 27.2 25.8 26.2 25.9 25.5 26.0 26.3 27.2 28.4
+      27.6 27.8 26.9 26.5 25.9 25.8 25.8 26.0 26.1 26.4 26.7 27.1
+      27.4 27.1 27.2 26.6 26.7 25.3 25.2 25.8 26.0 26.1 26.6 27.3
+      27.9 27.1 26.6 26.2 26.3 25.7 25.9 26.1 26.1 26.3 27.2 27.2
+      27.2 26.9 26.3 26.1 25.8 25.4 24.6 25.9 26.1 27.1 27.0 27.1
+      28.0 27.9 27.1 26.0 25.0 25.5 25.4 25.9 26.2 26.6 27.3 27.3
+      27.4 27.6 26.7 26.7 26.8 27.2 26.7 26.2 26.1 26.9 27.3 27.2
+      27.7 27.0 26.3 26.3 26.0 25.4 25.2 25.2 25.6 26.8 27.5 27.3
+      """),
+  ]
+}
