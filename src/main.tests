@@ -739,6 +739,36 @@ test "a large jump by season doesn't leave a tropical station unchecked" with sc
   })
 }
 
+type SeasonSize = Int where -4 <= it <= 4
+type Years = Int where 15 <= it <= 25
+
+test "whatever its seasons do, a station is checked just if its weather follows the others'" (
+  seed: u8,
+  years: Years,
+  jumps: [([SeasonSize; 4], u8); 2],
+  follows: Bool,
+) with scenarios {
+  months = 12 * years
+  var stations = network(seed, 4, months, (_, _) => 0.0)
+  if not follows {
+    stations[0].record = network(seed + 1000, 1, months, (_, _) => 0.0)[0].record
+  }
+
+  stations = steady(stations)
+  for (sizes, when) in jumps {
+    synthetic.add_signal(
+      edit stations[0],
+      month => seasonal_step(months * Int(when) / 256, sizes.map(size => F64(size)), month),
+    )
+  }
+
+  with_network(stations, () => {
+    outcome = run_command(seasonal)
+    expect outcome.exit_code == 0 and outcome.stderr.is_empty() == follows
+    expect follows or outcome.stderr.starts_with("homogenize: S00 wasn't checked: it has 0 ")
+  })
+}
+
 test "a station with weather of its own goes unchecked with --seasonal too" with scenarios {
   with_network(reported.unlike_and_mistyped(), () => {
     stderr = "homogenize: Brook wasn't checked: it has 0 neighbors and needs 3\n"
