@@ -88,6 +88,9 @@ None.
 
 ### With `--seasonal`
 README.md has the main rules.
+- A clear change in a station's yearly cycle, or a step of six times the usual change from month to
+  month, is left out of its correlations. In a few years, a jump can be too faint for that and still
+  cost the station its neighbors. Without `--seasonal`, neither is left out.
 - The neighbors agree that a break differs by season if they agree, as they would on a break, that
   one season rose more than another by two standard errors. Only those with a say on both are counted.
 - The `--min-support` neighbors with a say may differ from season to season.

@@ -26,6 +26,11 @@ pub fn Totals.add(edit self, month: Month, value: F64) {
   @counts[month % 12] += 1.0
 }
 
+pub fn Totals.remove(edit self, month: Month, value: F64) {
+  @sums[month % 12] -= value
+  @counts[month % 12] -= 1.0
+}
+
 // A month that has no readings gets zero.
 pub fn Totals.means(self) -> Cycle {
   var means = [0.0; 12]

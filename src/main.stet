@@ -311,6 +311,7 @@ fn run(options: Options) {
   // Neighbors are chosen, and breaks confirmed, by the options that were given.
   claim before neighbors.choose(_, _, criteria) {
     criteria.wanted == options.neighbor_count
+      and criteria.by_season == options.seasonal
       and identical(criteria.radius, options.radius)
       and identical(criteria.min_correlation, options.min_correlation)
   }
@@ -356,6 +357,7 @@ fn run(options: Options) {
     radius: options.radius,
     min_correlation: options.min_correlation,
     wanted: options.neighbor_count,
+    by_season: options.seasonal,
   })
 
   warn_of_unchecked(network, groups, nearby, options.min_support)

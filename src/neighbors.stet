@@ -2,6 +2,7 @@
 import parallel
 import ./cycles { Totals }
 import ./records { Kilometers, Month, Record, Station, distance_km }
+import ./seasons
 import ./series
 import ./slips
 
@@ -13,12 +14,18 @@ const min_squares = 1e-12
 
 // A yearly cycle in the changes is clear if it explains this many times the variance of one change.
 // Twelve means explain about twelve times that by chance.
-const min_cycle_score = 60.0
+const min_cycle_score = 40.0
 
 pub type Correlation = F64 where 0.0 <= it <= 1.0
 
-// `wanted` is the number of neighbors to seek for each month of a record.
-pub data Criteria { radius: Kilometers, min_correlation: Correlation, wanted: Int }
+// `wanted` is the number of neighbors to seek for each month of a record. With `by_season`, a
+// change in a station's yearly cycle is taken for a break, and not for weather of its own.
+pub data Criteria {
+  radius: Kilometers,
+  min_correlation: Correlation,
+  wanted: Int,
+  by_season: Bool = false,
+}
 
 // Returns each station's neighbors, in order. Two stations are neighbors if either chose the other.
 // `groups` has each station's group of copies.
@@ -46,10 +53,8 @@ pub fn choose(stations: [Station], groups: [Size], criteria: Criteria) -> List<L
     }
   }
 
-  changes = parallel.filled_by(
-    stations.size,
-    own => monthly_changes(own, stations, groups, criteria.radius),
-  )
+  changes =
+    parallel.filled_by(stations.size, own => monthly_changes(own, stations, groups, criteria))
   chosen = parallel.filled_by(stations.size, own => {
     candidates = ranked(own, stations, groups, changes, criteria)
     cover(stations[own].record, candidates, stations, groups, criteria.wanted)
@@ -111,8 +116,8 @@ spec fn is_suitable(
   max(own, other) < stations.size
     and is_near(stations[own], stations[other], criteria)
     and is_alike(
-      monthly_changes(own, stations, groups, criteria.radius),
-      monthly_changes(other, stations, groups, criteria.radius),
+      monthly_changes(own, stations, groups, criteria),
+      monthly_changes(other, stations, groups, criteria),
       criteria,
     )
 }
@@ -134,10 +139,10 @@ fn monthly_changes(
   own: Size,
   stations: [Station],
   groups: [Size],
-  radius: Kilometers,
+  criteria: Criteria,
 ) -> List<Change> {
   readings = stations[own].record.readings
-  anomalies = slips.tame_anomalies(own, stations, groups, radius)
+  anomalies = slips.tame_anomalies(own, stations, groups, criteria.radius)
   var changes = List<Change>()
   for i in 1..readings.size {
     if readings[i].month == readings[i - 1].month + 1 {
@@ -145,20 +150,55 @@ fn monthly_changes(
     }
   }
 
-  // From one year to the next, a month's changes differ only by the weather.
-  by_calendar = changes.sorted_by(change => change.month % 12).filter_map(change => change.value)
-  remove_cycle(edit changes, min_cycle_score * series.deviation(by_calendar).powi(2))
+  limit = min_cycle_score * variance_of(changes)
+  var pending: List<(Int, Int)> = [(0, changes.size)]
+  while pending.pop() is some((start, end)) {
+    if criteria.by_season and new_cycle(changes[start..end], limit) is some(at) {
+      pending += [(start, start + at), (start + at, end)]
+    } else {
+      remove_cycle(edit changes[start..end], limit)
+    }
+  }
+
+  if criteria.by_season { remove_steps(edit changes, limit) }
   changes
 }
 
-fn add_change(edit totals: Totals, change: Change) {
-  if change.value is some(value) { totals.add(change.month, value) }
+// Judged from one year to the next, when a month's changes differ by the weather and seldom by
+// more.
+fn variance_of(changes: [Change]) -> F64 {
+  var latest: [F64?; 12] = [none; 12], rises = List<F64>()
+  for change in changes {
+    if rise(latest[change.month % 12], change.value) is some(yearly) { rises.push(yearly) }
+    latest[change.month % 12] = change.value
+  }
+
+  if rises.is_empty() { return F64.infinity() }
+  max(seasons.noise_in(rises) / 2.0, series.min_deviation.powi(2))
 }
 
 fn totals_of(changes: [Change]) -> Totals {
   var totals = Totals {}
-  for change in changes { add_change(edit totals, change) }
+  for change in changes {
+    if change.value is some(value) { totals.add(change.month, value) }
+  }
+
   totals
+}
+
+// The position at which a second yearly cycle explains most, if that's more than `limit`.
+fn new_cycle(changes: [Change], limit: F64) -> Int? {
+  var before = Totals {}, after = totals_of(changes)
+  var best: Int? = none, most_explained = after.explained() + limit
+  for at, change in changes {
+    value = change.value else continue
+    explained = before.explained() + after.explained()
+    if explained > most_explained { (best, most_explained) = (at, explained) }
+    before.add(change.month, value)
+    after.remove(change.month, value)
+  }
+
+  best
 }
 
 // A jump that spoils the means of some months more than others spoils some changes in every year.
@@ -168,6 +208,18 @@ fn remove_cycle(edit changes: [Change], limit: F64) {
   if totals.explained() <= limit { return }
   usual = totals.means()
   for edit change in changes { change.value = rise(usual[change.month % 12], change.value) }
+}
+
+// The part of a jump that's the same all year spoils one change. Freak weather comes and goes, so
+// it's in two that are close together, and those stay.
+fn remove_steps(edit changes: [Change], limit: F64) {
+  squares = changes.map(change => change.value.map(value => value * value) else 0.0)
+  for at, edit change in changes {
+    around = squares[max(at - 2, 0)..min(at + 3, squares.size)]
+    if squares[at] > limit and around.count(square => 4.0 * square > squares[at]) == 1 {
+      change.value = none
+    }
+  }
 }
 
 fn rise(from: F64?, to: F64?) -> F64? { (try to) - (try from) }

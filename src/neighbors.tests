@@ -143,8 +143,7 @@ fn Slip.spoil(self, edit station: Station, months: Int) -> List<Int> {
 // Each station's suitable neighbors, best first.
 fn rankings(stations: [Station]) -> List<List<Size>> {
   groups = separate(stations)
-  changes =
-    List.filled_by(stations.size, own => monthly_changes(own, stations, groups, criteria.radius))
+  changes = List.filled_by(stations.size, own => monthly_changes(own, stations, groups, criteria))
   List.filled_by(stations.size, own => ranked(own, stations, groups, changes, criteria))
 }
 
@@ -224,4 +223,23 @@ test "a jump doesn't cost a station its neighbors when its schedule changes too"
   )
   keep_months(edit stations[0], month => (month + 8) % 12 < summer or (month >= change) == opens)
   expect choose(stations, separate(stations), criteria)[0] == [1, 2, 3]
+}
+
+const by_season = Criteria { ..criteria, by_season: true }
+
+test "by season, a jump of eight degrees that's nearly the same all year costs no neighbors" {
+  var stations = steady(network(139, 4, 180, (_, _) => 0.0))
+  synthetic.add_signal(
+    edit stations[0],
+    month => synthetic.seasonal_step(67, [8.0, 8.0, 8.0, 7.0], month),
+  )
+  expect choose(stations, separate(stations), by_season)[0] == [1, 2, 3]
+}
+
+test "by season, records without a jump have just the changes that they had, even in freak weather" {
+  freak = each(0.0, -15.0)
+  stations = network(each(0..10), 4, 360, (_, month) => if month == 170 { freak } else { 0.0 })
+  groups = separate(stations)
+  expect monthly_changes(0, stations, groups, by_season)
+    == monthly_changes(0, stations, groups, criteria)
 }

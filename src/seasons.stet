@@ -54,7 +54,7 @@ fn quarters_of(season: Series) -> List<Quarter> {
 }
 
 // The mean square of those changes that are noise.
-fn noise_in(changes: [F64]) -> F64 {
+pub fn noise_in(changes: [F64]) -> F64 {
   var squares = changes.map(change => change * change)
 
   // The median square of normal noise is 0.455 of its variance.

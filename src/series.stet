@@ -136,7 +136,7 @@ fn has_sharp_change(values: [F64]) -> Bool {
 }
 
 // Estimates the standard deviation from the changes between values, which a step hardly affects.
-pub fn deviation(values: [F64]) -> F64 {
+fn deviation(values: [F64]) -> F64 {
   var total_change = 0.0
   for i in 1..values.size { total_change += (values[i] - values[i - 1]).abs() }
   max(total_change / F64(values.size - 1) * pi.sqrt() / 2.0, min_deviation)
