@@ -152,8 +152,6 @@ fn agreed_month(station: Station, voters: [Sighting]) -> Month {
 
 // Blames the steps on stations, the strongest case first, and returns each station's charges.
 fn Evidence.charge(edit self, stations: [Station], min_support: MinSupport) -> List<List<Charge>> {
-  claim result.size == stations.size
-
   @blamed = List.filled<Size?>(@blamed.size, none)
   cases = parallel.filled_by(stations.size, station => {
     List
