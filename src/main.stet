@@ -179,6 +179,14 @@ fn cant_save(out: cli.File, reason: Str) -> Failure {
   Failure { exit_code: 3, message: "can't save --out {out.text()}: {reason}" }
 }
 
+// A working folder that this user can't enter isn't --out, which has been listed by now.
+fn is_working_folder(out: cli.File) -> Bool {
+  io.is_same_file(out.path(), ".") catch e {
+    if e.reason != :denied { fail unsavable(e) }
+    false
+  }
+}
+
 type Abandoned {}
 
 // Begins the save and abandons it, to find whatever would stop it after the search.
@@ -189,8 +197,7 @@ fn try_saving(options: Options) {
   out = options.out
 
   // Only the swap itself would find these two.
-  is_working = options.replace and (io.is_same_file(out.path(), ".") catch e { fail unsavable(e) })
-  if is_working {
+  if options.replace and is_working_folder(out) {
     fail cant_save(out, "it's the working folder, so run from outside it")
   }
 
