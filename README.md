@@ -104,14 +104,14 @@ error is the root mean square over the stations, in degrees a century.
 | Country | Measure | Without | With `--seasonal` |
 |-|-|-:|-:|
 | Every jump has one size | jumps of half a degree or more that are found | 95.7% | 95.7% |
-| | breaks in the log that are genuine | 97.2% | 97.1% |
+| | breaks in the log that are genuine | 97.1% | 97.0% |
 | | breaks that are sized by season | | 0.1% |
-| | trend error in winter, and in summer | 0.15, 0.15 | 0.15, 0.16 |
-| | time | 3.7 s | 8.1 s |
-| Jumps have a yearly cycle of about 0.4 | trend error in winter, and in summer | 1.06, 1.08 | 0.49, 0.45 |
-| | time | 3.2 s | 9.4 s |
-| Every record is sound | records that are adjusted | 2.1% | 2.6% |
-| | time | 1.4 s | 1.9 s |
+| | trend error in winter, and in summer | 0.16, 0.16 | 0.16, 0.16 |
+| | time | 2.1 s | 4.4 s |
+| Jumps have a yearly cycle of about 0.4 | trend error in winter, and in summer | 1.06, 1.08 | 0.48, 0.45 |
+| | time | 2.0 s | 5.6 s |
+| Every record is sound | records that are adjusted | 2.2% | 2.2% |
+| | time | 0.7 s | 1.0 s |
 
 Much of the error that's left is from cycles too faint for the neighbors to agree on. If every jump
 cancels over the year, a run without the option has nothing to measure, and one with it takes a little
@@ -137,6 +137,24 @@ A drift at one station stays if it lasts the whole record. One that starts or st
 breaks, since a quick chain of real jumps looks the same. Two degrees over ten years are removed as
 two breaks of one degree, and over thirty years nearly half is removed.
 
+### Other limits
+None of these gives a warning, except the last.
+- **Noisier early years can get a sound station adjusted,** and old records often have them. In trials,
+  that befell one or two in ten with twice the noise in their first thirty years. With three times the
+  noise it was three or four in ten, or seven with `--seasonal`.
+- **Many wild readings slow a run.** With 0 in one month of twenty, it takes some 70 times as long, so
+  write NA for a missing month. They aren't counted or named, and they're adjusted like any other.
+- **A temperatures file that's cut short still replaces good results** with `--replace`, even if it has
+  only its header. A listed station that has no readings isn't named.
+- A jump can be hidden by three wild readings in a row, by known changes at its neighbors at about that
+  time, or by its best neighbors all being replaced then. A higher `--neighbors` helps with the last.
+- If most of a closed station's neighbors jump within about a year of one another, that can still pass
+  for its own jump. If it jumped too, its jump may stay, or be sized net of theirs.
+- Copies that count separately, or that aren't within `--radius` of one another, can outvote a station.
+- With `--seasonal`, one stray reading in a season that's otherwise closed can give a summer jump one
+  size for the whole year, and two jumps within two years can be joined.
+- A file with two columns of one name is refused, even if they aren't used.
+
 ## How it works
 It follows the pairwise method of Menne and Williams (2009), in a simpler form.
 
@@ -144,14 +162,17 @@ It follows the pairwise method of Menne and Williams (2009), in a simpler form.
    (neighbors). A wild reading, such as 2.53 for 25.3, or two in a row, is left out of that, though
    it stays in the records (slips).
 2. Each pair is subtracted, cleared of its seasons and tested for steps (differences, series, steps).
+   Its clearest steps are kept out of its yearly cycle and its noise (cycles).
 3. The station common to the most steps at one date is blamed for them, then the next (blame).
+   A step across a closure doesn't count against a station if its neighbor is seen to jump then.
 4. Each suspected break is measured against every neighbor, between the pair's other steps
    (suspects, homogenize). If enough agree, its size is the median of what they saw (breaks).
 5. Each reading moves by the sizes of its station's later breaks (adjust, output).
 
 With `--seasonal`, each pair is also split into its seasons, each with its own noise (seasons), and
 tested for steps with four sizes (scores). Each suspected break is measured season by season, and
-sized that way if the neighbors agree (sizing).
+sized that way if the neighbors agree (sizing). A change in a station's yearly cycle is left out of its
+correlations.
 
 ## What's proved, and what's tested
 The proofs limit which breaks can be applied, and what they do to the readings. They don't say that a
@@ -168,7 +189,7 @@ Proved, for every run that finishes:
   group, and that a group counts once toward `--neighbors`, in blame and in warnings, are only tested.
 - **Neighbors.** A neighbor is another station, each of a pair is the other's neighbor, and the pair
   is within the radius and meets the correlation. Working out distances and correlations, finding
-  wild readings and taking the best for each month are only tested.
+  the wild readings and jumps that they leave out, and taking the best for each month are only tested.
 - **Support.** Every size has at least `--min-support` distinct supporters, all neighbors of its
   station. Each one's step has the size's direction, and is the final measurement against that
   neighbor. The size lies within the range of those steps. The measuring itself is only tested.
@@ -207,6 +228,9 @@ Only tested:
   and the correlation, and its step is in the two stations' readings, by separate plain calculations.
 - On drawn networks, a large jump is dated to within two months while one neighbor has readings
   then, and a supporter's step leaves out the pair's other jumps, even those that aren't adjusted.
+- On drawn networks, a closed station takes none of its neighbors' jumps, a jump is removed whatever
+  the station's schedule, and a clear jump is found beside a larger one in five to ten years. With
+  `--seasonal`, large jumps in any seasons don't decide whether a station is checked.
 - On drawn networks, one wild reading or two in a row leave the same stations suitable as empty
   cells would, and no slip in one reading hides a clear jump. In a record of five years or less, a
   slip that's too small to tell from weather or noise can still tip a close case.
@@ -218,6 +242,8 @@ Only tested:
   original's. For partial and edited copies, the groups are those of a separate plain calculation.
 - On drawn files with shuffled rows and columns, other columns and several adjusted stations, the log
   explains every cell of adjusted.csv.
+- For drawn owners, groups, modes and paths, a run either saves its results or is refused before any
+  input is read. That's as root on a simulated disk, which enforces only the owner's rights.
 - The two files appear together or not at all, even after a kill, a power cut or a second run at the
   same time. Without `--replace`, nothing is overwritten. With it, the folder has the earlier results
   or the new ones, and a run that fails at a mistake or at any one disk error leaves the earlier ones.
@@ -225,5 +251,5 @@ Only tested:
 Checked as the program runs: that a record's months are in order, that no station is asked about
 itself, and any arithmetic or index that isn't proved safe.
 
-10,000 stations over 150 years (15 million rows) take about 80 seconds on four cores, and 1.3 GB of
-memory. With `--seasonal`, and yearly cycles to find, they take about 190 seconds in that memory.
+10,000 stations over 150 years (15 million rows) take about 50 seconds on four cores, and 1.3 GB of
+memory. With `--seasonal`, and yearly cycles to find, they take about 130 seconds in that memory.
