@@ -148,8 +148,8 @@ None of these gives a warning, except the last.
   only its header. A listed station that has no readings isn't named.
 - A jump can be hidden by three wild readings in a row, by known changes at its neighbors at about that
   time, or by its best neighbors all being replaced then. A higher `--neighbors` helps with the last.
-- If most of a closed station's neighbors jump within about a year of one another, that can still pass
-  for its own jump. If it jumped too, its jump may stay, or be sized net of theirs.
+- If most of a closed station's neighbors jump within about twelve readings of one another, that can
+  still pass for its own jump. If it jumped too, its jump may stay, or be sized net of theirs.
 - Copies that count separately, or that aren't within `--radius` of one another, can outvote a station.
 - With `--seasonal`, one stray reading in a season that's otherwise closed can give a summer jump one
   size for the whole year, and two jumps within two years can be joined.
