@@ -9,7 +9,7 @@ import server/scenarios {
 import ./messy
 import ./plain
 import ./records { Degrees, Month, Station }
-import ./reported
+import ./samples
 import ./synthetic {
   keep_months, mistype, network, patchy, seasonal_step, separate, steady, step_at,
 }
@@ -367,7 +367,7 @@ fn expect_rises(ids: [Text], month: Str, size: Degrees, supporters: Str) {
 }
 
 test "a mistyped reading doesn't hide its station's jump, and is adjusted too" with scenarios {
-  stations = reported.misplaced_point()
+  stations = samples.misplaced_point()
   with_network(stations, () => {
     expect run_command(command) == CommandResult { stdout: "Found 1 break at 1 of 5 stations.\n" }
     expect_rises(["Brook"], "1907-07", 1.5, "Ashby;Colne;Denby;Eaton")
@@ -376,7 +376,7 @@ test "a mistyped reading doesn't hide its station's jump, and is adjusted too" w
 }
 
 test "two zeros in a row don't cost a station its place as a neighbor" with scenarios {
-  stations = reported.two_zeros()
+  stations = samples.two_zeros()
   with_network(stations, () => {
     expect run_command(command) == CommandResult { stdout: "Found 1 break at 1 of 4 stations.\n" }
     expect_rises(["Brook"], "1907-07", 1.5, "Ashby;Colne;Denby")
@@ -385,7 +385,7 @@ test "two zeros in a row don't cost a station its place as a neighbor" with scen
 }
 
 test "a mistyped station that doesn't follow the others has no neighbors" with scenarios {
-  with_network(reported.unlike_and_mistyped(), () => {
+  with_network(samples.unlike_and_mistyped(), () => {
     expect run_command(command) == CommandResult {
       stdout: "Found 0 breaks at 0 of 5 stations.\n",
       stderr: "homogenize: Brook wasn't checked: it has 0 neighbors and needs 3\n",
@@ -421,7 +421,7 @@ test "no slip in one reading hides a clear jump" (seed: u8, is_steady: Bool, err
 const copies_warning = "homogenize: copies that count as one neighbor: "
 
 test "one record under three ids doesn't outvote a station that didn't move" with scenarios {
-  stations = reported.copies_and_one_other()
+  stations = samples.copies_and_one_other()
   unchecked = stations.map(each => {
     "homogenize: {each.id} wasn't checked: it has 1 neighbor and needs 3\n"
   })
@@ -437,7 +437,7 @@ test "one record under three ids doesn't outvote a station that didn't move" wit
 }
 
 test "a jump in a copied record is removed under each of its ids" with scenarios {
-  stations = reported.copies_and_three_others()
+  stations = samples.copies_and_three_others()
   with_network(stations, () => {
     expect run_command(command) == CommandResult {
       stdout: "Found 3 breaks at 3 of 6 stations.\n",
@@ -451,7 +451,7 @@ test "a jump in a copied record is removed under each of its ids" with scenarios
 
 test "a record that's equal to another in nine months of ten is no second supporter"
     with scenarios {
-  with_network(reported.near_copy(12), () => {
+  with_network(samples.near_copy(12), () => {
     result = run_command("{command}-of-three")
     expect result.exit_code == 0 and result.stdout == "Found 0 breaks at 0 of 4 stations.\n"
     expect result.stderr.starts_with("{copies_warning}Colne, Colne2\n")
@@ -465,7 +465,7 @@ test "a record that's equal to another in nine months of ten is no second suppor
 }
 
 test "a record that differs in one more month counts separately" with scenarios {
-  with_network(reported.near_copy(13), () => {
+  with_network(samples.near_copy(13), () => {
     expect run_command(command) == CommandResult { stdout: "Found 1 break at 1 of 4 stations.\n" }
     expect_rises(["Brook"], "1905-01", 2, "Ashby;Colne;Colne2")
   })
@@ -702,7 +702,7 @@ fn expect_lines(stations: [Station], lines: [(Str, Str, Degrees)]) {
 }
 
 test "a jump with only fifteen readings after it has one size" with scenarios {
-  stations = reported.late_uneven_jump()
+  stations = samples.late_uneven_jump()
   with_network(stations, () => {
     expect run_command(seasonal) == printed("1 break at 1 of 5", 0)
     expect_lines(stations, [("1918-10", "all", 2)])
@@ -722,7 +722,7 @@ test "a break is counted once, however many lines it has" with scenarios {
 }
 
 test "a jump that cancels over the year is found only with --seasonal" with scenarios {
-  stations = reported.winters_down_summers_up()
+  stations = samples.winters_down_summers_up()
   with_network(stations, () => {
     expect run_command("{command}-plain")
       == CommandResult { stdout: "Found 0 breaks at 0 of 5 stations.\n" }
@@ -732,7 +732,7 @@ test "a jump that cancels over the year is found only with --seasonal" with scen
 }
 
 test "a large jump by season doesn't leave a tropical station unchecked" with scenarios {
-  stations = reported.tropical_seasonal_jump()
+  stations = samples.tropical_seasonal_jump()
   with_network(stations, () => {
     expect run_command(seasonal) == printed("1 break at 1 of 6", 1)
     expect_lines(stations, [("1915-06", "DJF", -2), ("1915-06", "JJA", 2)])
@@ -770,14 +770,14 @@ test "whatever its seasons do, a station is checked just if its weather follows 
 }
 
 test "a station with weather of its own goes unchecked with --seasonal too" with scenarios {
-  with_network(reported.unlike_and_mistyped(), () => {
+  with_network(samples.unlike_and_mistyped(), () => {
     stderr = "homogenize: Brook wasn't checked: it has 0 neighbors and needs 3\n"
     expect run_command(seasonal) == CommandResult { ..printed("0 breaks at 0 of 5", 0), stderr }
   })
 }
 
 test "a step in summer that every station shares stays in the records" with scenarios {
-  var stations = reported.winters_down_summers_up()
+  var stations = samples.winters_down_summers_up()
   for edit station in stations {
     sizes = if station.id == "Brook" { [1.5, 0.0, 0.5, 0.0] } else { [0.0, 0.0, 2.0, 0.0] }
     synthetic.add_signal(edit station, month => seasonal_step(1910 * 12, sizes, month))
@@ -791,7 +791,7 @@ test "a step in summer that every station shares stays in the records" with scen
 
 test "a known change dates a jump in summer, and earlier summers move by both breaks"
     with scenarios {
-  stations = reported.move_and_new_screen()
+  stations = samples.move_and_new_screen()
   with_network(stations, () => {
     write_file("changes.csv", "station,month,description\nBrook,1916-03,new screen\n")
     expect run_command("{seasonal} --changes changes.csv") == printed("2 breaks at 1 of 5", 1)
@@ -801,7 +801,7 @@ test "a known change dates a jump in summer, and earlier summers move by both br
 }
 
 test "a season needs its own supporters, and a copy isn't another" with scenarios {
-  stations = reported.few_earlier_summers()
+  stations = samples.few_earlier_summers()
   stderr = "{copies_warning}Colne, Colne2\n"
   with_network(stations, () => {
     expect run_command("{command}-of-three --seasonal")
@@ -814,7 +814,7 @@ test "a season needs its own supporters, and a copy isn't another" with scenario
 }
 
 test "a wild reading, one odd summer and noisy winters aren't breaks" with scenarios {
-  stations = reported.odd_but_sound()
+  stations = samples.odd_but_sound()
   with_network(stations, () => {
     expect run_command(seasonal) == printed("0 breaks at 0 of 5", 0)
     expect_lines(stations, [])
@@ -854,19 +854,19 @@ test "a closed station isn't blamed for what its neighbors did meanwhile" with s
     ("Colne", "1920-01", 1.0),
     ("Denby", "1923-01", 1.0),
   ]
-  expect_jumps(with_jumps(reported.closed_ten_years(), jumps), jumps)
+  expect_jumps(with_jumps(samples.closed_ten_years(), jumps), jumps)
 }
 
 test "a station that reopens warmer is adjusted" with scenarios {
   jumps: List<Jump> = [("Ashby", "1925-01", 1.5)]
-  expect_jumps(with_jumps(reported.closed_ten_years(), jumps), jumps)
+  expect_jumps(with_jumps(samples.closed_ten_years(), jumps), jumps)
 }
 
 test "a jump is found when a summer station opens all year, or the reverse" with scenarios {
   (first, last, change, opens) =
     each((6, 8, "1935-06", true), (5, 9, "1935-10", true), (6, 8, "1905-06", false))
   start = records.parse_month(change) else panic("that's a month")
-  var stations = reported.summer_station()
+  var stations = samples.summer_station()
   keep_months(
     edit stations[1],
     month => first <= month % 12 + 1 <= last or (month >= start) == opens,
@@ -879,7 +879,7 @@ test "a jump is found when a summer station opens all year, or the reverse" with
 
 test "in ten years, a jump is found beside a larger one" with scenarios {
   (first, second) = each((2.0, -0.5), (4.0, -1.0))
-  stations = with_jumps(reported.two_jumps_in_ten_years(), [
+  stations = with_jumps(samples.two_jumps_in_ten_years(), [
     ("Brook", "1903-01", first - 2.0),
     ("Brook", "1905-01", second + 0.5),
   ])
@@ -1115,7 +1115,7 @@ const found_at_brook = "Found 1 break at 1 of 5 stations.\n"
 const log_header = "station,month,size,support,neighbors,steps,known_change\n"
 
 test "monthly reruns replace the results, unless they're refused or fail" with scenarios {
-  stations = reported.monthly_rerun()
+  stations = samples.monthly_rerun()
   var sound = copy stations
   sound[1].record = records.Record {
     readings: sound[1].record.readings.map(each => {
@@ -1151,10 +1151,10 @@ test "monthly reruns replace the results, unless they're refused or fail" with s
 }
 
 test "a log without its records is replaced by both" with scenarios {
-  with_network(reported.monthly_rerun(), () => {
+  with_network(samples.monthly_rerun(), () => {
     write_file("out/breaks.csv", log_header)
     expect run_command(replacing) == CommandResult { stdout: found_at_brook }
-    expect_lines(reported.monthly_rerun(), [("1905-01", "all", 1.5)])
+    expect_lines(samples.monthly_rerun(), [("1905-01", "all", 1.5)])
   })
 }
 
@@ -1166,7 +1166,7 @@ test "notes beside the results, or in the folder's place, are kept" with scenari
     ),
     (["out"][..], "it isn't a folder"),
   )
-  with_network(reported.monthly_rerun(), () => {
+  with_network(samples.monthly_rerun(), () => {
     for name in names { write_file(name, "Ask about Brook.\n") }
     expect run_command(replacing) == refused("out: {reason}")
     for name in names { expect read_file(name) == "Ask about Brook.\n" }

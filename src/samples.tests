@@ -1,4 +1,5 @@
-// Networks that users have reported. Each record begins in 1900, and has a year on each line.
+// Made-up networks that are written out reading by reading. Each record begins in 1900, and has a
+// year on each line.
 import ./records { Latitude, Longitude, Place, Reading, Record, Station }
 import ./synthetic { keep_months }
 
