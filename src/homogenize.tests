@@ -1,15 +1,9 @@
 import random
 import ./plain
 import ./records { KnownChange, Month }
-import ./synthetic { keep_months, mistype, network, seasonal_step, separate, step_at }
-
-// A true break: a station, a month and a size.
-type Move = (Int, Int, F64)
-
-fn moved(seed: Int, count: Size, moves: [Move]) -> List<Station> {
-  network(seed, count, 360, (station, month) => {
-    moves.sum(((at, start, size)) => if at == station { step_at(start, size, month) } else { 0.0 })
-  })
+import ./synthetic {
+  Jump, jump, keep_months, mistype, moved, network, offset, seasonal_jump, seasonal_step, separate,
+  step_at,
 }
 
 // Makes every station a neighbor of every other.
@@ -29,18 +23,18 @@ fn Break.whole(self) -> breaks.Part {
 }
 
 // The breaks are these and no others, to within a month and 0.15 degrees.
-fn expect_breaks(found: [Break], moves: [Move]) {
-  expect found.map(each => Int(each.station)) == moves.map(move => move.0)
-  for i, (_, month, size) in moves {
-    expect (found[i].month - month).abs() <= 1
-    expect (F64(found[i].whole().size) - size).abs() <= 0.15
+fn expect_breaks(found: [Break], jumps: [Jump]) {
+  expect found.map(each => Int(each.station)) == jumps.map(each => each.station)
+  for i, expected in jumps {
+    expect (found[i].month - expected.month).abs() <= 1
+    expect (F64(found[i].whole().size) - expected.size()).abs() <= 0.15
   }
 }
 
 test "a jump is blamed on its own station, and on no other" {
-  moves: List<Move> = [(each(0, 2, 4), 200, each(-1.0, 1.5))]
-  found = search(moved(each(0..3), 5, moves))
-  expect_breaks(found, moves)
+  jumps = [jump(each(0, 2, 4), 200, each(-1.0, 1.5))]
+  found = search(moved(each(0..3), 5, jumps))
+  expect_breaks(found, jumps)
   expect found[0].whole().supporters.size == 4
 }
 
@@ -52,7 +46,7 @@ test "wherever a jump is, its station takes all of it and no neighbor takes any"
 ) {
   month = 105 + start
   size = F64(excess + if excess < 0 { -200 } else { 200 }) / 100.0
-  stations = moved(seed, 5 + seed % 3, [(at, month, size)])
+  stations = moved(seed, 5 + seed % 3, [jump(at, month, size)])
   found = search(stations)
 
   // Noise alone makes a small break now and then, so this adds up those near the jump.
@@ -64,33 +58,39 @@ test "wherever a jump is, its station takes all of it and no neighbor takes any"
 }
 
 test "several stations have several breaks, some at the same time" {
-  moves: List<Move> = [(0, 60, 1.0), (0, 150, -2.0), (0, 250, -1.0), (3, 150, 1.2), (5, 170, -1.0)]
-  expect_breaks(search(moved(each(0..3), 8, moves)), moves)
+  jumps = [
+    jump(0, 60, 1.0),
+    jump(0, 150, -2.0),
+    jump(0, 250, -1.0),
+    jump(3, 150, 1.2),
+    jump(5, 170, -1.0),
+  ]
+  expect_breaks(search(moved(each(0..3), 8, jumps)), jumps)
 }
 
 test "two stations that move together don't drag the others along" {
-  moves: List<Move> = [(1, 100, 1.0), (2, 100, 1.0)]
-  expect_breaks(search(moved(1, 6, moves)), moves)
+  jumps = [jump(1, 100, 1.0), jump(2, 100, 1.0)]
+  expect_breaks(search(moved(1, 6, jumps)), jumps)
 }
 
 test "when half of the stations move together, none is adjusted" {
-  expect search(moved(1, 6, [(0, 100, 1.0), (1, 100, 1.0), (2, 100, 1.0)])).is_empty()
+  expect search(moved(1, 6, [jump(0, 100, 1.0), jump(1, 100, 1.0), jump(2, 100, 1.0)])).is_empty()
 }
 
 test "a jump that too few neighbors can see is left alone" {
-  moves: List<Move> = [(0, 100, 3.0)]
-  expect search(moved(1, each(1..=3), moves)).is_empty()
-  expect_breaks(search(moved(1, 3, moves), min_support: 2), moves)
+  jumps = [jump(0, 100, 3.0)]
+  expect search(moved(1, each(1..=3), jumps)).is_empty()
+  expect_breaks(search(moved(1, 3, jumps), min_support: 2), jumps)
 
-  var stations = moved(1, 6, moves)
+  var stations = moved(1, 6, jumps)
   for newer in 3..6 { keep_months(edit stations[newer], month => month >= 110) }
   expect search(stations).is_empty()
 }
 
 test "a step that every station shares isn't a break" {
-  shared = List.filled_by(6, station => (Int(station), 180, 2.0))
+  shared = List.filled_by(6, station => jump(station, 180, 2.0))
   expect search(moved(each(0..3), 6, shared)).is_empty()
-  expect_breaks(search(moved(1, 6, shared + [(4, 180, -1.0)])), [(4, 180, -1.0)])
+  expect_breaks(search(moved(1, 6, shared + [jump(4, 180, -1.0)])), [jump(4, 180, -1.0)])
 }
 
 // Each of 20 stations takes a step of -0.5 degrees at its own month within these years.
@@ -130,61 +130,67 @@ test "no shared steps alter any break" (seed: u8, shared: [(u8, Hundredths); 4])
 }
 
 test "a jump during a gap is dated at the first reading after it" {
-  var stations = moved(1, 5, [(0, 130, 1.0)])
+  var stations = moved(1, 5, [jump(0, 130, 1.0)])
   keep_months(edit stations[0], month => not (100 <= month < 160))
-  expect_breaks(search(stations), [(0, 160, 1.0)])
+  expect_breaks(search(stations), [jump(0, 160, 1.0)])
 }
 
 test "a jump in the last months is left alone, and doesn't spoil the break before it" {
-  expect_breaks(search(moved(1, 5, [(0, 320, 1.0), (0, 352, 4.0)])), [(0, 320, 1.0)])
+  expect_breaks(search(moved(1, 5, [jump(0, 320, 1.0), jump(0, 352, 4.0)])), [jump(0, 320, 1.0)])
 }
 
 test "a small jump in the first or last months doesn't take a large one beside it with it" {
   (large, small) = each((345, 353), (15, 7))
-  [found] = search(moved(1, 5, [(0, large, 4.0), (0, small, 1.0)])) else panic("there's one break")
+  [found] =
+    search(moved(1, 5, [jump(0, large, 4.0), jump(0, small, 1.0)])) else panic("there's one break")
   expect found.station == 0 and found.month == large and 3.7 <= found.whole().size <= 4.3
 }
 
 test "a jump that's left alone for want of support doesn't spoil the break after it" {
   // Two of the four stations jump at about the same time, so neither has three supporters.
-  fall: Move = (0, 200, -0.6)
-  expect_breaks(search(moved(1, 4, [(0, 180, 2.0), (1, 183, -1.0), fall])), [fall])
+  fall = jump(0, 200, -0.6)
+  expect_breaks(search(moved(1, 4, [jump(0, 180, 2.0), jump(1, 183, -1.0), fall])), [fall])
 }
 
 test "a jump that's soon undone doesn't spoil the break before it" {
-  rise: Move = (0, 130, 1.0)
-  expect_breaks(search(moved(1, 6, [rise, (0, 150, 3.0), (0, 160, -3.0)])), [rise])
+  rise = jump(0, 130, 1.0)
+  expect_breaks(search(moved(1, 6, [rise, jump(0, 150, 3.0), jump(0, 160, -3.0)])), [rise])
 }
 
 test "a sharp jump back to an old level is dated in its month" {
-  moves: List<Move> = [(1, 36, -1.5), (2, 108, 1.5), (2, 144, -1.5)]
-  expect_breaks(search(moved(35, 5, moves)), moves)
+  jumps = [jump(1, 36, -1.5), jump(2, 108, 1.5), jump(2, 144, -1.5)]
+  expect_breaks(search(moved(35, 5, jumps)), jumps)
 }
 
 test "two jumps within a year are one break, or none if they cancel" {
-  found = search(moved(1, 5, [(0, 100, 3.0), (0, 106, -1.0), (1, 200, 3.0), (1, 206, -3.0)]))
+  found = search(moved(1, 5, [
+    jump(0, 100, 3.0),
+    jump(0, 106, -1.0),
+    jump(1, 200, 3.0),
+    jump(1, 206, -3.0),
+  ]))
   expect found.size == 1
-  expect_breaks(found, [(0, if found[0].month < 103 { 100 } else { 106 }, 2.0)])
+  expect_breaks(found, [jump(0, if found[0].month < 103 { 100 } else { 106 }, 2.0)])
 }
 
 test "a chain of jumps, each within a year of the last, is one break" {
   (gap, count, seeds) = each((10, 3, 3), (11, 3, 3), (4, 3, 3), (8, 4, 2))
-  moves: List<Move> = List.filled_by(count, i => (0, 150 + gap * i, 1.5))
-  [found] = search(moved(each(0..seeds), 6, moves)) else panic("they make one break")
+  jumps = List.filled_by(count, i => jump(0, 150 + gap * i, 1.5))
+  [found] = search(moved(each(0..seeds), 6, jumps)) else panic("they make one break")
   expect found.station == 0 and 150 <= found.month <= 150 + gap * (count - 1)
   expect (F64(found.whole().size) - 1.5 * F64(count)).abs() <= 0.15
 }
 
 test "when the middle of a chain passes for a drift, the breaks at its ends share all of it" {
   (gap, seed) = each((4, 0), (4, 2))
-  moves: List<Move> = List.filled_by(4, i => (0, 150 + gap * i, 1.5))
-  expect_breaks(search(moved(seed, 6, moves)), [(0, 150, 3.0), (0, 150 + 3 * gap, 3.0)])
+  jumps = List.filled_by(4, i => jump(0, 150 + gap * i, 1.5))
+  expect_breaks(search(moved(seed, 6, jumps)), [jump(0, 150, 3.0), jump(0, 150 + 3 * gap, 3.0)])
 }
 
 test "a chain of four jumps is one break if its middle is clear of the noise" {
   (gap, seed) = each((4, 1), (8, 2))
-  moves: List<Move> = List.filled_by(4, i => (0, 150 + gap * i, 1.5))
-  expect_breaks(search(moved(seed, 6, moves)), [(0, 150 + 3 * gap, 6.0)])
+  jumps = List.filled_by(4, i => jump(0, 150 + gap * i, 1.5))
+  expect_breaks(search(moved(seed, 6, jumps)), [jump(0, 150 + 3 * gap, 6.0)])
 }
 
 test "a steady drift stays, but one that starts and stops is taken for a break at each end" {
@@ -199,7 +205,7 @@ test "a steady drift stays, but one that starts and stops is taken for a break a
 
 // Station 0 jumps in month 180, and the last two of these stations hold one record.
 fn with_copy(count: Size) -> List<Station> {
-  var stations = moved(1, count, [(0, 180, 2.0)])
+  var stations = moved(1, count, [jump(0, 180, 2.0)])
   stations[count - 1].record = stations[count - 2].record
   stations
 }
@@ -233,24 +239,22 @@ test "a known change under one id excuses the whole group, which counts once aga
 }
 
 test "jumps a whole year apart are separate breaks" {
-  moves: List<Move> = [(0, 150, 1.5), (0, 162, 1.5), (0, 174, 1.5)]
-  expect_breaks(search(moved(1, 6, moves)), moves)
+  jumps = [jump(0, 150, 1.5), jump(0, 162, 1.5), jump(0, 174, 1.5)]
+  expect_breaks(search(moved(1, 6, jumps)), jumps)
 }
 
 test "a slip in one month isn't a break" {
-  expect search(moved(1, 5, [(0, 100, 15.0), (0, 101, -15.0)])).is_empty()
+  expect search(moved(1, 5, [jump(0, 100, 15.0), jump(0, 101, -15.0)])).is_empty()
 }
 
 test "two slips in a row don't hide a jump in a short record" {
-  var stations =
-    network(1, 4, 40, (at, month) => if at == 0 { step_at(20, 2.0, month) } else { 0.0 })
+  var stations = moved(1, 4, [jump(0, 20, 2.0)], months: 40)
   for i, error in each([-25, 25], [-25, -8]) { mistype(edit stations[2], 5 + i, error) }
   expect search(stations).map(found => (Int(found.station), Int(found.month))) == [(0, 20)]
 }
 
 test "a neighbor's slip as large as a jump, two months after it, doesn't hide it" {
-  var stations =
-    network(106, 4, 131, (at, month) => if at == 0 { step_at(28, 3.0, month) } else { 0.0 })
+  var stations = moved(106, 4, [jump(0, 28, 3.0)], months: 131)
   mistype(edit stations[1], 30, 3)
   expect search(stations).map(found => (Int(found.station), Int(found.month))) == [(0, 28)]
 }
@@ -261,60 +265,60 @@ fn document(edit station: Station, month: Month) {
 
 test "a known change without a step, or with one that all share, adjusts nothing" {
   size = each(0.0, 2.0)
-  var stations = moved(1, 6, List.filled_by(6, station => (Int(station), 180, size)))
+  var stations = moved(1, 6, List.filled_by(6, station => jump(station, 180, size)))
   for station in 0..each(1, 6) { document(edit stations[station], 180) }
   expect search(stations).is_empty()
 }
 
 test "a known change needs the same support as any other break" {
-  var stations = moved(1, 3, [(0, 180, 2.0)])
+  var stations = moved(1, 3, [jump(0, 180, 2.0)])
   document(edit stations[0], 180)
   expect search(stations).is_empty()
 }
 
 test "a known change doesn't move a break whose date is clear" {
-  var stations = moved(1, 5, [(0, 180, 2.0)])
+  var stations = moved(1, 5, [jump(0, 180, 2.0)])
   document(edit stations[0], each(0, 150, 178, 183, 999))
   expect search(stations).map(found => Int(found.month)) == [180]
 }
 
 test "a jump is dated by the neighbors that were open at the time, even if most were closed" {
-  moves: List<Move> = [(0, 160, 2.0)]
-  var stations = moved(1, 8, moves)
+  jumps = [jump(0, 160, 2.0)]
+  var stations = moved(1, 8, jumps)
   for closed in 4..8 {
     keep_months(edit stations[closed], month => not (150 <= month < 220))
   }
 
   if each(false, true) { document(edit stations[0], 200) }
-  expect_breaks(search(stations), moves)
+  expect_breaks(search(stations), jumps)
 }
 
 test "a known change dates a jump that no neighbor was open for" {
-  moves: List<Move> = [(0, 160, 2.0)]
-  var stations = moved(1, 5, moves)
+  jumps = [jump(0, 160, 2.0)]
+  var stations = moved(1, 5, jumps)
   for closed in 1..5 {
     keep_months(edit stations[closed], month => not (150 <= month < 220))
   }
 
   document(edit stations[0], 160)
-  expect_breaks(search(stations), moves)
+  expect_breaks(search(stations), jumps)
 }
 
 test "when every station's equipment is changed, the one that jumps is still adjusted" {
-  var stations = moved(1, 6, [(3, 180, 1.0)])
+  var stations = moved(1, 6, [jump(3, 180, 1.0)])
   for edit station in stations { document(edit station, 180) }
-  expect_breaks(search(stations), [(3, 180, 1.0)])
+  expect_breaks(search(stations), [jump(3, 180, 1.0)])
 }
 
 test "stations that kept their equipment aren't blamed for the many that changed theirs" {
-  var stations = moved(1, 7, List.filled_by(5, station => (Int(station), 180, 1.0)))
+  var stations = moved(1, 7, List.filled_by(5, station => jump(station, 180, 1.0)))
   for station in 0..5 { document(edit stations[station], 180) }
   expect search(stations).is_empty()
 }
 
 test "a neighbor with a known change of its own can't agree, but still counts in the majority" {
   // Three of the five neighbors can agree, and with the station itself that's only half.
-  var stations = moved(1, 6, [(0, 180, 2.0)])
+  var stations = moved(1, 6, [jump(0, 180, 2.0)])
   document(edit stations[5], each(175, 180, 185))
   expect search(stations).map(found => found.whole().supporters.keys()) == [[1, 2, 3, 4]]
   document(edit stations[4], 180)
@@ -322,7 +326,7 @@ test "a neighbor with a known change of its own can't agree, but still counts in
 }
 
 test "a neighbor that lacks one side of a break doesn't count in the majority" {
-  var stations = moved(1, 6, [(0, 180, 2.0)])
+  var stations = moved(1, 6, [jump(0, 180, 2.0)])
   (first, is_asked) = each((174, true), (175, false))
   document(edit stations[4], 180)
   document(edit stations[5], 180)
@@ -336,7 +340,7 @@ test "a faint break is found more often at a known change, and gets its date" {
   var unaided = 0, dated = 0
   for seed in 0..30 {
     // A pair's score for this is about 9, which is enough only at a known date.
-    var stations = moved(seed, 7, [(at, 180, 0.09)])
+    var stations = moved(seed, 7, [jump(at, 180, 0.09)])
     unaided += Int(search(stations).any(found => found.station == at))
     document(edit stations[at], 180)
     dated += Int(search(stations).any(found => found.station == at and found.month == 180))
@@ -401,15 +405,16 @@ test "a supporter's step is the pair's jump in that month, whatever other jumps 
     sizes[(at, 36 * slot)] = if is_rise { 1.5 } else { -1.5 }
   }
 
-  var stations = moved(seed, 5, sizes.map(((at, month), size) => (at, month, size)))
+  var stations = moved(seed, 5, sizes.map(((at, month), size) => jump(at, month, size)))
   document(edit stations[4], 36 * excused)
 
   // Noise alone makes a small break now and then, and can move a date a little.
   for found in search(stations).filter(each => each.whole().size.abs() > 0.5) {
     month = 36 * ((found.month + 18) / 36)
     for neighbor, step in found.whole().supporters {
-      jump = (sizes.get((found.station, month)) else 0.0) - (sizes.get((neighbor, month)) else 0.0)
-      expect (F64(step) - jump).abs() <= 0.5
+      expected =
+        (sizes.get((found.station, month)) else 0.0) - (sizes.get((neighbor, month)) else 0.0)
+      expect (F64(step) - expected).abs() <= 0.5
     }
   }
 }
@@ -426,40 +431,31 @@ test "however short the record, a clear jump is found beside a larger one" (
   at: Position,
 ) {
   sizes = if is_large_first { [F64(large), 1.5] } else { [1.5, F64(large)] }
-  moves: List<Move> = List.filled_by(2, i => {
-    (
+  jumps = List.filled_by(2, i => {
+    jump(
       if sizes[i] == 1.5 { 0 } else { at / 3 },
       levels[0] + i * levels[1],
       if rises[i] { sizes[i] } else { -sizes[i] },
     )
   })
 
-  stations = network(seed, 5, levels[0] + levels[1] + levels[2], (station, month) => {
-    moves.sum(((own, start, size)) => if own == station {
-      step_at(start, size, month)
-    } else {
-      0.0
-    })
-  })
+  stations = moved(seed, 5, jumps, months: levels[0] + levels[1] + levels[2])
 
   // Noise alone makes a small break now and then, and can move a date a little.
   found = search(stations).filter(each => each.whole().size.abs() > 0.5)
   expect found.size == 2
-  for (own, start, size) in moves {
+  for expected in jumps {
     expect found.any(each => {
-      each.station == own
-        and (each.month - start).abs() <= 4
-        and (F64(each.whole().size) - size).abs() <= 0.4
+      each.station == expected.station
+        and (each.month - expected.month).abs() <= 4
+        and (F64(each.whole().size) - expected.size()).abs() <= 0.4
     })
   }
 }
 
 test "a faint step in some pairs doesn't pull a large jump off its date" {
-  moves: List<Move> = [(0, 25, -1.5), (0, 43, 3.0)]
-  stations = network(1, 5, 69, (at, month) => {
-    moves.sum(((own, start, size)) => if own == at { step_at(start, size, month) } else { 0.0 })
-  })
-
+  jumps = [jump(0, 25, -1.5), jump(0, 43, 3.0)]
+  stations = moved(1, 5, jumps, months: 69)
   expect search(stations).map(found => Int(found.month)) == [25, 43]
 }
 
@@ -471,9 +467,9 @@ type Winter = Int where 0 <= it <= 9
 // A neighbor is closed for some months before a jump and some after it, or for part of every year.
 type Closure = once(before: Early, after: Early) | yearly(from: CalendarMonth, months: Winter)
 
-fn Closure.covers(self, month: Month, jump: Month) -> Bool {
+fn Closure.covers(self, month: Month, start: Month) -> Bool {
   match self {
-    :once(before, after) => jump - before <= month < jump + after
+    :once(before, after) => start - before <= month < start + after
     :yearly(from, months) => (month + 12 - from) % 12 < months
   }
 }
@@ -483,17 +479,17 @@ test "whenever its other neighbors were closed, one that stayed open dates a jum
   closures: [Closure; 5],
   known: Early?,
 ) {
-  jump = 174 + seed % 12
-  var stations = moved(seed, 7, [(0, jump, 3.0)])
+  start = 174 + seed % 12
+  var stations = moved(seed, 7, [jump(0, start, 3.0)])
   for i, closure in closures {
-    keep_months(edit stations[2 + i], month => not closure.covers(month, jump))
+    keep_months(edit stations[2 + i], month => not closure.covers(month, start))
   }
 
   if known is some(month) { document(edit stations[0], 105 + month) }
 
   // Noise alone makes a small break now and then. Two missing months are too few to be a gap.
   large = search(stations, min_support: 2).filter(found => found.whole().size.abs() > 1)
-  expect large.all(found => found.station == 0 and (found.month - jump).abs() <= 2)
+  expect large.all(found => found.station == 0 and (found.month - start).abs() <= 2)
 
   // Across a gap of most of a record, a step can't be told from a drift.
   expect large.size == 1
@@ -513,55 +509,58 @@ test "whatever its neighbors do while a station is closed, each jump goes to its
 ) {
   count = 3 + seed % 4
   apart = 12 + 4 * spacing
-  moves: List<Move> = List.filled_by(count - 1, i => {
+  jumps = List.filled_by(count - 1, i => {
     size = if meanwhile[i].is_large { 2.0 } else { 1.0 }
     is_reversed = i >= 3 and meanwhile[i].is_reversed
-    (i + 1, 110 + apart * i, if is_rise != is_reversed { size } else { -size })
+    jump(i + 1, 110 + apart * i, if is_rise != is_reversed { size } else { -size })
   })
 
-  var stations = moved(seed, count, moves)
-  keep_months(edit stations[0], month => not (98 <= month < 98 + apart * moves.size))
-  for i, (at, start, _) in moves {
-    keep_months(edit stations[at], month => not (start - meanwhile[i].shut <= month < start))
+  var stations = moved(seed, count, jumps)
+  keep_months(edit stations[0], month => not (98 <= month < 98 + apart * jumps.size))
+  for i, each in jumps {
+    keep_months(
+      edit stations[each.station],
+      month => not (each.month - meanwhile[i].shut <= month < each.month),
+    )
   }
 
   // Noise alone makes a small break now and then, and can move a date a little.
   large = search(stations, min(count - 1, 3)).filter(found => found.whole().size.abs() > 0.5)
   for found in large {
     expect found.station != 0
-    (_, start, size) = moves[found.station - 1]
-    expect start - meanwhile[found.station - 1].shut - 4 <= found.month <= start + 4
-    expect (F64(found.whole().size) - size).abs() <= 0.4
+    own = jumps[found.station - 1]
+    expect own.month - meanwhile[found.station - 1].shut - 4 <= found.month <= own.month + 4
+    expect (F64(found.whole().size) - own.size()).abs() <= 0.4
   }
 
   // One noisy reading can put a pair's step of a degree after the gap, and so cost it a supporter.
-  for (at, _, size) in moves {
-    expect size.abs() < 2.0 or large.count(found => found.station == at) == 1
+  for each in jumps {
+    expect each.size().abs() < 2.0 or large.count(found => found.station == each.station) == 1
   }
 }
 
 test "nor is a closed station blamed for jumps that have too few supporters to be adjusted" {
   // Each of the four that jump is a neighbor of the closed one, and of two of the others.
-  var stations = moved(each(0..3), 5, List.filled_by(4, i => (i + 1, 120 + 30 * i, 1.0)))
+  var stations = moved(each(0..3), 5, List.filled_by(4, i => jump(i + 1, 120 + 30 * i, 1.0)))
   keep_months(edit stations[0], month => not (100 <= month < 230))
   ring: List<List<Size>> = [[1, 2, 3, 4], [0, 2, 4], [0, 1, 3], [0, 2, 4], [0, 1, 3]]
   expect find_breaks(stations, separate(stations), ring, 4).all(history => history.is_empty())
 }
 
 test "stations that reopen warmer are adjusted, even if several were closed at once" {
-  moves: List<Move> = [(0, 170, 1.5), (1, 172, 1.5), (2, 220, 1.5)]
-  var stations = moved(each(0..3), 9, moves)
-  for (at, start, _) in moves {
-    keep_months(edit stations[at], month => not (150 <= month < start))
+  jumps = [jump(0, 170, 1.5), jump(1, 172, 1.5), jump(2, 220, 1.5)]
+  var stations = moved(each(0..3), 9, jumps)
+  for each in jumps {
+    keep_months(edit stations[each.station], month => not (150 <= month < each.month))
   }
 
-  expect_breaks(search(stations), moves)
+  expect_breaks(search(stations), jumps)
 }
 
 fn suspect_at(month: Month) -> Suspect { Suspect { month, first: month, last: month, score: 50.0 } }
 
 test "a neighbor whose own suspect is dismissed is asked again" {
-  stations = moved(1, 6, [(0, 180, 2.0)])
+  stations = moved(1, 6, [jump(0, 180, 2.0)])
   var suspected = List.filled(6, List<Suspect>())
   suspected[0].push(suspect_at(180))
   suspected[5].push(suspect_at(182))
@@ -574,9 +573,9 @@ test "a neighbor whose own suspect is dismissed is asked again" {
 test "a weak suspect that crowds out a strong one is dismissed first" {
   var suspected = List.filled(5, List<Suspect>())
   suspected[0] = [Suspect { ..suspect_at(176), score: 20.0 }, suspect_at(180)]
-  stations = moved(1, 5, [(0, 180, 2.0)])
+  stations = moved(1, 5, [jump(0, 180, 2.0)])
   histories = settle(stations, separate(stations), all_pairs(5), edit suspected, 3)
-  expect_breaks(histories.flat_map(history => history), [(0, 180, 2.0)])
+  expect_breaks(histories.flat_map(history => history), [jump(0, 180, 2.0)])
 }
 
 // Hears every station in every round.
@@ -604,11 +603,8 @@ test "hearing only the stations near a dismissal is the same as hearing them all
   seed: u8,
   accused: [(Position, Early, Bool); 8],
 ) {
-  stations = network(seed, 5, 150, (station, month) => {
-    accused.sum(((at, start, is_guilty)) => {
-      if is_guilty and at == station { step_at(start, 1.0, month) } else { 0.0 }
-    })
-  })
+  guilty = accused.filter(((_, _, is_guilty)) => is_guilty)
+  stations = moved(seed, 5, guilty.map(((at, start, _)) => jump(at, start, 1.0)), months: 150)
 
   // The first and the last aren't neighbors, so a dismissal isn't always near everyone.
   neighbors: List<List<Size>> = [[1, 2, 3], [0, 2, 3, 4], [0, 1, 3, 4], [0, 1, 2, 4], [1, 2, 3]]
@@ -622,19 +618,6 @@ test "hearing only the stations near a dismissal is the same as hearing them all
 
   expected = plain_settle(stations, neighbors, suspected)
   expect settle(stations, separate(stations), neighbors, edit suspected, 2) == expected
-}
-
-// A true break with a size for each season.
-type SeasonalMove = (Int, Int, [F64; 4])
-
-fn moved_by_season(seed: Int, count: Size, moves: [SeasonalMove]) -> List<Station> {
-  network(seed, count, 360, (station, month) => {
-    moves.sum(((at, start, sizes)) => if at == station {
-      seasonal_step(start, sizes, month)
-    } else {
-      0.0
-    })
-  })
 }
 
 fn seasonal_search(stations: [Station], min_support: MinSupport = 3) -> List<Break> {
@@ -657,20 +640,20 @@ fn outline(found: [Break]) -> List<Text> {
 const warmer_summers = [1.0, 1.0, 2.5, 1.0]
 
 test "a jump that differs by season gets a size for each" {
-  stations = moved_by_season(each(0..3), 5, [(2, 180, warmer_summers)])
+  stations = moved(each(0..3), 5, [seasonal_jump(2, 180, warmer_summers)])
   expect outline(seasonal_search(stations)) == ["2 in 180: djf 1, mam 1, jja 2.5, son 1"]
   expect search(stations).map(found => found.sizes()) == ["all 1.5"]
 }
 
 test "a jump that's the same all year gets the break that it would without seasons" {
-  stations = moved(each(0..3), 6, [(0, 60, 1.0), (0, 250, -2.0), (3, 150, 1.2)])
+  stations = moved(each(0..3), 6, [jump(0, 60, 1.0), jump(0, 250, -2.0), jump(3, 150, 1.2)])
   expect seasonal_search(stations) == search(stations)
 }
 
 fn is_summer(month: Month) -> Bool { 5 <= month % 12 <= 7 }
 
 test "a jump has one size if too few neighbors have a say on a season that it would move" {
-  var stations = moved_by_season(1, 5, [(0, 180, [2.0, 1.0, 1.0, 1.0])])
+  var stations = moved(1, 5, [seasonal_jump(0, 180, [2.0, 1.0, 1.0, 1.0])])
   (first_summer, expected) = each((161, "djf 2, mam 1, jja 1, son 1"), (162, "all 1.5"))
   for late in 3..5 {
     keep_months(edit stations[late], month => month >= first_summer or not is_summer(month))
@@ -680,14 +663,14 @@ test "a jump has one size if too few neighbors have a say on a season that it wo
 }
 
 test "a season needs no say if the station has no earlier readings in it" {
-  var stations = moved_by_season(1, 5, [(0, 180, [2.0, 1.0, 1.0, 1.0])])
+  var stations = moved(1, 5, [seasonal_jump(0, 180, [2.0, 1.0, 1.0, 1.0])])
   (kept, expected) = each((-1, "djf 2, mam 1, son 1"), (6, "all 1.5"))
   keep_months(edit stations[0], month => month >= 180 or month == kept or not is_summer(month))
   expect seasonal_search(stations).map(found => found.sizes()) == [expected]
 }
 
 test "the neighbors that have a say needn't be the same in each season" {
-  var stations = moved_by_season(1, 7, [(0, 180, warmer_summers)])
+  var stations = moved(1, 7, [seasonal_jump(0, 180, warmer_summers)])
   for at in 1..7 {
     keep_months(edit stations[at], month => not is_summer(month + 6 * (at % 2)))
   }
@@ -697,7 +680,7 @@ test "the neighbors that have a say needn't be the same in each season" {
 }
 
 test "copies have one voice in each season, and one that's excused has none" {
-  var stations = moved_by_season(1, 7, [(0, 180, warmer_summers)])
+  var stations = moved(1, 7, [seasonal_jump(0, 180, warmer_summers)])
   stations[6].record = stations[5].record
   keep_months(edit stations[5], month => not is_summer(month) or month > 180)
   keep_months(edit stations[6], month => month >= 120 and (is_summer(month) or month < 300))
@@ -718,7 +701,7 @@ test "a jump in summer is dated by the latest known change that fits, or else in
     ([177, 182, 179], 182),
     ([178, 185], 185),
   )
-  var stations = moved_by_season(1, 5, [(0, 180, summer_only)])
+  var stations = moved(1, 5, [seasonal_jump(0, 180, summer_only)])
   for change in known { document(edit stations[0], change) }
   expect outline(seasonal_search(stations)) == ["0 in {month}: jja 1.5"]
 
@@ -732,13 +715,13 @@ test "a jump in summer is dated by the latest known change that fits, or else in
 test "stations that kept their screens aren't blamed for the summers of the many that didn't" {
   // However long before June the screens were changed, it first shows then.
   changed = each(176, 179, 182, 185)
-  var stations = moved_by_season(1, 7, List.filled_by(5, at => (Int(at), changed, summer_only)))
+  var stations = moved(1, 7, List.filled_by(5, at => seasonal_jump(at, changed, summer_only)))
   for station in 0..5 { document(edit stations[station], changed) }
   expect seasonal_search(stations).is_empty()
 }
 
 test "a neighbor isn't excused by a change that came before the last summer at the old level" {
-  var stations = moved_by_season(1, 6, [(0, 185, summer_only)])
+  var stations = moved(1, 6, [seasonal_jump(0, 185, summer_only)])
   (changed, expected) = each((175, 5), (176, 4))
   document(edit stations[5], changed)
   expect seasonal_search(stations).map(found => found.parts[0].supporters.size) == [expected]
@@ -746,37 +729,39 @@ test "a neighbor isn't excused by a change that came before the last summer at t
 
 test "a large jump by season, here or next door, doesn't hide a small one with one size" {
   at = each(0, 1)
-  moves: List<SeasonalMove> = [(0, 60, [0.5; 4]), (at, 240, [-3.0, 0.0, 3.0, 0.0])]
-  found = seasonal_search(moved_by_season(1, 4, moves))
+  jumps = [jump(0, 60, 0.5), seasonal_jump(at, 240, [-3.0, 0.0, 3.0, 0.0])]
+  found = seasonal_search(moved(1, 4, jumps))
   expect outline(found) == ["0 in 60: all 0.5", "{at} in 240: djf -3, jja 3"]
 }
 
 test "an odd autumn beside a cool last one isn't a break" {
-  expect seasonal_search(moved(173, 5, [(0, 344, -2.2), (0, 347, 2.2)])).is_empty()
+  expect seasonal_search(moved(173, 5, [jump(0, 344, -2.2), jump(0, 347, 2.2)])).is_empty()
 }
 
 test "a jump is sized by season even if another follows within two years" {
-  moves: List<SeasonalMove> = [(0, 180, warmer_summers), (0, 198, [-2.0; 4])]
-  expect outline(seasonal_search(moved_by_season(1, 6, moves)))
+  jumps = [seasonal_jump(0, 180, warmer_summers), jump(0, 198, -2.0)]
+  expect outline(seasonal_search(moved(1, 6, jumps)))
     == ["0 in 180: djf 1, mam 1, jja 2.5, son 1", "0 in 198: all -2"]
 }
 
 test "a small slip a few months before a jump by season doesn't hide it" {
-  var stations = moved_by_season(0, 5, [(0, 129, [-3.0, 3.0, 0.0, 3.0])])
+  var stations = moved(0, 5, [seasonal_jump(0, 129, [-3.0, 3.0, 0.0, 3.0])])
   mistype(edit stations[0], 124, 2)
   expect outline(seasonal_search(stations)) == ["0 in 129: djf -3, mam 3, son 3"]
 }
 
 test "a small slip in the second year of a jump by season doesn't split it" {
-  var stations = moved_by_season(24, 5, [(4, 105, [0.0, -3.0, 0.0, 0.0])])
+  var stations = moved(24, 5, [seasonal_jump(4, 105, [0.0, -3.0, 0.0, 0.0])])
   mistype(edit stations[4], 124, 2)
   expect outline(seasonal_search(stations)) == ["4 in 110: mam -3"]
 }
 
 test "two jumps that cancel over the year are both removed, however near they are" {
   sizes = [-1.5, 0.0, 1.5, 0.0]
-  found =
-    seasonal_search(moved_by_season(1, 5, [(0, 180, sizes), (0, 180 + each(6, 12, 18, 24), sizes)]))
+  found = seasonal_search(moved(1, 5, [
+    seasonal_jump(0, 180, sizes),
+    seasonal_jump(0, 180 + each(6, 12, 18, 24), sizes),
+  ]))
   expect found.all(each => each.station == 0)
   for month, expected in [-3.0, -3.0, 0.0, 0.0, 0.0, 3.0] {
     expect (F64(found.sum(each => each.size_for(month))) - expected).abs() <= 0.3
@@ -808,7 +793,7 @@ test "whichever seasons jump, just that station's move, and a slip doesn't hide 
   slip: (Position, Early, Hundredths),
 ) {
   sizes = [3.0 * F64(signs[0]), 3.0 * F64(signs[1]), 3.0 * F64(signs[2]), 3.0 * F64(signs[3])]
-  var stations = moved_by_season(seed, 5, [(at, 105 + start, sizes)])
+  var stations = moved(seed, 5, [seasonal_jump(at, 105 + start, sizes)])
   mistype(edit stations[slip.0], 105 + slip.1, slip.2 / 10)
   found = seasonal_search(stations)
 
@@ -837,7 +822,7 @@ test "one odd season, of any size and in any year, seldom makes a break" {
   var adjusted = 0
   for quarter in 0..=120 by 3 {
     start = 3 * quarter - 1
-    stations = moved(quarter, 5, [(0, start, size), (0, start + 3, -size)])
+    stations = moved(quarter, 5, [jump(0, start, size), jump(0, start + 3, -size)])
     adjusted += Int(not seasonal_search(stations).is_empty())
   }
 
@@ -952,8 +937,8 @@ test "whatever a station's schedule, each reading moves by the jump after it and
   timing: CalendarMonth,
   by_season: Bool,
 ) {
-  jump = schedule.change() + [0, 0, 0, 1, -1, 2, -2, 5, -5, 8, -8, 12][timing]
-  var stations = moved(seed, 5, [(0, jump, 3.0 * F64(sign))])
+  start = schedule.change() + [0, 0, 0, 1, -1, 2, -2, 5, -5, 8, -8, 12][timing]
+  var stations = moved(seed, 5, [jump(0, start, 3.0 * F64(sign))])
   keep_months(edit stations[0], month => schedule.has(month))
   found = if by_season { seasonal_search(stations) } else { search(stations) }
 
@@ -961,7 +946,7 @@ test "whatever a station's schedule, each reading moves by the jump after it and
   for at, station in stations {
     for reading in station.record.readings {
       later = found.filter(each => each.station == at and each.month > reading.month)
-      size = if at == 0 and reading.month < jump { 3.0 * F64(sign) } else { 0.0 }
+      size = if at == 0 and reading.month < start { 3.0 * F64(sign) } else { 0.0 }
       expect (F64(later.sum(each => each.size_for(reading.month))) - size).abs() <= 0.75
     }
   }
@@ -969,15 +954,15 @@ test "whatever a station's schedule, each reading moves by the jump after it and
 
 test "two seasons that differ by chance don't misdate a jump as the other two begin" {
   schedule = Schedule { from: 9, months: 3, full_years: 10, is_full_first: false }
-  moves: List<Move> = [(0, schedule.change(), 3.0)]
-  var stations = moved(115, 5, moves)
+  jumps = [jump(0, schedule.change(), 3.0)]
+  var stations = moved(115, 5, jumps)
   keep_months(edit stations[0], month => schedule.has(month))
   expect seasonal_search(stations).map(found => Int(found.month)) == [schedule.change()]
 }
 
 test "a new season's one year before a jump isn't taken for an odd one" {
   schedule = Schedule { from: 0, months: 2, full_years: 3, is_full_first: false }
-  var stations = moved(0, 5, [(0, schedule.change() + 12, 3.0)])
+  var stations = moved(0, 5, [jump(0, schedule.change() + 12, 3.0)])
   keep_months(edit stations[0], month => schedule.has(month))
   expect outline(seasonal_search(stations)) == ["0 in {schedule.change() + 12}: all 3"]
 }

@@ -9,9 +9,10 @@ import server/scenarios {
 import ./messy
 import ./plain
 import ./records { Degrees, Month, Station }
-import ./samples
+import ./samples { ashby, brook, colne, denby, month_of }
 import ./synthetic {
-  keep_months, mistype, network, patchy, seasonal_step, separate, steady, step_at,
+  Jump, jump, keep_months, mistype, moved, network, offset, patchy, seasonal_jump, seasonal_step,
+  separate, steady, step_at, with_jumps,
 }
 
 const command = "--stations stations.csv --temperatures temperatures.csv --out out"
@@ -42,7 +43,7 @@ fn saved(name: Str) -> Text { read_file("out/{name}") else panic("{name} wasn't 
 
 // Station S02 reads two degrees warmer from 0006-01 on, and lacks every tenth month.
 fn one_jump() -> List<Station> {
-  var stations = network(1, 5, 120, (at, m) => if at == 2 { step_at(72, 2.0, m) } else { 0.0 })
+  var stations = moved(1, 5, [jump(2, 72, 2.0)], months: 120)
   keep_months(edit stations[2], month => month % 10 != 0)
   stations
 }
@@ -104,16 +105,13 @@ type Middle = Int where 18 <= it < 42
 
 test "the log explains every cell of a messy file" (seed: u8, starts: [Middle; 3]) with scenarios {
   // The second jump at S00 undoes its first, so its earliest readings may need no adjustment.
-  moves = [
-    (0, starts[0], 2.0),
-    (0, starts[0] + 20, -2.0),
-    (3, starts[1], -1.5),
-    (5, starts[2] + 20, 3.0),
+  jumps = [
+    jump(0, starts[0], 2.0),
+    jump(0, starts[0] + 20, -2.0),
+    jump(3, starts[1], -1.5),
+    jump(5, starts[2] + 20, 3.0),
   ]
-  var stations = network(seed, 7, 80, (station, month) => {
-    moves.sum(((at, start, size)) => if at == station { step_at(start, size, month) } else { 0.0 })
-  })
-
+  var stations = moved(seed, 7, jumps, months: 80)
   for i, edit station in stations { keep_months(edit station, month => (month + seed) % 13 != i) }
   file = messy.File(seed, stations, 80)
   with_network(stations, () => {
@@ -159,10 +157,8 @@ test "a station that's too far away or too unlike is no supporter" with scenario
 
 // A made-up network in which only some pairs are near and alike, and three stations jump.
 fn patchy_with_jumps(seed: Int, starts: [Middle; 3], shared: fn(Month) -> F64) -> List<Station> {
-  patchy(seed, 9, 108, (at, month) => {
-    own = if at < 3 { step_at(starts[at] + 24, [2.5, -1.5, -0.6][at], month) } else { 0.0 }
-    own + shared(month)
-  })
+  jumps = List.filled_by(3, at => jump(at, starts[at] + 24, [2.5, -1.5, -0.6][at]))
+  patchy(seed, 9, 108, (at, month) => offset(jumps, at, month) + shared(month))
 }
 
 fn drawn_criteria() -> Criteria {
@@ -214,7 +210,7 @@ test "each supporter is near and alike, and its step is in the two stations' rea
         // A measurement also stops at a true jump that isn't logged, if the pair shows it clearly.
         // A noisy pair can date that jump some months out.
         jumps = [own.id, id].filter_map(each => jump_months.get(each))
-        stops = jumps.flat_map(jump => List.filled_by(13, i => jump - 6 + i))
+        stops = jumps.flat_map(month => List.filled_by(13, i => month - 6 + i))
         choices = [logged, logged + jumps] + stops.map(stop => logged + [stop])
         expect choices.any(bounds => {
           plain.step(own, by_id[id], entry.month, bounds) * F64(entry.size) > 0.0
@@ -226,11 +222,7 @@ test "each supporter is near and alike, and its step is in the two stations' rea
 }
 
 test "a supporter's own jump isn't in its step, even if it wasn't checked" with scenarios {
-  // S01 falls by 1.5 degrees in month 42, and S00 rises by 2.5 in month 58.
-  var stations = network(1, 5, 108, (at, month) => {
-    if at < 2 { step_at([58, 42][at], [2.5, -1.5][at], month) } else { 0.0 }
-  })
-
+  var stations = moved(1, 5, [jump(1, 42, -1.5), jump(0, 58, 2.5)], months: 108)
   for at, edit station in stations {
     station.place = records.Place { latitude: [48.0, 50.0, 51.0, 51.0, 51.0][at], longitude: 0.0 }
   }
@@ -399,9 +391,8 @@ test "no slip in one reading hides a clear jump" (seed: u8, is_steady: Bool, err
     with scenarios {
   // With four stations, the jump needs every one of them.
   months = 48 + Sim.below(100)
-  jump = 16 + Sim.below(months - 32)
-  var stations =
-    network(seed, 4, months, (at, m) => if at == 0 { step_at(jump, 3.0, m) } else { 0.0 })
+  start = 16 + Sim.below(months - 32)
+  var stations = moved(seed, 4, [jump(0, start, 3.0)], months)
   if is_steady { stations = steady(stations) }
   mistype(edit stations[Sim.below(4)], Sim.below(months), error)
 
@@ -412,7 +403,7 @@ test "no slip in one reading hides a clear jump" (seed: u8, is_steady: Bool, err
     // Noise alone makes a small break now and then, and a slip beside the jump can move its date.
     [found] = saved_log().filter(entry => F64(entry.size).abs() > size / 2.0)
       else panic("the log has one large break")
-    expect found.station == "S00" and (found.month - jump).abs() <= 2
+    expect found.station == "S00" and (found.month - start).abs() <= 2
     expect (F64(found.size) - size).abs() <= size / 4.0
     expect_adjusted(stations, saved_log())
   })
@@ -565,9 +556,7 @@ test "each group of partial copies is named, and gives a break at most one suppo
   })
 }
 
-fn first_jumps(count: Size) -> List<Station> {
-  network(1, count, 48, (at, m) => if at == 0 { step_at(24, 6.0, m) } else { 0.0 })
-}
+fn first_jumps(count: Size) -> List<Station> { moved(1, count, [jump(0, 24, 6.0)], months: 48) }
 
 // How many neighbors support the log's one break, or none if it has no break.
 fn only_support() -> Int? {
@@ -710,10 +699,7 @@ test "a jump with only fifteen readings after it has one size" with scenarios {
 }
 
 test "a break is counted once, however many lines it has" with scenarios {
-  stations = network(1, 5, 120, (at, month) => {
-    if at == 2 { seasonal_step(60, [1.0, 1.0, 2.0, 1.0], month) } else { 0.0 }
-  })
-
+  stations = moved(1, 5, [seasonal_jump(2, 60, [1.0, 1.0, 2.0, 1.0])], months: 120)
   with_network(stations, () => {
     expect run_command(seasonal) == printed("1 break at 1 of 5", 1)
     expect saved_log().map(entry => entry.season) == ["DJF", "MAM", "JJA", "SON"]
@@ -821,19 +807,6 @@ test "a wild reading, one odd summer and noisy winters aren't breaks" with scena
   })
 }
 
-// A station's id, the first month at its new level, and how far it rose.
-type Jump = (Str, Str, F64)
-
-fn with_jumps(take stations: List<Station>, jumps: [Jump]) -> List<Station> {
-  for (id, start, size) in jumps {
-    edit station = stations.first_where(each => each.id == id) else panic("that's a station")
-    first = records.parse_month(start) else panic("that's a month")
-    synthetic.add_signal(edit station, month => step_at(first, size, month))
-  }
-
-  stations
-}
-
 // With --seasonal or without, the log has just these jumps, and it explains the adjusted records.
 fn expect_jumps(stations: [Station], jumps: [Jump]) {
   options = each(command, seasonal)
@@ -842,30 +815,30 @@ fn expect_jumps(stations: [Station], jumps: [Jump]) {
     expect outcome.exit_code == 0 and outcome.stderr == ""
     log = saved_log()
     expect log.map(entry => "{entry.station} {records.month_text(entry.month)} {entry.season}")
-      == jumps.map(((id, month, _)) => "{id} {month} all")
-    for i, (_, _, size) in jumps { expect (F64(log[i].size) - size).abs() <= 0.1 }
+      == jumps.map(each => "{stations[each.station].id} {records.month_text(each.month)} all")
+    for i, each in jumps { expect (F64(log[i].size) - each.size()).abs() <= 0.1 }
     expect_adjusted(stations, log)
   })
 }
 
 test "a closed station isn't blamed for what its neighbors did meanwhile" with scenarios {
-  jumps: List<Jump> = [
-    ("Brook", "1917-01", 1.0),
-    ("Colne", "1920-01", 1.0),
-    ("Denby", "1923-01", 1.0),
+  jumps = [
+    jump(brook, month_of("1917-01"), 1.0),
+    jump(colne, month_of("1920-01"), 1.0),
+    jump(denby, month_of("1923-01"), 1.0),
   ]
   expect_jumps(with_jumps(samples.closed_ten_years(), jumps), jumps)
 }
 
 test "a station that reopens warmer is adjusted" with scenarios {
-  jumps: List<Jump> = [("Ashby", "1925-01", 1.5)]
+  jumps = [jump(ashby, month_of("1925-01"), 1.5)]
   expect_jumps(with_jumps(samples.closed_ten_years(), jumps), jumps)
 }
 
 test "a jump is found when a summer station opens all year, or the reverse" with scenarios {
   (first, last, change, opens) =
     each((6, 8, "1935-06", true), (5, 9, "1935-10", true), (6, 8, "1905-06", false))
-  start = records.parse_month(change) else panic("that's a month")
+  start = month_of(change)
   var stations = samples.summer_station()
   keep_months(
     edit stations[1],
@@ -873,17 +846,20 @@ test "a jump is found when a summer station opens all year, or the reverse" with
   )
 
   // A new schedule alone is no break.
-  jumps: List<Jump> = if each(true, false) { [("Brook", change, 2.0)] } else { [] }
+  jumps: List<Jump> = if each(true, false) { [jump(brook, start, 2.0)] } else { [] }
   expect_jumps(with_jumps(stations, jumps), jumps)
 }
 
 test "in ten years, a jump is found beside a larger one" with scenarios {
   (first, second) = each((2.0, -0.5), (4.0, -1.0))
   stations = with_jumps(samples.two_jumps_in_ten_years(), [
-    ("Brook", "1903-01", first - 2.0),
-    ("Brook", "1905-01", second + 0.5),
+    jump(brook, month_of("1903-01"), first - 2.0),
+    jump(brook, month_of("1905-01"), second + 0.5),
   ])
-  expect_jumps(stations, [("Brook", "1903-01", first), ("Brook", "1905-01", second)])
+  expect_jumps(stations, [
+    jump(brook, month_of("1903-01"), first),
+    jump(brook, month_of("1905-01"), second),
+  ])
 }
 
 const replacing = "{command} --replace"
@@ -1116,14 +1092,7 @@ const log_header = "station,month,size,support,neighbors,steps,known_change\n"
 
 test "monthly reruns replace the results, unless they're refused or fail" with scenarios {
   stations = samples.monthly_rerun()
-  var sound = copy stations
-  sound[1].record = records.Record {
-    readings: sound[1].record.readings.map(each => {
-      jump: Degrees = if each.month >= 1905 * 12 { 1.5 } else { 0 }
-      records.Reading { ..each, temperature: each.temperature - jump }
-    }),
-  }
-
+  sound = with_jumps(stations, [jump(brook, month_of("1905-01"), -1.5)])
   with_network(stations, () => {
     write_file("sound.csv", temperatures_csv(sound))
     write_file("typo.csv", "station,month,temperature\nAshby,1900-01,3.1\nAshby,1900-13,4.0\n")

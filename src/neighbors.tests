@@ -1,7 +1,7 @@
 import sim
 import ./plain
 import ./records { Place }
-import ./synthetic { keep_months, mistype, network, patchy, separate, steady, step_at }
+import ./synthetic { jump, keep_months, mistype, moved, network, patchy, separate, steady, step_at }
 
 const criteria = Criteria { radius: 500.0, min_correlation: 0.5, wanted: 20 }
 
@@ -18,8 +18,7 @@ test "distances follow the globe" {
 }
 
 test "stations with the same weather are neighbors, even across a large break" {
-  stations =
-    network(1, 3, 240, (station, m) => if station == 0 { step_at(99, 8.0, m) } else { 0.0 })
+  stations = moved(1, 3, [jump(0, 99, 8.0)], months: 240)
   expect choose(stations, separate(stations), criteria) == [[1, 2], [0, 2], [0, 1]]
 }
 

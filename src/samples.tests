@@ -1,7 +1,15 @@
 // Made-up networks that are written out reading by reading. Each record begins in 1900, and has a
 // year on each line.
-import ./records { Latitude, Longitude, Place, Reading, Record, Station }
+import ./records { Latitude, Longitude, Month, Place, Reading, Record, Station }
 import ./synthetic { keep_months }
+
+// The positions of the first stations in each sample.
+pub const ashby = 0
+pub const brook = 1
+pub const colne = 2
+pub const denby = 3
+
+pub fn month_of(text: Str) -> Month { records.parse_month(text) else panic("that's a month") }
 
 fn station(id: Str, latitude: Latitude, longitude: Longitude, years: Str) -> Station {
   cells = years.words().list()

@@ -59,6 +59,43 @@ pub fn network(
   stations
 }
 
+// A true break: from `month` on, the station at this position reads warmer by each season's size.
+pub data Jump { station: Int, month: Int, sizes: [F64; 4] }
+
+// A jump that's the same all year.
+pub fn jump(station: Int, month: Int, size: F64) -> Jump {
+  Jump { station, month, sizes: [size; 4] }
+}
+
+pub fn seasonal_jump(station: Int, month: Int, sizes: [F64; 4]) -> Jump {
+  Jump { station, month, sizes }
+}
+
+// The size of a jump that's the same all year.
+pub fn Jump.size(self) -> F64 {
+  expect @sizes == [@sizes[0]; 4]
+  @sizes[0]
+}
+
+// How much the jumps add to one reading.
+pub fn offset(jumps: [Jump], station: Int, month: Month) -> F64 {
+  jumps.sum(each => if each.station == station {
+    seasonal_step(each.month, each.sizes, month)
+  } else {
+    0.0
+  })
+}
+
+// A network whose only signal is these jumps.
+pub fn moved(seed: Int, count: Size, jumps: [Jump], months: Size = 360) -> List<Station> {
+  network(seed, count, months, (station, month) => offset(jumps, station, month))
+}
+
+pub fn with_jumps(take stations: List<Station>, jumps: [Jump]) -> List<Station> {
+  for at, edit station in stations { add_signal(edit station, month => offset(jumps, at, month)) }
+  stations
+}
+
 pub fn keep_months(edit station: Station, keep: fn(Month) -> Bool) {
   station.record = Record { readings: station.record.readings.filter(each => keep(each.month)) }
 }
