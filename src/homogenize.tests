@@ -1,3 +1,4 @@
+import arrays
 import random
 import ./plain
 import ./records { KnownChange, Month }
@@ -353,30 +354,39 @@ type Position = Int where 0 <= it < 5
 type Early = Int where 0 <= it < 150
 
 type Mishap =
-  | jump(Position, Early, Hundredths)
+  | jump(Position, Early, [Hundredths; 4])
   | gap(Position, Early, Early)
+  | closed(Position, Early, CalendarMonth)
   | known(Position, Early)
 
-test "whatever befalls the stations, breaks are in order and have readings on both sides" (
-  seed: u8,
-  mishaps: [Mishap; 12],
-) {
-  // A cold climate leaves room for twelve rises within the range of a Temperature.
-  var stations = network(seed, 5, 150, (station, month) => {
-    -20.0 + mishaps.sum(mishap => match mishap {
-      :jump(at, start, size) if at == station => step_at(start, F64(size) / 100.0, month)
-      else => 0.0
-    })
+// Five stations after these mishaps. Unless `by_season` is set, a jump has its first size all year.
+fn after_mishaps(seed: Int, mishaps: [Mishap], by_season: Bool) -> List<Station> {
+  jumps = mishaps.filter_map(mishap => {
+    :jump(at, start, hundredths) = mishap else return none
+    sizes = arrays.map(hundredths, size => F64(size) / 100.0)
+    if by_season { seasonal_jump(at, start, sizes) } else { jump(at, start, sizes[0]) }
   })
 
+  // A cold climate leaves room for sixteen rises within the range of a Temperature.
+  var stations = network(seed, 5, 150, (station, month) => -25.0 + offset(jumps, station, month))
   for mishap in mishaps {
     match mishap {
       :jump(_, _, _) => {}
       :gap(at, start, end) => keep_months(edit stations[at], month => not (start <= month < end))
+      :closed(at, end, from) =>
+        keep_months(edit stations[at], month => month >= end or (month + from) % 12 >= 3)
       :known(at, month) => document(edit stations[at], month)
     }
   }
 
+  stations
+}
+
+test "whatever befalls the stations, breaks are in order and have readings on both sides" (
+  seed: u8,
+  mishaps: [Mishap; 16],
+) {
+  stations = after_mishaps(seed, mishaps, by_season: false)
   found = search(stations, min_support: 2)
   for i, each in found {
     record = stations[each.station].record
@@ -849,35 +859,11 @@ test "winters that are always noisier seldom make a break" {
   expect adjusted <= 2
 }
 
-type SeasonalMishap =
-  | jump(Position, Early, [Hundredths; 4])
-  | gap(Position, Early, Early)
-  | closed(Position, Early, CalendarMonth)
-  | known(Position, Early)
-
 test "whatever befalls the stations, a break by season has its readings and its date" (
   seed: u8,
-  mishaps: [SeasonalMishap; 8],
+  mishaps: [Mishap; 8],
 ) {
-  // A cold climate leaves room for eight rises within the range of a Temperature.
-  var stations = network(seed, 5, 150, (station, month) => {
-    -20.0 + mishaps.sum(mishap => match mishap {
-      :jump(at, start, sizes) if at == station =>
-        seasonal_step(start, sizes.map(size => F64(size) / 100.0), month)
-      else => 0.0
-    })
-  })
-
-  for mishap in mishaps {
-    match mishap {
-      :jump(_, _, _) => {}
-      :gap(at, start, end) => keep_months(edit stations[at], month => not (start <= month < end))
-      :closed(at, end, from) =>
-        keep_months(edit stations[at], month => month >= end or (month + from) % 12 >= 3)
-      :known(at, month) => document(edit stations[at], month)
-    }
-  }
-
+  stations = after_mishaps(seed, mishaps, by_season: true)
   found = seasonal_search(stations, min_support: 2)
   for each in found.filter(each => each.is_seasonal()) {
     own = stations[each.station]
