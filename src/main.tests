@@ -11,7 +11,7 @@ import ./plain
 import ./records { Degrees, Month, Station }
 import ./samples { ashby, brook, colne, denby, month_of }
 import ./synthetic {
-  Jump, jump, keep_months, mistype, moved, network, offset, patchy, seasonal_jump, seasonal_step,
+  degrees, jump, keep_months, mistype, moved, network, offset, patchy, seasonal_jump, seasonal_step,
   separate, steady, step_at, with_jumps,
 }
 
@@ -51,23 +51,9 @@ fn one_jump() -> List<Station> {
 test "the station that jumped has its past adjusted by the size in the log" with scenarios {
   with_network(one_jump(), () => {
     expect run_command(command) == CommandResult { stdout: "Found 1 break at 1 of 5 stations.\n" }
-    [_, line] = saved("breaks.csv").lines() else panic("the log has one break")
-    cells = line.split(',').list()
-    expect [cells[0], cells[1], cells[3], cells[4]] == ["S02", "0006-01", "4", "S00;S01;S03;S04"]
-    size = records.Degrees.read(cells[2]) else panic("that's a size")
-    expect 1.9 <= size <= 2.1
-
-    var expected = one_jump()
-    expected[2].record = records.Record {
-      readings: expected[2].record.readings.map(each => {
-        records.Reading {
-          ..each,
-          temperature: each.temperature + if each.month < 72 { size } else { 0 },
-        }
-      }),
-    }
-
-    expect saved("adjusted.csv") == temperatures_csv(expected)
+    expect saved("breaks.csv").starts_with(log_header)
+    expect_log(one_jump(), [("S02", "0006-01", "all", 2)])
+    expect saved_supporters() == ["S00;S01;S03;S04"]
   })
 }
 
@@ -128,8 +114,8 @@ test "the log explains every cell of a messy file" (seed: u8, starts: [Middle; 3
       later = log.filter(entry => entry.station == row.station and entry.month > row.month)
       correction = later.sum(entry => entry.size)
       var expected = copy row.cells
-      if row.reading is some(degrees) and correction != 0 {
-        expected[file.temperature_column] = (degrees + correction).text()
+      if row.reading is some(reading) and correction != 0 {
+        expected[file.temperature_column] = (reading + correction).text()
       }
 
       expect written[i + 1] == expected
@@ -151,7 +137,7 @@ test "a station that's too far away or too unlike is no supporter" with scenario
   )
   with_network(stations, () => {
     expect run_command("{command} {options}").exit_code == 0
-    expect saved_log().map(entry => entry.steps.keys().join(";")) == [supporters.join(";")]
+    expect saved_supporters() == [supporters.join(";")]
   })
 }
 
@@ -348,22 +334,31 @@ test "a station with too few neighbors is named, and left alone" with scenarios 
   })
 }
 
-// The log has a rise of about this size for each of these stations, with these supporters.
-fn expect_rises(ids: [Text], month: Str, size: Degrees, supporters: Str) {
+// A line that's expected in the log: a station's id, a month, a season and a size.
+type Line = (Str, Str, Str, Degrees)
+
+// The log has just these lines, to within a tenth of a degree, and it explains the adjusted
+// records.
+fn expect_log(stations: [Station], lines: [Line]) {
   log = saved_log()
-  expect log.map(entry => entry.station) == ids
-  for entry in log {
-    expect records.month_text(entry.month) == month and (entry.size - size).abs() <= 0.15
-    expect entry.steps.keys().join(";") == supporters
+  expect log.size == lines.size
+  for i, (id, month, season, size) in lines {
+    expect log[i].station == id and records.month_text(log[i].month) == month
+    expect log[i].season == season and (log[i].size - size).abs() <= 0.1
   }
+
+  expect_adjusted(stations, log)
 }
+
+// The ids of each line's supporters, joined by semicolons.
+fn saved_supporters() -> List<Text> { saved_log().map(entry => entry.steps.keys().join(";")) }
 
 test "a mistyped reading doesn't hide its station's jump, and is adjusted too" with scenarios {
   stations = samples.misplaced_point()
   with_network(stations, () => {
     expect run_command(command) == CommandResult { stdout: "Found 1 break at 1 of 5 stations.\n" }
-    expect_rises(["Brook"], "1907-07", 1.5, "Ashby;Colne;Denby;Eaton")
-    expect_adjusted(stations, saved_log())
+    expect_log(stations, [("Brook", "1907-07", "all", 1.5)])
+    expect saved_supporters() == ["Ashby;Colne;Denby;Eaton"]
   })
 }
 
@@ -371,8 +366,8 @@ test "two zeros in a row don't cost a station its place as a neighbor" with scen
   stations = samples.two_zeros()
   with_network(stations, () => {
     expect run_command(command) == CommandResult { stdout: "Found 1 break at 1 of 4 stations.\n" }
-    expect_rises(["Brook"], "1907-07", 1.5, "Ashby;Colne;Denby")
-    expect_adjusted(stations, saved_log())
+    expect_log(stations, [("Brook", "1907-07", "all", 1.5)])
+    expect saved_supporters() == ["Ashby;Colne;Denby"]
   })
 }
 
@@ -435,14 +430,19 @@ test "a jump in a copied record is removed under each of its ids" with scenarios
       stderr: "{copies_warning}Brook, Brook2, Brook3\n",
     }
 
-    expect_rises(["Brook", "Brook2", "Brook3"], "1905-01", 2, "Ashby;Colne;Denby")
-    expect_adjusted(stations, saved_log())
+    expect_log(stations, [
+      ("Brook", "1905-01", "all", 2),
+      ("Brook2", "1905-01", "all", 2),
+      ("Brook3", "1905-01", "all", 2),
+    ])
+    expect saved_supporters() == ["Ashby;Colne;Denby"; 3]
   })
 }
 
 test "a record that's equal to another in nine months of ten is no second supporter"
     with scenarios {
-  with_network(samples.near_copy(12), () => {
+  stations = samples.near_copy(12)
+  with_network(stations, () => {
     result = run_command("{command}-of-three")
     expect result.exit_code == 0 and result.stdout == "Found 0 breaks at 0 of 4 stations.\n"
     expect result.stderr.starts_with("{copies_warning}Colne, Colne2\n")
@@ -451,14 +451,17 @@ test "a record that's equal to another in nine months of ten is no second suppor
       stderr: "{copies_warning}Colne, Colne2\n",
     }
 
-    expect_rises(["Brook"], "1905-01", 2, "Ashby;Colne")
+    expect_log(stations, [("Brook", "1905-01", "all", 2)])
+    expect saved_supporters() == ["Ashby;Colne"]
   })
 }
 
 test "a record that differs in one more month counts separately" with scenarios {
-  with_network(samples.near_copy(13), () => {
+  stations = samples.near_copy(13)
+  with_network(stations, () => {
     expect run_command(command) == CommandResult { stdout: "Found 1 break at 1 of 4 stations.\n" }
-    expect_rises(["Brook"], "1905-01", 2, "Ashby;Colne;Colne2")
+    expect_log(stations, [("Brook", "1905-01", "all", 2)])
+    expect saved_supporters() == ["Ashby;Colne;Colne2"]
   })
 }
 
@@ -678,23 +681,11 @@ fn printed(summary: Str, sized_by_season: Int) -> CommandResult {
   CommandResult { stdout: "Found {summary} stations.\nSized by season: {sized_by_season}.\n" }
 }
 
-// The log has just these lines, all of them Brook's, and it explains the adjusted records.
-fn expect_lines(stations: [Station], lines: [(Str, Str, Degrees)]) {
-  log = saved_log()
-  expect log.size == lines.size
-  for i, (month, season, size) in lines {
-    expect log[i].station == "Brook" and records.month_text(log[i].month) == month
-    expect log[i].season == season and (log[i].size - size).abs() <= 0.1
-  }
-
-  expect_adjusted(stations, log)
-}
-
 test "a jump with only fifteen readings after it has one size" with scenarios {
   stations = samples.late_uneven_jump()
   with_network(stations, () => {
     expect run_command(seasonal) == printed("1 break at 1 of 5", 0)
-    expect_lines(stations, [("1918-10", "all", 2)])
+    expect_log(stations, [("Brook", "1918-10", "all", 2)])
   })
 }
 
@@ -713,7 +704,7 @@ test "a jump that cancels over the year is found only with --seasonal" with scen
     expect run_command("{command}-plain")
       == CommandResult { stdout: "Found 0 breaks at 0 of 5 stations.\n" }
     expect run_command(seasonal) == printed("1 break at 1 of 5", 1)
-    expect_lines(stations, [("1910-01", "DJF", -1.5), ("1910-01", "JJA", 1.6)])
+    expect_log(stations, [("Brook", "1910-01", "DJF", -1.5), ("Brook", "1910-01", "JJA", 1.6)])
   })
 }
 
@@ -721,7 +712,7 @@ test "a large jump by season doesn't leave a tropical station unchecked" with sc
   stations = samples.tropical_seasonal_jump()
   with_network(stations, () => {
     expect run_command(seasonal) == printed("1 break at 1 of 6", 1)
-    expect_lines(stations, [("1915-06", "DJF", -2), ("1915-06", "JJA", 2)])
+    expect_log(stations, [("Brook", "1915-06", "DJF", -2), ("Brook", "1915-06", "JJA", 2)])
   })
 }
 
@@ -771,7 +762,7 @@ test "a step in summer that every station shares stays in the records" with scen
 
   with_network(stations, () => {
     expect run_command(seasonal) == printed("0 breaks at 0 of 5", 0)
-    expect_lines(stations, [])
+    expect_log(stations, [])
   })
 }
 
@@ -781,7 +772,7 @@ test "a known change dates a jump in summer, and earlier summers move by both br
   with_network(stations, () => {
     write_file("changes.csv", "station,month,description\nBrook,1916-03,new screen\n")
     expect run_command("{seasonal} --changes changes.csv") == printed("2 breaks at 1 of 5", 1)
-    expect_lines(stations, [("1908-01", "all", 1), ("1916-03", "JJA", 1.5)])
+    expect_log(stations, [("Brook", "1908-01", "all", 1), ("Brook", "1916-03", "JJA", 1.5)])
     expect saved("breaks.csv").ends_with(",1916-03 new screen\n")
   })
 }
@@ -794,8 +785,8 @@ test "a season needs its own supporters, and a copy isn't another" with scenario
       == CommandResult { ..printed("0 breaks at 0 of 5", 0), stderr }
     expect run_command("{seasonal} --min-support 2")
       == CommandResult { ..printed("1 break at 1 of 5", 1), stderr }
-    expect_lines(stations, [("1910-06", "JJA", 1.5)])
-    expect saved_log()[0].steps.keys() == ["Ashby", "Colne"]
+    expect_log(stations, [("Brook", "1910-06", "JJA", 1.5)])
+    expect saved_supporters() == ["Ashby;Colne"]
   })
 }
 
@@ -803,36 +794,36 @@ test "a wild reading, one odd summer and noisy winters aren't breaks" with scena
   stations = samples.odd_but_sound()
   with_network(stations, () => {
     expect run_command(seasonal) == printed("0 breaks at 0 of 5", 0)
-    expect_lines(stations, [])
+    expect_log(stations, [])
   })
 }
 
-// With --seasonal or without, the log has just these jumps, and it explains the adjusted records.
-fn expect_jumps(stations: [Station], jumps: [Jump]) {
+// Runs the command with --seasonal and without, and expects no warning and these lines.
+fn expect_either_way(stations: [Station], lines: [Line]) {
   options = each(command, seasonal)
   with_network(stations, () => {
     outcome = run_command(options)
     expect outcome.exit_code == 0 and outcome.stderr == ""
-    log = saved_log()
-    expect log.map(entry => "{entry.station} {records.month_text(entry.month)} {entry.season}")
-      == jumps.map(each => "{stations[each.station].id} {records.month_text(each.month)} all")
-    for i, each in jumps { expect (F64(log[i].size) - each.size()).abs() <= 0.1 }
-    expect_adjusted(stations, log)
+    expect_log(stations, lines)
   })
 }
 
 test "a closed station isn't blamed for what its neighbors did meanwhile" with scenarios {
-  jumps = [
+  stations = with_jumps(samples.closed_ten_years(), [
     jump(brook, month_of("1917-01"), 1.0),
     jump(colne, month_of("1920-01"), 1.0),
     jump(denby, month_of("1923-01"), 1.0),
-  ]
-  expect_jumps(with_jumps(samples.closed_ten_years(), jumps), jumps)
+  ])
+  expect_either_way(stations, [
+    ("Brook", "1917-01", "all", 1),
+    ("Colne", "1920-01", "all", 1),
+    ("Denby", "1923-01", "all", 1),
+  ])
 }
 
 test "a station that reopens warmer is adjusted" with scenarios {
-  jumps = [jump(ashby, month_of("1925-01"), 1.5)]
-  expect_jumps(with_jumps(samples.closed_ten_years(), jumps), jumps)
+  stations = with_jumps(samples.closed_ten_years(), [jump(ashby, month_of("1925-01"), 1.5)])
+  expect_either_way(stations, [("Ashby", "1925-01", "all", 1.5)])
 }
 
 test "a jump is found when a summer station opens all year, or the reverse" with scenarios {
@@ -841,13 +832,18 @@ test "a jump is found when a summer station opens all year, or the reverse" with
   start = month_of(change)
   var stations = samples.summer_station()
   keep_months(
-    edit stations[1],
+    edit stations[brook],
     month => first <= month % 12 + 1 <= last or (month >= start) == opens,
   )
 
   // A new schedule alone is no break.
-  jumps: List<Jump> = if each(true, false) { [jump(brook, start, 2.0)] } else { [] }
-  expect_jumps(with_jumps(stations, jumps), jumps)
+  if each(true, false) {
+    expect_either_way(with_jumps(stations, [jump(brook, start, 2.0)]), [
+      ("Brook", change, "all", 2),
+    ])
+  } else {
+    expect_either_way(stations, [])
+  }
 }
 
 test "in ten years, a jump is found beside a larger one" with scenarios {
@@ -856,9 +852,9 @@ test "in ten years, a jump is found beside a larger one" with scenarios {
     jump(brook, month_of("1903-01"), first - 2.0),
     jump(brook, month_of("1905-01"), second + 0.5),
   ])
-  expect_jumps(stations, [
-    jump(brook, month_of("1903-01"), first),
-    jump(brook, month_of("1905-01"), second),
+  expect_either_way(stations, [
+    ("Brook", "1903-01", "all", degrees(first)),
+    ("Brook", "1905-01", "all", degrees(second)),
   ])
 }
 
@@ -1097,7 +1093,7 @@ test "monthly reruns replace the results, unless they're refused or fail" with s
     write_file("sound.csv", temperatures_csv(sound))
     write_file("typo.csv", "station,month,temperature\nAshby,1900-01,3.1\nAshby,1900-13,4.0\n")
     expect run_command(replacing) == CommandResult { stdout: found_at_brook }
-    expect_lines(stations, [("1905-01", "all", 1.5)])
+    expect_log(stations, [("Brook", "1905-01", "all", 1.5)])
 
     first = both_names.map(saved)
     unasked = run_command(command.replace("temperatures.csv", "sound.csv"))
@@ -1106,7 +1102,7 @@ test "monthly reruns replace the results, unless they're refused or fail" with s
 
     expect run_command("{replacing} --seasonal") == printed("1 break at 1 of 5", 0)
     expect saved("breaks.csv").starts_with("station,month,season,")
-    expect_lines(stations, [("1905-01", "all", 1.5)])
+    expect_log(stations, [("Brook", "1905-01", "all", 1.5)])
 
     second = both_names.map(saved)
     mistyped = run_command(replacing.replace("temperatures.csv", "typo.csv"))
@@ -1123,7 +1119,7 @@ test "a log without its records is replaced by both" with scenarios {
   with_network(samples.monthly_rerun(), () => {
     write_file("out/breaks.csv", log_header)
     expect run_command(replacing) == CommandResult { stdout: found_at_brook }
-    expect_lines(samples.monthly_rerun(), [("1905-01", "all", 1.5)])
+    expect_log(samples.monthly_rerun(), [("Brook", "1905-01", "all", 1.5)])
   })
 }
 
