@@ -1,4 +1,4 @@
-import ./synthetic { network }
+import ./helpers/synthetic { network }
 
 fn rise(month: Month) -> Step {
   Step { month, earliest: month, latest: month, has_gap: false, directions: [1; 4], score: 20.0 }

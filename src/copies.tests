@@ -1,4 +1,4 @@
-import ./synthetic { keep_months, mistype, network }
+import ./helpers/synthetic { keep_months, mistype, network }
 
 // Stations at one place, which all have the same record.
 fn identical_stations(count: Size, months: Size) -> List<Station> {

@@ -1,8 +1,8 @@
 import arrays
 import random
-import ./plain
+import ./helpers/plain
 import ./records { KnownChange, Month }
-import ./synthetic {
+import ./helpers/synthetic {
   Jump, jump, keep_months, mistype, moved, network, offset, seasonal_jump, seasonal_step, separate,
   step_at,
 }

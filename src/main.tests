@@ -6,11 +6,11 @@ import sim
 import server/scenarios {
   CommandResult, check_all_or_nothing, check_concurrent, read_file, run_command, write_file,
 }
-import ./messy
-import ./plain
+import ./helpers/messy
+import ./helpers/plain
 import ./records { Degrees, Month, Station }
-import ./samples { ashby, brook, colne, denby, month_of }
-import ./synthetic {
+import ./helpers/samples { ashby, brook, colne, denby, month_of }
+import ./helpers/synthetic {
   degrees, jump, keep_months, mistype, moved, network, offset, patchy, seasonal_jump, seasonal_step,
   separate, steady, step_at, with_jumps,
 }

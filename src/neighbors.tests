@@ -1,7 +1,9 @@
 import sim
-import ./plain
+import ./helpers/plain
 import ./records { Place }
-import ./synthetic { jump, keep_months, mistype, moved, network, patchy, separate, steady, step_at }
+import ./helpers/synthetic {
+  jump, keep_months, mistype, moved, network, patchy, separate, steady, step_at,
+}
 
 const criteria = Criteria { radius: 500.0, min_correlation: 0.5, wanted: 20 }
 

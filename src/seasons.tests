@@ -1,5 +1,5 @@
 import random
-import ./synthetic { difference, seasonal_step, step_at }
+import ./helpers/synthetic { difference, seasonal_step, step_at }
 
 test "each season gets its own months, without their strays" {
   points = difference(1, 240, 0.3, month => if month == 100 { 20.0 } else { 0.0 })

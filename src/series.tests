@@ -1,5 +1,5 @@
 import random
-import ./synthetic { degrees, difference, step_at }
+import ./helpers/synthetic { degrees, difference, step_at }
 
 test "the seasonal cycle is removed" {
   series = Series(difference(1, 100, 0.0, _ => 3.0))

@@ -1,4 +1,4 @@
-import ./synthetic { keep_months, mistype, network, patchy, separate, steady, step_at }
+import ./helpers/synthetic { keep_months, mistype, network, patchy, separate, steady, step_at }
 
 fn wild_at(own: Size, stations: [Station]) -> List<Int> {
   anomalies = tame_anomalies(own, stations, separate(stations), 500.0)

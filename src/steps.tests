@@ -1,6 +1,6 @@
 import ./differences { Point }
 import ./records { Temperature }
-import ./synthetic { difference, seasonal_step, step_at }
+import ./helpers/synthetic { difference, seasonal_step, step_at }
 
 fn Step.is_rise(self) -> Bool {
   expect @directions == [1; 4] or @directions == [-1; 4]

@@ -1,6 +1,6 @@
 import ./differences { Point }
 import ./seasons
-import ./synthetic { difference, network, seasonal_step, step_at }
+import ./helpers/synthetic { difference, network, seasonal_step, step_at }
 
 fn at(month: Month) -> Suspect { Suspect { month, first: month, last: month, score: 50.0 } }
 

@@ -1,6 +1,6 @@
 // Made-up networks that are written out reading by reading. Each record begins in 1900, and has a
 // year on each line.
-import ./records { Latitude, Longitude, Month, Place, Reading, Record, Station }
+import ../records { Latitude, Longitude, Month, Place, Reading, Record, Station }
 import ./synthetic { keep_months }
 
 // The positions of the first stations in each sample.

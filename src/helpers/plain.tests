@@ -1,6 +1,6 @@
 // Slow and obvious versions of the program's measures, for tests to check it against. They share no
 // code with it, so that one slip can't change both.
-import ./records { Month, Place, Station }
+import ../records { Month, Place, Station }
 
 fn unit_vector(place: Place) -> [F64; 3] {
   north = place.latitude.to_radians()

@@ -1,8 +1,8 @@
 // Made-up data whose true breaks are known.
 import math { tau }
 import random
-import ./differences { Point }
-import ./records { Degrees, Month, Place, Reading, Record, Station }
+import ../differences { Point }
+import ../records { Degrees, Month, Place, Reading, Record, Station }
 
 pub fn degrees(value: F64) -> Degrees {
   Degrees.from_float(value, :half_even) else panic("a test's temperatures are small")

@@ -1,6 +1,6 @@
 // A file of temperatures as a data desk might send it, with all that the format allows.
 import random
-import ./records { Degrees, Month, Station }
+import ../records { Degrees, Month, Station }
 
 // `reading` is what the row's temperature should be read as.
 pub data Row { station: Text, month: Month, reading: Degrees?, cells: List<Text> }
