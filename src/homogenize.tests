@@ -1,42 +1,23 @@
 import arrays
 import random
+import ./helpers/networks {
+  CalendarMonth, Early, Hundredths, Position, Sign, Slot, document, summer_only, warmer_summers,
+}
 import ./helpers/plain
-import ./records { KnownChange, Month }
+import ./helpers/searches {
+  all_pairs, expect_breaks, outline, search, seasonal_search, sizes_of, strangers, whole,
+}
 import ./helpers/synthetic {
-  Jump, jump, keep_months, mistype, moved, network, offset, seasonal_jump, seasonal_step, separate,
+  jump, keep_months, mistype, moved, network, offset, seasonal_jump, seasonal_step, separate,
   step_at,
 }
-
-// Makes every station a neighbor of every other.
-fn all_pairs(count: Size) -> List<List<Size>> {
-  everyone: List<Size> = List.filled_by(count, station => station)
-  everyone.map(own => everyone.filter(other => other != own))
-}
-
-fn search(stations: [Station], min_support: MinSupport = 3) -> List<Break> {
-  find_breaks(stations, separate(stations), all_pairs(stations.size), min_support)
-    .flat_map(history => history)
-}
-
-fn Break.whole(self) -> breaks.Part {
-  expect not @is_seasonal()
-  @parts[0]
-}
-
-// The breaks are these and no others, to within a month and 0.15 degrees.
-fn expect_breaks(found: [Break], jumps: [Jump]) {
-  expect found.map(each => Int(each.station)) == jumps.map(each => each.station)
-  for i, expected in jumps {
-    expect (found[i].month - expected.month).abs() <= 1
-    expect (F64(found[i].whole().size) - expected.size()).abs() <= 0.15
-  }
-}
+import ./records { Month }
 
 test "a jump is blamed on its own station, and on no other" {
   jumps = [jump(each(0, 2, 4), 200, each(-1.0, 1.5))]
   found = search(moved(each(0..3), 5, jumps))
   expect_breaks(found, jumps)
-  expect found[0].whole().supporters.size == 4
+  expect whole(found[0]).supporters.size == 4
 }
 
 test "wherever a jump is, its station takes all of it and no neighbor takes any" (
@@ -53,7 +34,7 @@ test "wherever a jump is, its station takes all of it and no neighbor takes any"
   // Noise alone makes a small break now and then, so this adds up those near the jump.
   for station in 0..stations.size {
     near = found.filter(each => each.station == station and (each.month - month).abs() < 12)
-    expect (F64(near.sum(each => each.whole().size)) - if station == at { size } else { 0.0 }).abs()
+    expect (F64(near.sum(each => whole(each).size)) - if station == at { size } else { 0.0 }).abs()
       <= 0.3
   }
 }
@@ -106,11 +87,9 @@ test "a rollout stays in the records, unless it's slow enough to tell the statio
   (years, extra_noise, expected_left) =
     each((1, 0.0, 0.5), (3, 0.3, 0.5), (10, 0.0, 0.0), (10, 0.2, 0.0))
   found = search(rollout(each(0, 1), years, extra_noise))
-  left = 0.5 + F64(found.sum(each => each.whole().size)) / 20.0
+  left = 0.5 + F64(found.sum(each => whole(each).size)) / 20.0
   expect (left - expected_left).abs() <= 0.05
 }
-
-type Hundredths = Int where -300 <= it <= 300
 
 // The records start at different times and lack different months, and one has a faint break.
 fn uneven(seed: Int, shared: [(u8, Hundredths)]) -> List<Station> {
@@ -144,7 +123,7 @@ test "a small jump in the first or last months doesn't take a large one beside i
   (large, small) = each((345, 353), (15, 7))
   [found] =
     search(moved(1, 5, [jump(0, large, 4.0), jump(0, small, 1.0)])) else panic("there's one break")
-  expect found.station == 0 and found.month == large and 3.7 <= found.whole().size <= 4.3
+  expect found.station == 0 and found.month == large and 3.7 <= whole(found).size <= 4.3
 }
 
 test "a jump that's left alone for want of support doesn't spoil the break after it" {
@@ -179,7 +158,7 @@ test "a chain of jumps, each within a year of the last, is one break" {
   jumps = List.filled_by(count, i => jump(0, 150 + gap * i, 1.5))
   [found] = search(moved(each(0..seeds), 6, jumps)) else panic("they make one break")
   expect found.station == 0 and 150 <= found.month <= 150 + gap * (count - 1)
-  expect (F64(found.whole().size) - 1.5 * F64(count)).abs() <= 0.15
+  expect (F64(whole(found).size) - 1.5 * F64(count)).abs() <= 0.15
 }
 
 test "when the middle of a chain passes for a drift, the breaks at its ends share all of it" {
@@ -200,8 +179,7 @@ test "a steady drift stays, but one that starts and stops is taken for a break a
     if at == 0 { 2.0 * F64((month - start).clamp(0, months)) / F64(months) } else { 0.0 }
   }))
 
-  expect found.size == expected
-    and found.all(each => each.station == 0 and each.whole().size >= 0.8)
+  expect found.size == expected and found.all(each => each.station == 0 and whole(each).size >= 0.8)
 }
 
 // Station 0 jumps in month 180, and the last two of these stations hold one record.
@@ -211,17 +189,11 @@ fn with_copy(count: Size) -> List<Station> {
   stations
 }
 
-// Makes every station a neighbor of all but its copies.
-fn strangers(groups: [Size]) -> List<List<Size>> {
-  neighbors = all_pairs(groups.size)
-  List.filled_by(groups.size, own => neighbors[own].filter(other => groups[other] != groups[own]))
-}
-
 // The supporters of each break at station 0.
 fn supporters(stations: [Station]) -> List<List<Size>> {
   groups = copies.find_groups(stations, 500.0)
   find_breaks(stations, groups, strangers(groups), 3)[0]
-    .map(found => found.whole().supporters.keys())
+    .map(found => whole(found).supporters.keys())
 }
 
 test "the copy with the most readings around a break speaks for its group" {
@@ -258,10 +230,6 @@ test "a neighbor's slip as large as a jump, two months after it, doesn't hide it
   var stations = moved(106, 4, [jump(0, 28, 3.0)], months: 131)
   mistype(edit stations[1], 30, 3)
   expect search(stations).map(found => (Int(found.station), Int(found.month))) == [(0, 28)]
-}
-
-fn document(edit station: Station, month: Month) {
-  station.changes.push(KnownChange { month, description: "new sensor" })
 }
 
 test "a known change without a step, or with one that all share, adjusts nothing" {
@@ -321,7 +289,7 @@ test "a neighbor with a known change of its own can't agree, but still counts in
   // Three of the five neighbors can agree, and with the station itself that's only half.
   var stations = moved(1, 6, [jump(0, 180, 2.0)])
   document(edit stations[5], each(175, 180, 185))
-  expect search(stations).map(found => found.whole().supporters.keys()) == [[1, 2, 3, 4]]
+  expect search(stations).map(found => whole(found).supporters.keys()) == [[1, 2, 3, 4]]
   document(edit stations[4], 180)
   expect search(stations).is_empty()
 }
@@ -332,7 +300,7 @@ test "a neighbor that lacks one side of a break doesn't count in the majority" {
   document(edit stations[4], 180)
   document(edit stations[5], 180)
   keep_months(edit stations[5], month => month >= first)
-  expect search(stations).map(found => found.whole().supporters.keys())
+  expect search(stations).map(found => whole(found).supporters.keys())
     == if is_asked { [] } else { [[1, 2, 3]] }
 }
 
@@ -349,9 +317,6 @@ test "a faint break is found more often at a known change, and gets its date" {
 
   expect dated > unaided and dated >= 15
 }
-
-type Position = Int where 0 <= it < 5
-type Early = Int where 0 <= it < 150
 
 type Mishap =
   | jump(Position, Early, [Hundredths; 4])
@@ -397,13 +362,10 @@ test "whatever befalls the stations, breaks are in order and have readings on bo
 
     // A neighbor that's adjusted at the same time is no witness.
     for other in found {
-      if other.month == each.month { expect not each.whole().supporters.has(other.station) }
+      if other.month == each.month { expect not whole(each).supporters.has(other.station) }
     }
   }
 }
-
-// Jumps are three years apart or in the same month, where they can cost each other their support.
-type Slot = Int where 1 <= it <= 5
 
 test "a supporter's step is the pair's jump in that month, whatever other jumps went unadjusted" (
   seed: u8,
@@ -419,9 +381,9 @@ test "a supporter's step is the pair's jump in that month, whatever other jumps 
   document(edit stations[4], 36 * excused)
 
   // Noise alone makes a small break now and then, and can move a date a little.
-  for found in search(stations).filter(each => each.whole().size.abs() > 0.5) {
+  for found in search(stations).filter(each => whole(each).size.abs() > 0.5) {
     month = 36 * ((found.month + 18) / 36)
-    for neighbor, step in found.whole().supporters {
+    for neighbor, step in whole(found).supporters {
       expected =
         (sizes.get((found.station, month)) else 0.0) - (sizes.get((neighbor, month)) else 0.0)
       expect (F64(step) - expected).abs() <= 0.5
@@ -452,13 +414,13 @@ test "however short the record, a clear jump is found beside a larger one" (
   stations = moved(seed, 5, jumps, months: levels[0] + levels[1] + levels[2])
 
   // Noise alone makes a small break now and then, and can move a date a little.
-  found = search(stations).filter(each => each.whole().size.abs() > 0.5)
+  found = search(stations).filter(each => whole(each).size.abs() > 0.5)
   expect found.size == 2
   for expected in jumps {
     expect found.any(each => {
       each.station == expected.station
         and (each.month - expected.month).abs() <= 4
-        and (F64(each.whole().size) - expected.size()).abs() <= 0.4
+        and (F64(whole(each).size) - expected.size()).abs() <= 0.4
     })
   }
 }
@@ -468,8 +430,6 @@ test "a faint step in some pairs doesn't pull a large jump off its date" {
   stations = moved(1, 5, jumps, months: 69)
   expect search(stations).map(found => Int(found.month)) == [25, 43]
 }
-
-type CalendarMonth = Int where 0 <= it < 12
 
 // A station that's closed for longer has too few month-to-month changes to be anyone's neighbor.
 type Winter = Int where 0 <= it <= 9
@@ -498,7 +458,7 @@ test "whenever its other neighbors were closed, one that stayed open dates a jum
   if known is some(month) { document(edit stations[0], 105 + month) }
 
   // Noise alone makes a small break now and then. Two missing months are too few to be a gap.
-  large = search(stations, min_support: 2).filter(found => found.whole().size.abs() > 1)
+  large = search(stations, min_support: 2).filter(found => whole(found).size.abs() > 1)
   expect large.all(found => found.station == 0 and (found.month - start).abs() <= 2)
 
   // Across a gap of most of a record, a step can't be told from a drift.
@@ -535,12 +495,12 @@ test "whatever its neighbors do while a station is closed, each jump goes to its
   }
 
   // Noise alone makes a small break now and then, and can move a date a little.
-  large = search(stations, min(count - 1, 3)).filter(found => found.whole().size.abs() > 0.5)
+  large = search(stations, min(count - 1, 3)).filter(found => whole(found).size.abs() > 0.5)
   for found in large {
     expect found.station != 0
     own = jumps[found.station - 1]
     expect own.month - meanwhile[found.station - 1].shut - 4 <= found.month <= own.month + 4
-    expect (F64(found.whole().size) - own.size()).abs() <= 0.4
+    expect (F64(whole(found).size) - own.size()).abs() <= 0.4
   }
 
   // One noisy reading can put a pair's step of a degree after the gap, and so cost it a supporter.
@@ -549,7 +509,7 @@ test "whatever its neighbors do while a station is closed, each jump goes to its
   }
 }
 
-test "nor is a closed station blamed for jumps that have too few supporters to be adjusted" {
+test "a closed station isn't blamed for jumps that have too few supporters to be adjusted" {
   // Each of the four that jump is a neighbor of the closed one, and of two of the others.
   var stations = moved(each(0..3), 5, List.filled_by(4, i => jump(i + 1, 120 + 30 * i, 1.0)))
   keep_months(edit stations[0], month => not (100 <= month < 230))
@@ -576,7 +536,7 @@ test "a neighbor whose own suspect is dismissed is asked again" {
   suspected[5].push(suspect_at(182))
   histories = settle(stations, separate(stations), all_pairs(6), edit suspected, 3)
   expect suspected[5].is_empty()
-  expect histories.flat_map(history => history).map(found => found.whole().supporters.keys())
+  expect histories.flat_map(history => history).map(found => whole(found).supporters.keys())
     == [[1, 2, 3, 4, 5]]
 }
 
@@ -630,29 +590,10 @@ test "hearing only the stations near a dismissal is the same as hearing them all
   expect settle(stations, separate(stations), neighbors, edit suspected, 2) == expected
 }
 
-fn seasonal_search(stations: [Station], min_support: MinSupport = 3) -> List<Break> {
-  groups = copies.find_groups(stations, 500.0)
-  find_breaks(stations, groups, strangers(groups), min_support, by_season: true)
-    .flat_map(history => history)
-}
-
-// Each part's season, and its size to the nearest half degree.
-fn Break.sizes(self) -> Text {
-  @parts
-    .map(part => "{part.season?.name else "all"} {(2.0 * F64(part.size)).round() / 2.0}")
-    .join(", ")
-}
-
-fn outline(found: [Break]) -> List<Text> {
-  found.map(each => "{each.station} in {each.month}: {each.sizes()}")
-}
-
-const warmer_summers = [1.0, 1.0, 2.5, 1.0]
-
 test "a jump that differs by season gets a size for each" {
   stations = moved(each(0..3), 5, [seasonal_jump(2, 180, warmer_summers)])
   expect outline(seasonal_search(stations)) == ["2 in 180: djf 1, mam 1, jja 2.5, son 1"]
-  expect search(stations).map(found => found.sizes()) == ["all 1.5"]
+  expect search(stations).map(found => sizes_of(found)) == ["all 1.5"]
 }
 
 test "a jump that's the same all year gets the break that it would without seasons" {
@@ -669,14 +610,14 @@ test "a jump has one size if too few neighbors have a say on a season that it wo
     keep_months(edit stations[late], month => month >= first_summer or not is_summer(month))
   }
 
-  expect seasonal_search(stations).map(found => found.sizes()) == [expected]
+  expect seasonal_search(stations).map(found => sizes_of(found)) == [expected]
 }
 
 test "a season needs no say if the station has no earlier readings in it" {
   var stations = moved(1, 5, [seasonal_jump(0, 180, [2.0, 1.0, 1.0, 1.0])])
   (kept, expected) = each((-1, "djf 2, mam 1, son 1"), (6, "all 1.5"))
   keep_months(edit stations[0], month => month >= 180 or month == kept or not is_summer(month))
-  expect seasonal_search(stations).map(found => found.sizes()) == [expected]
+  expect seasonal_search(stations).map(found => sizes_of(found)) == [expected]
 }
 
 test "the neighbors that have a say needn't be the same in each season" {
@@ -699,8 +640,6 @@ test "copies have one voice in each season, and one that's excused has none" {
   expect found.parts.map(part => part.supporters.keys())
     == [[2, 3, 4, 5], [2, 3, 4, 5], [2, 3, 4, 6], [2, 3, 4, 5]]
 }
-
-const summer_only = [0.0, 0.0, 1.5, 0.0]
 
 test "a jump in summer is dated by the latest known change that fits, or else in June" {
   // The last old summer ends with month 175, and the first new one begins with month 185.
@@ -792,8 +731,6 @@ test "no shared steps alter any break by season" (seed: u8, shared: [(u8, [Hundr
 
   expect seasonal_search(stepped) == seasonal_search(level)
 }
-
-type Sign = Int where -1 <= it <= 1
 
 test "whichever seasons jump, just that station's move, and a slip doesn't hide it" (
   seed: u8,

@@ -6,46 +6,26 @@ import sim
 import server/scenarios {
   CommandResult, check_all_or_nothing, check_concurrent, read_file, run_command, write_file,
 }
+import ./helpers/earlier { both_names, has_earlier_results, with_earlier_results, write_earlier }
 import ./helpers/messy
+import ./helpers/networks { Middle, drawn_criteria, one_jump, patchy_with_jumps }
 import ./helpers/plain
-import ./records { Degrees, Month, Station }
+import ./helpers/runs {
+  Logged, command, command_with, copies_warning, expect_adjusted, expect_either_way, expect_log,
+  log_header, one_reading, one_station, printed, replacing, saved, saved_log, saved_supporters,
+  seasonal, temperatures_csv, with_network,
+}
 import ./helpers/samples { ashby, brook, colne, denby, month_of }
 import ./helpers/synthetic {
-  degrees, jump, keep_months, mistype, moved, network, offset, patchy, seasonal_jump, seasonal_step,
-  separate, steady, step_at, with_jumps,
+  degrees, jump, keep_months, mistype, moved, network, seasonal_jump, seasonal_step, separate,
+  steady, step_at, with_jumps,
 }
+import ./records { Station }
 
-const command = "--stations stations.csv --temperatures temperatures.csv --out out"
-const one_station = "station,latitude,longitude\nA,50,0\n"
-
-fn with_files(stations: Str, temperatures: Str, scene: fn()) {
+// Runs `scene` on a machine that has these two files. Only this module can name main.
+pub fn with_files(stations: Str, temperatures: Str, scene: fn()) {
   files = [("stations.csv", stations.bytes), ("temperatures.csv", temperatures.bytes)]
   scenarios.run(main, autostart: false, files: files, scene)
-}
-
-fn temperatures_csv(stations: [Station]) -> Text {
-  var text = "station,month,temperature\n"
-  for station in stations {
-    for reading in station.record.readings {
-      text.add("{station.id},{records.month_text(reading.month)},{reading.temperature}\n")
-    }
-  }
-
-  text
-}
-
-fn with_network(stations: [Station], scene: fn()) {
-  rows = stations.map(each => "{each.id},{each.place.latitude},{each.place.longitude}\n")
-  with_files("station,latitude,longitude\n{rows.join("")}", temperatures_csv(stations), scene)
-}
-
-fn saved(name: Str) -> Text { read_file("out/{name}") else panic("{name} wasn't saved") }
-
-// Station S02 reads two degrees warmer from 0006-01 on, and lacks every tenth month.
-fn one_jump() -> List<Station> {
-  var stations = moved(1, 5, [jump(2, 72, 2.0)], months: 120)
-  keep_months(edit stations[2], month => month % 10 != 0)
-  stations
 }
 
 test "the station that jumped has its past adjusted by the size in the log" with scenarios {
@@ -56,38 +36,6 @@ test "the station that jumped has its past adjusted by the size in the log" with
     expect saved_supporters() == ["S00;S01;S03;S04"]
   })
 }
-
-// A row of the log. `steps` has what each supporter saw, by its id.
-type Logged {
-  station: Text,
-  month: Month,
-  season: Text = "all",
-  size: Degrees,
-  steps: Map<Text, Degrees>,
-}
-
-fn Logged.moves(self, month: Month) -> Bool {
-  seasons = ["DJF", "DJF", "MAM", "MAM", "MAM", "JJA", "JJA", "JJA", "SON", "SON", "SON", "DJF"]
-  month < @month and (@season == "all" or @season == seasons[month % 12])
-}
-
-fn degrees_in(cell: Str) -> Degrees { Degrees.read(cell) else panic("{cell} isn't in degrees") }
-
-fn saved_log() -> List<Logged> {
-  rows = csv.rows(saved("breaks.csv"), ',')
-  rows[1..].map(row => {
-    var cells = copy row
-    season = if rows[0][2] == "season" { cells.remove(2) } else { "all" }
-    var steps = Map<Text, Degrees>()
-    sizes = cells[5].split(';').list()
-    for i, id in cells[4].split(';').list() { steps[id] = degrees_in(sizes[i]) }
-    expect cells[3] == "{steps.size}" and sizes.size == steps.size
-    month = records.parse_month(cells[1]) else panic("that's a month")
-    Logged { station: cells[0], month, season, size: degrees_in(cells[2]), steps }
-  })
-}
-
-type Middle = Int where 18 <= it < 42
 
 test "the log explains every cell of a messy file" (seed: u8, starts: [Middle; 3]) with scenarios {
   // The second jump at S00 undoes its first, so its earliest readings may need no adjustment.
@@ -139,25 +87,6 @@ test "a station that's too far away or too unlike is no supporter" with scenario
     expect run_command("{command} {options}").exit_code == 0
     expect saved_supporters() == [supporters.join(";")]
   })
-}
-
-// A made-up network in which only some pairs are near and alike, and three stations jump.
-fn patchy_with_jumps(seed: Int, starts: [Middle; 3], shared: fn(Month) -> F64) -> List<Station> {
-  jumps = List.filled_by(3, at => jump(at, starts[at] + 24, [2.5, -1.5, -0.6][at]))
-  patchy(seed, 9, 108, (at, month) => offset(jumps, at, month) + shared(month))
-}
-
-fn drawn_criteria() -> Criteria {
-  Criteria {
-    radius: F64(200 + 50 * Sim.below(4)),
-    min_correlation: F64(5 + Sim.below(5)) / 10.0,
-    wanted: 3 + Sim.below(4),
-  }
-}
-
-fn command_with(criteria: Criteria, min_support: Int) -> Text {
-  "{command} --min-support {min_support} --neighbors {criteria.wanted} --radius {criteria.radius}"
-    + " --min-correlation {criteria.min_correlation}"
 }
 
 // A suspect within twelve readings of an end isn't logged, but measurements stop at it. So this
@@ -255,30 +184,14 @@ test "a step that every station shares stays in the records" with scenarios {
   })
 }
 
-// The saved records are these, with each reading moved by its station's later breaks in `log`.
-fn expect_adjusted(stations: [Station], log: [Logged]) {
-  var expected = copy stations
-  for edit station in expected {
-    own = log.filter(entry => entry.station == station.id)
-    station.record = records.Record {
-      readings: station.record.readings.map(each => {
-        correction = own.filter(entry => entry.moves(each.month)).sum(entry => entry.size)
-        records.Reading { ..each, temperature: each.temperature + correction }
-      }),
-    }
-  }
-
-  expect saved("adjusted.csv") == temperatures_csv(expected)
-}
-
-type Hundredths = Int where -800 <= it <= 800
+type SharedSize = Int where -800 <= it <= 800
 
 // A shared step makes stations look more alike, so it can change who their neighbors are. It
 // mustn't change anything else.
 test "whichever neighbors a shared step leads to, they find what they would without it" (
   seed: u8,
   starts: [Middle; 3],
-  shared: [(u8, Hundredths); 2],
+  shared: [(u8, SharedSize); 2],
 ) with scenarios {
   level = patchy_with_jumps(seed, starts, _ => 0.0)
   stepped = patchy_with_jumps(seed, starts, month => {
@@ -334,25 +247,6 @@ test "a station with too few neighbors is named, and left alone" with scenarios 
   })
 }
 
-// A line that's expected in the log: a station's id, a month, a season and a size.
-type Line = (Str, Str, Str, Degrees)
-
-// The log has just these lines, to within a tenth of a degree, and it explains the adjusted
-// records.
-fn expect_log(stations: [Station], lines: [Line]) {
-  log = saved_log()
-  expect log.size == lines.size
-  for i, (id, month, season, size) in lines {
-    expect log[i].station == id and records.month_text(log[i].month) == month
-    expect log[i].season == season and (log[i].size - size).abs() <= 0.1
-  }
-
-  expect_adjusted(stations, log)
-}
-
-// The ids of each line's supporters, joined by semicolons.
-fn saved_supporters() -> List<Text> { saved_log().map(entry => entry.steps.keys().join(";")) }
-
 test "a mistyped reading doesn't hide its station's jump, and is adjusted too" with scenarios {
   stations = samples.misplaced_point()
   with_network(stations, () => {
@@ -403,8 +297,6 @@ test "no slip in one reading hides a clear jump" (seed: u8, is_steady: Bool, err
     expect_adjusted(stations, saved_log())
   })
 }
-
-const copies_warning = "homogenize: copies that count as one neighbor: "
 
 test "one record under three ids doesn't outvote a station that didn't move" with scenarios {
   stations = samples.copies_and_one_other()
@@ -620,8 +512,6 @@ test "the order of the rows doesn't change the log" with scenarios {
   })
 }
 
-const one_reading = "station,month,temperature\nA,1950-01,1\n"
-
 test "nothing that exists is replaced" with scenarios {
   name = each("temperatures.csv", ".")
   with_files(one_station, one_reading, () => {
@@ -673,12 +563,6 @@ test "a missing file or a wrong option is reported" with scenarios {
 
     expect run_command("--help").stdout.contains("--stations FILE")
   })
-}
-
-const seasonal = "{command} --seasonal"
-
-fn printed(summary: Str, sized_by_season: Int) -> CommandResult {
-  CommandResult { stdout: "Found {summary} stations.\nSized by season: {sized_by_season}.\n" }
 }
 
 test "a jump with only fifteen readings after it has one size" with scenarios {
@@ -798,16 +682,6 @@ test "a wild reading, one odd summer and noisy winters aren't breaks" with scena
   })
 }
 
-// Runs the command with --seasonal and without, and expects no warning and these lines.
-fn expect_either_way(stations: [Station], lines: [Line]) {
-  options = each(command, seasonal)
-  with_network(stations, () => {
-    outcome = run_command(options)
-    expect outcome.exit_code == 0 and outcome.stderr == ""
-    expect_log(stations, lines)
-  })
-}
-
 test "a closed station isn't blamed for what its neighbors did meanwhile" with scenarios {
   stations = with_jumps(samples.closed_ten_years(), [
     jump(brook, month_of("1917-01"), 1.0),
@@ -856,25 +730,6 @@ test "in ten years, a jump is found beside a larger one" with scenarios {
     ("Brook", "1903-01", "all", degrees(first)),
     ("Brook", "1905-01", "all", degrees(second)),
   ])
-}
-
-const replacing = "{command} --replace"
-const both_names: List<Text> = ["adjusted.csv", "breaks.csv"]
-
-fn write_earlier(names: [Text]) {
-  for name in names { write_file("out/{name}", "earlier {name}") }
-}
-
-fn has_earlier_results() -> Bool {
-  both_names.all(name => read_file("out/{name}") == "earlier {name}")
-}
-
-// Runs `scene` with inputs that have nothing to find, and with earlier results in the folder out.
-fn with_earlier_results(scene: fn()) {
-  with_files(one_station, one_reading, () => {
-    write_earlier(both_names)
-    scene()
-  })
 }
 
 // The search would warn of station A, so this also shows that it didn't begin.
@@ -1084,7 +939,6 @@ test "the help describes --replace" with scenarios {
 }
 
 const found_at_brook = "Found 1 break at 1 of 5 stations.\n"
-const log_header = "station,month,size,support,neighbors,steps,known_change\n"
 
 test "monthly reruns replace the results, unless they're refused or fail" with scenarios {
   stations = samples.monthly_rerun()
