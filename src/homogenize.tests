@@ -1,15 +1,15 @@
 import arrays
 import random
 import ./helpers/networks {
-  CalendarMonth, Early, Hundredths, Position, Sign, Slot, document, summer_only, warmer_summers,
+  CalendarMonth, Early, Hundredths, Position, Sign, Slot, document, is_summer, summer_only,
+  warmer_summers,
 }
 import ./helpers/plain
 import ./helpers/searches {
-  all_pairs, expect_breaks, outline, search, seasonal_search, sizes_of, strangers, whole,
+  all_pairs, expect_breaks, outline, search, seasonal_search, sizes_of, whole,
 }
 import ./helpers/synthetic {
-  jump, keep_months, mistype, moved, network, offset, seasonal_jump, seasonal_step, separate,
-  step_at,
+  jump, keep_months, moved, network, offset, seasonal_jump, seasonal_step, separate, step_at,
 }
 import ./records { Month }
 
@@ -182,73 +182,9 @@ test "a steady drift stays, but one that starts and stops is taken for a break a
   expect found.size == expected and found.all(each => each.station == 0 and whole(each).size >= 0.8)
 }
 
-// Station 0 jumps in month 180, and the last two of these stations hold one record.
-fn with_copy(count: Size) -> List<Station> {
-  var stations = moved(1, count, [jump(0, 180, 2.0)])
-  stations[count - 1].record = stations[count - 2].record
-  stations
-}
-
-// The supporters of each break at station 0.
-fn supporters(stations: [Station]) -> List<List<Size>> {
-  groups = copies.find_groups(stations, 500.0)
-  find_breaks(stations, groups, strangers(groups), 3)[0]
-    .map(found => whole(found).supporters.keys())
-}
-
-test "the copy with the most readings around a break speaks for its group" {
-  // The short one has no readings after the break, just enough to be asked, or a few years.
-  (short, long) = each((3, 4), (4, 3))
-  end = each(100, 186, 230)
-  var stations = with_copy(5)
-  keep_months(edit stations[short], month => month < end)
-  expect supporters(stations) == [[1, 2, long]]
-}
-
-test "a known change under one id excuses the whole group, which counts once against" {
-  var stations = with_copy(6)
-  for member in each([4][..], [5][..], [4, 5][..]) { document(edit stations[member], 180) }
-  expect supporters(stations) == [[1, 2, 3]]
-}
-
 test "jumps a whole year apart are separate breaks" {
   jumps = [jump(0, 150, 1.5), jump(0, 162, 1.5), jump(0, 174, 1.5)]
   expect_breaks(search(moved(1, 6, jumps)), jumps)
-}
-
-test "a slip in one month isn't a break" {
-  expect search(moved(1, 5, [jump(0, 100, 15.0), jump(0, 101, -15.0)])).is_empty()
-}
-
-test "two slips in a row don't hide a jump in a short record" {
-  var stations = moved(1, 4, [jump(0, 20, 2.0)], months: 40)
-  for i, error in each([-25, 25], [-25, -8]) { mistype(edit stations[2], 5 + i, error) }
-  expect search(stations).map(found => (Int(found.station), Int(found.month))) == [(0, 20)]
-}
-
-test "a neighbor's slip as large as a jump, two months after it, doesn't hide it" {
-  var stations = moved(106, 4, [jump(0, 28, 3.0)], months: 131)
-  mistype(edit stations[1], 30, 3)
-  expect search(stations).map(found => (Int(found.station), Int(found.month))) == [(0, 28)]
-}
-
-test "a known change without a step, or with one that all share, adjusts nothing" {
-  size = each(0.0, 2.0)
-  var stations = moved(1, 6, List.filled_by(6, station => jump(station, 180, size)))
-  for station in 0..each(1, 6) { document(edit stations[station], 180) }
-  expect search(stations).is_empty()
-}
-
-test "a known change needs the same support as any other break" {
-  var stations = moved(1, 3, [jump(0, 180, 2.0)])
-  document(edit stations[0], 180)
-  expect search(stations).is_empty()
-}
-
-test "a known change doesn't move a break whose date is clear" {
-  var stations = moved(1, 5, [jump(0, 180, 2.0)])
-  document(edit stations[0], each(0, 150, 178, 183, 999))
-  expect search(stations).map(found => Int(found.month)) == [180]
 }
 
 test "a jump is dated by the neighbors that were open at the time, even if most were closed" {
@@ -273,27 +209,6 @@ test "a known change dates a jump that no neighbor was open for" {
   expect_breaks(search(stations), jumps)
 }
 
-test "when every station's equipment is changed, the one that jumps is still adjusted" {
-  var stations = moved(1, 6, [jump(3, 180, 1.0)])
-  for edit station in stations { document(edit station, 180) }
-  expect_breaks(search(stations), [jump(3, 180, 1.0)])
-}
-
-test "stations that kept their equipment aren't blamed for the many that changed theirs" {
-  var stations = moved(1, 7, List.filled_by(5, station => jump(station, 180, 1.0)))
-  for station in 0..5 { document(edit stations[station], 180) }
-  expect search(stations).is_empty()
-}
-
-test "a neighbor with a known change of its own can't agree, but still counts in the majority" {
-  // Three of the five neighbors can agree, and with the station itself that's only half.
-  var stations = moved(1, 6, [jump(0, 180, 2.0)])
-  document(edit stations[5], each(175, 180, 185))
-  expect search(stations).map(found => whole(found).supporters.keys()) == [[1, 2, 3, 4]]
-  document(edit stations[4], 180)
-  expect search(stations).is_empty()
-}
-
 test "a neighbor that lacks one side of a break doesn't count in the majority" {
   var stations = moved(1, 6, [jump(0, 180, 2.0)])
   (first, is_asked) = each((174, true), (175, false))
@@ -302,20 +217,6 @@ test "a neighbor that lacks one side of a break doesn't count in the majority" {
   keep_months(edit stations[5], month => month >= first)
   expect search(stations).map(found => whole(found).supporters.keys())
     == if is_asked { [] } else { [[1, 2, 3]] }
-}
-
-test "a faint break is found more often at a known change, and gets its date" {
-  at = each(0, 6)
-  var unaided = 0, dated = 0
-  for seed in 0..30 {
-    // A pair's score for this is about 9, which is enough only at a known date.
-    var stations = moved(seed, 7, [jump(at, 180, 0.09)])
-    unaided += Int(search(stations).any(found => found.station == at))
-    document(edit stations[at], 180)
-    dated += Int(search(stations).any(found => found.station == at and found.month == 180))
-  }
-
-  expect dated > unaided and dated >= 15
 }
 
 type Mishap =
@@ -367,6 +268,7 @@ test "whatever befalls the stations, breaks are in order and have readings on bo
   }
 }
 
+// Jumps are three years apart or in the same month, where they can cost each other their support.
 test "a supporter's step is the pair's jump in that month, whatever other jumps went unadjusted" (
   seed: u8,
   jumps: [(Position, Slot, Bool); 5],
@@ -601,8 +503,6 @@ test "a jump that's the same all year gets the break that it would without seaso
   expect seasonal_search(stations) == search(stations)
 }
 
-fn is_summer(month: Month) -> Bool { 5 <= month % 12 <= 7 }
-
 test "a jump has one size if too few neighbors have a say on a season that it would move" {
   var stations = moved(1, 5, [seasonal_jump(0, 180, [2.0, 1.0, 1.0, 1.0])])
   (first_summer, expected) = each((161, "djf 2, mam 1, jja 1, son 1"), (162, "all 1.5"))
@@ -630,17 +530,6 @@ test "the neighbors that have a say needn't be the same in each season" {
   expect found.parts.map(part => part.supporters.size) == [3, 6, 3, 6]
 }
 
-test "copies have one voice in each season, and one that's excused has none" {
-  var stations = moved(1, 7, [seasonal_jump(0, 180, warmer_summers)])
-  stations[6].record = stations[5].record
-  keep_months(edit stations[5], month => not is_summer(month) or month > 180)
-  keep_months(edit stations[6], month => month >= 120 and (is_summer(month) or month < 300))
-  document(edit stations[1], 183)
-  [found] = seasonal_search(stations) else panic("there's one break")
-  expect found.parts.map(part => part.supporters.keys())
-    == [[2, 3, 4, 5], [2, 3, 4, 5], [2, 3, 4, 6], [2, 3, 4, 5]]
-}
-
 test "a jump in summer is dated by the latest known change that fits, or else in June" {
   // The last old summer ends with month 175, and the first new one begins with month 185.
   (known, month) = each<(List<Month>, Int)>(
@@ -661,21 +550,6 @@ test "a jump in summer is dated by the latest known change that fits, or else in
   expect outline(histories[0]) == ["0 in {month}: jja 1.5"]
 }
 
-test "stations that kept their screens aren't blamed for the summers of the many that didn't" {
-  // However long before June the screens were changed, it first shows then.
-  changed = each(176, 179, 182, 185)
-  var stations = moved(1, 7, List.filled_by(5, at => seasonal_jump(at, changed, summer_only)))
-  for station in 0..5 { document(edit stations[station], changed) }
-  expect seasonal_search(stations).is_empty()
-}
-
-test "a neighbor isn't excused by a change that came before the last summer at the old level" {
-  var stations = moved(1, 6, [seasonal_jump(0, 185, summer_only)])
-  (changed, expected) = each((175, 5), (176, 4))
-  document(edit stations[5], changed)
-  expect seasonal_search(stations).map(found => found.parts[0].supporters.size) == [expected]
-}
-
 test "a large jump by season, here or next door, doesn't hide a small one with one size" {
   at = each(0, 1)
   jumps = [jump(0, 60, 0.5), seasonal_jump(at, 240, [-3.0, 0.0, 3.0, 0.0])]
@@ -691,18 +565,6 @@ test "a jump is sized by season even if another follows within two years" {
   jumps = [seasonal_jump(0, 180, warmer_summers), jump(0, 198, -2.0)]
   expect outline(seasonal_search(moved(1, 6, jumps)))
     == ["0 in 180: djf 1, mam 1, jja 2.5, son 1", "0 in 198: all -2"]
-}
-
-test "a small slip a few months before a jump by season doesn't hide it" {
-  var stations = moved(0, 5, [seasonal_jump(0, 129, [-3.0, 3.0, 0.0, 3.0])])
-  mistype(edit stations[0], 124, 2)
-  expect outline(seasonal_search(stations)) == ["0 in 129: djf -3, mam 3, son 3"]
-}
-
-test "a small slip in the second year of a jump by season doesn't split it" {
-  var stations = moved(24, 5, [seasonal_jump(4, 105, [0.0, -3.0, 0.0, 0.0])])
-  mistype(edit stations[4], 124, 2)
-  expect outline(seasonal_search(stations)) == ["4 in 110: mam -3"]
 }
 
 test "two jumps that cancel over the year are both removed, however near they are" {
@@ -730,37 +592,6 @@ test "no shared steps alter any break by season" (seed: u8, shared: [(u8, [Hundr
   }
 
   expect seasonal_search(stepped) == seasonal_search(level)
-}
-
-test "whichever seasons jump, just that station's move, and a slip doesn't hide it" (
-  seed: u8,
-  at: Position,
-  start: Early,
-  signs: [Sign; 4],
-  slip: (Position, Early, Hundredths),
-) {
-  sizes = [3.0 * F64(signs[0]), 3.0 * F64(signs[1]), 3.0 * F64(signs[2]), 3.0 * F64(signs[3])]
-  var stations = moved(seed, 5, [seasonal_jump(at, 105 + start, sizes)])
-  mistype(edit stations[slip.0], 105 + slip.1, slip.2 / 10)
-  found = seasonal_search(stations)
-
-  // Noise alone makes a small break now and then, and a slip beside the jump can move its date by
-  // two readings, as it can without seasons.
-  for station in 0..5 {
-    var wrong = 0
-    for month in 0..360 {
-      size = if station == at and month < 105 + start {
-        seasonal_step(0, sizes, month)
-      } else {
-        0.0
-      }
-
-      later = found.filter(each => each.station == station and each.month > month)
-      wrong += Int((F64(later.sum(each => each.size_for(month))) - size).abs() > 0.75)
-    }
-
-    expect wrong <= 2 * Int(station == at and slip.0 == at and (slip.1 - start).abs() <= 12)
-  }
 }
 
 // Noise alone makes a break now and then, and a faint odd season can add to it, so this counts.

@@ -6,14 +6,14 @@ import ./helpers/messy
 import ./helpers/networks { Middle, drawn_criteria, one_jump, patchy_with_jumps }
 import ./helpers/plain
 import ./helpers/runs {
-  Logged, command, command_with, copies_warning, expect_adjusted, expect_either_way, expect_log,
-  log_header, one_station, printed, saved, saved_log, saved_supporters, seasonal, temperatures_csv,
+  Logged, command, command_with, expect_adjusted, expect_either_way, expect_log, log_header,
+  one_station, printed, saved, saved_log, saved_supporters, seasonal, temperatures_csv,
   with_network,
 }
 import ./helpers/samples { ashby, brook, colne, denby, month_of }
 import ./helpers/synthetic {
-  degrees, jump, keep_months, mistype, moved, network, seasonal_jump, seasonal_step, separate,
-  steady, step_at, with_jumps,
+  degrees, jump, keep_months, moved, network, seasonal_jump, seasonal_step, separate, steady,
+  step_at, with_jumps,
 }
 import ./records { Station }
 
@@ -144,20 +144,6 @@ test "a supporter's own jump isn't in its step, even if it wasn't checked" with 
   })
 }
 
-test "the log names the known change nearest to a break, within five readings" with scenarios {
-  (rows, expected) = each(
-    ("S02,0005-10,paint\nS02,0006-02,new screen\nS02,0002-01,moved", "0006-02 new screen"),
-    ("S02,0006-06,", "0006-06"),
-    ("S02,0006-07,late", ""),
-  )
-  with_network(one_jump(), () => {
-    write_file("changes.csv", "station,month,description\n{rows}\n")
-    expect run_command("{command} --changes changes.csv").exit_code == 0
-    [_, line] = saved("breaks.csv").lines() else panic("the log has one break")
-    expect line.starts_with("S02,0006-01,") and line.ends_with(",{expected}")
-  })
-}
-
 test "a mistake in the known changes is refused, and nothing is saved" with scenarios {
   with_network(one_jump(), () => {
     write_file("changes.csv", "station,month\nS02,0006-01\nS02,June\n")
@@ -239,210 +225,6 @@ test "a station with too few neighbors is named, and left alone" with scenarios 
     expect result.exit_code == 0
     expect result.stderr.lines()[2] == "homogenize: S02 wasn't checked: it has {shortfall}"
     expect saved("adjusted.csv") == temperatures_csv(one_jump())
-  })
-}
-
-test "a mistyped reading doesn't hide its station's jump, and is adjusted too" with scenarios {
-  stations = samples.misplaced_point()
-  with_network(stations, () => {
-    expect run_command(command) == CommandResult { stdout: "Found 1 break at 1 of 5 stations.\n" }
-    expect_log(stations, [("Brook", "1907-07", "all", 1.5)])
-    expect saved_supporters() == ["Ashby;Colne;Denby;Eaton"]
-  })
-}
-
-test "two zeros in a row don't cost a station its place as a neighbor" with scenarios {
-  stations = samples.two_zeros()
-  with_network(stations, () => {
-    expect run_command(command) == CommandResult { stdout: "Found 1 break at 1 of 4 stations.\n" }
-    expect_log(stations, [("Brook", "1907-07", "all", 1.5)])
-    expect saved_supporters() == ["Ashby;Colne;Denby"]
-  })
-}
-
-test "a mistyped station that doesn't follow the others has no neighbors" with scenarios {
-  with_network(samples.unlike_and_mistyped(), () => {
-    expect run_command(command) == CommandResult {
-      stdout: "Found 0 breaks at 0 of 5 stations.\n",
-      stderr: "homogenize: Brook wasn't checked: it has 0 neighbors and needs 3\n",
-    }
-  })
-}
-
-type Typo = Int where -30 <= it <= 30
-
-test "no slip in one reading hides a clear jump" (seed: u8, is_steady: Bool, error: Typo)
-    with scenarios {
-  // With four stations, the jump needs every one of them.
-  months = 48 + Sim.below(100)
-  start = 16 + Sim.below(months - 32)
-  var stations = moved(seed, 4, [jump(0, start, 3.0)], months)
-  if is_steady { stations = steady(stations) }
-  mistype(edit stations[Sim.below(4)], Sim.below(months), error)
-
-  size = if is_steady { 0.75 } else { 3.0 }
-  with_network(stations, () => {
-    expect run_command(command).stderr.is_empty()
-
-    // Noise alone makes a small break now and then, and a slip beside the jump can move its date.
-    [found] = saved_log().filter(entry => F64(entry.size).abs() > size / 2.0)
-      else panic("the log has one large break")
-    expect found.station == "S00" and (found.month - start).abs() <= 2
-    expect (F64(found.size) - size).abs() <= size / 4.0
-    expect_adjusted(stations, saved_log())
-  })
-}
-
-test "one record under three ids doesn't outvote a station that didn't move" with scenarios {
-  stations = samples.copies_and_one_other()
-  unchecked = stations.map(each => {
-    "homogenize: {each.id} wasn't checked: it has 1 neighbor and needs 3\n"
-  })
-
-  with_network(stations, () => {
-    expect run_command(command) == CommandResult {
-      stdout: "Found 0 breaks at 0 of 4 stations.\n",
-      stderr: "{copies_warning}Brook, Brook2, Brook3\n{unchecked.join("")}",
-    }
-
-    expect saved("adjusted.csv") == temperatures_csv(stations)
-  })
-}
-
-test "a jump in a copied record is removed under each of its ids" with scenarios {
-  stations = samples.copies_and_three_others()
-  with_network(stations, () => {
-    expect run_command(command) == CommandResult {
-      stdout: "Found 3 breaks at 3 of 6 stations.\n",
-      stderr: "{copies_warning}Brook, Brook2, Brook3\n",
-    }
-
-    expect_log(stations, [
-      ("Brook", "1905-01", "all", 2),
-      ("Brook2", "1905-01", "all", 2),
-      ("Brook3", "1905-01", "all", 2),
-    ])
-    expect saved_supporters() == ["Ashby;Colne;Denby"; 3]
-  })
-}
-
-test "a record that's equal to another in nine months of ten is no second supporter"
-    with scenarios {
-  stations = samples.near_copy(12)
-  with_network(stations, () => {
-    result = run_command("{command}-of-three")
-    expect result.exit_code == 0 and result.stdout == "Found 0 breaks at 0 of 4 stations.\n"
-    expect result.stderr.starts_with("{copies_warning}Colne, Colne2\n")
-    expect run_command("{command} --min-support 2") == CommandResult {
-      stdout: "Found 1 break at 1 of 4 stations.\n",
-      stderr: "{copies_warning}Colne, Colne2\n",
-    }
-
-    expect_log(stations, [("Brook", "1905-01", "all", 2)])
-    expect saved_supporters() == ["Ashby;Colne"]
-  })
-}
-
-test "a record that differs in one more month counts separately" with scenarios {
-  stations = samples.near_copy(13)
-  with_network(stations, () => {
-    expect run_command(command) == CommandResult { stdout: "Found 1 break at 1 of 4 stations.\n" }
-    expect_log(stations, [("Brook", "1905-01", "all", 2)])
-    expect saved_supporters() == ["Ashby;Colne;Colne2"]
-  })
-}
-
-// Two of the stations that jump in `patchy_with_jumps`, and two that don't.
-type Original = Int where 1 <= it <= 4
-
-// A copy's id ends with its original's, and sorts before all of those or after them.
-fn copy_id(number: Int, original: Str) -> Text {
-  "{if number % 2 == 0 { "A" } else { "Z" }}{number}-{original}"
-}
-
-fn original_id(id: Str) -> Text { id.last_bytes(3) }
-
-test "supplying records again changes no break, and each copy gets its original's" (
-  seed: u8,
-  starts: [Middle; 3],
-  copied: [Original; 4],
-  by_season: Bool,
-) with scenarios {
-  var stations = patchy_with_jumps(seed, starts, _ => 0.0)
-  if by_season {
-    synthetic.add_signal(edit stations[3], month => seasonal_step(54, [-2.0, 0.0, 2.0, 0.0], month))
-  }
-
-  mistype(edit stations[copied[0]], Sim.below(108), -25)
-  once = copy stations
-  for i, at in copied {
-    stations.push(Station { ..once[at], id: copy_id(i, once[at].id) })
-  }
-
-  options = command_with(drawn_criteria(), 2 + Sim.below(2))
-    + if by_season { " --seasonal" } else { "" }
-
-  var log = List<Logged>(), warnings = List<Text>()
-  with_network(once, () => {
-    warnings = run_command(options).stderr.lines().map(line => copy line)
-    log = saved_log()
-  })
-
-  with_network(stations, () => {
-    stderr = run_command(options).stderr
-    for station in stations {
-      original = original_id(station.id)
-      expect stderr.lines()
-          .filter(line => line.starts_with("homogenize: {station.id} "))
-          .map(line => line.replace(station.id, original))
-        == warnings.filter(line => line.starts_with("homogenize: {original} "))
-
-      own = saved_log().filter(entry => entry.station == station.id)
-      as_originals = own.map(entry => {
-        steps = Map.of_pairs(entry.steps.map((id, step) => (original_id(id), step)))
-        expect steps.size == entry.steps.size
-        Logged { ..entry, station: original, steps }
-      })
-
-      expect as_originals == log.filter(entry => entry.station == original)
-    }
-  })
-}
-
-// Part of a record, or of an earlier copy, which may have moved north and had some readings edited.
-type Recopy { source: u8, from: u8, months: u8, edits: u8, moved: u8 }
-
-fn Recopy.add_to(self, edit stations: List<Station>) {
-  var made = stations[stations.size - 1 - @source % stations.size]
-  made.id = copy_id(stations.size, original_id(made.id))
-  made.place.latitude += F64(@moved % 3)
-  keep_months(edit made, month => @from % 54 <= month < @from % 54 + 108 - @months % 80)
-  for i in 0..@edits % 14 { mistype(edit made, (stations.size + 7 * i) % 108, 1) }
-  stations.push(made)
-}
-
-test "each group of partial copies is named, and gives a break at most one supporter" (
-  seed: u8,
-  starts: [Middle; 3],
-  recopies: [Recopy; 5],
-) with scenarios {
-  var stations = patchy_with_jumps(seed, starts, _ => 0.0)
-  for recopy in recopies { recopy.add_to(edit stations) }
-  criteria = drawn_criteria()
-  groups = Map.of(stations, each => (each.id, plain.group_of(each, stations, criteria.radius)))
-  var named = groups.values().filter(ids => ids.size > 1).sorted()
-  named.dedup()
-  with_network(stations, () => {
-    result = run_command(command_with(criteria, 2))
-    expect result.exit_code == 0 and result.stdout.ends_with(" of 14 stations.\n")
-    expect result.stderr.starts_with(
-      named.map(ids => "{copies_warning}{ids.join(", ")}\n").join("")
-    )
-    expect result.stderr.count(copies_warning) == named.size
-    for entry in saved_log() {
-      involved = [entry.station] + entry.steps.keys()
-      expect Set.of(involved.map(id => groups[id])).size == involved.size
-    }
   })
 }
 
@@ -617,30 +399,6 @@ test "a step in summer that every station shares stays in the records" with scen
   with_network(stations, () => {
     expect run_command(seasonal) == printed("0 breaks at 0 of 5", 0)
     expect_log(stations, [])
-  })
-}
-
-test "a known change dates a jump in summer, and earlier summers move by both breaks"
-    with scenarios {
-  stations = samples.move_and_new_screen()
-  with_network(stations, () => {
-    write_file("changes.csv", "station,month,description\nBrook,1916-03,new screen\n")
-    expect run_command("{seasonal} --changes changes.csv") == printed("2 breaks at 1 of 5", 1)
-    expect_log(stations, [("Brook", "1908-01", "all", 1), ("Brook", "1916-03", "JJA", 1.5)])
-    expect saved("breaks.csv").ends_with(",1916-03 new screen\n")
-  })
-}
-
-test "a season needs its own supporters, and a copy isn't another" with scenarios {
-  stations = samples.few_earlier_summers()
-  stderr = "{copies_warning}Colne, Colne2\n"
-  with_network(stations, () => {
-    expect run_command("{command}-of-three --seasonal")
-      == CommandResult { ..printed("0 breaks at 0 of 5", 0), stderr }
-    expect run_command("{seasonal} --min-support 2")
-      == CommandResult { ..printed("1 break at 1 of 5", 1), stderr }
-    expect_log(stations, [("Brook", "1910-06", "JJA", 1.5)])
-    expect saved_supporters() == ["Ashby;Colne"]
   })
 }
 

@@ -7,16 +7,15 @@ import ./synthetic { jump, keep_months, moved, offset, patchy }
 pub type Position = Int where 0 <= it < 5
 pub type Early = Int where 0 <= it < 150
 pub type Hundredths = Int where -300 <= it <= 300
-
-// Jumps are three years apart or in the same month, where they can cost each other their support.
 pub type Slot = Int where 1 <= it <= 5
-
 pub type CalendarMonth = Int where 0 <= it < 12
 pub type Sign = Int where -1 <= it <= 1
 pub type Middle = Int where 18 <= it < 42
 
 pub const warmer_summers = [1.0, 1.0, 2.5, 1.0]
 pub const summer_only = [0.0, 0.0, 1.5, 0.0]
+
+pub fn is_summer(month: Month) -> Bool { 5 <= month % 12 <= 7 }
 
 // Station S02 reads two degrees warmer from 0006-01 on, and lacks every tenth month.
 pub fn one_jump() -> List<Station> {
