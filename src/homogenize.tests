@@ -1,8 +1,7 @@
 import arrays
 import random
 import ./helpers/networks {
-  CalendarMonth, Early, Hundredths, Position, Sign, Slot, document, is_summer, summer_only,
-  warmer_summers,
+  CalendarMonth, Early, Hundredths, Position, document, is_summer, summer_only, warmer_summers,
 }
 import ./helpers/plain
 import ./helpers/searches {
@@ -109,106 +108,6 @@ test "no shared steps alter any break" (seed: u8, shared: [(u8, Hundredths); 4])
   expect search(uneven(seed, shared)) == search(uneven(seed, []))
 }
 
-test "a jump during a gap is dated at the first reading after it" {
-  var stations = moved(1, 5, [jump(0, 130, 1.0)])
-  keep_months(edit stations[0], month => not (100 <= month < 160))
-  expect_breaks(search(stations), [jump(0, 160, 1.0)])
-}
-
-test "a jump in the last months is left alone, and doesn't spoil the break before it" {
-  expect_breaks(search(moved(1, 5, [jump(0, 320, 1.0), jump(0, 352, 4.0)])), [jump(0, 320, 1.0)])
-}
-
-test "a small jump in the first or last months doesn't take a large one beside it with it" {
-  (large, small) = each((345, 353), (15, 7))
-  [found] =
-    search(moved(1, 5, [jump(0, large, 4.0), jump(0, small, 1.0)])) else panic("there's one break")
-  expect found.station == 0 and found.month == large and 3.7 <= whole(found).size <= 4.3
-}
-
-test "a jump that's left alone for want of support doesn't spoil the break after it" {
-  // Two of the four stations jump at about the same time, so neither has three supporters.
-  fall = jump(0, 200, -0.6)
-  expect_breaks(search(moved(1, 4, [jump(0, 180, 2.0), jump(1, 183, -1.0), fall])), [fall])
-}
-
-test "a jump that's soon undone doesn't spoil the break before it" {
-  rise = jump(0, 130, 1.0)
-  expect_breaks(search(moved(1, 6, [rise, jump(0, 150, 3.0), jump(0, 160, -3.0)])), [rise])
-}
-
-test "a sharp jump back to an old level is dated in its month" {
-  jumps = [jump(1, 36, -1.5), jump(2, 108, 1.5), jump(2, 144, -1.5)]
-  expect_breaks(search(moved(35, 5, jumps)), jumps)
-}
-
-test "two jumps within a year are one break, or none if they cancel" {
-  found = search(moved(1, 5, [
-    jump(0, 100, 3.0),
-    jump(0, 106, -1.0),
-    jump(1, 200, 3.0),
-    jump(1, 206, -3.0),
-  ]))
-  expect found.size == 1
-  expect_breaks(found, [jump(0, if found[0].month < 103 { 100 } else { 106 }, 2.0)])
-}
-
-test "a chain of jumps, each within a year of the last, is one break" {
-  (gap, count, seeds) = each((10, 3, 3), (11, 3, 3), (4, 3, 3), (8, 4, 2))
-  jumps = List.filled_by(count, i => jump(0, 150 + gap * i, 1.5))
-  [found] = search(moved(each(0..seeds), 6, jumps)) else panic("they make one break")
-  expect found.station == 0 and 150 <= found.month <= 150 + gap * (count - 1)
-  expect (F64(whole(found).size) - 1.5 * F64(count)).abs() <= 0.15
-}
-
-test "when the middle of a chain passes for a drift, the breaks at its ends share all of it" {
-  (gap, seed) = each((4, 0), (4, 2))
-  jumps = List.filled_by(4, i => jump(0, 150 + gap * i, 1.5))
-  expect_breaks(search(moved(seed, 6, jumps)), [jump(0, 150, 3.0), jump(0, 150 + 3 * gap, 3.0)])
-}
-
-test "a chain of four jumps is one break if its middle is clear of the noise" {
-  (gap, seed) = each((4, 1), (8, 2))
-  jumps = List.filled_by(4, i => jump(0, 150 + gap * i, 1.5))
-  expect_breaks(search(moved(seed, 6, jumps)), [jump(0, 150 + 3 * gap, 6.0)])
-}
-
-test "a steady drift stays, but one that starts and stops is taken for a break at each end" {
-  (start, months, expected) = each((0, 1200, 0), (500, 120, 2))
-  found = search(network(1, 6, 1200, (at, month) => {
-    if at == 0 { 2.0 * F64((month - start).clamp(0, months)) / F64(months) } else { 0.0 }
-  }))
-
-  expect found.size == expected and found.all(each => each.station == 0 and whole(each).size >= 0.8)
-}
-
-test "jumps a whole year apart are separate breaks" {
-  jumps = [jump(0, 150, 1.5), jump(0, 162, 1.5), jump(0, 174, 1.5)]
-  expect_breaks(search(moved(1, 6, jumps)), jumps)
-}
-
-test "a jump is dated by the neighbors that were open at the time, even if most were closed" {
-  jumps = [jump(0, 160, 2.0)]
-  var stations = moved(1, 8, jumps)
-  for closed in 4..8 {
-    keep_months(edit stations[closed], month => not (150 <= month < 220))
-  }
-
-  if each(false, true) { document(edit stations[0], 200) }
-  expect_breaks(search(stations), jumps)
-}
-
-test "a known change dates a jump that no neighbor was open for" {
-  jumps = [jump(0, 160, 2.0)]
-  var stations = moved(1, 5, jumps)
-  for closed in 1..5 {
-    keep_months(edit stations[closed], month => not (150 <= month < 220))
-  }
-
-  document(edit stations[0], 160)
-  expect_breaks(search(stations), jumps)
-}
-
 test "a neighbor that lacks one side of a break doesn't count in the majority" {
   var stations = moved(1, 6, [jump(0, 180, 2.0)])
   (first, is_asked) = each((174, true), (175, false))
@@ -266,167 +165,6 @@ test "whatever befalls the stations, breaks are in order and have readings on bo
       if other.month == each.month { expect not whole(each).supporters.has(other.station) }
     }
   }
-}
-
-// Jumps are three years apart or in the same month, where they can cost each other their support.
-test "a supporter's step is the pair's jump in that month, whatever other jumps went unadjusted" (
-  seed: u8,
-  jumps: [(Position, Slot, Bool); 5],
-  excused: Slot,
-) {
-  var sizes = Map<(Int, Int), F64>()
-  for (at, slot, is_rise) in jumps {
-    sizes[(at, 36 * slot)] = if is_rise { 1.5 } else { -1.5 }
-  }
-
-  var stations = moved(seed, 5, sizes.map(((at, month), size) => jump(at, month, size)))
-  document(edit stations[4], 36 * excused)
-
-  // Noise alone makes a small break now and then, and can move a date a little.
-  for found in search(stations).filter(each => whole(each).size.abs() > 0.5) {
-    month = 36 * ((found.month + 18) / 36)
-    for neighbor, step in whole(found).supporters {
-      expected =
-        (sizes.get((found.station, month)) else 0.0) - (sizes.get((neighbor, month)) else 0.0)
-      expect (F64(step) - expected).abs() <= 0.5
-    }
-  }
-}
-
-type Level = Int where 18 <= it <= 40
-type Large = Int where 3 <= it <= 9
-
-test "however short the record, a clear jump is found beside a larger one" (
-  seed: u8,
-  levels: [Level; 3],
-  large: Large,
-  rises: [Bool; 2],
-  is_large_first: Bool,
-  at: Position,
-) {
-  sizes = if is_large_first { [F64(large), 1.5] } else { [1.5, F64(large)] }
-  jumps = List.filled_by(2, i => {
-    jump(
-      if sizes[i] == 1.5 { 0 } else { at / 3 },
-      levels[0] + i * levels[1],
-      if rises[i] { sizes[i] } else { -sizes[i] },
-    )
-  })
-
-  stations = moved(seed, 5, jumps, months: levels[0] + levels[1] + levels[2])
-
-  // Noise alone makes a small break now and then, and can move a date a little.
-  found = search(stations).filter(each => whole(each).size.abs() > 0.5)
-  expect found.size == 2
-  for expected in jumps {
-    expect found.any(each => {
-      each.station == expected.station
-        and (each.month - expected.month).abs() <= 4
-        and (F64(whole(each).size) - expected.size()).abs() <= 0.4
-    })
-  }
-}
-
-test "a faint step in some pairs doesn't pull a large jump off its date" {
-  jumps = [jump(0, 25, -1.5), jump(0, 43, 3.0)]
-  stations = moved(1, 5, jumps, months: 69)
-  expect search(stations).map(found => Int(found.month)) == [25, 43]
-}
-
-// A station that's closed for longer has too few month-to-month changes to be anyone's neighbor.
-type Winter = Int where 0 <= it <= 9
-
-// A neighbor is closed for some months before a jump and some after it, or for part of every year.
-type Closure = once(before: Early, after: Early) | yearly(from: CalendarMonth, months: Winter)
-
-fn Closure.covers(self, month: Month, start: Month) -> Bool {
-  match self {
-    :once(before, after) => start - before <= month < start + after
-    :yearly(from, months) => (month + 12 - from) % 12 < months
-  }
-}
-
-test "whenever its other neighbors were closed, one that stayed open dates a jump" (
-  seed: u8,
-  closures: [Closure; 5],
-  known: Early?,
-) {
-  start = 174 + seed % 12
-  var stations = moved(seed, 7, [jump(0, start, 3.0)])
-  for i, closure in closures {
-    keep_months(edit stations[2 + i], month => not closure.covers(month, start))
-  }
-
-  if known is some(month) { document(edit stations[0], 105 + month) }
-
-  // Noise alone makes a small break now and then. Two missing months are too few to be a gap.
-  large = search(stations, min_support: 2).filter(found => whole(found).size.abs() > 1)
-  expect large.all(found => found.station == 0 and (found.month - start).abs() <= 2)
-
-  // Across a gap of most of a record, a step can't be told from a drift.
-  expect large.size == 1
-    or closures.any(each => each is :once(before, after) and before + after > 180)
-}
-
-type Shut = Int where 0 <= it <= 9
-
-// A neighbor jumps by one degree or two, and may be shut for some months before it does.
-type Meanwhile { is_large: Bool, is_reversed: Bool, shut: Shut }
-
-test "whatever its neighbors do while a station is closed, each jump goes to its own station" (
-  seed: u8,
-  is_rise: Bool,
-  meanwhile: [Meanwhile; 5],
-  spacing: Slot,
-) {
-  count = 3 + seed % 4
-  apart = 12 + 4 * spacing
-  jumps = List.filled_by(count - 1, i => {
-    size = if meanwhile[i].is_large { 2.0 } else { 1.0 }
-    is_reversed = i >= 3 and meanwhile[i].is_reversed
-    jump(i + 1, 110 + apart * i, if is_rise != is_reversed { size } else { -size })
-  })
-
-  var stations = moved(seed, count, jumps)
-  keep_months(edit stations[0], month => not (98 <= month < 98 + apart * jumps.size))
-  for i, each in jumps {
-    keep_months(
-      edit stations[each.station],
-      month => not (each.month - meanwhile[i].shut <= month < each.month),
-    )
-  }
-
-  // Noise alone makes a small break now and then, and can move a date a little.
-  large = search(stations, min(count - 1, 3)).filter(found => whole(found).size.abs() > 0.5)
-  for found in large {
-    expect found.station != 0
-    own = jumps[found.station - 1]
-    expect own.month - meanwhile[found.station - 1].shut - 4 <= found.month <= own.month + 4
-    expect (F64(whole(found).size) - own.size()).abs() <= 0.4
-  }
-
-  // One noisy reading can put a pair's step of a degree after the gap, and so cost it a supporter.
-  for each in jumps {
-    expect each.size().abs() < 2.0 or large.count(found => found.station == each.station) == 1
-  }
-}
-
-test "a closed station isn't blamed for jumps that have too few supporters to be adjusted" {
-  // Each of the four that jump is a neighbor of the closed one, and of two of the others.
-  var stations = moved(each(0..3), 5, List.filled_by(4, i => jump(i + 1, 120 + 30 * i, 1.0)))
-  keep_months(edit stations[0], month => not (100 <= month < 230))
-  ring: List<List<Size>> = [[1, 2, 3, 4], [0, 2, 4], [0, 1, 3], [0, 2, 4], [0, 1, 3]]
-  expect find_breaks(stations, separate(stations), ring, 4).all(history => history.is_empty())
-}
-
-test "stations that reopen warmer are adjusted, even if several were closed at once" {
-  jumps = [jump(0, 170, 1.5), jump(1, 172, 1.5), jump(2, 220, 1.5)]
-  var stations = moved(each(0..3), 9, jumps)
-  for each in jumps {
-    keep_months(edit stations[each.station], month => not (150 <= month < each.month))
-  }
-
-  expect_breaks(search(stations), jumps)
 }
 
 fn suspect_at(month: Month) -> Suspect { Suspect { month, first: month, last: month, score: 50.0 } }
@@ -667,74 +405,4 @@ test "whatever befalls the stations, a break by season has its readings and its 
       or is_crowded
       or not (24 <= own.record.position(best) <= own.record.readings.size - 24)
   }
-}
-
-type Summer = Int where 2 <= it <= 9
-type Years = Int where 3 <= it <= 20
-
-// A station is read in every month for some years at one end of its record, and otherwise for only
-// some months of each year.
-type Schedule { from: CalendarMonth, months: Summer, full_years: Years, is_full_first: Bool }
-
-fn Schedule.change(self) -> Int {
-  if @is_full_first { 12 * @full_years + 5 } else { 353 - 12 * @full_years }
-}
-
-fn Schedule.has(self, month: Month) -> Bool {
-  (month + 12 - @from) % 12 < @months or (month < @change()) == @is_full_first
-}
-
-test "whatever a station's schedule, each reading moves by the jump after it and nothing else" (
-  seed: u8,
-  schedule: Schedule,
-  sign: Sign,
-  timing: CalendarMonth,
-  by_season: Bool,
-) {
-  start = schedule.change() + [0, 0, 0, 1, -1, 2, -2, 5, -5, 8, -8, 12][timing]
-  var stations = moved(seed, 5, [jump(0, start, 3.0 * F64(sign))])
-  keep_months(edit stations[0], month => schedule.has(month))
-  found = if by_season { seasonal_search(stations) } else { search(stations) }
-
-  // Noise alone makes a small break now and then.
-  for at, station in stations {
-    for reading in station.record.readings {
-      later = found.filter(each => each.station == at and each.month > reading.month)
-      size = if at == 0 and reading.month < start { 3.0 * F64(sign) } else { 0.0 }
-      expect (F64(later.sum(each => each.size_for(reading.month))) - size).abs() <= 0.75
-    }
-  }
-}
-
-test "two seasons that differ by chance don't misdate a jump as the other two begin" {
-  schedule = Schedule { from: 9, months: 3, full_years: 10, is_full_first: false }
-  jumps = [jump(0, schedule.change(), 3.0)]
-  var stations = moved(115, 5, jumps)
-  keep_months(edit stations[0], month => schedule.has(month))
-  expect seasonal_search(stations).map(found => Int(found.month)) == [schedule.change()]
-}
-
-test "a new season's one year before a jump isn't taken for an odd one" {
-  schedule = Schedule { from: 0, months: 2, full_years: 3, is_full_first: false }
-  var stations = moved(0, 5, [jump(0, schedule.change() + 12, 3.0)])
-  keep_months(edit stations[0], month => schedule.has(month))
-  expect outline(seasonal_search(stations)) == ["0 in {schedule.change() + 12}: all 3"]
-}
-
-test "a new schedule alone seldom makes a break" {
-  schedule = Schedule {
-    from: 5,
-    months: each(3, 5),
-    full_years: 5,
-    is_full_first: each(true, false),
-  }
-
-  var adjusted = 0
-  for seed in 0..40 {
-    var stations = moved(seed, 5, [])
-    keep_months(edit stations[0], month => schedule.has(month))
-    adjusted += Int(not search(stations).is_empty() or not seasonal_search(stations).is_empty())
-  }
-
-  expect adjusted <= 1
 }

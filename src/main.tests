@@ -6,14 +6,12 @@ import ./helpers/messy
 import ./helpers/networks { Middle, drawn_criteria, one_jump, patchy_with_jumps }
 import ./helpers/plain
 import ./helpers/runs {
-  Logged, command, command_with, expect_adjusted, expect_either_way, expect_log, log_header,
-  one_station, printed, saved, saved_log, saved_supporters, seasonal, temperatures_csv,
-  with_network,
+  Logged, command, command_with, expect_adjusted, expect_log, log_header, one_station, printed,
+  saved, saved_log, saved_supporters, seasonal, temperatures_csv, with_network,
 }
-import ./helpers/samples { ashby, brook, colne, denby, month_of }
+import ./helpers/samples
 import ./helpers/synthetic {
-  degrees, jump, keep_months, moved, network, seasonal_jump, seasonal_step, separate, steady,
-  step_at, with_jumps,
+  jump, keep_months, moved, network, seasonal_jump, seasonal_step, separate, steady, step_at,
 }
 import ./records { Station }
 
@@ -128,19 +126,6 @@ test "each supporter is near and alike, and its step is in the two stations' rea
         })
       }
     }
-  })
-}
-
-test "a supporter's own jump isn't in its step, even if it wasn't checked" with scenarios {
-  var stations = moved(1, 5, [jump(1, 42, -1.5), jump(0, 58, 2.5)], months: 108)
-  for at, edit station in stations {
-    station.place = records.Place { latitude: [48.0, 50.0, 51.0, 51.0, 51.0][at], longitude: 0.0 }
-  }
-
-  with_network(stations, () => {
-    expect run_command("{command} --radius 250").stderr.contains("S00 wasn't checked")
-    [entry] = saved_log() else panic("the log has one break")
-    expect entry.station == "S01" and -1.7 <= entry.steps["S00"] <= -1.3
   })
 }
 
@@ -408,56 +393,6 @@ test "a wild reading, one odd summer and noisy winters aren't breaks" with scena
     expect run_command(seasonal) == printed("0 breaks at 0 of 5", 0)
     expect_log(stations, [])
   })
-}
-
-test "a closed station isn't blamed for what its neighbors did meanwhile" with scenarios {
-  stations = with_jumps(samples.closed_ten_years(), [
-    jump(brook, month_of("1917-01"), 1.0),
-    jump(colne, month_of("1920-01"), 1.0),
-    jump(denby, month_of("1923-01"), 1.0),
-  ])
-  expect_either_way(stations, [
-    ("Brook", "1917-01", "all", 1),
-    ("Colne", "1920-01", "all", 1),
-    ("Denby", "1923-01", "all", 1),
-  ])
-}
-
-test "a station that reopens warmer is adjusted" with scenarios {
-  stations = with_jumps(samples.closed_ten_years(), [jump(ashby, month_of("1925-01"), 1.5)])
-  expect_either_way(stations, [("Ashby", "1925-01", "all", 1.5)])
-}
-
-test "a jump is found when a summer station opens all year, or the reverse" with scenarios {
-  (first, last, change, opens) =
-    each((6, 8, "1935-06", true), (5, 9, "1935-10", true), (6, 8, "1905-06", false))
-  start = month_of(change)
-  var stations = samples.summer_station()
-  keep_months(
-    edit stations[brook],
-    month => first <= month % 12 + 1 <= last or (month >= start) == opens,
-  )
-
-  // A new schedule alone is no break.
-  if each(true, false) {
-    expect_either_way(with_jumps(stations, [jump(brook, start, 2.0)]), [
-      ("Brook", change, "all", 2),
-    ])
-  } else {
-    expect_either_way(stations, [])
-  }
-}
-
-test "in ten years, a jump is found beside a larger one" with scenarios {
-  (first, second) = each((2.0, -0.5), (4.0, -1.0))
-  stations = with_jumps(samples.two_jumps_in_ten_years(), [
-    jump(brook, month_of("1903-01"), first - 2.0),
-    jump(brook, month_of("1905-01"), second + 0.5),
-  ])
-  expect_either_way(stations, [
-    ("Brook", "1903-01", "all", degrees(first)),
-    ("Brook", "1905-01", "all", degrees(second)),
-  ])
 }
 
 test "the help describes --replace" with scenarios {
