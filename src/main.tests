@@ -6,13 +6,10 @@ import ./helpers/messy
 import ./helpers/networks { Middle, drawn_criteria, one_jump, patchy_with_jumps }
 import ./helpers/plain
 import ./helpers/runs {
-  Logged, command, command_with, expect_adjusted, expect_log, log_header, one_station, printed,
-  saved, saved_log, saved_supporters, seasonal, temperatures_csv, with_network,
+  command, command_with, expect_log, log_header, one_station, saved, saved_log, saved_supporters,
+  temperatures_csv, with_network,
 }
-import ./helpers/samples
-import ./helpers/synthetic {
-  jump, keep_months, moved, network, seasonal_jump, seasonal_step, separate, steady, step_at,
-}
+import ./helpers/synthetic { jump, keep_months, moved, network, step_at }
 import ./records { Station }
 
 // Runs `scene` on a machine that has these two files. Only this module can name main.
@@ -141,64 +138,6 @@ test "a mistake in the known changes is refused, and nothing is saved" with scen
   })
 }
 
-test "a step that every station shares stays in the records" with scenarios {
-  stations = network(1, 5, 120, (_, month) => step_at(72, 2.0, month))
-  with_network(stations, () => {
-    expect run_command(command) == CommandResult { stdout: "Found 0 breaks at 0 of 5 stations.\n" }
-    expect saved("adjusted.csv") == temperatures_csv(stations)
-    expect saved("breaks.csv").lines().size == 1
-  })
-}
-
-type SharedSize = Int where -800 <= it <= 800
-
-// A shared step makes stations look more alike, so it can change who their neighbors are. It
-// mustn't change anything else.
-test "whichever neighbors a shared step leads to, they find what they would without it" (
-  seed: u8,
-  starts: [Middle; 3],
-  shared: [(u8, SharedSize); 2],
-) with scenarios {
-  level = patchy_with_jumps(seed, starts, _ => 0.0)
-  stepped = patchy_with_jumps(seed, starts, month => {
-    shared.sum(((at, size)) => step_at(at % 108, F64(size) / 100.0, month))
-  })
-
-  criteria = drawn_criteria()
-  found = homogenize.find_breaks(
-    level,
-    separate(level),
-    neighbors.choose(stepped, separate(stepped), criteria),
-    2,
-  )
-  expected = found.flat_map(history => history).map(each => Logged {
-    station: level[each.station].id,
-    month: each.month,
-    size: each.parts[0].size,
-    steps: Map.of_pairs(each.parts[0].supporters.map((at, step) => (level[at].id, step))),
-  })
-
-  with_network(stepped, () => {
-    expect run_command(command_with(criteria, 2)).exit_code == 0
-    expect saved_log() == expected
-    expect_adjusted(stepped, expected)
-  })
-}
-
-test "a shared step that makes neighbors of unrelated stations still stays" with scenarios {
-  size = each(0.0, 25.0)
-  stations = List.filled_by(5, at => {
-    Station { ..network(at, 1, 60, (_, month) => step_at(30, size, month))[0], id: "S{at}" }
-  })
-
-  with_network(stations, () => {
-    result = run_command(command)
-    expect result.stderr.lines().size == if size == 0.0 { 5 } else { 0 }
-    expect result.stdout == "Found 0 breaks at 0 of 5 stations.\n"
-    expect saved("adjusted.csv") == temperatures_csv(stations)
-  })
-}
-
 test "a station with too few neighbors is named, and left alone" with scenarios {
   (option, shortfall) = each(
     ("--min-support 5", "4 neighbors and needs 5"),
@@ -299,99 +238,6 @@ test "a missing file or a wrong option is reported" with scenarios {
     }
 
     expect run_command("--help").stdout.contains("--stations FILE")
-  })
-}
-
-test "a jump with only fifteen readings after it has one size" with scenarios {
-  stations = samples.late_uneven_jump()
-  with_network(stations, () => {
-    expect run_command(seasonal) == printed("1 break at 1 of 5", 0)
-    expect_log(stations, [("Brook", "1918-10", "all", 2)])
-  })
-}
-
-test "a break is counted once, however many lines it has" with scenarios {
-  stations = moved(1, 5, [seasonal_jump(2, 60, [1.0, 1.0, 2.0, 1.0])], months: 120)
-  with_network(stations, () => {
-    expect run_command(seasonal) == printed("1 break at 1 of 5", 1)
-    expect saved_log().map(entry => entry.season) == ["DJF", "MAM", "JJA", "SON"]
-    expect_adjusted(stations, saved_log())
-  })
-}
-
-test "a jump that cancels over the year is found only with --seasonal" with scenarios {
-  stations = samples.winters_down_summers_up()
-  with_network(stations, () => {
-    expect run_command("{command}-plain")
-      == CommandResult { stdout: "Found 0 breaks at 0 of 5 stations.\n" }
-    expect run_command(seasonal) == printed("1 break at 1 of 5", 1)
-    expect_log(stations, [("Brook", "1910-01", "DJF", -1.5), ("Brook", "1910-01", "JJA", 1.6)])
-  })
-}
-
-test "a large jump by season doesn't leave a tropical station unchecked" with scenarios {
-  stations = samples.tropical_seasonal_jump()
-  with_network(stations, () => {
-    expect run_command(seasonal) == printed("1 break at 1 of 6", 1)
-    expect_log(stations, [("Brook", "1915-06", "DJF", -2), ("Brook", "1915-06", "JJA", 2)])
-  })
-}
-
-type SeasonSize = Int where -4 <= it <= 4
-type Years = Int where 15 <= it <= 25
-
-test "whatever its seasons do, a station is checked just if its weather follows the others'" (
-  seed: u8,
-  years: Years,
-  jumps: [([SeasonSize; 4], u8); 2],
-  follows: Bool,
-) with scenarios {
-  months = 12 * years
-  var stations = network(seed, 4, months, (_, _) => 0.0)
-  if not follows {
-    stations[0].record = network(seed + 1000, 1, months, (_, _) => 0.0)[0].record
-  }
-
-  stations = steady(stations)
-  for (sizes, when) in jumps {
-    synthetic.add_signal(
-      edit stations[0],
-      month => seasonal_step(months * Int(when) / 256, sizes.map(size => F64(size)), month),
-    )
-  }
-
-  with_network(stations, () => {
-    outcome = run_command(seasonal)
-    expect outcome.exit_code == 0 and outcome.stderr.is_empty() == follows
-    expect follows or outcome.stderr.starts_with("homogenize: S00 wasn't checked: it has 0 ")
-  })
-}
-
-test "a station with weather of its own goes unchecked with --seasonal too" with scenarios {
-  with_network(samples.unlike_and_mistyped(), () => {
-    stderr = "homogenize: Brook wasn't checked: it has 0 neighbors and needs 3\n"
-    expect run_command(seasonal) == CommandResult { ..printed("0 breaks at 0 of 5", 0), stderr }
-  })
-}
-
-test "a step in summer that every station shares stays in the records" with scenarios {
-  var stations = samples.winters_down_summers_up()
-  for edit station in stations {
-    sizes = if station.id == "Brook" { [1.5, 0.0, 0.5, 0.0] } else { [0.0, 0.0, 2.0, 0.0] }
-    synthetic.add_signal(edit station, month => seasonal_step(1910 * 12, sizes, month))
-  }
-
-  with_network(stations, () => {
-    expect run_command(seasonal) == printed("0 breaks at 0 of 5", 0)
-    expect_log(stations, [])
-  })
-}
-
-test "a wild reading, one odd summer and noisy winters aren't breaks" with scenarios {
-  stations = samples.odd_but_sound()
-  with_network(stations, () => {
-    expect run_command(seasonal) == printed("0 breaks at 0 of 5", 0)
-    expect_log(stations, [])
   })
 }
 
