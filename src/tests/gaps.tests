@@ -112,6 +112,8 @@ test "a closed station isn't blamed for jumps that have too few supporters to be
   expect find_breaks(stations, separate(stations), ring, 4).all(history => history.is_empty())
 }
 
+// A long run, with --for, can fail this at a limit that README.md gives: neighbors that jump within
+// about twelve readings of one another can pass for the closed station's jump. Don't loosen it.
 test "whatever its neighbors do while a station is closed, each jump goes to its own station" (
   seed: u8,
   is_rise: Bool,

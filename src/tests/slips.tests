@@ -54,6 +54,8 @@ test "a mistyped station that doesn't follow the others has no neighbors" with s
   })
 }
 
+// A long run, with --for, can fail this at a limit that README.md gives: in a record of five years
+// or less, a small slip can tip a close case. Don't loosen it.
 test "no slip in one reading hides a clear jump" (seed: u8, is_steady: Bool, error: Typo)
     with scenarios {
   // With four stations, the jump needs every one of them.
