@@ -4,7 +4,8 @@ import server/scenarios { CommandResult, read_file, run_command, write_file }
 import ./helpers/messy
 import ./helpers/networks { Middle, one_jump }
 import ./helpers/runs {
-  command, expect_log, log_header, one_station, saved, saved_log, saved_supporters, with_network,
+  command, expect_log, log_header, one_reading, one_station, saved, saved_log, saved_supporters,
+  with_network,
 }
 import ./helpers/synthetic { jump, keep_months, moved }
 
@@ -86,6 +87,15 @@ test "a mistake in a file is reported with its place" with scenarios {
   })
 }
 
+test "a code for a missing month is refused, however the file is laid out" with scenarios {
+  rows = "3.1,,1900-01,A\r\nNA,,1900-02,A\r\n-99.9,M,1900-03,A\r\n"
+  with_files(one_station, "Temperature,flag, Month ,STATION\r\n{rows}", () => {
+    reason = "expected a temperature from -90 to 60 Celsius, or an empty cell, but found \"-99.9\""
+    expect run_command(command)
+      == CommandResult { exit_code: 1, stderr: "homogenize: temperatures.csv, line 4: {reason}\n" }
+  })
+}
+
 test "a mistake in the known changes is refused, and nothing is saved" with scenarios {
   with_network(one_jump(), () => {
     write_file("changes.csv", "station,month\nS02,0006-01\nS02,June\n")
@@ -108,6 +118,15 @@ test "a missing file or a wrong option is reported" with scenarios {
     }
 
     expect run_command("--help").stdout.contains("--stations FILE")
+  })
+}
+
+test "--neighbors can't be below --min-support" with scenarios {
+  with_files(one_station, one_reading, () => {
+    expect run_command("{command} --neighbors 2") == CommandResult {
+      exit_code: 2,
+      stderr: "homogenize: --min-support is above --neighbors (see --help)\n",
+    }
   })
 }
 

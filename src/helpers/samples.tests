@@ -1718,3 +1718,381 @@ pub fn tropical_seasonal_jump() -> List<Station> {
       """),
   ]
 }
+
+// Every station rises in 1905-01, and Brook by a degree more than the rest.
+pub fn shared_step_and_excess() -> List<Station> {
+  [
+    station("Ashby", 45.108, 0.516, """
+      3.9 4.5 4.9 11.1 14.8 19.1 17.6 18.6 14.2 12.4 2.1 2.1
+      3.1 1.3 4.5 9.2 15.0 14.9 19.3 18.4 17.6 7.6 7.8 4.8
+      0.8 5.3 5.8 11.3 13.0 20.6 19.3 17.5 12.3 9.1 7.0 0.6
+      0.2 3.8 6.5 12.4 12.2 19.4 19.8 17.1 15.0 12.8 7.7 2.1
+      2.3 1.5 8.0 9.7 18.9 17.4 18.7 14.0 14.9 9.6 4.0 3.1
+      4.5 5.6 10.1 10.7 16.1 18.7 23.3 19.4 14.1 13.0 10.7 3.3
+      4.7 5.1 9.3 12.7 16.7 22.0 20.9 21.6 19.1 13.8 9.6 4.5
+      4.1 5.0 8.3 12.8 15.7 22.0 22.8 21.3 12.4 13.3 8.8 8.5
+      3.0 5.3 10.7 15.3 20.7 18.3 21.5 19.7 15.2 14.8 9.4 3.5
+      1.9 3.0 7.8 13.8 20.4 19.8 21.4 20.4 15.7 11.1 7.8 8.6
+      """),
+    station("Brook", 45.66, 0.245, """
+      5.5 5.7 5.7 11.7 15.2 19.2 17.6 17.7 14.1 13.0 3.1 3.0
+      4.1 2.3 5.8 9.8 15.0 15.0 18.5 18.5 17.7 7.9 8.7 5.9
+      2.3 6.8 6.6 11.5 13.3 20.5 18.8 17.1 12.5 9.6 7.9 1.6
+      1.5 4.7 7.6 12.4 12.3 19.1 19.4 16.8 15.4 13.4 8.6 2.9
+      3.8 2.7 8.6 10.4 18.9 17.2 19.0 13.7 15.1 10.0 5.0 4.2
+      6.5 7.4 11.9 11.9 17.4 19.8 24.1 20.2 15.1 14.5 12.5 5.4
+      7.0 7.2 11.5 14.0 17.7 22.9 21.3 22.6 20.2 15.2 11.4 6.9
+      6.5 7.0 10.1 14.5 17.0 22.8 23.3 22.7 13.1 14.6 10.9 10.7
+      5.1 7.5 12.4 16.9 21.9 19.1 22.1 20.6 16.7 16.4 10.8 5.5
+      4.2 5.3 9.9 15.6 21.4 21.1 22.2 21.5 16.9 13.1 9.6 10.6
+      """),
+    station("Colne", 45.425, 0.402, """
+      5.5 5.9 5.9 11.5 14.2 18.1 16.4 17.0 13.5 12.5 3.1 3.4
+      4.5 2.7 5.6 9.5 14.4 14.2 17.8 17.4 17.2 7.8 9.0 6.4
+      2.5 6.9 6.7 11.3 12.5 19.5 17.9 16.4 12.2 9.6 7.9 1.8
+      1.9 5.3 7.4 12.2 11.6 18.4 18.5 16.0 14.9 13.1 8.5 3.5
+      3.8 3.1 8.8 10.0 18.0 16.3 17.8 13.0 14.5 9.5 5.0 4.9
+      6.2 6.8 11.1 10.6 15.7 18.0 22.3 18.3 13.7 13.1 11.6 4.6
+      6.5 6.6 10.6 12.9 16.6 21.1 19.7 20.6 18.5 13.8 10.5 6.1
+      5.7 6.5 9.1 13.2 15.4 21.0 21.5 20.4 11.6 13.2 9.8 10.1
+      4.3 6.6 11.5 15.4 20.3 17.3 20.6 18.7 14.8 14.8 10.2 5.1
+      3.6 4.4 8.7 14.2 20.0 19.0 20.4 19.6 15.2 11.6 8.7 10.0
+      """),
+    station("Denby", 45.207, 0.567, """
+      -1.3 -1.2 -0.7 5.5 9.3 13.5 12.3 12.7 8.3 6.6 -3.4 -3.8
+      -2.7 -4.2 -0.8 3.7 9.0 9.2 13.6 13.0 11.9 1.9 2.4 -0.4
+      -4.7 -0.2 0.4 5.6 7.4 15.1 13.7 12.3 7.1 3.6 1.4 -4.9
+      -5.4 -1.6 0.9 6.3 6.3 13.9 14.4 11.9 9.6 7.4 2.1 -3.2
+      -3.4 -4.0 2.4 4.1 13.2 11.8 13.3 8.5 9.2 3.9 -1.8 -2.4
+      -1.3 -0.1 4.5 4.8 10.3 13.2 17.9 13.7 8.6 7.2 4.9 -2.3
+      -0.6 -0.2 4.0 7.3 11.2 16.6 15.1 15.8 13.8 8.6 3.9 -0.7
+      -1.4 -0.3 2.7 7.4 10.3 16.4 17.3 15.8 6.8 7.5 3.5 3.0
+      -2.7 -0.3 5.4 9.5 14.9 12.4 15.9 14.1 9.7 9.0 3.9 -2.0
+      -3.6 -2.4 2.3 8.3 15.0 14.5 16.2 14.9 10.2 5.6 2.3 2.9
+      """),
+    station("Eaton", 45.064, 0.674, """
+      6.6 6.6 6.4 12.1 15.3 18.9 17.3 18.2 14.2 13.4 4.0 4.2
+      5.6 3.6 6.5 10.4 15.0 14.8 18.9 18.5 17.9 8.7 9.5 7.1
+      2.9 7.4 7.5 12.3 13.3 20.1 18.7 17.5 13.0 10.2 8.5 2.6
+      2.4 6.2 8.3 13.3 12.2 19.1 19.5 17.1 15.3 13.9 9.5 4.6
+      4.7 3.9 9.9 10.8 19.3 17.0 18.3 13.8 15.2 10.6 5.6 5.4
+      6.9 8.0 11.9 11.5 16.6 18.6 23.0 19.1 14.6 14.0 12.2 5.5
+      7.4 7.3 11.2 13.8 17.2 21.9 20.8 21.6 19.7 14.9 11.2 6.9
+      6.4 7.5 10.1 13.9 16.0 21.9 22.4 21.0 12.4 14.0 10.6 10.9
+      5.1 7.5 12.6 16.5 20.9 18.0 21.3 19.5 15.7 15.5 11.3 5.7
+      4.5 5.2 9.6 15.0 20.9 20.1 21.3 20.5 16.0 12.0 9.2 10.7
+      """),
+  ]
+}
+
+// Ashby, Brook and Colne rise together in 1905, and the other three don't.
+pub fn half_rise_together() -> List<Station> {
+  [
+    station("Ashby", 45.362, 0.161, """
+      3.0 2.1 2.9 10.3 13.3 17.2 12.7 16.9 12.2 8.2 6.5 4.8
+      1.5 4.6 6.4 9.0 13.7 14.0 16.1 15.8 13.9 7.7 7.7 0.4
+      0.3 5.0 6.4 11.3 10.3 15.2 18.5 18.1 13.8 11.4 4.4 7.9
+      3.3 5.6 5.4 9.8 15.2 14.1 15.5 15.3 14.0 12.9 6.0 2.1
+      3.6 3.1 10.0 9.3 13.4 16.5 16.2 17.3 12.8 14.2 7.7 3.7
+      4.2 5.7 5.9 8.0 16.9 18.1 16.8 19.5 16.2 12.2 8.4 5.1
+      8.1 5.2 9.2 12.4 11.9 15.7 17.7 17.3 11.8 13.1 3.7 2.4
+      3.4 7.1 8.4 8.7 14.5 19.3 18.5 17.2 15.0 10.5 9.8 4.5
+      3.7 3.2 7.5 14.0 16.1 14.6 20.8 17.3 15.1 10.4 6.9 7.6
+      2.8 7.2 5.8 11.4 16.2 16.5 20.3 19.0 12.9 10.8 7.4 7.4
+      """),
+    station("Brook", 45.656, 0.398, """
+      3.9 3.2 4.9 12.9 17.0 21.5 17.2 21.5 15.6 10.9 8.4 6.3
+      2.4 5.6 8.3 11.8 17.2 18.5 21.1 20.0 17.9 10.3 9.5 1.4
+      1.3 6.3 8.3 14.0 14.0 19.5 22.9 22.5 17.7 14.4 6.0 9.0
+      4.5 6.7 7.7 12.6 18.9 18.5 20.0 19.6 17.8 15.6 8.0 3.3
+      4.6 4.3 11.9 12.2 17.5 20.6 21.0 21.4 16.1 17.0 9.4 5.2
+      5.3 7.1 7.7 10.7 20.4 22.6 21.2 23.8 19.9 14.8 10.1 6.4
+      9.6 6.8 11.3 15.5 15.6 19.9 22.3 22.0 15.8 16.0 5.7 3.6
+      4.6 8.2 10.2 11.4 18.4 23.5 22.9 21.7 18.6 13.2 12.1 5.8
+      4.8 4.4 9.7 17.1 20.0 18.8 25.6 21.4 18.8 13.1 9.0 8.8
+      3.9 8.3 7.2 13.7 19.6 20.7 25.1 23.7 16.7 13.7 9.4 8.7
+      """),
+    station("Colne", 45.736, 0.636, """
+      3.9 3.5 4.6 12.6 15.7 20.1 15.6 19.8 14.6 10.4 8.2 6.2
+      2.9 5.7 8.2 11.0 16.3 16.9 19.5 18.9 16.6 10.0 9.3 1.6
+      1.6 6.5 7.9 13.6 13.0 18.1 21.6 21.1 16.2 13.5 5.8 9.6
+      5.0 7.1 7.3 12.3 17.9 17.3 19.0 18.2 16.8 15.1 7.4 3.6
+      4.9 4.2 11.7 11.7 16.2 19.4 19.6 20.4 15.2 16.4 9.4 5.3
+      5.8 7.4 7.7 10.1 19.4 21.2 19.8 22.7 18.9 14.2 9.9 6.6
+      9.5 6.6 11.0 14.6 14.4 18.6 21.0 20.5 14.5 15.1 5.6 3.7
+      4.7 8.7 10.2 10.8 17.2 22.4 21.5 20.0 17.7 12.5 11.9 6.1
+      5.0 4.6 9.2 16.4 18.8 17.4 23.9 20.1 17.7 12.6 8.5 9.1
+      4.3 8.6 7.3 13.1 18.7 19.4 23.6 21.9 15.3 13.2 9.2 8.9
+      """),
+    station("Denby", 45.678, 0.052, """
+      2.5 2.2 3.1 11.0 14.5 18.7 14.2 18.4 13.4 9.0 6.8 5.0
+      1.5 4.5 6.7 9.7 15.1 15.5 17.8 17.2 15.3 8.2 8.0 0.3
+      -0.0 4.7 6.4 12.0 11.3 16.7 20.1 19.9 15.1 12.3 4.3 8.0
+      3.5 5.8 5.9 10.7 16.2 15.7 17.1 16.8 15.1 13.2 6.2 1.9
+      3.0 2.8 10.4 9.9 14.6 17.7 17.8 18.6 13.8 14.9 7.9 3.6
+      2.7 4.6 5.0 7.1 16.6 18.3 16.8 19.3 16.0 10.9 7.2 3.8
+      7.1 3.9 7.7 11.7 11.5 15.3 17.8 17.2 11.4 12.3 2.6 0.9
+      1.9 5.6 7.2 7.7 14.3 19.1 18.5 17.0 14.8 9.8 9.0 3.3
+      2.1 1.8 6.6 13.4 15.8 14.7 21.0 16.8 14.9 9.6 5.9 6.2
+      1.3 5.6 4.3 10.6 15.5 16.5 20.4 18.9 12.6 10.4 6.3 6.0
+      """),
+    station("Eaton", 45.69, 0.08, """
+      -2.5 -2.8 -1.8 5.9 9.4 13.6 9.5 13.5 8.3 4.0 1.9 -0.1
+      -3.5 -0.4 1.6 4.6 9.9 10.6 13.0 12.3 10.5 3.1 3.1 -4.7
+      -5.0 -0.1 1.6 7.0 6.3 11.5 14.6 14.5 10.0 7.1 -0.6 3.0
+      -1.5 0.7 0.8 5.4 11.2 10.8 12.1 11.8 10.0 8.0 1.3 -2.9
+      -1.7 -2.2 5.1 4.8 9.3 12.6 12.8 13.6 9.0 9.9 2.8 -1.0
+      -2.4 -0.5 -0.1 2.2 11.4 13.0 11.8 14.5 11.0 6.1 2.2 -1.4
+      2.0 -1.2 2.9 6.6 6.1 10.2 12.9 12.2 6.3 7.5 -1.9 -4.2
+      -3.1 0.8 2.2 2.8 9.1 14.3 13.2 11.7 9.7 4.7 4.1 -1.5
+      -3.0 -3.3 1.5 8.3 10.7 9.3 15.8 11.8 10.0 4.3 0.7 0.8
+      -3.7 0.5 -0.7 5.4 10.6 11.5 15.4 14.0 7.5 5.3 1.3 0.9
+      """),
+    station("Frome", 45.015, 0.795, """
+      1.3 0.5 1.4 9.0 11.6 15.8 11.2 15.8 10.6 7.0 4.5 3.4
+      0.0 3.2 5.1 7.5 12.2 12.5 15.4 14.9 12.6 7.1 6.0 -1.6
+      -1.2 3.4 5.1 10.2 8.9 13.6 17.1 16.6 12.5 9.9 2.8 6.7
+      1.7 3.7 3.7 8.8 14.4 12.8 14.1 13.8 13.0 11.7 4.8 0.4
+      2.0 1.5 8.7 8.0 12.5 15.0 15.0 15.9 11.3 12.4 6.3 2.4
+      0.9 2.8 3.0 4.9 14.1 15.2 14.2 16.6 13.4 9.2 5.4 2.0
+      5.1 2.0 6.4 10.1 8.8 12.8 15.0 14.9 9.4 10.1 1.5 -0.6
+      0.5 4.3 5.9 5.6 11.9 16.2 15.8 14.3 12.5 7.7 6.8 1.3
+      0.7 0.2 4.2 11.3 13.2 11.7 18.1 14.6 12.3 8.2 4.3 4.9
+      -0.2 4.0 2.4 8.5 13.6 13.4 17.4 16.1 10.0 7.9 4.5 4.6
+      """),
+  ]
+}
+
+// Brook rises by 1.5 degrees in 1905-01. Eaton is over 300 km from the rest.
+pub fn one_far_away() -> List<Station> {
+  [
+    station("Ashby", 45.292, 0.576, """
+      -1.0 -2.1 1.1 7.2 12.6 11.8 15.0 16.6 13.0 6.5 -1.5 -1.6
+      -6.2 -0.3 4.0 7.1 12.4 14.0 13.9 14.8 10.4 8.2 3.0 -2.3
+      -4.3 -3.2 4.1 6.4 9.1 13.3 15.1 17.1 14.2 7.9 1.7 -5.6
+      -5.4 -4.2 -0.5 6.0 9.4 14.9 18.3 18.1 11.6 5.8 0.1 -1.2
+      -2.3 -1.7 2.4 3.3 8.7 14.5 15.8 15.2 10.9 2.6 3.1 -1.0
+      -6.0 -3.7 2.1 4.5 9.7 13.1 12.0 15.8 9.6 6.7 2.6 -1.6
+      -1.2 -0.8 3.2 7.0 11.1 14.3 15.5 13.4 11.5 5.0 3.6 -4.5
+      1.4 -3.1 1.6 5.5 5.7 11.6 14.7 16.4 13.2 5.2 2.8 -1.8
+      -6.8 1.7 1.0 8.6 9.2 14.1 18.3 11.9 12.9 5.8 1.7 -4.0
+      -3.5 -2.5 0.9 6.8 9.1 11.7 11.8 15.4 10.6 10.7 -0.1 -1.0
+      """),
+    station("Brook", 45.589, 0.465, """
+      2.9 1.6 4.6 10.1 14.6 13.8 16.7 18.2 15.6 9.7 2.1 2.2
+      -2.1 3.1 7.1 9.9 14.5 15.8 15.6 16.7 12.9 10.9 6.2 1.4
+      -0.5 0.7 7.8 9.5 11.7 15.2 17.0 19.2 16.4 10.6 4.7 -1.9
+      -1.5 -0.7 3.1 8.9 11.8 17.0 20.0 19.8 13.9 8.6 3.3 2.3
+      1.2 2.1 5.9 6.0 11.2 16.3 17.9 17.3 12.9 5.3 6.2 2.8
+      -0.8 1.4 7.0 9.0 13.7 16.7 14.8 19.1 13.3 11.1 7.5 3.2
+      4.1 4.6 8.1 11.1 14.6 17.8 19.1 17.0 15.4 9.1 8.4 1.0
+      6.8 2.2 6.6 10.0 9.6 14.9 17.8 19.8 17.2 9.8 7.4 3.4
+      -1.2 7.1 5.8 13.2 12.8 17.4 21.7 15.3 16.7 10.2 6.6 1.0
+      1.9 2.9 5.7 11.3 13.1 15.2 15.1 19.2 14.5 14.9 5.2 4.0
+      """),
+    station("Colne", 45.58, 0.585, """
+      0.3 -1.2 1.9 7.4 12.3 11.7 14.6 16.2 13.2 7.2 -0.6 -0.7
+      -4.7 0.5 4.5 7.2 12.6 13.8 13.9 14.6 10.7 8.6 3.7 -1.1
+      -3.2 -1.7 5.2 7.0 9.3 13.4 15.0 17.2 14.3 8.4 2.6 -4.6
+      -4.4 -3.3 0.6 6.5 9.8 14.8 18.1 17.8 11.8 6.2 0.6 -0.5
+      -1.2 -0.5 3.5 3.7 8.9 14.2 15.9 15.3 11.1 3.3 3.6 -0.0
+      -5.0 -2.8 2.9 5.0 9.7 12.9 11.6 15.4 9.6 7.1 3.2 -0.7
+      -0.0 0.4 4.0 7.2 10.9 14.0 15.2 13.2 11.7 5.6 4.4 -3.1
+      2.6 -2.2 2.7 6.0 5.9 11.3 14.6 16.2 13.5 6.1 3.5 -0.7
+      -5.6 2.8 1.6 9.2 9.1 13.9 18.1 11.7 12.9 6.1 2.8 -3.0
+      -2.1 -1.4 1.5 7.2 9.4 11.8 11.6 15.3 11.0 11.0 0.9 0.1
+      """),
+    station("Denby", 45.128, 0.783, """
+      -0.4 -1.4 1.7 7.7 12.6 12.0 15.1 16.7 13.5 6.9 -1.1 -1.1
+      -5.2 0.2 4.1 7.4 12.8 13.9 14.0 15.0 10.7 8.7 3.6 -1.6
+      -3.5 -2.3 5.1 6.8 9.4 13.7 15.5 17.1 14.2 8.0 2.2 -5.1
+      -4.7 -3.8 0.3 6.5 9.7 15.3 18.5 17.8 12.0 6.5 0.7 -0.5
+      -1.8 -1.0 3.3 4.0 9.0 14.6 16.3 15.7 11.3 3.0 3.5 -0.4
+      -5.4 -3.0 2.6 5.2 10.2 13.3 12.0 15.9 9.7 7.1 2.9 -1.3
+      -0.5 -0.2 3.8 7.1 11.5 14.5 15.7 13.7 11.8 5.3 4.0 -4.0
+      2.1 -2.6 2.5 5.9 6.2 11.6 14.8 16.8 13.7 6.0 3.3 -1.1
+      -6.1 2.1 1.4 9.2 9.4 14.2 18.5 12.0 13.2 6.2 2.5 -3.6
+      -2.8 -1.7 1.3 7.2 9.2 12.3 12.2 15.7 10.4 11.0 0.5 -0.5
+      """),
+    station("Eaton", 48.5, 0.4, """
+      1.1 -0.2 2.9 8.6 13.7 13.2 16.1 17.7 14.8 8.3 0.3 0.2
+      -3.9 1.8 5.9 8.9 14.2 15.2 15.4 16.1 12.0 9.9 4.7 -0.1
+      -2.1 -0.8 6.3 8.0 10.4 14.7 16.3 18.5 15.6 9.6 3.5 -3.4
+      -3.3 -2.0 1.5 8.0 11.0 15.9 19.6 19.1 13.1 7.5 2.0 0.9
+      -0.5 0.3 4.4 4.9 10.2 15.7 17.3 16.8 12.2 4.5 4.6 0.9
+      -3.9 -1.5 4.1 6.1 11.2 14.7 12.9 17.0 10.9 8.5 4.4 0.4
+      0.8 1.2 5.0 8.7 12.1 15.5 17.1 15.0 13.1 6.5 5.3 -1.9
+      3.6 -1.1 4.0 7.6 7.5 13.0 16.3 17.8 14.8 7.1 4.4 0.2
+      -4.4 3.6 3.0 10.6 10.6 15.4 19.7 13.3 14.4 7.5 3.9 -2.0
+      -1.1 -0.6 2.8 8.5 10.8 13.2 13.2 16.9 12.2 12.1 2.1 0.8
+      """),
+  ]
+}
+
+// Brook rises by 3 degrees in two jumps, in 1904-01 and six months later. Colne rises in 1909-05.
+pub fn close_and_late_jumps() -> List<Station> {
+  [
+    station("Ashby", 45.342, 0.167, """
+      -1.9 -1.3 -0.5 3.3 10.9 7.9 14.3 13.3 9.3 3.6 2.0 -4.3
+      -0.5 -2.9 3.7 3.9 11.5 10.8 15.7 14.1 12.2 3.6 0.8 2.5
+      -4.5 0.4 0.7 7.3 8.9 16.7 14.7 13.5 8.5 4.4 0.4 -2.7
+      -3.5 1.1 0.4 5.9 11.2 14.5 13.9 13.2 13.7 3.8 0.2 -2.2
+      -3.9 -3.8 -0.7 9.0 11.3 16.0 13.2 16.9 9.9 2.2 4.4 2.1
+      -4.2 1.5 2.1 6.5 8.7 10.3 13.9 11.7 9.2 5.1 3.3 0.4
+      -2.7 -1.6 3.9 4.7 11.7 12.9 11.6 14.5 9.5 9.4 2.4 -1.6
+      -1.0 -0.8 2.5 6.7 9.6 15.6 12.4 12.6 6.3 7.8 -1.6 -1.4
+      0.5 -1.7 -1.5 8.2 8.4 13.3 16.1 10.0 10.3 5.6 4.7 -3.1
+      -2.9 0.3 1.8 5.4 11.1 11.3 14.8 13.0 9.6 5.8 -0.0 -2.8
+      """),
+    station("Brook", 45.418, 0.588, """
+      -1.3 -0.6 -0.6 2.5 9.4 6.1 12.4 11.8 7.8 3.0 1.7 -3.7
+      0.3 -2.5 3.9 3.4 10.0 8.9 13.8 12.3 11.5 2.9 1.4 2.8
+      -3.8 0.6 0.4 6.8 8.1 15.0 13.1 11.9 7.2 3.7 0.4 -2.2
+      -3.0 1.5 0.3 5.4 10.0 12.5 12.0 11.3 12.3 3.3 0.2 -1.7
+      -1.2 -1.3 1.3 10.4 12.0 16.5 14.4 18.3 11.7 4.6 7.6 5.5
+      -0.5 4.8 5.1 9.2 10.6 11.6 15.3 13.1 10.9 7.6 6.4 4.1
+      1.0 2.0 7.1 7.5 13.3 13.8 12.3 15.9 11.0 11.7 5.5 2.2
+      2.8 2.8 5.5 9.2 11.6 16.9 13.7 13.9 7.9 10.5 1.6 2.1
+      4.2 1.6 1.6 10.3 10.0 14.5 17.1 11.2 12.2 7.7 8.1 0.9
+      1.1 4.0 4.5 8.0 13.0 12.5 15.9 14.3 11.0 8.2 3.1 1.1
+      """),
+    station("Colne", 45.725, 0.358, """
+      3.8 3.6 4.4 8.2 15.3 12.2 18.4 17.4 13.7 8.4 6.8 1.1
+      4.9 2.3 8.7 8.6 15.8 15.1 20.2 18.4 16.9 8.2 6.0 7.6
+      0.8 5.2 5.9 12.1 13.6 21.1 19.2 17.9 12.9 9.4 5.6 2.3
+      1.8 6.2 5.4 10.6 15.9 18.8 18.2 17.2 18.2 8.7 5.2 2.7
+      1.2 1.6 4.3 13.6 15.7 20.8 17.8 21.2 14.5 7.0 9.5 7.3
+      1.2 6.5 6.8 11.2 13.4 14.5 18.1 16.1 13.9 10.1 8.2 5.8
+      2.7 3.8 8.9 9.6 16.2 16.8 15.6 18.9 14.0 13.9 7.3 3.8
+      4.4 4.5 7.3 11.1 14.3 19.9 16.7 16.9 10.9 12.7 3.7 3.5
+      5.7 3.2 3.4 12.5 12.9 17.8 20.4 14.4 15.1 10.1 9.9 2.3
+      2.6 5.8 6.6 9.9 17.7 17.5 21.2 19.5 16.0 12.6 7.0 4.4
+      """),
+    station("Denby", 45.397, 0.135, """
+      4.2 4.4 5.0 8.4 15.4 12.0 18.4 17.7 13.7 8.8 7.7 1.7
+      5.5 2.8 9.0 9.0 15.8 15.2 20.1 18.6 16.8 8.7 6.4 8.1
+      1.5 5.9 6.2 12.3 13.6 20.9 19.0 17.9 13.2 9.8 6.2 3.3
+      2.3 6.5 5.8 11.2 15.9 18.5 18.1 17.4 18.3 9.0 5.7 3.4
+      2.1 2.1 4.9 13.9 15.9 20.6 17.5 21.0 14.4 7.3 9.9 7.9
+      2.1 7.3 7.6 11.8 13.2 14.6 18.2 16.2 13.7 10.0 8.8 6.2
+      3.3 4.5 9.5 10.0 16.3 16.9 15.5 18.6 13.9 14.5 8.0 4.5
+      4.9 5.2 7.9 11.7 14.3 19.8 16.7 16.8 10.8 13.0 4.0 4.3
+      6.5 4.0 4.0 12.8 13.0 17.3 20.2 14.3 15.0 10.4 10.1 3.1
+      3.2 6.0 6.9 10.4 15.8 15.3 19.0 17.4 14.0 10.7 5.2 3.2
+      """),
+    station("Eaton", 45.285, 0.417, """
+      -1.6 -0.9 0.0 3.8 11.4 8.4 15.1 14.1 10.0 4.1 2.4 -4.1
+      -0.1 -2.7 4.2 4.4 12.0 11.5 16.9 14.9 13.1 4.0 1.5 2.5
+      -4.4 0.3 1.0 8.0 9.7 17.3 15.7 14.5 9.4 5.3 0.8 -2.3
+      -3.3 1.3 0.8 6.3 12.0 15.2 14.8 13.7 14.2 4.3 0.3 -2.3
+      -4.0 -3.4 -0.4 9.5 11.8 16.8 14.0 17.9 10.7 2.8 4.7 2.1
+      -3.9 1.6 2.4 7.3 9.3 11.3 14.6 12.4 9.7 5.6 3.6 0.3
+      -2.4 -1.2 4.5 5.2 12.1 13.2 12.2 15.2 10.0 9.6 2.4 -1.4
+      -0.5 -0.5 2.7 7.1 10.2 16.2 13.4 13.6 6.8 8.4 -1.3 -1.5
+      0.5 -1.7 -1.0 8.3 8.9 13.9 16.6 10.9 10.8 5.7 5.2 -2.6
+      -2.5 0.8 1.8 5.7 11.9 12.2 15.6 13.5 10.2 6.3 0.1 -2.6
+      """),
+    station("Frome", 45.63, 0.782, """
+      5.0 5.4 6.0 9.3 16.7 14.0 20.1 19.1 15.3 10.0 8.5 2.6
+      6.2 3.8 10.4 10.4 17.6 16.7 21.9 20.3 18.7 10.2 7.7 9.3
+      2.2 6.8 7.3 13.5 15.1 22.7 20.7 19.8 14.5 10.9 7.1 3.9
+      3.2 7.7 6.8 12.3 17.6 20.7 20.2 18.9 20.1 10.3 6.8 4.3
+      3.1 3.1 5.9 15.4 17.6 22.2 19.0 22.8 15.9 8.5 11.0 8.9
+      2.7 8.2 8.7 13.1 14.9 16.5 19.8 17.7 15.1 11.6 9.8 7.1
+      4.4 5.2 10.6 11.1 17.8 18.6 17.3 20.5 15.6 15.7 8.8 5.5
+      6.1 6.2 9.1 12.8 15.9 21.4 18.3 18.7 12.3 14.4 5.3 5.3
+      7.3 4.7 5.2 14.3 14.6 19.0 21.7 16.1 16.8 11.6 11.5 3.9
+      4.1 7.4 8.1 11.7 17.3 17.1 20.8 19.0 15.8 12.1 6.4 4.1
+      """),
+  ]
+}
+
+// Ashby to Eaton rise together in 1905-01, and Frome and Goole don't.
+pub fn five_new_sensors() -> List<Station> {
+  [
+    station("Ashby", 45.066, 0.434, """
+      3.6 2.1 3.6 10.9 12.0 17.0 17.4 17.6 11.1 7.2 3.1 -2.7
+      -1.3 1.2 5.5 9.8 11.7 13.6 16.9 13.6 12.8 9.8 5.7 2.0
+      2.6 2.0 5.1 10.1 13.8 14.8 14.0 15.2 11.2 8.3 4.4 3.5
+      3.6 4.7 6.7 8.7 12.5 15.5 16.9 16.6 11.6 13.4 3.7 1.3
+      -1.2 1.7 5.7 9.0 15.0 20.1 13.7 13.1 11.0 7.5 7.4 2.2
+      2.3 1.9 7.1 9.5 14.4 18.6 17.8 14.4 14.7 11.1 4.0 0.9
+      2.7 1.0 5.4 8.6 13.8 15.0 18.7 16.3 14.9 9.9 7.4 2.9
+      1.9 3.3 4.3 9.9 13.7 17.9 17.0 15.9 12.2 10.1 5.7 1.8
+      2.2 6.3 8.1 9.6 13.8 19.6 15.2 16.6 12.4 10.2 5.3 2.8
+      0.8 4.2 7.4 10.8 16.4 14.5 18.4 14.4 12.9 9.6 4.5 3.5
+      """),
+    station("Brook", 45.084, 0.434, """
+      6.8 5.6 7.4 15.2 17.1 22.1 22.6 22.6 16.2 11.8 7.2 1.3
+      2.4 4.7 9.3 14.1 16.9 18.8 22.1 18.6 17.6 14.2 9.4 5.7
+      6.3 5.6 9.2 14.6 18.6 20.2 19.4 20.5 16.0 12.7 8.2 6.9
+      6.8 8.5 10.7 13.3 17.6 20.6 22.4 22.2 16.6 18.0 7.5 5.2
+      2.4 5.2 9.6 13.3 19.8 25.4 19.0 18.6 16.3 12.1 11.4 5.9
+      5.6 5.5 11.2 13.9 19.3 24.0 22.9 19.6 19.5 15.4 8.0 4.6
+      6.1 4.4 9.2 13.1 18.6 20.1 24.0 21.2 19.8 14.3 10.9 6.6
+      5.6 7.1 8.3 14.2 18.5 23.1 22.2 21.3 17.1 14.3 9.7 5.6
+      6.0 10.0 12.1 14.1 18.7 24.8 20.6 22.1 17.6 14.8 9.5 6.4
+      4.4 7.8 11.4 15.5 21.3 19.8 23.5 19.3 17.5 14.2 8.5 7.1
+      """),
+    station("Colne", 45.352, 0.567, """
+      3.8 2.4 4.1 11.4 12.8 17.6 18.0 17.9 11.6 7.4 3.7 -1.9
+      -0.6 1.8 5.9 10.0 12.2 14.0 17.3 13.7 13.5 10.1 6.0 2.5
+      3.1 2.7 5.5 10.5 14.4 15.4 14.3 15.9 12.0 9.1 4.9 4.0
+      3.8 5.2 7.0 9.1 13.2 16.0 17.4 17.3 12.4 13.9 4.2 1.6
+      -0.8 1.8 5.9 9.2 15.6 20.4 14.5 13.8 12.0 8.4 8.0 2.9
+      2.6 2.4 7.6 10.1 14.9 19.2 18.3 15.0 15.3 11.5 4.4 1.3
+      2.9 1.0 5.8 9.1 14.3 15.6 19.0 16.5 15.4 10.3 7.6 3.4
+      2.3 3.4 4.5 10.3 14.1 18.5 17.2 16.5 12.7 10.5 6.3 2.4
+      2.8 6.6 8.4 10.2 14.4 20.2 16.0 17.3 13.0 10.9 5.7 3.2
+      1.5 4.7 7.9 11.4 16.5 15.3 18.6 14.8 13.3 10.2 5.0 3.7
+      """),
+    station("Denby", 45.694, 0.703, """
+      3.2 2.4 4.6 12.9 15.6 20.7 21.4 21.0 14.2 9.3 4.3 -2.0
+      -1.3 1.7 6.5 11.7 14.9 17.4 21.1 17.1 16.0 11.9 6.2 2.0
+      2.4 2.2 6.3 11.9 16.8 18.6 18.2 19.4 14.4 10.6 5.5 3.9
+      3.1 5.2 7.8 11.1 15.8 19.5 21.3 20.5 15.4 15.5 4.7 1.8
+      -1.2 1.7 6.3 11.3 17.9 23.6 18.1 17.0 14.8 10.2 8.5 2.5
+      1.8 2.1 8.0 11.3 17.4 22.5 22.1 18.4 17.8 13.3 5.3 1.0
+      2.5 1.0 6.6 11.1 17.0 19.1 22.6 19.8 17.9 11.7 7.9 3.1
+      1.7 3.5 5.3 11.9 16.7 21.9 20.8 19.9 15.3 12.0 6.7 2.5
+      2.2 6.3 8.9 11.6 17.2 23.8 19.5 20.5 15.6 12.4 6.4 3.3
+      1.0 4.5 8.2 13.0 19.3 18.8 22.2 18.3 15.7 11.8 5.5 3.4
+      """),
+    station("Eaton", 45.624, 0.396, """
+      5.7 4.5 6.1 12.8 14.2 18.4 18.9 18.8 13.1 9.5 5.5 0.1
+      1.3 3.6 7.6 11.6 13.5 15.3 18.2 15.0 14.7 12.4 7.9 4.5
+      5.0 4.5 7.6 12.0 15.6 16.6 15.6 17.0 13.2 10.3 6.7 6.1
+      5.4 7.3 9.1 11.0 14.7 17.1 18.8 18.6 14.3 15.5 5.8 3.8
+      1.2 3.7 7.8 11.4 16.7 21.6 15.7 15.2 13.5 10.2 9.7 4.8
+      4.4 4.3 9.0 11.5 16.3 20.5 19.6 16.1 16.6 13.6 6.7 3.3
+      5.1 3.1 7.8 10.8 15.6 16.8 19.9 17.5 16.6 11.9 9.2 5.5
+      4.3 5.8 6.6 11.9 15.7 19.9 18.2 17.9 14.0 12.2 8.0 4.6
+      4.6 8.1 10.2 11.6 15.8 21.3 16.9 18.2 14.4 12.3 7.8 5.5
+      3.6 6.5 9.4 13.1 18.1 16.4 19.6 16.4 14.8 12.1 6.7 5.8
+      """),
+    station("Frome", 45.274, 0.766, """
+      9.1 7.7 8.9 15.4 16.6 21.3 21.4 21.5 15.4 12.0 8.5 3.3
+      4.3 6.6 10.5 14.6 16.0 17.6 21.0 17.5 17.6 14.7 10.8 7.5
+      8.1 7.6 10.2 14.9 18.3 19.1 18.0 19.6 15.9 13.4 9.4 9.1
+      8.9 10.4 12.0 13.5 17.2 19.8 21.2 21.1 16.6 18.2 8.9 7.0
+      4.3 7.0 10.6 13.8 19.4 24.3 17.9 17.3 15.8 12.6 12.6 7.9
+      6.8 6.3 11.2 13.4 17.7 21.8 20.9 17.6 18.2 15.0 8.5 5.5
+      7.4 5.4 9.2 12.4 17.3 18.1 21.9 19.3 18.2 13.6 11.4 7.3
+      6.4 7.4 8.3 13.7 17.0 21.5 19.8 19.3 15.5 13.8 9.8 6.4
+      6.7 10.7 12.5 13.6 17.1 22.7 18.5 20.1 16.1 14.4 9.4 7.4
+      5.5 8.7 11.6 14.7 19.8 17.8 21.3 17.5 16.1 13.5 8.8 7.7
+      """),
+    station("Goole", 45.745, 0.476, """
+      4.2 3.5 5.9 14.0 16.9 21.6 22.4 22.0 15.4 10.4 5.6 -0.4
+      0.3 2.7 7.6 12.8 16.2 18.7 22.1 18.6 17.4 13.3 7.7 3.8
+      3.7 3.5 7.7 13.5 18.1 19.6 19.2 20.3 15.7 11.8 6.9 5.2
+      4.4 6.4 9.1 12.3 17.2 20.5 22.4 21.9 16.5 16.4 5.9 2.9
+      0.2 3.0 7.8 12.6 19.0 25.1 19.3 18.3 15.7 11.4 9.8 4.0
+      2.3 2.6 8.2 11.4 17.6 22.8 22.1 18.5 18.0 13.4 5.6 1.4
+      3.2 1.4 6.9 11.4 17.3 19.1 22.8 19.7 18.1 11.9 8.3 3.4
+      2.1 4.0 5.4 12.0 16.9 21.8 20.8 20.2 15.2 12.4 7.1 2.6
+      2.8 6.7 9.3 11.9 17.3 23.7 19.4 20.7 15.9 12.7 6.7 3.7
+      1.7 4.8 8.6 13.2 19.2 18.8 22.1 18.4 15.8 12.2 5.7 4.0
+      """),
+  ]
+}

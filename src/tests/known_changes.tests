@@ -1,5 +1,5 @@
 // Known equipment changes, which date a break or excuse a neighbor.
-import server/scenarios { run_command, write_file }
+import server/scenarios { CommandResult, run_command, write_file }
 import ../helpers/networks { document, one_jump, summer_only }
 import ../helpers/runs { command, expect_log, printed, saved, seasonal, with_network }
 import ../helpers/samples
@@ -35,6 +35,17 @@ test "stations that kept their equipment aren't blamed for the many that changed
   var stations = moved(1, 7, List.filled_by(5, station => jump(station, 180, 1.0)))
   for station in 0..5 { document(edit stations[station], 180) }
   expect search(stations).is_empty()
+}
+
+test "a step at most stations' known changes leaves every record as it was" with scenarios {
+  stations = samples.five_new_sensors()
+  rows = stations[..5].map(station => "{station.id},1905-01,new sensor\n")
+  with_network(stations, () => {
+    write_file("changes.csv", "station,month,description\n{rows.join("")}")
+    expect run_command("{command} --changes changes.csv")
+      == CommandResult { stdout: "Found 0 breaks at 0 of 7 stations.\n" }
+    expect_log(stations, [])
+  })
 }
 
 test "a neighbor with a known change of its own can't agree, but still counts in the majority" {

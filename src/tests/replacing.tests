@@ -145,6 +145,15 @@ test "a file or a symbolic link isn't replaced, however it's spelled" with scena
   })
 }
 
+test "adjusted records can't be adjusted again in their own folder" with scenarios {
+  with_files(one_station, "", () => {
+    write_file("out/adjusted.csv", one_reading)
+    expect run_command(replacing.replace("temperatures.csv", "out/adjusted.csv"))
+      == refused("out: its adjusted.csv is an input, so copy that elsewhere first")
+    expect saved("adjusted.csv") == one_reading
+  })
+}
+
 test "an input among the earlier results isn't replaced, however it's named" with scenarios {
   option = each("--stations", "--temperatures", "--changes")
   (path, name) = each(

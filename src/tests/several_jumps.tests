@@ -1,7 +1,7 @@
 // Jumps that are near one another or an end of the record, and drifts.
-import server/scenarios { run_command }
+import server/scenarios { CommandResult, run_command }
 import ../helpers/networks { Position, Slot, document }
-import ../helpers/runs { command, expect_either_way, saved_log, with_network }
+import ../helpers/runs { command, expect_either_way, expect_log, saved_log, with_network }
 import ../helpers/samples { brook, month_of }
 import ../helpers/searches { expect_breaks, search, whole }
 import ../helpers/synthetic { degrees, jump, moved, network, with_jumps }
@@ -89,6 +89,15 @@ test "two jumps within a year are one break, or none if they cancel" {
   ]))
   expect found.size == 1
   expect_breaks(found, [jump(0, if found[0].month < 103 { 100 } else { 106 }, 2.0)])
+}
+
+test "two jumps six months apart are logged as one, and one in the last eight months stays"
+    with scenarios {
+  stations = samples.close_and_late_jumps()
+  with_network(stations, () => {
+    expect run_command(command) == CommandResult { stdout: "Found 1 break at 1 of 6 stations.\n" }
+    expect_log(stations, [("Brook", "1904-01", "all", 3)])
+  })
 }
 
 test "a chain of jumps, each within a year of the last, is one break" {

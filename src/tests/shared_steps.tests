@@ -52,6 +52,14 @@ test "a step that every station shares stays in the records" with scenarios {
   })
 }
 
+test "a station that steps further than the rest is adjusted by the excess" with scenarios {
+  stations = samples.shared_step_and_excess()
+  with_network(stations, () => {
+    expect run_command(command) == CommandResult { stdout: "Found 1 break at 1 of 5 stations.\n" }
+    expect_log(stations, [("Brook", "1905-01", "all", 1)])
+  })
+}
+
 test "a step in summer that every station shares stays in the records" with scenarios {
   var stations = samples.winters_down_summers_up()
   for edit station in stations {

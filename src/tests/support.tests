@@ -1,13 +1,15 @@
 // Which station is blamed for a jump, and which neighbors have to agree.
 import sim
-import server/scenarios { run_command }
+import server/scenarios { CommandResult, run_command }
 import ../helpers/networks {
   Early, Hundredths, Middle, Position, document, drawn_criteria, one_jump, patchy_with_jumps,
 }
 import ../helpers/plain
 import ../helpers/runs {
-  command, command_with, saved, saved_log, saved_supporters, temperatures_csv, with_network,
+  command, command_with, expect_log, saved, saved_log, saved_supporters, temperatures_csv,
+  with_network,
 }
+import ../helpers/samples
 import ../helpers/searches { expect_breaks, search, whole }
 import ../helpers/synthetic { jump, keep_months, moved, network, step_at }
 import ../records { Station }
@@ -81,6 +83,14 @@ test "when half of the stations move together, none is adjusted" {
   expect search(moved(1, 6, [jump(0, 100, 1.0), jump(1, 100, 1.0), jump(2, 100, 1.0)])).is_empty()
 }
 
+test "a step that half of the stations take stays in the records" with scenarios {
+  stations = samples.half_rise_together()
+  with_network(stations, () => {
+    expect run_command(command) == CommandResult { stdout: "Found 0 breaks at 0 of 6 stations.\n" }
+    expect_log(stations, [])
+  })
+}
+
 test "a jump that too few neighbors can see is left alone" {
   jumps = [jump(0, 100, 3.0)]
   expect search(moved(1, each(1..=3), jumps)).is_empty()
@@ -122,6 +132,19 @@ test "a station with too few neighbors is named, and left alone" with scenarios 
     expect result.exit_code == 0
     expect result.stderr.lines()[2] == "homogenize: S02 wasn't checked: it has {shortfall}"
     expect saved("adjusted.csv") == temperatures_csv(one_jump())
+  })
+}
+
+test "a station beyond the radius goes unchecked, and the rest do without it" with scenarios {
+  stations = samples.one_far_away()
+  with_network(stations, () => {
+    expect run_command("{command} --radius 200") == CommandResult {
+      stdout: "Found 1 break at 1 of 5 stations.\n",
+      stderr: "homogenize: Eaton wasn't checked: it has 0 neighbors and needs 3\n",
+    }
+
+    expect_log(stations, [("Brook", "1905-01", "all", 1.5)])
+    expect saved_supporters() == ["Ashby;Colne;Denby"]
   })
 }
 
