@@ -89,6 +89,16 @@ fn Access.apply(self, folder: Path) {
   file_details.chown(folder, if @is_foreign { 7 } else { 0 }, if @is_shared { 50 } else { 0 })
 }
 
+test "a file in the place of the save's hidden folder is named, and kept" with scenarios {
+  with_files(one_station, one_reading, () => {
+    write_file(".partial-tree-of-out", "mine")
+    outcome = run_command(command)
+    expect outcome.exit_code == 3
+    expect outcome.stderr.starts_with("homogenize: can't save --out out: .partial-tree-of-out: ")
+    expect read_file(".partial-tree-of-out") == "mine"
+  })
+}
+
 test "whatever stops the save is found before any input is read" (
   own: Access,
   parent: Access,
