@@ -6,22 +6,26 @@ import ./records { Month }
 
 fn suspect_at(month: Month) -> Suspect { Suspect { month, first: month, last: month, score: 50.0 } }
 
-// Hears every station in every round.
-fn plain_settle(
+// Settles these suspects with every station a neighbor of every other.
+fn settle_all(
   stations: [Station],
-  neighbors: [List<Size>],
-  take suspected: List<List<Suspect>>,
+  edit suspected: List<List<Suspect>>,
+  by_season: Bool = false,
 ) -> List<List<Break>> {
+  groups = separate(stations)
+  neighbors = all_pairs(stations.size)
+  settle(Study { stations, groups, neighbors, min_support: 3, by_season }, edit suspected)
+}
+
+// Hears every station in every round.
+fn plain_settle(study: Study, take suspected: List<List<Suspect>>) -> List<List<Break>> {
   loop {
-    hearings = List.filled_by(
-      stations.size,
-      at => hear(at, stations, separate(stations), neighbors[at], suspected, 2),
-    )
-    if hearings.all(hearing => hearing.revised is none) {
-      return hearings.map(hearing => hearing.confirmed)
+    heard = List.filled_by(suspected.size, station => Inquiry { study, suspected, station }.hear())
+    if heard.all(hearing => hearing.revised is none) {
+      return heard.map(hearing => hearing.confirmed)
     }
 
-    for at, hearing in hearings {
+    for at, hearing in heard {
       if hearing.revised is some(revised) { suspected[at] = revised }
     }
   }
@@ -32,7 +36,7 @@ test "a neighbor whose own suspect is dismissed is asked again" {
   var suspected = List.filled(6, List<Suspect>())
   suspected[0].push(suspect_at(180))
   suspected[5].push(suspect_at(182))
-  histories = settle(stations, separate(stations), all_pairs(6), edit suspected, 3)
+  histories = settle_all(stations, edit suspected)
   expect suspected[5].is_empty()
   expect histories.flat_map(history => history).map(found => whole(found).supporters.keys())
     == [[1, 2, 3, 4, 5]]
@@ -42,7 +46,7 @@ test "a weak suspect that crowds out a strong one is dismissed first" {
   var suspected = List.filled(5, List<Suspect>())
   suspected[0] = [Suspect { ..suspect_at(176), score: 20.0 }, suspect_at(180)]
   stations = moved(1, 5, [jump(0, 180, 2.0)])
-  histories = settle(stations, separate(stations), all_pairs(5), edit suspected, 3)
+  histories = settle_all(stations, edit suspected)
   expect_breaks(histories.flat_map(history => history), [jump(0, 180, 2.0)])
 }
 
@@ -62,7 +66,7 @@ test "a jump in summer is dated by the latest known change that fits, or else in
   // It makes no difference where among those months the suspect starts.
   var suspected = List.filled(5, List<Suspect>())
   suspected[0].push(suspect_at(each(176, 180, 185)))
-  histories = settle(stations, separate(stations), all_pairs(5), edit suspected, 3, by_season: true)
+  histories = settle_all(stations, edit suspected, by_season: true)
   expect outline(histories[0]) == ["0 in {month}: jja 1.5"]
 }
 
@@ -83,6 +87,8 @@ test "hearing only the stations near a dismissal is the same as hearing them all
     }))
   })
 
-  expected = plain_settle(stations, neighbors, suspected)
-  expect settle(stations, separate(stations), neighbors, edit suspected, 2) == expected
+  groups = separate(stations)
+  study = Study { stations, groups, neighbors, min_support: 2 }
+  expected = plain_settle(study, suspected)
+  expect settle(study, edit suspected) == expected
 }

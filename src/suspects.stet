@@ -1,6 +1,7 @@
 // A suspect is a break that hasn't been confirmed yet. This measures one against a neighbor.
 import ./blame { Charge }
 import ./breaks { Break }
+import ./differences
 import ./records { Degrees, Month, Moved, Record, Season, Station, to_degrees }
 import ./series { Series, Shift }
 import ./steps
@@ -161,6 +162,28 @@ pub fn Suspect.readings_around(self, record: Record) -> Int {
   before = record.readings.count(each => @first - max_shared_readings <= each.month < @first)
   after = record.readings.count(each => @last <= each.month < @last + max_shared_readings)
   min(before, after)
+}
+
+// If only the neighbor had its equipment changed then, their step is no evidence against the
+// station. A change may come many months before the first reading of a season that shows it.
+pub fn Suspect.excuses(self, station: Station, neighbor: Station) -> Bool {
+  if station.change_near(@month) is not none { return false }
+  if neighbor.change_near(@month) is not none { return true }
+  @moved is some(moved)
+    and station.record.dates_like(@month, moved) is some(dates)
+    and neighbor.changes.any(change => dates.has(change.month))
+}
+
+// The series that a break with one size is measured in.
+pub fn whole_year_series(
+  station: Station,
+  neighbor: Station,
+  own: [Suspect],
+  neighbors_own: [Suspect],
+) -> Series {
+  seasonal = (own + neighbors_own).filter(suspect => suspect.moved is not none)
+  Series(differences.subtract(station.record, neighbor.record))
+    .with_cycles_from(seasonal.map(suspect => suspect.month))
 }
 
 // The positions in a series of the level before a suspect, and of the level after it.
