@@ -1,20 +1,8 @@
 // Chooses the stations that each station is compared with.
 import parallel
-import ./cycles { Totals }
 import ./records { Kilometers, Month, Record, Station, distance_km }
-import ./seasons
-import ./series
 import ./slips
-
-// A correlation from fewer shared month-to-month changes than this isn't trusted.
-const min_overlap = 36
-
-// Changes whose squares add up to less than this are only the arithmetic's rounding errors.
-const min_squares = 1e-12
-
-// A yearly cycle in the changes is clear if it explains this many times the variance of one change.
-// Twelve means explain about twelve times that by chance.
-const min_cycle_score = 40.0
+import ./weather { Change, correlation }
 
 pub type Correlation = F64 where 0.0 <= it <= 1.0
 
@@ -53,8 +41,7 @@ pub fn choose(stations: [Station], groups: [Size], criteria: Criteria) -> List<L
     }
   }
 
-  changes =
-    parallel.filled_by(stations.size, own => monthly_changes(own, stations, groups, criteria))
+  changes = parallel.filled_by(stations.size, own => weather_at(own, stations, groups, criteria))
   chosen = parallel.filled_by(stations.size, own => {
     candidates = ranked(own, stations, groups, changes, criteria)
     cover(stations[own].record, candidates, stations, groups, criteria.wanted)
@@ -116,8 +103,8 @@ spec fn is_suitable(
   max(own, other) < stations.size
     and is_near(stations[own], stations[other], criteria)
     and is_alike(
-      monthly_changes(own, stations, groups, criteria),
-      monthly_changes(other, stations, groups, criteria),
+      weather_at(own, stations, groups, criteria),
+      weather_at(other, stations, groups, criteria),
       criteria,
     )
 }
@@ -130,121 +117,9 @@ spec fn is_alike(own: [Change], other: [Change], criteria: Criteria) -> Bool {
   correlation(own, other) is some(likeness) and likeness >= criteria.min_correlation
 }
 
-// How much the anomaly rose from the month before. Stations are correlated by these because the
-// seasons would make any two look alike, and because a break spoils only one change.
-// There's no value next to a wild reading, which could outweigh all of the weather.
-type Change { month: Month, value: F64? }
-
-fn monthly_changes(
-  own: Size,
-  stations: [Station],
-  groups: [Size],
-  criteria: Criteria,
-) -> List<Change> {
-  readings = stations[own].record.readings
+fn weather_at(own: Size, stations: [Station], groups: [Size], criteria: Criteria) -> List<Change> {
   anomalies = slips.tame_anomalies(own, stations, groups, criteria.radius)
-  var changes = List<Change>()
-  for i in 1..readings.size {
-    if readings[i].month == readings[i - 1].month + 1 {
-      changes.push(Change { month: readings[i].month, value: rise(anomalies[i - 1], anomalies[i]) })
-    }
-  }
-
-  limit = min_cycle_score * variance_of(changes)
-  var pending: List<(Int, Int)> = [(0, changes.size)]
-  while pending.pop() is some((start, end)) {
-    if criteria.by_season and new_cycle(changes[start..end], limit) is some(at) {
-      pending += [(start, start + at), (start + at, end)]
-    } else {
-      remove_cycle(edit changes[start..end], limit)
-    }
-  }
-
-  if criteria.by_season { remove_steps(edit changes, limit) }
-  changes
-}
-
-// Judged from one year to the next, when a month's changes differ by the weather and seldom by
-// more.
-fn variance_of(changes: [Change]) -> F64 {
-  var latest: [F64?; 12] = [none; 12], rises = List<F64>()
-  for change in changes {
-    if rise(latest[change.month % 12], change.value) is some(yearly) { rises.push(yearly) }
-    latest[change.month % 12] = change.value
-  }
-
-  if rises.is_empty() { return F64.infinity() }
-  max(seasons.noise_in(rises) / 2.0, series.min_deviation.powi(2))
-}
-
-fn totals_of(changes: [Change]) -> Totals {
-  var totals = Totals {}
-  for change in changes {
-    if change.value is some(value) { totals.add(change.month, value) }
-  }
-
-  totals
-}
-
-// The position at which a second yearly cycle explains most, if that's more than `limit`.
-fn new_cycle(changes: [Change], limit: F64) -> Int? {
-  var before = Totals {}, after = totals_of(changes)
-  var best: Int? = none, most_explained = after.explained() + limit
-  for at, change in changes {
-    value = change.value else continue
-    explained = before.explained() + after.explained()
-    if explained > most_explained { (best, most_explained) = (at, explained) }
-    before.add(change.month, value)
-    after.remove(change.month, value)
-  }
-
-  best
-}
-
-// A jump that spoils the means of some months more than others spoils some changes in every year.
-// This takes out such a cycle if it explains more than `limit`.
-fn remove_cycle(edit changes: [Change], limit: F64) {
-  totals = totals_of(changes)
-  if totals.explained() <= limit { return }
-  usual = totals.means()
-  for edit change in changes { change.value = rise(usual[change.month % 12], change.value) }
-}
-
-// The part of a jump that's the same all year spoils one change. Freak weather comes and goes, so
-// it's in two that are close together, and those stay.
-fn remove_steps(edit changes: [Change], limit: F64) {
-  squares = changes.map(change => change.value.map(value => value * value) else 0.0)
-  for at, edit change in changes {
-    around = squares[max(at - 2, 0)..min(at + 3, squares.size)]
-    if squares[at] > limit and around.count(square => 4.0 * square > squares[at]) == 1 {
-      change.value = none
-    }
-  }
-}
-
-fn rise(from: F64?, to: F64?) -> F64? { (try to) - (try from) }
-
-// Changes average about zero, so they aren't centered.
-fn correlation(own: [Change], other: [Change]) -> F64? {
-  var at = 0, overlap = 0, products = 0.0, own_squares = 0.0, other_squares = 0.0
-  for change in own {
-    while at < other.size and other[at].month < change.month { at += 1 }
-    if at == other.size { break }
-    if other[at].month != change.month { continue }
-
-    // A change without a value counts here, so that a slip can't make a record too short.
-    overlap += 1
-    if change.value is some(ours) and other[at].value is some(theirs) {
-      products += ours * theirs
-      own_squares += ours * ours
-      other_squares += theirs * theirs
-    }
-
-    at += 1
-  }
-
-  if overlap < min_overlap or min(own_squares, other_squares) < min_squares { return none }
-  products / (own_squares * other_squares).sqrt()
+  weather.from_anomalies(stations[own].record, anomalies, criteria.by_season)
 }
 
 // The stations that meet the criteria, best correlated first.

@@ -144,7 +144,7 @@ fn Slip.spoil(self, edit station: Station, months: Int) -> List<Int> {
 // Each station's suitable neighbors, best first.
 fn rankings(stations: [Station]) -> List<List<Size>> {
   groups = separate(stations)
-  changes = List.filled_by(stations.size, own => monthly_changes(own, stations, groups, criteria))
+  changes = List.filled_by(stations.size, own => weather_at(own, stations, groups, criteria))
   List.filled_by(stations.size, own => ranked(own, stations, groups, changes, criteria))
 }
 
@@ -241,6 +241,5 @@ test "by season, records without a jump have just the changes that they had, eve
   freak = each(0.0, -15.0)
   stations = network(each(0..10), 4, 360, (_, month) => if month == 170 { freak } else { 0.0 })
   groups = separate(stations)
-  expect monthly_changes(0, stations, groups, by_season)
-    == monthly_changes(0, stations, groups, criteria)
+  expect weather_at(0, stations, groups, by_season) == weather_at(0, stations, groups, criteria)
 }
