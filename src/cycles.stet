@@ -1,10 +1,14 @@
 // Tells a pair's yearly cycle from its steps. A calendar month's plain mean takes in a part of each
 // step, and all of one if that month was read on only one side of it.
 import ./differences { Point }
+import ./noise { min_deviation }
 import ./records { Month }
 
 // A step is clear at this score, which is high because it doesn't allow for noise that persists.
 const min_score = 30.0
+
+// A step matters to the noise once it's this share of the squares of all changes between points.
+const sharp_share = 0.04
 
 // A cycle has been fitted once no month of it moves by more than this, in degrees.
 const tolerance = 1e-4
@@ -49,8 +53,94 @@ pub fn Totals.explained(self) -> F64 {
 }
 
 // Whether each month that's read at all is read about as often as any other.
-pub fn Totals.is_even(self) -> Bool {
+fn Totals.is_even(self) -> Bool {
   @counts.all(count => count == 0.0 or @counts.all(other => other <= 1.25 * count + 1.0))
+}
+
+fn without_cycle(points: [Point], cycle: Cycle) -> List<F64> {
+  points.map(point => F64(point.value) - cycle[point.month % 12])
+}
+
+// Each point's value, less the plain mean of its calendar month.
+pub fn anomalies_of(points: [Point]) -> List<F64> { without_cycle(points, Totals(points).means()) }
+
+// Anomalies from a cycle that allows for clear steps. `levels` has the number of points from each
+// of those steps to the next, and `means` is how many monthly means were taken out.
+pub data Fit { anomalies: List<F64>, levels: List<Int>, means: Int = 12 }
+
+pub fn Fit.new(points: [Point]) -> Fit {
+  totals = Totals(points)
+  plain = without_cycle(points, totals.means())
+
+  // Looking for levels is slow. In most long series, steps hardly affect the means or the noise.
+  if totals.is_even() and not has_sharp_change(plain) {
+    return Fit { anomalies: plain, levels: [points.size] }
+  }
+
+  Fit.around_steps(points, plain)
+}
+
+// This is quicker, and allows for steps only where months are read unevenly. It will do unless the
+// noise is to be estimated within its levels.
+pub fn Fit.rough(points: [Point]) -> Fit {
+  totals = Totals(points)
+  plain = without_cycle(points, totals.means())
+  if totals.is_even() {
+    Fit { anomalies: plain, levels: [points.size] }
+  } else {
+    Fit.around_steps(points, plain)
+  }
+}
+
+// Starts a new cycle at each of these months.
+pub fn Fit.in_stretches(points: [Point], months: [Month]) -> Fit {
+  ends = months.map(month => points.partition_point(point => point.month < month)).sorted()
+  var fit = Fit { anomalies: [], levels: [], means: 0 }
+  for end in ends + [points.size] {
+    stretch = Fit(points[fit.anomalies.size..end])
+    fit.anomalies += stretch.anomalies
+    fit.levels += stretch.levels
+    fit.means += min(stretch.anomalies.size, 12)
+  }
+
+  fit
+}
+
+// `plain` has the points' anomalies from their plain means.
+fn Fit.around_steps(points: [Point], plain: [F64]) -> Fit {
+  // The largest steps make the noise look larger at first, which can hide the others.
+  first = Fit.with_levels(points, find_levels(points, noise.deviation(plain)))
+  if first.levels.size == 1 { return first }
+  deviation = max((first.mean_square_change(1) / 2.0).sqrt(), min_deviation)
+  Fit.with_levels(points, find_levels(points, deviation))
+}
+
+fn Fit.with_levels(points: [Point], take levels: List<Int>) -> Fit {
+  Fit { anomalies: without_cycle(points, best_cycle(points, levels)), levels }
+}
+
+// Leaves out the changes from one level to another.
+pub fn Fit.mean_square_change(self, lag: Int) -> F64 {
+  var total = 0.0, count = 0, start = 0
+  for size in @levels {
+    values = @anomalies[start..start + size]
+    for i in lag..size { total += (values[i] - values[i - lag]).powi(2) }
+    count += max(size - lag, 0)
+    start += size
+  }
+
+  total / F64(count)
+}
+
+fn has_sharp_change(values: [F64]) -> Bool {
+  var total = 0.0, largest = 0.0
+  for i in 1..values.size {
+    square = (values[i] - values[i - 1]).powi(2)
+    total += square
+    if square > largest { largest = square }
+  }
+
+  largest > sharp_share * total
 }
 
 // The position of the best step, if it's clear. This scores each as `Series.shift` would, comparing
@@ -77,7 +167,7 @@ fn clear_step(points: [Point], deviation: F64) -> Int? {
 
 // Returns how many points each level has, from one clear step to the next. `deviation` is that of
 // the noise.
-pub fn find_levels(points: [Point], deviation: F64) -> List<Int> {
+fn find_levels(points: [Point], deviation: F64) -> List<Int> {
   var bounds: List<Int> = [0], ends: List<Int> = [points.size]
   while ends.pop() is some(end) {
     start = bounds[bounds.size - 1]
@@ -98,7 +188,7 @@ pub fn find_levels(points: [Point], deviation: F64) -> List<Int> {
 
 // The cycle that fits best if the points are in levels of these sizes. It fits the cycle and the
 // levels' heights in turn. If nothing links two levels, their difference goes to the cycle.
-pub fn fit(points: [Point], sizes: [Int]) -> Cycle {
+fn best_cycle(points: [Point], sizes: [Int]) -> Cycle {
   var levels = List<Totals>(), start = 0
   for size in sizes {
     levels.push(Totals(points[start..start + size]))

@@ -125,10 +125,10 @@ test "neighbors are the best suitable stations for each month, taken both ways" 
 }
 
 // Far more than the weather, in degrees.
-type Blunder = Int where 20 <= it <= 30
+type SlipSize = Int where 20 <= it <= 30
 
 // One wild reading, or two in a row, each of which is too high or too low.
-type Slip { month: u8, first: (Blunder, Bool), second: (Blunder, Bool)? }
+type Slip { month: u8, first: (SlipSize, Bool), second: (SlipSize, Bool)? }
 
 // Returns the months that it spoils.
 fn Slip.spoil(self, edit station: Station, months: Int) -> List<Int> {

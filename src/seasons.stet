@@ -1,12 +1,11 @@
 // A pair's difference as four series, one for each season. Each has its own noise, since winters
 // are often noisier, and none has an odd year that could pass for a step.
-import sorted
+import ./cycles { Fit }
 import ./differences { Point }
-import ./records { Month, Season, season_of }
-import ./series { Series, min_deviation }
-
-// A change of more than this many standard deviations is a step or an odd year, and isn't noise.
-const noise_deviations = 4.0
+import ./noise { min_deviation }
+import ./records { Month, Season, season_of, to_degrees }
+import ./series { Series }
+import ./strays
 
 // A season is odd if its mean is this many standard errors beyond both of the years beside it.
 const odd_errors = 3.0
@@ -18,30 +17,47 @@ fn quarter_number(month: Month) -> Int { (month + 1) / 3 }
 
 fn Quarter.count(self) -> F64 { F64(@end - @start) }
 
+// One season's points without their strays, and their anomalies.
+type Draft { points: List<Point>, anomalies: List<F64> }
+
+fn Draft.new(take points: List<Point>) -> Draft {
+  var fit = strays.remove(edit points, Fit.rough)
+  Draft { points, anomalies: take fit.anomalies }
+}
+
 // Returns a series for each season, in their order.
 pub fn split(points: [Point]) -> List<Series> {
   claim result.size == Season.all.size
 
-  var apart = List.filled(Season.all.size, List<Point>()), tamed = List<Series>()
+  var apart = List.filled(Season.all.size, List<Point>()), drafts = List<Draft>()
   for edit own in apart { own.reserve(points.size / 3) }
   for point in points { apart[Int(season_of(point.month))].push(point) }
-  for own in take apart { tamed.push(Series(own, is_rough: true)) }
-  var quarters = tamed.map(quarters_of)
-  for season, edit own in tamed {
-    own.set_variance(variance_of(own, quarters[season]))
-    for at in 0..quarters[season].size {
-      // An odd season is brought into line and not left out, so that its readings still count.
-      excess = odd_excess(quarters, season, at, own.variance) else continue
-      edit odd = quarters[season][at]
-      odd.mean -= excess
-      own.lower(odd.start, odd.end, excess)
-    }
-  }
+  for own in take apart { drafts.push(Draft(own)) }
 
-  tamed
+  var quarters = drafts.map(quarters_of), finished = List<Series>()
+  for season, draft in take drafts { finished.push(draft.finish(season, edit quarters)) }
+  finished
 }
 
-fn quarters_of(season: Series) -> List<Quarter> {
+// Judges the season's noise, and then by that its odd years. Each is brought into line and not left
+// out, so that its readings still count. That's done in `quarters` too, for the years and seasons
+// that are judged after it.
+fn Draft.finish(take self, season: Int, edit quarters: List<List<Quarter>>) -> Series {
+  variance = variance_of(@anomalies, quarters[season])
+  var has_odd_year = false
+  for at in 0..quarters[season].size {
+    excess = odd_excess(quarters, season, at, variance) else continue
+    edit odd = quarters[season][at]
+    odd.mean -= excess
+    for edit point in @points[odd.start..odd.end] { point.value -= to_degrees(excess) }
+    has_odd_year = true
+  }
+
+  anomalies = if has_odd_year { Fit.rough(@points).anomalies } else { take @anomalies }
+  Series.from_parts(take @points, anomalies, variance)
+}
+
+fn quarters_of(season: Draft) -> List<Quarter> {
   var quarters = List<Quarter>(), start = 0
   for points in season.points.chunks_by(point => quarter_number(point.month)) {
     end = start + points.size
@@ -53,34 +69,20 @@ fn quarters_of(season: Series) -> List<Quarter> {
   quarters
 }
 
-// The mean square of those changes that are noise.
-pub fn noise_in(changes: [F64]) -> F64 {
-  var squares = changes.map(change => change * change)
-
-  // The median square of normal noise is 0.455 of its variance.
-  middle = (squares.size - 1) / 2
-  sorted.select_nth(edit squares, middle, (a, b) => a < b)
-  rough = squares[middle] / 0.455
-  limit = noise_deviations.powi(2) * max(rough, min_deviation.powi(2))
-  squares.retain(square => square <= limit)
-  squares.sum() / F64(squares.size)
-}
-
 // The mean of n of a season's points has this variance over n. It's judged from year to year, since
 // a whole winter may be mild. Few years can agree by luck, so single readings set a floor.
-fn variance_of(season: Series, quarters: [Quarter]) -> F64 {
-  if quarters.size < 3 or season.points.size < 6 { return F64.infinity() }
+fn variance_of(values: [F64], quarters: [Quarter]) -> F64 {
+  if quarters.size < 3 or values.size < 6 { return F64.infinity() }
   of_means = List.filled_by(quarters.size - 1, i => {
     weight = 1.0 / (1.0 / quarters[i].count() + 1.0 / quarters[i + 1].count())
     (quarters[i + 1].mean - quarters[i].mean) * weight.sqrt()
   })
 
-  values = season.anomalies
   of_readings = List.filled_by(values.size - 1, i => values[i + 1] - values[i])
 
   // The three monthly means absorb three points' worth of the noise.
-  floor = noise_in(of_readings) / 2.0 * F64(values.size) / F64(values.size - 3)
-  max(max(noise_in(of_means), floor), min_deviation.powi(2))
+  floor = noise.mean_square(of_readings) / 2.0 * F64(values.size) / F64(values.size - 3)
+  max(max(noise.mean_square(of_means), floor), min_deviation.powi(2))
 }
 
 // The means of the two years nearest to a quarter, the lower first.
@@ -111,7 +113,7 @@ fn odd_excess(quarters: [List<Quarter>], season: Int, at: Int, variance: F64) ->
     beside = quarters[number.floor_mod(4)]
     found = beside.find_where(quarter => quarter.number == number) else continue
     means = beside.map(quarter => quarter.mean)
-    if means.size >= 5 and series.excess(means, found) / excess > 0.5 { return none }
+    if means.size >= 5 and noise.excess(means, found) / excess > 0.5 { return none }
   }
 
   // Taking the nearer year would count its noise twice, but at a step it's the only one that fits.

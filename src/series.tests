@@ -17,13 +17,13 @@ test "stray readings are left out, and the edges of a step are kept" {
 }
 
 type Months = Int where 37 <= it <= 200
-type Blunder = Int where 8 <= it <= 50
+type SlipSize = Int where 8 <= it <= 50
 
-test "one wild reading or two in a row leave the series that empty cells would" (
+test "one gross stray or two in a row leave the series that empty cells would" (
   seed: u8,
   months: Months,
   at: u8,
-  slips: [(Blunder, Bool); 2],
+  slips: [(SlipSize, Bool); 2],
   is_double: Bool,
 ) {
   start = at % (months - 1)

@@ -1,10 +1,22 @@
 // Finds a station's wild readings, so that they can be left out of its correlations.
+//
+// A *slip* is any bad reading, such as 2.53 for 25.3. It always stays in the records, and there are
+// two tests that keep it out of the statistics:
+// - A *wild* reading stands out of its station's own record, and the nearest stations don't show
+//   it. This module finds those, before the station has any neighbors.
+// - A *stray* is a point that stands out of one pair's difference, where the weather has canceled.
+//   It may be either station's slip, and may be far too small to be wild. strays.stet leaves those
+//   out of that pair's series, the *gross* ones first.
+// An *odd* season, in seasons.stet, is no slip. Its readings are off together, as in one hot
+// summer.
+import ./cycles { anomalies_of }
 import ./differences { Point }
+import ./noise
 import ./records { Kilometers, Month, Record, Station, distance_km }
-import ./series
+import ./strays
 
 // A reading that's this many standard deviations from those around it is looked into.
-const outlier_deviations = 3.5
+const standout_deviations = 3.5
 
 // It's wild if it's this many from what the nearest stations show in that month. Its own record
 // can't settle that, since freak weather stands out just as a slip does.
@@ -31,7 +43,7 @@ pub fn tame_anomalies(
     removed.push(at)
   }
 
-  var anomalies: List<F64?> = series.anomalies_of(points_of(tame)).map(anomaly => some(anomaly))
+  var anomalies: List<F64?> = anomalies_of(points_of(tame)).map(anomaly => some(anomaly))
   for at in reverse removed { anomalies.insert(at, none) }
   anomalies
 }
@@ -44,11 +56,11 @@ fn points_of(record: Record) -> List<Point> {
 fn find_wildest(record: Record, nearby: [Size], stations: [Station], groups: [Size]) -> Int? {
   points = points_of(record)
   if points.size < 5 { return none }
-  anomalies = series.anomalies_of(points)
-  var excesses = List.filled_by(points.size, at => series.excess(anomalies, at).abs())
+  anomalies = anomalies_of(points)
+  var excesses = List.filled_by(points.size, at => noise.excess(anomalies, at).abs())
   while excesses.find_max_by(excess => excess) is some(at) {
-    deviation = series.deviation_without(points, at)
-    if excesses[at] <= outlier_deviations * deviation { break }
+    deviation = strays.deviation_without(points, at)
+    if excesses[at] <= standout_deviations * deviation { break }
     unexplained = excess_over(record, points[at].month, nearby, stations, groups) else excesses[at]
     if unexplained.abs() > wild_deviations * deviation { return at }
     excesses[at] = 0.0
@@ -84,7 +96,7 @@ fn excess_over(
     points = differences.subtract(record, stations[other].record)
     if points.size < min_shared_readings { continue }
     at = points.partition_point(point => point.month < month)
-    by_group[groups[other]] = series.excess(series.anomalies_of(points), at)
+    by_group[groups[other]] = noise.excess(anomalies_of(points), at)
   }
 
   if by_group.is_empty() { return none }

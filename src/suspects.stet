@@ -182,8 +182,10 @@ pub fn whole_year_series(
   neighbors_own: [Suspect],
 ) -> Series {
   seasonal = (own + neighbors_own).filter(suspect => suspect.moved is not none)
-  Series(differences.subtract(station.record, neighbor.record))
-    .with_cycles_from(seasonal.map(suspect => suspect.month))
+  Series(
+    differences.subtract(station.record, neighbor.record),
+    new_cycles: seasonal.map(suspect => suspect.month),
+  )
 }
 
 // The positions in a series of the level before a suspect, and of the level after it.

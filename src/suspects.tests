@@ -67,11 +67,12 @@ test "a neighbor doesn't vouch for a step that the pair's other steps mostly und
 test "a step is measured from just 120 readings on each side" {
   // The level is far off, except for this many readings before the step and after it.
   (before, after, expected) = each((120, 120, 1.0), (119, 120, 1.1), (120, 119, 1.1))
-  var series = Series(difference(1, 400, 0.0, m => {
+  quiet = Series(difference(1, 400, 0.0, m => {
     step_at(200 - before, 12.0, m) + step_at(200, 1.0, m) + step_at(200 + after, 12.0, m)
   }))
 
-  series.set_variance(4.0)  // So that one far reading isn't a clear step, and is measured.
+  // With this much noise, one far reading isn't a clear step, and is measured.
+  series = Series.from_parts(quiet.points, quiet.anomalies, variance: 4.0)
   expect at(200).measure(series, [at(200)], [])?.step == synthetic.degrees(expected)
 }
 

@@ -3,9 +3,8 @@
 // taken out first. That uses the station's own record alone, and has no part in finding or sizing
 // breaks.
 import ./cycles { Totals }
+import ./noise
 import ./records { Month, Record }
-import ./seasons
-import ./series
 
 // A correlation from fewer shared month-to-month changes than this isn't trusted.
 const min_overlap = 36
@@ -68,7 +67,7 @@ fn variance_of(changes: [Change]) -> F64 {
   }
 
   if rises.is_empty() { return F64.infinity() }
-  max(seasons.noise_in(rises) / 2.0, series.min_deviation.powi(2))
+  max(noise.mean_square(rises) / 2.0, noise.min_deviation.powi(2))
 }
 
 fn totals_of(changes: [Change]) -> Totals {
