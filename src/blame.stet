@@ -24,8 +24,13 @@ type Sighting { id: Size, neighbor: Size, group: Size, step: Step }
 type Case { station: Size, anchor: Size, votes: Size, score: F64 }
 
 // Each station's sightings, with one group's next to each other, and one neighbor's too.
-// `blamed` has the station that each step has been put down to, by its id.
-type Evidence { sightings: List<List<Sighting>>, blamed: List<Size?> }
+type Evidence { sightings: List<List<Sighting>>, step_count: Size }
+
+// The station that each step has been put down to, by the step's id.
+type Culprits = List<Size?>
+
+// What one round of blame decides: each step's culprit, and each station's charges.
+type Blame { culprits: Culprits, charges: List<List<Charge>> }
 
 fn Evidence.new(groups: [Size], pairs: [Pair]) -> Evidence {
   var sightings = List.filled(groups.size, List<Sighting>()), id = 0
@@ -50,7 +55,7 @@ fn Evidence.new(groups: [Size], pairs: [Pair]) -> Evidence {
   }
 
   for edit own in sightings { own.sort_by_int(sighting => sighting.group) }
-  Evidence { sightings, blamed: List.filled<Size?>(id, none) }
+  Evidence { sightings, step_count: id }
 }
 
 fn may_be_at(step: Step, month: Month) -> Bool {
@@ -58,19 +63,19 @@ fn may_be_at(step: Step, month: Month) -> Bool {
 }
 
 // The unexplained sightings that fit the anchor's date and direction, one for each neighbor.
-fn Evidence.fitting(self, station: Size, anchor: Size) -> List<Sighting> {
+fn Evidence.fitting(self, station: Size, anchor: Size, culprits: Culprits) -> List<Sighting> {
   Sighting { id, step, .. } = @sightings[station][anchor]
-  if @blamed[id] is not none { return [] }
+  if culprits[id] is not none { return [] }
   fitting = @sightings[station].filter(other => {
-    may_be_at(other.step, step.month) and other.step.is_like(step) and @blamed[other.id] is none
+    may_be_at(other.step, step.month) and other.step.is_like(step) and culprits[other.id] is none
   })
 
   clearest_of_each(fitting, sighting => sighting.neighbor)
 }
 
 // A group of copies votes once, with its clearest sighting.
-fn Evidence.voters(self, station: Size, anchor: Size) -> List<Sighting> {
-  clearest_of_each(@fitting(station, anchor), sighting => sighting.group)
+fn Evidence.voters(self, station: Size, anchor: Size, culprits: Culprits) -> List<Sighting> {
+  clearest_of_each(@fitting(station, anchor, culprits), sighting => sighting.group)
 }
 
 // Sightings that have the same key are next to each other.
@@ -150,13 +155,13 @@ fn agreed_month(station: Station, voters: [Sighting]) -> Month {
     else median
 }
 
-// Blames the steps on stations, the strongest case first, and returns each station's charges.
-fn Evidence.charge(edit self, stations: [Station], min_support: MinSupport) -> List<List<Charge>> {
-  @blamed = List.filled<Size?>(@blamed.size, none)
+// Blames the steps on stations, the strongest case first.
+fn Evidence.blame(self, stations: [Station], min_support: MinSupport) -> Blame {
+  var culprits = List.filled<Size?>(@step_count, none)
   cases = parallel.filled_by(stations.size, station => {
     List
       .filled_by(@sightings[station].size, anchor => {
-        case_of(station, anchor, @voters(station, anchor))
+        case_of(station, anchor, @voters(station, anchor, culprits))
       })
       .filter(case => case.votes >= min_support)
   })
@@ -165,7 +170,7 @@ fn Evidence.charge(edit self, stations: [Station], min_support: MinSupport) -> L
   var charges = List.filled(stations.size, List<Charge>())
   while queue.pop(is_stronger) is some(queued) {
     // A case only ever loses votes, so one that still has all of its own is the strongest.
-    voters = @voters(queued.station, queued.anchor)
+    voters = @voters(queued.station, queued.anchor, culprits)
     if voters.size < min_support { continue }
     current = case_of(queued.station, queued.anchor, voters)
     if current.votes < queued.votes {
@@ -173,8 +178,8 @@ fn Evidence.charge(edit self, stations: [Station], min_support: MinSupport) -> L
       continue
     }
 
-    for sighting in @fitting(current.station, current.anchor) {
-      @blamed[sighting.id] = current.station
+    for sighting in @fitting(current.station, current.anchor, culprits) {
+      culprits[sighting.id] = current.station
     }
 
     month = agreed_month(stations[current.station], voters)
@@ -185,7 +190,7 @@ fn Evidence.charge(edit self, stations: [Station], min_support: MinSupport) -> L
     })
   }
 
-  charges
+  Blame { culprits, charges }
 }
 
 // Whether `step` dates a jump that `vague` could only place somewhere in its gap.
@@ -197,15 +202,39 @@ fn narrows(step: Step, vague: Step) -> Bool {
 
 // Whether `needed` groups saw the station jump at one time within this step's gap, in steps that
 // aren't their own doing.
-fn Evidence.accounts_for(self, station: Size, vague: Step, needed: Int) -> Bool {
+fn Evidence.accounts_for(
+  self,
+  station: Size,
+  vague: Step,
+  needed: Int,
+  culprits: Culprits,
+) -> Bool {
   own = @sightings[station].filter(sighting => {
-    narrows(sighting.step, vague) and @blamed[sighting.id] != sighting.neighbor
+    narrows(sighting.step, vague) and culprits[sighting.id] != sighting.neighbor
   })
 
   own.any(anchor => {
     witnesses = own.filter(other => may_be_at(other.step, anchor.step.month))
     Set.of(witnesses.map(witness => witness.group)).size >= needed
   })
+}
+
+// Jumps that its neighbors made years apart all fit one date at a station that was closed. So a
+// step in a gap is no evidence if the neighbor is seen to have jumped then, even without the
+// support to be charged.
+fn Evidence.without_explained_gaps(self, culprits: Culprits, min_support: MinSupport) -> Evidence {
+  // It takes two groups to show that a jump is the neighbor's, since one pair can't tell which of
+  // its stations moved. But the closed station would have been one of that jump's supporters, so a
+  // jump that has just enough is seen by one fewer than `min_support`.
+  needed = min(2, min_support - 1)
+  sightings = @sightings.map(own => {
+    own.filter(each => {
+      not (each.step.has_gap
+        and @accounts_for(each.neighbor, each.step.mirrored(), needed, culprits))
+    })
+  })
+
+  Evidence { sightings, step_count: @step_count }
 }
 
 // Returns each station's charges, the best supported first.
@@ -215,18 +244,9 @@ pub fn assign(
   pairs: [Pair],
   min_support: MinSupport,
 ) -> List<List<Charge>> {
+  // The first round only tells whose each step is, which shows the gaps that a neighbor explains.
   var evidence = Evidence(groups, pairs)
-  _ = evidence.charge(stations, min_support)
-
-  // Jumps that its neighbors made years apart all fit one date at a station that was closed. So a
-  // step in a gap is no evidence if the neighbor is seen to have jumped then, even without the
-  // support to be charged. It takes the first round to tell which steps are the neighbor's own.
-  needed = min(2, min_support - 1)
-  evidence.sightings = evidence.sightings.map(own => {
-    own.filter(each => {
-      not (each.step.has_gap and evidence.accounts_for(each.neighbor, each.step.mirrored(), needed))
-    })
-  })
-
-  evidence.charge(stations, min_support)
+  culprits = evidence.blame(stations, min_support).culprits
+  evidence = evidence.without_explained_gaps(culprits, min_support)
+  evidence.blame(stations, min_support).charges
 }

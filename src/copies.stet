@@ -4,7 +4,7 @@ import parallel
 import ./breaks { Testimony }
 import ./records { Kilometers, Reading, Record, Station, distance_km }
 
-const min_shared_readings = 36
+const min_months_in_common = 36
 
 // Returns each station's group, as the position of the group's first station. A copy of a copy is
 // in the same group, and a station without copies has one to itself.
@@ -90,7 +90,7 @@ fn is_same(own: Record, other: Record) -> Bool {
     }
   }
 
-  shared >= min_shared_readings and 10 * differing <= shared
+  shared >= min_months_in_common and 10 * differing <= shared
 }
 
 proof fn differences_only_grow(own: [Reading], other: [Reading], done: Int) {

@@ -5,7 +5,7 @@ import ./noise { min_deviation }
 import ./records { Month }
 
 // A step is clear at this score, which is high because it doesn't allow for noise that persists.
-const min_score = 30.0
+const min_level_score = 30.0
 
 // A step matters to the noise once it's this share of the squares of all changes between points.
 const sharp_share = 0.04
@@ -149,7 +149,7 @@ fn clear_step(points: [Point], deviation: F64) -> Int? {
   totals = Totals(points)
   means = totals.means()
   var passed = [0.0; 12], excess = 0.0, weight = 0.0
-  var best: Int? = none, most_explained = min_score * deviation * deviation
+  var best: Int? = none, most_explained = min_level_score * deviation * deviation
   for i, point in points {
     month = point.month % 12
     excess += F64(point.value) - means[month]

@@ -40,8 +40,7 @@ pub fn find_breaks(
   study = Study { stations, groups, neighbors, min_support, by_season }
   charges = blame.assign(stations, groups, test_pairs(study), min_support)
   var suspected = List.filled_by(stations.size, station => {
-    record = stations[station].record
-    suspects.from_charges(record, suspects.without_faint_ends(record, charges[station]))
+    suspects.from_charges(stations[station].record, charges[station])
   })
 
   histories = settle(study, edit suspected)

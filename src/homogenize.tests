@@ -81,7 +81,7 @@ test "hearing only the stations near a dismissal is the same as hearing them all
   neighbors: List<List<Size>> = [[1, 2, 3], [0, 2, 3, 4], [0, 1, 3, 4], [0, 1, 2, 4], [1, 2, 3]]
   var suspected = List.filled_by(5, station => {
     own = accused.filter(((at, _, _)) => at == station)
-    suspects.from_charges(stations[station].record, own.map(((_, month, _)) => blame.Charge {
+    suspects.from_every_charge(stations[station].record, own.map(((_, month, _)) => blame.Charge {
       month,
       score: F64(month),
     }))

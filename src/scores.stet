@@ -10,7 +10,7 @@ const seasonal_handicap = 12.0
 const min_clear_score = 9.0
 
 // A season needs two years' readings on each side to show that it differs from another.
-const min_season_readings = 6
+const min_lasting_readings = 6
 
 // The positions from `start` up to `end`.
 pub data Run { start: Int, end: Int }
@@ -100,7 +100,7 @@ fn FourSizes.shift(self, season: Int, before: Run, after: Run, min_readings: Int
 }
 
 fn FourSizes.lasting_shifts(self, before: Run, after: Run) -> List<Shift> {
-  [0, 1, 2, 3].filter_map(season => @shift(season, before, after, min_season_readings))
+  [0, 1, 2, 3].filter_map(season => @shift(season, before, after, min_lasting_readings))
 }
 
 fn FourSizes.differs(self, before: Run, after: Run) -> Bool {
@@ -113,10 +113,10 @@ fn FourSizes.differs(self, before: Run, after: Run) -> Bool {
 fn FourSizes.is_best_dated_as_one(self, before: Run, after: Run) -> Bool {
   lasting = @lasting_shifts(before, after)
   seasons_read = [0, 1, 2, 3].count(season => {
-    max(@run_in(season, before).size(), @run_in(season, after).size()) >= min_season_readings
+    max(@run_in(season, before).size(), @run_in(season, after).size()) >= min_lasting_readings
   })
 
-  min(before.size(), after.size()) >= 4 * min_season_readings
+  min(before.size(), after.size()) >= 4 * min_lasting_readings
     and lasting.size < seasons_read
     and lasting.all(shift => shift.score >= min_clear_score and shift.size * lasting[0].size > 0.0)
 }
@@ -127,7 +127,7 @@ fn FourSizes.differs_around(self, bounds: [Int], at: Int) -> Bool {
   cuts = (bounds.filter(bound => bound != at) + [at]).sorted()
   levels = List
     .filled_by(cuts.size - 1, i => Run { start: cuts[i], end: cuts[i + 1] })
-    .filter(level => level.size() >= 4 * min_season_readings)
+    .filter(level => level.size() >= 4 * min_lasting_readings)
   levels.last_where(level => level.end <= at) is some(before)
     and levels.first_where(level => level.start >= at) is some(after)
     and @differs(before, after)

@@ -24,7 +24,7 @@ const wild_deviations = 6.0
 const witness_count = 5
 
 // Over fewer readings than this, a slip would pass for what's usual in its season.
-const min_shared_readings = 36
+const min_comparison_readings = 36
 
 // Returns the anomaly of each of a station's readings, or none for a wild one. The rest are what
 // they would be if its cell were empty.
@@ -94,7 +94,7 @@ fn excess_over(
     if by_group.size == witness_count { break }
     if by_group.has(groups[other]) or not stations[other].record.has(month) { continue }
     points = differences.subtract(record, stations[other].record)
-    if points.size < min_shared_readings { continue }
+    if points.size < min_comparison_readings { continue }
     at = points.partition_point(point => point.month < month)
     by_group[groups[other]] = noise.excess(anomalies_of(points), at)
   }

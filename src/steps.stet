@@ -7,7 +7,7 @@ import ./seasons
 import ./series { Series }
 
 // Noise alone reaches this score somewhere in about one century-long series in twenty.
-const min_score = 12.0
+const min_step_score = 12.0
 
 // A known date gives noise just one chance, and it reaches this score about one time in a hundred.
 const min_known_score = 6.6
@@ -63,7 +63,7 @@ type Search<S: Scores> { points: [Point], scores: S }
 
 // Returns the steps that the series shows by itself, in order, and then any fainter ones at the
 // months of known changes. A caller that wants only clearer steps can raise `needed_score`.
-pub fn find(series: Series, known: [Month] = [], needed_score: F64 = min_score) -> List<Step> {
+pub fn find(series: Series, known: [Month] = [], needed_score: F64 = min_step_score) -> List<Step> {
   Search { points: series.points, scores: OneSize(series) }.steps(known, needed_score)
 }
 
@@ -71,7 +71,7 @@ pub fn find(series: Series, known: [Month] = [], needed_score: F64 = min_score) 
 // those stretches has a yearly cycle of its own, which would otherwise pass for noise or for steps.
 pub fn find_by_season(take points: List<Point>, known: [Month] = []) -> List<Step> {
   split = seasons.split(points)
-  var steps = Search { points, scores: FourSizes(points, split) }.steps(known, min_score)
+  var steps = Search { points, scores: FourSizes(points, split) }.steps(known, min_step_score)
   for edit step in steps { step.is_seasonal = true }
   for month in reverse steps.map(step => step.month).sorted() {
     later = points.split_off(points.partition_point(point => point.month < month))
@@ -144,7 +144,7 @@ fn Search.best_split(self, run: Run) -> Split {
 
 fn Search.significant_split(self, run: Run) -> Int? {
   var best = @best_split(run)
-  if best.score >= min_score { return best.at }
+  if best.score >= min_step_score { return best.at }
   for start in run.start..run.end - window / 2 by window / 2 {
     split = @best_split(Run { start, end: min(start + window, run.end) })
     if split.score > best.score { best = split }

@@ -10,16 +10,16 @@ import ./steps
 const min_level_readings = 12
 
 // A pair has to share this many of them on each side.
-const min_shared_readings = 6
+const min_side_readings = 6
 
 // If either station has another suspect among a season's six, one year's worth will do.
-const min_season_readings = 3
+const min_crowded_readings = 3
 
 // Readings further from the break than this add more risk of drift than they take away noise.
-const max_shared_readings = 120
+const max_side_readings = 120
 
 // A neighbor vouches for a step, or for a difference between two seasons, of two standard errors.
-const min_score = 4.0
+const min_vouching_score = 4.0
 
 // A measurement stops at another step of five standard errors. Stopping at fainter ones, which are
 // often noise, costs more accuracy than it gains.
@@ -32,9 +32,37 @@ const clearer_factor = 4.0
 // differ by season, `moved` has the seasons that show it.
 pub data Suspect { month: Month, first: Month, last: Month, score: F64, moved: Moved? = none }
 
-// Returns the suspects in order of time. A run of charges that are each too close to the next to
-// measure apart becomes one, at the date of the one that's listed first.
+fn Suspect.new(charge: Charge) -> Suspect {
+  Charge { month, score, moved } = charge
+  Suspect { month, first: month, last: month, score, moved }
+}
+
+// Returns a station's suspects in order of time.
 pub fn from_charges(record: Record, charges: [Charge]) -> List<Suspect> {
+  claim are_apart(result, record)
+
+  // No charge that can be measured is lost.
+  claim every charge in charges {
+    Suspect(charge).is_at_edge(record)
+      or any suspect in result { suspect.first <= charge.month <= suspect.last }
+  }
+
+  join(record, charges.filter(charge => not is_faint_end(charge, record, charges)))
+}
+
+// Whether a charge is too near an end of the record to measure, and would take a much clearer one
+// with it into the same suspect.
+fn is_faint_end(faint: Charge, record: Record, charges: [Charge]) -> Bool {
+  Suspect(faint).is_at_edge(record) and charges.any(clear => {
+    clear.score >= clearer_factor * faint.score
+      and not Suspect(clear).is_at_edge(record)
+      and (record.position(clear.month) - record.position(faint.month)).abs() < min_level_readings
+  })
+}
+
+// A run of charges that are each too close to the next to measure apart becomes one suspect, at the
+// date of the one that's listed first.
+fn join(record: Record, charges: [Charge]) -> List<Suspect> {
   claim are_apart(result, record)
 
   // No charge is lost.
@@ -62,28 +90,12 @@ pub fn from_charges(record: Record, charges: [Charge]) -> List<Suspect> {
         (latest.month, latest.score, latest.moved, best_rank) = (month, score, moved, rank)
       }
     } else {
-      suspects.push(Suspect { month, first: month, last: month, score, moved })
+      suspects.push(Suspect(charges[rank]))
       best_rank = rank
     }
   }
 
   suspects
-}
-
-// Leaves out each charge that's too near an end of the record to measure, if it would take a much
-// clearer one with it into the same suspect.
-pub fn without_faint_ends(record: Record, charges: [Charge]) -> List<Charge> {
-  charges.filter(faint => {
-    not is_near_end(record, faint.month) or not charges.any(clear => {
-      clear.score >= clearer_factor * faint.score
-        and not is_near_end(record, clear.month)
-        and (record.position(clear.month) - record.position(faint.month)).abs() < min_level_readings
-    })
-  })
-}
-
-fn is_near_end(record: Record, month: Month) -> Bool {
-  not (min_level_readings <= record.position(month) <= record.readings.size - min_level_readings)
 }
 
 // They're in order, with twelve readings or more between any two.
@@ -152,6 +164,7 @@ fn Suspect.has_room(self, record: Record, earlier: [Suspect], later: [Suspect]) 
     )
 }
 
+// Whether it's too near an end of the record to measure.
 pub fn Suspect.is_at_edge(self, record: Record) -> Bool {
   record.position(@first) < min_level_readings
     or record.readings.size - record.position(@last) < min_level_readings
@@ -159,8 +172,8 @@ pub fn Suspect.is_at_edge(self, record: Record) -> Bool {
 
 // How many readings a record has within ten years of the suspect, on the side that has fewer.
 pub fn Suspect.readings_around(self, record: Record) -> Int {
-  before = record.readings.count(each => @first - max_shared_readings <= each.month < @first)
-  after = record.readings.count(each => @last <= each.month < @last + max_shared_readings)
+  before = record.readings.count(each => @first - max_side_readings <= each.month < @first)
+  after = record.readings.count(each => @last <= each.month < @last + max_side_readings)
   min(before, after)
 }
 
@@ -210,12 +223,12 @@ fn Sides.shortest(self) -> Int { min(@before_end - @start, @end - @after_start) 
 fn Sides.avoid_steps(edit self, series: Series) {
   for step in steps.find(series.part(@start, @before_end), needed_score: min_bound_score) {
     at = series.position(step.month)
-    if @before_end - at >= min_shared_readings { @start = max(@start, at) }
+    if @before_end - at >= min_side_readings { @start = max(@start, at) }
   }
 
   for step in steps.find(series.part(@after_start, @end), needed_score: min_bound_score) {
     at = series.position(step.month)
-    if at - @after_start >= min_shared_readings { @end = min(@end, at) }
+    if at - @after_start >= min_side_readings { @end = min(@end, at) }
   }
 }
 
@@ -238,7 +251,7 @@ pub fn Suspect.measure(
   neighbors_own: [Suspect],
   season: Season? = none,
 ) -> Finding? {
-  reach = if season is none { max_shared_readings } else { max_shared_readings / Season.all.size }
+  reach = if season is none { max_side_readings } else { max_side_readings / Season.all.size }
   before_end = series.position(@first)
   after_start = series.position(@last)
   var sides = Sides {
@@ -248,8 +261,8 @@ pub fn Suspect.measure(
     end: min(after_start + reach, series.points.size),
   }
 
-  if sides.shortest() < min_shared_readings { return none }
-  needed = if season is none { min_shared_readings } else { min_season_readings }
+  if sides.shortest() < min_side_readings { return none }
+  needed = if season is none { min_side_readings } else { min_crowded_readings }
   sides.avoid(series, @month, own.filter(other => other.month != @month))
   if sides.shortest() < needed { return none }
   sides.avoid(series, @month, neighbors_own)
@@ -258,7 +271,7 @@ pub fn Suspect.measure(
   overall = sides.shift(series) else return Finding {}
   sides.avoid_steps(series)
   shift = sides.shift(series) else return Finding {}
-  if shift.score < min_score { return Finding { shift } }
+  if shift.score < min_vouching_score { return Finding { shift } }
 
   // If the pair's other steps mostly undo this one, the neighbor may only have taken the same step
   // at another time, as in a rollout.
@@ -270,5 +283,5 @@ pub fn Suspect.measure(
 // How much more a neighbor sees one season rise than another, or zero if that isn't clear.
 pub fn compare(first: Finding, second: Finding) -> Degrees {
   (some(a), some(b)) = (first.shift, second.shift) else return 0
-  if a.score_against(b) >= min_score { to_degrees(a.size - b.size) } else { 0 }
+  if a.score_against(b) >= min_vouching_score { to_degrees(a.size - b.size) } else { 0 }
 }

@@ -6,6 +6,9 @@ fn at(month: Month) -> Suspect { Suspect { month, first: month, last: month, sco
 
 fn record() -> Record { network(1, 1, 240, (_, _) => 0.0)[0].record }
 
+// For tests that want a suspect for every charge, even a faint one at an end of the record.
+pub fn from_every_charge(own: Record, charges: [Charge]) -> List<Suspect> { join(own, charges) }
+
 test "charges less than a year apart become one suspect" {
   charges = [100, 95, 111, 123, 30].map(month => Charge { month, score: 50.0 })
   expect from_charges(record(), charges)
@@ -16,6 +19,12 @@ test "a charge that's near two others joins them, at the date of the one listed 
   months = each([100, 120, 110], [120, 100, 110], [110, 120, 100], [100, 110, 120])
   expect from_charges(record(), months.map(month => Charge { month, score: F64(month) }))
     == [Suspect { month: months[0], first: 100, last: 120, score: F64(months[0]) }]
+}
+
+test "a charge near an end is left out if one beside it has four times its score" {
+  (score, first) = each((12.5, 15), (12.6, 7))
+  charges = [Charge { month: 15, score: 50.0 }, Charge { month: 7, score }]
+  expect from_charges(record(), charges) == [Suspect { ..at(15), first }]
 }
 
 test "a suspect needs a year of readings on each side" {
