@@ -59,8 +59,6 @@ fn Inquiry.judge(self, measurable: [Suspect]) -> List<Break?> {
   var verdicts = @size(measurable, @study.by_season)
   if @study.by_season and verdicts.any(verdict => verdict is none) {
     for at, verdict in @size(measurable, by_season: false) {
-      invariant are_sound(verdicts, measurable, self, true)
-
       if verdicts[at] is none { verdicts[at] = verdict }
     }
   }

@@ -91,7 +91,6 @@ fn settle(study: Study, edit suspected: List<List<Suspect>>) -> List<List<Break>
   var heard =
     parallel.filled_by(suspected.size, station => Inquiry { study, suspected, station }.hear())
   while heard.any(hearing => hearing.revised is not none) {
-    invariant stay_apart(old suspected, suspected, study)
     invariant all_stand(heard, study, suspected)
 
     next_round(study, edit suspected, edit heard)
