@@ -112,7 +112,8 @@ fn Fit.around_steps(points: [Point], plain: [F64]) -> Fit {
   first = Fit.with_levels(points, find_levels(points, noise.deviation(plain)))
   if first.levels.size == 1 { return first }
   deviation = max((first.mean_square_change(1) / 2.0).sqrt(), min_deviation)
-  Fit.with_levels(points, find_levels(points, deviation))
+  levels = find_levels(points, deviation)
+  if levels == first.levels { first } else { Fit.with_levels(points, levels) }
 }
 
 fn Fit.with_levels(points: [Point], take levels: List<Int>) -> Fit {
