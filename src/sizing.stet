@@ -17,6 +17,7 @@ pub fn position_of(season: Season?) -> Int {
 
 // What a neighbor finds in each season that it's asked about, or none where it has no say.
 pub data Witness { neighbor: Size, findings: List<Finding?> }
+  where findings.size == 1 or findings.size == Season.all.size
 
 pub fn Witness.finding(self, season: Season?) -> Finding? { try @findings.get(position_of(season)) }
 
