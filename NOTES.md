@@ -22,8 +22,6 @@ None.
 These are the ones that neither SPEC.md nor README.md gives.
 
 ### The files
-- Temperatures outside -90 to 60 are refused, so that a code such as -99.9 is never taken for a
-  reading. So are an unlisted station, a repeated id and a repeated month.
 - Readings are rounded to hundredths for the search, and an adjusted one is written with two decimals.
 - adjusted.csv keeps every other cell's text, but has LF line endings, only the quotes it needs, and
   no blank lines or byte-order mark.
@@ -32,8 +30,7 @@ These are the ones that neither SPEC.md nor README.md gives.
 ### Neighbors and copies
 - Two stations are neighbors if either chose the other, so a station may have more than `--neighbors`.
   They have to share 36 month-to-month changes, and both have to vary from year to year.
-- A station with fewer neighbors than `--min-support` is named on standard error. One that lacks
-  them in only some years isn't.
+- A station that has too few neighbors in only some of its years isn't named as unchecked.
 - A group of copies is ranked as a neighbor by its best correlated member. A station that chooses it
   gets each suitable member that has a month that it needs.
 - Of the members that can be asked about a break, one speaks for the group and is the one that the
@@ -95,12 +92,12 @@ These are the ones that neither SPEC.md nor README.md gives.
   month, is left out of its correlations only with this option. In a few years, a jump can be too
   faint for that and still cost the station its neighbors.
 - The neighbors agree that a break differs by season if they agree, as they would on a break, that
-  one season rose more than another by two standard errors. Only those with a say on both are counted.
-- The `--min-support` neighbors with a say may differ from season to season. If no season has its
-  support, the rules for one size decide.
-- A season is measured from at most 30 of its shared readings on each side. A neighbor has no say if
-  another of the station's suspected breaks leaves fewer than three of them, and can't agree if one
-  of its own does. So breaks a year apart can each be sized by season.
+  one season rose more than another by two standard errors. Only those that can measure both count.
+- The `--min-support` neighbors that can measure a season may differ from season to season. If no
+  season has its support, the rules for one size decide.
+- A season is measured from at most 30 of its shared readings on each side. A neighbor can't measure
+  it if another of the station's suspected breaks leaves fewer than three of them, and can't agree if
+  one of its own does. So breaks a year apart can each be sized by season.
 - A neighbor is also excused if its known change lies anywhere among the months that a jump in only
   some seasons could date from, and the station has none within five readings.
 - A break keeps the date at which it was found if its best one would be within twelve readings of
