@@ -80,7 +80,8 @@ run's inputs.
     homogenize: can't replace result: it holds notes.txt
 
 The new folder is written beside the old one, and the two are swapped in one step. So:
-- You need to own the folder, to be able to write in it and beside it, and room for both sets of results.
+- You need to own the folder, to be able to write in it and beside it, and room for both sets of
+  results.
 - Other programs should open the folder by name each time. One that opens a file before the swap and
   the other after it gets one of each run.
 - The folder keeps its permissions, less your umask, but not a group or access list of its own. The
@@ -178,9 +179,10 @@ These come with no warning:
   size for the whole year, and two jumps within two years can be joined.
 
 These come with a message:
-- With `--seasonal`, a station whose weather nearly repeats from year to year can lose its neighbors, and
-  is then named as unchecked. With the first 16 of 40 years filled with the station's monthly means, that
-  happened in 21 of 30 networks, and with 12 years in none. Leaving those months empty avoids it.
+- With `--seasonal`, a station whose weather nearly repeats from year to year can lose its neighbors,
+  and is then named as unchecked. With the first 16 of 40 years filled with the station's monthly
+  means, that happened in 21 of 30 networks, and with 12 years in none. Leaving those months empty
+  avoids it.
 - A file with two columns of one name is refused, even if they aren't used.
 
 ## What's proved
@@ -212,7 +214,8 @@ These hold for every run that finishes:
   for each season in which the station has earlier readings.
 - **Breaks are spaced out.** A station's breaks are in order, with at least twelve readings between any
   two, and between each and the ends of the record.
-- **A shared change cancels.** A change that two stations share leaves their difference exactly the same.
+- **A shared change cancels.** A change that two stations share leaves their difference exactly the
+  same.
 - **No column is mistaken for another.** A column that's read is the only one with its name, whatever
   the case or padding.
 - **Only `--out` is written.** It's saved once, and may replace a folder only with `--replace`. The only
@@ -241,9 +244,9 @@ the log is genuine. Tests on random networks check these things:
   a larger one in a record of five to ten years.
 - One wild reading, or two in a row, leave a station the same possible neighbors as empty cells would.
   No single bad reading hides a clear jump, within the limit above.
-- With `--seasonal`, a large jump in any seasons moves just those, at its own station, and doesn't decide
-  whether the station is checked. Each seasonal break has its neighbors' six readings, and its date, by
-  separate plain calculations. One odd season, or noisy winters, seldom make a break.
+- With `--seasonal`, a large jump in any seasons moves just those, at its own station, and doesn't
+  decide whether the station is checked. Each seasonal break has its neighbors' six readings, and its
+  date, by separate plain calculations. One odd season, or noisy winters, seldom make a break.
 
 Also only tested are that a break is kept once it passes, when a known change stops a neighbor from
 agreeing, which neighbors can measure a season, and whether the seasons differ.
@@ -274,16 +277,15 @@ the owner's rights:
 The program follows the pairwise method of Menne and Williams (2009), in a simpler form. The names in
 parentheses are modules in src/, where main.stet runs these steps and homogenize.stet leads 3 to 5.
 
-1. `--out` is checked (destination), and the files are read (input, records).
-2. Copies are grouped (copies), and each station gets its best correlated neighbors (neighbors, weather).
-   A wild reading, or two in a row, is left out of the correlations (slips).
-3. Each pair is subtracted (differences), cleared of its bad readings and its yearly cycle (strays,
-   cycles, series), and tested for steps (steps, scores).
-4. The station common to the most steps at one date is blamed for them, then the next (blame).
-5. Each suspected break is measured against every neighbor, between the pair's other steps (suspects,
-   hearings). If enough agree, its size is the median of what they saw (sizing, breaks).
-6. Each reading moves by the sizes of its station's later breaks (adjust), and both files are written
-   and saved (output, destination).
+1. `--out` is checked (destination), and the files are read (input, records). 2. Copies are grouped
+(copies), and each station gets its best correlated neighbors (neighbors, weather). A wild reading, or
+two in a row, is left out of the correlations (slips). 3. Each pair is subtracted (differences),
+cleared of its bad readings and its yearly cycle (strays, cycles, series), and tested for steps
+(steps, scores). 4. The station common to the most steps at one date is blamed for them, then the next
+(blame). 5. Each suspected break is measured against every neighbor, between the pair's other steps
+(suspects, hearings). If enough agree, its size is the median of what they saw (sizing, breaks). 6.
+Each reading moves by the sizes of its station's later breaks (adjust), and both files are written and
+saved (output, destination).
 
 With `--seasonal`, each pair is also split into its seasons, each with its own noise (seasons), and
 tested for steps with four sizes. Each suspected break is measured season by season, and is sized that

@@ -1,4 +1,4 @@
-// How suspects are settled. The folder tests has the whole search's tests, by subject.
+// How suspects are settled. src/tests has the whole search's tests, by subject.
 import ./helpers/networks { Early, Position, document, summer_only }
 import ./helpers/searches { all_pairs, expect_breaks, outline, seasonal_search, whole }
 import ./helpers/synthetic { jump, moved, seasonal_jump, separate }

@@ -31,7 +31,7 @@ claim never uses files except [
 // The limits list the working folder, but only a file that the command line names is ever read.
 claim never uses io.read_text except [read]
 
-// That folder is --out, which has been accepted, and it replaces nothing without --replace.
+// The folder that's saved is --out, once it's accepted, and it replaces nothing without --replace.
 claim before file_trees.save_tree_with(path, tree, _) {
   (file_trees.save_tree_with never called
       or (file_trees.save_tree_with.calls.size == 1 and Destination.check_savable returned _))

@@ -1,4 +1,4 @@
-// The command from end to end. The folder tests has a file for each of its other subjects.
+// The command from end to end. src/tests has a file for each of its other subjects.
 import csv
 import server/scenarios { CommandResult, read_file, run_command, write_file }
 import ./helpers/messy

@@ -1,7 +1,7 @@
-// A station's weather, as its changes from month to month, and how alike two stations' is. A
-// station that jumped mustn't lose its neighbors for that, so what a jump leaves in its changes is
-// taken out first. That uses the station's own record alone, and has no part in finding or sizing
-// breaks.
+// A station's weather, as its changes from month to month, and how alike two stations are in
+// that. A station that jumped mustn't lose its neighbors for that, so what a jump leaves in its
+// changes is taken out first. That uses the station's own record alone, and has no part in finding
+// or sizing breaks.
 import ./cycles { Totals }
 import ./noise
 import ./records { Month, Record }

@@ -1,5 +1,4 @@
 // What holds of every break, whatever jumps, gaps and known changes the stations have.
-import arrays
 import ../helpers/earlier
 import ../helpers/networks { CalendarMonth, Early, Hundredths, Position, document }
 import ../helpers/plain
@@ -17,7 +16,8 @@ type Mishap =
 fn after_mishaps(seed: Int, mishaps: [Mishap], by_season: Bool) -> List<Station> {
   jumps = mishaps.filter_map(mishap => {
     :jump(at, start, hundredths) = mishap else return none
-    sizes = arrays.map(hundredths, size => F64(size) / 100.0)
+    var sizes = [0.0; 4]
+    for season, size in hundredths { sizes[season] = F64(size) / 100.0 }
     if by_season { seasonal_jump(at, start, sizes) } else { jump(at, start, sizes[0]) }
   })
 
